@@ -1,0 +1,95 @@
+// The rules for a step, which is the tread between two neighboring measurements, and for a score.
+// Each rule treats a step's two ends alike, so that the survey's direction can't matter.
+import ./survey { Measurement, full_turn, half_turn }
+
+pub type Grade = Int where 1 <= it <= 100  // percent
+pub type Angle = Int where 0 <= it <= 90   // degrees
+
+pub data Thresholds { steep_grade: Grade, fall_line_angle: Angle }
+
+// A hillside of under 5% is too flat to lead water down the trail.
+const min_fall_line_slope = 50
+
+pub data Totals {
+  climb_mm: Int = 0,  // up and down both count
+  steep_cm: Int = 0,
+  fall_line_cm: Int = 0,
+  worn_cm: Int = 0,  // steep, on the fall line, or both
+}
+
+pub fn Totals.plus(self, other: Totals) -> Totals {
+  Totals {
+    climb_mm: @climb_mm + other.climb_mm,
+    steep_cm: @steep_cm + other.steep_cm,
+    fall_line_cm: @fall_line_cm + other.fall_line_cm,
+    worn_cm: @worn_cm + other.worn_cm,
+  }
+}
+
+// Returns hundredths of a point. A meter scores 10 as climb, 1 if steep and 2 on the fall line.
+pub fn Totals.risk(self) -> Int { @climb_mm + @steep_cm + 2 * @fall_line_cm }
+
+pub inline fn run_cm(a: Measurement, b: Measurement) -> u32 {
+  max(a.distance, b.distance) - min(a.distance, b.distance)
+}
+
+pub inline fn rise_mm(a: Measurement, b: Measurement) -> u32 { u32((a.height - b.height).abs()) }
+
+pub inline fn is_steep(a: Measurement, b: Measurement, thresholds: Thresholds) -> Bool {
+  // The grade is 100 * rise_mm / (10 * run_cm) percent.
+  u64(10 * rise_mm(a, b)) > u64(run_cm(a, b)) * u64(thresholds.steep_grade)
+}
+
+// Returns the angle between the trail and the fall line, in tenths of a degree.
+inline fn angle_to_fall_line(at: Measurement) -> u16 {
+  claim result <= 900
+
+  difference: u16 = max(at.bearing, at.aspect) - min(at.bearing, at.aspect)
+  turn = min(difference, full_turn - difference)
+  min(turn, half_turn - turn)
+}
+
+// Whether the step runs straight up or down the hillside, going by the mean of its two ends.
+pub inline fn is_on_fall_line(a: Measurement, b: Measurement, thresholds: Thresholds) -> Bool {
+  is_sloped = u32(a.slope) + u32(b.slope) >= 2 * min_fall_line_slope
+  is_aligned = angle_to_fall_line(a) + angle_to_fall_line(b) <= u16(20 * thresholds.fall_line_angle)
+  is_sloped & is_aligned
+}
+
+// Returns the totals for `length_cm` of a step, which is all of it unless a drain cuts it. Its
+// share of the climb is rounded up, so that a walk is never counted as easier than it is.
+pub fn part_of_step(
+  a: Measurement,
+  b: Measurement,
+  length_cm: u32,
+  thresholds: Thresholds,
+) -> Totals {
+  require 0 < length_cm <= run_cm(a, b)
+
+  steep_cm: Int = if is_steep(a, b, thresholds) { length_cm } else { 0 }
+  fall_line_cm: Int = if is_on_fall_line(a, b, thresholds) { length_cm } else { 0 }
+  climb_mm = (Int(rise_mm(a, b)) * length_cm).ceil_div(run_cm(a, b))
+  Totals { climb_mm, steep_cm, fall_line_cm, worn_cm: max(steep_cm, fall_line_cm) }
+}
+
+// Whether `back` is the same place as `out`, measured by someone who set out from `far_end`.
+pub spec fn is_mirror(out: Measurement, back: Measurement, far_end: Int) -> Bool {
+  back.distance == far_end - out.distance
+    and (Int(back.bearing) - out.bearing).abs() == half_turn
+    and (back.height, back.slope, back.aspect) == (out.height, out.slope, out.aspect)
+}
+
+pub proof fn step_is_the_same_both_ways(
+  a: Measurement,
+  b: Measurement,
+  back_a: Measurement,
+  back_b: Measurement,
+  far_end: Int,
+  length_cm: u32,
+  thresholds: Thresholds,
+) {
+  require is_mirror(a, back_a, far_end), is_mirror(b, back_b, far_end)
+  require 0 < length_cm <= run_cm(a, b)
+  claim part_of_step(a, b, length_cm, thresholds)
+    == part_of_step(back_b, back_a, length_cm, thresholds)
+}
