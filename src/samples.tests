@@ -1,4 +1,5 @@
 // Surveys for the other tests.
+import random
 import ./survey { Columns, Distance, Height, Measurement, Survey }
 
 pub fn survey_of(measurements: [Measurement]) -> Survey {
@@ -15,4 +16,32 @@ pub fn across(distance: Distance, height: Height) -> Measurement {
 // The trail and the hillside both run down to the east here.
 pub fn downhill(distance: Distance, height: Height) -> Measurement {
   Measurement { ..across(distance, height), bearing: 900 }
+}
+
+// An uneven trail, with steps of up to `spacing` cm. Its numbers are coarse, so that many steps
+// land exactly on a threshold.
+pub fn rough_trail(edit rng: random.Rng, size: Int, spacing: Int) -> List<Measurement> {
+  var trail = List<Measurement>(), distance = rng.below(1000), height = rng.below(2000) - 1000
+  for _ in 0..size {
+    trail.push(Measurement {
+      distance: u32(distance),
+      height: i32(height),
+      bearing: u16(50 * rng.below(73)),
+      slope: u16(10 * rng.below(16)),
+      aspect: u16(50 * rng.below(73)),
+    })
+
+    run = 1 + rng.below(spacing)
+    distance += run
+    height += run * (rng.below(7) - 3) / 2 + rng.below(3) - 1
+  }
+
+  trail
+}
+
+// Half of these places are at a measurement, and the rest are anywhere.
+pub fn any_place(edit rng: random.Rng, trail: [Measurement]) -> Distance {
+  if rng.below(2) == 0 { return trail[rng.below(trail.size)].distance }
+  (start, end) = (Int(trail[0].distance), Int(trail[trail.size - 1].distance))
+  u32(start + rng.below(end - start + 1))
 }

@@ -1,0 +1,32 @@
+// The plain version of the totals. It shares only types with the real code.
+import ./survey { Measurement }
+import ./tread { Thresholds, Totals }
+
+// The smallest turn that leaves the trail pointing straight up or down the hillside.
+fn turn_to_fall_line(at: Measurement) -> Int {
+  turns = [-3600, -1800, 0, 1800, 3600].map(turn => (Int(at.bearing) - at.aspect + turn).abs())
+  turns.sorted()[0]
+}
+
+pub fn totals(measurements: [Measurement], from: Int, to: Int, thresholds: Thresholds) -> Totals {
+  var sum = Totals {}
+  for i in 1..measurements.size {
+    (a, b) = (measurements[i - 1], measurements[i])
+    inside = min(Int(b.distance), to) - max(Int(a.distance), from)
+    if inside <= 0 { continue }
+
+    run = Int(b.distance) - a.distance
+    rise = (Int(b.height) - a.height).abs()
+    is_steep = rise * 100 > run * 10 * thresholds.steep_grade
+    mean_degrees = F64(turn_to_fall_line(a) + turn_to_fall_line(b)) / 20.0
+    mean_percent = (F64(a.slope) + F64(b.slope)) / 20.0
+    is_downhill = mean_degrees <= F64(thresholds.fall_line_angle) and mean_percent >= 5.0
+
+    sum.climb_mm += (rise * inside + run - 1) / run
+    if is_steep { sum.steep_cm += inside }
+    if is_downhill { sum.fall_line_cm += inside }
+    if is_steep or is_downhill { sum.worn_cm += inside }
+  }
+
+  sum
+}
