@@ -45,3 +45,12 @@ pub fn any_place(edit rng: random.Rng, trail: [Measurement]) -> Distance {
   (start, end) = (Int(trail[0].distance), Int(trail[trail.size - 1].distance))
   u32(start + rng.below(end - start + 1))
 }
+
+// The same trail, as measured by someone who set out from `far_end` and walked the other way.
+pub fn walked_back(trail: [Measurement], far_end: Distance) -> List<Measurement> {
+  trail.reversed().map(at => Measurement {
+    ..at,
+    distance: far_end - at.distance,
+    bearing: (at.bearing + 1800) % 3600,
+  })
+}

@@ -85,6 +85,7 @@ pub fn Survey.new(take columns: Columns) -> Survey {
 pub fn Survey.size(self) -> Size { @columns.distances.size }
 pub fn Survey.start(self) -> Distance { @columns.distances[0] }
 pub fn Survey.end(self) -> Distance { @columns.distances[@size() - 1] }
+pub fn Survey.covers(self, place: Int) -> Bool { @start() <= place <= @end() }
 
 pub inline fn Survey.at(self, index: Int) -> Measurement {
   require 0 <= index < @size()
