@@ -43,6 +43,14 @@ pub fn Columns.push(edit self, measurement: Measurement) {
   @aspects.push(measurement.aspect)
 }
 
+pub fn Columns.extend(edit self, more: Columns) {
+  @distances.extend(more.distances)
+  @heights.extend(more.heights)
+  @bearings.extend(more.bearings)
+  @slopes.extend(more.slopes)
+  @aspects.extend(more.aspects)
+}
+
 fn Columns.reverse(edit self) {
   @distances.reverse()
   @heights.reverse()

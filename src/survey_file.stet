@@ -1,0 +1,55 @@
+// Reads a survey file, in batches of lines that are parsed on all cores.
+import cores
+import io
+import streams
+import system
+import ./rows { RowError }
+import ./survey { Columns, Survey }
+
+pub data BadLine { number: Int, problem: RowError }
+
+pub BadLine is Shown {
+  fn text(self) -> Text { "line {@number}: {@problem}" }
+}
+
+data Batch { first_line: Int, text: List<u8> }
+
+fn Batch.parse(self) -> Columns {
+  var columns = Columns(), at: Size = 0, number = @first_line
+  while at < @text.size {
+    end = at + @text[at..].find_or_end('\n')
+    line = @text[at..end].trim()
+    if not line.is_empty() {
+      columns.push(rows.read(line) catch problem { fail BadLine { number, problem } })
+    }
+
+    at = end + 1
+    number += 1
+  }
+
+  columns
+}
+
+// The part of the file that follows its header.
+type Body { file: io.Reader, lines: streams.LineReader }
+
+fn Body.next(edit self) -> Batch? {
+  first_line = @lines.number + 2
+  if not @lines.next(() => @file.next()) { return none }
+  Batch { first_line, text: @lines.take_line_with_ending() }
+}
+
+pub fn read(take file: io.Reader) -> Survey {
+  header = file.read_line() else fail BadLine { number: 1, problem: :bad_header }
+  rows.check_header(header) catch problem { fail BadLine { number: 1, problem } }
+  (columns, _) = cores.fold_stream(
+    Body { file, lines: streams.LineReader.new_batching(system.no_limit) },
+    Body.next,
+    :in_order,
+    Columns(),
+    batch => batch.parse(),
+    (edit all, take more) => all.extend(more),
+  )
+
+  Survey(columns)
+}
