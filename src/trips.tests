@@ -1,0 +1,78 @@
+import random
+
+fn job(from: Int, to: Int, repair: Size) -> Job { Job { from, to, repair } }
+
+const middle = Base { at: 100, approach: 10 }
+
+test "a trip may use all of its time, and no more" {
+  jobs = [job(120, 130, 60)]
+  expect schedule(jobs, [middle], 100, 9)
+    == Schedule { trips: [Trip { base: 0, jobs: [0], walk: 40, repair: 60 }], oversized: [] }
+  expect schedule(jobs, [middle], 99, 9)
+    == Schedule { trips: [], oversized: [Oversized { job: 0, base: 0, walk: 40, repair: 60 }] }
+}
+
+test "a job on the way adds no walking, and one on the base's other side does" {
+  jobs = [job(140, 150, 20), job(70, 80, 10), job(110, 120, 10), job(95, 100, 5)]
+  expect schedule(jobs, [middle], 100, 9).trips == [
+    Trip { base: 0, jobs: [0, 2, 3], walk: 65, repair: 35 },
+    Trip { base: 0, jobs: [1], walk: 40, repair: 10 },
+  ]
+}
+
+test "a long approach makes a farther base the better one" {
+  bases = [Base { at: 120, approach: 50 }, middle]
+  expect schedule([job(120, 130, 5)], bases, 100, 9).trips[0].base == 1
+}
+
+// Follows the crew to each end of each job, in trail order, and home. Each leg is walked one way,
+// and so takes half of its round trip.
+fn time_on_foot(base: Base, visited: [Job]) -> Int {
+  stops = visited.flat_map(each => [each.from, each.to]).sorted() + [base.at]
+  var here = base.at, round_trips = 0
+  for stop in stops {
+    round_trips += (stop - here).abs()
+    here = stop
+  }
+
+  base.approach + round_trips / 2 + visited.sum(each => each.repair)
+}
+
+test "every schedule keeps the rules" (seed: u32) {
+  var rng = random.new(seed)
+  jobs = List.filled_by(rng.below(40), _ => {
+    from = rng.below(300)
+    job(from, from + rng.below(20), rng.below(60))
+  })
+
+  bases =
+    List.filled_by(1 + rng.below(4), _ => Base { at: rng.below(320), approach: rng.below(30) })
+  (limit, max_trips) = (rng.below(200), rng.below(20))
+  Schedule { trips, oversized } = schedule(jobs, bases, limit, max_trips)
+
+  is_possible = jobs.map(each => bases.any(base => time_on_foot(base, [each]) <= limit))
+  var waiting = List.filled_by(jobs.size, index => index).filter(index => is_possible[index])
+  for trip in trips {
+    (base, visited) = (bases[trip.base], trip.jobs.map(index => jobs[index]))
+    expect trip.walk + trip.repair == time_on_foot(base, visited)
+    expect time_on_foot(base, visited) <= limit
+    expect trip.jobs[0] == waiting[0]
+    for index in trip.jobs {
+      expect waiting.has(index)
+      waiting.retain(other => other != index)
+    }
+
+    // The crew doesn't go home while there's time for another job.
+    expect waiting.all(index => time_on_foot(base, visited + [jobs[index]]) > limit)
+  }
+
+  expect trips.size == max_trips or (trips.size < max_trips and waiting.is_empty())
+  reached = if trips.size < max_trips {
+    jobs.size
+  } else {
+    trips.last().map(trip => trip.jobs[0]) else 0
+  }
+
+  expect oversized.map(each => Int(each.job))
+    == List.filled_by(reached, index => index).filter(index => not is_possible[index])
+}
