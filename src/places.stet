@@ -6,7 +6,14 @@ type Meters = Decimal(2)
 
 data DrainRow { distance_m: Meters }
 
+// approach_min is required, or a misspelled heading would leave that walk out of every trip.
+data TrailheadRow { name: Text, distance_m: Meters, approach_min: u32 }
+
 DrainRow is csv.Csv
+TrailheadRow is csv.Csv
+
+// `approach_minutes` is the walk from the vehicle to the trail, one way.
+pub data Trailhead { name: Text, at: Distance, approach_minutes: u32 }
 
 pub data OffTrail { place_cm: Int, start: Distance, end: Distance }
 
@@ -29,4 +36,13 @@ fn on_trail(place: Meters, trail: Survey) -> Distance {
 pub fn read_drains(text: Str, trail: Survey) -> List<Distance> {
   rows = csv.decode<DrainRow>(text, ',', csv.RecordOptions { trim_cells: true })
   rows.map(row => on_trail(row.distance_m, trail))
+}
+
+pub fn read_trailheads(text: Str, trail: Survey) -> List<Trailhead> {
+  rows = csv.decode<TrailheadRow>(text, ',', csv.RecordOptions { trim_cells: true })
+  rows.map(row => Trailhead {
+    name: row.name,
+    at: on_trail(row.distance_m, trail),
+    approach_minutes: row.approach_min,
+  })
 }

@@ -1,0 +1,32 @@
+// How long a crew takes to walk and to work. Times are rounded up, so that none is counted short.
+
+pub type Hundredths = Decimal(2)
+
+// These ranges go far beyond any crew. They keep the times for any survey within an Int.
+pub type Hours = Hundredths where 0 < it <= 100_000
+pub type WalkSpeed = Hundredths where 0 < it <= 100_000  // kilometers an hour
+pub type ClimbRate = Int where 50 <= it <= 100_000       // meters an hour
+pub type RepairRate = Int where 1 <= it <= 100_000       // meters an hour
+
+pub const ms_per_hour = 3_600_000
+
+pub data Crew {
+  hours: Hours,
+  walk_speed: WalkSpeed,
+  climb_rate: ClimbRate,
+  repair_rate: RepairRate,
+}
+
+pub fn Crew.limit_ms(self) -> Size { @hours.units * ms_per_hour / 100 }
+
+// Naismith's rule, there and back: the length is walked twice, and each rise is climbed once.
+pub fn Crew.round_trip_ms(self, length_cm: Int, climb_mm: Int) -> Int {
+  (cm_per_hour, mm_per_hour) = (1000 * @walk_speed.units, 1000 * @climb_rate)
+  time_ms(2 * length_cm, cm_per_hour) + time_ms(climb_mm, mm_per_hour)
+}
+
+pub fn Crew.repair_ms(self, worn_cm: Int) -> Size { time_ms(worn_cm, 100 * @repair_rate) }
+
+fn time_ms(amount: Int, per_hour: Int) -> Int {
+  amount.mul_div(ms_per_hour, per_hour, :ceiling) else panic("a survey's times fit in an Int")
+}

@@ -1,0 +1,65 @@
+import random
+import ./crew { Hundredths, ms_per_hour }
+import ./plain
+import ./samples { across, any_place, rough_trail, survey_of }
+import ./trips { Trip }
+
+const usual = Thresholds { steep_grade: 10, fall_line_angle: 30 }
+
+test "the climb back up to the trailhead counts" {
+  // The trail drops 400 m in 4 km, and then 100 m in the last 100 m.
+  trail = survey_of([across(0, 500_000), across(400_000, 100_000), across(410_000, 0)])
+  rim = Trailhead { name: "Rim", at: 0, approach_minutes: 15 }
+
+  // That's 0.5 h of approach, 2.05 h of walking, 1.25 h of climbing and 2 h of work.
+  enough = Crew { hours: 5.8, walk_speed: 4, climb_rate: 400, repair_rate: 50 }
+  expect make(trail, [400_000], [rim], usual, enough, 9).schedule.trips
+    == [Trip { base: 0, jobs: [0], walk: 38 * ms_per_hour / 10, repair: 2 * ms_per_hour }]
+  expect make(trail, [400_000], [rim], usual, Crew { ..enough, hours: 5.79 }, 9).schedule.trips
+    == []
+}
+
+test "each trip fits when it's timed again from the measurements" (seed: u32) {
+  var rng = random.new(seed)
+  measurements = rough_trail(edit rng, 200, 4000)
+  drains = List.filled_by(60, _ => any_place(edit rng, measurements))
+  trailheads = List.filled_by(1 + rng.below(3), _ => Trailhead {
+    name: "",
+    at: any_place(edit rng, measurements),
+    approach_minutes: u32(rng.below(30)),
+  })
+
+  crew = Crew {
+    hours: Hundredths.units(300 + rng.below(900)),
+    walk_speed: Hundredths.units(100 + rng.below(400)),
+    climb_rate: 200 + rng.below(400),
+    repair_rate: 20 + rng.below(100),
+  }
+
+  plan = make(survey_of(measurements), drains, trailheads, usual, crew, 99)
+  var repaired = List<Distance>()
+  for trip in plan.schedule.trips {
+    trailhead = plan.trailheads[trip.base]
+    var low = Int(trailhead.at), high = Int(trailhead.at), worn_cm = 0
+    for job in trip.jobs {
+      stretch = plan.repairs[job].stretch
+      expect not repaired.has(stretch.from)
+      repaired.push(stretch.from)
+      (low, high) = (min(low, Int(stretch.from)), max(high, Int(stretch.to)))
+      worn_cm += plain.totals(measurements, stretch.from, stretch.to, usual).worn_cm
+    }
+
+    climb_m = F64(plain.totals(measurements, low, high, usual).climb_mm) / 1000.0
+    hours = 2.0 * F64(trailhead.approach_minutes) / 60.0
+      + 2.0 * F64(high - low) / 100_000.0 / F64(crew.walk_speed)
+      + climb_m / F64(crew.climb_rate)
+      + F64(worn_cm) / 100.0 / F64(crew.repair_rate)
+
+    // Rounding up adds under 20 ms to each of the 64 legs. The 1e-9 is for the floats here.
+    planned = F64(trip.walk + trip.repair) / F64(ms_per_hour)
+    expect hours - 1e-9 <= planned <= hours + 1.5 / 3600.0
+    expect planned <= F64(crew.hours)
+  }
+
+  expect repaired.size + plan.schedule.oversized.size == plan.repairs.size
+}
