@@ -2,7 +2,9 @@
 import cli
 import io
 import system
-import ./places
+import ./crew { ClimbRate, Crew, Hours, RepairRate, WalkSpeed }
+import ./places { Trailhead }
+import ./plan
 import ./report
 import ./stretches
 import ./survey { Distance, Survey }
@@ -18,9 +20,28 @@ data Options {
 
 type Command =
   | rank(survey: cli.FileOrDash, drains: cli.File)  // list every stretch as CSV, worst first
+  // group the worst stretches into work trips
+  | plan(survey: cli.FileOrDash, drains: cli.File, trailheads: cli.File, PlanOptions)
+
+data PlanOptions {
+  trips: TripCount = 10,    // plan at most this many trips
+  hours: Hours = 8,         // the most that a trip may take, there and back
+  walk: WalkSpeed = 4,      // the crew's speed on the level
+  climb: ClimbRate = 400,   // the climb that adds an hour to a walk
+  repair: RepairRate = 50,  // the worn tread that the crew repairs in an hour
+}
+
+type TripCount = u32 where it >= 1
 
 Options is cli.Cli {
   steep as "--steep PERCENT", fall_line as "--fall-line DEGREES", command as "COMMAND"
+}
+
+PlanOptions is cli.Cli {
+  hours as "--hours HOURS",
+  walk as "--walk KMH",
+  climb as "--climb METERS",
+  repair as "--repair METERS"
 }
 
 type BadInput { message: Text }
@@ -43,12 +64,42 @@ fn read_drains(file: cli.File, trail: Survey) -> List<Distance> {
   places.read_drains(text, trail) catch e { fail BadInput { message: "{file}: {e}" } }
 }
 
+fn read_trailheads(file: cli.File, trail: Survey) -> List<Trailhead> {
+  text = read_text(file)
+  found = places.read_trailheads(text, trail) catch e { fail BadInput { message: "{file}: {e}" } }
+  if found.is_empty() {
+    fail BadInput { message: "{file}: a plan needs at least one trailhead" }
+  }
+
+  found
+}
+
 fn run(options: Options) -> Text {
   thresholds = Thresholds { steep_grade: options.steep, fall_line_angle: options.fall_line }
   match options.command {
     :rank(survey, drains) => {
       trail = read_survey(survey)
       report.ranking(stretches.rank(trail, read_drains(drains, trail), thresholds))
+    }
+    :plan(survey, drains, trailheads, given) => {
+      trail = read_survey(survey)
+      crew = Crew {
+        hours: given.hours,
+        walk_speed: given.walk,
+        climb_rate: given.climb,
+        repair_rate: given.repair,
+      }
+
+      report.work_list(
+        plan.make(
+          trail,
+          read_drains(drains, trail),
+          read_trailheads(trailheads, trail),
+          thresholds,
+          crew,
+          given.trips,
+        )
+      )
     }
   }
 }

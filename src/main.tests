@@ -24,6 +24,7 @@ fn with_tool(scene: fn()) {
   scenarios.run(main, autostart: false, () => {
     write_file("survey", header + body)
     write_file("drains", "kind,distance_m\nwater bar,1100\nculvert,1000\n")
+    write_file("heads", "name,distance_m,approach_min\nGap,0,0\n\"Mill, east\",1200,90\n")
     scene()
   })
 }
@@ -74,5 +75,86 @@ test "bad drains are refused" with scenarios {
     write_file("drains", "distance_m\n5.005\n")
     expect run_command("rank survey drains")
       == refused("drains: distance_m: must be a number with at most 2 decimal places, on line 2")
+  })
+}
+
+test "plan" with scenarios {
+  with_tool(() => {
+    expect run_command("plan survey drains heads") == CommandResult {
+      stdout: """
+        Planned: 2 of 2 worn stretches, and 200.00 of 200.00 m of worn tread.
+
+        Trip 1, from Gap at 0.00 m: 4.68 h, of which 0.68 h is walking
+        rank   from_m     to_m    risk  climb_m  steep_m  fall_line_m  worn_m
+           1  1000.00  1100.00  500.00   20.000   100.00       100.00  100.00
+           2  1100.00  1200.00  220.00   12.000   100.00         0.00  100.00
+
+        """,
+    }
+
+    expect run_command("plan survey drains heads --hours 2.6") == CommandResult {
+      stdout: """
+        Planned: 1 of 2 worn stretches, and 100.00 of 200.00 m of worn tread.
+
+        Trip 1, from Gap at 0.00 m: 2.60 h, of which 0.60 h is walking
+        rank   from_m     to_m    risk  climb_m  steep_m  fall_line_m  worn_m
+           1  1000.00  1100.00  500.00   20.000   100.00       100.00  100.00
+
+        Passed over, since each is too much for one trip:
+        rank   from_m     to_m    risk  climb_m  steep_m  fall_line_m  worn_m  hours  walking  trailhead
+           2  1100.00  1200.00  220.00   12.000   100.00         0.00  100.00   2.68     0.68  Gap
+
+        """,
+    }
+  })
+}
+
+fn trips_with(options: Str) -> List<Text> {
+  output = run_command("plan survey drains heads {options}").stdout
+  output.lines().filter(line => line.starts_with("Trip")).map(line => copy line)
+}
+
+test "each option changes the plan" with scenarios {
+  first = "Trip 1, from Gap at 0.00 m: 2.60 h, of which 0.60 h is walking"
+  with_tool(() => {
+    expect trips_with("--hours 3")
+      == [first, "Trip 2, from Gap at 0.00 m: 2.68 h, of which 0.68 h is walking"]
+    expect trips_with("--hours 3 --trips 1") == [first]
+    expect trips_with("--climb 100 --repair 200")
+      == ["Trip 1, from Gap at 0.00 m: 1.92 h, of which 0.92 h is walking"]
+    expect trips_with("--walk 0.5")
+      == ["Trip 1, from Mill, east at 1200.00 m: 7.88 h, of which 3.88 h is walking"]
+  })
+}
+
+test "a sound trail needs no trips" with scenarios {
+  with_tool(() => {
+    write_file("survey", header + "0,0,0,30,90\n1200,50,0,30,90\n")
+    expect run_command("plan survey drains heads")
+      == CommandResult { stdout: "No stretch has worn tread.\n" }
+  })
+}
+
+test "bad trailheads and options are refused" with scenarios {
+  with_tool(() => {
+    for option in ["--hours 0", "--walk 0", "--climb 0", "--repair 0", "--trips 0", "--steep 0"] {
+      expect run_command("plan survey drains heads {option}").exit_code == 2
+    }
+
+    for (contents, message) in [
+      ("name,distance_m,approach_min\n", "a plan needs at least one trailhead"),
+      (
+        "name,distance_m,approach_min\nGap,-1,0\n",
+        "-1.00 m is outside the survey, which is 0.00 to 1200.00 m",
+      ),
+      (
+        "name,distance_m,aproach_min\nGap,0,5\n",
+        "approach_min: there's no column with this name "
+          + "(no field matches 'aproach_min'), on line 1",
+      ),
+    ] {
+      write_file("heads", contents)
+      expect run_command("plan survey drains heads") == refused("heads: {message}")
+    }
   })
 }
