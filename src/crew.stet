@@ -8,6 +8,7 @@ pub type WalkSpeed = Hundredths where 0 < it <= 100_000  // kilometers an hour
 pub type ClimbRate = Int where 50 <= it <= 100_000       // meters an hour
 pub type RepairRate = Int where 1 <= it <= 100_000       // meters an hour
 
+pub const ms_per_minute = 60_000
 pub const ms_per_hour = 3_600_000
 
 pub data Crew {
@@ -15,6 +16,7 @@ pub data Crew {
   walk_speed: WalkSpeed,
   climb_rate: ClimbRate,
   repair_rate: RepairRate,
+  setup_minutes: u16,
 }
 
 pub fn Crew.limit_ms(self) -> Size { @hours.units * ms_per_hour / 100 }
@@ -25,7 +27,10 @@ pub fn Crew.round_trip_ms(self, length_cm: Int, climb_mm: Int) -> Int {
   time_ms(2 * length_cm, cm_per_hour) + time_ms(climb_mm, mm_per_hour)
 }
 
-pub fn Crew.repair_ms(self, worn_cm: Int) -> Size { time_ms(worn_cm, 100 * @repair_rate) }
+// The time at one stretch, from unpacking the tools to packing them again.
+pub fn Crew.repair_ms(self, worn_cm: Int) -> Size {
+  Int(@setup_minutes) * ms_per_minute + time_ms(worn_cm, 100 * @repair_rate)
+}
 
 fn time_ms(amount: Int, per_hour: Int) -> Int {
   amount.mul_div(ms_per_hour, per_hour, :ceiling) else panic("a survey's times fit in an Int")

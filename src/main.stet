@@ -29,6 +29,7 @@ data PlanOptions {
   walk: WalkSpeed = 4,      // the crew's speed on the level
   climb: ClimbRate = 400,   // the climb that adds an hour to a walk
   repair: RepairRate = 50,  // the worn tread that the crew repairs in an hour
+  setup: u16 = 10,          // the time to unpack and pack up at each stretch
 }
 
 type TripCount = u32 where it >= 1
@@ -88,6 +89,7 @@ fn run(options: Options) -> Text {
         walk_speed: given.walk,
         climb_rate: given.climb,
         repair_rate: given.repair,
+        setup_minutes: given.setup,
       }
 
       report.work_list(

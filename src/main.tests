@@ -84,7 +84,7 @@ test "plan" with scenarios {
       stdout: """
         Planned: 2 of 2 worn stretches, and 200.00 of 200.00 m of worn tread.
 
-        Trip 1, from Gap at 0.00 m: 4.68 h, of which 0.68 h is walking
+        Trip 1, from Gap at 0.00 m: 5.02 h, of which 0.68 h is walking
         rank   from_m     to_m    risk  climb_m  steep_m  fall_line_m  worn_m
            1  1000.00  1100.00  500.00   20.000   100.00       100.00  100.00
            2  1100.00  1200.00  220.00   12.000   100.00         0.00  100.00
@@ -92,17 +92,17 @@ test "plan" with scenarios {
         """,
     }
 
-    expect run_command("plan survey drains heads --hours 2.6") == CommandResult {
+    expect run_command("plan survey drains heads --hours 2.77") == CommandResult {
       stdout: """
         Planned: 1 of 2 worn stretches, and 100.00 of 200.00 m of worn tread.
 
-        Trip 1, from Gap at 0.00 m: 2.60 h, of which 0.60 h is walking
+        Trip 1, from Gap at 0.00 m: 2.77 h, of which 0.60 h is walking
         rank   from_m     to_m    risk  climb_m  steep_m  fall_line_m  worn_m
            1  1000.00  1100.00  500.00   20.000   100.00       100.00  100.00
 
         Passed over, since each is too much for one trip:
         rank   from_m     to_m    risk  climb_m  steep_m  fall_line_m  worn_m  hours  walking  trailhead
-           2  1100.00  1200.00  220.00   12.000   100.00         0.00  100.00   2.68     0.68  Gap
+           2  1100.00  1200.00  220.00   12.000   100.00         0.00  100.00   2.85     0.68  Gap
 
         """,
     }
@@ -115,14 +115,14 @@ fn trips_with(options: Str) -> List<Text> {
 }
 
 test "each option changes the plan" with scenarios {
-  first = "Trip 1, from Gap at 0.00 m: 2.60 h, of which 0.60 h is walking"
+  first = "Trip 1, from Gap at 0.00 m: 2.77 h, of which 0.60 h is walking"
   with_tool(() => {
     expect trips_with("--hours 3")
-      == [first, "Trip 2, from Gap at 0.00 m: 2.68 h, of which 0.68 h is walking"]
+      == [first, "Trip 2, from Gap at 0.00 m: 2.85 h, of which 0.68 h is walking"]
     expect trips_with("--hours 3 --trips 1") == [first]
     expect trips_with("--climb 100 --repair 200")
-      == ["Trip 1, from Gap at 0.00 m: 1.92 h, of which 0.92 h is walking"]
-    expect trips_with("--walk 0.5")
+      == ["Trip 1, from Gap at 0.00 m: 2.26 h, of which 0.92 h is walking"]
+    expect trips_with("--walk 0.5 --setup 0")
       == ["Trip 1, from Mill, east at 1200.00 m: 7.88 h, of which 3.88 h is walking"]
   })
 }

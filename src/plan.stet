@@ -1,5 +1,5 @@
 // Turns ranked stretches and trailheads into times, and has them scheduled.
-import ./crew { Crew }
+import ./crew { Crew, ms_per_minute }
 import ./places { Trailhead }
 import ./stretches { Stretch }
 import ./survey { Distance, Survey }
@@ -55,7 +55,7 @@ pub fn make(
 
   bases = trailheads.map(trailhead => Base {
     at: times[trailhead.at],
-    approach: 2 * 60_000 * Int(trailhead.approach_minutes),
+    approach: 2 * ms_per_minute * Int(trailhead.approach_minutes),
   })
 
   Plan { repairs, trailheads, schedule: trips.schedule(jobs, bases, crew.limit_ms(), max_trips) }

@@ -12,7 +12,7 @@ test "the climb back up to the trailhead counts" {
   rim = Trailhead { name: "Rim", at: 0, approach_minutes: 15 }
 
   // That's 0.5 h of approach, 2.05 h of walking, 1.25 h of climbing and 2 h of work.
-  enough = Crew { hours: 5.8, walk_speed: 4, climb_rate: 400, repair_rate: 50 }
+  enough = Crew { hours: 5.8, walk_speed: 4, climb_rate: 400, repair_rate: 50, setup_minutes: 0 }
   expect make(trail, [400_000], [rim], usual, enough, 9).schedule.trips
     == [Trip { base: 0, jobs: [0], walk: 38 * ms_per_hour / 10, repair: 2 * ms_per_hour }]
   expect make(trail, [400_000], [rim], usual, Crew { ..enough, hours: 5.79 }, 9).schedule.trips
@@ -34,6 +34,7 @@ test "each trip fits when it's timed again from the measurements" (seed: u32) {
     walk_speed: Hundredths.units(100 + rng.below(400)),
     climb_rate: 200 + rng.below(400),
     repair_rate: 20 + rng.below(100),
+    setup_minutes: u16(rng.below(20)),
   }
 
   plan = make(survey_of(measurements), drains, trailheads, usual, crew, 99)
@@ -54,6 +55,7 @@ test "each trip fits when it's timed again from the measurements" (seed: u32) {
       + 2.0 * F64(high - low) / 100_000.0 / F64(crew.walk_speed)
       + climb_m / F64(crew.climb_rate)
       + F64(worn_cm) / 100.0 / F64(crew.repair_rate)
+      + F64(trip.jobs.size) * F64(crew.setup_minutes) / 60.0
 
     // Rounding up adds under 20 ms to each of the 64 legs. The 1e-9 is for the floats here.
     planned = F64(trip.walk + trip.repair) / F64(ms_per_hour)
