@@ -3,6 +3,7 @@ import cores
 import io
 import streams
 import system
+import ./fast_rows
 import ./rows { RowError }
 import ./survey { Columns, Survey }
 
@@ -15,16 +16,21 @@ pub BadLine is Shown {
 data Batch { first_line: Int, text: List<u8> }
 
 fn Batch.parse(self) -> Columns {
-  var columns = Columns(), at: Size = 0, number = @first_line
+  var columns = Columns(), at: Size = 0, blank_lines = 0
   while at < @text.size {
+    at += fast_rows.read(@text[at..], edit columns)
+
+    // This is the line that the fast path stopped at.
     end = at + @text[at..].find_or_end('\n')
     line = @text[at..end].trim()
-    if not line.is_empty() {
+    if line.is_empty() {
+      blank_lines += 1
+    } else {
+      number = @first_line + columns.distances.size + blank_lines
       columns.push(rows.read(line) catch problem { fail BadLine { number, problem } })
     }
 
     at = end + 1
-    number += 1
   }
 
   columns
