@@ -1,0 +1,129 @@
+#!/usr/bin/env python3
+"""Runs the built program on a 4,000 km trail, and checks what it prints against a plain count."""
+import bisect
+import os
+import random
+import re
+import subprocess
+
+STEPS = 2_000_000
+rng = random.Random(1)
+
+
+def make_trail():
+    """Returns rows of centimeters, millimeters and tenths."""
+    rows, distance, height = [], 0, 1_500_000
+    for i in range(STEPS + 1):
+        if i % 15 == 0:
+            grade = rng.gauss(0, 0.07) + (1_500_000 - height) / 1e7
+            slope, aspect = rng.randrange(600), rng.randrange(3600)
+            bearing = int(aspect + rng.gauss(900, 350)) % 3600
+        rows.append((distance, height, bearing, slope, aspect))
+        run = rng.randint(100, 300)
+        distance, height = distance + run, height + int(10 * run * grade)
+    return rows
+
+
+def write(name, header, lines):
+    with open(name, "w") as file:
+        file.write(header + "\n")
+        file.writelines(line + "\n" for line in lines)
+
+
+def write_trail(rows, drains):
+    write("survey", "distance_m,height_m,bearing_deg,slope_pct,aspect_deg",
+          (f"{d / 100},{h / 1000},{b / 10},{s / 10},{a / 10}" for d, h, b, s, a in rows))
+    write("drains", "distance_m", (f"{at / 100}" for at in drains))
+
+
+def run(*arguments, code=0):
+    done = subprocess.run([os.environ["PROGRAM"], *arguments], capture_output=True, text=True)
+    assert done.returncode == code, done.stderr
+    return done
+
+
+def units(cells):
+    return tuple(int(cell.replace(".", "")) for cell in cells)
+
+
+def ranking():
+    return [units(line.split(",")[1:]) for line in run("rank", "survey", "drains").stdout.split()[1:]]
+
+
+def plain_stretches(rows, cuts):
+    """Returns (from, to, risk, climb, steep, fall line, worn) for each stretch, in trail order."""
+    ends = sorted({0, rows[-1][0], *cuts})
+    angles = [abs((bearing - aspect + 900) % 1800 - 900) for _, _, bearing, _, aspect in rows]
+    stretches, i = [], 0
+    for start, end in zip(ends, ends[1:]):
+        climb = steep = fall = worn = 0
+        at = start
+        while at < end:
+            a, b = rows[i], rows[i + 1]
+            length, run_cm, rise = min(b[0], end) - at, b[0] - a[0], abs(b[1] - a[1])
+            is_steep = rise > run_cm
+            is_fall = angles[i] + angles[i + 1] <= 600 and a[3] + b[3] >= 100
+            climb += -(-rise * length // run_cm)
+            steep += length * is_steep
+            fall += length * is_fall
+            worn += length * (is_steep or is_fall)
+            at += length
+            i += at == b[0]
+        stretches.append((start, end, climb + steep + 2 * fall, climb, steep, fall, worn))
+    return stretches
+
+
+def check_plan(rows, ranked):
+    """Plans the whole trail, and times each printed trip again from the measurements."""
+    heads = [(rng.randrange(rows[-1][0]), rng.randrange(30)) for _ in range(400)]
+    write("heads", "name,distance_m,approach_min",
+          (f"{name},{at / 100},{minutes}" for name, (at, minutes) in enumerate(heads)))
+    distances, climbed = [row[0] for row in rows], [0]
+    for a, b in zip(rows, rows[1:]):
+        climbed.append(climbed[-1] + abs(b[1] - a[1]))
+
+    def climb_to(at):
+        i = max(bisect.bisect_left(distances, at), 1)
+        share = (distances[i] - at) / (distances[i] - distances[i - 1])
+        return climbed[i] - share * (climbed[i] - climbed[i - 1])
+
+    output = run("plan", "survey", "drains", "heads", "--trips", "1000000").stdout
+    _, *trips, passed_over = output.split("\n\n")
+    listed = [int(line.split()[0]) for line in passed_over.splitlines()[2:]]
+    assert len(trips) > 5000
+    for trip in trips:
+        title, _, *lines = trip.splitlines()
+        name, printed = re.match(r"Trip \d+, from (\d+) at .* m: (\S+) h", title).groups()
+        at, minutes = heads[int(name)]
+        work = [units(line.split()) for line in lines]
+        assert all(ranked[row[0] - 1] == row[1:] for row in work), trip
+        low, high = min(at, work[0][1]), max(at, work[-1][2])
+        hours = ((2 * minutes + 10 * len(work)) / 60 + 2 * (high - low) / 400_000
+                 + (climb_to(high) - climb_to(low)) / 400_000 + sum(row[7] for row in work) / 5000)
+        assert hours - 1e-9 <= float(printed) <= min(8, hours + 0.011), trip
+        listed += [row[0] for row in work]
+    assert sorted(listed) == [rank for rank, row in enumerate(ranked, 1) if row[6] > 0]
+
+
+def main():
+    rows = make_trail()
+    far_end = rows[-1][0]
+    drains = [rng.randrange(far_end) for _ in range(100_000)]
+    write_trail(rows, drains)
+    ranked = ranking()
+    assert ranked == sorted(plain_stretches(rows, drains), key=lambda stretch: -stretch[2])
+    check_plan(rows, ranked)
+
+    write_trail(((far_end - d, h, (b + 1800) % 3600, s, a) for d, h, b, s, a in reversed(rows)),
+                (far_end - at for at in drains))
+    mirrored = [(far_end - end, far_end - start, *rest) for start, end, *rest in ranking()]
+    assert sorted(mirrored) == sorted(ranked)
+
+    # This line is many batches into the file.
+    with open("survey", "a") as file:
+        file.write("\n1,2,3\n")
+    refused = run("rank", "survey", "drains", code=1)
+    assert refused.stdout == "" and f"line {STEPS + 4}:" in refused.stderr, refused.stderr
+
+
+main()
