@@ -62,6 +62,7 @@ fn Columns.reverse(edit self) {
 pub type Survey { pub readonly columns: Columns }
   claim @columns.distances.size >= 2
   claim every i in 1..@columns.distances.size { @columns.distances[i - 1] < @columns.distances[i] }
+  claim @columns.distances.is_sorted()
 
 pub type SurveyError = too_short | out_of_order(before: Distance, after: Distance)
 
