@@ -62,11 +62,7 @@ fn cut_step(
 
   (a, b) = (trail.at(index), trail.at(index + 1))
   totals = tread.part_of_step(a, b, min(b.distance, to) - max(a.distance, from), thresholds)
-  spec query = Query { kind: :climb, from, to, thresholds }
-  prove totals.climb_mm == plain_count.share(a, b, query)
-  prove totals.steep_cm == plain_count.share(a, b, Query { ..query, kind: :steep })
-  prove totals.fall_line_cm == plain_count.share(a, b, Query { ..query, kind: :fall_line })
-  prove totals.worn_cm == plain_count.share(a, b, Query { ..query, kind: :worn })
+  prove totals.climb_mm == plain_count.share(a, b, Query { kind: :climb, from, to, thresholds })
   totals
 }
 

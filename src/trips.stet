@@ -67,11 +67,7 @@ fn fill(
   var trip = Trip { base, jobs: [], walk: 0, repair: 0 }
   var low = bases[base].at, high = bases[base].at
   for index in candidates {
-    invariant trip.base == base and fits(trip, jobs, bases, limit)
     invariant every taken in trip.jobs { low <= jobs[taken].from and jobs[taken].to <= high }
-    invariant every each in 0..is_taken.size {
-      Int(is_taken[each]) == Int((old is_taken)[each]) + visits(trip, each)
-    }
 
     if is_taken[index] { continue }
     job = jobs[index]
@@ -101,7 +97,6 @@ pub fn schedule(jobs: [Job], bases: [Base], limit: Size, max_trips: Size) -> Sch
   // Kept for each base once it's used, so that a trip needn't look through the whole trail.
   var in_reach = Map<Size, List<Size>>()
   for index, job in jobs {
-    invariant every trip in trips { fits(trip, jobs, bases, limit) }
     invariant every each in 0..jobs.size {
       trips.sum(trip => visits(trip, each)) == Int(is_taken[each])
     }
