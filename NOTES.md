@@ -7,9 +7,12 @@
 - **What is climb?** Uphill one way is downhill the other, and a score mustn't depend on the way. So
   climb is every change of height, up or down, which is what a walk there and back climbs.
 - **Are the thresholds, the score's weights and the crew's pace right?** The spec gives none. Those
-  in README.md are guesses that a trail crew should check. All but the weights are options.
+  in README.md are guesses that a trail crew should check. All are options but the weights and the 5%
+  that a hillside needs to have a fall line.
 - **What about a stretch that's too much for one trip?** It can't be shared between trips, so it's in
   none, even if it's the worst. The plan lists it apart, with the hours that it would take.
+- **Should heights be smoothed?** They aren't, so noise in closely spaced heights counts as climb and
+  as steep tread.
 
 ## Rules that must always hold
 1. A stretch's totals are exactly those of a plain count, to the centimeter.
@@ -17,4 +20,17 @@
 3. No stretch is in two trips, or twice in one.
 4. No trip takes longer than the crew's hours, including the walk back.
 5. A trip never starts from a lesser stretch while a worse one that the crew could repair is waiting.
-6. A damaged file is refused, and never becomes a work list that looks complete.
+6. A bad row is never skipped: its file is refused, and no work list is printed.
+
+## Other rules
+- Heights are rounded to the millimeter, and slopes and directions to a tenth. A distance that's finer
+  than a centimeter is refused, since rounding it could depend on the survey's direction.
+- Distances run from 0 to 40,000 km, heights to 10 km either side of 0, and slopes to 6,000%.
+- A drain or a trailhead outside the survey is refused. A repeated drain counts once.
+- A drain between two measurements splits that step. Each part's climb is rounded up to a millimeter.
+- Equal risks rank by distance, so their order, and the trips, can change with the survey's direction.
+- A stretch with no worn tread is ranked, but gets no trip, whatever its climb.
+- The crew walks the whole of each stretch that it repairs. A trip lists its stretches in trail order.
+- Times are rounded up, and print as decimal hours.
+- A stretch that's too much for one trip is listed only if its turn came before the trips ran out.
+- Blank lines are skipped.

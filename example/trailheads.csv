@@ -1,0 +1,3 @@
+name,distance_m,approach_min
+Mill Gap,0,0
+Ford Road,9000,20
