@@ -20,7 +20,9 @@ Finds the steep, poorly drained stretches of a surveyed trail, and groups the wo
     rank   from_m     to_m     risk  climb_m  steep_m  fall_line_m  worn_m  hours  walking  trailhead
        1  7020.00  7420.00  1820.00   62.000   400.00       400.00  400.00  10.02     1.86  Ford Road
 
-It exits with 1 for a bad file, 2 for a bad option (see `plan --help`), and 3 if output was lost.
+Ranks 2 to 4 are long, gentle climbs with no drain. They have no worn tread, so they get no trip.
+
+The command exits with 1 for a bad file, 2 for a bad option (see `plan --help`), and 3 if output was lost.
 
 ## The files
 All three are CSV with a header. Distances are meters along the trail as on a map, in whole
