@@ -1,6 +1,8 @@
 // Groups jobs into trips. Every number here is a time in milliseconds. A place is the time that it
 // takes to walk there from the start of the trail and back, so the difference between two places is
 // the round trip between them.
+import sorted/numbers
+import ./shortlist { Effort, Shortlist }
 
 pub data Job { from: Int, to: Int, repair: Size } where from <= to
 
@@ -41,35 +43,90 @@ fn Base.walk(self, from: Int, to: Int) -> Int { @approach + max(to, @at) - min(f
 
 fn Base.time_alone(self, job: Job) -> Int { @walk(job.from, job.to) + job.repair }
 
-fn Base.jobs_in_reach(self, jobs: [Job], limit: Int) -> List<Size> {
-  var found = List<Size>()
-  for index, job in jobs {
-    if @time_alone(job) <= limit { found.push(index) }
-  }
-
-  found
+fn Base.effort(self, from: Int, to: Int, repair: Size) -> Effort {
+  Effort { behind: max(@at - from, 0), ahead: max(to - @at, 0), repair }
 }
 
-// Makes a trip of each candidate in turn that's free and still fits.
+// `by_place` has the position of each job, in trail order.
+fn Base.jobs_in_reach(self, jobs: [Job], by_place: [u32], limit: Size) -> Shortlist {
+  on_trail = limit - @approach
+  first = by_place.partition_point(index => @at - jobs[index].from > on_trail)
+  end = by_place.partition_point(index => jobs[index].from - @at <= on_trail)
+  var found = by_place[first..end].filter(index => @time_alone(jobs[index]) <= limit)
+  numbers.sort_u32s(edit found)
+  Shortlist(found, on_trail, index => @effort(jobs[index].from, jobs[index].to, jobs[index].repair))
+}
+
+// A base in trail order, with the best base up to it for a job that lies ahead, and the best from
+// it on for a job that lies behind.
+data Post { at: Int, base: Size, best_behind: Size, best_ahead: Size }
+
+fn posts_of(bases: [Base]) -> List<Post> {
+  var posts = List.filled_by(bases.size, base => Post {
+    at: bases[base].at,
+    base,
+    best_behind: base,
+    best_ahead: base,
+  })
+
+  posts.sort_by_int(post => post.at)
+  for i in 1..posts.size {
+    at = posts[i].at
+    posts[i].best_behind = quicker(bases, posts[i - 1].best_behind, posts[i].base, at, at)
+  }
+
+  for i in reverse 1..posts.size {
+    at = posts[i - 1].at
+    posts[i - 1].best_ahead = quicker(bases, posts[i].best_ahead, posts[i - 1].base, at, at)
+  }
+
+  posts
+}
+
+// Returns whichever of two bases has the shorter walk over from..to, or the first in a tie.
+inline fn quicker(bases: [Base], a: Size, b: Size, from: Int, to: Int) -> Size {
+  if (bases[a].walk(from, to), a) <= (bases[b].walk(from, to), b) { a } else { b }
+}
+
+fn quickest_base(bases: [Base], posts: [Post], job: Job) -> Size {
+  var next = posts.partition_point(post => post.at < job.from)
+  var best = posts[max(next - 1, 0)].best_behind
+  while next < posts.size and posts[next].at < job.to {
+    best = quicker(bases, best, posts[next].base, job.from, job.to)
+    next += 1
+  }
+
+  quicker(bases, best, posts[min(next, posts.size - 1)].best_ahead, job.from, job.to)
+}
+
+// Makes a trip of each candidate in turn that's free and still fits. No job before `first_free` is.
 fn fill(
   jobs: [Job],
   bases: [Base],
   base: Size,
-  candidates: [Size],
+  edit candidates: Shortlist,
+  first_free: Size,
   limit: Size,
   edit is_taken: [Bool],
 ) -> Trip {
-  claim fits(result, jobs, bases, limit)
-  claim every index in 0..is_taken.size {
+  tested claim fits(result, jobs, bases, limit)
+  tested claim every index in 0..is_taken.size {
     Int(is_taken[index]) == Int((old is_taken)[index]) + visits(result, index)
   }
 
   var trip = Trip { base, jobs: [], walk: 0, repair: 0 }
   var low = bases[base].at, high = bases[base].at
-  for index in candidates {
+  var next: Size = candidates.jobs.partition_point(index => index < first_free)
+  while candidates.next_that_may_fit(next, bases[base].effort(low, high, trip.repair)) is some(at) {
     invariant every taken in trip.jobs { low <= jobs[taken].from and jobs[taken].to <= high }
 
-    if is_taken[index] { continue }
+    next = at + 1
+    index: Size = candidates.jobs[at]
+    if is_taken[index] {
+      candidates.strike_out(at)
+      continue
+    }
+
     job = jobs[index]
     (from, to) = (min(low, job.from), max(high, job.to))
     walk = bases[base].walk(from, to)
@@ -80,6 +137,7 @@ fn fill(
     trip.repair += job.repair
     trip.jobs.push(index)
     is_taken[index] = true
+    candidates.strike_out(at)
   }
 
   trip
@@ -89,13 +147,17 @@ fn fill(
 // that's quickest for it, and spends its spare time on the next ones that fit.
 pub fn schedule(jobs: [Job], bases: [Base], limit: Size, max_trips: Size) -> Schedule {
   require not bases.is_empty()
-  claim every trip in result.trips { fits(trip, jobs, bases, limit) }
-  claim every job in 0..jobs.size { result.trips.sum(trip => visits(trip, job)) <= 1 }
+  tested claim every trip in result.trips { fits(trip, jobs, bases, limit) }
+  tested claim every job in 0..jobs.size { result.trips.sum(trip => visits(trip, job)) <= 1 }
 
   var trips = List<Trip>(), oversized = List<Oversized>(), is_taken = List.filled(jobs.size, false)
 
+  posts = posts_of(bases)
+  var by_place = List.filled_by(jobs.size, index => u32(index))
+  by_place.sort_by_int(index => jobs[index].from)
+
   // Kept for each base once it's used, so that a trip needn't look through the whole trail.
-  var in_reach = Map<Size, List<Size>>()
+  var in_reach = Map<Size, Shortlist>()
   for index, job in jobs {
     invariant every each in 0..jobs.size {
       trips.sum(trip => visits(trip, each)) == Int(is_taken[each])
@@ -103,15 +165,16 @@ pub fn schedule(jobs: [Job], bases: [Base], limit: Size, max_trips: Size) -> Sch
 
     if trips.size == max_trips { break }
     if is_taken[index] { continue }
-    base = bases.find_min_by(each => each.time_alone(job)) else panic("there's a base")
+    base = quickest_base(bases, posts, job)
     if bases[base].time_alone(job) > limit {
       walk = bases[base].walk(job.from, job.to)
       oversized.push(Oversized { job: index, base, walk, repair: job.repair })
       continue
     }
 
-    candidates = in_reach.get_or_insert_by(base, () => bases[base].jobs_in_reach(jobs, limit))
-    trips.push(fill(jobs, bases, base, candidates, limit, edit is_taken))
+    edit candidates =
+      in_reach.get_or_insert_by(base, () => bases[base].jobs_in_reach(jobs, by_place, limit))
+    trips.push(fill(jobs, bases, base, edit candidates, index, limit, edit is_taken))
   }
 
   Schedule { trips, oversized }

@@ -76,3 +76,52 @@ test "every schedule keeps the rules" (seed: u32) {
   expect oversized.map(each => Int(each.job))
     == List.filled_by(reached, index => index).filter(index => not is_possible[index])
 }
+
+// The plain scheduler, which tries every base for each trip, and every job for each space in it.
+fn plain_schedule(jobs: [Job], bases: [Base], limit: Size, max_trips: Size) -> Schedule {
+  var made = Schedule { trips: [], oversized: [] }, is_taken = List.filled(jobs.size, false)
+  for first, urgent in jobs {
+    if made.trips.size == max_trips { break }
+    if is_taken[first] { continue }
+    base = bases.find_min_by(each => time_on_foot(each, [urgent])) else panic("there's a base")
+    alone = time_on_foot(bases[base], [urgent])
+    if alone > limit {
+      walk = alone - urgent.repair
+      made.oversized.push(Oversized { job: first, base, walk, repair: urgent.repair })
+      continue
+    }
+
+    var chosen = List<Size>(), visited = List<Job>()
+    for index, each in jobs {
+      if is_taken[index] or time_on_foot(bases[base], visited + [each]) > limit { continue }
+      chosen.push(index)
+      visited.push(each)
+      is_taken[index] = true
+    }
+
+    repair = visited.sum(each => each.repair)
+    walk = time_on_foot(bases[base], visited) - repair
+    made.trips.push(Trip { base, jobs: chosen, walk, repair })
+  }
+
+  made
+}
+
+// Times are nearly whole multiples of a unit, so that ties and near misses are common. With a large
+// unit, a miss is by less than one of the shortlist's ticks.
+test "matches the plain scheduler" (seed: u32) {
+  var rng = random.new(seed)
+  (unit, jitter) = ([1, 1000, 1 << 30][rng.below(3)], 1 + rng.below(2))
+  jobs = List.filled_by(rng.below(100), _ => {
+    from = unit * rng.below(60) + rng.below(jitter)
+    job(from, from + unit * rng.below(8), unit * rng.below(20) + rng.below(jitter))
+  })
+
+  bases = List.filled_by(1 + rng.below(8), _ => Base {
+    at: unit * rng.below(70),
+    approach: unit * rng.below(9),
+  })
+
+  (limit, max_trips) = (unit * rng.below(70), rng.below(60))
+  expect schedule(jobs, bases, limit, max_trips) == plain_schedule(jobs, bases, limit, max_trips)
+}
