@@ -1,0 +1,50 @@
+// Returns whether the fast path took the text. If it did, the plain reader has to agree.
+fn is_taken(text: Str) -> Bool {
+  found = quick_drains(text) else return false
+  expect found == plain_drains(text)
+  true
+}
+
+test is_taken {
+  "distance_m\n"                                  => true
+  "distance_m\n0\n12.5\n4265000.25\n7"            => true
+  "\u{feff}distance_m,kind\r\n1.25,dip\r\n2,\r\n" => true
+  "kind,distance_m,by\nwater bar,3.5,Zoë\n"       => true
+  "distance_m\n1.255\n"                           => false
+  "distance_m\n-1\n"                              => false
+  "distance_m,kind\n1,\"a\n2,b\"\n"               => false
+  "distance_m,kind\n1\n"                          => false
+  "distance_m,distance_m\n1,2\n"                  => false
+}
+
+test "agrees with the plain reader after any one character is changed, added or removed" {
+  text = each("distance_m\n1.5\n22.75\n", "a,distance_m,b\r\nx,10.25,y\r\n,3,\r\nz,4,w")
+  for at in 0..text.size {
+    _ = is_taken(text[..at] + text[at + 1..])
+    for added in [
+      "0",
+      ".",
+      ",",
+      "\"",
+      "\r",
+      "\n",
+      " ",
+      "\t",
+      "-",
+      "+",
+      "e",
+      "_",
+      "\u{0}",
+      "\u{feff}",
+    ] {
+      _ = is_taken(text[..at] + added + text[at + 1..])
+      _ = is_taken(text[..at] + added + text[at..])
+    }
+  }
+}
+
+test "takes ordinary files of any length" (places: List<u32>, ends_with_cr: Bool) {
+  ending = if ends_with_cr { "\r\n" } else { "\n" }
+  lines = places.map(place => "dip,{meters(place).without_trailing_zeros()}{ending}")
+  expect is_taken("kind,distance_m{ending}" + lines.join(""))
+}
