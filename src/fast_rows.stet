@@ -2,7 +2,7 @@
 // digits before each point. It gives up on anything else, and leaves that row to `rows.read`.
 import masks
 import ./rows { Column }
-import ./survey { Columns, Measurement }
+import ./survey { Block, Measurement, block_rows }
 
 // A row has to end within `row_bytes`. The rest of its window is slack for loads of eight bytes.
 const row_bytes = 64
@@ -63,10 +63,11 @@ inline fn Cursor.read_cell(edit self, window: [u8], column: Column) -> Int {
   units
 }
 
-// Adds the rows at the start of `text` for as long as they suit, and returns their size in bytes.
-pub simd fn read(text: [u8], edit columns: Columns) -> Size {
+// Adds the rows at the start of `text` for as long as they suit and there's room, and returns their
+// size in bytes.
+pub simd fn read(text: [u8], edit block: Block) -> Size {
   var at: Size = 0
-  while at + window_bytes <= text.size {
+  while at + window_bytes <= text.size and block.size < block_rows {
     window = text[at..at + window_bytes]
     var cursor = Cursor { marks: masks.bitmask_x64(k => not window[k].is_digit()) }
     distance = cursor.read_cell(window, :distance_m)
@@ -76,7 +77,7 @@ pub simd fn read(text: [u8], edit columns: Columns) -> Size {
     aspect = cursor.read_cell(window, :aspect_deg)
     if not cursor.is_good { break }
 
-    columns.push(Measurement {
+    block.push(Measurement {
       distance: u32(distance),
       height: i32(height),
       bearing: u16(bearing),

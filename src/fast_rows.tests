@@ -3,7 +3,7 @@ import random
 // Returns whether the fast path took the text's first row. Whatever it takes has to be whole lines,
 // which the plain reader reads the same way.
 fn is_taken(text: [u8]) -> Bool {
-  var fast = Columns(), plain = Columns()
+  var fast = Block {}, plain = Block {}
   size = read(concat([text, "9".repeat(window_bytes)]), edit fast)
   if size > 0 {
     expect text[size - 1] == '\n'

@@ -5,9 +5,10 @@ import system
 import ./crew { ClimbRate, Crew, Hours, RepairRate, WalkSpeed }
 import ./places { Trailhead }
 import ./plan
+import ./profile { Gauge, Profile }
 import ./report
 import ./stretches
-import ./survey { Distance, Survey }
+import ./survey { Block }
 import ./survey_file
 import ./tread { Angle, Grade, Thresholds }
 
@@ -47,7 +48,7 @@ PlanOptions is cli.Cli {
 
 type BadInput { message: Text }
 
-fn read_survey(file: cli.FileOrDash) -> Survey {
+fn read_survey(file: cli.FileOrDash) -> List<Block> {
   survey_file.read(io.reader_or_stdin(file.path())) catch e {
     fail match e {
       io.Error(error) => BadInput { message: "{error.unquoted()}" }
@@ -56,18 +57,22 @@ fn read_survey(file: cli.FileOrDash) -> Survey {
   }
 }
 
+fn measure(file: cli.FileOrDash, blocks: [Block], gauge: Gauge) -> Profile {
+  profile.of(blocks, gauge) catch e { fail BadInput { message: "{file}: {e}" } }
+}
+
 fn read_text(file: cli.File) -> Text {
   io.read_text(file.path()) catch e { fail BadInput { message: "{e.unquoted()}" } }
 }
 
-fn read_drains(file: cli.File, trail: Survey) -> List<Distance> {
+fn read_drains(file: cli.File) -> List<Int> {
   text = read_text(file)
-  places.read_drains(text, trail) catch e { fail BadInput { message: "{file}: {e}" } }
+  places.read_drains(text) catch e { fail BadInput { message: "{file}: {e}" } }
 }
 
-fn read_trailheads(file: cli.File, trail: Survey) -> List<Trailhead> {
+fn read_trailheads(file: cli.File) -> List<Trailhead> {
   text = read_text(file)
-  found = places.read_trailheads(text, trail) catch e { fail BadInput { message: "{file}: {e}" } }
+  found = places.read_trailheads(text) catch e { fail BadInput { message: "{file}: {e}" } }
   if found.is_empty() {
     fail BadInput { message: "{file}: a plan needs at least one trailhead" }
   }
@@ -75,15 +80,44 @@ fn read_trailheads(file: cli.File, trail: Survey) -> List<Trailhead> {
   found
 }
 
+fn check_on_trail(file: cli.File, found: [Int], trail: Profile) {
+  places.check_on_trail(found, trail) catch e { fail BadInput { message: "{file}: {e}" } }
+}
+
+// Measuring the survey takes the places from the other files. But when several files are bad, the
+// one to blame is the first on the command line, so their problems wait until it's been measured.
+fn read_trail(
+  survey: cli.FileOrDash,
+  drains_file: cli.File,
+  trailheads_file: cli.File?,
+  thresholds: Thresholds,
+) -> (Profile, List<Trailhead>) {
+  blocks = read_survey(survey)
+  var drains = List<Int>(), trailheads = List<Trailhead>(), problem: BadInput? = none
+  {
+    drains = read_drains(drains_file)
+    if trailheads_file is some(file) { trailheads = read_trailheads(file) }
+  } catch e {
+    problem = e
+  }
+
+  stops = trailheads.map(trailhead => trailhead.at)
+  trail = measure(survey, blocks, Gauge(drains, stops, thresholds))
+  check_on_trail(drains_file, drains, trail)
+  if problem is some(e) { fail e }
+  if trailheads_file is some(file) { check_on_trail(file, stops, trail) }
+  (trail, trailheads)
+}
+
 fn run(options: Options) -> Text {
   thresholds = Thresholds { steep_grade: options.steep, fall_line_angle: options.fall_line }
   match options.command {
     :rank(survey, drains) => {
-      trail = read_survey(survey)
-      report.ranking(stretches.rank(trail, read_drains(drains, trail), thresholds))
+      (trail, _) = read_trail(survey, drains, none, thresholds)
+      report.ranking(stretches.rank(trail))
     }
-    :plan(survey, drains, trailheads, given) => {
-      trail = read_survey(survey)
+    :plan(survey, drains, trailheads_file, given) => {
+      (trail, trailheads) = read_trail(survey, drains, trailheads_file, thresholds)
       crew = Crew {
         hours: given.hours,
         walk_speed: given.walk,
@@ -92,16 +126,7 @@ fn run(options: Options) -> Text {
         setup_minutes: given.setup,
       }
 
-      report.work_list(
-        plan.make(
-          trail,
-          read_drains(drains, trail),
-          read_trailheads(trailheads, trail),
-          thresholds,
-          crew,
-          given.trips,
-        )
-      )
+      report.work_list(plan.make(trail, trailheads, crew, given.trips))
     }
   }
 }

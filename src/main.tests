@@ -158,3 +158,14 @@ test "bad trailheads and options are refused" with scenarios {
     }
   })
 }
+
+test "of several bad files, the first is blamed" with scenarios {
+  with_tool(() => {
+    write_file("drains", "distance_m\n5\n50000000\n-1\n")
+    expect run_command("plan survey drains lost")
+      == refused("drains: 50000000.00 m is outside the survey, which is 0.00 to 1200.00 m")
+    write_file("survey", header)
+    expect run_command("plan survey lost heads")
+      == refused("survey: a survey needs at least two measurements")
+  })
+}

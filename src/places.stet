@@ -1,7 +1,8 @@
 // Reads the files that list places along the trail.
 import csv
 import ./fast_drains
-import ./survey { Distance, Survey, meters }
+import ./profile { Profile }
+import ./survey { Distance, meters }
 
 type Meters = Decimal(2)
 
@@ -13,8 +14,8 @@ data TrailheadRow { name: Text, distance_m: Meters, approach_min: u32 }
 DrainRow is csv.Csv
 TrailheadRow is csv.Csv
 
-// `approach_minutes` is the walk from the vehicle to the trail, one way.
-pub data Trailhead { name: Text, at: Distance, approach_minutes: u32 }
+// `at` is in centimeters. `approach_minutes` is the walk from the vehicle to the trail, one way.
+pub data Trailhead { name: Text, at: Int, approach_minutes: u32 }
 
 pub data OffTrail { place_cm: Int, start: Distance, end: Distance }
 
@@ -24,14 +25,12 @@ pub OffTrail is Shown {
   }
 }
 
-fn on_trail(place_cm: Int, trail: Survey) -> Distance {
-  claim if succeeds { trail.covers(result) }
-
-  if not trail.covers(place_cm) {
-    fail OffTrail { place_cm, start: trail.start(), end: trail.end() }
+// Fails with the first of the places that the survey doesn't cover.
+pub fn check_on_trail(places: [Int], trail: Profile) {
+  (start, end) = (trail.start(), trail.end())
+  if places.first_where(place => not (start <= place <= end)) is some(place_cm) {
+    fail OffTrail { place_cm, start, end }
   }
-
-  u32(place_cm)
 }
 
 fn plain_drains(text: Str) -> List<Int> {
@@ -53,15 +52,14 @@ fn quick_drains(text: Str) -> List<Int>? {
   found
 }
 
-pub fn read_drains(text: Str, trail: Survey) -> List<Distance> {
-  (quick_drains(text) else plain_drains(text)).map(place => on_trail(place, trail))
-}
+// Returns centimeters.
+pub fn read_drains(text: Str) -> List<Int> { quick_drains(text) else plain_drains(text) }
 
-pub fn read_trailheads(text: Str, trail: Survey) -> List<Trailhead> {
+pub fn read_trailheads(text: Str) -> List<Trailhead> {
   rows = csv.decode<TrailheadRow>(text, ',', csv.RecordOptions { trim_cells: true })
   rows.map(row => Trailhead {
     name: row.name,
-    at: on_trail(row.distance_m.units, trail),
+    at: row.distance_m.units,
     approach_minutes: row.approach_min,
   })
 }

@@ -1,6 +1,6 @@
 // What a total means, for proofs: visit every step of the trail, and add the part of it that lies
 // between two places. None of this is compiled.
-import ./survey { Measurement, Survey }
+import ./survey { Measurement }
 import ./tread { Thresholds, Totals }
 
 pub type Kind = climb | steep | fall_line | worn
@@ -38,35 +38,18 @@ pub spec fn share(a: Measurement, b: Measurement, query: Query) -> Int {
 }
 
 // The count over the steps that come before measurement `end`.
-pub spec fn up_to(trail: Survey, end: Int, query: Query) -> Int {
+pub spec fn up_to(trail: [Measurement], end: Int, query: Query) -> Int {
   decreases end
 
-  if end <= 0 or end >= trail.size() { return 0 }
-  up_to(trail, end - 1, query) + share(trail.at(end - 1), trail.at(end), query)
+  if end <= 0 or end >= trail.size { return 0 }
+  up_to(trail, end - 1, query) + share(trail[end - 1], trail[end], query)
 }
 
-pub spec fn total(trail: Survey, query: Query) -> Int { up_to(trail, trail.size() - 1, query) }
+pub spec fn total(trail: [Measurement], query: Query) -> Int { up_to(trail, trail.size - 1, query) }
 
-pub proof fn nothing_before(trail: Survey, end: Int, query: Query) {
-  require 0 <= end < trail.size(), trail.at(end).distance <= query.from
-  decreases end
-  claim up_to(trail, end, query) == 0
-
-  if end > 0 { nothing_before(trail, end - 1, query) }
-}
-
-pub proof fn nothing_after(trail: Survey, end: Int, query: Query) {
-  require 0 <= end < trail.size(), query.to <= trail.at(end).distance
-  decreases trail.size() - end
-  claim up_to(trail, end, query) == total(trail, query)
-
-  if end + 1 < trail.size() { nothing_after(trail, end + 1, query) }
-}
-
-pub spec fn is_walked_back(out: Survey, back: Survey, far_end: Int) -> Bool {
-  out.size() == back.size() and every i in 0..out.size() {
-    tread.is_mirror(out.at(i), back.at(out.size() - 1 - i), far_end)
-  }
+pub spec fn is_walked_back(out: [Measurement], back: [Measurement], far_end: Int) -> Bool {
+  out.size == back.size
+    and every i in 0..out.size { tread.is_mirror(out[i], back[out.size - 1 - i], far_end) }
 }
 
 pub spec fn mirrored(query: Query, far_end: Int) -> Query {
@@ -74,19 +57,37 @@ pub spec fn mirrored(query: Query, far_end: Int) -> Query {
 }
 
 // The first steps of the walk out count the same as the last steps of the walk back.
-pub proof fn same_both_ways(out: Survey, back: Survey, far_end: Int, end: Int, query: Query) {
-  require is_walked_back(out, back, far_end), 0 <= end < out.size()
+pub proof fn same_both_ways(
+  out: [Measurement],
+  back: [Measurement],
+  far_end: Int,
+  end: Int,
+  query: Query,
+) {
+  require is_walked_back(out, back, far_end), 0 <= end < out.size
   decreases end
   claim up_to(out, end, query)
     == total(back, mirrored(query, far_end))
-      - up_to(back, out.size() - 1 - end, mirrored(query, far_end))
+      - up_to(back, out.size - 1 - end, mirrored(query, far_end))
 
   if end > 0 {
     same_both_ways(out, back, far_end, end - 1, query)
-    other = out.size() - 1 - end
-    prove tread.is_mirror(out.at(end), back.at(other), far_end)
-    prove tread.is_mirror(out.at(end - 1), back.at(other + 1), far_end)
-    prove share(out.at(end - 1), out.at(end), query)
-      == share(back.at(other), back.at(other + 1), mirrored(query, far_end))
+    other = out.size - 1 - end
+    prove tread.is_mirror(out[end], back[other], far_end)
+    prove tread.is_mirror(out[end - 1], back[other + 1], far_end)
+    prove share(out[end - 1], out[end], query)
+      == share(back[other], back[other + 1], mirrored(query, far_end))
   }
+}
+
+pub proof fn direction_changes_no_total(
+  out: [Measurement],
+  back: [Measurement],
+  far_end: Int,
+  query: Query,
+) {
+  require is_walked_back(out, back, far_end), out.size > 0
+  claim total(out, query) == total(back, mirrored(query, far_end))
+
+  same_both_ways(out, back, far_end, out.size - 1, query)
 }

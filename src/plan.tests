@@ -1,22 +1,24 @@
 import random
 import ./crew { Hundredths, ms_per_hour }
 import ./plain
-import ./samples { across, any_place, rough_trail, survey_of }
+import ./samples { across, any_place, measured, rough_trail }
+import ./survey { Distance }
+import ./tread { Thresholds }
 import ./trips { Trip }
 
 const usual = Thresholds { steep_grade: 10, fall_line_angle: 30 }
 
 test "the climb back up to the trailhead counts" {
   // The trail drops 400 m in 4 km, and then 100 m in the last 100 m.
-  trail = survey_of([across(0, 500_000), across(400_000, 100_000), across(410_000, 0)])
+  trail =
+    measured([across(0, 500_000), across(400_000, 100_000), across(410_000, 0)], [400_000], usual)
   rim = Trailhead { name: "Rim", at: 0, approach_minutes: 15 }
 
   // That's 0.5 h of approach, 2.05 h of walking, 1.25 h of climbing and 2 h of work.
   enough = Crew { hours: 5.8, walk_speed: 4, climb_rate: 400, repair_rate: 50, setup_minutes: 0 }
-  expect make(trail, [400_000], [rim], usual, enough, 9).schedule.trips
+  expect make(trail, [rim], enough, 9).schedule.trips
     == [Trip { base: 0, jobs: [0], walk: 38 * ms_per_hour / 10, repair: 2 * ms_per_hour }]
-  expect make(trail, [400_000], [rim], usual, Crew { ..enough, hours: 5.79 }, 9).schedule.trips
-    == []
+  expect make(trail, [rim], Crew { ..enough, hours: 5.79 }, 9).schedule.trips == []
 }
 
 test "each trip fits when it's timed again from the measurements" (seed: u32) {
@@ -37,11 +39,12 @@ test "each trip fits when it's timed again from the measurements" (seed: u32) {
     setup_minutes: u16(rng.below(20)),
   }
 
-  plan = make(survey_of(measurements), drains, trailheads, usual, crew, 99)
+  trail = measured(measurements, drains, usual, trailheads.map(trailhead => trailhead.at))
+  plan = make(trail, trailheads, crew, 99)
   var repaired = List<Distance>()
   for trip in plan.schedule.trips {
     trailhead = plan.trailheads[trip.base]
-    var low = Int(trailhead.at), high = Int(trailhead.at), worn_cm = 0
+    var low = trailhead.at, high = trailhead.at, worn_cm = 0
     for job in trip.jobs {
       stretch = plan.repairs[job].stretch
       expect not repaired.has(stretch.from)

@@ -1,11 +1,24 @@
 // Surveys for the other tests.
 import random
-import ./survey { Columns, Distance, Height, Measurement, Survey }
+import ./profile { Gauge, Profile }
+import ./survey { Block, Distance, Height, Measurement, RowCount, block_rows }
+import ./tread { Thresholds }
 
-pub fn survey_of(measurements: [Measurement]) -> Survey {
-  var columns = Columns()
-  for measurement in measurements { columns.push(measurement) }
-  Survey(columns)
+pub fn blocks_of(measurements: [Measurement], rows: RowCount = block_rows) -> List<Block> {
+  measurements.chunks(rows).map(chunk => {
+    var block = Block {}
+    for measurement in chunk { block.push(measurement) }
+    block
+  })
+}
+
+pub fn measured(
+  measurements: [Measurement],
+  drains: [Int],
+  thresholds: Thresholds,
+  stops: [Int] = [],
+) -> Profile {
+  profile.of(blocks_of(measurements), Gauge(drains, stops, thresholds))
 }
 
 // The trail runs north here, across a hillside that falls to the east.
@@ -40,10 +53,10 @@ pub fn rough_trail(edit rng: random.Rng, size: Int, spacing: Int) -> List<Measur
 }
 
 // Half of these places are at a measurement, and the rest are anywhere.
-pub fn any_place(edit rng: random.Rng, trail: [Measurement]) -> Distance {
+pub fn any_place(edit rng: random.Rng, trail: [Measurement]) -> Int {
   if rng.below(2) == 0 { return trail[rng.below(trail.size)].distance }
   (start, end) = (Int(trail[0].distance), Int(trail[trail.size - 1].distance))
-  u32(start + rng.below(end - start + 1))
+  start + rng.below(end - start + 1)
 }
 
 // The same trail, as measured by someone who set out from `far_end` and walked the other way.

@@ -1,27 +1,21 @@
-// Cuts a trail into stretches, and ranks them.
-import ./survey { Distance, Survey }
-import ./totals
-import ./tread { Thresholds, Totals }
+// The stretches between a trail's cuts, and their ranking.
+import ./profile { Profile }
+import ./survey { Distance }
+import ./tread { Totals }
 
 pub data Stretch { from: Distance, to: Distance, totals: Totals }
 
-// Returns the stretches in trail order. The places may be in any order, and may repeat.
-pub fn cut_at(trail: Survey, places: [Distance], thresholds: Thresholds) -> List<Stretch> {
-  require places.all(place => trail.covers(place))
-
-  var ends: List<Distance> = [trail.start(), trail.end()]
-  ends.extend(places)
-  ends.sort()
-  ends.dedup()
-  List.filled_by(ends.size - 1, i => {
-    (from, to) = (ends[i], ends[i + 1])
-    Stretch { from, to, totals: totals.between(trail, from, to, thresholds) }
-  })
+// Stretches are numbered from 0, in trail order.
+pub inline fn at(trail: Profile, index: Int) -> Stretch {
+  (from, to) = (trail.cuts[index], trail.cuts[index + 1])
+  Stretch { from: from.at, to: to.at, totals: trail.between(from, to) }
 }
 
-// Returns the stretches between drains, with the highest risk first. Ties stay in trail order.
-pub fn rank(trail: Survey, drains: [Distance], thresholds: Thresholds) -> List<Stretch> {
-  var stretches = cut_at(trail, drains, thresholds)
-  stretches.sort_by_int(stretch => -stretch.totals.risk())
-  stretches
+// Returns the stretches' numbers, with the highest risk first. Ties stay in trail order.
+pub fn worst_first(trail: Profile) -> List<u32> {
+  var order = List.filled_by(trail.cuts.size - 1, index => u32(index))
+  order.sort_by_int(index => -at(trail, index).totals.risk())
+  order
 }
+
+pub fn rank(trail: Profile) -> List<Stretch> { worst_first(trail).map(index => at(trail, index)) }

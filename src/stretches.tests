@@ -1,23 +1,25 @@
 import random
-import ./samples { across, any_place, downhill, rough_trail, survey_of, walked_back }
+import ./survey { Measurement }
+import ./tread { Thresholds }
+import ./samples { across, any_place, downhill, rough_trail, measured, walked_back }
 
 const usual = Thresholds { steep_grade: 10, fall_line_angle: 30 }
 
-fn scores(stretches: [Stretch]) -> List<(Int, Int, Int)> {
-  stretches.map(stretch => (Int(stretch.from), Int(stretch.to), stretch.totals.risk()))
+fn scores(trail: [Measurement], drains: [Int], thresholds: Thresholds) -> List<(Int, Int, Int)> {
+  rank(measured(trail, drains, thresholds))
+    .map(stretch => (Int(stretch.from), Int(stretch.to), stretch.totals.risk()))
 }
 
 test "drains may be missing, unsorted, repeated or at the trail's ends" {
-  trail = survey_of([downhill(100, 0), downhill(600, 1000)])
-  expect scores(rank(trail, [], usual)) == [(100, 600, 2500)]
-  expect scores(rank(trail, [600, 300, 200, 300, 100], usual))
+  trail = [downhill(100, 0), downhill(600, 1000)]
+  expect scores(trail, [], usual) == [(100, 600, 2500)]
+  expect scores(trail, [600, 300, 200, 300, 100], usual)
     == [(300, 600, 1500), (100, 200, 500), (200, 300, 500)]
 }
 
 test "steep tread on the fall line outranks steep tread across it, and a level contour scores 0" {
-  trail = survey_of([across(0, 0), across(900, 0), downhill(1000, 200), downhill(1100, 0)])
-  expect scores(rank(trail, [900, 1000], usual))
-    == [(1000, 1100, 500), (900, 1000, 300), (0, 900, 0)]
+  trail = [across(0, 0), across(900, 0), downhill(1000, 200), downhill(1100, 0)]
+  expect scores(trail, [900, 1000], usual) == [(1000, 1100, 500), (900, 1000, 300), (0, 900, 0)]
 }
 
 test "surveying in the opposite direction changes no score" (seed: u32, thresholds: Thresholds) {
@@ -26,9 +28,8 @@ test "surveying in the opposite direction changes no score" (seed: u32, threshol
   far_end = out[out.size - 1].distance
   drains = List.filled_by(rng.below(20), _ => any_place(edit rng, out))
 
-  going = scores(rank(survey_of(out), drains, thresholds))
-  coming =
-    scores(rank(survey_of(walked_back(out, far_end)), drains.map(at => far_end - at), thresholds))
+  going = scores(out, drains, thresholds)
+  coming = scores(walked_back(out, far_end), drains.map(at => far_end - at), thresholds)
   expect going.sorted()
     == coming.map(((from, to, risk)) => (far_end - to, far_end - from, risk)).sorted()
 }

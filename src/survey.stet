@@ -22,47 +22,48 @@ pub data Measurement {
   aspect: Direction,   // the way that the hillside falls
 }
 
-// Measurements with a list for each field, which is how vectors load them.
-pub type Columns {
-  pub readonly distances: List<Distance> = [],
-  pub readonly heights: List<Height> = [],
-  pub readonly bearings: List<Direction> = [],
-  pub readonly slopes: List<Slope> = [],
-  pub readonly aspects: List<Direction> = [],
-}
-  claim @heights.size == @distances.size and @bearings.size == @distances.size
-  claim @slopes.size == @distances.size and @aspects.size == @distances.size
+// A block is small enough to stay in the nearest cache, from when it's parsed until it's totaled.
+pub const block_rows = 512
 
-pub fn Columns.new() -> Columns { Columns {} }
+// How many rows are worked on at a time. A column has room to load that many from any of its rows.
+pub const lanes = 16
+pub const column_size = block_rows + lanes
 
-pub fn Columns.push(edit self, measurement: Measurement) {
-  @distances.push(measurement.distance)
-  @heights.push(measurement.height)
-  @bearings.push(measurement.bearing)
-  @slopes.push(measurement.slope)
-  @aspects.push(measurement.aspect)
-}
+pub type RowCount = Int where 0 <= it <= block_rows
 
-pub fn Columns.extend(edit self, more: Columns) {
-  @distances.extend(more.distances)
-  @heights.extend(more.heights)
-  @bearings.extend(more.bearings)
-  @slopes.extend(more.slopes)
-  @aspects.extend(more.aspects)
+// Measurements in the order that they were taken, with an array for each field, which is how
+// vectors load them. What lies past `size` is left over from earlier use.
+pub data Block {
+  distances: [Distance; column_size] = [0; column_size],
+  heights: [Height; column_size] = [0; column_size],
+  bearings: [Direction; column_size] = [0; column_size],
+  slopes: [Slope; column_size] = [0; column_size],
+  aspects: [Direction; column_size] = [0; column_size],
+  size: RowCount = 0,
 }
 
-fn Columns.reverse(edit self) {
-  @distances.reverse()
-  @heights.reverse()
-  @bearings.reverse()
-  @slopes.reverse()
-  @aspects.reverse()
+pub inline fn Block.push(edit self, measurement: Measurement) {
+  require @size < block_rows
+
+  @distances[@size] = measurement.distance
+  @heights[@size] = measurement.height
+  @bearings[@size] = measurement.bearing
+  @slopes[@size] = measurement.slope
+  @aspects[@size] = measurement.aspect
+  @size += 1
 }
 
-pub type Survey { pub readonly columns: Columns }
-  claim @columns.distances.size >= 2
-  claim every i in 1..@columns.distances.size { @columns.distances[i - 1] < @columns.distances[i] }
-  claim @columns.distances.is_sorted()
+pub inline fn Block.at(self, index: Int) -> Measurement {
+  require 0 <= index < column_size
+
+  Measurement {
+    distance: @distances[index],
+    height: @heights[index],
+    bearing: @bearings[index],
+    slope: @slopes[index],
+    aspect: @aspects[index],
+  }
+}
 
 pub type SurveyError = too_short | out_of_order(before: Distance, after: Distance)
 
@@ -73,38 +74,6 @@ pub SurveyError is Shown {
       :out_of_order(before, after) =>
         "{meters(after)} m follows {meters(before)} m, but distances must all rise or all fall"
     }
-  }
-}
-
-// The distances may fall, as they do if the surveyor walked back along the same markers.
-pub fn Survey.new(take columns: Columns) -> Survey {
-  if columns.distances.size < 2 { fail SurveyError.too_short }
-  is_falling = columns.distances[0] > columns.distances[columns.distances.size - 1]
-  if is_falling { columns.reverse() }
-  for i in 1..columns.distances.size {
-    (a, b) = (columns.distances[i - 1], columns.distances[i])
-    if a >= b {
-      fail if is_falling { SurveyError.out_of_order(b, a) } else { SurveyError.out_of_order(a, b) }
-    }
-  }
-
-  Survey { columns }
-}
-
-pub fn Survey.size(self) -> Size { @columns.distances.size }
-pub fn Survey.start(self) -> Distance { @columns.distances[0] }
-pub fn Survey.end(self) -> Distance { @columns.distances[@size() - 1] }
-pub fn Survey.covers(self, place: Int) -> Bool { @start() <= place <= @end() }
-
-pub inline fn Survey.at(self, index: Int) -> Measurement {
-  require 0 <= index < @size()
-
-  Measurement {
-    distance: @columns.distances[index],
-    height: @columns.heights[index],
-    bearing: @columns.bearings[index],
-    slope: @columns.slopes[index],
-    aspect: @columns.aspects[index],
   }
 }
 

@@ -56,20 +56,10 @@ pub inline fn is_on_fall_line(a: Measurement, b: Measurement, thresholds: Thresh
   is_sloped & is_aligned
 }
 
-// Returns the totals for `length_cm` of a step, which is all of it unless a drain cuts it. Its
-// share of the climb is rounded up, so that a walk is never counted as easier than it is.
-pub fn part_of_step(
-  a: Measurement,
-  b: Measurement,
-  length_cm: u32,
-  thresholds: Thresholds,
-) -> Totals {
-  require 0 < length_cm <= run_cm(a, b)
-
-  steep_cm: Int = if is_steep(a, b, thresholds) { length_cm } else { 0 }
-  fall_line_cm: Int = if is_on_fall_line(a, b, thresholds) { length_cm } else { 0 }
-  climb_mm = (Int(rise_mm(a, b)) * length_cm).ceil_div(run_cm(a, b))
-  Totals { climb_mm, steep_cm, fall_line_cm, worn_cm: max(steep_cm, fall_line_cm) }
+pub fn whole_step(a: Measurement, b: Measurement, thresholds: Thresholds) -> Totals {
+  steep_cm: Int = if is_steep(a, b, thresholds) { run_cm(a, b) } else { 0 }
+  fall_line_cm: Int = if is_on_fall_line(a, b, thresholds) { run_cm(a, b) } else { 0 }
+  Totals { climb_mm: rise_mm(a, b), steep_cm, fall_line_cm, worn_cm: max(steep_cm, fall_line_cm) }
 }
 
 // Whether `back` is the same place as `out`, measured by someone who set out from `far_end`.
@@ -85,11 +75,8 @@ pub proof fn step_is_the_same_both_ways(
   back_a: Measurement,
   back_b: Measurement,
   far_end: Int,
-  length_cm: u32,
   thresholds: Thresholds,
 ) {
   require is_mirror(a, back_a, far_end), is_mirror(b, back_b, far_end)
-  require 0 < length_cm <= run_cm(a, b)
-  claim part_of_step(a, b, length_cm, thresholds)
-    == part_of_step(back_b, back_a, length_cm, thresholds)
+  claim whole_step(a, b, thresholds) == whole_step(back_b, back_a, thresholds)
 }

@@ -26,9 +26,3 @@ test falls {
   3499, 200, 500 => false
   3600, 0, 500   => true
 }
-
-test "part of a step gets its share, and tread that's both steep and downhill is worn once" {
-  totals = part_of_step(downhill(0, 1000), downhill(300, 0), 100, usual)
-  expect totals == Totals { climb_mm: 334, steep_cm: 100, fall_line_cm: 100, worn_cm: 100 }
-  expect totals.risk() == 634
-}

@@ -1,0 +1,57 @@
+// Checks that a survey's distances all rise or all fall, a piece at a time.
+import ./survey { Block, Distance, SurveyError }
+
+data Step { from: Distance, to: Distance }
+
+// Which way a survey runs isn't known until its end, so this keeps the step that would be blamed
+// either way. That's the one nearest to the start of the trail.
+pub type Order { first_not_rising: Step? = none, last_not_falling: Step? = none }
+
+pub fn Order.new() -> Order { Order {} }
+
+pub fn Order.of_step(from: Distance, to: Distance) -> Order {
+  Order {
+    first_not_rising: if from >= to { Step { from, to } } else { none },
+    last_not_falling: if from <= to { Step { from, to } } else { none },
+  }
+}
+
+pub fn Order.then(self, later: Order) -> Order {
+  Order {
+    first_not_rising: @first_not_rising else later.first_not_rising,
+    last_not_falling: later.last_not_falling else @last_not_falling,
+  }
+}
+
+// Whether each of `befores` is less than its partner in `afters`.
+simd fn all_rise(befores: [Distance], afters: [Distance]) -> Bool {
+  require befores.size == afters.size
+
+  var misses = u32(0)
+  for i in 0..befores.size { misses |= u32(befores[i] >= afters[i]) }
+  misses == 0
+}
+
+pub fn Order.of_block(block: Block) -> Order {
+  if block.size < 2 { return Order {} }
+  (froms, tos) = (block.distances[..block.size - 1], block.distances[1..block.size])
+  if all_rise(froms, tos) {
+    return Order.of_step(froms[froms.size - 1], tos[tos.size - 1])
+  }
+
+  if all_rise(tos, froms) { return Order.of_step(froms[0], tos[0]) }
+
+  var order = Order {}
+  for i in 0..froms.size { order = order.then(Order.of_step(froms[i], tos[i])) }
+  order
+}
+
+pub fn Order.is_falling(self) -> Bool { @first_not_rising is not none }
+
+pub fn Order.is_broken(self) -> Bool { @is_falling() and @last_not_falling is not none }
+
+// `first` and `last` are the whole survey's.
+pub fn Order.check(self, first: Distance, last: Distance) {
+  blamed = if first > last { @last_not_falling } else { @first_not_rising }
+  if blamed is some(step) { fail SurveyError.out_of_order(step.from, step.to) }
+}

@@ -1,0 +1,251 @@
+// Boils a survey down to its running totals at a few places, in one pass. The totals between any
+// two of those places then follow without the measurements.
+import sorted/numbers
+import ./order { Order }
+import ./plain_count { Kind, Query, field }
+import ./survey { Block, Distance, Measurement, SurveyError }
+import ./totals { RunningTotals }
+import ./tread { Thresholds, Totals }
+
+// This is checked as a gauge is made, which is once for each survey.
+type Rising = List<u32> where every i in 1..it.size { it[i - 1] < it[i] }
+
+// What to measure a survey by. `stops` has those of the places that aren't drains.
+pub type Gauge { places: Rising, stops: Rising, thresholds: Thresholds }
+
+// Leaves out any place that no survey could cover.
+fn in_order(places: [Int]) -> List<u32> {
+  var sorted: List<u32> = places.filter_map(place => Distance.of(place))
+  numbers.sort_u32s(edit sorted)
+  sorted.dedup()
+  sorted
+}
+
+// The places may be in any order, and may repeat.
+pub fn Gauge.new(drains: [Int], other_places: [Int], thresholds: Thresholds) -> Gauge {
+  var places = in_order(drains), stops = in_order(other_places)
+  stops.retain(stop => places.get(places.partition_point(drain => drain < stop)) != stop)
+  if not stops.is_empty() {
+    places.extend(stops)
+    numbers.sort_u32s(edit places)
+  }
+
+  Gauge { places, stops, thresholds }
+}
+
+// The totals from the survey's first measurement to a place. The place lies in the step from
+// `step_start`, and its exact climb is `climb_mm` plus `climb_rest` over that step's length.
+pub type Mark {
+  climb_mm: Int = 0,
+  pub readonly at: Distance,
+  step_start: Distance,
+  climb_rest: u32 = 0,
+  steep_cm: u32 = 0,
+  fall_line_cm: u32 = 0,
+  worn_cm: u32 = 0,
+}
+
+// Returns the totals from `a` to a place in the step from `a` to `b`.
+inline fn Mark.in_step(
+  a: Measurement,
+  b: Measurement,
+  at: Distance,
+  thresholds: Thresholds,
+) -> Mark {
+  length_cm = max(a.distance, at) - min(a.distance, at)
+  steep_cm = if tread.is_steep(a, b, thresholds) { length_cm } else { 0 }
+  fall_line_cm = if tread.is_on_fall_line(a, b, thresholds) { length_cm } else { 0 }
+  (climb, run_cm) = (Int(tread.rise_mm(a, b)) * length_cm, tread.run_cm(a, b))
+  Mark {
+    at,
+    step_start: a.distance,
+    climb_mm: climb / run_cm,
+    climb_rest: u32(climb % run_cm),
+    steep_cm,
+    fall_line_cm,
+    worn_cm: max(steep_cm, fall_line_cm),
+  }
+}
+
+inline fn Mark.after(self, earlier: Totals) -> Mark {
+  Mark {
+    ..self,
+    climb_mm: earlier.climb_mm + @climb_mm,
+    steep_cm: u32(earlier.steep_cm + @steep_cm),
+    fall_line_cm: u32(earlier.fall_line_cm + @fall_line_cm),
+    worn_cm: u32(earlier.worn_cm + @worn_cm),
+  }
+}
+
+// The climb of each step that's cut is rounded up. Dropping the earlier mark's rest does that for
+// its step, unless the two marks cut the same one.
+inline fn Mark.since(self, earlier: Mark) -> Totals {
+  shared_rest = if earlier.step_start == @step_start { earlier.climb_rest } else { 0 }
+  Totals {
+    climb_mm: @climb_mm - earlier.climb_mm + Int(@climb_rest > shared_rest),
+    steep_cm: @steep_cm - earlier.steep_cm,
+    fall_line_cm: @fall_line_cm - earlier.fall_line_cm,
+    worn_cm: @worn_cm - earlier.worn_cm,
+  }
+}
+
+// What's known of some neighboring measurements. The first mark is at the first of them, and the
+// others are at the gauge's places that have been reached since. Once the order is broken the
+// survey will be refused, so only `order` and `last` are kept up.
+type Span {
+  first: Measurement,
+  last: Measurement,
+  order: Order,
+  totals: Totals = Totals {},
+  marks: List<Mark>,
+  last_place_below: Int,  // These two are the gauge's places on either side of `first`.
+  first_place_above: Int,
+}
+
+fn Span.new(first: Measurement, gauge: Gauge) -> Span {
+  Span {
+    first,
+    last: first,
+    order: Order(),
+    marks: [Mark { at: first.distance, step_start: first.distance }],
+    last_place_below: gauge.places.partition_point(place => place < first.distance) - 1,
+    first_place_above: gauge.places.partition_point(place => place <= first.distance),
+  }
+}
+
+// Returns the next place that has no mark, if the survey has reached it by `distance`.
+inline fn Span.next_place(self, gauge: Gauge, distance: Distance) -> Distance? {
+  marked = @marks.size - 1
+  if @order.is_falling() {
+    place = try gauge.places.get(@last_place_below - marked)
+    if place >= distance { place } else { none }
+  } else {
+    place = try gauge.places.get(@first_place_above + marked)
+    if place <= distance { place } else { none }
+  }
+}
+
+fn Span.step_to(edit self, next: Measurement, gauge: Gauge) {
+  last = replace(edit @last, next)
+  @order = @order.then(Order.of_step(last.distance, next.distance))
+  if @order.is_broken() { return }
+
+  while @next_place(gauge, next.distance) is some(place) {
+    @marks.push(Mark.in_step(last, next, place, gauge.thresholds).after(@totals))
+  }
+
+  @totals = @totals.plus(tread.whole_step(last, next, gauge.thresholds))
+}
+
+// The span has to end at the block's first measurement.
+fn Span.cross(edit self, block: Block, gauge: Gauge, edit running: RunningTotals) {
+  require block.size > 0
+
+  @last = block.at(block.size - 1)
+  @order = @order.then(Order.of_block(block))
+  if @order.is_broken() { return }
+
+  running.count(block, gauge.thresholds)
+  step_ends = block.distances[1..block.size]
+  while @next_place(gauge, @last.distance) is some(place) {
+    row = if @order.is_falling() {
+      step_ends.partition_point(end => end > place)
+    } else {
+      step_ends.partition_point(end => end < place)
+    }
+
+    mark = Mark.in_step(block.at(row), block.at(row + 1), place, gauge.thresholds)
+    @marks.push(mark.after(@totals.plus(running.before(row))))
+  }
+
+  @totals = @totals.plus(running.before(block.size - 1))
+}
+
+// A survey, or a piece of one, as far as it has been read.
+pub type Tally { span: Span? = none }
+
+pub fn Tally.new() -> Tally { Tally {} }
+
+// `running` is only scratch space.
+pub fn Tally.add(edit self, block: Block, gauge: Gauge, edit running: RunningTotals) {
+  if block.size == 0 { return }
+  if edit @span is some(span) {
+    span.step_to(block.at(0), gauge)
+    span.cross(block, gauge, edit running)
+  } else {
+    var span = Span(block.at(0), gauge)
+    span.cross(block, gauge, edit running)
+    @span = span
+  }
+}
+
+// A whole survey's marks, in trail order. `cuts` are at its ends and at the drains between them,
+// and `stops` are at the gauge's other places.
+pub type Profile { pub readonly cuts: List<Mark>, stops: List<Mark>, was_falling: Bool }
+  where cuts.size >= 2
+
+// Removes and returns the marks at some rising places.
+fn remove_marks(edit marks: List<Mark>, places: [u32]) -> List<Mark> {
+  var removed = List<Mark>()
+  if places.is_empty() { return removed }
+  marks.retain(mark => {
+    is_removed = places.get(removed.size) == mark.at
+    if is_removed { removed.push(mark) }
+    not is_removed
+  })
+
+  removed
+}
+
+// The distances may fall, as they do if the surveyor walked back along the same markers.
+pub fn Tally.finish(take self, gauge: Gauge) -> Profile {
+  Span { first, last, order, totals: whole, marks: found, .. } =
+    (take @span) else fail SurveyError.too_short
+  order.check(first.distance, last.distance)
+  if first.distance == last.distance { fail SurveyError.too_short }
+
+  var marks = found
+  if marks[marks.size - 1].at != last.distance {
+    marks.push(Mark { at: last.distance, step_start: last.distance }.after(whole))
+  }
+
+  if order.is_falling() { marks.reverse() }
+  (start, end) = (marks[0].at, marks[marks.size - 1].at)
+  stops = remove_marks(edit marks, gauge.stops.filter(stop => start < stop < end))
+  Profile { cuts: marks, stops, was_falling: order.is_falling() }
+}
+
+pub fn of(blocks: [Block], gauge: Gauge) -> Profile {
+  tested claim if succeeds {
+    taken = blocks.flat_map(block => range_list(0, block.size).map(row => block.at(row)))
+    trail = if result.was_falling { taken.reversed() } else { taken }
+    every i in 1..result.cuts.size {
+      (from, to) = (result.cuts[i - 1], result.cuts[i])
+      every kind: Kind {
+        query = Query { kind, from: from.at, to: to.at, thresholds: gauge.thresholds }
+        field(result.between(from, to), kind) == plain_count.total(trail, query)
+      }
+    }
+  }
+
+  var tally = Tally(), running = RunningTotals()
+  for block in blocks { tally.add(block, gauge, edit running) }
+  tally.finish(gauge)
+}
+
+pub fn Profile.start(self) -> Distance { @cuts[0].at }
+pub fn Profile.end(self) -> Distance { @cuts[@cuts.size - 1].at }
+
+// `from` is the mark that's nearer to the start of the trail.
+pub inline fn Profile.between(self, from: Mark, to: Mark) -> Totals {
+  if @was_falling { from.since(to) } else { to.since(from) }
+}
+
+fn find_mark(marks: [Mark], place: Int) -> Mark? {
+  mark = try marks.get(marks.partition_point(each => each.at < place))
+  if mark.at == place { mark } else { none }
+}
+
+pub fn Profile.mark_at(self, place: Int) -> Mark {
+  find_mark(@stops, place) else find_mark(@cuts, place) else panic("the place was in the gauge")
+}
