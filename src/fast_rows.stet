@@ -63,11 +63,11 @@ inline fn Cursor.read_cell(edit self, window: [u8], column: Column) -> Int {
   units
 }
 
-// Adds the rows at the start of `text` for as long as they suit and there's room, and returns their
-// size in bytes.
-pub simd fn read(text: [u8], edit block: Block) -> Size {
+// Adds the rows in the first `size` bytes of `text`, for as long as they suit and there's
+// room, and returns their size in bytes.
+pub simd fn read(text: [u8], size: Size, edit block: Block) -> Size {
   var at: Size = 0
-  while at + window_bytes <= text.size and block.size < block_rows {
+  while at < size and at + window_bytes <= text.size and block.size < block_rows {
     window = text[at..at + window_bytes]
     var cursor = Cursor { marks: masks.bitmask_x64(k => not window[k].is_digit()) }
     distance = cursor.read_cell(window, :distance_m)
@@ -75,7 +75,7 @@ pub simd fn read(text: [u8], edit block: Block) -> Size {
     bearing = cursor.read_cell(window, :bearing_deg)
     slope = cursor.read_cell(window, :slope_pct)
     aspect = cursor.read_cell(window, :aspect_deg)
-    if not cursor.is_good { break }
+    if not cursor.is_good or at + cursor.at > size { break }
 
     block.push(Measurement {
       distance: u32(distance),

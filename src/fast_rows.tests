@@ -4,7 +4,7 @@ import random
 // which the plain reader reads the same way.
 fn is_taken(text: [u8]) -> Bool {
   var fast = Block {}, plain = Block {}
-  size = read(concat([text, "9".repeat(window_bytes)]), edit fast)
+  size = read(concat([text, "9".repeat(window_bytes)]), text.size, edit fast)
   if size > 0 {
     expect text[size - 1] == '\n'
     for line in text[..size - 1].split('\n') { plain.push(rows.read(line.trim())) }
@@ -59,4 +59,9 @@ test "takes ordinary rows of any precision" (seed: u32) {
 
     expect is_taken(cells.join(",") + "\n")
   }
+}
+
+test "what follows the text isn't taken for the end of its last row" {
+  var block = Block {}
+  expect read("1,2,3,4,56\n".repeat(9), 20, edit block) == 11
 }

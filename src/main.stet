@@ -8,8 +8,7 @@ import ./plan
 import ./profile { Gauge, Profile }
 import ./report
 import ./stretches
-import ./survey { Block }
-import ./survey_file
+import ./survey_file { Survey }
 import ./tread { Angle, Grade, Thresholds }
 
 // Finds the stretches of a surveyed trail that are most at risk of erosion.
@@ -48,8 +47,8 @@ PlanOptions is cli.Cli {
 
 type BadInput { message: Text }
 
-fn read_survey(file: cli.FileOrDash) -> List<Block> {
-  survey_file.read(io.reader_or_stdin(file.path())) catch e {
+fn open_survey(file: cli.FileOrDash) -> Survey {
+  survey_file.open(file.path()) catch e {
     fail match e {
       io.Error(error) => BadInput { message: "{error.unquoted()}" }
       else => BadInput { message: "{file}: {e}" }
@@ -57,8 +56,13 @@ fn read_survey(file: cli.FileOrDash) -> List<Block> {
   }
 }
 
-fn measure(file: cli.FileOrDash, blocks: [Block], gauge: Gauge) -> Profile {
-  profile.of(blocks, gauge) catch e { fail BadInput { message: "{file}: {e}" } }
+fn measure(file: cli.FileOrDash, survey: Survey, gauge: Gauge) -> Profile {
+  survey.measure(gauge) catch e {
+    fail match e {
+      io.Error(error) => BadInput { message: "{error.unquoted()}" }
+      else => BadInput { message: "{file}: {e}" }
+    }
+  }
 }
 
 fn read_text(file: cli.File) -> Text {
@@ -92,7 +96,7 @@ fn read_trail(
   trailheads_file: cli.File?,
   thresholds: Thresholds,
 ) -> (Profile, List<Trailhead>) {
-  blocks = read_survey(survey)
+  opened = open_survey(survey)
   var drains = List<Int>(), trailheads = List<Trailhead>(), problem: BadInput? = none
   {
     drains = read_drains(drains_file)
@@ -102,7 +106,7 @@ fn read_trail(
   }
 
   stops = trailheads.map(trailhead => trailhead.at)
-  trail = measure(survey, blocks, Gauge(drains, stops, thresholds))
+  trail = measure(survey, opened, Gauge(drains, stops, thresholds))
   check_on_trail(drains_file, drains, trail)
   if problem is some(e) { fail e }
   if trailheads_file is some(file) { check_on_trail(file, stops, trail) }

@@ -161,6 +161,16 @@ fn Span.cross(edit self, block: Block, gauge: Gauge, edit running: RunningTotals
   @totals = @totals.plus(running.before(block.size - 1))
 }
 
+fn Span.append(edit self, later: Span, gauge: Gauge) {
+  @step_to(later.first, gauge)
+  @last = later.last
+  @order = @order.then(later.order)
+  if @order.is_broken() { return }
+
+  for mark in later.marks[1..] { @marks.push(mark.after(@totals)) }
+  @totals = @totals.plus(later.totals)
+}
+
 // A survey, or a piece of one, as far as it has been read.
 pub type Tally { span: Span? = none }
 
@@ -176,6 +186,17 @@ pub fn Tally.add(edit self, block: Block, gauge: Gauge, edit running: RunningTot
     var span = Span(block.at(0), gauge)
     span.cross(block, gauge, edit running)
     @span = span
+  }
+}
+
+// Adds the piece of the survey that comes next.
+pub fn Tally.append(edit self, take later: Tally, gauge: Gauge) {
+  var next = (take later.span) else return
+  if edit @span is some(span) {
+    span.append(next, gauge)
+  } else {
+    next.marks.reserve_exact(gauge.places.size + 2 - next.marks.size)
+    @span = next
   }
 }
 

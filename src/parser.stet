@@ -1,0 +1,52 @@
+// Turns the lines of a survey file into blocks of measurements.
+import ./fast_rows
+import ./rows { RowError }
+import ./survey { Block, block_rows }
+
+pub data BadLine { number: Int, problem: RowError }
+
+pub BadLine is Shown {
+  fn text(self) -> Text { "line {@number}: {@problem}" }
+}
+
+// `other_lines` counts the lines so far that aren't in `block`.
+pub type Parser { block: Block = Block {}, other_lines: Int }
+
+// `lines_before` is how many lines come before the first that it will read.
+pub fn Parser.new(lines_before: Int) -> Parser { Parser { other_lines: lines_before } }
+
+pub fn Parser.line_count(self) -> Int { @other_lines + @block.size }
+
+// Reads the lines in `text[from..to]`, and passes on each block that they fill. The fast paths load
+// more than a line at a time, so it helps them if `text` goes on past `to`.
+pub fn Parser.read(edit self, text: [u8], from: Size, to: Size, add: fn(Block)) {
+  var at = from
+  while at < to {
+    at += fast_rows.read(text[at..], to - at, edit @block)
+    if @block.size == block_rows {
+      @flush(add)
+    } else if at < to {
+      // This is the line that the fast path stopped at.
+      end = at + text[at..to].find_or_end('\n')
+      @read_plainly(text[at..end].trim())
+      at = end + 1
+    }
+  }
+}
+
+fn Parser.read_plainly(edit self, line: [u8]) {
+  if line.is_empty() {
+    @other_lines += 1
+  } else {
+    @block.push(rows.read(line) catch problem {
+      fail BadLine { number: @line_count() + 1, problem }
+    })
+  }
+}
+
+// Passes on the rows that are waiting.
+pub fn Parser.flush(edit self, add: fn(Block)) {
+  if @block.size > 0 { add(@block) }
+  @other_lines += @block.size
+  @block.size = 0
+}

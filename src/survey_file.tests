@@ -1,0 +1,80 @@
+import decimal
+import random
+import system { FakeDisk, FakeStdin }
+import ./samples { any_place, measured, rough_trail }
+import ./survey { Measurement, SurveyError }
+import ./tread { Thresholds }
+
+with Fs, Disk, FileInfo, FileControl = FakeDisk.new(), Stdin = FakeStdin.new("")
+
+const header = "distance_m,height_m,bearing_deg,slope_pct,aspect_deg\n"
+const usual = Thresholds { steep_grade: 10, fall_line_angle: 30 }
+
+// Most lines are ordinary. The others are written in a way that some fast path gives up on.
+fn any_line(edit rng: random.Rng, at: Measurement) -> Text {
+  cells = [
+    decimal.text(at.distance, 2),
+    decimal.text(at.height, 3),
+    decimal.text(at.bearing, 1),
+    decimal.text(at.slope, 1),
+    decimal.text(at.aspect, 1),
+  ]
+
+  match rng.below(30) {
+    0 => cells.join(", ") + "\n"
+    1 => "\n" + cells.join(",") + "\r\n\r\n"
+    2 => cells.join(",") + "04\n"
+    3 => " ".repeat(rng.below(2000)) + cells.join(",") + "\n"
+    4 | 5 | 6 => cells.map(cell => cell.without_trailing_zeros()).join(",") + "\n"
+    else => cells.join(",") + "\n"
+  }
+}
+
+fn any_sizes(edit rng: random.Rng) -> Sizes {
+  Sizes { chunk_bytes: 1 + rng.below(600), least_piece_bytes: 1 + rng.below(900) }
+}
+
+fn measure(body: Str, gauge: Gauge, sizes: Sizes) -> Profile {
+  Fs.files["survey"] = copy (header + body).bytes
+  open("survey").measure(gauge, sizes)
+}
+
+test "a file gives the same totals however it's cut up" (seed: u32) {
+  var rng = random.new(seed)
+  trail = rough_trail(edit rng, 2 + rng.below(80), 50)
+  drains = List.filled_by(rng.below(30), _ => any_place(edit rng, trail))
+  taken = if rng.below(2) == 0 { copy trail } else { trail.reversed() }
+  body = taken.map(at => any_line(edit rng, at)).join("")
+  ending = rng.below(2)
+  expect measure(
+    body[..body.size - ending].trim_suffix("\r"),
+    Gauge(drains, [], usual),
+    any_sizes(edit rng),
+  ) == measured(taken, drains, usual)
+}
+
+test "the first bad line is blamed, even if the order broke before it" (seed: u32) {
+  var rng = random.new(seed)
+  lines = rough_trail(edit rng, 40, 50).map(at => any_line(edit rng, at))
+  before = lines[..rng.below(40)].join("").repeat(1 + rng.below(2))
+  body = before + "1,2,3\n" + lines.join("") + "x\n"
+  expect measure(body, Gauge([], [], usual), any_sizes(edit rng)) fails BadLine {
+    number: before.count("\n") + 2,
+    problem: :wrong_size,
+  }
+}
+
+test "the order is checked where pieces meet" {
+  sizes = Sizes { least_piece_bytes: each(1, 15, 25) }
+  distances = each([1, 2, 3, 2, 4], [4, 3, 2, 3, 1])
+  body = distances.map(meters => "{meters},0,0,0,0\n").join("")
+  (before, after) = (u32(100 * distances[2]), u32(100 * distances[3]))
+  expect measure(body, Gauge([250], [], usual), sizes) fails SurveyError.out_of_order(before, after)
+}
+
+test "a file that shrinks is refused" {
+  Fs.files["survey"] = copy (header + "0,0,0,0,0\n1,0,0,0,0\n2,0,0,0,0\n").bytes
+  opened = open("survey")
+  io.open_to_write("survey").resize(header.size + 20)
+  expect opened.measure(Gauge([], [], usual)) fails io.Error { reason: :busy, .. }
+}
