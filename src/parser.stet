@@ -2,6 +2,7 @@
 import ./fast_rows
 import ./rows { RowError }
 import ./survey { Block, block_rows }
+import ./vector_rows { VectorReader }
 
 pub data BadLine { number: Int, problem: RowError }
 
@@ -10,18 +11,21 @@ pub BadLine is Shown {
 }
 
 // `other_lines` counts the lines so far that aren't in `block`.
-pub type Parser { block: Block = Block {}, other_lines: Int }
+pub type Parser { vectors: Box<VectorReader>, block: Block = Block {}, other_lines: Int }
 
 // `lines_before` is how many lines come before the first that it will read.
-pub fn Parser.new(lines_before: Int) -> Parser { Parser { other_lines: lines_before } }
+pub fn Parser.new(lines_before: Int) -> Parser {
+  Parser { vectors: Box.of(VectorReader()), other_lines: lines_before }
+}
 
 pub fn Parser.line_count(self) -> Int { @other_lines + @block.size }
 
-// Reads the lines in `text[from..to]`, and passes on each block that they fill. The fast paths load
+// Reads the lines in `text[from..to]`, and passes them on in blocks. The fast paths load
 // more than a line at a time, so it helps them if `text` goes on past `to`.
 pub fn Parser.read(edit self, text: [u8], from: Size, to: Size, add: fn(Block)) {
   var at = from
   while at < to {
+    if @block.size == 0 { at += @vectors.read(text[at..], to - at, edit @block) }
     at += fast_rows.read(text[at..], to - at, edit @block)
     if @block.size == block_rows {
       @flush(add)
@@ -32,6 +36,8 @@ pub fn Parser.read(edit self, text: [u8], from: Size, to: Size, add: fn(Block)) 
       at = end + 1
     }
   }
+
+  @flush(add)
 }
 
 fn Parser.read_plainly(edit self, line: [u8]) {
@@ -44,8 +50,7 @@ fn Parser.read_plainly(edit self, line: [u8]) {
   }
 }
 
-// Passes on the rows that are waiting.
-pub fn Parser.flush(edit self, add: fn(Block)) {
+fn Parser.flush(edit self, add: fn(Block)) {
   if @block.size > 0 { add(@block) }
   @other_lines += @block.size
   @block.size = 0

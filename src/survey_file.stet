@@ -48,7 +48,6 @@ data Batch { lines_before: Int, text: List<u8> }
 fn Batch.parse(self) -> List<Block> {
   var blocks = List<Block>(), parser = Parser(@lines_before)
   parser.read(@text, 0, @text.size, block => blocks.push(block))
-  parser.flush(block => blocks.push(block))
   blocks
 }
 
@@ -134,7 +133,6 @@ fn Piece.measure(self, file: io.File, gauge: Gauge, chunk_bytes: Size) -> Readin
     return Reading { bad_line }
   }
 
-  parser.flush(block => tally.add(block, gauge, edit running))
   Reading { tally, line_count: parser.line_count() }
 }
 

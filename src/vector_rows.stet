@@ -1,0 +1,234 @@
+// The fastest path, for rows that have a layout. It goes over a block's worth of lines three times:
+// to find where they end, to put each one's digits in their places, and to turn those into numbers.
+import masks
+import cpu/simd512
+import ./layouts { Layout, digit_count, row_bytes }
+import ./survey { Block, RowCount, block_rows, full_turn, lanes, max_distance, max_slope }
+
+// Lines that are longer than a vector have no layout, so a block's lines end within this many
+// bytes.
+const window_bytes = block_rows * row_bytes
+
+const slot_bits = 14
+const max_layouts = 256
+
+// Some bytes fit any layout at all, so even one that hasn't been learned yet has to be real.
+const shortest = Layout.of("0,0,0,0,0\n") else panic("it's a row")
+
+// A slot holds the position in `layouts` of the last one whose punctuation hashed to it. That's
+// only a guess, as each row is checked against its layout.
+pub type VectorReader {
+  layouts: [Layout; max_layouts] = [shortest; max_layouts],
+  digits: [u8; block_rows * digit_count] = [0; block_rows * digit_count],
+  slots: [u8; 1 << slot_bits] = [0; 1 << slot_bits],
+  line_ends: [u16; block_rows + row_bytes] = [0; block_rows + row_bytes],
+  newest_layout: u8 = 0,
+}
+
+pub fn VectorReader.new() -> VectorReader { VectorReader {} }
+
+// Notes where each line ends, just past its LF, and returns how many it found.
+inline fn VectorReader.find_lines(edit self, text: [u8], size: Size) -> RowCount {
+  // A row's vector starts before its line's end, so this leaves room for it.
+  end = min(min(size, window_bytes), text.size - 2 * row_bytes)
+  var count: Size = 0, at: Size = 0
+  while at < end and count < block_rows {
+    var found = masks.bitmask_x64(k => text[at + k] == '\n')
+    more = found.count_ones()
+
+    // Most vectors have one or two, and it's quicker to note two than to ask which.
+    @line_ends[count] = u16(at + 1 + masks.first_set_bit(found))
+    found = masks.clear_first_set_bit(found)
+    @line_ends[count + 1] = u16(at + 1 + masks.first_set_bit(found))
+    for i in 2..more {
+      found = masks.clear_first_set_bit(found)
+      @line_ends[count + i] = u16(at + 1 + masks.first_set_bit(found))
+    }
+
+    count += more
+    at += row_bytes
+  }
+
+  while count > 0 and @line_ends[count - 1] > size { count -= 1 }
+  min(count, block_rows)
+}
+
+// Hashes the punctuation in the first `size` bytes of a row.
+inline fn slot_of(row: [u8; row_bytes], size: Int) -> Int {
+  marks = masks.bitmask_x64(k => row[k] < '0') <<% (-size & 63)
+  Int((marks *% 0x9e37_79b9_7f4a_7c15) >> (64 - slot_bits))
+}
+
+inline fn row_at(text: [u8], at: Size) -> [u8; row_bytes] {
+  require at + row_bytes <= text.size
+
+  var row = [u8(0); row_bytes]
+  for k in 0..row_bytes { row[k] = text[at + k] }
+  row
+}
+
+inline fn VectorReader.start_of(self, line: RowCount) -> Size {
+  if line == 0 { 0 } else { @line_ends[line - 1] }
+}
+
+// Puts the digits of lines `from..to` in their places, and returns the first whose layout isn't
+// known.
+inline fn VectorReader.place_digits(
+  edit self,
+  text: [u8],
+  from: RowCount,
+  to: RowCount,
+) -> RowCount {
+  var start = @start_of(from)
+  for line in from..to {
+    (row, end) = (row_at(text, start), Int(@line_ends[line]))
+    layout = @layouts[@slots[slot_of(row, end - start)]]
+    var values = [u8(0); row_bytes], placed = [u8(0); digit_count]
+    for k in 0..row_bytes { values[k] = row[k] -% layout.least[k] }
+    if masks.bitmask_x64(k => values[k] > layout.spread[k]) != 0 { return line }
+
+    for k in 0..digit_count { placed[k] = values[layout.picks[k] & 63] | layout.sign[k] }
+    for k in 0..digit_count { @digits[digit_count * line + k] = placed[k] }
+    start = end
+  }
+
+  to
+}
+
+// Returns false if the line has no layout.
+fn VectorReader.learn(edit self, text: [u8], line: RowCount) -> Bool {
+  (start, end) = (@start_of(line), Int(@line_ends[line]))
+  layout = Layout.of(text[start..end]) else return false
+  @newest_layout = @newest_layout +% 1
+  @layouts[@newest_layout] = layout
+  @slots[slot_of(row_at(text, start), end - start)] = @newest_layout
+  true
+}
+
+fn weights(high: i8) -> [i8; 64] {
+  var row = [i8(1); 64]
+  for k in 0..64 by 2 { row[k] = high }
+  row
+}
+
+const tens = weights(10)
+const hundreds = weights(100)
+
+// Returns the digits of four rows, joined in pairs. Each row has four lanes, of four pairs each.
+inline fn pairs_at(digits: [u8], at: Size) -> [u32; lanes] {
+  require at + 2 * row_bytes <= digits.size
+
+  first = simd512.mul_add_pairs_u8x64(row_at(digits, at), tens)
+  second = simd512.mul_add_pairs_u8x64(row_at(digits, at + row_bytes), tens)
+  var bytes = [u8(0); 64], words = [u32(0); lanes]
+  for k in 0..64 {
+    bytes[k] = u8.wrap(if k < 32 { first[k] } else { second[k - 32] })
+  }
+
+  for k in 0..lanes { words[k] = bytes.load_le32(4 * k) }
+  words
+}
+
+// Returns every other lane of two vectors, starting from lane 0 or 1.
+inline fn alternate(a: [u32; lanes], b: [u32; lanes], from: Int) -> [u32; lanes] {
+  var picked = [u32(0); lanes]
+  for k in 0..lanes {
+    picked[k] = if k < 8 { a[2 * k + from] } else { b[2 * k - lanes + from] }
+  }
+
+  picked
+}
+
+// Joins each lane's four pairs of digits into two numbers of four digits.
+inline fn fours_of(pairs: [u32; lanes]) -> [i16; 2 * lanes] {
+  var bytes = [u8(0); 64]
+  for k in 0..64 { bytes[k] = u8.wrap(pairs[k / 4] >> (8 * (k % 4))) }
+  simd512.mul_add_pairs_u8x64(bytes, hundreds)
+}
+
+inline fn eights_of(pairs: [u32; lanes]) -> [u32; lanes] {
+  fours = fours_of(pairs)
+  var eights = [u32(0); lanes]
+  for k in 0..lanes {
+    eights[k] = u32.wrap(i32(fours[2 * k]) * 10_000 + i32(fours[2 * k + 1]))
+  }
+
+  eights
+}
+
+// Returns the first and the second number of four digits in each lane.
+inline fn halves_of(pairs: [u32; lanes]) -> ([u32; lanes], [u32; lanes]) {
+  fours = fours_of(pairs)
+  var first = [u32(0); lanes], second = [u32(0); lanes]
+  for k in 0..lanes { first[k] = u16.wrap(fours[2 * k]) }
+  for k in 0..lanes { second[k] = u16.wrap(fours[2 * k + 1]) }
+  (first, second)
+}
+
+inline fn all_below(row: [u32; lanes], limit: u32) -> Bool {
+  claim if result {
+    every k in 0..lanes { row[k] < limit }
+  }
+
+  masks.bitmask_x16(k => row[k] >= limit) == 0
+}
+
+// What a height's sign adds to it.
+const negative = 10_000_000
+
+// Turns the digits of `lanes` rows into numbers, and returns false if any is out of its range.
+inline fn store_numbers(digits: [u8], first: Size, edit block: Block) -> Bool {
+  require first + lanes <= block_rows, digits.size == block_rows * digit_count
+
+  var rows = [[u32(0); lanes]; 4]
+  for j in 0..4 { rows[j] = pairs_at(digits, digit_count * (first + 4 * j)) }
+  (even_low, even_high) = (alternate(rows[0], rows[1], 0), alternate(rows[2], rows[3], 0))
+  (odd_low, odd_high) = (alternate(rows[0], rows[1], 1), alternate(rows[2], rows[3], 1))
+  distance_ends = eights_of(alternate(even_low, even_high, 0))
+  heights = eights_of(alternate(odd_low, odd_high, 0))
+  (distance_starts, bearings) = halves_of(alternate(even_low, even_high, 1))
+  (slopes, aspects) = halves_of(alternate(odd_low, odd_high, 1))
+
+  is_good = all_below(distance_starts, max_distance / 100_000_000)
+    and all_below(distance_ends, 100_000_000)
+    and all_below(heights, 2 * negative)
+    and all_below(bearings, full_turn + 1)
+    and all_below(slopes, max_slope + 1)
+    and all_below(aspects, full_turn + 1)
+  if not is_good { return false }
+
+  for k in 0..lanes {
+    block.distances[first + k] = distance_starts[k] * 100_000_000 + distance_ends[k]
+  }
+
+  for k in 0..lanes {
+    height = i32(heights[k])
+    block.heights[first + k] = if height >= negative { negative - height } else { height }
+  }
+
+  for k in 0..lanes { block.bearings[first + k] = u16(bearings[k]) }
+  for k in 0..lanes { block.slopes[first + k] = u16(slopes[k]) }
+  for k in 0..lanes { block.aspects[first + k] = u16(aspects[k]) }
+  true
+}
+
+// Fills an empty block with the rows in the first `size` bytes of `text`, for as long as they suit,
+// and returns their size in bytes.
+pub simd fn VectorReader.read(edit self, text: [u8], size: Size, edit block: Block) -> Size {
+  require block.size == 0
+
+  lines = @find_lines(text, size)
+  var rows: RowCount = 0
+  loop {
+    rows = @place_digits(text, rows, lines)
+    if rows == lines or not @learn(text, rows) { break }
+  }
+
+  @digits[digit_count * rows..digit_count * rows.round_up(lanes)].fill(0)
+  for first in 0..rows by lanes {
+    if not store_numbers(@digits, first, edit block) { break }
+    block.size = min(first + lanes, rows)
+  }
+
+  @start_of(block.size)
+}
