@@ -1,12 +1,13 @@
 // The command line: reads the options and the files, and prints a report.
 import cli
+import cores
 import io
 import system
 import ./crew { ClimbRate, Crew, Hours, RepairRate, WalkSpeed }
 import ./places { Trailhead }
 import ./plan
 import ./profile { Gauge, Profile }
-import ./report
+import ./report { Ranking, WorkList }
 import ./stretches
 import ./survey_file { Survey }
 import ./tread { Angle, Grade, Thresholds }
@@ -113,12 +114,21 @@ fn read_trail(
   (trail, trailheads)
 }
 
-fn run(options: Options) -> Text {
+// About how much of a report is made and written at a time.
+const part_bytes = 64 << 10
+
+// Makes the parts on all cores, and writes each as soon as its turn comes.
+inline fn print<Part: Any>(parts: [Part], text_of: concurrent fn(Part) -> List<u8>) {
+  _ = cores.fold(parts, :in_order, 0, text_of, (edit _, take text) => io.write_stdout(text))
+}
+
+fn run(options: Options) {
   thresholds = Thresholds { steep_grade: options.steep, fall_line_angle: options.fall_line }
   match options.command {
     :rank(survey, drains) => {
       (trail, _) = read_trail(survey, drains, none, thresholds)
-      report.ranking(stretches.rank(trail))
+      ranking = Ranking(trail)
+      print(ranking.parts(part_bytes), part => ranking.text(part))
     }
     :plan(survey, drains, trailheads_file, given) => {
       (trail, trailheads) = read_trail(survey, drains, trailheads_file, thresholds)
@@ -130,20 +140,20 @@ fn run(options: Options) -> Text {
         setup_minutes: given.setup,
       }
 
-      report.work_list(plan.make(trail, trailheads, crew, given.trips))
+      work_list = WorkList(plan.make(trail, trailheads, crew, given.trips))
+      print(work_list.parts(part_bytes), part => work_list.text(part))
     }
   }
 }
 
 fn main() -> u8 {
   options = cli.read<Options>("trailwork") catch e { return cli.report(e) }
-  output = run(options) catch e {
-    return io.report(1, "trailwork: {system.unquoted_line(e.message)}")
-  }
-
-  io.write_stdout(output) catch e {
-    if e.reason is :closed { return 141 }
-    return io.report(3, "trailwork: the output is incomplete: {e}")
+  run(options) catch e {
+    return match e {
+      BadInput(bad) => io.report(1, "trailwork: {system.unquoted_line(bad.message)}")
+      io.Error(error) if error.reason is :closed => 141
+      io.Error(error) => io.report(3, "trailwork: the output is incomplete: {error}")
+    }
   }
 
   0

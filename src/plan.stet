@@ -5,11 +5,20 @@ import ./profile { Mark, Profile }
 import ./stretches { Stretch }
 import ./trips { Base, Job, Schedule }
 
-// `rank` is the stretch's place in the whole ranking, counted from 1.
-pub data Repair { rank: Size, stretch: Stretch }
+// `rank` is the stretch's place in the whole ranking, counted from 1, and `stretch` is its number.
+pub data Repair { rank: u32, stretch: u32, worn_cm: u32 }
 
 // The schedule's jobs are positions in `repairs`, and its bases are positions in `trailheads`.
-pub data Plan { repairs: List<Repair>, trailheads: List<Trailhead>, schedule: Schedule }
+pub data Plan {
+  trail: Profile,
+  repairs: List<Repair>,
+  trailheads: List<Trailhead>,
+  schedule: Schedule,
+}
+
+pub inline fn Plan.stretch_of(self, job: Size) -> Stretch {
+  stretches.at(@trail, @repairs[job].stretch)
+}
 
 // Times a walk from the start of the trail and back, by way of each stop in turn.
 type Walk { stop: Mark, round_trip: Int = 0 }
@@ -41,7 +50,12 @@ fn round_trips(trail: Profile, trailheads: [Trailhead], crew: Crew) -> (List<Int
   (to_trailheads, to_cuts)
 }
 
-pub fn make(trail: Profile, take trailheads: List<Trailhead>, crew: Crew, max_trips: Size) -> Plan {
+pub fn make(
+  take trail: Profile,
+  take trailheads: List<Trailhead>,
+  crew: Crew,
+  max_trips: Size,
+) -> Plan {
   require not trailheads.is_empty()
 
   (to_trailheads, to_cuts) = round_trips(trail, trailheads, crew)
@@ -49,7 +63,12 @@ pub fn make(trail: Profile, take trailheads: List<Trailhead>, crew: Crew, max_tr
   for place, index in stretches.worst_first(trail) {
     stretch = stretches.at(trail, index)
     if stretch.totals.worn_cm == 0 { continue }
-    repairs.push(Repair { rank: place + 1, stretch })
+    repairs.push(Repair {
+      rank: u32(place + 1),
+      stretch: index,
+      worn_cm: u32(stretch.totals.worn_cm),
+    })
+
     jobs.push(Job {
       from: to_cuts[index],
       to: to_cuts[Int(index) + 1],
@@ -62,5 +81,10 @@ pub fn make(trail: Profile, take trailheads: List<Trailhead>, crew: Crew, max_tr
     approach: 2 * ms_per_minute * Int(trailheads[index].approach_minutes),
   })
 
-  Plan { repairs, trailheads, schedule: trips.schedule(jobs, bases, crew.limit_ms(), max_trips) }
+  Plan {
+    trail,
+    repairs,
+    trailheads,
+    schedule: trips.schedule(jobs, bases, crew.limit_ms(), max_trips),
+  }
 }

@@ -46,7 +46,7 @@ test "each trip fits when it's timed again from the measurements" (seed: u32) {
     trailhead = plan.trailheads[trip.base]
     var low = trailhead.at, high = trailhead.at, worn_cm = 0
     for job in trip.jobs {
-      stretch = plan.repairs[job].stretch
+      stretch = plan.stretch_of(job)
       expect not repaired.has(stretch.from)
       repaired.push(stretch.from)
       (low, high) = (min(low, Int(stretch.from)), max(high, Int(stretch.to)))

@@ -6,8 +6,9 @@ import ./samples { across, any_place, downhill, rough_trail, measured, walked_ba
 const usual = Thresholds { steep_grade: 10, fall_line_angle: 30 }
 
 fn scores(trail: [Measurement], drains: [Int], thresholds: Thresholds) -> List<(Int, Int, Int)> {
-  rank(measured(trail, drains, thresholds))
-    .map(stretch => (Int(stretch.from), Int(stretch.to), stretch.totals.risk()))
+  found = measured(trail, drains, thresholds)
+  ranked = worst_first(found).map(index => at(found, index))
+  ranked.map(stretch => (Int(stretch.from), Int(stretch.to), stretch.totals.risk()))
 }
 
 test "drains may be missing, unsorted, repeated or at the trail's ends" {
@@ -29,7 +30,7 @@ test "surveying in the opposite direction changes no score" (seed: u32, threshol
   drains = List.filled_by(rng.below(20), _ => any_place(edit rng, out))
 
   going = scores(out, drains, thresholds)
-  coming = scores(walked_back(out, far_end), drains.map(at => far_end - at), thresholds)
+  coming = scores(walked_back(out, far_end), drains.map(place => far_end - place), thresholds)
   expect going.sorted()
     == coming.map(((from, to, risk)) => (far_end - to, far_end - from, risk)).sorted()
 }
