@@ -32,6 +32,11 @@ pub fn Crew.repair_ms(self, worn_cm: Int) -> Size {
   Int(@setup_minutes) * ms_per_minute + time_ms(worn_cm, 100 * @repair_rate)
 }
 
-fn time_ms(amount: Int, per_hour: Int) -> Int {
+inline fn time_ms(amount: Int, per_hour: Int) -> Int {
+  // This is the same, and quicker, when the product fits in an Int.
+  if 0 <= amount < 1 << 40 {
+    return Int((u64(amount) * ms_per_hour).ceil_div(u64(per_hour)))
+  }
+
   amount.mul_div(ms_per_hour, per_hour, :ceiling) else panic("a survey's times fit in an Int")
 }

@@ -23,9 +23,15 @@ inline fn unit(places: Places) -> u64 { [u64(1), 10, 100, 1000][places] }
 inline fn digits_of(number: u64) -> (u64, Int) {
   require number < 100_000_000
 
+  if number < 10_000 {
+    four = u64(four_digits[Int(number)])
+    unused = (four | (1 << 24)).trailing_zeros() / 8
+    return ((four >> (8 * unused)) | zeros, 4 - unused)
+  }
+
   eight = u64(four_digits[Int(number / 10_000)]) | (u64(four_digits[Int(number % 10_000)]) << 32)
-  leading_zeros = (eight | (1 << 56)).trailing_zeros() / 8
-  ((eight >> (8 * leading_zeros)) | zeros, 8 - leading_zeros)
+  unused = (eight | (1 << 56)).trailing_zeros() / 8
+  ((eight >> (8 * unused)) | zeros, 8 - unused)
 }
 
 // Returns how many characters `add_number` needs for a number.

@@ -1,4 +1,5 @@
 // Turns ranked stretches and trailheads into times, and has them scheduled.
+import parallel
 import ./crew { Crew, ms_per_minute }
 import ./places { Trailhead }
 import ./profile { Mark, Profile }
@@ -8,7 +9,8 @@ import ./trips { Base, Job, Schedule }
 // `rank` is the stretch's place in the whole ranking, counted from 1, and `stretch` is its number.
 pub data Repair { rank: u32, stretch: u32, worn_cm: u32 }
 
-// The schedule's jobs are positions in `repairs`, and its bases are positions in `trailheads`.
+// The schedule's jobs are positions in `repairs`, which is in trail order, and its bases are
+// positions in `trailheads`.
 pub data Plan {
   trail: Profile,
   repairs: List<Repair>,
@@ -20,34 +22,79 @@ pub inline fn Plan.stretch_of(self, job: Size) -> Stretch {
   stretches.at(@trail, @repairs[job].stretch)
 }
 
-// Times a walk from the start of the trail and back, by way of each stop in turn.
-type Walk { stop: Mark, round_trip: Int = 0 }
+// Times a walk from the start of the trail and back, by way of each stop in turn. `ahead` has the
+// place and the position of each trailhead that it hasn't reached, with the nearest last.
+type Walk { stop: Mark, round_trip: Int = 0, ahead: List<(Int, Int)> }
 
-inline fn Walk.on_to(edit self, stop: Mark, trail: Profile, crew: Crew) -> Int {
+inline fn Walk.add_leg(edit self, stop: Mark, trail: Profile, crew: Crew) {
   @round_trip += crew.round_trip_ms(stop.at - @stop.at, trail.between(@stop, stop).climb_mm)
   @stop = stop
+}
+
+// Returns the round trip to a stop, and notes it in `bases` for each trailhead on the way.
+inline fn Walk.on_to(edit self, stop: Mark, trail: Profile, crew: Crew, edit bases: [Base]) -> Int {
+  while @ahead.last() is some((place, base)) and place <= stop.at {
+    @add_leg(trail.mark_at(place), trail, crew)
+    bases[base].at = @round_trip
+    @ahead.pop()
+  }
+
+  @add_leg(stop, trail, crew)
   @round_trip
 }
 
-// Returns the round trip to each trailhead, and to each cut that's at an end of a worn stretch.
-fn round_trips(trail: Profile, trailheads: [Trailhead], crew: Crew) -> (List<Int>, List<Int>) {
-  var to_trailheads = List.filled(trailheads.size, 0), to_cuts = List.filled(trail.cuts.size, 0)
-  var ahead = List.filled_by(trailheads.size, index => index)
-  ahead.sort_by_int(index => -trailheads[index].at)
+// The worn stretches, and the trailheads, as times. The repairs' ranks are still to be filled in.
+data Timed { repairs: List<Repair>, jobs: List<Job>, bases: List<Base> }
 
-  var walk = Walk { stop: trail.cuts[0] }, was_worn = false
-  for index, cut in trail.cuts {
-    while ahead.last() is some(next) and trailheads[next].at <= cut.at {
-      to_trailheads[next] = walk.on_to(trail.mark_at(trailheads[next].at), trail, crew)
-      ahead.pop()
-    }
+// A walk is timed from stop to stop, and the stops are the trailheads and the ends of worn
+// stretches.
+fn timed(trail: Profile, trailheads: [Trailhead], crew: Crew) -> Timed {
+  var bases = trailheads.map(trailhead => Base {
+    at: 0,
+    approach: 2 * ms_per_minute * Int(trailhead.approach_minutes),
+  })
 
-    is_worn = index + 1 < trail.cuts.size and stretches.at(trail, index).totals.worn_cm > 0
-    if was_worn or is_worn { to_cuts[index] = walk.on_to(cut, trail, crew) }
-    was_worn = is_worn
+  var walk = Walk {
+    stop: trail.cuts[0],
+    ahead: List.filled_by(trailheads.size, index => (trailheads[index].at, index)),
   }
 
-  (to_trailheads, to_cuts)
+  walk.ahead.sort_by_int(((at, _)) => -at)
+
+  worn = stretches.worn(trail)
+  var repairs = List<Repair>(), jobs = List<Job>()
+  repairs.reserve_exact(worn.size)
+  jobs.reserve_exact(worn.size)
+  for job, index in worn {
+    if worn.get(job + 8) is some(soon) { stretches.prefetch(trail, soon) }
+    worn_cm = stretches.at(trail, index).totals.worn_cm
+    from = walk.on_to(trail.cuts[index], trail, crew, edit bases)
+    to = walk.on_to(trail.cuts[Int(index) + 1], trail, crew, edit bases)
+    repairs.push(Repair { rank: 0, stretch: index, worn_cm: u32(worn_cm) })
+    jobs.push(Job { from, to, repair: crew.repair_ms(worn_cm) })
+  }
+
+  _ = walk.on_to(trail.cuts[trail.cuts.size - 1], trail, crew, edit bases)
+  Timed { repairs, jobs, bases }
+}
+
+// Fills in each repair's rank, and returns the repairs' positions, worst first.
+fn rank(edit repairs: [Repair], ranking: [u32]) -> List<u32> {
+  // Whether a stretch is worn is hard to predict, so each is stored, and only a worn one is kept.
+  sound = u32(repairs.size)
+  var job_of = List.filled(ranking.size, sound)
+  for job, repair in repairs { job_of[repair.stretch] = u32(job) }
+  var worst_first = List.filled(repairs.size + 1, sound)
+  var ranks = List.filled(repairs.size + 1, sound)
+  var kept: Size = 0
+  for place, stretch in ranking {
+    (worst_first[kept], ranks[kept]) = (job_of[stretch], u32(place + 1))
+    kept += Int(job_of[stretch] != sound)
+  }
+
+  worst_first.truncate(kept)
+  for turn, job in worst_first { repairs[job].rank = ranks[turn] }
+  worst_first
 }
 
 pub fn make(
@@ -58,33 +105,11 @@ pub fn make(
 ) -> Plan {
   require not trailheads.is_empty()
 
-  (to_trailheads, to_cuts) = round_trips(trail, trailheads, crew)
-  var repairs = List<Repair>(), jobs = List<Job>()
-  for place, index in stretches.worst_first(trail) {
-    stretch = stretches.at(trail, index)
-    if stretch.totals.worn_cm == 0 { continue }
-    repairs.push(Repair {
-      rank: u32(place + 1),
-      stretch: index,
-      worn_cm: u32(stretch.totals.worn_cm),
-    })
-
-    jobs.push(Job {
-      from: to_cuts[index],
-      to: to_cuts[Int(index) + 1],
-      repair: crew.repair_ms(stretch.totals.worn_cm),
-    })
-  }
-
-  bases = List.filled_by(trailheads.size, index => Base {
-    at: to_trailheads[index],
-    approach: 2 * ms_per_minute * Int(trailheads[index].approach_minutes),
-  })
-
-  Plan {
-    trail,
-    repairs,
-    trailheads,
-    schedule: trips.schedule(jobs, bases, crew.limit_ms(), max_trips),
-  }
+  (ranking, times) =
+    parallel.both_complete(() => stretches.worst_first(trail), () => timed(trail, trailheads, crew))
+  Timed { repairs: unranked, jobs, bases } = take times
+  var repairs = unranked
+  worst_first = rank(edit repairs, ranking)
+  schedule = trips.schedule(jobs, worst_first, bases, crew.limit_ms(), max_trips)
+  Plan { trail, repairs, trailheads, schedule }
 }

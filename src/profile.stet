@@ -10,8 +10,9 @@ import ./tread { Thresholds, Totals }
 // This is checked as a gauge is made, which is once for each survey.
 type Rising = List<u32> where every i in 1..it.size { it[i - 1] < it[i] }
 
-// What to measure a survey by. `stops` has those of the places that aren't drains.
-pub type Gauge { places: Rising, stops: Rising, thresholds: Thresholds }
+// What to measure a survey by. `is_drain` has an item for each place.
+pub type Gauge { places: Rising, is_drain: List<Bool>, thresholds: Thresholds }
+  where is_drain.size == places.size
 
 // Leaves out any place that no survey could cover.
 fn in_order(places: [Int]) -> List<u32> {
@@ -30,7 +31,12 @@ pub fn Gauge.new(drains: [Int], other_places: [Int], thresholds: Thresholds) -> 
     numbers.sort_u32s(edit places)
   }
 
-  Gauge { places, stops, thresholds }
+  var is_drain = List.filled(places.size, true)
+  for stop in stops {
+    is_drain[places.partition_point(place => place < stop)] = false
+  }
+
+  Gauge { places, is_drain, thresholds }
 }
 
 // The totals from the survey's first measurement to a place. The place lies in the step from
@@ -89,15 +95,16 @@ inline fn Mark.since(self, earlier: Mark) -> Totals {
   }
 }
 
-// What's known of some neighboring measurements. The first mark is at the first of them, and the
-// others are at the gauge's places that have been reached since. Once the order is broken the
+// What's known of some neighboring measurements. The first cut is at the first of them, and each of
+// the gauge's places that has been reached since has a cut or a stop. Once the order is broken the
 // survey will be refused, so only `order` and `last` are kept up.
 type Span {
   first: Measurement,
   last: Measurement,
   order: Order,
   totals: Totals = Totals {},
-  marks: List<Mark>,
+  cuts: List<Mark>,
+  stops: List<Mark> = [],
   last_place_below: Int,  // These two are the gauge's places on either side of `first`.
   first_place_above: Int,
 }
@@ -107,22 +114,27 @@ fn Span.new(first: Measurement, gauge: Gauge) -> Span {
     first,
     last: first,
     order: Order(),
-    marks: [Mark { at: first.distance, step_start: first.distance }],
+    cuts: [Mark { at: first.distance, step_start: first.distance }],
     last_place_below: gauge.places.partition_point(place => place < first.distance) - 1,
     first_place_above: gauge.places.partition_point(place => place <= first.distance),
   }
 }
 
-// Returns the next place that has no mark, if the survey has reached it by `distance`.
+// Returns the position in the gauge of the next place that has no mark.
+inline fn Span.next_position(self) -> Int {
+  marked = @cuts.size - 1 + @stops.size
+  if @order.is_falling() { @last_place_below - marked } else { @first_place_above + marked }
+}
+
+// Returns that place, if the survey has reached it by `distance`.
 inline fn Span.next_place(self, gauge: Gauge, distance: Distance) -> Distance? {
-  marked = @marks.size - 1
-  if @order.is_falling() {
-    place = try gauge.places.get(@last_place_below - marked)
-    if place >= distance { place } else { none }
-  } else {
-    place = try gauge.places.get(@first_place_above + marked)
-    if place <= distance { place } else { none }
-  }
+  place = try gauge.places.get(@next_position())
+  is_reached = if @order.is_falling() { place >= distance } else { place <= distance }
+  if is_reached { place } else { none }
+}
+
+inline fn Span.add_next(edit self, mark: Mark, gauge: Gauge) {
+  if gauge.is_drain[@next_position()] { @cuts.push(mark) } else { @stops.push(mark) }
 }
 
 fn Span.step_to(edit self, next: Measurement, gauge: Gauge) {
@@ -131,7 +143,7 @@ fn Span.step_to(edit self, next: Measurement, gauge: Gauge) {
   if @order.is_broken() { return }
 
   while @next_place(gauge, next.distance) is some(place) {
-    @marks.push(Mark.in_step(last, next, place, gauge.thresholds).after(@totals))
+    @add_next(Mark.in_step(last, next, place, gauge.thresholds).after(@totals), gauge)
   }
 
   @totals = @totals.plus(tread.whole_step(last, next, gauge.thresholds))
@@ -155,7 +167,7 @@ fn Span.cross(edit self, block: Block, gauge: Gauge, edit running: RunningTotals
     }
 
     mark = Mark.in_step(block.at(row), block.at(row + 1), place, gauge.thresholds)
-    @marks.push(mark.after(@totals.plus(running.before(row))))
+    @add_next(mark.after(@totals.plus(running.before(row))), gauge)
   }
 
   @totals = @totals.plus(running.before(block.size - 1))
@@ -167,7 +179,8 @@ fn Span.append(edit self, later: Span, gauge: Gauge) {
   @order = @order.then(later.order)
   if @order.is_broken() { return }
 
-  for mark in later.marks[1..] { @marks.push(mark.after(@totals)) }
+  for cut in later.cuts[1..] { @cuts.push(cut.after(@totals)) }
+  for stop in later.stops { @stops.push(stop.after(@totals)) }
   @totals = @totals.plus(later.totals)
 }
 
@@ -195,7 +208,7 @@ pub fn Tally.append(edit self, take later: Tally, gauge: Gauge) {
   if edit @span is some(span) {
     span.append(next, gauge)
   } else {
-    next.marks.reserve_exact(gauge.places.size + 2 - next.marks.size)
+    next.cuts.reserve_exact(gauge.places.size + 2 - next.cuts.size)
     @span = next
   }
 }
@@ -205,35 +218,23 @@ pub fn Tally.append(edit self, take later: Tally, gauge: Gauge) {
 pub type Profile { pub readonly cuts: List<Mark>, stops: List<Mark>, was_falling: Bool }
   where cuts.size >= 2
 
-// Removes and returns the marks at some rising places.
-fn remove_marks(edit marks: List<Mark>, places: [u32]) -> List<Mark> {
-  var removed = List<Mark>()
-  if places.is_empty() { return removed }
-  marks.retain(mark => {
-    is_removed = places.get(removed.size) == mark.at
-    if is_removed { removed.push(mark) }
-    not is_removed
-  })
-
-  removed
-}
-
 // The distances may fall, as they do if the surveyor walked back along the same markers.
-pub fn Tally.finish(take self, gauge: Gauge) -> Profile {
-  Span { first, last, order, totals: whole, marks: found, .. } =
-    (take @span) else fail SurveyError.too_short
-  order.check(first.distance, last.distance)
-  if first.distance == last.distance { fail SurveyError.too_short }
+pub fn Tally.finish(take self) -> Profile {
+  var span = (take @span) else fail SurveyError.too_short
+  (first, last) = (span.first.distance, span.last.distance)
+  span.order.check(first, last)
+  if first == last { fail SurveyError.too_short }
 
-  var marks = found
-  if marks[marks.size - 1].at != last.distance {
-    marks.push(Mark { at: last.distance, step_start: last.distance }.after(whole))
+  if span.cuts[span.cuts.size - 1].at != last {
+    span.cuts.push(Mark { at: last, step_start: last }.after(span.totals))
   }
 
-  if order.is_falling() { marks.reverse() }
-  (start, end) = (marks[0].at, marks[marks.size - 1].at)
-  stops = remove_marks(edit marks, gauge.stops.filter(stop => start < stop < end))
-  Profile { cuts: marks, stops, was_falling: order.is_falling() }
+  if first > last {
+    span.cuts.reverse()
+    span.stops.reverse()
+  }
+
+  Profile { cuts: take span.cuts, stops: take span.stops, was_falling: first > last }
 }
 
 pub fn of(blocks: [Block], gauge: Gauge) -> Profile {
@@ -251,7 +252,7 @@ pub fn of(blocks: [Block], gauge: Gauge) -> Profile {
 
   var tally = Tally(), running = RunningTotals()
   for block in blocks { tally.add(block, gauge, edit running) }
-  tally.finish(gauge)
+  tally.finish()
 }
 
 pub fn Profile.start(self) -> Distance { @cuts[0].at }

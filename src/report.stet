@@ -162,6 +162,10 @@ fn WorkList.trips_text(self, span: Span) -> List<u8> {
   var out = Page(trip_bytes * (span.to - span.from)), rows = List<[Int; stretch_columns]>()
   if span.from == 0 { out.add(summary(@plan)) }
   for index in span.from..span.to {
+    if @plan.schedule.trips.get(index + 2) is some(soon) {
+      for job in soon.jobs { stretches.prefetch(@plan.trail, @plan.repairs[job].stretch) }
+    }
+
     trip = @plan.schedule.trips[index]
     out.add("\nTrip ")
     out.add_number(index + 1, 0)

@@ -34,3 +34,7 @@ test "surveying in the opposite direction changes no score" (seed: u32, threshol
   expect going.sorted()
     == coming.map(((from, to, risk)) => (far_end - to, far_end - from, risk)).sorted()
 }
+
+test "risks that are too large to share a key are ranked the same way" {
+  expect worst_first_of_huge([5, 1 << 57, 5, 0, 1 << 57]) == [1, 4, 0, 2, 3]
+}

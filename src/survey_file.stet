@@ -151,5 +151,5 @@ fn measure_file(file: io.File, start: Size, end: Size, gauge: Gauge, sizes: Size
     (edit all, take later) => all.append(later, gauge),
   )
 
-  (take whole.tally).finish(gauge)
+  (take whole.tally).finish()
 }

@@ -47,13 +47,27 @@ fn Base.effort(self, from: Int, to: Int, repair: Size) -> Effort {
   Effort { behind: max(@at - from, 0), ahead: max(to - @at, 0), repair }
 }
 
-// `by_place` has the position of each job, in trail order.
-fn Base.jobs_in_reach(self, jobs: [Job], by_place: [u32], limit: Size) -> Shortlist {
+// The order in which jobs are taken up, and each job's turn in it.
+data Queue { jobs: [u32], turns: List<u32> }
+
+fn Queue.new(jobs: [u32]) -> Queue {
+  var turns = List.filled(jobs.size, u32(0))
+  for turn, job in jobs { turns[job] = u32(turn) }
+  Queue { jobs, turns }
+}
+
+fn Base.jobs_in_reach(self, jobs: [Job], queue: Queue, limit: Size) -> Shortlist {
   on_trail = limit - @approach
-  first = by_place.partition_point(index => @at - jobs[index].from > on_trail)
-  end = by_place.partition_point(index => jobs[index].from - @at <= on_trail)
-  var found = by_place[first..end].filter(index => @time_alone(jobs[index]) <= limit)
+  first = jobs.partition_point(job => @at - job.from > on_trail)
+  end = jobs.partition_point(job => job.from - @at <= on_trail)
+  var found = List<u32>()
+  found.reserve_exact(end - first)
+  for index in first..end {
+    if @time_alone(jobs[index]) <= limit { found.push(queue.turns[index]) }
+  }
+
   numbers.sort_u32s(edit found)
+  for edit turn in found { turn = queue.jobs[turn] }
   Shortlist(found, on_trail, index => @effort(jobs[index].from, jobs[index].to, jobs[index].repair))
 }
 
@@ -99,13 +113,12 @@ fn quickest_base(bases: [Base], posts: [Post], job: Job) -> Size {
   quicker(bases, best, posts[min(next, posts.size - 1)].best_ahead, job.from, job.to)
 }
 
-// Makes a trip of each candidate in turn that's free and still fits. No job before `first_free` is.
+// Makes a trip of each candidate in turn that's free and still fits.
 fn fill(
   jobs: [Job],
   bases: [Base],
   base: Size,
   edit candidates: Shortlist,
-  first_free: Size,
   limit: Size,
   edit is_taken: [Bool],
 ) -> Trip {
@@ -116,7 +129,7 @@ fn fill(
 
   var trip = Trip { base, jobs: [], walk: 0, repair: 0 }
   var low = bases[base].at, high = bases[base].at
-  var next: Size = candidates.jobs.partition_point(index => index < first_free)
+  var next: Size = 0
   while candidates.next_that_may_fit(next, bases[base].effort(low, high, trip.repair)) is some(at) {
     invariant every taken in trip.jobs { low <= jobs[taken].from and jobs[taken].to <= high }
 
@@ -143,28 +156,35 @@ fn fill(
   trip
 }
 
-// The jobs come most urgent first. Each trip goes to the first job that's left, from the base
-// that's quickest for it, and spends its spare time on the next ones that fit.
-pub fn schedule(jobs: [Job], bases: [Base], limit: Size, max_trips: Size) -> Schedule {
-  require not bases.is_empty()
+// The jobs are in trail order, and `urgent_first` has the position of each. A trip goes to the most
+// urgent job that's left, from the base that's quickest for it, and spends its spare time on the
+// next ones that fit.
+pub fn schedule(
+  jobs: [Job],
+  urgent_first: [u32],
+  bases: [Base],
+  limit: Size,
+  max_trips: Size,
+) -> Schedule {
+  require not bases.is_empty(), jobs.is_sorted_by(job => job.from)
+  require urgent_first.size == jobs.size, urgent_first.all(index => index < jobs.size)
   tested claim every trip in result.trips { fits(trip, jobs, bases, limit) }
   tested claim every job in 0..jobs.size { result.trips.sum(trip => visits(trip, job)) <= 1 }
 
   var trips = List<Trip>(), oversized = List<Oversized>(), is_taken = List.filled(jobs.size, false)
-
-  posts = posts_of(bases)
-  var by_place = List.filled_by(jobs.size, index => u32(index))
-  by_place.sort_by_int(index => jobs[index].from)
+  (posts, queue) = (posts_of(bases), Queue(urgent_first))
 
   // Kept for each base once it's used, so that a trip needn't look through the whole trail.
   var in_reach = Map<Size, Shortlist>()
-  for index, job in jobs {
+  for turn, index in urgent_first {
     invariant every each in 0..jobs.size {
       trips.sum(trip => visits(trip, each)) == Int(is_taken[each])
     }
 
     if trips.size == max_trips { break }
+    if urgent_first.get(turn + 8) is some(soon) { jobs.prefetch(soon) }
     if is_taken[index] { continue }
+    job = jobs[index]
     base = quickest_base(bases, posts, job)
     if bases[base].time_alone(job) > limit {
       walk = bases[base].walk(job.from, job.to)
@@ -173,8 +193,8 @@ pub fn schedule(jobs: [Job], bases: [Base], limit: Size, max_trips: Size) -> Sch
     }
 
     edit candidates =
-      in_reach.get_or_insert_by(base, () => bases[base].jobs_in_reach(jobs, by_place, limit))
-    trips.push(fill(jobs, bases, base, edit candidates, index, limit, edit is_taken))
+      in_reach.get_or_insert_by(base, () => bases[base].jobs_in_reach(jobs, queue, limit))
+    trips.push(fill(jobs, bases, base, edit candidates, limit, edit is_taken))
   }
 
   Schedule { trips, oversized }

@@ -2,19 +2,33 @@ import random
 
 fn job(from: Int, to: Int, repair: Size) -> Job { Job { from, to, repair } }
 
+// Schedules jobs that come most urgent first, and answers with positions in that list.
+fn schedule_of(jobs: [Job], bases: [Base], limit: Size, max_trips: Size) -> Schedule {
+  positions = List.filled_by(jobs.size, index => index)
+  given_as = positions.sorted_by(index => jobs[index].from)
+  urgent_first = positions.sorted_by(index => given_as[index]).map(index => u32(index))
+  var made = schedule(given_as.map(index => jobs[index]), urgent_first, bases, limit, max_trips)
+  for edit trip in made.trips {
+    for edit index in trip.jobs { index = given_as[index] }
+  }
+
+  for edit alone in made.oversized { alone.job = given_as[alone.job] }
+  made
+}
+
 const middle = Base { at: 100, approach: 10 }
 
 test "a trip may use all of its time, and no more" {
   jobs = [job(120, 130, 60)]
-  expect schedule(jobs, [middle], 100, 9)
+  expect schedule_of(jobs, [middle], 100, 9)
     == Schedule { trips: [Trip { base: 0, jobs: [0], walk: 40, repair: 60 }], oversized: [] }
-  expect schedule(jobs, [middle], 99, 9)
+  expect schedule_of(jobs, [middle], 99, 9)
     == Schedule { trips: [], oversized: [Oversized { job: 0, base: 0, walk: 40, repair: 60 }] }
 }
 
 test "a job on the way adds no walking, and one on the base's other side does" {
   jobs = [job(140, 150, 20), job(70, 80, 10), job(110, 120, 10), job(95, 100, 5)]
-  expect schedule(jobs, [middle], 100, 9).trips == [
+  expect schedule_of(jobs, [middle], 100, 9).trips == [
     Trip { base: 0, jobs: [0, 2, 3], walk: 65, repair: 35 },
     Trip { base: 0, jobs: [1], walk: 40, repair: 10 },
   ]
@@ -22,7 +36,7 @@ test "a job on the way adds no walking, and one on the base's other side does" {
 
 test "a long approach makes a farther base the better one" {
   bases = [Base { at: 120, approach: 50 }, middle]
-  expect schedule([job(120, 130, 5)], bases, 100, 9).trips[0].base == 1
+  expect schedule_of([job(120, 130, 5)], bases, 100, 9).trips[0].base == 1
 }
 
 // Follows the crew to each end of each job, in trail order, and home. Each leg is walked one way,
@@ -48,7 +62,7 @@ test "every schedule keeps the rules" (seed: u32) {
   bases =
     List.filled_by(1 + rng.below(4), _ => Base { at: rng.below(320), approach: rng.below(30) })
   (limit, max_trips) = (rng.below(200), rng.below(20))
-  Schedule { trips, oversized } = schedule(jobs, bases, limit, max_trips)
+  Schedule { trips, oversized } = schedule_of(jobs, bases, limit, max_trips)
 
   is_possible = jobs.map(each => bases.any(base => time_on_foot(base, [each]) <= limit))
   var waiting = List.filled_by(jobs.size, index => index).filter(index => is_possible[index])
@@ -123,5 +137,5 @@ test "matches the plain scheduler" (seed: u32) {
   })
 
   (limit, max_trips) = (unit * rng.below(70), rng.below(60))
-  expect schedule(jobs, bases, limit, max_trips) == plain_schedule(jobs, bases, limit, max_trips)
+  expect schedule_of(jobs, bases, limit, max_trips) == plain_schedule(jobs, bases, limit, max_trips)
 }
