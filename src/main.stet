@@ -4,6 +4,7 @@ import cores
 import io
 import system
 import ./crew { ClimbRate, Crew, Hours, RepairRate, WalkSpeed }
+import ./fast_drains
 import ./places { Trailhead }
 import ./plan
 import ./profile { Gauge, Profile }
@@ -71,6 +72,7 @@ fn read_text(file: cli.File) -> Text {
 }
 
 fn read_drains(file: cli.File) -> List<Int> {
+  if fast_drains.read(file.path()) is some(found) { return found }
   text = read_text(file)
   places.read_drains(text) catch e { fail BadInput { message: "{file}: {e}" } }
 }

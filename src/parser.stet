@@ -20,18 +20,18 @@ pub fn Parser.new(lines_before: Int) -> Parser {
 
 pub fn Parser.line_count(self) -> Int { @other_lines + @block.size }
 
-// Reads the lines in `text[from..to]`, and passes them on in blocks. The fast paths load
-// more than a line at a time, so it helps them if `text` goes on past `to`.
-pub fn Parser.read(edit self, text: [u8], from: Size, to: Size, add: fn(Block)) {
-  var at = from
-  while at < to {
-    if @block.size == 0 { at += @vectors.read(text[at..], to - at, edit @block) }
-    at += fast_rows.read(text[at..], to - at, edit @block)
+// Reads the lines in `text[..size]`, and passes them on in blocks. The fast paths load
+// more than a line at a time, so it helps them if `text` goes on past them.
+pub fn Parser.read(edit self, text: [u8], size: Size, add: fn(Block)) {
+  var at: Size = 0
+  while at < size {
+    if @block.size == 0 { at += @vectors.read(text[at..], size - at, edit @block) }
+    at += fast_rows.read(text[at..], size - at, edit @block)
     if @block.size == block_rows {
       @flush(add)
-    } else if at < to {
+    } else if at < size {
       // This is the line that the fast path stopped at.
-      end = at + text[at..to].find_or_end('\n')
+      end = at + text[at..size].find_or_end('\n')
       @read_plainly(text[at..end].trim())
       at = end + 1
     }

@@ -1,6 +1,5 @@
 // Reads the files that list places along the trail.
 import csv
-import ./fast_drains
 import ./profile { Profile }
 import ./survey { Distance, meters }
 
@@ -33,27 +32,11 @@ pub fn check_on_trail(places: [Int], trail: Profile) {
   }
 }
 
-fn plain_drains(text: Str) -> List<Int> {
+// Returns centimeters.
+pub fn read_drains(text: Str) -> List<Int> {
   rows = csv.decode<DrainRow>(text, ',', csv.RecordOptions { trim_cells: true })
   rows.map(row => row.distance_m.units)
 }
-
-// The CSV library still judges the header, and reads any last line that has no ending.
-fn quick_drains(text: Str) -> List<Int>? {
-  body_start = 1 + try text.find('\n')
-  body_end = 1 + try text.find_last('\n')
-  header = text[..body_start]
-  if header.has('"') { return none }
-  names = header.trim_prefix("\u{feff}").trim_end().split(',').list()
-  wanted = try names.find_where(name => name == "distance_m")
-  last = plain_drains(header + text[body_end..]) catch _ { return none }
-  var found = try fast_drains.read(text.bytes[body_start..body_end], names.size, wanted)
-  found.extend(last)
-  found
-}
-
-// Returns centimeters.
-pub fn read_drains(text: Str) -> List<Int> { quick_drains(text) else plain_drains(text) }
 
 pub fn read_trailheads(text: Str) -> List<Trailhead> {
   rows = csv.decode<TrailheadRow>(text, ',', csv.RecordOptions { trim_cells: true })

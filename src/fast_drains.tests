@@ -1,7 +1,13 @@
+import system { FakeDisk }
+import ./survey { meters }
+
+with Fs, Disk, FileInfo, FileControl = FakeDisk.new()
+
 // Returns whether the fast path took the text. If it did, the plain reader has to agree.
-fn is_taken(text: Str) -> Bool {
-  found = quick_drains(text) else return false
-  expect found == plain_drains(text)
+fn is_taken(text: [u8]) -> Bool {
+  Fs.files["drains"] = copy text
+  found = read("drains", Sizes { chunk_bytes: 100, least_piece_bytes: 150 }) else return false
+  expect text.utf8() is some(valid) and found == places.read_drains(valid)
   true
 }
 
@@ -43,8 +49,14 @@ test "agrees with the plain reader after any one character is changed, added or 
   }
 }
 
-test "takes ordinary files of any length" (places: List<u32>, ends_with_cr: Bool) {
+test "takes ordinary files of any length" (drains: List<u32>, ends_with_cr: Bool) {
   ending = if ends_with_cr { "\r\n" } else { "\n" }
-  lines = places.map(place => "dip,{meters(place).without_trailing_zeros()}{ending}")
+  lines = drains.map(place => "dip,{meters(place).without_trailing_zeros()}{ending}")
   expect is_taken("kind,distance_m{ending}" + lines.join(""))
+}
+
+test "leaves a file that's missing, or isn't UTF-8, to the plain reader" {
+  expect read("lost") is none
+  expect not is_taken(concat(["distance_m,kind\n1,", [0xff], "\n"]))
+  expect not is_taken("distance_m\n1\r")
 }
