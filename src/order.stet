@@ -1,5 +1,7 @@
 // Checks that a survey's distances all rise or all fall, a piece at a time.
-import ./survey { Block, Distance, SurveyError }
+import masks
+import cpu/simd512
+import ./survey { Block, Distance, SurveyError, lanes }
 
 data Step { from: Distance, to: Distance }
 
@@ -23,23 +25,28 @@ pub fn Order.then(self, later: Order) -> Order {
   }
 }
 
-// Whether each of `befores` is less than its partner in `afters`.
-simd fn all_rise(befores: [Distance], afters: [Distance]) -> Bool {
-  require befores.size == afters.size
+type Way = rising | falling
 
-  var misses = u32(0)
-  for i in 0..befores.size { misses |= u32(befores[i] >= afters[i]) }
-  misses == 0
+// Whether all of a block's steps go one way. Its last vector may go past its last step.
+simd fn all_steps(block: Block, way: Way) -> Bool {
+  simd512.enable()
+  for first in 0..block.size - 1 by lanes {
+    (from, to) = if way is :rising { (first, first + 1) } else { (first + 1, first) }
+    misses = masks.bitmask_x16(k => block.distances[from + k] >= block.distances[to + k])
+    if misses != 0 { return first + misses.trailing_zeros() >= block.size - 1 }
+  }
+
+  true
 }
 
 pub fn Order.of_block(block: Block) -> Order {
   if block.size < 2 { return Order {} }
   (froms, tos) = (block.distances[..block.size - 1], block.distances[1..block.size])
-  if all_rise(froms, tos) {
+  if all_steps(block, :rising) {
     return Order.of_step(froms[froms.size - 1], tos[tos.size - 1])
   }
 
-  if all_rise(tos, froms) { return Order.of_step(froms[0], tos[0]) }
+  if all_steps(block, :falling) { return Order.of_step(froms[0], tos[0]) }
 
   var order = Order {}
   for i in 0..froms.size { order = order.then(Order.of_step(froms[i], tos[i])) }

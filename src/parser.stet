@@ -10,8 +10,12 @@ pub BadLine is Shown {
   fn text(self) -> Text { "line {@number}: {@problem}" }
 }
 
-// `other_lines` counts the lines so far that aren't in `block`.
-pub type Parser { vectors: Box<VectorReader>, block: Block = Block {}, other_lines: Int }
+// `other_lines` counts the lines so far that aren't in `block`. A box starts on a cache line.
+pub type Parser {
+  vectors: Box<VectorReader>,
+  block: Box<Block> = Box.of(Block {}),
+  other_lines: Int,
+}
 
 // `lines_before` is how many lines come before the first that it will read.
 pub fn Parser.new(lines_before: Int) -> Parser {

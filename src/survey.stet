@@ -25,9 +25,10 @@ pub data Measurement {
 // A block is small enough to stay in the nearest cache, from when it's parsed until it's totaled.
 pub const block_rows = 512
 
-// How many rows are worked on at a time. A column has room to load that many from any of its rows.
+// How many rows are worked on at a time. A column has room to load that many from any of its rows,
+// and is a whole number of cache lines.
 pub const lanes = 16
-pub const column_size = block_rows + lanes
+pub const column_size = block_rows + 2 * lanes
 
 pub type RowCount = Int where 0 <= it <= block_rows
 

@@ -69,7 +69,7 @@ fn read_stream(take file: io.Reader) -> List<Block> {
 type Reading { tally: Tally = Tally(), line_count: Int = 0, bad_line: BadLine? = none }
 
 fn measure_piece(piece: Piece, file: io.File, gauge: Gauge, chunk_bytes: Size) -> Reading {
-  var tally = Tally(), running = RunningTotals(), parser = Parser(0)
+  var tally = Tally(), running = Box.of(RunningTotals()), parser = Parser(0)
   piece.read(file, chunk_bytes, (text, size) => {
     parser.read(text, size, block => tally.add(block, gauge, edit running))
   }) catch BadLine(bad_line) {

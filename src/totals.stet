@@ -1,7 +1,7 @@
 // Totals the steps of a block, 16 at a time.
 import cpu/simd512
-import ./survey { Block, RowCount, column_size, lanes }
-import ./tread { Thresholds, Totals }
+import ./survey { Block, Measurement, RowCount, block_rows, column_size, lanes, max_height }
+import ./tread { Skew, Thresholds, Totals }
 
 // Each lane keeps its own running total, and item `i + lanes` is its total after step `i`. So the
 // `lanes` items from `i` on add up to all of the steps before measurement `i`.
@@ -12,22 +12,42 @@ pub type RunningTotals {
   steep_cm: Sums = [0; column_size],
   fall_line_cm: Sums = [0; column_size],
   worn_cm: Sums = [0; column_size],
+  skews: [Skew; column_size] = [0; column_size],
 }
 
 pub fn RunningTotals.new() -> RunningTotals { RunningTotals {} }
+
+// No rise makes a step steep if it's this long.
+inline fn too_long_cm(thresholds: Thresholds) -> u32 {
+  20 * max_height / u32(thresholds.steep_grade) + 1
+}
+
+// Judges a longer step as if it were `too_long`, which keeps the product within a 32-bit lane.
+inline fn is_steep(a: Measurement, b: Measurement, thresholds: Thresholds, too_long: u32) -> Bool {
+  require too_long == too_long_cm(thresholds)
+  claim result == tread.is_steep(a, b, thresholds)
+
+  10 * tread.rise_mm(a, b) > min(tread.run_cm(a, b), too_long) * u32(thresholds.steep_grade)
+}
 
 // The block's distances have to all rise or all fall. Then no sum that's used wraps: a length is no
 // more than the trail's, which fits in a u32, and a lane's climb is 32 rises of under 2^25.
 pub simd fn RunningTotals.count(edit self, block: Block, thresholds: Thresholds) {
   simd512.enable()
+
+  // Each measurement ends two steps, so its skew is worked out once for both.
+  for row in 0..block_rows { @skews[row] = tread.skew(block.at(row)) }
+
+  too_long = too_long_cm(thresholds)
   var climb_mm = [u32(0); lanes], steep_cm = [u32(0); lanes]
   var fall_line_cm = [u32(0); lanes], worn_cm = [u32(0); lanes]
   for first in 0..block.size - 1 by lanes {
     for k in 0..lanes {
       (a, b) = (block.at(first + k), block.at(first + k + 1))
       run_cm = tread.run_cm(a, b)
-      steep = if tread.is_steep(a, b, thresholds) { run_cm } else { 0 }
-      fall_line = if tread.is_on_fall_line(a, b, thresholds) { run_cm } else { 0 }
+      steep = if is_steep(a, b, thresholds, too_long) { run_cm } else { 0 }
+      is_aligned = tread.is_aligned(@skews[first + k], @skews[first + k + 1], thresholds)
+      fall_line = if is_aligned & tread.is_sloped(a, b) { run_cm } else { 0 }
       climb_mm[k] = climb_mm[k] +% tread.rise_mm(a, b)
       steep_cm[k] = steep_cm[k] +% steep
       fall_line_cm[k] = fall_line_cm[k] +% fall_line

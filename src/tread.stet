@@ -40,20 +40,26 @@ pub inline fn is_steep(a: Measurement, b: Measurement, thresholds: Thresholds) -
   u64(10 * rise_mm(a, b)) > u64(run_cm(a, b)) * u64(thresholds.steep_grade)
 }
 
-// Returns the angle between the trail and the fall line, in tenths of a degree.
-inline fn angle_to_fall_line(at: Measurement) -> u16 {
-  claim result <= 900
+// The angle between the trail and the fall line, in tenths of a degree.
+pub type Skew = u16 where it <= 900
 
+pub inline fn skew(at: Measurement) -> Skew {
   difference: u16 = max(at.bearing, at.aspect) - min(at.bearing, at.aspect)
   turn = min(difference, full_turn - difference)
   min(turn, half_turn - turn)
 }
 
+pub inline fn is_sloped(a: Measurement, b: Measurement) -> Bool {
+  a.slope.saturating_add(b.slope) >= 2 * min_fall_line_slope
+}
+
+pub inline fn is_aligned(a: Skew, b: Skew, thresholds: Thresholds) -> Bool {
+  a + b <= u16(20 * thresholds.fall_line_angle)
+}
+
 // Whether the step runs straight up or down the hillside, going by the mean of its two ends.
 pub inline fn is_on_fall_line(a: Measurement, b: Measurement, thresholds: Thresholds) -> Bool {
-  is_sloped = u32(a.slope) + u32(b.slope) >= 2 * min_fall_line_slope
-  is_aligned = angle_to_fall_line(a) + angle_to_fall_line(b) <= u16(20 * thresholds.fall_line_angle)
-  is_sloped & is_aligned
+  is_sloped(a, b) & is_aligned(skew(a), skew(b), thresholds)
 }
 
 pub fn whole_step(a: Measurement, b: Measurement, thresholds: Thresholds) -> Totals {

@@ -31,22 +31,26 @@ pub fn VectorReader.new() -> VectorReader { VectorReader {} }
 inline fn VectorReader.find_lines(edit self, text: [u8], size: Size) -> RowCount {
   // A row's vector starts before its line's end, so this leaves room for it.
   end = min(min(size, window_bytes), text.size - 2 * row_bytes)
-  var count: Size = 0, at: Size = 0
-  while at < end and count < block_rows {
+  var count: Size = 0
+  for at in 0..end by row_bytes {
     var found = masks.bitmask_x64(k => text[at + k] == '\n')
     more = found.count_ones()
 
     // Most vectors have one or two, and it's quicker to note two than to ask which.
-    @line_ends[count] = u16(at + 1 + masks.first_set_bit(found))
+    @line_ends[count] = u16(at + masks.first_set_bit(found) + 1)
     found = masks.clear_first_set_bit(found)
-    @line_ends[count + 1] = u16(at + 1 + masks.first_set_bit(found))
-    for i in 2..more {
+    @line_ends[count + 1] = u16(at + masks.first_set_bit(found) + 1)
+    if more > 2 {
+      var next = count + 2
       found = masks.clear_first_set_bit(found)
-      @line_ends[count + i] = u16(at + 1 + masks.first_set_bit(found))
+      while found != 0 {
+        @line_ends[next] = u16(at + masks.first_set_bit(found) + 1)
+        (next, found) = (next + 1, masks.clear_first_set_bit(found))
+      }
     }
 
     count += more
-    at += row_bytes
+    if count >= block_rows { break }
   }
 
   while count > 0 and @line_ends[count - 1] > size { count -= 1 }
