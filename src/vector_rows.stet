@@ -10,7 +10,12 @@ import ./survey { Block, RowCount, block_rows, full_turn, lanes, max_distance, m
 const window_bytes = block_rows * row_bytes
 
 const slot_bits = 14
-const max_layouts = 256
+
+// A survey that leaves off trailing zeros has some hundreds. Past this many, the oldest is
+// replaced.
+const max_layouts = 1024
+
+type LayoutNumber = u16 where it < max_layouts
 
 // Some bytes fit any layout at all, so even one that hasn't been learned yet has to be real.
 const shortest = Layout.of("0,0,0,0,0\n") else panic("it's a row")
@@ -20,9 +25,9 @@ const shortest = Layout.of("0,0,0,0,0\n") else panic("it's a row")
 pub type VectorReader {
   layouts: [Layout; max_layouts] = [shortest; max_layouts],
   digits: [u8; block_rows * digit_count] = [0; block_rows * digit_count],
-  slots: [u8; 1 << slot_bits] = [0; 1 << slot_bits],
+  slots: [LayoutNumber; 1 << slot_bits] = [0; 1 << slot_bits],
   line_ends: [u16; block_rows + row_bytes] = [0; block_rows + row_bytes],
-  newest_layout: u8 = 0,
+  newest_layout: LayoutNumber = 0,
 }
 
 pub fn VectorReader.new() -> VectorReader { VectorReader {} }
@@ -103,7 +108,7 @@ inline fn VectorReader.place_digits(
 fn VectorReader.learn(edit self, text: [u8], line: RowCount) -> Bool {
   (start, end) = (@start_of(line), Int(@line_ends[line]))
   layout = Layout.of(text[start..end]) else return false
-  @newest_layout = @newest_layout +% 1
+  @newest_layout = (@newest_layout + 1) % max_layouts
   @layouts[@newest_layout] = layout
   @slots[slot_of(row_at(text, start), end - start)] = @newest_layout
   true

@@ -73,10 +73,13 @@ test "takes ordinary rows" (seed: u32) {
   expect rows_taken(List.filled_by(count, _ => any_row(edit rng)).join("")) == count
 }
 
-test "takes a full block, with more layouts than it can keep" {
-  var rng = random.new(1)
-  expect rows_taken(List.filled_by(block_rows + 9, _ => any_row(edit rng)).join("")) == block_rows
-  expect rows_taken("1,2,3,4,5\n".repeat(block_rows + 9)) == block_rows
+test "takes a full block, even when its layouts have been replaced" {
+  var rng = random.new(1), reader = VectorReader()
+  texts = List.filled_by(2, _ => List.filled_by(block_rows + 9, _ => any_row(edit rng)).join(""))
+  for text in [texts[0], texts[1], texts[0], "1,2,3,4,5\n".repeat(block_rows + 9)] {
+    reader.newest_layout = max_layouts - 9
+    expect rows_taken_by(edit reader, text) == block_rows
+  }
 }
 
 test "a number that's out of range stops it wherever it is" {
