@@ -4,7 +4,7 @@ import io
 
 // A core reads its piece of a file a chunk at a time, into a buffer that stays in its cache.
 pub data Sizes {
-  chunk_bytes: Size where it > 0 = 256 << 10,
+  chunk_bytes: Size where it > 0 = 128 << 10,
   least_piece_bytes: Size where it > 0 = 1 << 20,
 }
 

@@ -76,7 +76,7 @@ fn measure_piece(piece: Piece, file: io.File, gauge: Gauge, chunk_bytes: Size) -
     return Reading { bad_line }
   }
 
-  Reading { tally, line_count: parser.line_count() }
+  Reading { tally, line_count: parser.line_count }
 }
 
 fn Reading.append(edit self, take later: Reading, gauge: Gauge) {

@@ -36,8 +36,9 @@ def write_trail(rows, drains):
     write("drains", "distance_m", (f"{at / 100}" for at in drains))
 
 
-def run(*arguments, code=0):
-    done = subprocess.run([os.environ["PROGRAM"], *arguments], capture_output=True, text=True)
+def run(*arguments, code=0, piped=None):
+    done = subprocess.run([os.environ["PROGRAM"], *arguments], capture_output=True, text=True,
+                          input=piped)
     assert done.returncode == code, done.stderr
     return done
 
@@ -119,7 +120,18 @@ def main():
     mirrored = [(far_end - end, far_end - start, *rest) for start, end, *rest in ranking()]
     assert sorted(mirrored) == sorted(ranked)
 
-    # This line is many batches into the file.
+    with open("survey") as file:
+        piped = run("rank", "-", "drains", piped=file.read())
+    assert piped.stdout == run("rank", "survey", "drains").stdout
+
+    # A reader that stops early ends the program quietly, while its cores are still making parts.
+    with subprocess.Popen([os.environ["PROGRAM"], "rank", "survey", "drains"],
+                          stdout=subprocess.PIPE, stderr=subprocess.PIPE) as early:
+        early.stdout.readline()
+        early.stdout.close()
+        assert (early.stderr.read(), early.wait()) == (b"", 141)
+
+    # This line is many pieces into the file.
     with open("survey", "a") as file:
         file.write("\n1,2,3\n")
     refused = run("rank", "survey", "drains", code=1)

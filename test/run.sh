@@ -17,6 +17,19 @@ END
 cat survey | "$PROGRAM" rank - drains > out
 diff expected out
 
+"$PROGRAM" rank - drains < survey > out
+diff expected out
+
+# Whatever writes a survey to a pipe may only finish the drains at its end.
+{ cat survey; sleep 0.2; cp drains late; } | "$PROGRAM" rank - late > out
+diff expected out
+
+mkfifo survey_pipe drains_pipe
+{ cat survey > survey_pipe; cat drains > drains_pipe; } &
+"$PROGRAM" rank survey_pipe drains_pipe > out
+wait
+diff expected out
+
 if [ -e /dev/full ]; then
   code=0
   "$PROGRAM" rank survey drains > /dev/full 2> err || code=$?
