@@ -122,8 +122,8 @@ fn fill(
   limit: Size,
   edit is_taken: [Bool],
 ) -> Trip {
-  tested claim fits(result, jobs, bases, limit)
-  tested claim every index in 0..is_taken.size {
+  claim fits(result, jobs, bases, limit)
+  claim every index in 0..is_taken.size {
     Int(is_taken[index]) == Int((old is_taken)[index]) + visits(result, index)
   }
 
@@ -168,8 +168,8 @@ pub fn schedule(
 ) -> Schedule {
   require not bases.is_empty(), jobs.is_sorted_by(job => job.from)
   require urgent_first.size == jobs.size, urgent_first.all(index => index < jobs.size)
-  tested claim every trip in result.trips { fits(trip, jobs, bases, limit) }
-  tested claim every job in 0..jobs.size { result.trips.sum(trip => visits(trip, job)) <= 1 }
+  claim every trip in result.trips { fits(trip, jobs, bases, limit) }
+  claim every job in 0..jobs.size { result.trips.sum(trip => visits(trip, job)) <= 1 }
 
   var trips = List<Trip>(), oversized = List<Oversized>(), is_taken = List.filled(jobs.size, false)
   (posts, queue) = (posts_of(bases), Queue(urgent_first))
