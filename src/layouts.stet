@@ -1,6 +1,5 @@
 // A row's layout is where its digits and its punctuation are. A survey's rows come in few layouts,
 // so what's worked out once for each lets one shuffle put all of a row's digits in their places.
-import hint
 import ./rows { Column }
 
 // A row has to fit in one vector, with its line ending.
@@ -40,7 +39,6 @@ const digits = ascii_set("0123456789")
 // Returns the layout of a line, with its ending. There's none unless it's five plain decimals,
 // whose digits all have a place and need no rounding.
 pub fn Layout.of(line: [u8]) -> Layout? {
-  hint.no_inline()
   if line.size > row_bytes or not line.ends_with("\n") { return none }
 
   // A place with no digit picks the line ending, and so gets a 0.

@@ -1,6 +1,5 @@
 // Checks that a survey's distances all rise or all fall, a piece at a time.
 import masks
-import cpu/simd512
 import ./survey { Block, Distance, SurveyError, lanes }
 
 data Step { from: Distance, to: Distance }
@@ -29,7 +28,6 @@ type Way = rising | falling
 
 // Whether all of a block's steps go one way. Its last vector may go past its last step.
 simd fn all_steps(block: Block, way: Way) -> Bool {
-  simd512.enable()
   for first in 0..block.size - 1 by lanes {
     (from, to) = if way is :rising { (first, first + 1) } else { (first + 1, first) }
     misses = masks.bitmask_x16(k => block.distances[from + k] >= block.distances[to + k])

@@ -1,6 +1,5 @@
 // Builds text that's mostly numbers, writing them eight bytes at a time.
 import decimal
-import hint
 
 pub type Places = Int where 0 <= it <= 3
 
@@ -50,10 +49,7 @@ inline fn Page.make_room(edit self, more: Size) {
   if @size + more > @bytes.size { @grow(more) }
 }
 
-fn Page.grow(edit self, more: Size) {
-  hint.no_inline()
-  @bytes.grow_by(max(more, @bytes.size / 2), 0)
-}
+fn Page.grow(edit self, more: Size) { @bytes.grow_by(max(more, @bytes.size / 2), 0) }
 
 pub inline fn Page.add(edit self, text: Str) {
   @make_room(text.size)
@@ -72,7 +68,6 @@ pub inline fn Page.add_padded(edit self, text: Str, width: Size) {
 }
 
 fn Page.add_huge(edit self, units: Int, places: Places, width: Size) {
-  hint.no_inline()
   @add(decimal.text(units, places).pad_start(width))
 }
 

@@ -1,5 +1,4 @@
 // Totals the steps of a block, 16 at a time.
-import cpu/simd512
 import ./survey { Block, Measurement, RowCount, block_rows, column_size, lanes, max_height }
 import ./tread { Skew, Thresholds, Totals }
 
@@ -33,8 +32,6 @@ inline fn is_steep(a: Measurement, b: Measurement, thresholds: Thresholds, too_l
 // The block's distances have to all rise or all fall. Then no sum that's used wraps: a length is no
 // more than the trail's, which fits in a u32, and a lane's climb is 32 rises of under 2^25.
 pub simd fn RunningTotals.count(edit self, block: Block, thresholds: Thresholds) {
-  simd512.enable()
-
   // Each measurement ends two steps, so its skew is worked out once for both.
   for row in 0..block_rows { @skews[row] = tread.skew(block.at(row)) }
 
@@ -69,7 +66,6 @@ inline fn across_lanes(sums: Sums, row: RowCount) -> Int {
 
 // Totals the steps before measurement `row` of the block that was last counted.
 pub simd fn RunningTotals.before(self, row: RowCount) -> Totals {
-  simd512.enable()
   Totals {
     climb_mm: across_lanes(@climb_mm, row),
     steep_cm: across_lanes(@steep_cm, row),

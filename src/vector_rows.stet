@@ -1,7 +1,6 @@
 // The fastest path, for rows that have a layout. It goes over a block's worth of lines three times:
 // to find where they end, to put each one's digits in their places, and to turn those into numbers.
 import masks
-import cpu/simd512
 import ./layouts { Layout, digit_count, row_bytes }
 import ./survey { Block, RowCount, block_rows, full_turn, lanes, max_distance, max_slope }
 
@@ -114,24 +113,23 @@ fn VectorReader.learn(edit self, text: [u8], line: RowCount) -> Bool {
   true
 }
 
-fn weights(high: i8) -> [i8; 64] {
-  var row = [i8(1); 64]
-  for k in 0..64 by 2 { row[k] = high }
-  row
-}
+// Joins neighboring digits. The product's high byte is ten times the first, plus the second.
+inline fn joined_at(digits: [u8], at: Size) -> [u16; 2 * lanes] {
+  require at + row_bytes <= digits.size
 
-const tens = weights(10)
-const hundreds = weights(100)
+  var joined = [u16(0); 2 * lanes]
+  for k in 0..2 * lanes { joined[k] = digits.load_le16(at + 2 * k) *% (1 + (10 << 8)) }
+  joined
+}
 
 // Returns the digits of four rows, joined in pairs. Each row has four lanes, of four pairs each.
 inline fn pairs_at(digits: [u8], at: Size) -> [u32; lanes] {
   require at + 2 * row_bytes <= digits.size
 
-  first = simd512.mul_add_pairs_u8x64(row_at(digits, at), tens)
-  second = simd512.mul_add_pairs_u8x64(row_at(digits, at + row_bytes), tens)
+  (first, second) = (joined_at(digits, at), joined_at(digits, at + row_bytes))
   var bytes = [u8(0); 64], words = [u32(0); lanes]
   for k in 0..64 {
-    bytes[k] = u8.wrap(if k < 32 { first[k] } else { second[k - 32] })
+    bytes[k] = u8((if k < 32 { first[k] } else { second[k - 32] }) >> 8)
   }
 
   for k in 0..lanes { words[k] = bytes.load_le32(4 * k) }
@@ -150,9 +148,10 @@ inline fn alternate(a: [u32; lanes], b: [u32; lanes], from: Int) -> [u32; lanes]
 
 // Joins each lane's four pairs of digits into two numbers of four digits.
 inline fn fours_of(pairs: [u32; lanes]) -> [i16; 2 * lanes] {
-  var bytes = [u8(0); 64]
+  var bytes = [u8(0); 64], fours = [i16(0); 2 * lanes]
   for k in 0..64 { bytes[k] = u8.wrap(pairs[k / 4] >> (8 * (k % 4))) }
-  simd512.mul_add_pairs_u8x64(bytes, hundreds)
+  for k in 0..2 * lanes { fours[k] = i16(bytes[2 * k]) * 100 + i16(bytes[2 * k + 1]) }
+  fours
 }
 
 inline fn eights_of(pairs: [u32; lanes]) -> [u32; lanes] {
@@ -185,8 +184,17 @@ inline fn all_below(row: [u32; lanes], limit: u32) -> Bool {
 // What a height's sign adds to it.
 const negative = 10_000_000
 
-// Turns the digits of `lanes` rows into numbers, and returns false if any is out of its range.
-inline fn store_numbers(digits: [u8], first: Size, edit block: Block) -> Bool {
+// The numbers in `lanes` rows.
+data Numbers {
+  distance_starts: [u32; lanes],
+  distance_ends: [u32; lanes],
+  heights: [u32; lanes],
+  bearings: [u32; lanes],
+  slopes: [u32; lanes],
+  aspects: [u32; lanes],
+}
+
+inline fn Numbers.of(digits: [u8], first: Size) -> Numbers {
   require first + lanes <= block_rows, digits.size == block_rows * digit_count
 
   var rows = [[u32(0); lanes]; 4]
@@ -198,26 +206,33 @@ inline fn store_numbers(digits: [u8], first: Size, edit block: Block) -> Bool {
   (distance_starts, bearings) = halves_of(alternate(even_low, even_high, 1))
   (slopes, aspects) = halves_of(alternate(odd_low, odd_high, 1))
 
-  is_good = all_below(distance_starts, max_distance / 100_000_000)
-    and all_below(distance_ends, 100_000_000)
-    and all_below(heights, 2 * negative)
-    and all_below(bearings, full_turn + 1)
-    and all_below(slopes, max_slope + 1)
-    and all_below(aspects, full_turn + 1)
+  Numbers { distance_starts, distance_ends, heights, bearings, slopes, aspects }
+}
+
+// Returns false, and stores nothing, if any number is out of its range.
+fn Numbers.store(self, first: Size, edit block: Block) -> Bool {
+  require first + lanes <= block_rows
+
+  is_good = all_below(@distance_starts, max_distance / 100_000_000)
+    and all_below(@distance_ends, 100_000_000)
+    and all_below(@heights, 2 * negative)
+    and all_below(@bearings, full_turn + 1)
+    and all_below(@slopes, max_slope + 1)
+    and all_below(@aspects, full_turn + 1)
   if not is_good { return false }
 
   for k in 0..lanes {
-    block.distances[first + k] = distance_starts[k] * 100_000_000 + distance_ends[k]
+    block.distances[first + k] = @distance_starts[k] * 100_000_000 + @distance_ends[k]
   }
 
   for k in 0..lanes {
-    height = i32(heights[k])
+    height = i32(@heights[k])
     block.heights[first + k] = if height >= negative { negative - height } else { height }
   }
 
-  for k in 0..lanes { block.bearings[first + k] = u16(bearings[k]) }
-  for k in 0..lanes { block.slopes[first + k] = u16(slopes[k]) }
-  for k in 0..lanes { block.aspects[first + k] = u16(aspects[k]) }
+  for k in 0..lanes { block.bearings[first + k] = u16(@bearings[k]) }
+  for k in 0..lanes { block.slopes[first + k] = u16(@slopes[k]) }
+  for k in 0..lanes { block.aspects[first + k] = u16(@aspects[k]) }
   true
 }
 
@@ -235,7 +250,7 @@ pub simd fn VectorReader.read(edit self, text: [u8], size: Size, edit block: Blo
 
   @digits[digit_count * rows..digit_count * rows.round_up(lanes)].fill(0)
   for first in 0..rows by lanes {
-    if not store_numbers(@digits, first, edit block) { break }
+    if not Numbers.of(@digits, first).store(first, edit block) { break }
     block.size = min(first + lanes, rows)
   }
 
