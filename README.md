@@ -62,19 +62,32 @@ and may not be the fewest trips.
 
 ## What's checked
 **Proved**, for every call that returns:
-- The SIMD totals between any two places equal a plain count of every step (src/plain_count.stet).
-- The risk between any two places is the same when the trail is surveyed from its other end.
 - The scheduler uses no stretch twice, in one trip or in two.
 - Given the times for each walk and repair, every trip fits its time limit, including the walk back.
+- A plain count of every step between two places (src/plain_count.stet) is the same when the trail is
+  surveyed from its other end. That the program's totals equal this count is only tested.
 
-**Only tested:** reading the files, and that the fast row parser agrees with the plain one; cutting at
-the drains and ranking; turning distances and hours into times; that the worst stretch goes first; and
-what's printed. test/long_trail.py checks the built program against a separate count on a 4,000 km
-trail, surveyed both ways, and times each trip again.
+**Only tested:** that the SIMD totals equal the plain count, and so that the survey's direction changes
+no score; reading the files, and that the fast parsers agree with the plain ones; cutting at the drains
+and ranking; turning distances and hours into times; that the worst stretch goes first; and what's
+printed. The tests keep plain versions of the totals, the scheduler and the reports to compare with.
+test/long_trail.py checks the built program against a separate count on a 4,000 km trail, surveyed both
+ways, and times each trip again.
 
 **Checked at run time:** the range and order of the input, and any index or sum that isn't proved safe.
 
 ## Speed
-A 4,265 km trail measured every 25 cm is 17 million rows, or 614 MB. With 100,000 drains and 400
-trailheads, `plan` takes 0.25 s and 265 MB on four x86-64 cores, or 0.4 s to plan the whole trail. Most of
-that is parsing. One AVX2 pass over the measurements takes 15 ms.
+A 4,265 km trail measured every 25 cm is 17 million rows, or 613 MB. With 100,000 drains and 400
+trailheads, a ranking or a plan of the whole trail takes 50 to 70 ms and at most 15 MB, on four x86-64
+cores with AVX-512, or about 110 ms with AVX2. Over a third of that is the system copying the file from
+its cache. To time a season's twenty runs:
+
+    stet build -o tmp/trailwork && cd tmp
+    ../bench/make_season.py
+    time PROGRAM=./trailwork ../bench/season.sh > /dev/null
+
+Each core reads its own pieces of the survey, totals 512 rows at a time as it parses them, and keeps
+only the running totals at the drains and trailheads. Two things cost more:
+- A survey from a pipe is held in memory, at 15 bytes a row. One that's redirected from a file isn't.
+- Rows with more decimal places than are kept take about three times as long, and rows with spaces or
+  quotes about forty times.
