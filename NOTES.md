@@ -34,3 +34,5 @@
 - Times are rounded up, and print as decimal hours.
 - A stretch that's too much for one trip is listed only if its turn came before the trips ran out.
 - Blank lines are skipped.
+- If several files are bad, the first on the command line is the one that's blamed.
+- A survey from a pipe is read to its end before the other files are opened.
