@@ -1,12 +1,20 @@
 // Checks that a survey's distances all rise or all fall, a piece at a time.
 import masks
-import ./survey { Block, Distance, SurveyError, lanes }
+import ./survey { Block, Distance, Measurement, SurveyError, Way, lanes, runs }
 
 data Step { from: Distance, to: Distance }
 
 // Which way a survey runs isn't known until its end, so this keeps the step that would be blamed
 // either way. That's the one nearest to the start of the trail.
 pub type Order { first_not_rising: Step? = none, last_not_falling: Step? = none }
+
+pub spec fn Order.allows(self, way: Way) -> Bool {
+  if way is :rising { @first_not_rising is none } else { @last_not_falling is none }
+}
+
+pub spec fn Order.describes(self, taken: [Measurement]) -> Bool {
+  @allows(:rising) == runs(taken, :rising) and @allows(:falling) == runs(taken, :falling)
+}
 
 pub fn Order.new() -> Order { Order {} }
 
@@ -24,13 +32,26 @@ pub fn Order.then(self, later: Order) -> Order {
   }
 }
 
-type Way = rising | falling
-
 // Whether all of a block's steps go one way. Its last vector may go past its last step.
 simd fn all_steps(block: Block, way: Way) -> Bool {
+  claim result == runs(block.rows(), way)
+
   for first in 0..block.size - 1 by lanes {
+    invariant every i in 1..first + 1 { way.gap(block.distances[i - 1], block.distances[i]) > 0 }
+
     (from, to) = if way is :rising { (first, first + 1) } else { (first + 1, first) }
     misses = masks.bitmask_x16(k => block.distances[from + k] >= block.distances[to + k])
+    prove every i in first + 1..first + 1 + lanes {
+      ((u64(misses) >> (i - first - 1)) & 1 == 1)
+        == (way.gap(block.distances[i - 1], block.distances[i]) <= 0)
+    }
+
+    spec missed = first + misses.trailing_zeros() + 1
+    prove every i in 1..missed { way.gap(block.distances[i - 1], block.distances[i]) > 0 }
+    prove if misses != 0 {
+      way.gap(block.distances[missed - 1], block.distances[missed]) <= 0
+    }
+
     if misses != 0 { return first + misses.trailing_zeros() >= block.size - 1 }
   }
 
@@ -38,6 +59,8 @@ simd fn all_steps(block: Block, way: Way) -> Bool {
 }
 
 pub fn Order.of_block(block: Block) -> Order {
+  claim result.describes(block.rows())
+
   if block.size < 2 { return Order {} }
   (froms, tos) = (block.distances[..block.size - 1], block.distances[1..block.size])
   if all_steps(block, :rising) {
@@ -47,7 +70,15 @@ pub fn Order.of_block(block: Block) -> Order {
   if all_steps(block, :falling) { return Order.of_step(froms[0], tos[0]) }
 
   var order = Order {}
-  for i in 0..froms.size { order = order.then(Order.of_step(froms[i], tos[i])) }
+  for i in 0..froms.size {
+    invariant order.allows(:rising)
+      == every j in 1..i + 1 { block.distances[j - 1] < block.distances[j] }
+    invariant order.allows(:falling)
+      == every j in 1..i + 1 { block.distances[j - 1] > block.distances[j] }
+
+    order = order.then(Order.of_step(froms[i], tos[i]))
+  }
+
   order
 }
 

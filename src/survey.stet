@@ -66,6 +66,27 @@ pub inline fn Block.at(self, index: Int) -> Measurement {
   }
 }
 
+pub spec fn Block.rows(self) -> [Measurement] {
+  opaque
+
+  claim result.size == @size
+  claim every row in 0..@size { result[row] == @at(row) }
+
+  range_list(0, @size).map(row => @at(row))
+}
+
+// Which way a survey's distances run.
+pub type Way = rising | falling
+
+// How far `to` lies beyond `from`, for someone who's going this way.
+pub spec fn Way.gap(self, from: Int, to: Int) -> Int {
+  if self is :rising { to - from } else { from - to }
+}
+
+pub spec fn runs(taken: [Measurement], way: Way) -> Bool {
+  every i in 1..taken.size { way.gap(taken[i - 1].distance, taken[i].distance) > 0 }
+}
+
 pub type SurveyError = too_short | out_of_order(before: Distance, after: Distance)
 
 pub SurveyError is Shown {
