@@ -1,9 +1,11 @@
 // Boils a survey down to its running totals at a few places, in one pass. The totals between any
 // two of those places then follow without the measurements.
+part proofs/marks
+
 import sorted/numbers
 import ./order { Order }
-import ./plain_count { Kind, Query, field }
-import ./survey { Block, Distance, Measurement, SurveyError }
+import ./plain_count { Kind, Query, field, is_count, is_so_far, part, so_far, up_to, whole }
+import ./survey { Block, Distance, Measurement, SurveyError, Way, runs }
 import ./totals { RunningTotals }
 import ./tread { Thresholds, Totals }
 
@@ -14,26 +16,58 @@ type Rising = List<u32> where every i in 1..it.size { it[i - 1] < it[i] }
 pub type Gauge { places: Rising, is_drain: List<Bool>, thresholds: Thresholds }
   where is_drain.size == places.size
 
+pub spec fn Gauge.has(self, place: Int, is_drain: Bool) -> Bool {
+  any i in 0..@places.size { @places[i] == place and @is_drain[i] == is_drain }
+}
+
 // Leaves out any place that no survey could cover.
 fn in_order(places: [Int]) -> List<u32> {
+  claim is_rising(result)
+  claim every place: u32 {
+    result.has(place) == (places.has(place) and place <= survey.max_distance)
+  }
+
   var sorted: List<u32> = places.filter_map(place => Distance.of(place))
   numbers.sort_u32s(edit sorted)
   sorted.dedup()
   sorted
 }
 
+inline fn position_in(places: [u32], place: u32) -> Size {
+  claim if is_rising(places) { (places.get(result) == place) == places.has(place) }
+
+  places.partition_point(each => each < place)
+}
+
 // The places may be in any order, and may repeat.
 pub fn Gauge.new(drains: [Int], other_places: [Int], thresholds: Thresholds) -> Gauge {
+  claim result.thresholds == thresholds
+  claim every place: Distance { result.has(place, true) == drains.has(place) }
+  claim every place: Distance {
+    result.has(place, false) == (other_places.has(place) and not drains.has(place))
+  }
+
   var places = in_order(drains), stops = in_order(other_places)
-  stops.retain(stop => places.get(places.partition_point(drain => drain < stop)) != stop)
+  stops.retain(stop => places.get(position_in(places, stop)) != stop)
+  prove every place: Distance {
+    stops.has(place) == (other_places.has(place) and not drains.has(place))
+  }
+
+  prove (places + stops).all_distinct(place => place)
   if not stops.is_empty() {
     places.extend(stops)
     numbers.sort_u32s(edit places)
   }
 
+  prove places.all_distinct(place => place)
+  prove is_rising(places)
+  prove every place: Distance { places.has(place) == (drains.has(place) or stops.has(place)) }
+  prove every stop in stops { places.has(stop) }
   var is_drain = List.filled(places.size, true)
-  for stop in stops {
-    is_drain[places.partition_point(place => place < stop)] = false
+  for done, stop in stops {
+    invariant every i in 0..places.size { is_drain[i] == not stops[..done].has(places[i]) }
+
+    is_drain[position_in(places, stop)] = false
   }
 
   Gauge { places, is_drain, thresholds }

@@ -87,6 +87,14 @@ pub spec fn runs(taken: [Measurement], way: Way) -> Bool {
   every i in 1..taken.size { way.gap(taken[i - 1].distance, taken[i].distance) > 0 }
 }
 
+pub proof fn runs_between(taken: [Measurement], way: Way, i: Int, j: Int) {
+  require runs(taken, way)
+  decreases j
+  claim if 0 <= i <= j < taken.size { way.gap(taken[i].distance, taken[j].distance) >= j - i }
+
+  if 0 <= i < j { runs_between(taken, way, i, j - 1) }
+}
+
 pub type SurveyError = too_short | out_of_order(before: Distance, after: Distance)
 
 pub SurveyError is Shown {
