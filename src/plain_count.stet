@@ -64,19 +64,6 @@ pub spec fn up_to(trail: [Measurement], end: Int, query: Query) -> Int {
 
 pub spec fn total(trail: [Measurement], query: Query) -> Int { up_to(trail, trail.size - 1, query) }
 
-// Whether `totals` are the plain count's, for the trail between two places.
-pub spec fn is_count(
-  totals: Totals,
-  trail: [Measurement],
-  from: Int,
-  to: Int,
-  thresholds: Thresholds,
-) -> Bool {
-  every kind: Kind {
-    field(totals, kind) == total(trail, Query { kind, from, to, thresholds })
-  }
-}
-
 // The count over the whole of each step before measurement `end`.
 pub spec fn so_far(trail: [Measurement], end: Int, kind: Kind, thresholds: Thresholds) -> Int {
   decreases end

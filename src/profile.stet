@@ -1,10 +1,10 @@
 // Boils a survey down to its running totals at a few places, in one pass. The totals between any
 // two of those places then follow without the measurements.
-part proofs/marks
+part proofs/marks, proofs/spans
 
 import sorted/numbers
 import ./order { Order }
-import ./plain_count { Kind, Query, field, is_count, is_so_far, part, so_far, up_to, whole }
+import ./plain_count { Kind, Query, field, is_so_far, part, so_far, up_to, whole }
 import ./survey { Block, Distance, Measurement, SurveyError, Way, runs }
 import ./totals { RunningTotals }
 import ./tread { Thresholds, Totals }
@@ -85,6 +85,16 @@ pub type Mark {
   worn_cm: u32 = 0,
 }
 
+pub spec fn are_in_order(marks: [Mark], way: Way) -> Bool {
+  every j in 0..marks.size {
+    every i in 0..j { way.gap(marks[i].at, marks[j].at) > 0 }
+  }
+}
+
+pub spec fn has_mark_at(marks: [Mark], place: Int) -> Bool {
+  any mark in marks { mark.at == place }
+}
+
 // Returns the totals from `a` to a place in the step from `a` to `b`.
 inline fn Mark.in_step(
   a: Measurement,
@@ -92,6 +102,11 @@ inline fn Mark.in_step(
   at: Distance,
   thresholds: Thresholds,
 ) -> Mark {
+  claim result.at == at
+  claim if a.distance < at <= b.distance or b.distance <= at < a.distance {
+    result.is_right_at([a, b], 0, thresholds)
+  }
+
   length_cm = max(a.distance, at) - min(a.distance, at)
   steep_cm = if tread.is_steep(a, b, thresholds) { length_cm } else { 0 }
   fall_line_cm = if tread.is_on_fall_line(a, b, thresholds) { length_cm } else { 0 }
@@ -108,6 +123,8 @@ inline fn Mark.in_step(
 }
 
 inline fn Mark.after(self, earlier: Totals) -> Mark {
+  claim result.at == @at and result.is_after(self, earlier)
+
   Mark {
     ..self,
     climb_mm: earlier.climb_mm + @climb_mm,
@@ -141,16 +158,22 @@ type Span {
   stops: List<Mark> = [],
   last_place_below: Int,  // These two are the gauge's places on either side of `first`.
   first_place_above: Int,
+  taken: ProofOnly<List<Measurement>>,
 }
 
 fn Span.new(first: Measurement, gauge: Gauge) -> Span {
+  claim result.is_right(gauge) and result.taken == [first]
+
+  start = Mark { at: first.distance, step_start: first.distance }
+  proof first_mark(start, first, gauge)
   Span {
     first,
     last: first,
     order: Order(),
-    cuts: [Mark { at: first.distance, step_start: first.distance }],
+    cuts: [start],
     last_place_below: gauge.places.partition_point(place => place < first.distance) - 1,
     first_place_above: gauge.places.partition_point(place => place <= first.distance),
+    taken: proof_only([first]),
   }
 }
 
@@ -172,59 +195,153 @@ inline fn Span.add_next(edit self, mark: Mark, gauge: Gauge) {
 }
 
 fn Span.step_to(edit self, next: Measurement, gauge: Gauge) {
+  spec was_right = (old self).is_right(gauge)
+  claim @taken == old @taken + [next]
+  claim if was_right { @is_right(gauge) }
+
   last = replace(edit @last, next)
-  @order = @order.then(Order.of_step(last.distance, next.distance))
+  @taken = proof_only(@taken + [next])
+  order = Order.of_step(last.distance, next.distance)
+  @order = @order.then(order)
+  proof if was_right { span_grows(old self, self, [last, next], order, gauge) }
   if @order.is_broken() { return }
 
+  spec var reach: Int = last.distance
   while @next_place(gauge, next.distance) is some(place) {
-    @add_next(Mark.in_step(last, next, place, gauge.thresholds).after(@totals), gauge)
+    invariant if was_right {
+      @is_marked_to(reach, gauge) and @way().gap(last.distance, reach) >= 0
+    }
+
+    spec unmarked = self
+    in_step = Mark.in_step(last, next, place, gauge.thresholds)
+    mark = in_step.after(@totals)
+    @add_next(mark, gauge)
+    proof if was_right {
+      place_is_next(unmarked, reach, gauge)
+      prove @way().gap(last.distance, place) > 0
+      mark_moves(in_step, [last, next], mark, @taken, @taken.size - 2, @totals, gauge.thresholds)
+      mark_is_added(unmarked, self, reach, mark, gauge)
+    }
+
+    spec reach = place
   }
 
+  proof if was_right { place_is_next(self, reach, gauge) }
+  proof plain_count.whole_step_is_plain(last, next, gauge.thresholds)
   @totals = @totals.plus(tread.whole_step(last, next, gauge.thresholds))
 }
 
-// The span has to end at the block's first measurement.
 fn Span.cross(edit self, block: Block, gauge: Gauge, edit running: RunningTotals) {
   require block.size > 0
+  proved require @is_right(gauge), @last == block.at(0)
+  claim @is_right(gauge) and @taken == old @taken + block.rows()[1..]
 
+  spec before = self
+  spec offset = @taken.size - 1
   @last = block.at(block.size - 1)
-  @order = @order.then(Order.of_block(block))
+  @taken = proof_only(@taken + block.rows()[1..])
+  order = Order.of_block(block)
+  @order = @order.then(order)
+  proof span_grows(before, self, block.rows(), order, gauge)
   if @order.is_broken() { return }
 
   running.count(block, gauge.thresholds)
   step_ends = block.distances[1..block.size]
+  spec var reach: Int = block.distances[0]
   while @next_place(gauge, @last.distance) is some(place) {
+    invariant @is_marked_to(reach, gauge) and @way().gap(block.distances[0], reach) >= 0
+
+    spec unmarked = self
+    proof place_is_next(self, reach, gauge)
     row = if @order.is_falling() {
       step_ends.partition_point(end => end > place)
     } else {
       step_ends.partition_point(end => end < place)
     }
 
-    mark = Mark.in_step(block.at(row), block.at(row + 1), place, gauge.thresholds)
-    @add_next(mark.after(@totals.plus(running.before(row))), gauge)
+    prove row < block.size - 1
+    (a, b) = (block.at(row), block.at(row + 1))
+    prove @way().gap(a.distance, place) > 0 and @way().gap(place, b.distance) >= 0
+    in_step = Mark.in_step(a, b, place, gauge.thresholds)
+    earlier = @totals.plus(running.before(row))
+    mark = in_step.after(earlier)
+    proof count_moves(block.rows(), @taken, offset, row, gauge.thresholds)
+    prove @taken[offset + row] == block.rows()[row]
+      and @taken[offset + row + 1] == block.rows()[row + 1]
+    proof mark_moves(in_step, [a, b], mark, @taken, offset + row, earlier, gauge.thresholds)
+    @add_next(mark, gauge)
+    proof mark_is_added(unmarked, self, reach, mark, gauge)
+    spec reach = place
   }
 
+  proof place_is_next(self, reach, gauge)
+  proof count_moves(block.rows(), @taken, offset, block.size - 1, gauge.thresholds)
   @totals = @totals.plus(running.before(block.size - 1))
 }
 
 fn Span.append(edit self, later: Span, gauge: Gauge) {
+  spec were_right = (old self).is_right(gauge) and later.is_right(gauge)
+  claim @taken == old @taken + later.taken
+  claim if were_right { @is_right(gauge) }
+
   @step_to(later.first, gauge)
+  spec before = self
+  spec offset = @taken.size - 1
   @last = later.last
+  @taken = proof_only(old @taken + later.taken)
   @order = @order.then(later.order)
+  proof if were_right { span_grows(before, self, later.taken, later.order, gauge) }
   if @order.is_broken() { return }
 
-  for cut in later.cuts[1..] { @cuts.push(cut.after(@totals)) }
-  for stop in later.stops { @stops.push(stop.after(@totals)) }
+  spec unmarked = self
+  add_after(edit @cuts, later.cuts[1..], @totals)
+  add_after(edit @stops, later.stops, @totals)
+  proof if were_right {
+    marks_are_joined(unmarked, later, self, offset, gauge)
+    count_moves(later.taken, @taken, offset, later.taken.size - 1, gauge.thresholds)
+  }
+
   @totals = @totals.plus(later.totals)
+}
+
+inline fn add_after(edit marks: List<Mark>, more: [Mark], earlier: Totals) {
+  claim are_joined(marks, old marks, more, earlier)
+
+  for done, mark in more {
+    invariant are_joined(marks, old marks, more[..done], earlier)
+
+    marks.push(mark.after(earlier))
+  }
 }
 
 // A survey, or a piece of one, as far as it has been read.
 pub type Tally { span: Span? = none }
 
-pub fn Tally.new() -> Tally { Tally {} }
+pub fn Tally.new() -> Tally {
+  claim result.taken() == [] and every gauge: Gauge { result.is_right(gauge) }
+
+  Tally {}
+}
+
+// The measurements that it has been given.
+pub spec fn Tally.taken(self) -> [Measurement] {
+  opaque
+
+  if @span is some(span) { span.taken } else { [] }
+}
+
+// Whether they have all been measured by this gauge.
+pub spec fn Tally.is_right(self, gauge: Gauge) -> Bool {
+  opaque
+
+  if @span is some(span) { span.is_right(gauge) }
+}
 
 // `running` is only scratch space.
 pub fn Tally.add(edit self, block: Block, gauge: Gauge, edit running: RunningTotals) {
+  proved require @is_right(gauge)
+  claim @is_right(gauge) and @taken() == (old self).taken() + block.rows()
+
   if block.size == 0 { return }
   if edit @span is some(span) {
     span.step_to(block.at(0), gauge)
@@ -236,8 +353,12 @@ pub fn Tally.add(edit self, block: Block, gauge: Gauge, edit running: RunningTot
   }
 }
 
-// Adds the piece of the survey that comes next.
+// Adds the piece of the survey that comes next. It has no `proved require`, as the prover couldn't
+// show one for a call from another core.
 pub fn Tally.append(edit self, take later: Tally, gauge: Gauge) {
+  claim if (old self).is_right(gauge) and later.is_right(gauge) { @is_right(gauge) }
+  claim @taken() == (old self).taken() + later.taken()
+
   var next = (take later.span) else return
   if edit @span is some(span) {
     span.append(next, gauge)
@@ -249,59 +370,125 @@ pub fn Tally.append(edit self, take later: Tally, gauge: Gauge) {
 
 // A whole survey's marks, in trail order. `cuts` are at its ends and at the drains between them,
 // and `stops` are at the gauge's other places.
-pub type Profile { pub readonly cuts: List<Mark>, stops: List<Mark>, was_falling: Bool }
-  where cuts.size >= 2
+pub type Profile {
+  pub readonly cuts: List<Mark>,
+  pub readonly stops: List<Mark>,
+  pub readonly way: Way,
+  pub readonly taken: ProofOnly<List<Measurement>>,
+  pub readonly gauge: ProofOnly<Gauge>,
+} where cuts.size >= 2
+  // An accepted survey's distances all rise, or all fall.
+  claim @taken.size >= 2 and runs(@taken, @way)
+  // The cuts are exactly the trail's ends and its drains, each once and in order.
+  claim are_cuts(@cuts, @taken, @gauge)
+  claim are_stops(@stops, @cuts[0].at, @cuts[@cuts.size - 1].at, @gauge)
+  claim are_right(@cuts, @taken, @gauge.thresholds) and are_right(@stops, @taken, @gauge.thresholds)
+
+pub spec fn are_cuts(cuts: [Mark], taken: [Measurement], gauge: Gauge) -> Bool {
+  opaque
+
+  if cuts.size == 0 or taken.size == 0 { return false }
+  (first, last) = (taken[0].distance, taken[taken.size - 1].distance)
+  (start, end) = (min(first, last), max(first, last))
+  are_in_order(cuts, :rising)
+    and cuts[0].at == start
+    and cuts[cuts.size - 1].at == end
+    and every place in start + 1..end { has_mark_at(cuts, place) == gauge.has(place, true) }
+}
+
+spec fn are_stops(stops: [Mark], start: Int, end: Int, gauge: Gauge) -> Bool {
+  opaque
+
+  are_in_order(stops, :rising)
+    and every place in start + 1..end { has_mark_at(stops, place) == gauge.has(place, false) }
+}
 
 // The distances may fall, as they do if the surveyor walked back along the same markers.
-pub fn Tally.finish(take self) -> Profile {
+pub fn Tally.finish(take self, gauge: Gauge) -> Profile {
+  proved require @is_right(gauge)
+  claim succeeds == (@taken().size >= 2 and (runs(@taken(), :rising) or runs(@taken(), :falling)))
+  claim if succeeds { result.taken == @taken() and result.gauge == gauge }
+
   var span = (take @span) else fail SurveyError.too_short
   (first, last) = (span.first.distance, span.last.distance)
+  proof survey.runs_between(span.taken, :rising, 0, span.taken.size - 1)
+  proof survey.runs_between(span.taken, :falling, 0, span.taken.size - 1)
   span.order.check(first, last)
   if first == last { fail SurveyError.too_short }
 
-  if span.cuts[span.cuts.size - 1].at != last {
-    span.cuts.push(Mark { at: last, step_start: last }.after(span.totals))
-  }
+  spec open = span
+  end = Mark { at: last, step_start: last }.after(span.totals)
+  if span.cuts[span.cuts.size - 1].at != last { span.cuts.push(end) }
 
-  if first > last {
+  spec closed = span.cuts
+  way: Way = if first < last { :rising } else { :falling }
+  if way is :falling {
     span.cuts.reverse()
     span.stops.reverse()
   }
 
-  Profile { cuts: take span.cuts, stops: take span.stops, was_falling: first > last }
+  proof span_is_finished(open, end, closed, way, gauge)
+  Profile {
+    cuts: take span.cuts,
+    stops: take span.stops,
+    way,
+    taken: span.taken,
+    gauge: proof_only(gauge),
+  }
 }
 
 pub fn of(blocks: [Block], gauge: Gauge) -> Profile {
-  tested claim if succeeds {
-    taken = blocks.flat_map(block => range_list(0, block.size).map(row => block.at(row)))
-    trail = if result.was_falling { taken.reversed() } else { taken }
-    every i in 1..result.cuts.size {
-      (from, to) = (result.cuts[i - 1], result.cuts[i])
-      every kind: Kind {
-        query = Query { kind, from: from.at, to: to.at, thresholds: gauge.thresholds }
-        field(result.between(from, to), kind) == plain_count.total(trail, query)
-      }
-    }
+  claim if succeeds {
+    result.taken == blocks.flat_map(block => block.rows()) and result.gauge == gauge
   }
 
   var tally = Tally(), running = RunningTotals()
-  for block in blocks { tally.add(block, gauge, edit running) }
-  tally.finish()
+  for done, block in blocks {
+    invariant tally.is_right(gauge)
+      and tally.taken() == blocks[..done].flat_map(each => each.rows())
+
+    tally.add(block, gauge, edit running)
+  }
+
+  tally.finish(gauge)
 }
 
 pub fn Profile.start(self) -> Distance { @cuts[0].at }
 pub fn Profile.end(self) -> Distance { @cuts[@cuts.size - 1].at }
 
-// `from` is the mark that's nearer to the start of the trail.
+// Whether this is a mark of this survey, as its cuts and what `mark_at` returns are.
+pub spec fn Profile.owns(self, mark: Mark) -> Bool { mark.is_right(@taken, @gauge.thresholds) }
+
+// The plain count of the survey's measurements, between two places.
+pub spec fn Profile.count(self, kind: Kind, from: Int, to: Int) -> Int {
+  plain_count.total(@taken, Query { kind, from, to, thresholds: @gauge.thresholds })
+}
+
 pub inline fn Profile.between(self, from: Mark, to: Mark) -> Totals {
-  if @was_falling { from.since(to) } else { to.since(from) }
+  // The totals between any two cuts or stops are exactly those of the plain count.
+  claim every kind: Kind {
+    if @owns(from) and @owns(to) and from.at <= to.at {
+      field(result, kind) == @count(kind, from.at, to.at)
+    }
+  } by {
+    (earlier, later) = if @way is :falling { (to, from) } else { (from, to) }
+    query = Query { kind, from: from.at, to: to.at, thresholds: @gauge.thresholds }
+    difference_is_count(@taken, @way, earlier, later, query)
+  }
+
+  if @way is :falling { from.since(to) } else { to.since(from) }
 }
 
 fn find_mark(marks: [Mark], place: Int) -> Mark? {
+  claim if result is some(mark) { mark.at == place and marks.has(mark) }
+  claim if are_in_order(marks, :rising) and has_mark_at(marks, place) { result is not none }
+
   mark = try marks.get(marks.partition_point(each => each.at < place))
   if mark.at == place { mark } else { none }
 }
 
 pub fn Profile.mark_at(self, place: Int) -> Mark {
+  claim result.at == place and @owns(result)
+
   find_mark(@stops, place) else find_mark(@cuts, place) else panic("the place was in the gauge")
 }

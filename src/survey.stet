@@ -88,9 +88,10 @@ pub spec fn runs(taken: [Measurement], way: Way) -> Bool {
 }
 
 pub proof fn runs_between(taken: [Measurement], way: Way, i: Int, j: Int) {
-  require runs(taken, way)
   decreases j
-  claim if 0 <= i <= j < taken.size { way.gap(taken[i].distance, taken[j].distance) >= j - i }
+  claim if runs(taken, way) and 0 <= i <= j < taken.size {
+    way.gap(taken[i].distance, taken[j].distance) >= j - i
+  }
 
   if 0 <= i < j { runs_between(taken, way, i, j - 1) }
 }

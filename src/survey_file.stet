@@ -29,6 +29,8 @@ pub fn open(path: Path?) -> Survey {
 }
 
 pub fn Survey.measure(self, gauge: Gauge, sizes: Sizes = Sizes {}) -> Profile {
+  claim if succeeds { result.gauge == gauge }
+
   match self {
     :on_disk(file, start, end) => measure_file(file, start, end, gauge, sizes)
     :in_memory(blocks) => profile.of(blocks, gauge)
@@ -69,6 +71,8 @@ fn read_stream(take file: io.Reader) -> List<Block> {
 type Reading { tally: Tally = Tally(), line_count: Int = 0, bad_line: BadLine? = none }
 
 fn measure_piece(piece: Piece, file: io.File, gauge: Gauge, chunk_bytes: Size) -> Reading {
+  claim if succeeds { result.tally.is_right(gauge) }
+
   var tally = Tally(), running = Box.of(RunningTotals()), parser = Parser(0)
   piece.read(file, chunk_bytes, (text, size) => {
     parser.read(text, size, block => tally.add(block, gauge, edit running))
@@ -80,12 +84,16 @@ fn measure_piece(piece: Piece, file: io.File, gauge: Gauge, chunk_bytes: Size) -
 }
 
 fn Reading.append(edit self, take later: Reading, gauge: Gauge) {
+  claim if (old @tally).is_right(gauge) and later.tally.is_right(gauge) { @tally.is_right(gauge) }
+
   if later.bad_line is some(bad) { fail BadLine { ..bad, number: @line_count + bad.number } }
   @line_count += later.line_count
   @tally.append(take later.tally, gauge)
 }
 
 fn measure_file(file: io.File, start: Size, end: Size, gauge: Gauge, sizes: Sizes) -> Profile {
+  claim if succeeds { result.gauge == gauge }
+
   whole = cores.fold(
     pieces.of(file, start, end, sizes.least_piece_bytes),
     :in_order,
@@ -94,5 +102,5 @@ fn measure_file(file: io.File, start: Size, end: Size, gauge: Gauge, sizes: Size
     (edit all, take later) => all.append(later, gauge),
   )
 
-  (take whole.tally).finish()
+  (take whole.tally).finish(gauge)
 }

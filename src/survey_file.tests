@@ -46,11 +46,14 @@ test "a file gives the same totals however it's cut up" (seed: u32) {
   taken = if rng.below(2) == 0 { copy trail } else { trail.reversed() }
   body = taken.map(at => any_line(edit rng, at)).join("")
   ending = rng.below(2)
-  expect measure(
+  stops = List.filled_by(rng.below(10), _ => any_place(edit rng, trail))
+  found = measure(
     body[..body.size - ending].trim_suffix("\r"),
-    Gauge(drains, [], usual),
+    Gauge(drains, stops, usual),
     any_sizes(edit rng),
-  ) == measured(taken, drains, usual)
+  )
+  whole = measured(taken, drains, usual, stops)
+  expect (found.cuts, found.stops, found.way) == (whole.cuts, whole.stops, whole.way)
 }
 
 test "the first bad line is blamed, even if the order broke before it" (seed: u32) {

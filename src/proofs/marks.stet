@@ -258,7 +258,7 @@ proof fn total_between(
   }
 }
 
-pub proof fn difference_is_count(
+proof fn difference_is_count(
   taken: [Measurement],
   way: Way,
   earlier: Mark,
