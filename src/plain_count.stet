@@ -92,51 +92,6 @@ pub spec fn is_so_far(
   every kind: Kind { field(totals, kind) == so_far(trail, end, kind, thresholds) }
 }
 
-pub spec fn is_walked_back(out: [Measurement], back: [Measurement], far_end: Int) -> Bool {
-  out.size == back.size
-    and every i in 0..out.size { tread.is_mirror(out[i], back[out.size - 1 - i], far_end) }
-}
-
-pub spec fn mirrored(query: Query, far_end: Int) -> Query {
-  Query { ..query, from: far_end - query.to, to: far_end - query.from }
-}
-
-// The first steps of the walk out count the same as the last steps of the walk back.
-pub proof fn same_both_ways(
-  out: [Measurement],
-  back: [Measurement],
-  far_end: Int,
-  end: Int,
-  query: Query,
-) {
-  require is_walked_back(out, back, far_end), 0 <= end < out.size
-  decreases end
-  claim up_to(out, end, query)
-    == total(back, mirrored(query, far_end))
-      - up_to(back, out.size - 1 - end, mirrored(query, far_end))
-
-  if end > 0 {
-    same_both_ways(out, back, far_end, end - 1, query)
-    other = out.size - 1 - end
-    prove tread.is_mirror(out[end], back[other], far_end)
-    prove tread.is_mirror(out[end - 1], back[other + 1], far_end)
-    prove share(out[end - 1], out[end], query)
-      == share(back[other], back[other + 1], mirrored(query, far_end))
-  }
-}
-
-pub proof fn direction_changes_no_total(
-  out: [Measurement],
-  back: [Measurement],
-  far_end: Int,
-  query: Query,
-) {
-  require is_walked_back(out, back, far_end), out.size > 0
-  claim total(out, query) == total(back, mirrored(query, far_end))
-
-  same_both_ways(out, back, far_end, out.size - 1, query)
-}
-
 pub proof fn whole_step_is_plain(a: Measurement, b: Measurement, thresholds: Thresholds) {
   spec run = tread.run_cm(a, b)
   spec steep = if tread.is_steep(a, b, thresholds) { run } else { 0 }

@@ -13,7 +13,7 @@ import ./tread { Thresholds, Totals }
 type Rising = List<u32> where every i in 1..it.size { it[i - 1] < it[i] }
 
 // What to measure a survey by. `is_drain` has an item for each place.
-pub type Gauge { places: Rising, is_drain: List<Bool>, thresholds: Thresholds }
+pub type Gauge { places: Rising, is_drain: List<Bool>, pub readonly thresholds: Thresholds }
   where is_drain.size == places.size
 
 pub spec fn Gauge.has(self, place: Int, is_drain: Bool) -> Bool {

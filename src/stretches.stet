@@ -1,5 +1,6 @@
 // The stretches between a trail's cuts, and their ranking.
 import sorted/numbers
+import ./plain_count { Kind, field }
 import ./profile { Profile }
 import ./survey { Distance }
 import ./tread { Totals }
@@ -8,6 +9,16 @@ pub data Stretch { from: Distance, to: Distance, totals: Totals }
 
 // Stretches are numbered from 0, in trail order.
 pub inline fn at(trail: Profile, index: Int) -> Stretch {
+  claim 0 <= index < trail.cuts.size - 1
+    and result.from == trail.cuts[index].at
+    and result.to == trail.cuts[index + 1].at
+  claim result.from < result.to
+
+  // A stretch's totals are exactly those of the plain count.
+  claim every kind: Kind {
+    field(result.totals, kind) == trail.count(kind, result.from, result.to)
+  }
+
   (from, to) = (trail.cuts[index], trail.cuts[index + 1])
   Stretch { from: from.at, to: to.at, totals: trail.between(from, to) }
 }

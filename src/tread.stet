@@ -67,22 +67,3 @@ pub fn whole_step(a: Measurement, b: Measurement, thresholds: Thresholds) -> Tot
   fall_line_cm: Int = if is_on_fall_line(a, b, thresholds) { run_cm(a, b) } else { 0 }
   Totals { climb_mm: rise_mm(a, b), steep_cm, fall_line_cm, worn_cm: max(steep_cm, fall_line_cm) }
 }
-
-// Whether `back` is the same place as `out`, measured by someone who set out from `far_end`.
-pub spec fn is_mirror(out: Measurement, back: Measurement, far_end: Int) -> Bool {
-  back.distance == far_end - out.distance
-    and (Int(back.bearing) - out.bearing).abs() == half_turn
-    and (back.height, back.slope, back.aspect) == (out.height, out.slope, out.aspect)
-}
-
-pub proof fn step_is_the_same_both_ways(
-  a: Measurement,
-  b: Measurement,
-  back_a: Measurement,
-  back_b: Measurement,
-  far_end: Int,
-  thresholds: Thresholds,
-) {
-  require is_mirror(a, back_a, far_end), is_mirror(b, back_b, far_end)
-  claim whole_step(a, b, thresholds) == whole_step(back_b, back_a, thresholds)
-}

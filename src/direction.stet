@@ -1,0 +1,160 @@
+// The proof that surveying in the opposite direction changes no score. None of this is compiled.
+import ./plain_count { Kind, Query, share, total, up_to }
+import ./profile { Profile, has_mark_at }
+import ./stretches
+import ./survey { Measurement, full_turn, half_turn }
+
+// How someone who surveys a trail in the opposite direction numbers its places: by the same
+// markers, or by the distance from where they set out.
+pub spec type Numbering = same_markers | from_far_end(Int)
+
+pub spec fn Numbering.place(self, out: Int) -> Int {
+  if self is :from_far_end(far_end) { far_end - out } else { out }
+}
+
+pub spec fn Numbering.position(self, out: Int, count: Int) -> Int {
+  if self is :same_markers { out } else { count - 1 - out }
+}
+
+// Whether `back` is the same place as `out`, measured on the way back. Its bearing may be written
+// down facing either way.
+pub spec fn is_mirror(out: Measurement, back: Measurement, numbering: Numbering) -> Bool {
+  turn = (Int(back.bearing) - out.bearing).abs()
+  back.distance == numbering.place(out.distance)
+    and (turn == 0 or turn == half_turn or turn == full_turn)
+    and (back.height, back.slope, back.aspect) == (out.height, out.slope, out.aspect)
+}
+
+pub spec fn is_walked_back(out: [Measurement], back: [Measurement], numbering: Numbering) -> Bool {
+  out.size == back.size
+    and every i in 0..out.size { is_mirror(out[i], back[out.size - 1 - i], numbering) }
+}
+
+// Whether two profiles are of the same tread and the same drains, surveyed in opposite directions.
+pub spec fn are_opposite(out: Profile, back: Profile, numbering: Numbering) -> Bool {
+  is_walked_back(out.taken, back.taken, numbering)
+    and out.gauge.thresholds == back.gauge.thresholds
+    and every place in Int(out.start()) + 1..Int(out.end()) {
+      out.gauge.has(place, true) == back.gauge.has(numbering.place(place), true)
+    }
+}
+
+// The two surveys have the same stretches, and each has the same totals and the same risk.
+pub proof fn direction_changes_no_score(
+  out: Profile,
+  back: Profile,
+  numbering: Numbering,
+  index: Size,
+) {
+  spec count = out.cuts.size - 1
+  spec other = numbering.position(index, count)
+
+  require are_opposite(out, back, numbering), index < count
+
+  claim back.cuts.size == out.cuts.size
+  claim if stretches.at(out, index) returns going and stretches.at(back, other) returns coming {
+    (from, to) = (numbering.place(going.from), numbering.place(going.to))
+    coming.from == min(from, to)
+      and coming.to == max(from, to)
+      and coming.totals == going.totals
+      and coming.totals.risk() == going.totals.risk()
+  }
+
+  cuts_are_the_same(out, back, numbering)
+  (start, end) = (out.cuts[index].at, out.cuts[index + 1].at)
+  prove back.cuts[numbering.position(index, count + 1)].at == numbering.place(start)
+  prove back.cuts[numbering.position(index + 1, count + 1)].at == numbering.place(end)
+  prove every kind: Kind {
+    out.count(kind, start, end) == back.count(kind, back.cuts[other].at, back.cuts[other + 1].at)
+  } by {
+    query = Query { kind, from: start, to: end, thresholds: out.gauge.thresholds }
+    direction_changes_no_total(out.taken, back.taken, numbering, query)
+  }
+}
+
+proof fn cuts_are_the_same(out: Profile, back: Profile, numbering: Numbering) {
+  require are_opposite(out, back, numbering)
+  claim back.cuts.size == out.cuts.size and every i in 0..out.cuts.size {
+    back.cuts[numbering.position(i, out.cuts.size)].at == numbering.place(out.cuts[i].at)
+  }
+
+  last = out.taken.size - 1
+  prove is_mirror(out.taken[0], back.taken[last], numbering)
+    and is_mirror(out.taken[last], back.taken[0], numbering)
+  prove every cut in out.cuts { has_mark_at(back.cuts, numbering.place(cut.at)) } by {
+    prove out.start() <= cut.at <= out.end() and has_mark_at(out.cuts, cut.at)
+  }
+
+  prove every cut in back.cuts { has_mark_at(out.cuts, numbering.place(cut.at)) } by {
+    prove back.start() <= cut.at <= back.end() and has_mark_at(back.cuts, cut.at)
+  }
+
+  going = out.cuts.map(cut => Int(cut.at))
+  renumbered = back.cuts.map(cut => numbering.place(cut.at))
+  coming = if numbering is :same_markers { renumbered } else { renumbered.reversed() }
+  prove every place in going { renumbered.has(place) }
+  prove every place in renumbered { going.has(place) }
+  same_members_sorted(going, coming, (a, b) => a < b)
+  prove every i in 0..going.size { going[i] == renumbered[numbering.position(i, going.size)] }
+}
+
+pub spec fn mirrored(query: Query, numbering: Numbering) -> Query {
+  if numbering is :from_far_end(far_end) {
+    Query { ..query, from: far_end - query.to, to: far_end - query.from }
+  } else {
+    query
+  }
+}
+
+// This covers a step that drains cut, as well as a whole one.
+pub proof fn step_is_the_same_both_ways(
+  a: Measurement,
+  b: Measurement,
+  back_a: Measurement,
+  back_b: Measurement,
+  numbering: Numbering,
+  query: Query,
+) {
+  require is_mirror(a, back_a, numbering), is_mirror(b, back_b, numbering)
+  claim share(a, b, query) == share(back_b, back_a, mirrored(query, numbering))
+}
+
+// The first steps of the walk out count the same as the last steps of the walk back.
+proof fn same_both_ways(
+  out: [Measurement],
+  back: [Measurement],
+  numbering: Numbering,
+  end: Int,
+  query: Query,
+) {
+  require is_walked_back(out, back, numbering), 0 <= end < out.size
+  decreases end
+  claim up_to(out, end, query)
+    == total(back, mirrored(query, numbering))
+      - up_to(back, out.size - 1 - end, mirrored(query, numbering))
+
+  if end > 0 {
+    same_both_ways(out, back, numbering, end - 1, query)
+    other = out.size - 1 - end
+    step_is_the_same_both_ways(
+      out[end - 1],
+      out[end],
+      back[other + 1],
+      back[other],
+      numbering,
+      query,
+    )
+  }
+}
+
+pub proof fn direction_changes_no_total(
+  out: [Measurement],
+  back: [Measurement],
+  numbering: Numbering,
+  query: Query,
+) {
+  require is_walked_back(out, back, numbering), out.size > 0
+  claim total(out, query) == total(back, mirrored(query, numbering))
+
+  same_both_ways(out, back, numbering, out.size - 1, query)
+}
