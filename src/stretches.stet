@@ -7,7 +7,42 @@ import ./tread { Totals }
 
 pub data Stretch { from: Distance, to: Distance, totals: Totals }
 
-// Stretches are numbered from 0, in trail order.
+// The plain count of one stretch. They're numbered from 0, in trail order.
+pub spec fn count(trail: Profile, index: Int, kind: Kind) -> Int {
+  if not (0 <= index < trail.cuts.size - 1) { return 0 }
+  trail.count(kind, trail.cuts[index].at, trail.cuts[index + 1].at)
+}
+
+pub spec fn risk(trail: Profile, index: Int) -> Int {
+  opaque
+
+  count(trail, index, :climb) + count(trail, index, :steep) + 2 * count(trail, index, :fall_line)
+}
+
+pub spec fn is_worn(trail: Profile, index: Int) -> Bool {
+  opaque
+
+  claim if result { 0 <= index < trail.cuts.size - 1 }
+
+  count(trail, index, :worn) > 0
+}
+
+pub spec fn outranks(trail: Profile, a: Int, b: Int) -> Bool {
+  risk(trail, a) > risk(trail, b) or (risk(trail, a) == risk(trail, b) and a < b)
+}
+
+// Whether `order` has each stretch once, with the highest risk first, and ties in trail order.
+pub spec fn is_ranking(order: [u32], trail: Profile) -> Bool {
+  order.size == trail.cuts.size - 1
+    and (every index in order { index < order.size })
+    and (every index in 0..order.size {
+      any each in order { each == index }
+    })
+    and every j in 0..order.size {
+      every i in 0..j { outranks(trail, order[i], order[j]) }
+    }
+}
+
 pub inline fn at(trail: Profile, index: Int) -> Stretch {
   claim 0 <= index < trail.cuts.size - 1
     and result.from == trail.cuts[index].at
@@ -29,33 +64,120 @@ pub inline fn prefetch(trail: Profile, index: u32) {
   trail.cuts.prefetch(Int(index) + 1)
 }
 
-// Returns the stretches' numbers, with the highest risk first. Ties stay in trail order.
+// Returns the stretches' numbers.
 pub fn worst_first(trail: Profile) -> List<u32> {
-  var keys = List.filled_by(trail.cuts.size - 1, index => u64(at(trail, index).totals.risk()))
-  (worst, index_bits) = (keys.max() else 0, u64(keys.size).bit_width())
-  if worst.bit_width() + index_bits > 64 { return worst_first_of_huge(keys) }
+  claim is_ranking(result, trail)
 
-  // Plain numbers sort fastest, so each key holds both a risk and its stretch's number.
-  for index, edit key in keys { key = ((worst - key) <<% index_bits) | u64(index) }
-  numbers.sort_u64s(edit keys)
-  index_mask = (u64(1) << index_bits) - 1
-  keys.map(key => u32(key & index_mask))
-}
-
-fn worst_first_of_huge(risks: [u64]) -> List<u32> {
-  var order = List.filled_by(risks.size, index => u32(index))
-  order.sort_by_int(index => -Int(risks[index]))
+  risks = List.filled_by(trail.cuts.size - 1, index => risk_of(trail, index))
+  prove every index in 0..risks.size { risks[index] == risk(trail, index) }
+  order = highest_first(risks)
+  proof pigeonhole_in_range(order, index => Int(index), 0, order.size)
   order
 }
 
-// Returns the numbers of the stretches that have worn tread, in trail order.
-pub fn worn(trail: Profile) -> List<u32> {
-  var found = List.filled(trail.cuts.size, u32(0)), count: Size = 0
-  for index in 0..trail.cuts.size - 1 {
-    found[count] = u32(index)
-    count += Int(at(trail, index).totals.worn_cm > 0)
+inline fn risk_of(trail: Profile, index: Int) -> u64 {
+  claim result == risk(trail, index)
+
+  u64(at(trail, index).totals.risk())
+}
+
+spec fn is_highest_first(order: [u32], risks: [u64]) -> Bool {
+  order.size == risks.size
+    and (every index in order { index < risks.size })
+    and every j in 0..order.size {
+      every i in 0..j {
+        risks[order[i]] > risks[order[j]]
+          or (risks[order[i]] == risks[order[j]] and order[i] < order[j])
+      }
+    }
+}
+
+fn highest_first(take risks: List<u64>) -> List<u32> {
+  claim is_highest_first(result, risks)
+
+  (worst, index_bits) = (risks.max() else 0, u64(risks.size).bit_width())
+  if worst.bit_width() + index_bits > 64 { return highest_first_of_huge(risks) }
+
+  // Plain numbers sort fastest, so each key holds both a risk and its stretch's number.
+  spec given = risks
+  spec unit = 1 << index_bits
+  var keys = risks
+  for index, edit key in keys {
+    invariant every i in 0..keys.size {
+      if i < index { is_key(keys[i], i, given, worst, unit) } else { keys[i] == given[i] }
+    }
+
+    proof key_is_packed(worst - key, worst, u64(index), index_bits)
+    key = ((worst - key) <<% index_bits) | u64(index)
   }
 
-  found.truncate(count)
+  prove keys.all_distinct(key => key)
+  prove every key in keys { is_key(key, key % unit, given, worst, unit) }
+  numbers.sort_u64s(edit keys)
+  prove keys.all_distinct(key => key)
+  prove every key in keys { is_key(key, key % unit, given, worst, unit) }
+  index_mask = (u64(1) << index_bits) - 1
+  prove every key in keys { key & index_mask == key % unit }
+  order = keys.map(key => u32(key & index_mask))
+  prove every i in 0..keys.size { is_key(keys[i], order[i], given, worst, unit) }
+  prove every j in 0..keys.size {
+    every i in 0..j { keys[i] < keys[j] and keys[i] / unit <= keys[j] / unit }
+  }
+
+  order
+}
+
+spec fn is_key(key: Int, index: Int, risks: [u64], worst: Int, unit: Int) -> Bool {
+  0 <= index < risks.size
+    and unit > 0
+    and key % unit == index
+    and key / unit == worst - risks[index]
+}
+
+proof fn key_is_packed(high: u64, most: u64, low: u64, bits: Int) {
+  require 0 <= bits < 64, most.bit_width() + bits <= 64, high <= most, low < 1 << bits
+
+  spec key = (high <<% bits) | low
+  claim key % (1 << bits) == low and key / (1 << bits) == high
+
+  prove key >> bits == high and key & ((u64(1) << bits) - 1) == low by bits
+}
+
+fn highest_first_of_huge(risks: [u64]) -> List<u32> {
+  claim is_highest_first(result, risks)
+
+  var keyed = List.filled_by(risks.size, index => (-Int(risks[index]), u32(index)))
+  keyed.sort_by_int(((key, _)) => key)
+  prove every each in keyed { each.1 < risks.size and each.0 == -Int(risks[each.1]) }
+  keyed.map(((_, index)) => index)
+}
+
+// Whether `found` has the numbers of just the stretches that have worn tread, in trail order.
+pub spec fn lists_worn(found: [u32], trail: Profile, end: Int) -> Bool {
+  (every j in 0..found.size {
+    every i in 0..j { found[i] < found[j] }
+  })
+    and (every index in found { index < end and is_worn(trail, index) })
+    and every index in 0..end {
+      if is_worn(trail, index) {
+        any each in found { each == index }
+      }
+    }
+}
+
+pub fn worn(trail: Profile) -> List<u32> {
+  claim lists_worn(result, trail, trail.cuts.size - 1)
+
+  var found = List.filled(trail.cuts.size, u32(0)), kept: Size = 0
+  for index in 0..trail.cuts.size - 1 {
+    invariant kept <= index and lists_worn(found[..kept], trail, index)
+
+    spec before = found[..kept]
+    found[kept] = u32(index)
+    kept += Int(at(trail, index).totals.worn_cm > 0)
+    prove found[..kept] == if is_worn(trail, index) { before + [u32(index)] } else { before }
+  }
+
+  found.truncate(kept)
   found
 }

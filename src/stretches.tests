@@ -36,5 +36,7 @@ test "surveying in the opposite direction changes no score" (seed: u32, threshol
 }
 
 test "risks that are too large to share a key are ranked the same way" {
-  expect worst_first_of_huge([5, 1 << 57, 5, 0, 1 << 57]) == [1, 4, 0, 2, 3]
+  expect highest_first_of_huge([5, 1 << 57, 5, 0, 1 << 57]) == [1, 4, 0, 2, 3]
+  huge = u64(1) << each(60, 61)
+  expect highest_first([5, huge, 5, 0, huge]) == [1, 4, 0, 2, 3]
 }
