@@ -1,4 +1,6 @@
 // Turns ranked stretches and trailheads into times, and has them scheduled.
+part proofs/plan
+
 import parallel
 import ./crew { Crew, ms_per_minute }
 import ./places { Trailhead }
@@ -8,6 +10,26 @@ import ./trips { Base, Job, Schedule }
 
 // `rank` is the stretch's place in the whole ranking, counted from 1, and `stretch` is its number.
 pub data Repair { rank: u32, stretch: u32, worn_cm: u32 }
+
+// Whether each worn stretch has one repair, and no other stretch has any.
+pub spec fn are_repairs_of(repairs: [Repair], trail: Profile) -> Bool {
+  are_in_order(repairs)
+    and (every repair in repairs {
+      stretches.is_worn(trail, repair.stretch)
+        and repair.worn_cm == stretches.count(trail, repair.stretch, :worn)
+    })
+    and every index in 0..trail.cuts.size - 1 {
+      if stretches.is_worn(trail, index) {
+        any repair in repairs { repair.stretch == index }
+      }
+    }
+}
+
+spec fn are_in_order(repairs: [Repair]) -> Bool {
+  every j in 0..repairs.size {
+    every i in 0..j { repairs[i].stretch < repairs[j].stretch }
+  }
+}
 
 // The schedule's jobs are positions in `repairs`, which is in trail order, and its bases are
 // positions in `trailheads`.
@@ -49,6 +71,8 @@ data Timed { repairs: List<Repair>, jobs: List<Job>, bases: List<Base> }
 // A walk is timed from stop to stop, and the stops are the trailheads and the ends of worn
 // stretches.
 fn timed(trail: Profile, trailheads: [Trailhead], crew: Crew) -> Timed {
+  claim result.jobs.size == result.repairs.size and are_repairs_of(result.repairs, trail)
+
   var bases = trailheads.map(trailhead => Base {
     at: 0,
     approach: 2 * ms_per_minute * Int(trailhead.approach_minutes),
@@ -66,6 +90,11 @@ fn timed(trail: Profile, trailheads: [Trailhead], crew: Crew) -> Timed {
   repairs.reserve_exact(worn.size)
   jobs.reserve_exact(worn.size)
   for job, index in worn {
+    invariant repairs.size == job and jobs.size == job
+    invariant every i, repair in repairs {
+      repair.stretch == worn[i] and repair.worn_cm == stretches.count(trail, worn[i], :worn)
+    }
+
     if worn.get(job + 8) is some(soon) { stretches.prefetch(trail, soon) }
     worn_cm = stretches.at(trail, index).totals.worn_cm
     from = walk.on_to(trail.cuts[index], trail, crew, edit bases)
@@ -75,25 +104,65 @@ fn timed(trail: Profile, trailheads: [Trailhead], crew: Crew) -> Timed {
   }
 
   _ = walk.on_to(trail.cuts[trail.cuts.size - 1], trail, crew, edit bases)
+  prove every i, index in worn { repairs[i].stretch == index }
   Timed { repairs, jobs, bases }
 }
 
 // Fills in each repair's rank, and returns the repairs' positions, worst first.
-fn rank(edit repairs: [Repair], ranking: [u32]) -> List<u32> {
+fn rank(edit repairs: [Repair], ranking: [u32], _trail: Profile) -> List<u32> {
+  proved require stretches.is_ranking(ranking, _trail), are_in_order(repairs)
+  claim repairs.size == old repairs.size and every job, repair in repairs {
+    repair == Repair { ..(old repairs)[job], rank: repair.rank }
+      and ranking.get(Int(repair.rank) - 1) == repair.stretch
+  }
+
+  claim result.size == repairs.size and is_worst_first(result, repairs, _trail)
+
   // Whether a stretch is worn is hard to predict, so each is stored, and only a worn one is kept.
   sound = u32(repairs.size)
   var job_of = List.filled(ranking.size, sound)
-  for job, repair in repairs { job_of[repair.stretch] = u32(job) }
+  for job, repair in repairs {
+    invariant finds_jobs(job_of, repairs, job)
+
+    job_of[repair.stretch] = u32(job)
+  }
+
   var worst_first = List.filled(repairs.size + 1, sound)
   var ranks = List.filled(repairs.size + 1, sound)
   var kept: Size = 0
   for place, stretch in ranking {
+    invariant kept <= worst_first.size
+      and ranks.size == worst_first.size
+      and are_picked(worst_first[..kept], ranks[..kept], ranking, place, repairs)
+
+    spec picked = (worst_first[..kept], ranks[..kept])
     (worst_first[kept], ranks[kept]) = (job_of[stretch], u32(place + 1))
     kept += Int(job_of[stretch] != sound)
+    proof one_is_picked(picked.0, picked.1, ranking, place, repairs, job_of)
+    prove worst_first[..kept]
+      == if job_of[stretch] != sound { picked.0 + [job_of[stretch]] } else { picked.0 }
+    prove ranks[..kept]
+      == if job_of[stretch] != sound { picked.1 + [u32(place + 1)] } else { picked.1 }
   }
 
   worst_first.truncate(kept)
-  for turn, job in worst_first { repairs[job].rank = ranks[turn] }
+  proof all_are_picked(worst_first, ranks[..kept], ranking, repairs, _trail)
+  prove every turn, job in worst_first {
+    job < repairs.size and ranking.get(Int(ranks[turn]) - 1) == repairs[job].stretch
+  }
+
+  for turn, job in worst_first {
+    invariant every each, repair in repairs {
+      repair == Repair { ..(old repairs)[each], rank: repair.rank }
+    }
+
+    invariant every each in worst_first[..turn] {
+      ranking.get(Int(repairs[each].rank) - 1) == repairs[each].stretch
+    }
+
+    repairs[job].rank = ranks[turn]
+  }
+
   worst_first
 }
 
@@ -109,7 +178,7 @@ pub fn make(
     parallel.both_complete(() => stretches.worst_first(trail), () => timed(trail, trailheads, crew))
   Timed { repairs: unranked, jobs, bases } = take times
   var repairs = unranked
-  worst_first = rank(edit repairs, ranking)
+  worst_first = rank(edit repairs, ranking, trail)
   schedule = trips.schedule(jobs, worst_first, bases, crew.limit_ms(), max_trips)
   Plan { trail, repairs, trailheads, schedule }
 }

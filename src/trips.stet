@@ -1,6 +1,8 @@
 // Groups jobs into trips. Every number here is a time in milliseconds. A place is the time that it
 // takes to walk there from the start of the trail and back, so the difference between two places is
 // the round trip between them.
+part proofs/trips
+
 import sorted/numbers
 import ./shortlist { Effort, Shortlist }
 
@@ -19,7 +21,7 @@ pub data Schedule { trips: List<Trip>, oversized: List<Oversized> }
 
 // Whether a trip's times cover all of its repairs, and a walk from its base to any two of its jobs
 // and back, and still add up to no more than the limit.
-spec fn fits(trip: Trip, jobs: [Job], bases: [Base], limit: Int) -> Bool {
+pub spec fn fits(trip: Trip, jobs: [Job], bases: [Base], limit: Int) -> Bool {
   trip.base < bases.size
     and (every index in trip.jobs { index < jobs.size })
     and trip.walk + trip.repair <= limit
@@ -29,13 +31,57 @@ spec fn fits(trip: Trip, jobs: [Job], bases: [Base], limit: Int) -> Bool {
     }
 }
 
-spec fn visits(trip: Trip, job: Int) -> Int { trip.jobs.count(index => index == job) }
+pub spec fn visits(trip: Trip, job: Int) -> Int { trip.jobs.count(index => index == job) }
 
-spec fn repair_time(jobs: [Job], index: Int) -> Int { jobs.get(index)?.repair else 0 }
+pub spec fn repair_time(jobs: [Job], index: Int) -> Int { jobs.get(index)?.repair else 0 }
 
 // Each of the three legs is walked one way, which is half of its round trip.
 spec fn tour(base: Base, a: Job, b: Job) -> Int {
   base.approach + ((base.at - a.from).abs() + (a.from - b.to).abs() + (b.to - base.at).abs()) / 2
+}
+
+// Whether a trip from this base to just this job would be within the limit.
+pub spec fn Base.can_do(self, job: Job, limit: Int) -> Bool {
+  tour(self, job, job) + job.repair <= limit
+}
+
+pub spec fn is_possible(jobs: [Job], index: Int, bases: [Base], limit: Int) -> Bool {
+  0 <= index < jobs.size and any base in bases { base.can_do(jobs[index], limit) }
+}
+
+pub spec fn is_planned(trips: [Trip], job: Int) -> Bool { trips.sum(trip => visits(trip, job)) > 0 }
+
+// Whether each possible job of `waiting` is in one of the trips.
+pub spec fn are_served(
+  waiting: [u32],
+  trips: [Trip],
+  jobs: [Job],
+  bases: [Base],
+  limit: Int,
+) -> Bool {
+  opaque
+
+  every index in waiting {
+    if is_possible(jobs, index, bases, limit) { is_planned(trips, index) }
+  }
+}
+
+// Whether a trip starts with a job whose turn has come: the earlier trips have all that's more
+// urgent.
+pub spec fn is_in_turn(
+  trip: Trip,
+  earlier: [Trip],
+  urgent_first: [u32],
+  jobs: [Job],
+  bases: [Base],
+  limit: Int,
+) -> Bool {
+  opaque
+
+  trip.jobs.size > 0 and any turn in 0..urgent_first.size {
+    urgent_first[turn] == trip.jobs[0]
+      and are_served(urgent_first[..turn], earlier, jobs, bases, limit)
+  }
 }
 
 // The walk from a base, over all of from..to, and back.
@@ -47,27 +93,69 @@ fn Base.effort(self, from: Int, to: Int, repair: Size) -> Effort {
   Effort { behind: max(@at - from, 0), ahead: max(to - @at, 0), repair }
 }
 
+pub spec fn has_each_once(order: [u32]) -> Bool {
+  order.all_distinct(index => index)
+    and (every index in order { index < order.size })
+    and every index in 0..order.size {
+      any each in order { each == index }
+    }
+}
+
 // The order in which jobs are taken up, and each job's turn in it.
 data Queue { jobs: [u32], turns: List<u32> }
 
 fn Queue.new(jobs: [u32]) -> Queue {
+  proved require has_each_once(jobs)
+  claim result.jobs == jobs and result.is_right()
+
   var turns = List.filled(jobs.size, u32(0))
-  for turn, job in jobs { turns[job] = u32(turn) }
+  for turn, job in jobs {
+    invariant every earlier in 0..turn { turns[jobs[earlier]] == earlier }
+
+    turns[job] = u32(turn)
+  }
+
   Queue { jobs, turns }
 }
 
 fn Base.jobs_in_reach(self, jobs: [Job], queue: Queue, limit: Size) -> Shortlist {
+  proved require queue.is_right(), queue.jobs.size == jobs.size, are_in_order(jobs)
+  claim is_shortlist(result.jobs, self, jobs, queue, limit)
+  claim every at in 0..result.jobs.size { result.is_open(at) }
+
   on_trail = limit - @approach
-  first = jobs.partition_point(job => @at - job.from > on_trail)
-  end = jobs.partition_point(job => job.from - @at <= on_trail)
+  (low, high) = (@at - on_trail, @at + on_trail)
+  first = jobs.partition_point(job => job.from < low)
+  end = jobs.partition_point(job => job.from <= high)
+  prove every index in 0..jobs.size {
+    if @can_do(jobs[index], limit) { first <= index < end }
+  }
+
   var found = List<u32>()
   found.reserve_exact(end - first)
   for index in first..end {
+    invariant has_turns(found, self, jobs, queue, limit, index)
+
     if @time_alone(jobs[index]) <= limit { found.push(queue.turns[index]) }
   }
 
+  prove has_turns(found, self, jobs, queue, limit, jobs.size)
   numbers.sort_u32s(edit found)
+  spec turns = found
+  prove has_turns(turns, self, jobs, queue, limit, jobs.size)
   for edit turn in found { turn = queue.jobs[turn] }
+  prove every at in 0..found.size {
+    found[at] == queue.jobs[turns[at]] and queue.turns[found[at]] == turns[at]
+  }
+
+  prove every index in 0..jobs.size {
+    if @can_do(jobs[index], limit) {
+      any each in found { each == index }
+    }
+  } by {
+    if turns.find(queue.turns[index]) is some(at) { prove found[at] == index }
+  }
+
   Shortlist(found, on_trail, index => @effort(jobs[index].from, jobs[index].to, jobs[index].repair))
 }
 
@@ -76,6 +164,11 @@ fn Base.jobs_in_reach(self, jobs: [Job], queue: Queue, limit: Size) -> Shortlist
 data Post { at: Int, base: Size, best_behind: Size, best_ahead: Size }
 
 fn posts_of(bases: [Base]) -> List<Post> {
+  claim are_posts(result, bases)
+  claim every i in 0..result.size {
+    is_best_behind(result, i, bases) and is_best_ahead(result, i, bases)
+  }
+
   var posts = List.filled_by(bases.size, base => Post {
     at: bases[base].at,
     base,
@@ -83,13 +176,37 @@ fn posts_of(bases: [Base]) -> List<Post> {
     best_ahead: base,
   })
 
+  prove every base in 0..bases.size { posts[base].base == base }
   posts.sort_by_int(post => post.at)
+  spec sorted = posts
+  prove are_posts(sorted, bases)
+  prove every post in sorted {
+    post.best_behind == post.base and post.best_ahead == post.base
+  }
+
   for i in 1..posts.size {
+    invariant posts.size == sorted.size and every k in 0..posts.size {
+      posts[k] == Post { ..sorted[k], best_behind: posts[k].best_behind }
+    }
+
+    invariant every k in 0..min(i, posts.size) {
+      is_best_of(posts[k].best_behind, sorted, 0, k + 1, k, bases)
+    }
+
     at = posts[i].at
     posts[i].best_behind = quicker(bases, posts[i - 1].best_behind, posts[i].base, at, at)
   }
 
+  spec halfway = posts
   for i in reverse 1..posts.size {
+    invariant posts.size == sorted.size and every k in 0..posts.size {
+      posts[k] == Post { ..halfway[k], best_ahead: posts[k].best_ahead }
+    }
+
+    invariant every k in max(i - 1, 0)..posts.size {
+      is_best_of(posts[k].best_ahead, sorted, k, sorted.size, k, bases)
+    }
+
     at = posts[i - 1].at
     posts[i - 1].best_ahead = quicker(bases, posts[i].best_ahead, posts[i - 1].base, at, at)
   }
@@ -103,9 +220,22 @@ inline fn quicker(bases: [Base], a: Size, b: Size, from: Int, to: Int) -> Size {
 }
 
 fn quickest_base(bases: [Base], posts: [Post], job: Job) -> Size {
+  proved require are_posts(posts, bases)
+  proved require every i in 0..posts.size {
+    is_best_behind(posts, i, bases) and is_best_ahead(posts, i, bases)
+  }
+
+  claim every other in 0..bases.size {
+    walk_from(bases, result, job.from, job.to) <= walk_from(bases, other, job.from, job.to)
+  }
+
   var next = posts.partition_point(post => post.at < job.from)
   var best = posts[max(next - 1, 0)].best_behind
   while next < posts.size and posts[next].at < job.to {
+    invariant 0 <= next <= posts.size and every k in 0..next {
+      walk_from(bases, best, job.from, job.to) <= walk_from(bases, posts[k].base, job.from, job.to)
+    }
+
     best = quicker(bases, best, posts[next].base, job.from, job.to)
     next += 1
   }
@@ -122,16 +252,34 @@ fn fill(
   limit: Size,
   edit is_taken: [Bool],
 ) -> Trip {
+  proved require has_free_open(candidates, is_taken)
+  proved require base < bases.size and every index in candidates.jobs {
+    index < jobs.size and bases[base].can_do(jobs[index], limit)
+  }
+
   claim fits(result, jobs, bases, limit)
   claim every index in 0..is_taken.size {
     Int(is_taken[index]) == Int((old is_taken)[index]) + visits(result, index)
   }
+
+  claim candidates.jobs == old candidates.jobs and has_free_open(candidates, is_taken)
+  claim starts_with_first_free(result, candidates.jobs, old is_taken)
 
   var trip = Trip { base, jobs: [], walk: 0, repair: 0 }
   var low = bases[base].at, high = bases[base].at
   var next: Size = 0
   while candidates.next_that_may_fit(next, bases[base].effort(low, high, trip.repair)) is some(at) {
     invariant every taken in trip.jobs { low <= jobs[taken].from and jobs[taken].to <= high }
+    invariant candidates.jobs == old candidates.jobs and has_free_open(candidates, is_taken)
+    invariant if trip.jobs.is_empty() {
+      low == bases[base].at
+        and high == low
+        and trip.repair == 0
+        and is_taken == old is_taken
+        and are_taken_before(next, candidates.jobs, is_taken)
+    } else {
+      starts_with_first_free(trip, candidates.jobs, old is_taken)
+    }
 
     next = at + 1
     index: Size = candidates.jobs[at]
@@ -168,8 +316,19 @@ pub fn schedule(
 ) -> Schedule {
   require not bases.is_empty(), jobs.is_sorted_by(job => job.from)
   require urgent_first.size == jobs.size, urgent_first.all(index => index < jobs.size)
+  proved require has_each_once(urgent_first)
   claim every trip in result.trips { fits(trip, jobs, bases, limit) }
   claim every job in 0..jobs.size { result.trips.sum(trip => visits(trip, job)) <= 1 }
+  claim every i, trip in result.trips {
+    is_in_turn(trip, result.trips[..i], urgent_first, jobs, bases, limit)
+  }
+
+  // It only stops when the trips or the possible jobs have run out.
+  claim result.trips.size <= max_trips
+  claim result.trips.size == max_trips or are_served(urgent_first, result.trips, jobs, bases, limit)
+  claim every alone in result.oversized {
+    alone.job < jobs.size and not is_possible(jobs, alone.job, bases, limit)
+  }
 
   var trips = List<Trip>(), oversized = List<Oversized>(), is_taken = List.filled(jobs.size, false)
   (posts, queue) = (posts_of(bases), Queue(urgent_first))
@@ -181,12 +340,30 @@ pub fn schedule(
       trips.sum(trip => visits(trip, each)) == Int(is_taken[each])
     }
 
+    invariant trips.size <= max_trips and is_taken.size == jobs.size
+    invariant every trip in trips { fits(trip, jobs, bases, limit) }
+    invariant are_served(urgent_first[..turn], trips, jobs, bases, limit)
+    invariant every i, trip in trips {
+      is_in_turn(trip, trips[..i], urgent_first, jobs, bases, limit)
+    }
+
+    invariant every alone in oversized {
+      alone.job < jobs.size and not is_possible(jobs, alone.job, bases, limit)
+    }
+
+    invariant every used, list in in_reach {
+      used < bases.size
+        and is_shortlist(list.jobs, bases[used], jobs, queue, limit)
+        and has_free_open(list, is_taken)
+    }
+
     if trips.size == max_trips { break }
     if urgent_first.get(turn + 8) is some(soon) { jobs.prefetch(soon) }
     if is_taken[index] { continue }
     job = jobs[index]
     base = quickest_base(bases, posts, job)
     if bases[base].time_alone(job) > limit {
+      prove every other in 0..bases.size { not bases[other].can_do(job, limit) }
       walk = bases[base].walk(job.from, job.to)
       oversized.push(Oversized { job: index, base, walk, repair: job.repair })
       continue
@@ -194,7 +371,21 @@ pub fn schedule(
 
     edit candidates =
       in_reach.get_or_insert_by(base, () => bases[base].jobs_in_reach(jobs, queue, limit))
-    trips.push(fill(jobs, bases, base, edit candidates, limit, edit is_taken))
+    spec was_taken = is_taken
+    prove is_shortlist(candidates.jobs, bases[base], jobs, queue, limit)
+    trip = fill(jobs, bases, base, edit candidates, limit, edit is_taken)
+    proof most_urgent_is_first(
+      trip,
+      candidates.jobs,
+      bases[base],
+      jobs,
+      queue,
+      limit,
+      turn,
+      was_taken,
+    )
+    prove is_in_turn(trip, trips, urgent_first, jobs, bases, limit)
+    trips.push(trip)
   }
 
   Schedule { trips, oversized }
