@@ -10,6 +10,7 @@ import ./plan
 import ./profile { Gauge, Profile }
 import ./report { Ranking, WorkList }
 import ./stretches
+import ./survey { Distance }
 import ./survey_file { Survey }
 import ./tread { Angle, Grade, Thresholds }
 
@@ -46,6 +47,9 @@ PlanOptions is cli.Cli {
   climb as "--climb METERS",
   repair as "--repair METERS"
 }
+
+// Nothing is printed until all of the files have been read and accepted.
+claim before io.write_stdout(_) { read_trail returned _ }
 
 type BadInput { message: Text }
 
@@ -99,6 +103,24 @@ fn read_trail(
   trailheads_file: cli.File?,
   thresholds: Thresholds,
 ) -> (Profile, List<Trailhead>) {
+  claim if succeeds { result.0.gauge.thresholds == thresholds }
+
+  // Each drain in the file lies on the trail, and the trail is cut at just those.
+  claim if succeeds {
+    any read_drains(_) returned drains {
+      (every place in drains { result.0.covers(place) })
+        and every place: Distance { result.0.gauge.has(place, true) == drains.has(place) }
+    }
+  }
+
+  claim if succeeds {
+    every trailhead in result.1 { result.0.covers(trailhead.at) }
+  }
+
+  claim if succeeds and trailheads_file is not none {
+    any read_trailheads(_) returned found { found == result.1 }
+  }
+
   opened = open_survey(survey)
   var drains = List<Int>(), trailheads = List<Trailhead>(), problem: BadInput? = none
   {
@@ -125,6 +147,8 @@ inline fn print<Part: Any>(parts: [Part], text_of: concurrent fn(Part) -> List<u
 }
 
 fn run(options: Options) {
+  claim never uses Stdout except [io.write_stdout]
+
   thresholds = Thresholds { steep_grade: options.steep, fall_line_angle: options.fall_line }
   match options.command {
     :rank(survey, drains) => {

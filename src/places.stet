@@ -26,6 +26,8 @@ pub OffTrail is Shown {
 
 // Fails with the first of the places that the survey doesn't cover.
 pub fn check_on_trail(places: [Int], trail: Profile) {
+  claim succeeds == every place in places { trail.covers(place) }
+
   (start, end) = (trail.start(), trail.end())
   if places.first_where(place => not (start <= place <= end)) is some(place_cm) {
     fail OffTrail { place_cm, start, end }

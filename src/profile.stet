@@ -456,6 +456,10 @@ pub fn of(blocks: [Block], gauge: Gauge) -> Profile {
 pub fn Profile.start(self) -> Distance { @cuts[0].at }
 pub fn Profile.end(self) -> Distance { @cuts[@cuts.size - 1].at }
 
+pub spec fn Profile.covers(self, place: Int) -> Bool {
+  @cuts[0].at <= place <= @cuts[@cuts.size - 1].at
+}
+
 // Whether this is a mark of this survey, as its cuts and what `mark_at` returns are.
 pub spec fn Profile.owns(self, mark: Mark) -> Bool { mark.is_right(@taken, @gauge.thresholds) }
 
