@@ -19,20 +19,87 @@ pub data Crew {
   setup_minutes: u16,
 }
 
-pub fn Crew.limit_ms(self) -> Size { @hours.units * ms_per_hour / 100 }
+// The fewest whole milliseconds in which an amount gets done.
+pub spec fn time_for(amount: Int, per_hour: Int) -> Int {
+  opaque
+
+  require per_hour > 0
+  claim (result - 1) * per_hour < amount * 3_600_000 <= result * per_hour
+
+  (amount * 3_600_000).ceil_div(per_hour)
+}
 
 // Naismith's rule, there and back: the length is walked twice, and each rise is climbed once.
+pub spec fn Crew.walking_time(self, length_cm: Int, climb_mm: Int) -> Int {
+  time_for(2 * length_cm, @walk_speed.units * 1000) + time_for(climb_mm, @climb_rate * 1000)
+}
+
+pub spec fn Crew.working_time(self, worn_cm: Int) -> Int {
+  Int(@setup_minutes) * 60_000 + time_for(worn_cm, @repair_rate * 100)
+}
+
+pub spec fn Crew.has_time_for(self, ms: Int) -> Bool { 100 * ms <= @hours.units * 3_600_000 }
+
+// The most that rounding up adds to a walk, when it's timed in two legs.
+pub spec fn Crew.rounding_ms(self) -> Int {
+  opaque
+
+  claim 0 < result <= 74
+
+  3600.ceil_div(@climb_rate) + 2
+}
+
+pub proof fn two_legs(crew: Crew, lengths: (Int, Int), climbs: (Int, Int), climb: Int) {
+  spec whole = crew.walking_time(lengths.0 + lengths.1, climb)
+  spec legs = crew.walking_time(lengths.0, climbs.0) + crew.walking_time(lengths.1, climbs.1)
+
+  require climb <= climbs.0 + climbs.1 <= climb + 1
+
+  claim whole <= legs <= whole + crew.rounding_ms()
+
+  two_times(
+    2 * lengths.0,
+    2 * lengths.1,
+    2 * (lengths.0 + lengths.1),
+    crew.walk_speed.units * 1000,
+    0,
+  )
+  two_times(climbs.0, climbs.1, climb, crew.climb_rate * 1000, 3600.ceil_div(crew.climb_rate))
+}
+
+proof fn two_times(a: Int, b: Int, whole: Int, per_hour: Int, extra_ms: Int) {
+  require per_hour > 0, 0 <= (a + b - whole) * 3_600_000 <= extra_ms * per_hour
+
+  spec more = time_for(a, per_hour) + time_for(b, per_hour) - time_for(whole, per_hour)
+  claim 0 <= more <= extra_ms + 1
+
+  prove -per_hour < more * per_hour < (extra_ms + 2) * per_hour
+}
+
+pub fn Crew.limit_ms(self) -> Size {
+  claim @has_time_for(result) and not @has_time_for(result + 1)
+
+  @hours.units * ms_per_hour / 100
+}
+
 pub fn Crew.round_trip_ms(self, length_cm: Int, climb_mm: Int) -> Int {
+  claim result == @walking_time(length_cm, climb_mm)
+
   (cm_per_hour, mm_per_hour) = (1000 * @walk_speed.units, 1000 * @climb_rate)
   time_ms(2 * length_cm, cm_per_hour) + time_ms(climb_mm, mm_per_hour)
 }
 
 // The time at one stretch, from unpacking the tools to packing them again.
 pub fn Crew.repair_ms(self, worn_cm: Int) -> Size {
+  claim result == @working_time(worn_cm)
+
   Int(@setup_minutes) * ms_per_minute + time_ms(worn_cm, 100 * @repair_rate)
 }
 
 inline fn time_ms(amount: Int, per_hour: Int) -> Int {
+  proved require per_hour > 0
+  claim result == time_for(amount, per_hour)
+
   // This is the same, and quicker, when the product fits in an Int.
   if 0 <= amount < 1 << 40 {
     return Int((u64(amount) * ms_per_hour).ceil_div(u64(per_hour)))

@@ -2,8 +2,9 @@
 part proofs/plan
 
 import parallel
-import ./crew { Crew, ms_per_minute }
+import ./crew { Crew, ms_per_minute, two_legs }
 import ./places { Trailhead }
+import ./plain_count
 import ./profile { Mark, Profile }
 import ./stretches { Stretch }
 import ./trips { Base, Job, Schedule }
@@ -44,21 +45,47 @@ pub inline fn Plan.stretch_of(self, job: Size) -> Stretch {
   stretches.at(@trail, @repairs[job].stretch)
 }
 
-// Times a walk from the start of the trail and back, by way of each stop in turn. `ahead` has the
-// place and the position of each trailhead that it hasn't reached, with the nearest last.
-type Walk { stop: Mark, round_trip: Int = 0, ahead: List<(Int, Int)> }
+// Times a walk from the start of the trail and back, by way of each stop in turn. `passed` has
+// the place and the round trip of each so far.
+type Walk { stop: Mark, round_trip: Int = 0, passed: ProofOnly<List<(Int, Int)>> }
 
 inline fn Walk.add_leg(edit self, stop: Mark, trail: Profile, crew: Crew) {
+  proved require @is_right(trail, crew), @stop.at <= stop.at, is_stop(stop, trail)
+  claim @is_right(trail, crew) and @stop == stop
+  claim @passed == old @passed + [(Int(stop.at), @round_trip)]
+
   @round_trip += crew.round_trip_ms(stop.at - @stop.at, trail.between(@stop, stop).climb_mm)
   @stop = stop
+  @passed = proof_only(@passed + [(Int(stop.at), @round_trip)])
+  proof leg_is_added(old self, self, trail, crew)
 }
 
-// Returns the round trip to a stop, and notes it in `bases` for each trailhead on the way.
-inline fn Walk.on_to(edit self, stop: Mark, trail: Profile, crew: Crew, edit bases: [Base]) -> Int {
-  while @ahead.last() is some((place, base)) and place <= stop.at {
+// Returns the round trip to a stop, and notes it in `bases` for each trailhead on the way. `ahead`
+// has the place and the position of each trailhead that it hasn't reached, with the nearest last.
+inline fn Walk.on_to(
+  edit self,
+  stop: Mark,
+  trail: Profile,
+  crew: Crew,
+  edit ahead: List<(Int, Int)>,
+  edit bases: [Base],
+  _trailheads: [Trailhead],
+) -> Int {
+  proved require @is_right(trail, crew), @stop.at <= stop.at, is_stop(stop, trail)
+  proved require @accounts_for(_trailheads, ahead, bases)
+  claim @is_right(trail, crew) and @accounts_for(_trailheads, ahead, bases) and @stop == stop
+  claim @passed.has((Int(stop.at), result)) and every each in old @passed { @passed.has(each) }
+  claim every each in ahead { each.0 > stop.at }
+
+  while ahead.last() is some((place, base)) and place <= stop.at {
+    invariant @is_right(trail, crew)
+      and @accounts_for(_trailheads, ahead, bases)
+      and @stop.at <= stop.at
+    invariant every each in old @passed { @passed.has(each) }
+
     @add_leg(trail.mark_at(place), trail, crew)
     bases[base].at = @round_trip
-    @ahead.pop()
+    ahead.pop()
   }
 
   @add_leg(stop, trail, crew)
@@ -66,24 +93,31 @@ inline fn Walk.on_to(edit self, stop: Mark, trail: Profile, crew: Crew, edit bas
 }
 
 // The worn stretches, and the trailheads, as times. The repairs' ranks are still to be filled in.
-data Timed { repairs: List<Repair>, jobs: List<Job>, bases: List<Base> }
+data Timed {
+  repairs: List<Repair>,
+  jobs: List<Job>,
+  bases: List<Base>,
+  passed: ProofOnly<List<(Int, Int)>>,
+}
 
 // A walk is timed from stop to stop, and the stops are the trailheads and the ends of worn
 // stretches.
 fn timed(trail: Profile, trailheads: [Trailhead], crew: Crew) -> Timed {
-  claim result.jobs.size == result.repairs.size and are_repairs_of(result.repairs, trail)
+  proved require every trailhead in trailheads { trail.covers(trailhead.at) }
+  claim are_repairs_of(result.repairs, trail) and result.is_right(trail, trailheads, crew)
 
   var bases = trailheads.map(trailhead => Base {
     at: 0,
     approach: 2 * ms_per_minute * Int(trailhead.approach_minutes),
   })
 
-  var walk = Walk {
-    stop: trail.cuts[0],
-    ahead: List.filled_by(trailheads.size, index => (trailheads[index].at, index)),
-  }
-
-  walk.ahead.sort_by_int(((at, _)) => -at)
+  var walk = Walk { stop: trail.cuts[0], passed: proof_only([(Int(trail.cuts[0].at), 0)]) }
+  var ahead = List.filled_by(trailheads.size, index => (trailheads[index].at, index))
+  prove every index in 0..trailheads.size { ahead[index].1 == index }
+  ahead.sort_by_int(((at, _)) => -at)
+  proof walk_in_two_legs(trail, crew, walk.stop.at, walk.stop.at, walk.stop.at)
+  prove every cut in trail.cuts { is_stop(cut, trail) }
+  prove profile.are_in_order(trail.cuts, :rising)
 
   worn = stretches.worn(trail)
   var repairs = List<Repair>(), jobs = List<Job>()
@@ -91,21 +125,24 @@ fn timed(trail: Profile, trailheads: [Trailhead], crew: Crew) -> Timed {
   jobs.reserve_exact(worn.size)
   for job, index in worn {
     invariant repairs.size == job and jobs.size == job
+    invariant walk.is_right(trail, crew) and walk.accounts_for(trailheads, ahead, bases)
+    invariant walk.stop == trail.cuts[if job == 0 { 0 } else { Int(worn[job - 1]) + 1 }]
+    invariant every i, each in jobs { is_job_of(each, worn[i], walk.passed, trail, crew) }
     invariant every i, repair in repairs {
       repair.stretch == worn[i] and repair.worn_cm == stretches.count(trail, worn[i], :worn)
     }
 
     if worn.get(job + 8) is some(soon) { stretches.prefetch(trail, soon) }
     worn_cm = stretches.at(trail, index).totals.worn_cm
-    from = walk.on_to(trail.cuts[index], trail, crew, edit bases)
-    to = walk.on_to(trail.cuts[Int(index) + 1], trail, crew, edit bases)
+    from = walk.on_to(trail.cuts[index], trail, crew, edit ahead, edit bases, trailheads)
+    to = walk.on_to(trail.cuts[Int(index) + 1], trail, crew, edit ahead, edit bases, trailheads)
     repairs.push(Repair { rank: 0, stretch: index, worn_cm: u32(worn_cm) })
     jobs.push(Job { from, to, repair: crew.repair_ms(worn_cm) })
   }
 
-  _ = walk.on_to(trail.cuts[trail.cuts.size - 1], trail, crew, edit bases)
+  _ = walk.on_to(trail.cuts[trail.cuts.size - 1], trail, crew, edit ahead, edit bases, trailheads)
   prove every i, index in worn { repairs[i].stretch == index }
-  Timed { repairs, jobs, bases }
+  Timed { repairs, jobs, bases, passed: walk.passed }
 }
 
 // Fills in each repair's rank, and returns the repairs' positions, worst first.
@@ -173,10 +210,11 @@ pub fn make(
   max_trips: Size,
 ) -> Plan {
   require not trailheads.is_empty()
+  proved require every trailhead in trailheads { trail.covers(trailhead.at) }
 
   (ranking, times) =
     parallel.both_complete(() => stretches.worst_first(trail), () => timed(trail, trailheads, crew))
-  Timed { repairs: unranked, jobs, bases } = take times
+  Timed { repairs: unranked, jobs, bases, .. } = take times
   var repairs = unranked
   worst_first = rank(edit repairs, ranking, trail)
   schedule = trips.schedule(jobs, worst_first, bases, crew.limit_ms(), max_trips)

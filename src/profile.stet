@@ -491,8 +491,15 @@ fn find_mark(marks: [Mark], place: Int) -> Mark? {
   if mark.at == place { mark } else { none }
 }
 
+// Whether there's a cut or a stop at this place.
+pub spec fn Profile.is_marked_at(self, place: Int) -> Bool {
+  opaque
+
+  has_mark_at(@cuts, place) or has_mark_at(@stops, place)
+}
+
 pub fn Profile.mark_at(self, place: Int) -> Mark {
-  claim result.at == place and @owns(result)
+  claim result.at == place and @owns(result) and @is_marked_at(place)
 
   find_mark(@stops, place) else find_mark(@cuts, place) else panic("the place was in the gauge")
 }
