@@ -1,5 +1,5 @@
 // Turns ranked stretches and trailheads into times, and has them scheduled.
-part proofs/plan
+part plan_rules, proofs/plan
 
 import parallel
 import ./crew { Crew, ms_per_minute, two_legs }
@@ -7,7 +7,7 @@ import ./places { Trailhead }
 import ./plain_count
 import ./profile { Mark, Profile }
 import ./stretches { Stretch }
-import ./trips { Base, Job, Schedule }
+import ./trips { Base, Job, Schedule, Trip }
 
 // `rank` is the stretch's place in the whole ranking, counted from 1, and `stretch` is its number.
 pub data Repair { rank: u32, stretch: u32, worn_cm: u32 }
@@ -211,12 +211,72 @@ pub fn make(
 ) -> Plan {
   require not trailheads.is_empty()
   proved require every trailhead in trailheads { trail.covers(trailhead.at) }
+  claim result.trail == trail and result.trailheads == trailheads
+  claim are_repairs_of(result.repairs, trail)
+
+  // No stretch is in two trips, or twice in one.
+  claim every stretch in 0..trail.cuts.size - 1 {
+    result.times_repaired(stretch, result.schedule.trips) <= 1
+  }
+
+  // No trip takes longer than the crew's hours, including the walk back.
+  claim every trip in result.schedule.trips { result.is_within_hours(trip, crew) }
+
+  // A trip never starts from a lesser stretch while a worse one that could be repaired is waiting.
+  claim every i, trip in result.schedule.trips {
+    result.is_in_turn(trip, result.schedule.trips[..i], crew)
+  }
+
+  // A stretch that could be repaired is only left out if the trips ran out.
+  claim result.schedule.trips.size <= max_trips
+  claim every stretch in 0..trail.cuts.size - 1 {
+    if result.could_repair(stretch, crew) and result.schedule.trips.size < max_trips {
+      result.times_repaired(stretch, result.schedule.trips) > 0
+    }
+  }
+
+  claim every alone in result.schedule.oversized {
+    not result.could_repair(result.stretch_number(alone.job), crew)
+  }
 
   (ranking, times) =
     parallel.both_complete(() => stretches.worst_first(trail), () => timed(trail, trailheads, crew))
+  spec given = times
   Timed { repairs: unranked, jobs, bases, .. } = take times
   var repairs = unranked
   worst_first = rank(edit repairs, ranking, trail)
-  schedule = trips.schedule(jobs, worst_first, bases, crew.limit_ms(), max_trips)
-  Plan { trail, repairs, trailheads, schedule }
+  limit = crew.limit_ms()
+  schedule = trips.schedule(jobs, worst_first, bases, limit, max_trips)
+  plan = Plan { trail, repairs, trailheads, schedule }
+
+  proof {
+    made = Made { plan, times: Timed { ..given, repairs: plan.repairs }, crew, limit }
+    all = plan.schedule.trips
+    prove every i, repair in given.repairs { plan.repairs[i].stretch == repair.stretch }
+    prove made.is_right()
+    prove every trip in all { plan.is_within_hours(trip, crew) } by {
+      trip_is_within_hours(made, trip)
+    }
+
+    prove every i, trip in all { plan.is_in_turn(trip, all[..i], crew) } by {
+      trip_is_in_turn(made, trip, all[..i], worst_first)
+    }
+
+    prove every stretch in 0..plan.trail.cuts.size - 1 {
+      plan.times_repaired(stretch, all) <= 1
+        and if plan.could_repair(stretch, crew) and all.size < max_trips {
+          plan.times_repaired(stretch, all) > 0
+        }
+    } by {
+      stretch_is_one_job(made, stretch, all)
+    }
+
+    prove every alone in plan.schedule.oversized {
+      not plan.could_repair(plan.stretch_number(alone.job), crew)
+    } by {
+      job_is_possible(made, alone.job)
+    }
+  }
+
+  plan
 }

@@ -92,22 +92,6 @@ proof fn all_are_picked(
   pigeonhole(range_list(0, repairs.size), job => job, jobs.map(job => Int(job)))
 }
 
-// The walk from one place to another and back, timed in one leg from the plain count.
-pub spec fn round_trip(trail: Profile, crew: Crew, from: Int, to: Int) -> Int {
-  opaque
-
-  crew.walking_time(to - from, trail.count(:climb, from, to))
-}
-
-// The most that's added to that walk by rounding up at each drain and trailhead on the way.
-pub spec fn rounding(trail: Profile, crew: Crew, from: Int, to: Int) -> Int {
-  opaque
-
-  claim result >= 0
-
-  range_list(from, to).sum(place => if trail.is_marked_at(place) { crew.rounding_ms() } else { 0 })
-}
-
 proof fn walk_in_two_legs(trail: Profile, crew: Crew, from: Int, middle: Int, to: Int) {
   spec legs = round_trip(trail, crew, from, middle) + round_trip(trail, crew, middle, to)
 
@@ -205,11 +189,6 @@ spec fn Walk.accounts_for(
     }
 }
 
-// The walk from the vehicle to the trail, and back.
-pub spec fn approach_time(trailhead: Trailhead) -> Int {
-  2 * Int(trailhead.approach_minutes) * 60_000
-}
-
 spec fn is_job_of(
   job: Job,
   stretch: Int,
@@ -231,4 +210,134 @@ spec fn Timed.is_right(self, trail: Profile, trailheads: [Trailhead], crew: Crew
     and every i, base in @bases {
       base.approach == approach_time(trailheads[i]) and @passed.has((trailheads[i].at, base.at))
     }
+}
+
+// A plan, with what its scheduler was given.
+spec data Made { plan: Plan, times: Timed, crew: Crew, limit: Int }
+
+spec fn Made.is_right(self) -> Bool {
+  are_repairs_of(@plan.repairs, @plan.trail)
+    and @times.repairs == @plan.repairs
+    and @times.is_right(@plan.trail, @plan.trailheads, @crew)
+    and @crew.has_time_for(@limit)
+    and not @crew.has_time_for(@limit + 1)
+}
+
+// The scheduler's walk from a base over two jobs is the real one, give or take its rounding.
+proof fn walk_is_real(made: Made, base: Int, a: Int, b: Int) {
+  spec plan = made.plan
+  spec times = made.times
+
+  require made.is_right(),
+    0 <= base < times.bases.size,
+    0 <= a < times.jobs.size,
+    0 <= b < times.jobs.size
+
+  spec ends =
+    reach(plan.trail, plan.trailheads[base], plan.stretch_number(a), plan.stretch_number(b))
+  spec walk =
+    max(times.bases[base].at, times.jobs[b].to) - min(times.bases[base].at, times.jobs[a].from)
+  claim 0
+    <= walk - round_trip(plan.trail, made.crew, ends.0, ends.1)
+    <= rounding(plan.trail, made.crew, ends.0, ends.1)
+
+  head = (plan.trailheads[base].at, times.bases[base].at)
+  start = (Int(plan.trail.cuts[plan.stretch_number(a)].at), times.jobs[a].from)
+  end = (Int(plan.trail.cuts[plan.stretch_number(b) + 1].at), times.jobs[b].to)
+  prove times.passed.has(head) and times.passed.has(start) and times.passed.has(end)
+  (near, far) =
+    (if start.0 < head.0 { start } else { head }, if end.0 > head.0 { end } else { head })
+  prove near.1 == min(head.1, start.1) and far.1 == max(head.1, end.1)
+}
+
+proof fn trip_is_within_hours(made: Made, trip: Trip) {
+  require made.is_right(), trips.fits(trip, made.times.jobs, made.times.bases, made.limit)
+  claim made.plan.is_within_hours(trip, made.crew)
+
+  (plan, crew) = (made.plan, made.crew)
+  sum_same(
+    trip.jobs,
+    job => trips.repair_time(made.times.jobs, job),
+    job => crew.working_time(stretches.count(plan.trail, plan.stretch_number(job), :worn)),
+  )
+  trailhead = plan.trailheads[trip.base]
+  prove every a in trip.jobs {
+    every b in trip.jobs {
+      (from, to) = reach(plan.trail, trailhead, plan.stretch_number(a), plan.stretch_number(b))
+      trip.walk >= approach_time(trailhead) + round_trip(plan.trail, crew, from, to)
+    }
+  } by {
+    walk_is_real(made, trip.base, a, b)
+  }
+}
+
+proof fn job_is_possible(made: Made, job: Int) {
+  require made.is_right(), 0 <= job < made.plan.repairs.size
+  claim if made.plan.could_repair(made.plan.stretch_number(job), made.crew) {
+    trips.is_possible(made.times.jobs, job, made.times.bases, made.limit)
+  }
+
+  (plan, crew, stretch) = (made.plan, made.crew, made.plan.stretch_number(job))
+  prove every base, trailhead in plan.trailheads {
+    (from, to) = reach(plan.trail, trailhead, stretch, stretch)
+    walk = approach_time(trailhead)
+      + round_trip(plan.trail, crew, from, to)
+      + rounding(plan.trail, crew, from, to)
+    walk + made.times.jobs[job].repair > made.limit
+      or made.times.bases[base].can_do(made.times.jobs[job], made.limit)
+  } by {
+    walk_is_real(made, base, job, job)
+  }
+}
+
+proof fn stretch_is_one_job(made: Made, stretch: Int, among: [Trip]) {
+  spec plan = made.plan
+
+  require made.is_right(), stretch >= 0
+
+  claim if plan.repairs.find_where(repair => repair.stretch == stretch) is some(job) {
+    plan.times_repaired(stretch, among) == among.sum(trip => trips.visits(trip, job))
+      and if plan.could_repair(stretch, made.crew) {
+        trips.is_possible(made.times.jobs, job, made.times.bases, made.limit)
+      }
+  } else {
+    plan.times_repaired(stretch, among) == 0 and not plan.could_repair(stretch, made.crew)
+  }
+
+  if plan.repairs.find_where(repair => repair.stretch == stretch) is some(job) {
+    job_is_possible(made, job)
+    prove every other: Size { (plan.stretch_number(other) == stretch) == (other == job) }
+  } else {
+    prove every other: Size { plan.stretch_number(other) != stretch }
+  }
+}
+
+proof fn trip_is_in_turn(made: Made, trip: Trip, earlier: [Trip], worst_first: [u32]) {
+  spec plan = made.plan
+
+  require made.is_right(), is_worst_first(worst_first, plan.repairs, plan.trail)
+  require trips.is_in_turn(
+    trip, earlier, worst_first, made.times.jobs, made.times.bases, made.limit,
+  )
+
+  claim plan.is_in_turn(trip, earlier, made.crew)
+
+  prove trip.jobs.size > 0
+  first = plan.stretch_number(trip.jobs[0])
+  prove every job, repair in plan.repairs {
+    if stretches.outranks(plan.trail, repair.stretch, first)
+        and trips.is_possible(made.times.jobs, job, made.times.bases, made.limit) {
+      trips.is_planned(earlier, job)
+    }
+  } by {
+    prove any each in worst_first { each == job }
+  }
+
+  prove every stretch in 0..plan.trail.cuts.size - 1 {
+    if stretches.outranks(plan.trail, stretch, first) and plan.could_repair(stretch, made.crew) {
+      plan.times_repaired(stretch, earlier) > 0
+    }
+  } by {
+    stretch_is_one_job(made, stretch, earlier)
+  }
 }

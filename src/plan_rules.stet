@@ -1,0 +1,82 @@
+// The terms in which `make` states a plan's rules. They go by the plain count and the crew's pace,
+// and not by the times that the scheduler was given. None of this is compiled.
+part of plan
+
+// The walk from the vehicle to the trail, and back.
+pub spec fn approach_time(trailhead: Trailhead) -> Int {
+  2 * Int(trailhead.approach_minutes) * 60_000
+}
+
+// The walk from one place to another and back, timed in one leg from the plain count.
+pub spec fn round_trip(trail: Profile, crew: Crew, from: Int, to: Int) -> Int {
+  opaque
+
+  claim if from <= to { result >= 0 }
+
+  crew.walking_time(to - from, trail.count(:climb, from, to))
+}
+
+// The most that's added to that walk by rounding up at each drain and trailhead on the way.
+pub spec fn rounding(trail: Profile, crew: Crew, from: Int, to: Int) -> Int {
+  opaque
+
+  claim result >= 0
+
+  range_list(from, to).sum(place => if trail.is_marked_at(place) { crew.rounding_ms() } else { 0 })
+}
+
+pub spec fn Plan.stretch_number(self, job: Int) -> Int {
+  if @repairs.get(job) is some(repair) { repair.stretch } else { -1 }
+}
+
+// How many times a stretch is repaired in some of the trips.
+pub spec fn Plan.times_repaired(self, stretch: Int, among: [Trip]) -> Int {
+  among.sum(trip => trip.jobs.count(job => @stretch_number(job) == stretch))
+}
+
+// The two ends of a walk from a trailhead that takes in the start of one stretch and the end of
+// another.
+pub spec fn reach(trail: Profile, trailhead: Trailhead, first: Int, last: Int) -> (Int, Int) {
+  require 0 <= first < trail.cuts.size, 0 <= last < trail.cuts.size - 1
+
+  (min(trailhead.at, Int(trail.cuts[first].at)), max(trailhead.at, Int(trail.cuts[last + 1].at)))
+}
+
+// Whether a trip's times cover its work, and the walk from the vehicle over any two of its
+// stretches and back, and are within the crew's hours.
+pub spec fn Plan.is_within_hours(self, trip: Trip, crew: Crew) -> Bool {
+  trailhead = @trailheads.get(trip.base) else return false
+  crew.has_time_for(trip.walk + trip.repair)
+    and trip.repair == trip.jobs.sum(
+      job => crew.working_time(stretches.count(@trail, @stretch_number(job), :worn))
+    )
+    and (every job in trip.jobs { stretches.is_worn(@trail, @stretch_number(job)) })
+    and every a in trip.jobs {
+      every b in trip.jobs {
+        (from, to) = reach(@trail, trailhead, @stretch_number(a), @stretch_number(b))
+        trip.walk >= approach_time(trailhead) + round_trip(@trail, crew, from, to)
+      }
+    }
+}
+
+// Whether a stretch is worn, and a trip to it alone would fit even after its walk is rounded up.
+pub spec fn Plan.could_repair(self, stretch: Int, crew: Crew) -> Bool {
+  opaque
+
+  stretches.is_worn(@trail, stretch) and any trailhead in @trailheads {
+    (from, to) = reach(@trail, trailhead, stretch, stretch)
+    walk = round_trip(@trail, crew, from, to) + rounding(@trail, crew, from, to)
+    work = crew.working_time(stretches.count(@trail, stretch, :worn))
+    crew.has_time_for(approach_time(trailhead) + walk + work)
+  }
+}
+
+// Whether earlier trips have each stretch that outranks this trip's first, and could be repaired.
+pub spec fn Plan.is_in_turn(self, trip: Trip, earlier: [Trip], crew: Crew) -> Bool {
+  trip.jobs.size > 0 and every stretch in 0..@trail.cuts.size - 1 {
+    if stretches.outranks(@trail, stretch, @stretch_number(trip.jobs[0]))
+        and @could_repair(stretch, crew) {
+      @times_repaired(stretch, earlier) > 0
+    }
+  }
+}
