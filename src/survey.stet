@@ -45,6 +45,7 @@ pub data Block {
 
 pub inline fn Block.push(edit self, measurement: Measurement) {
   require @size < block_rows
+  claim @rows() == (old self).rows() + [measurement]
 
   @distances[@size] = measurement.distance
   @heights[@size] = measurement.height
