@@ -1,6 +1,11 @@
 // A row's layout is where its digits and its punctuation are. A survey's rows come in few layouts,
 // so what's worked out once for each lets one shuffle put all of a row's digits in their places.
+part proofs/layouts
+
+import ./ordinary_rows { Cell }
 import ./rows { Column }
+import ./survey { Measurement }
+import ./survey_text
 
 // A row has to fit in one vector, with its line ending.
 pub const row_bytes = 64
@@ -27,11 +32,30 @@ table places_of(column: Column) -> [u8] {
 
 // A row has this layout if each byte is from `least` to `least + spread`. Subtracting `least` then
 // leaves each digit's value, and 0 for punctuation. `picks` says which of those goes in each place.
-pub data Layout {
-  least: [u8; row_bytes] = [0; row_bytes],
-  spread: [u8; row_bytes] = [255; row_bytes],
-  picks: [u8; digit_count],
-  sign: [u8; digit_count] = [0; digit_count],
+pub type Layout {
+  pub readonly least: [u8; row_bytes],
+  pub readonly spread: [u8; row_bytes],
+  pub readonly picks: [u8; digit_count],
+  pub readonly sign: [u8; digit_count],
+  line: ProofOnly<List<u8>>,
+  cells: ProofOnly<List<Cell>>,
+}
+  claim has_shape(@line, @cells, @line.size) and are_bounds(@least, @spread, @line)
+  claim are_picks(@picks, @sign, @cells, @line.size)
+
+pub spec fn Layout.fits(self, row: [u8]) -> Bool {
+  opaque
+
+  row.size == row_bytes and every k in 0..row_bytes { row[k] -% @least[k] <= @spread[k] }
+}
+
+// Whether `placed` has the row's digits in their places.
+pub spec fn Layout.places(self, row: [u8], placed: [u8]) -> Bool {
+  opaque
+
+  row.size == row_bytes and placed.size == digit_count and every k in 0..digit_count {
+    placed[k] == (row[@picks[k] & 63] -% @least[@picks[k] & 63]) | @sign[k]
+  }
 }
 
 const digits = ascii_set("0123456789")
@@ -42,10 +66,16 @@ pub fn Layout.of(line: [u8]) -> Layout? {
   if line.size > row_bytes or not line.ends_with("\n") { return none }
 
   // A place with no digit picks the line ending, and so gets a 0.
-  var layout = Layout { picks: [u8(line.size - 1); digit_count] }, at: Size = 0
-  for column in Column.all {
+  var picks = [u8(line.size - 1); digit_count], sign = [u8(0); digit_count], at: Size = 0
+  spec var cells: [Cell] = []
+  for done, column in Column.all {
+    invariant cells.size == done and are_picks(picks, sign, cells, line.size)
+    invariant at == start_after(cells, done) and are_cells(line, cells, line.size)
+
+    spec from = at
+    spec before = (picks, sign)
     if column.low < 0 and line[at] == '-' {
-      layout.sign[sign_place] = 1
+      sign[sign_place] = 1
       at += 1
     }
 
@@ -53,9 +83,22 @@ pub fn Layout.of(line: [u8]) -> Layout? {
     end = if line[point] == '.' { line.skip(point + 1, digits) } else { point }
     (whole, fraction, places) = (point - at, max(end - point - 1, 0), places_of(column))
     if whole == 0 or whole + column.places > places.size or fraction > column.places { return none }
-    for i in 0..whole { layout.picks[places[column.places + i]] = u8(point - 1 - i) }
-    for i in 0..fraction {
-      layout.picks[places[column.places - 1 - i]] = u8(point + 1 + i)
+
+    spec cell = Cell { from, start: at, point, end }
+    for i, place in places {
+      invariant every k in 0..digit_count {
+        picks[k]
+          == if owner(k) == column and power_at(k) < i - column.places {
+            cell.position(power_at(k)) else (line.size - 1)
+          } else {
+            Int(before.0[k])
+          }
+      }
+
+      power = i - column.places
+      position = point - power - Int(power >= 0)
+      proof place_is_owned(column, i)
+      if at <= position < end { picks[place] = u8(position) }
     }
 
     is_last = column is :aspect_deg
@@ -63,12 +106,18 @@ pub fn Layout.of(line: [u8]) -> Layout? {
       return none
     }
 
+    prove cell.is_in(line, column) and Int(column) == done
+    prove if is_last { survey_text.has_ending(line, end, line.size) }
+    spec cells += [cell]
     at = end + 1
   }
 
+  var least = [u8(0); row_bytes], spread = [u8(255); row_bytes]
   for i, byte in line {
-    (layout.least[i], layout.spread[i]) = if byte.is_digit() { ('0', 9) } else { (byte, 0) }
+    invariant are_bounds(least, spread, line[..i])
+
+    (least[i], spread[i]) = if byte.is_digit() { ('0', 9) } else { (byte, 0) }
   }
 
-  layout
+  Layout { least, spread, picks, sign, line: proof_only(line), cells: proof_only(cells) }
 }

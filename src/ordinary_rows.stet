@@ -70,5 +70,7 @@ pub spec fn Cell.position(self, power: Int) -> Int? {
 }
 
 pub spec fn Cell.digit(self, text: [u8], power: Int) -> Int {
+  opaque
+
   if @position(power) is some(at) and 0 <= at < text.size { Int(text[at]) - 48 } else { 0 }
 }
