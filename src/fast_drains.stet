@@ -76,16 +76,19 @@ simd fn read_lines(lines: [u8], header: Header, edit found: List<Int>) {
 }
 
 fn read_piece(piece: Piece, file: io.File, header: Header, chunk_bytes: Size) -> List<Int> {
-  var found = List<Int>()
-  piece.read(file, chunk_bytes, (text, size) => {
-    lines = text[..size]
+  var found = List<Int>(), buffer = piece.new_buffer(chunk_bytes), at = piece.from
+  while at < piece.to {
+    size = piece.read_chunk(file, at, edit buffer)
+    lines = buffer[..size]
     if lines.utf8() is none or lines.ends_with("\r") { fail Unusual {} }
     if lines.ends_with("\n") {
       read_lines(lines, header, edit found)
     } else {
       read_lines(concat([lines, "\n"]), header, edit found)
     }
-  })
+
+    at += size
+  }
 
   found
 }

@@ -1,8 +1,10 @@
 // Turns the lines of a survey file into blocks of measurements.
 import ./fast_rows
 import ./rows { RowError }
-import ./survey { Block, block_rows }
+import ./survey { Block, Measurement, block_rows }
+import ./survey_text { spells }
 import ./vector_rows { VectorReader }
+import ./text_lines
 
 pub data BadLine { number: Int, problem: RowError }
 
@@ -10,48 +12,94 @@ pub BadLine is Shown {
   fn text(self) -> Text { "line {@number}: {@problem}" }
 }
 
-// `line_count` leaves out the rows in `block`. That's in a box so that it starts on a cache line.
+// `block` is in a box so that it starts on a cache line. `text` is all that has been read, and
+// `taken` is the rows of all the blocks so far.
 pub type Parser {
   vectors: Box<VectorReader>,
-  block: Box<Block> = Box.of(Block {}),
+  pub readonly block: Box<Block> = Box.of(Block {}),
   pub readonly line_count: Int,
+  pub readonly text: ProofOnly<List<u8>> = proof_only([]),
+  pub readonly taken: ProofOnly<List<Measurement>> = proof_only([]),
 }
+  claim spells(@text, @taken)
 
 // `lines_before` is how many lines come before the first that it will read.
 pub fn Parser.new(lines_before: Int) -> Parser {
   Parser { vectors: Box.of(VectorReader()), line_count: lines_before }
 }
 
-// Reads the lines in `text[..size]`, and passes them on in blocks. The fast paths load more than a
-// line at a time, so it helps them if `text` goes on past that.
-pub fn Parser.read(edit self, text: [u8], size: Size, add: fn(Block)) {
-  var at: Size = 0
-  while at < size {
-    at += @fill_block(text[at..], size - at)
-    add(@block)
-    @line_count += @block.size
-    @block.size = 0
+// Reads the first lines of `text[..size]` into `block`, and returns their size in bytes. The fast
+// paths load more than a line at a time, so it helps them if `text` goes on past `size`.
+pub fn Parser.read_block(edit self, text: [u8], size: Size) -> Size {
+  proved require text_lines.are_whole(@text), 0 < size <= text.size
+  claim if succeeds {
+    result <= size and @text == old @text + text[..result] and @taken == old @taken + @block.rows()
   }
+
+  claim if succeeds { result == size or text_lines.are_whole(@text) }
+
+  @block.size = 0
+  read = @fill_block(text, size)
+  @line_count += @block.size
+  proof survey_text.join(@text, text[..read], @taken, @block.rows())
+  @text = proof_only(@text + text[..read])
+  @taken = proof_only(@taken + @block.rows())
+  read
 }
 
-// Returns how many bytes it read. The vector path looks far ahead before it takes a row, so once it
-// has stopped, it isn't tried again until the next block.
+// The vector path looks far ahead before it takes a row, so once it has stopped, it isn't tried
+// again until the next block.
 fn Parser.fill_block(edit self, text: [u8], size: Size) -> Size {
+  proved require size <= text.size
+  claim @text == old @text and @taken == old @taken
+  claim if succeeds { is_read_to(result, text, size, @block.rows()) }
+
   var at = @vectors.read(text, size, edit @block)
   while at < size {
-    at += fast_rows.read(text[at..], size - at, edit @block)
-    if at == size or @block.size == block_rows { break }
+    invariant is_read_to(at, text, size, @block.rows())
+
+    spec before = @block.rows()
+    start = at + fast_rows.read(text[at..], size - at, edit @block)
+    spec fast = @block.rows()
+    proof {
+      prove text[at..][..start - at] == text[at..start] and fast == before + fast[before.size..]
+      survey_text.read_on(text, at, start, before, fast[before.size..])
+    }
+
+    if start == size or @block.size == block_rows { return start }
 
     // This is the line that the fast paths stopped at.
-    end = at + text[at..size].find_or_end('\n')
-    @read_plainly(text[at..end].trim())
-    at = end + 1
+    end = start + text[start..size].find_or_end('\n')
+    @read_plainly(text[start..end].trim())
+    at = min(end + 1, size)
+    proof {
+      text_lines.just_one(text[start..at], end - start)
+      prove text_lines.of(text[start..at]) == [text[start..end]]
+      prove survey_text.filled_lines(text[start..at]) == survey_text.unless_blank(text[start..end])
+      prove @block.rows() == fast + @block.rows()[fast.size..]
+      survey_text.read_on(text, start, at, fast, @block.rows()[fast.size..])
+    }
   }
 
   at
 }
 
+spec fn is_read_to(at: Int, text: [u8], size: Int, taken: [Measurement]) -> Bool {
+  0 <= at <= size <= text.size
+    and spells(text[..at], taken)
+    and (at == size or text_lines.are_whole(text[..at]))
+}
+
 fn Parser.read_plainly(edit self, line: [u8]) {
+  claim @text == old @text and @taken == old @taken
+  claim if line.is_empty() {
+    @block.rows() == (old @block).rows()
+  } else if succeeds {
+    @block.rows().last() is some(row)
+      and @block.rows() == (old @block).rows() + [row]
+      and survey_text.reads_as(line, row)
+  }
+
   if line.is_empty() {
     @line_count += 1
   } else {

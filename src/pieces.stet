@@ -1,6 +1,7 @@
 // Divides a regular file into pieces of whole lines, for several cores to read.
 import cores
 import io
+import ./text_lines
 
 // A core reads its piece of a file a chunk at a time, into a buffer that stays in its cache.
 pub data Sizes {
@@ -13,11 +14,24 @@ const slack_bytes = 128
 
 // A file that has become shorter since it was opened is refused, as it is by an `io.Reader`.
 fn read_fully(file: io.File, at: Size, edit into: [u8]) {
+  claim every contents: List<u8> {
+    if succeeds and into.size > 0 and io.holds(file.name, contents) {
+      contents.slice(at, at + into.size) == into
+    }
+  }
+
   if file.read_at(at, edit into) < into.size { fail file.error(:busy) }
 }
 
 // Returns where the line that has byte `from` in it ends.
 pub fn end_of_line(file: io.File, from: Size, end: Size) -> Size {
+  claim if succeeds { min(from + 1, end) <= result <= end }
+  claim every contents: List<u8> {
+    if succeeds and io.holds(file.name, contents) {
+      result == end or contents.get(result - 1) == '\n'
+    }
+  }
+
   var buffer = [u8(0); 1024]
   for at in from..end by buffer.size {
     size = min(buffer.size, end - at)
@@ -31,10 +45,54 @@ pub fn end_of_line(file: io.File, from: Size, end: Size) -> Size {
 // Some whole lines of a file.
 pub data Piece { from: Size, to: Size }
 
+pub spec fn Piece.text(self, contents: [u8]) -> [u8] { contents.slice(@from, @to) else [] }
+
+// Whether the pieces follow each other from `start` to `end`, and only meet just past an LF.
+pub spec fn cover(pieces: [Piece], contents: [u8], start: Int, end: Int) -> Bool {
+  decreases pieces.size
+  claim if result { start <= end }
+
+  last = pieces.last() else return start == end
+  last.from < last.to
+    and last.to == end
+    and (last.from == start or contents.get(last.from - 1) == '\n')
+    and cover(pieces[..pieces.size - 1], contents, start, last.from)
+}
+
+// The pieces have each line once, and whole.
+pub proof fn have_each_line(pieces: [Piece], contents: [u8], start: Int, end: Int) {
+  spec texts = pieces.map(piece => piece.text(contents))
+
+  require cover(pieces, contents, start, end), 0 <= start, end <= contents.size
+  decreases pieces.size
+
+  claim text_lines.joined(texts) == contents[start..end]
+
+  if pieces.last() is some(last) {
+    have_each_line(pieces[..pieces.size - 1], contents, start, last.from)
+    prove texts[..texts.size - 1] == pieces[..pieces.size - 1].map(piece => piece.text(contents))
+  }
+}
+
 // The pieces get smaller toward the end, so that the cores finish together.
 pub fn of(file: io.File, start: Size, end: Size, least_bytes: Size) -> List<Piece> {
+  require least_bytes > 0
+  claim every contents: List<u8> {
+    if succeeds and start <= end and io.holds(file.name, contents) {
+      cover(result, contents, start, end)
+    }
+  }
+
   var pieces = List<Piece>(), from = start
   while from < end {
+    invariant every contents: List<u8> {
+      if start <= end and io.holds(file.name, contents) {
+        from <= end
+          and cover(pieces, contents, start, from)
+          and (from == start or from == end or contents.get(from - 1) == '\n')
+      }
+    }
+
     size = ((end - from) / (4 * cores.count())).clamp(least_bytes, 16 * least_bytes)
     to = end_of_line(file, from + size - 1, end)
     pieces.push(Piece { from, to })
@@ -44,18 +102,31 @@ pub fn of(file: io.File, start: Size, end: Size, least_bytes: Size) -> List<Piec
   pieces
 }
 
-// Passes on each run of whole lines, as a buffer and how much of it they fill.
-pub fn Piece.read<E>(self, file: io.File, chunk_bytes: Size, add: fn([u8], Size) fails E) {
-  var buffer = List.filled(min(chunk_bytes, @to - @from) + slack_bytes, u8(0)), at = @from
-  while at < @to {
+pub fn Piece.new_buffer(self, chunk_bytes: Size) -> List<u8> {
+  List.filled(min(chunk_bytes, @to - @from) + slack_bytes, 0)
+}
+
+// Reads a run of whole lines from byte `at` of the file, and returns how much of `buffer` they
+// fill.
+pub fn Piece.read_chunk(self, file: io.File, at: Size, edit buffer: List<u8>) -> Size {
+  require at < @to, buffer.size > slack_bytes
+  claim if succeeds {
+    0 < result <= min(buffer.size, @to - at) and (at + result == @to or buffer[result - 1] == '\n')
+  }
+
+  claim every contents: List<u8> {
+    if succeeds and io.holds(file.name, contents) {
+      contents.slice(at, at + result) == buffer.slice(0, result)
+    }
+  }
+
+  loop {
+    invariant buffer.size > slack_bytes
+
     size = min(buffer.size - slack_bytes, @to - at)
     read_fully(file, at, edit buffer[..size])
-    last = if at + size == @to { size - 1 } else { buffer[..size].find_last('\n') }
-    if last is some(end) {
-      add(buffer, end + 1)
-      at += end + 1
-    } else {
-      buffer.grow_by(size, 0)
-    }
+    if at + size == @to { return size }
+    if buffer[..size].find_last('\n') is some(last) { return last + 1 }
+    buffer.grow_by(size, 0)
   }
 }

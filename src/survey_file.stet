@@ -8,6 +8,8 @@ import ./pieces { Piece, Sizes }
 import ./profile { Gauge, Profile, Tally }
 import ./rows
 import ./survey { Block }
+import ./survey_text { spells }
+import ./text_lines
 import ./totals { RunningTotals }
 
 // A survey whose header has been checked. The rows of a regular file are read as they're measured,
@@ -30,6 +32,21 @@ pub fn open(path: Path?) -> Survey {
 
 pub fn Survey.measure(self, gauge: Gauge, sizes: Sizes = Sizes {}) -> Profile {
   claim if succeeds { result.gauge == gauge }
+  claim never uses files except [files.read]
+
+  // What's measured is each row of the file, once and in order. So a bad row is never skipped.
+  claim every contents: List<u8> {
+    if succeeds
+        and self is :on_disk(file, start, end)
+        and start <= end <= contents.size
+        and io.holds(file.name, contents) {
+      spells(contents[start..end], result.taken)
+    }
+  }
+
+  claim if succeeds and self is :in_memory(blocks) {
+    result.taken == blocks.flat_map(block => block.rows())
+  }
 
   match self {
     :on_disk(file, start, end) => measure_file(file, start, end, gauge, sizes)
@@ -40,8 +57,19 @@ pub fn Survey.measure(self, gauge: Gauge, sizes: Sizes = Sizes {}) -> Profile {
 data Batch { lines_before: Int, text: List<u8> }
 
 fn Batch.parse(self) -> List<Block> {
-  var blocks = List<Block>(), parser = Parser(@lines_before)
-  parser.read(@text, @text.size, block => blocks.push(block))
+  claim if succeeds { spells(@text, result.flat_map(block => block.rows())) }
+
+  var blocks = List<Block>(), parser = Parser(@lines_before), at: Size = 0
+  while at < @text.size {
+    invariant at <= @text.size
+      and parser.text == @text[..at]
+      and (at == @text.size or text_lines.are_whole(parser.text))
+    invariant parser.taken == blocks.flat_map(block => block.rows())
+
+    at += parser.read_block(@text[at..], @text.size - at)
+    blocks.push(parser.block)
+  }
+
   blocks
 }
 
@@ -68,39 +96,114 @@ fn read_stream(take file: io.Reader) -> List<Block> {
 }
 
 // A piece doesn't know how many lines come before it, so a bad one is numbered from its start.
-type Reading { tally: Tally = Tally(), line_count: Int = 0, bad_line: BadLine? = none }
+type Reading {
+  tally: Tally = Tally(),
+  line_count: Int = 0,
+  bad_line: BadLine? = none,
+  text: ProofOnly<List<u8>> = proof_only([]),
+}
+  claim spells(@text, @tally.taken())
 
 fn measure_piece(piece: Piece, file: io.File, gauge: Gauge, chunk_bytes: Size) -> Reading {
   claim if succeeds { result.tally.is_right(gauge) }
-
-  var tally = Tally(), running = Box.of(RunningTotals()), parser = Parser(0)
-  piece.read(file, chunk_bytes, (text, size) => {
-    parser.read(text, size, block => tally.add(block, gauge, edit running))
-  }) catch BadLine(bad_line) {
-    return Reading { bad_line }
+  claim every contents: List<u8> {
+    if succeeds and result.bad_line is none and io.holds(file.name, contents) {
+      result.text == piece.text(contents)
+    }
   }
 
-  Reading { tally, line_count: parser.line_count }
+  var tally = Tally(), running = Box.of(RunningTotals()), parser = Parser(0)
+  var buffer = piece.new_buffer(chunk_bytes), start = piece.from
+  while start < piece.to {
+    invariant tally.is_right(gauge) and tally.taken() == parser.taken
+    invariant piece.from <= start <= max(piece.from, piece.to)
+      and (start == piece.to or text_lines.are_whole(parser.text))
+    invariant every contents: List<u8> {
+      if io.holds(file.name, contents) {
+        parser.text == Piece { ..piece, to: start }.text(contents)
+      }
+    }
+
+    size = piece.read_chunk(file, start, edit buffer)
+    spec before = parser.text
+    var at: Size = 0
+    while at < size {
+      invariant tally.is_right(gauge) and tally.taken() == parser.taken
+      invariant at <= size
+        and parser.text == before + buffer[..at]
+        and (at == size or text_lines.are_whole(parser.text))
+
+      at += parser.read_block(buffer[at..], size - at) catch bad_line {
+        return Reading { bad_line }
+      }
+
+      tally.add(parser.block, gauge, edit running)
+    }
+
+    start += size
+  }
+
+  Reading { tally, line_count: parser.line_count, text: parser.text }
 }
 
-fn Reading.append(edit self, take later: Reading, gauge: Gauge) {
+// The pieces that have been added so far. `line_count` starts with the header.
+type Whole {
+  tally: Tally = Tally(),
+  line_count: Int = 1,
+  texts: ProofOnly<List<List<u8>>> = proof_only([]),
+}
+  claim if text_lines.joined(@texts) is some(text) { spells(text, @tally.taken()) }
+
+fn Whole.append(edit self, take later: Reading, gauge: Gauge) {
   claim if (old @tally).is_right(gauge) and later.tally.is_right(gauge) { @tally.is_right(gauge) }
+  claim if succeeds {
+    later.bad_line is none and @texts == old @texts + [later.text]
+  }
 
   if later.bad_line is some(bad) { fail BadLine { ..bad, number: @line_count + bad.number } }
+  proof if text_lines.joined(@texts) is some(text) and text_lines.are_whole(text) {
+    survey_text.join(text, later.text, @tally.taken(), later.tally.taken())
+  }
+
   @line_count += later.line_count
+  @texts = proof_only(@texts + [later.text])
   @tally.append(take later.tally, gauge)
+}
+
+fn measure_pieces(parts: [Piece], file: io.File, gauge: Gauge, chunk_bytes: Size) -> Whole {
+  claim if succeeds { result.tally.is_right(gauge) }
+  claim every contents: List<u8> {
+    if succeeds and io.holds(file.name, contents) {
+      result.texts == parts.map(piece => piece.text(contents))
+    }
+  }
+
+  cores.fold(
+    parts,
+    :in_order,
+    Whole {},
+    piece => measure_piece(piece, file, gauge, chunk_bytes),
+    (edit all, take later) => all.append(later, gauge),
+  )
 }
 
 fn measure_file(file: io.File, start: Size, end: Size, gauge: Gauge, sizes: Sizes) -> Profile {
   claim if succeeds { result.gauge == gauge }
+  claim every contents: List<u8> {
+    if succeeds and start <= end <= contents.size and io.holds(file.name, contents) {
+      spells(contents[start..end], result.taken)
+    }
+  }
 
-  whole = cores.fold(
-    pieces.of(file, start, end, sizes.least_piece_bytes),
-    :in_order,
-    Reading { line_count: 1 },
-    piece => measure_piece(piece, file, gauge, sizes.chunk_bytes),
-    (edit all, take later) => all.append(later, gauge),
-  )
+  parts = pieces.of(file, start, end, sizes.least_piece_bytes)
+  whole = measure_pieces(parts, file, gauge, sizes.chunk_bytes)
+  prove every contents: List<u8> {
+    if end <= contents.size and pieces.cover(parts, contents, start, end) {
+      text_lines.joined(parts.map(piece => piece.text(contents))) == contents[start..end]
+    }
+  } by {
+    pieces.have_each_line(parts, contents, start, end)
+  }
 
   (take whole.tally).finish(gauge)
 }

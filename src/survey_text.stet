@@ -1,8 +1,8 @@
 // What it means to have read a survey's text with no row skipped. None of this is compiled.
-import ./lines
 import ./ordinary_rows
 import ./rows
 import ./survey { Measurement }
+import ./text_lines
 
 // Whether each line that isn't blank is a good row, and `taken` has just those, in order.
 pub spec fn spells(text: [u8], taken: [Measurement]) -> Bool {
@@ -15,7 +15,7 @@ pub spec fn spells(text: [u8], taken: [Measurement]) -> Bool {
 pub spec fn filled_lines(text: [u8]) -> [List<u8>] {
   opaque
 
-  lines.of(text).flat_map(line => unless_blank(line))
+  text_lines.of(text).flat_map(line => unless_blank(line))
 }
 
 pub spec fn unless_blank(line: [u8]) -> [List<u8>] {
@@ -40,10 +40,10 @@ pub spec fn is_read(text: [u8], size: Int, before: [Measurement], after: [Measur
 }
 
 pub proof fn join(a: [u8], b: [u8], first: [Measurement], second: [Measurement]) {
-  require spells(a, first), spells(b, second), lines.are_whole(a) or b.size == 0
+  require spells(a, first), spells(b, second), text_lines.are_whole(a) or b.size == 0
   claim spells(a + b, first + second)
 
-  lines.join(a, b)
+  text_lines.join(a, b)
   prove filled_lines(a + b) == filled_lines(a) + filled_lines(b)
 }
 
@@ -66,8 +66,8 @@ pub proof fn line_is_found(text: [u8], ends: [Int], size: Int, row: Measurement)
   claim spells(text[..size], [row])
 
   ordinary_rows.row_is_found(text, ends, row)
-  lines.just_one(text[..size], size - 1)
-  prove lines.of(text[..size]) == [text[..size - 1]]
+  text_lines.just_one(text[..size], size - 1)
+  prove text_lines.of(text[..size]) == [text[..size - 1]]
   prove text[..size - 1].trim() == text[..ends[4]]
   prove filled_lines(text[..size]) == [text[..ends[4]]]
 }

@@ -11,6 +11,15 @@ pub spec fn of(text: [u8]) -> [List<u8>] {
 
 pub spec fn are_whole(text: [u8]) -> Bool { text.size == 0 or text[text.size - 1] == '\n' }
 
+// Some texts, one after another. There's none if two of them meet in the middle of a line.
+pub spec fn joined(texts: [List<u8>]) -> [u8]? {
+  decreases texts.size
+
+  last = texts.last() else return []
+  earlier = try joined(texts[..texts.size - 1])
+  if are_whole(earlier) { earlier + last } else { none }
+}
+
 pub proof fn join(a: [u8], b: [u8]) {
   require are_whole(a) or b.size == 0
   decreases a.size
