@@ -48,7 +48,7 @@ pub data Piece { from: Size, to: Size }
 pub spec fn Piece.text(self, contents: [u8]) -> [u8] { contents.slice(@from, @to) else [] }
 
 // Whether the pieces follow each other from `start` to `end`, and only meet just past an LF.
-pub spec fn cover(pieces: [Piece], contents: [u8], start: Int, end: Int) -> Bool {
+spec fn cover(pieces: [Piece], contents: [u8], start: Int, end: Int) -> Bool {
   decreases pieces.size
   claim if result { start <= end }
 
@@ -59,8 +59,7 @@ pub spec fn cover(pieces: [Piece], contents: [u8], start: Int, end: Int) -> Bool
     and cover(pieces[..pieces.size - 1], contents, start, last.from)
 }
 
-// The pieces have each line once, and whole.
-pub proof fn have_each_line(pieces: [Piece], contents: [u8], start: Int, end: Int) {
+proof fn have_each_line(pieces: [Piece], contents: [u8], start: Int, end: Int) {
   spec texts = pieces.map(piece => piece.text(contents))
 
   require cover(pieces, contents, start, end), 0 <= start, end <= contents.size
@@ -77,9 +76,11 @@ pub proof fn have_each_line(pieces: [Piece], contents: [u8], start: Int, end: In
 // The pieces get smaller toward the end, so that the cores finish together.
 pub fn of(file: io.File, start: Size, end: Size, least_bytes: Size) -> List<Piece> {
   require least_bytes > 0
+
+  // The pieces have each line once, whole and in order.
   claim every contents: List<u8> {
-    if succeeds and start <= end and io.holds(file.name, contents) {
-      cover(result, contents, start, end)
+    if succeeds and start <= end <= contents.size and io.holds(file.name, contents) {
+      text_lines.joined(result.map(piece => piece.text(contents))) == contents[start..end]
     }
   }
 
@@ -97,6 +98,14 @@ pub fn of(file: io.File, start: Size, end: Size, least_bytes: Size) -> List<Piec
     to = end_of_line(file, from + size - 1, end)
     pieces.push(Piece { from, to })
     from = to
+  }
+
+  prove every contents: List<u8> {
+    if end <= contents.size and cover(pieces, contents, start, end) {
+      text_lines.joined(pieces.map(piece => piece.text(contents))) == contents[start..end]
+    }
+  } by {
+    have_each_line(pieces, contents, start, end)
   }
 
   pieces

@@ -197,13 +197,5 @@ fn measure_file(file: io.File, start: Size, end: Size, gauge: Gauge, sizes: Size
 
   parts = pieces.of(file, start, end, sizes.least_piece_bytes)
   whole = measure_pieces(parts, file, gauge, sizes.chunk_bytes)
-  prove every contents: List<u8> {
-    if end <= contents.size and pieces.cover(parts, contents, start, end) {
-      text_lines.joined(parts.map(piece => piece.text(contents))) == contents[start..end]
-    }
-  } by {
-    pieces.have_each_line(parts, contents, start, end)
-  }
-
   (take whole.tally).finish(gauge)
 }

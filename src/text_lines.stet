@@ -39,3 +39,16 @@ pub proof fn just_one(text: [u8], end: Int) {
 
   prove text.find_or_end('\n') == end
 }
+
+pub proof fn ending_is_optional(text: [u8]) {
+  decreases text.size
+  claim if not are_whole(text) { of(text + ['\n']) == of(text) }
+
+  if are_whole(text) { return }
+  end = text.find_or_end('\n')
+  prove (text + ['\n']).find_or_end('\n') == end
+  if end < text.size {
+    prove (text + ['\n'])[end + 1..] == text[end + 1..] + ['\n']
+    ending_is_optional(text[end + 1..])
+  }
+}
