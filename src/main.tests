@@ -169,3 +169,67 @@ test "of several bad files, the first is blamed" with scenarios {
       == refused("survey: a survey needs at least two measurements")
   })
 }
+
+test "one bad row among many refuses the survey, from a file or a pipe" with scenarios {
+  at = each(0, 16, 512, 599)
+  (bad, problem) = each(
+    ("{at},0,0,0", "expected 5 numbers with commas between them"),
+    ("{at},0,0,0,360.1", "aspect_deg must be a number from 0 to 360"),
+  )
+
+  input =
+    header + List.filled_by(600, row => if row == at { bad } else { "{row},0,0,0,0" }).join("\n")
+  with_tool(() => {
+    write_file("survey", input)
+    write_file("drains", "distance_m\n")
+    expect run_command("rank survey drains") == refused("survey: line {at + 2}: {problem}")
+    expect run_command("rank - drains", input: input) == refused("-: line {at + 2}: {problem}")
+  })
+}
+
+test "one bad row among the drains or the trailheads stops the plan" with scenarios {
+  (file, bad) = each(
+    ("drains", "dip,"),
+    ("drains", "dip"),
+    ("drains", "dip,5,6"),
+    ("drains", "dip,5 m"),
+    ("heads", "Gap,5"),
+    ("heads", "Gap,5,"),
+    ("heads", "Gap,,5"),
+    ("heads", "Gap,5,-1"),
+  )
+
+  (names, good) = if file == "drains" {
+    ("kind,distance_m", "dip,7")
+  } else {
+    ("name,distance_m,approach_min", "Gap,7,0")
+  }
+
+  with_tool(() => {
+    write_file(file, "{names}\n{good}\n{bad}\n{good}\n")
+    done = run_command("plan survey drains heads")
+    expect (done.exit_code, done.stdout) == (1, "")
+    expect done.stderr.starts_with("trailwork: {file}: ") and done.stderr.contains("line 3")
+  })
+}
+
+test "the first row is read, whatever the header is wrapped in" with scenarios {
+  input = each("", "\u{feff}") + header.trim() + each("\n", " \r\n", "\n\n") + body
+  with_tool(() => {
+    write_file("survey", input)
+    expect run_command("rank survey drains") == CommandResult { stdout: ranking }
+    expect run_command("rank - drains", input: input) == CommandResult { stdout: ranking }
+  })
+}
+
+test "a spreadsheet's empty row is skipped among the drains, and refused in a survey"
+    with scenarios {
+  with_tool(() => {
+    write_file("drains", "kind,distance_m\ndip,1100\n,\ndip,1000\n")
+    expect run_command("rank survey drains") == CommandResult { stdout: ranking }
+    write_file("survey", header + ",,,,\n" + body)
+    expect run_command("rank survey drains") == refused(
+      "survey: line 2: distance_m must be a number from 0 to 40000000, in whole centimeters"
+    )
+  })
+}

@@ -1,5 +1,5 @@
-// What the rows that instruments write mean, for proofs. Each reader is proved to read them this
-// way. None of this is compiled.
+// What the rows that instruments write mean, for proofs. Each fast reader is proved to read them
+// this way. None of this is compiled.
 part proofs/ordinary_rows
 
 import ./rows { Column }

@@ -2,7 +2,7 @@ import random
 import ./crew { Hundredths, ms_per_hour }
 import ./plain
 import ./samples { across, any_place, measured, rough_trail }
-import ./survey { Distance }
+import ./survey { Distance, max_distance, max_height }
 import ./tread { Thresholds }
 import ./trips { Trip }
 
@@ -67,4 +67,25 @@ test "each trip fits when it's timed again from the measurements" (seed: u32) {
   }
 
   expect repaired.size + plan.schedule.oversized.size == plan.repairs.size
+}
+
+test "the slowest crew on the longest, roughest trail overflows nothing" {
+  measurements = List.filled_by(
+    1001,
+    i => across(u32(i * max_distance / 1000), if i % 2 == 0 { -max_height } else { max_height }),
+  )
+  far = Trailhead { name: "", at: max_distance, approach_minutes: u32.max_value() }
+  slowest = Crew {
+    hours: 100_000,
+    walk_speed: 0.01,
+    climb_rate: 50,
+    repair_rate: 1,
+    setup_minutes: 65_535,
+  }
+
+  // That's 80,000 km of walking, 20,000 km of climb and 40,000 km of worn tread.
+  walk = 2 * ms_per_minute * Int(far.approach_minutes) + 8_400_000 * ms_per_hour
+  repair = 65_535 * ms_per_minute + 40_000_000 * ms_per_hour
+  expect make(measured(measurements, [], usual, [far.at]), [far], slowest, 1).schedule
+    == Schedule { trips: [], oversized: [trips.Oversized { job: 0, base: 0, walk, repair }] }
 }

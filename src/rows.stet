@@ -1,6 +1,7 @@
 // The rows of a survey file.
 import csv
 import decimal
+import ./ordinary_rows
 import ./survey { Measurement, full_turn, max_distance, max_height, max_slope }
 
 // The columns, in their order. The limits are in units of the last decimal place.
@@ -57,6 +58,12 @@ fn read_rounded(text: Str, places: decimal.Places) -> Int? {
 
 // A distance is never rounded, since half a centimeter would go the other way on the walk back.
 fn read_cell(cell: Str, column: Column) -> Int {
+  // The fast readers are proved to read a cell this way. Here that rests on the decimal library,
+  // whose claims don't say enough for a proof.
+  tested claim if ordinary_rows.number(cell, column) is some(units) {
+    if column.low <= units <= column.high { succeeds and result == units } else { fails }
+  }
+
   number = if column is :distance_m {
     decimal.read(cell, column.places)
   } else {

@@ -33,3 +33,17 @@ test "the header names every column, in order" {
     each("", "distance_m,height_m,aspect_deg,slope_pct,bearing_deg")
   ) fails :bad_header
 }
+
+// These are for the claim on `read_cell`. They lie on both sides of each limit and each half.
+test "an ordinary cell is read as the fast readers read it, or is out of range" {
+  (column, sign) = (each(Column.all), each("", "-"))
+  whole = each("0", "007", "359", "360", "6000", "9999", "10000", "40000000", "9".repeat(20))
+  for fraction in ["", ".", ".0", ".04", ".05", ".95", ".100", ".0004999", ".0005", ".99950"] {
+    units = read_cell(sign + whole + fraction, column) catch problem {
+      expect problem == :bad_number(column)
+      continue
+    }
+
+    expect column.low <= units <= column.high
+  }
+}
