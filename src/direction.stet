@@ -52,12 +52,10 @@ pub proof fn direction_changes_no_score(
   require are_opposite(out, back, numbering), index < count
 
   claim back.cuts.size == out.cuts.size
+  claim stretches.risk(back, other) == stretches.risk(out, index)
   claim if stretches.at(out, index) returns going and stretches.at(back, other) returns coming {
     (from, to) = (numbering.place(going.from), numbering.place(going.to))
-    coming.from == min(from, to)
-      and coming.to == max(from, to)
-      and coming.totals == going.totals
-      and coming.totals.risk() == going.totals.risk()
+    coming.from == min(from, to) and coming.to == max(from, to) and coming.totals == going.totals
   }
 
   cuts_are_the_same(out, back, numbering)

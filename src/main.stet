@@ -113,9 +113,7 @@ fn read_trail(
     }
   }
 
-  claim if succeeds {
-    every trailhead in result.1 { result.0.covers(trailhead.at) }
-  }
+  claim if succeeds { places.are_marked(result.1, result.0) }
 
   claim if succeeds and trailheads_file is not none {
     any read_trailheads(_) returned found { found == result.1 }

@@ -16,6 +16,13 @@ TrailheadRow is csv.Csv
 // `at` is in centimeters. `approach_minutes` is the walk from the vehicle to the trail, one way.
 pub data Trailhead { name: Text, at: Int, approach_minutes: u32 }
 
+// Whether each trailhead lies on the trail, and the survey has been measured there.
+pub spec fn are_marked(trailheads: [Trailhead], trail: Profile) -> Bool {
+  every trailhead in trailheads {
+    trail.covers(trailhead.at) and trail.is_marked_at(trailhead.at)
+  }
+}
+
 pub data OffTrail { place_cm: Int, start: Distance, end: Distance }
 
 pub OffTrail is Shown {

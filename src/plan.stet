@@ -72,7 +72,7 @@ inline fn Walk.on_to(
   _trailheads: [Trailhead],
 ) -> Int {
   proved require @is_right(trail, crew), @stop.at <= stop.at, is_stop(stop, trail)
-  proved require @accounts_for(_trailheads, ahead, bases)
+  proved require @accounts_for(_trailheads, ahead, bases), places.are_marked(_trailheads, trail)
   claim @is_right(trail, crew) and @accounts_for(_trailheads, ahead, bases) and @stop == stop
   claim @passed.has((Int(stop.at), result)) and every each in old @passed { @passed.has(each) }
   claim every each in ahead { each.0 > stop.at }
@@ -103,7 +103,7 @@ data Timed {
 // A walk is timed from stop to stop, and the stops are the trailheads and the ends of worn
 // stretches.
 fn timed(trail: Profile, trailheads: [Trailhead], crew: Crew) -> Timed {
-  proved require every trailhead in trailheads { trail.covers(trailhead.at) }
+  proved require places.are_marked(trailheads, trail)
   claim are_repairs_of(result.repairs, trail) and result.is_right(trail, trailheads, crew)
 
   var bases = trailheads.map(trailhead => Base {
@@ -210,7 +210,7 @@ pub fn make(
   max_trips: Size,
 ) -> Plan {
   require not trailheads.is_empty()
-  proved require every trailhead in trailheads { trail.covers(trailhead.at) }
+  proved require places.are_marked(trailheads, trail)
   claim result.trail == trail and result.trailheads == trailheads
   claim are_repairs_of(result.repairs, trail)
 

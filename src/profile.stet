@@ -499,7 +499,9 @@ pub spec fn Profile.is_marked_at(self, place: Int) -> Bool {
 }
 
 pub fn Profile.mark_at(self, place: Int) -> Mark {
-  claim result.at == place and @owns(result) and @is_marked_at(place)
+  proved require @is_marked_at(place)
+  claim result.at == place and @owns(result)
+  claim never panics
 
   find_mark(@stops, place) else find_mark(@cuts, place) else panic("the place was in the gauge")
 }

@@ -14,6 +14,13 @@ import ./trips { Oversized, Trip }
 pub data Span { from: Size, to: Size }
 
 fn spans(count: Size, most: Size) -> List<Span> {
+  // Each item is in just one span, so no row of a report is lost or printed twice.
+  claim every i, span in result {
+    span.from == (result.get(i - 1)?.to else 0) and span.from < span.to
+  }
+
+  claim (result.last()?.to else 0) == count
+
   List.filled_by(count.ceil_div(most), i => Span { from: i * most, to: min((i + 1) * most, count) })
 }
 
@@ -46,6 +53,7 @@ inline fn cells(rank: Int, stretch: Stretch) -> [Int; stretch_columns] {
 }
 
 pub type Ranking { trail: Profile, order: List<u32> }
+  claim stretches.is_ranking(@order, @trail)
 
 pub fn Ranking.new(take trail: Profile) -> Ranking {
   order = stretches.worst_first(trail)

@@ -81,3 +81,15 @@ test "a file that shrinks is refused" {
   io.open_to_write("survey").resize(header.size + 20)
   expect opened.measure(Gauge([], [], usual)) fails io.Error { reason: :busy, .. }
 }
+
+test "a piece that's all blank lines adds nothing" {
+  blank = "\n".repeat(100)
+  body = blank + "0,0,0,0,0" + blank + "1,1,0,0,0" + blank
+  trail = measure(body, Gauge([], [], usual), Sizes { least_piece_bytes: 1 })
+  expect trail.cuts.size == 2 and trail.between(trail.cuts[0], trail.cuts[1]).risk() == 1100
+}
+
+test "a file whose columns are in another order is refused" {
+  Fs.files["survey"] = copy "height_m,distance_m,bearing_deg,slope_pct,aspect_deg\n".bytes
+  expect open("survey") fails BadLine { number: 1, problem: :bad_header }
+}
