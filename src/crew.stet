@@ -64,6 +64,8 @@ pub proof fn two_legs(crew: Crew, lengths: (Int, Int), climbs: (Int, Int), climb
     crew.walk_speed.units * 1000,
     0,
   )
+
+  // The climb may have gained a millimeter, which takes this long.
   two_times(climbs.0, climbs.1, climb, crew.climb_rate * 1000, 3600.ceil_div(crew.climb_rate))
 }
 
@@ -72,8 +74,6 @@ proof fn two_times(a: Int, b: Int, whole: Int, per_hour: Int, extra_ms: Int) {
 
   spec more = time_for(a, per_hour) + time_for(b, per_hour) - time_for(whole, per_hour)
   claim 0 <= more <= extra_ms + 1
-
-  prove -per_hour < more * per_hour < (extra_ms + 2) * per_hour
 }
 
 pub fn Crew.limit_ms(self) -> Size {

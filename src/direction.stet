@@ -60,8 +60,6 @@ pub proof fn direction_changes_no_score(
 
   cuts_are_the_same(out, back, numbering)
   (start, end) = (out.cuts[index].at, out.cuts[index + 1].at)
-  prove back.cuts[numbering.position(index, count + 1)].at == numbering.place(start)
-  prove back.cuts[numbering.position(index + 1, count + 1)].at == numbering.place(end)
   prove every kind: Kind {
     out.count(kind, start, end) == back.count(kind, back.cuts[other].at, back.cuts[other + 1].at)
   } by {
@@ -76,16 +74,9 @@ proof fn cuts_are_the_same(out: Profile, back: Profile, numbering: Numbering) {
     back.cuts[numbering.position(i, out.cuts.size)].at == numbering.place(out.cuts[i].at)
   }
 
-  last = out.taken.size - 1
-  prove is_mirror(out.taken[0], back.taken[last], numbering)
-    and is_mirror(out.taken[last], back.taken[0], numbering)
-  prove every cut in out.cuts { has_mark_at(back.cuts, numbering.place(cut.at)) } by {
-    prove out.start() <= cut.at <= out.end() and has_mark_at(out.cuts, cut.at)
-  }
+  prove every cut in out.cuts { has_mark_at(back.cuts, numbering.place(cut.at)) }
 
-  prove every cut in back.cuts { has_mark_at(out.cuts, numbering.place(cut.at)) } by {
-    prove back.start() <= cut.at <= back.end() and has_mark_at(back.cuts, cut.at)
-  }
+  prove every cut in back.cuts { has_mark_at(out.cuts, numbering.place(cut.at)) }
 
   going = out.cuts.map(cut => Int(cut.at))
   renumbered = back.cuts.map(cut => numbering.place(cut.at))
@@ -93,7 +84,6 @@ proof fn cuts_are_the_same(out: Profile, back: Profile, numbering: Numbering) {
   prove every place in going { renumbered.has(place) }
   prove every place in renumbered { going.has(place) }
   same_members_sorted(going, coming, (a, b) => a < b)
-  prove every i in 0..going.size { going[i] == renumbered[numbering.position(i, going.size)] }
 }
 
 pub spec fn mirrored(query: Query, numbering: Numbering) -> Query {

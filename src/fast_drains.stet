@@ -177,6 +177,8 @@ fn read_piece(piece: Piece, file: io.File, header: Header, chunk_bytes: Size) ->
     invariant header.lists(text, distances)
     invariant piece.from <= at <= max(piece.from, piece.to)
       and (at == piece.to or text_lines.are_whole(text))
+
+    // The chunks so far are the start of the piece.
     invariant every contents: List<u8> {
       if io.holds(file.name, contents) { text == Piece { ..piece, to: at }.text(contents) }
     }

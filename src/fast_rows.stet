@@ -95,8 +95,6 @@ inline fn number_at(window: [u8], start: Int, end: Int) -> Int {
     ordinary_rows.whole_has_eight_digits(window, cell, :height_m)
     prove every power in 0..8 {
       cell.digit(window, power) == digit_in(window.load_le64(start), end - start - 1 - power)
-    } by {
-      digit_is_loaded(window, start, end - start - 1 - power)
     }
   }
 
@@ -105,15 +103,6 @@ inline fn number_at(window: [u8], start: Int, end: Int) -> Int {
 
 spec fn digit_in(word: u64, at: Int) -> Int {
   if 0 <= at < 8 { Int((word >> (8 * at)) & 15) } else { 0 }
-}
-
-proof fn digit_is_loaded(window: [u8], start: Int, at: Int) {
-  require 0 <= start, start + 8 <= window.size
-  claim if 0 <= at < 8 {
-    digit_in(window.load_le64(start), at) == Int(window[start + at]) % 16
-  } by {
-    cases at
-  }
 }
 
 // Reads a number in its column's units, and the comma or line ending after it.
@@ -183,7 +172,6 @@ pub simd fn read(text: [u8], size: Size, edit block: Block) -> Size {
   var at: Size = 0
   spec var added: [Measurement] = []
   while at < size and at + window_bytes <= text.size and block.size < block_rows {
-    invariant at <= min(size, text.size) and (at == 0 or text[at - 1] == '\n')
     invariant block.rows() == (old block).rows() + added and spells(text[..at], added)
 
     window = text[at..at + window_bytes]
@@ -206,7 +194,6 @@ pub simd fn read(text: [u8], size: Size, edit block: Block) -> Size {
     block.push(row)
     proof {
       survey_text.line_is_found(window, cursor.ends, cursor.at, row)
-      prove window[..cursor.at] == text[at..at + cursor.at]
       survey_text.read_on(text, at, at + cursor.at, added, [row])
     }
 

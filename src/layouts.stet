@@ -97,7 +97,6 @@ pub fn Layout.of(line: [u8]) -> Layout? {
 
       power = i - column.places
       position = point - power - Int(power >= 0)
-      proof place_is_owned(column, i)
       if at <= position < end { picks[place] = u8(position) }
     }
 
@@ -107,15 +106,12 @@ pub fn Layout.of(line: [u8]) -> Layout? {
     }
 
     prove cell.is_in(line, column) and Int(column) == done
-    prove if is_last { survey_text.has_ending(line, end, line.size) }
     spec cells += [cell]
     at = end + 1
   }
 
   var least = [u8(0); row_bytes], spread = [u8(255); row_bytes]
   for i, byte in line {
-    invariant are_bounds(least, spread, line[..i])
-
     (least[i], spread[i]) = if byte.is_digit() { ('0', 9) } else { (byte, 0) }
   }
 

@@ -37,14 +37,8 @@ simd fn all_steps(block: Block, way: Way) -> Bool {
   claim result == runs(block.rows(), way)
 
   for first in 0..block.size - 1 by lanes {
-    invariant every i in 1..first + 1 { way.gap(block.distances[i - 1], block.distances[i]) > 0 }
-
     (from, to) = if way is :rising { (first, first + 1) } else { (first + 1, first) }
     misses = masks.bitmask_x16(k => block.distances[from + k] >= block.distances[to + k])
-    prove every i in first + 1..first + 1 + lanes {
-      ((u64(misses) >> (i - first - 1)) & 1 == 1)
-        == (way.gap(block.distances[i - 1], block.distances[i]) <= 0)
-    }
 
     spec missed = first + misses.trailing_zeros() + 1
     prove every i in 1..missed { way.gap(block.distances[i - 1], block.distances[i]) > 0 }
@@ -70,14 +64,7 @@ pub fn Order.of_block(block: Block) -> Order {
   if all_steps(block, :falling) { return Order.of_step(froms[0], tos[0]) }
 
   var order = Order {}
-  for i in 0..froms.size {
-    invariant order.allows(:rising)
-      == every j in 1..i + 1 { block.distances[j - 1] < block.distances[j] }
-    invariant order.allows(:falling)
-      == every j in 1..i + 1 { block.distances[j - 1] > block.distances[j] }
-
-    order = order.then(Order.of_step(froms[i], tos[i]))
-  }
+  for i in 0..froms.size { order = order.then(Order.of_step(froms[i], tos[i])) }
 
   order
 }

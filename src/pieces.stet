@@ -69,7 +69,6 @@ proof fn have_each_line(pieces: [Piece], contents: [u8], start: Int, end: Int) {
 
   if pieces.last() is some(last) {
     have_each_line(pieces[..pieces.size - 1], contents, start, last.from)
-    prove texts[..texts.size - 1] == pieces[..pieces.size - 1].map(piece => piece.text(contents))
   }
 }
 
@@ -130,8 +129,6 @@ pub fn Piece.read_chunk(self, file: io.File, at: Size, edit buffer: List<u8>) ->
   }
 
   loop {
-    invariant buffer.size > slack_bytes
-
     size = min(buffer.size - slack_bytes, @to - at)
     read_fully(file, at, edit buffer[..size])
     if at + size == @to { return size }

@@ -125,7 +125,6 @@ pub proof fn climb_in_two_parts(
 
   if end == 0 { return }
   climb_in_two_parts(trail, way, end - 1, query, middle)
-  prove way.gap(trail[end - 1].distance, trail[end].distance) > 0
   step_in_two_parts(trail[end - 1], trail[end], query, middle)
 }
 

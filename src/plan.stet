@@ -113,7 +113,6 @@ fn timed(trail: Profile, trailheads: [Trailhead], crew: Crew) -> Timed {
 
   var walk = Walk { stop: trail.cuts[0], passed: proof_only([(Int(trail.cuts[0].at), 0)]) }
   var ahead = List.filled_by(trailheads.size, index => (trailheads[index].at, index))
-  prove every index in 0..trailheads.size { ahead[index].1 == index }
   ahead.sort_by_int(((at, _)) => -at)
   proof walk_in_two_legs(trail, crew, walk.stop.at, walk.stop.at, walk.stop.at)
   prove every cut in trail.cuts { is_stop(cut, trail) }
@@ -125,6 +124,8 @@ fn timed(trail: Profile, trailheads: [Trailhead], crew: Crew) -> Timed {
   jobs.reserve_exact(worn.size)
   for job, index in worn {
     invariant repairs.size == job and jobs.size == job
+
+    // No trailhead is passed without being timed.
     invariant walk.is_right(trail, crew) and walk.accounts_for(trailheads, ahead, bases)
     invariant walk.stop == trail.cuts[if job == 0 { 0 } else { Int(worn[job - 1]) + 1 }]
     invariant every i, each in jobs { is_job_of(each, worn[i], walk.passed, trail, crew) }
@@ -172,27 +173,14 @@ fn rank(edit repairs: [Repair], ranking: [u32], _trail: Profile) -> List<u32> {
       and ranks.size == worst_first.size
       and are_picked(worst_first[..kept], ranks[..kept], ranking, place, repairs)
 
-    spec picked = (worst_first[..kept], ranks[..kept])
     (worst_first[kept], ranks[kept]) = (job_of[stretch], u32(place + 1))
     kept += Int(job_of[stretch] != sound)
-    proof one_is_picked(picked.0, picked.1, ranking, place, repairs, job_of)
-    prove worst_first[..kept]
-      == if job_of[stretch] != sound { picked.0 + [job_of[stretch]] } else { picked.0 }
-    prove ranks[..kept]
-      == if job_of[stretch] != sound { picked.1 + [u32(place + 1)] } else { picked.1 }
   }
 
   worst_first.truncate(kept)
   proof all_are_picked(worst_first, ranks[..kept], ranking, repairs, _trail)
-  prove every turn, job in worst_first {
-    job < repairs.size and ranking.get(Int(ranks[turn]) - 1) == repairs[job].stretch
-  }
 
   for turn, job in worst_first {
-    invariant every each, repair in repairs {
-      repair == Repair { ..(old repairs)[each], rank: repair.rank }
-    }
-
     invariant every each in worst_first[..turn] {
       ranking.get(Int(repairs[each].rank) - 1) == repairs[each].stretch
     }
@@ -252,8 +240,6 @@ pub fn make(
   proof {
     made = Made { plan, times: Timed { ..given, repairs: plan.repairs }, crew, limit }
     all = plan.schedule.trips
-    prove every i, repair in given.repairs { plan.repairs[i].stretch == repair.stretch }
-    prove made.is_right()
     prove every trip in all { plan.is_within_hours(trip, crew) } by {
       trip_is_within_hours(made, trip)
     }

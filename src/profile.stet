@@ -59,10 +59,8 @@ pub fn Gauge.new(drains: [Int], other_places: [Int], thresholds: Thresholds) -> 
     numbers.sort_u32s(edit places)
   }
 
-  prove places.all_distinct(place => place)
   prove is_rising(places)
   prove every place: Distance { places.has(place) == (drains.has(place) or stops.has(place)) }
-  prove every stop in stops { places.has(stop) }
   var is_drain = List.filled(places.size, true)
   for done, stop in stops {
     invariant every i in 0..places.size { is_drain[i] == not stops[..done].has(places[i]) }
@@ -165,7 +163,6 @@ fn Span.new(first: Measurement, gauge: Gauge) -> Span {
   claim result.is_right(gauge) and result.taken == [first]
 
   start = Mark { at: first.distance, step_start: first.distance }
-  proof first_mark(start, first, gauge)
   Span {
     first,
     last: first,
@@ -217,8 +214,6 @@ fn Span.step_to(edit self, next: Measurement, gauge: Gauge) {
     mark = in_step.after(@totals)
     @add_next(mark, gauge)
     proof if was_right {
-      place_is_next(unmarked, reach, gauge)
-      prove @way().gap(last.distance, place) > 0
       mark_moves(in_step, [last, next], mark, @taken, @taken.size - 2, @totals, gauge.thresholds)
       mark_is_added(unmarked, self, reach, mark, gauge)
     }
@@ -252,22 +247,17 @@ fn Span.cross(edit self, block: Block, gauge: Gauge, edit running: RunningTotals
     invariant @is_marked_to(reach, gauge) and @way().gap(block.distances[0], reach) >= 0
 
     spec unmarked = self
-    proof place_is_next(self, reach, gauge)
     row = if @order.is_falling() {
       step_ends.partition_point(end => end > place)
     } else {
       step_ends.partition_point(end => end < place)
     }
 
-    prove row < block.size - 1
     (a, b) = (block.at(row), block.at(row + 1))
-    prove @way().gap(a.distance, place) > 0 and @way().gap(place, b.distance) >= 0
     in_step = Mark.in_step(a, b, place, gauge.thresholds)
     earlier = @totals.plus(running.before(row))
     mark = in_step.after(earlier)
     proof count_moves(block.rows(), @taken, offset, row, gauge.thresholds)
-    prove @taken[offset + row] == block.rows()[row]
-      and @taken[offset + row + 1] == block.rows()[row + 1]
     proof mark_moves(in_step, [a, b], mark, @taken, offset + row, earlier, gauge.thresholds)
     @add_next(mark, gauge)
     proof mark_is_added(unmarked, self, reach, mark, gauge)
@@ -296,10 +286,7 @@ fn Span.append(edit self, later: Span, gauge: Gauge) {
   spec unmarked = self
   add_after(edit @cuts, later.cuts[1..], @totals)
   add_after(edit @stops, later.stops, @totals)
-  proof if were_right {
-    marks_are_joined(unmarked, later, self, offset, gauge)
-    count_moves(later.taken, @taken, offset, later.taken.size - 1, gauge.thresholds)
-  }
+  proof if were_right { marks_are_joined(unmarked, later, self, offset, gauge) }
 
   @totals = @totals.plus(later.totals)
 }
@@ -307,11 +294,7 @@ fn Span.append(edit self, later: Span, gauge: Gauge) {
 inline fn add_after(edit marks: List<Mark>, more: [Mark], earlier: Totals) {
   claim are_joined(marks, old marks, more, earlier)
 
-  for done, mark in more {
-    invariant are_joined(marks, old marks, more[..done], earlier)
-
-    marks.push(mark.after(earlier))
-  }
+  for mark in more { marks.push(mark.after(earlier)) }
 }
 
 // A survey, or a piece of one, as far as it has been read.

@@ -83,18 +83,9 @@ pub simd fn Shortlist.next_that_may_fit(self, from: Size, trip: Effort) -> Size?
   ahead: Ticks = u16(trip.ahead >> @tick_shift)
   spare = u16((@limit - trip.repair) >> @tick_shift)
   for at in from..@jobs.size by lanes {
-    invariant if trip.total() == 0 {
-      every i in from..at { not @is_open(i) }
-    }
-
     found = masks.bitmask_x32(
       k => max(behind, @behind[at + k]) + max(ahead, @ahead[at + k]) + @repair[at + k] <= spare
     )
-    prove if trip.total() == 0 {
-      every i in at..at + lanes {
-        if @is_open(i) { (u64(found) >> (i - at)) & 1 == 1 }
-      }
-    }
 
     if found != 0 { return at + found.trailing_zeros() }
   }

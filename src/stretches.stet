@@ -69,7 +69,6 @@ pub fn worst_first(trail: Profile) -> List<u32> {
   claim is_ranking(result, trail)
 
   risks = List.filled_by(trail.cuts.size - 1, index => risk_of(trail, index))
-  prove every index in 0..risks.size { risks[index] == risk(trail, index) }
   order = highest_first(risks)
   proof pigeonhole_in_range(order, index => Int(index), 0, order.size)
   order
@@ -148,7 +147,6 @@ fn highest_first_of_huge(risks: [u64]) -> List<u32> {
 
   var keyed = List.filled_by(risks.size, index => (-Int(risks[index]), u32(index)))
   keyed.sort_by_int(((key, _)) => key)
-  prove every each in keyed { each.1 < risks.size and each.0 == -Int(risks[each.1]) }
   keyed.map(((_, index)) => index)
 }
 
@@ -170,12 +168,8 @@ pub fn worn(trail: Profile) -> List<u32> {
 
   var found = List.filled(trail.cuts.size, u32(0)), kept: Size = 0
   for index in 0..trail.cuts.size - 1 {
-    invariant kept <= index and lists_worn(found[..kept], trail, index)
-
-    spec before = found[..kept]
     found[kept] = u32(index)
     kept += Int(at(trail, index).totals.worn_cm > 0)
-    prove found[..kept] == if is_worn(trail, index) { before + [u32(index)] } else { before }
   }
 
   found.truncate(kept)

@@ -118,17 +118,11 @@ fn measure_piece(piece: Piece, file: io.File, gauge: Gauge, chunk_bytes: Size) -
     invariant tally.is_right(gauge) and tally.taken() == parser.taken
     invariant piece.from <= start <= max(piece.from, piece.to)
       and (start == piece.to or text_lines.are_whole(parser.text))
-    invariant every contents: List<u8> {
-      if io.holds(file.name, contents) {
-        parser.text == Piece { ..piece, to: start }.text(contents)
-      }
-    }
 
     size = piece.read_chunk(file, start, edit buffer)
     spec before = parser.text
     var at: Size = 0
     while at < size {
-      invariant tally.is_right(gauge) and tally.taken() == parser.taken
       invariant at <= size
         and parser.text == before + buffer[..at]
         and (at == size or text_lines.are_whole(parser.text))

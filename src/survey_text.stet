@@ -44,7 +44,6 @@ pub proof fn join(a: [u8], b: [u8], first: [Measurement], second: [Measurement])
   claim spells(a + b, first + second)
 
   text_lines.join(a, b)
-  prove filled_lines(a + b) == filled_lines(a) + filled_lines(b)
 }
 
 pub proof fn read_on(text: [u8], at: Int, end: Int, first: [Measurement], second: [Measurement]) {
@@ -53,7 +52,6 @@ pub proof fn read_on(text: [u8], at: Int, end: Int, first: [Measurement], second
   claim spells(text[..end], first + second)
 
   join(text[..at], text[at..end], first, second)
-  prove text[..at] + text[at..end] == text[..end]
 }
 
 // Whether `text[end..size]` is an LF or a CR LF.
@@ -66,8 +64,5 @@ pub proof fn line_is_found(text: [u8], ends: [Int], size: Int, row: Measurement)
   claim spells(text[..size], [row])
 
   ordinary_rows.row_is_found(text, ends, row)
-  text_lines.just_one(text[..size], size - 1)
-  prove text_lines.of(text[..size]) == [text[..size - 1]]
   prove text[..size - 1].trim() == text[..ends[4]]
-  prove filled_lines(text[..size]) == [text[..ends[4]]]
 }

@@ -27,8 +27,6 @@ pub proof fn join(a: [u8], b: [u8]) {
 
   if a.size == 0 or b.size == 0 { return }
   end = a.find_or_end('\n')
-  prove end < a.size and (a + b).find_or_end('\n') == end
-  prove (a + b)[end + 1..] == a[end + 1..] + b and (a + b)[..end] == a[..end]
   join(a[end + 1..], b)
 }
 
@@ -36,8 +34,6 @@ pub proof fn just_one(text: [u8], end: Int) {
   require text.size > 0, end == text.size or (end == text.size - 1 and text[end] == '\n')
   require every i in 0..end { text[i] != '\n' }
   claim of(text) == [text[..end]]
-
-  prove text.find_or_end('\n') == end
 }
 
 pub proof fn ending_is_optional(text: [u8]) {
@@ -47,8 +43,5 @@ pub proof fn ending_is_optional(text: [u8]) {
   if are_whole(text) { return }
   end = text.find_or_end('\n')
   prove (text + ['\n']).find_or_end('\n') == end
-  if end < text.size {
-    prove (text + ['\n'])[end + 1..] == text[end + 1..] + ['\n']
-    ending_is_optional(text[end + 1..])
-  }
+  if end < text.size { ending_is_optional(text[end + 1..]) }
 }

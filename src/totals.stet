@@ -60,14 +60,6 @@ pub simd fn RunningTotals.count(edit self, block: Block, thresholds: Thresholds)
   var climb_mm = [u32(0); lanes], steep_cm = [u32(0); lanes]
   var fall_line_cm = [u32(0); lanes], worn_cm = [u32(0); lanes]
   for first in 0..block.size - 1 by lanes {
-    invariant every k in 0..lanes {
-      climb_mm[k] == @climb_mm[first + k]
-        and steep_cm[k] == @steep_cm[first + k]
-        and fall_line_cm[k] == @fall_line_cm[first + k]
-        and worn_cm[k] == @worn_cm[first + k]
-    }
-
-    invariant every row in 0..block_rows { @skews[row] == tread.skew(block.at(row)) }
     invariant adds_steps(@climb_mm, block, first, :climb, thresholds)
     invariant adds_steps(@steep_cm, block, first, :steep, thresholds)
     invariant adds_steps(@fall_line_cm, block, first, :fall_line, thresholds)
@@ -85,12 +77,6 @@ pub simd fn RunningTotals.count(edit self, block: Block, thresholds: Thresholds)
       steep = if is_steep(a, b, thresholds, too_long) { run_cm } else { 0 }
       is_aligned = tread.is_aligned(@skews[first + k], @skews[first + k + 1], thresholds)
       fall_line = if is_aligned & tread.is_sloped(a, b) { run_cm } else { 0 }
-      prove tread.rise_mm(a, b) == step(block, first + k, :climb, thresholds)
-      prove steep == step(block, first + k, :steep, thresholds)
-      prove if first + k + 1 < block_rows {
-        fall_line == step(block, first + k, :fall_line, thresholds)
-          and max(steep, fall_line) == step(block, first + k, :worn, thresholds)
-      }
 
       climb_mm[k] = climb_mm[k] +% tread.rise_mm(a, b)
       steep_cm[k] = steep_cm[k] +% steep
@@ -114,11 +100,7 @@ inline fn across_lanes(sums: Sums, row: RowCount) -> Int {
   claim result == window(sums, row)
 
   var total = 0
-  for k in 0..lanes {
-    invariant total == sums[row..row + k].sum()
-
-    total += sums[row + k]
-  }
+  for k in 0..lanes { total += sums[row + k] }
 
   total
 }

@@ -109,11 +109,7 @@ fn Queue.new(jobs: [u32]) -> Queue {
   claim result.jobs == jobs and result.is_right()
 
   var turns = List.filled(jobs.size, u32(0))
-  for turn, job in jobs {
-    invariant every earlier in 0..turn { turns[jobs[earlier]] == earlier }
-
-    turns[job] = u32(turn)
-  }
+  for turn, job in jobs { turns[job] = u32(turn) }
 
   Queue { jobs, turns }
 }
@@ -134,8 +130,6 @@ fn Base.jobs_in_reach(self, jobs: [Job], queue: Queue, limit: Size) -> Shortlist
   var found = List<u32>()
   found.reserve_exact(end - first)
   for index in first..end {
-    invariant has_turns(found, self, jobs, queue, limit, index)
-
     if @time_alone(jobs[index]) <= limit { found.push(queue.turns[index]) }
   }
 
@@ -197,12 +191,7 @@ fn posts_of(bases: [Base]) -> List<Post> {
     posts[i].best_behind = quicker(bases, posts[i - 1].best_behind, posts[i].base, at, at)
   }
 
-  spec halfway = posts
   for i in reverse 1..posts.size {
-    invariant posts.size == sorted.size and every k in 0..posts.size {
-      posts[k] == Post { ..halfway[k], best_ahead: posts[k].best_ahead }
-    }
-
     invariant every k in max(i - 1, 0)..posts.size {
       is_best_of(posts[k].best_ahead, sorted, k, sorted.size, k, bases)
     }

@@ -49,7 +49,6 @@ inline fn VectorReader.find_lines(edit self, text: [u8], size: Size) -> RowCount
 
     var found = masks.bitmask_x64(k => text[at + k] == '\n')
     more = found.count_ones()
-    prove Scan { text, at, found, from: at }.is_after(@line_ends, count)
     spec var scan = Scan { text, at, found, from: at }
     spec var ends = @line_ends
 
@@ -84,11 +83,7 @@ inline fn VectorReader.find_lines(edit self, text: [u8], size: Size) -> RowCount
     if count >= block_rows { break }
   }
 
-  while count > 0 and @line_ends[count - 1] > size {
-    invariant are_line_ends(@line_ends, count, text)
-
-    count -= 1
-  }
+  while count > 0 and @line_ends[count - 1] > size { count -= 1 }
 
   min(count, block_rows)
 }
@@ -143,7 +138,6 @@ inline fn VectorReader.place_digits(
     for k in 0..digit_count { placed[k] = values[layout.picks[k] & 63] | layout.sign[k] }
     for k in 0..digit_count { @digits[digit_count * line + k] = placed[k] }
     prove layout.fits(row) and layout.places(row, placed)
-    prove @digits[digit_count * line..digit_count * (line + 1)] == placed
     proof line_is_placed(layout, before, @digits, @line_ends, line, text)
     start = end
   }
@@ -324,11 +318,6 @@ pub simd fn VectorReader.read(edit self, text: [u8], size: Size, edit block: Blo
   lines = @find_lines(text, size)
   var rows: RowCount = 0
   loop {
-    invariant rows <= lines
-      and are_line_ends(@line_ends, lines, text)
-      and start_of(@line_ends, lines) <= size
-    invariant are_placed(@digits, @line_ends, rows, text)
-
     rows = @place_digits(text, rows, lines)
     if rows == lines or not @learn(text, rows) { break }
   }

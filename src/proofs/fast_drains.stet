@@ -34,8 +34,6 @@ proof fn next_is_marked(marks: u64, text: [u8], block: Int, from: Int) {
       and is_special_at(text, at)
       and are_marks(masks.clear_first_set_bit(marks), text, block, at + 1)
   }
-
-  prove every k in from..at { not has_bit(marks, k - block) and not is_special_at(text, k) }
 }
 
 // How far a text has been read: the lines before `line_start`, and then `cells`, up to `start`.
@@ -97,21 +95,13 @@ proof fn cell_is_read(before: Progress, text: [u8], at: Int, header: Header) {
 
   after = before.after_cell(text, at, header)
   if text[at] == ',' {
-    prove every end in after.start..=text.size { after.has_cells_of(text, end) } by {
-      prove before.has_cells_of(text, end)
-      ordinary_rows.first_part(text[..end], before.start, at)
-    }
+    prove every end in after.start..=text.size { after.has_cells_of(text, end) }
 
     return
   }
 
   prove before.has_cells_of(text, at)
-  ordinary_rows.first_part(text[..at], before.start, at)
   (line, last) = (text[before.line_start..after.start], after.found.size - 1)
-  prove text[before.line_start..at].parts(',') == before.cells + [text[before.start..at]]
   text_lines.just_one(line, line.size - 1)
-  prove header.reads(line[..line.size - 1], after.found[last])
   lists_join(header, text[..before.line_start], line, after.found[..last], [after.found[last]])
-  prove text[..before.line_start] + line == text[..after.start]
-  prove after.found[..last] + [after.found[last]] == after.found
 }

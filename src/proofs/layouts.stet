@@ -32,15 +32,6 @@ spec fn most_whole_digits(column: Column) -> Int {
   }
 }
 
-proof fn place_is_owned(column: Column, i: Int) {
-  require 0 <= i < places_of(column).size
-  claim every k in 0..digit_count {
-    (k == places_of(column)[i]) == (owner(k) == column and power_at(k) == i - column.places)
-  } by {
-    cases column, i
-  }
-}
-
 spec fn start_after(cells: [Cell], count: Int) -> Int {
   if cells.get(count - 1) is some(cell) { cell.end + 1 } else { 0 }
 }
@@ -126,16 +117,6 @@ pub spec fn spell(placed: [u8], at: Int, row: Measurement) -> Bool {
 proof fn row_has_shape(layout: Layout, text: [u8]) {
   require layout.fits(text)
   claim text.size == row_bytes and has_shape(text, layout.cells, layout.line.size)
-
-  prove every k, byte in layout.line {
-    if '0' <= byte <= '9' { '0' <= text[k] <= '9' } else { text[k] == byte }
-  }
-
-  prove every column: Column {
-    is_cell(text, layout.cells[Int(column)], column, layout.line.size)
-  } by {
-    prove is_cell(layout.line, layout.cells[Int(column)], column, layout.line.size)
-  }
 }
 
 spec fn digit_for(layout: Layout, text: [u8], k: Int) -> Int {
@@ -147,19 +128,6 @@ spec fn digit_for(layout: Layout, text: [u8], k: Int) -> Int {
 proof fn digit_is_placed(layout: Layout, text: [u8], placed: [u8], k: Int) {
   require layout.fits(text), layout.places(text, placed), 0 <= k < digit_count
   claim k < placed.size and placed[k] == digit_for(layout, text, k) and placed[k] <= 9
-
-  row_has_shape(layout, text)
-  size = layout.line.size
-  prove is_cell(text, layout.cells[4], :aspect_deg, size)
-    and is_cell(layout.line, layout.cells[4], :aspect_deg, size)
-  prove text[size - 1] == '\n' and layout.line[size - 1] == '\n'
-  if owner(k) is some(column) {
-    cell = layout.cells[Int(column)]
-    prove is_cell(text, cell, column, size) and is_cell(layout.line, cell, column, size)
-    if cell.position(power_at(k)) is some(at) {
-      prove '0' <= text[at] <= '9' and '0' <= layout.line[at] <= '9'
-    }
-  }
 }
 
 proof fn four_are_placed(layout: Layout, text: [u8], placed: [u8], at: Int, k: Int) {
@@ -173,9 +141,6 @@ proof fn four_are_placed(layout: Layout, text: [u8], placed: [u8], at: Int, k: I
   claim 0 <= four(placed, at + k) < 10_000
 
   digit_is_placed(layout, text, placed[at..at + digit_count], k)
-  digit_is_placed(layout, text, placed[at..at + digit_count], k + 1)
-  digit_is_placed(layout, text, placed[at..at + digit_count], k + 2)
-  digit_is_placed(layout, text, placed[at..at + digit_count], k + 3)
 }
 
 // `text` is a vector's worth of bytes, whose first line is `size` of them.
@@ -204,9 +169,6 @@ pub proof fn row_is_placed(
   }
 
   ends = [cells[0].end, cells[1].end, cells[2].end, cells[3].end, cells[4].end]
-  prove is_cell(text, cells[4], :aspect_deg, layout.line.size)
-  ordinary_rows.row_is_found(text, ends, row)
-  prove size == layout.line.size
   survey_text.line_is_found(text, ends, size, row)
 }
 
@@ -229,7 +191,6 @@ proof fn cell_is_placed(
   prove is_cell(text, cell, column, layout.line.size)
   ordinary_rows.cell_is_found(text, cell, column)
   ordinary_rows.whole_has_eight_digits(text, cell, column)
-  prove every power in most_whole_digits(column)..8 { cell.digit(text, power) == 0 }
   if column is :distance_m {
     four_are_placed(layout, text, placed, at, 0)
     four_are_placed(layout, text, placed, at, 4)
@@ -242,5 +203,4 @@ proof fn cell_is_placed(
   }
 
   prove cell.digit(text, -1 - column.places) == 0
-  prove cell.units(text, column) == ordinary_rows.value(row, column) by { cases column }
 }

@@ -69,9 +69,6 @@ spec fn Mark.is_right(self, taken: [Measurement], thresholds: Thresholds) -> Boo
 proof fn rounds_up(amount: Int, run: Int, floor: Int, rest: Int) {
   require -run < rest < run, floor * run + rest == amount
   claim amount.ceil_div(run) == floor + Int(rest > 0)
-
-  up = amount.ceil_div(run)
-  prove (up - 1) * run < amount <= up * run
 }
 
 // What the two parts of a step count for, on either side of a mark.
@@ -95,11 +92,8 @@ proof fn both_parts(
   }
 
   (rise, run) = ((Int(b.height) - a.height).abs(), (Int(b.distance) - a.distance).abs())
-  prove behind + ahead == run
   if kind is :climb {
-    rounds_up(rise * behind, run, added, mark.climb_rest)
     rounds_up(rise * ahead, run, rise - added, -Int(mark.climb_rest))
-    rounds_up(rise * run, run, rise, 0)
   }
 }
 
@@ -173,8 +167,6 @@ proof fn count_between(
   if end == 0 { return }
   count_between(taken, way, earlier, i, later, j, end - 1, query)
   (a, b, before) = (taken[end - 1], taken[end], so_far(taken, end - 1, kind, thresholds))
-  share = plain_count.share(a, b, query)
-  prove way.gap(a.distance, b.distance) > 0
   lies_by(taken, way, earlier, i, end - 1, kind, thresholds)
   lies_by(taken, way, earlier, i, end, kind, thresholds)
   lies_by(taken, way, later, j, end - 1, kind, thresholds)
@@ -184,19 +176,11 @@ proof fn count_between(
     both_parts(earlier, a, b, earlier.total(kind) - before, kind, thresholds)
   }
 
-  if end <= i or end - 1 > j {
-    prove share == 0
-  } else if end <= j {
-    prove share
-      == whole(a, b, kind, thresholds) - if cuts_start { earlier.total(kind) - before } else { 0 }
-  } else if later.at == a.distance {
-    prove share == 0
-  } else if cuts_start {
+  if end <= i or end - 1 > j {} else if end <= j {} else if later.at
+      == a.distance {} else if cuts_start {
     middle_part(earlier, later, a, b, before, query)
   } else {
     both_parts(later, a, b, later.total(kind) - before, kind, thresholds)
-    survey.runs_between(taken, way, i, j)
-    prove share == later.total(kind) - before + Int(kind is :climb and later.climb_rest > 0)
   }
 }
 
@@ -218,7 +202,6 @@ proof fn lies_by(
   }
 
   survey.runs_between(taken, way, other, row)
-  survey.runs_between(taken, way, row, row + 1)
   survey.runs_between(taken, way, row + 1, other)
 }
 
@@ -245,7 +228,6 @@ proof fn total_between(
     // Both marks are at measurement `i`.
     lies_by(taken, way, earlier, i, i, kind, thresholds)
     lies_by(taken, way, later, j, i, kind, thresholds)
-    prove i == j + 1 and earlier.at == later.at and later.at == taken[i].distance
     both_parts(
       later,
       taken[j],

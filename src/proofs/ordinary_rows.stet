@@ -24,12 +24,7 @@ pub proof fn cell_is_found(text: [u8], cell: Cell, column: Column) {
     end: own.size,
   }
 
-  prove moved.is_in(own, column)
-  prove moved.start == Int(own.get(0) == '-')
   prove own.skip(moved.start, digits) == moved.point
-  prove own[moved.start..moved.point] == text[cell.start..cell.point]
-  prove every power in -4..0 { moved.digit(own, power) == cell.digit(text, power) }
-  prove moved.units(own, column) == cell.units(text, column)
 }
 
 // Whether a text starts with this row, whose cells end at `ends`.
@@ -51,33 +46,12 @@ pub proof fn first_part(line: [u8], from: Int, end: Int) {
   require every i in from..end { line[i] != ',' }
   claim line[from..].parts(',')
     == [line[from..end]] + if end < line.size { line[end + 1..].parts(',') } else { [] }
-
-  prove line[from..].find_or_end(',') == end - from
 }
 
 pub proof fn row_is_found(text: [u8], ends: [Int], row: Measurement) {
   require has_cells(text, ends, row)
   claim is_row(text[..ends[4]], row)
   claim every i in 0..ends[4] { ',' <= text[i] <= '9' }
-
-  line = text[..ends[4]]
-  first_part(line, 0, ends[0])
-  first_part(line, ends[0] + 1, ends[1])
-  first_part(line, ends[1] + 1, ends[2])
-  first_part(line, ends[2] + 1, ends[3])
-  first_part(line, ends[3] + 1, ends[4])
-  cells = line.parts(',')
-  prove cells.size == 5 and cells[0] == text[0..ends[0]]
-  prove every i in 1..5 { cells[i] == text[ends[i - 1] + 1..ends[i]] } by { cases i }
-}
-
-// The number that the digits from a power of ten upward spell.
-spec fn Cell.above(self, text: [u8], power: Int) -> Int {
-  if 0 <= @start <= @point - power <= text.size {
-    value_of_digits(text[@start..@point - power], 10)
-  } else {
-    0
-  }
 }
 
 pub proof fn whole_has_eight_digits(text: [u8], cell: Cell, column: Column) {
@@ -87,23 +61,6 @@ pub proof fn whole_has_eight_digits(text: [u8], cell: Cell, column: Column) {
       + 1_000_000 * cell.digit(text, 6)
       + 100_000 * cell.digit(text, 5)
       + 10_000 * cell.digit(text, 4)
-      + 1000 * cell.digit(text, 3)
-      + 100 * cell.digit(text, 2)
-      + 10 * cell.digit(text, 1)
-      + cell.digit(text, 0)
-
-  prove every power in 0..8 {
-    cell.above(text, power) == 10 * cell.above(text, power + 1) + cell.digit(text, power)
-  }
-
-  prove cell.above(text, 8) == 0
-  prove cell.above(text, 4)
-    == 1000 * cell.digit(text, 7)
-      + 100 * cell.digit(text, 6)
-      + 10 * cell.digit(text, 5)
-      + cell.digit(text, 4)
-  prove cell.above(text, 0)
-    == 10_000 * cell.above(text, 4)
       + 1000 * cell.digit(text, 3)
       + 100 * cell.digit(text, 2)
       + 10 * cell.digit(text, 1)

@@ -34,26 +34,6 @@ spec fn are_picked(jobs: [u32], ranks: [u32], ranking: [u32], end: Int, repairs:
     }
 }
 
-proof fn one_is_picked(
-  jobs: [u32],
-  ranks: [u32],
-  ranking: [u32],
-  place: Int,
-  repairs: [Repair],
-  job_of: [u32],
-) {
-  require 0 <= place < ranking.size and ranking[place] < job_of.size, place + 1 < 1 << 32
-  require are_picked(jobs, ranks, ranking, place, repairs),
-    finds_jobs(job_of, repairs, repairs.size)
-
-  spec job = job_of[ranking[place]]
-  claim if job == repairs.size {
-    are_picked(jobs, ranks, ranking, place + 1, repairs)
-  } else {
-    are_picked(jobs + [job], ranks + [u32(place + 1)], ranking, place + 1, repairs)
-  }
-}
-
 spec fn is_worst_first(jobs: [u32], repairs: [Repair], trail: Profile) -> Bool {
   jobs.size == repairs.size and trips.has_each_once(jobs) and every j in 0..jobs.size {
     every i in 0..j {
@@ -255,11 +235,6 @@ proof fn trip_is_within_hours(made: Made, trip: Trip) {
   claim made.plan.is_within_hours(trip, made.crew)
 
   (plan, crew) = (made.plan, made.crew)
-  sum_same(
-    trip.jobs,
-    job => trips.repair_time(made.times.jobs, job),
-    job => crew.working_time(stretches.count(plan.trail, plan.stretch_number(job), :worn)),
-  )
   trailhead = plan.trailheads[trip.base]
   prove every a in trip.jobs {
     every b in trip.jobs {
@@ -285,8 +260,6 @@ proof fn job_is_possible(made: Made, job: Int) {
       + rounding(plan.trail, crew, from, to)
     walk + made.times.jobs[job].repair > made.limit
       or made.times.bases[base].can_do(made.times.jobs[job], made.limit)
-  } by {
-    walk_is_real(made, base, job, job)
   }
 }
 
@@ -306,9 +279,6 @@ proof fn stretch_is_one_job(made: Made, stretch: Int, among: [Trip]) {
 
   if plan.repairs.find_where(repair => repair.stretch == stretch) is some(job) {
     job_is_possible(made, job)
-    prove every other: Size { (plan.stretch_number(other) == stretch) == (other == job) }
-  } else {
-    prove every other: Size { plan.stretch_number(other) != stretch }
   }
 }
 
@@ -322,15 +292,12 @@ proof fn trip_is_in_turn(made: Made, trip: Trip, earlier: [Trip], worst_first: [
 
   claim plan.is_in_turn(trip, earlier, made.crew)
 
-  prove trip.jobs.size > 0
   first = plan.stretch_number(trip.jobs[0])
   prove every job, repair in plan.repairs {
     if stretches.outranks(plan.trail, repair.stretch, first)
         and trips.is_possible(made.times.jobs, job, made.times.bases, made.limit) {
       trips.is_planned(earlier, job)
     }
-  } by {
-    prove any each in worst_first { each == job }
   }
 
   prove every stretch in 0..plan.trail.cuts.size - 1 {

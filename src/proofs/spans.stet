@@ -105,20 +105,6 @@ proof fn lists_join(
   }
 
   claim reach.lists(both, gauge, is_drain)
-
-  prove every i in 0..b.size { both[a.size + i].at == b[i].at }
-  prove are_in_order(both, reach.way)
-  prove every mark in both { reach.has(mark.at) and gauge.has(mark.at, is_drain) }
-  prove every place in gauge.places {
-    if has_mark_at(a, place) or has_mark_at(b, place) { has_mark_at(both, place) }
-  }
-}
-
-proof fn lists_nothing(marks: [Mark], reach: Reach, gauge: Gauge, is_drain: Bool) {
-  require reach.from == reach.to
-  claim reach.lists(marks, gauge, is_drain) == (marks.size == 0)
-
-  if marks.size > 0 { prove not reach.has(marks[0].at) }
 }
 
 spec fn is_piece(piece: [Measurement], taken: [Measurement], offset: Int) -> Bool {
@@ -141,10 +127,7 @@ proof fn count_moves(
       == so_far(taken, offset, kind, thresholds) + so_far(piece, row, kind, thresholds)
   }
 
-  if row > 0 {
-    count_moves(piece, taken, offset, row - 1, thresholds)
-    prove piece[row - 1] == taken[offset + row - 1] and piece[row] == taken[offset + row]
-  }
+  if row > 0 { count_moves(piece, taken, offset, row - 1, thresholds) }
 }
 
 spec fn Mark.is_after(self, mark: Mark, earlier: Totals) -> Bool {
@@ -173,15 +156,7 @@ proof fn mark_moves(
 
   row = mark.row_in(piece, thresholds)
   count_moves(piece, taken, offset, row, thresholds)
-  prove piece[row] == taken[offset + row]
-  prove if row + 1 < piece.size { piece[row + 1] == taken[offset + row + 1] }
-  prove every kind: Kind { moved.counts(taken, offset + row, kind, thresholds) } by {
-    prove mark.counts(piece, row, kind, thresholds)
-    prove moved.total(kind) - so_far(taken, offset + row, kind, thresholds)
-      == mark.total(kind) - so_far(piece, row, kind, thresholds)
-  }
-
-  prove moved.is_right_at(taken, offset + row, thresholds)
+  prove every kind: Kind { moved.counts(taken, offset + row, kind, thresholds) }
 }
 
 proof fn marks_stay_right(
@@ -198,17 +173,6 @@ proof fn marks_stay_right(
   }
 }
 
-proof fn first_mark(start: Mark, first: Measurement, gauge: Gauge) {
-  spec reach = Reach { from: first.distance, to: first.distance, way: :rising }
-
-  require start == Mark { at: first.distance, step_start: first.distance }
-
-  claim are_right([start], [first], gauge.thresholds), are_right([], [first], gauge.thresholds)
-  claim reach.is_marked_by([], [], gauge)
-
-  prove start.is_right_at([first], 0, gauge.thresholds)
-}
-
 proof fn runs_join(a: [Measurement], b: [Measurement], both: [Measurement], way: Way) {
   require a.size > 0, b.size > 0, both.size == a.size + b.size - 1
   require is_piece(a, both, 0), is_piece(b, both, a.size - 1)
@@ -218,10 +182,7 @@ proof fn runs_join(a: [Measurement], b: [Measurement], both: [Measurement], way:
       and way.gap(b[0].distance, b[b.size - 1].distance) >= b.size - 1
   }
 
-  prove every i in a.size - 1..both.size { both[i] == b[i - (a.size - 1)] }
-
   survey.runs_between(both, way, 0, a.size - 1)
-  survey.runs_between(both, way, a.size - 1, both.size - 1)
 }
 
 // A span takes on a piece that starts at its last measurement, and hasn't yet marked any of it.
@@ -240,13 +201,10 @@ proof fn span_grows(before: Span, span: Span, piece: [Measurement], order: Order
       and is_so_far(before.totals, span.taken, offset, gauge.thresholds)
   }
 
-  prove is_piece(before.taken, span.taken, 0) and is_piece(piece, span.taken, offset)
   runs_join(before.taken, piece, span.taken, :rising)
   runs_join(before.taken, piece, span.taken, :falling)
   if span.order.is_broken() { return }
-  count_moves(before.taken, span.taken, 0, offset, gauge.thresholds)
   marks_stay_right(span.cuts, before.taken, span.taken, gauge.thresholds)
-  marks_stay_right(span.stops, before.taken, span.taken, gauge.thresholds)
   marked_either_way(before, span.way(), gauge)
 }
 
@@ -257,15 +215,6 @@ proof fn marked_either_way(span: Span, way: Way, gauge: Gauge) {
   require span.is_right(gauge), runs(span.taken, way)
 
   claim span.cuts.size > 0 and reach.is_marked_by(span.cuts[1..], span.stops, gauge)
-
-  if way != span.way() {
-    prove if span.taken.size > 1 { way.gap(span.taken[0].distance, span.taken[1].distance) > 0 }
-    prove span.taken.size == 1
-    lists_nothing(span.cuts[1..], Reach { ..reach, way: span.way() }, gauge, true)
-    lists_nothing(span.stops, Reach { ..reach, way: span.way() }, gauge, false)
-    lists_nothing(span.cuts[1..], reach, gauge, true)
-    lists_nothing(span.stops, reach, gauge, false)
-  }
 }
 
 spec fn Span.has_start_of(self, other: Span) -> Bool {
@@ -293,7 +242,6 @@ proof fn place_is_next(span: Span, reach: Int, gauge: Gauge) {
 
   last = gauge.next_after(span.last.distance, way)
   prove if 0 <= last < gauge.places.size { way.gap(span.last.distance, gauge.places[last]) > 0 }
-  prove last == position
   prove every i in 0..gauge.places.size {
     (way.gap(gauge.places[i], reach) >= 0) == (way.gap(gauge.places[i], span.last.distance) >= 0)
   }
@@ -315,12 +263,6 @@ proof fn mark_is_added(before: Span, span: Span, reach: Int, mark: Mark, gauge: 
   claim span.is_marked_to(mark.at, gauge)
 
   prove is_rising(gauge.places)
-  next = gauge.next_after(mark.at, way)
-  beyond = if way is :rising { position + 1 } else { position - 1 }
-  prove if 0 <= beyond < gauge.places.size { way.gap(mark.at, gauge.places[beyond]) > 0 }
-  prove next == beyond
-  more = Reach { from: reach, to: mark.at, way }
-  prove every i in 0..gauge.places.size { more.has(gauge.places[i]) == (i == position) }
   all = Reach { from: span.first.distance, to: mark.at, way }
   if gauge.is_drain[position] {
     lists_join(before.cuts[1..], [mark], span.cuts[1..], all, reach, gauge, true)
@@ -374,7 +316,6 @@ proof fn marks_are_joined(before: Span, later: Span, span: Span, offset: Int, ga
 
   claim span.is_marked_to(span.last.distance, gauge)
 
-  marked_either_way(later, span.way(), gauge)
   joined_are_right(span.cuts, before.cuts, later.cuts[1..], later.taken, before, offset, thresholds)
   joined_are_right(span.stops, before.stops, later.stops, later.taken, before, offset, thresholds)
   all = Reach { from: span.first.distance, to: span.last.distance, way: span.way() }
@@ -401,10 +342,6 @@ proof fn marks_are_turned(marks: [Mark], way: Way, taken: [Measurement], thresho
 
   claim are_in_order(turned, :rising), are_right(turned, taken, thresholds)
   claim every place: Int { has_mark_at(turned, place) == has_mark_at(marks, place) }
-
-  if way is :falling {
-    prove every i in 0..marks.size { marks[i] == turned[marks.size - 1 - i] }
-  }
 }
 
 // `cuts` are the span's, with one at its end.

@@ -18,12 +18,6 @@ spec fn window(sums: Sums, row: Int) -> Int {
   sums[row..row + lanes].sum()
 }
 
-proof fn window_slides(sums: Sums, row: Int) {
-  require 0 <= row < block_rows
-  claim window(sums, row + 1) == window(sums, row) - sums[row] + sums[row + lanes]
-  claim sums[row] <= window(sums, row)
-}
-
 spec fn step(block: Block, row: Int, kind: Kind, thresholds: Thresholds) -> Int {
   if 0 <= row < column_size - 1 {
     whole(block.at(row), block.at(row + 1), kind, thresholds)
@@ -89,9 +83,6 @@ proof fn nothing_wraps_before(
 
   if row > 0 {
     nothing_wraps_before(sums, block, way, row - 1, kind, thresholds)
-    window_slides(sums, row - 1)
-    prove way.gap(block.rows()[row - 1].distance, block.rows()[row].distance) > 0
-    prove sums[row - 1 + lanes] == sums[row - 1] + step(block, row - 1, kind, thresholds)
   }
 }
 

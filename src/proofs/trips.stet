@@ -88,10 +88,6 @@ proof fn most_urgent_is_first(
   }
 
   claim trip.jobs.size > 0 and trip.jobs[0] == queue.jobs[turn]
-
-  prove every index in list { is_taken[index] or queue.turns[index] >= turn } by {
-    prove queue.jobs[queue.turns[index]] == index
-  }
 }
 
 spec fn walk_from(bases: [Base], index: Int, from: Int, to: Int) -> Int {

@@ -73,10 +73,6 @@ proof fn end_is_noted(scan: Scan, before: [u16], count: Int, ends: [u16], writte
 proof fn scan_is_done(scan: Scan, ends: [u16], count: Int) {
   require scan.is_after(ends, count), scan.found == 0
   claim are_all_line_ends(ends, count, scan.text, scan.at + row_bytes)
-
-  prove every k in scan.from..scan.at + row_bytes {
-    not has_bit(scan.found, k - scan.at) and scan.text[k] != '\n'
-  }
 }
 
 // Whether each of the first `count` lines is the row that its digits spell, if they spell one.
@@ -101,14 +97,6 @@ proof fn lines_stay_placed(before: [u8], digits: [u8], ends: [u16], count: Int, 
     before.size == digits.size
   require every k in 0..digit_count * count { digits[k] == before[k] }
   claim are_placed(digits, ends, count, text)
-
-  prove every k in 0..digit_count * count - 1 { two(digits, k) == two(before, k) }
-  prove every line in 0..count {
-    every row: Measurement {
-      layouts.spell(digits, digit_count * line, row)
-        == layouts.spell(before, digit_count * line, row)
-    }
-  }
 }
 
 proof fn line_is_placed(
@@ -140,7 +128,6 @@ proof fn line_is_placed(
     if layouts.spell(digits, at, row) { has_row(text, ends, line, row) }
   } by {
     layouts.row_is_placed(layout, vector, ends[line] - start, digits, at, row)
-    prove vector[..ends[line] - start] == text[start..ends[line]]
   }
 }
 
@@ -201,9 +188,7 @@ proof fn block_is_read(
 
   if done == 0 { return }
   block_is_read(digits, ends, count, text, rows, done - 1)
-  prove has_row(text, ends, done - 1, rows[done - 1])
   survey_text.read_on(text, start_of(ends, done - 1), ends[done - 1], rows[..done - 1], [
     rows[done - 1],
   ])
-  prove rows[..done - 1] + [rows[done - 1]] == rows[..done]
 }
