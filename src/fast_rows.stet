@@ -1,5 +1,7 @@
 // A fast path for the rows that instruments write: five unquoted decimals, with at most eight
 // digits before each point. It gives up on anything else, and leaves that row to `rows.read`.
+part proofs/fast_rows
+
 import masks
 import ./ordinary_rows { Cell, has_cell }
 import ./rows { Column }
@@ -11,18 +13,12 @@ const row_bytes = 64
 const window_bytes = 80
 
 // `marks` has a bit for each byte from `at` on that isn't a digit. A misfit only clears `is_good`,
-// so that a row takes few branches.
+// so that a row takes few branches. `ends` has where each cell so far ended.
 type Cursor {
   marks: u64,
   at: Int = 0,
   is_good: Bool = true,
   ends: ProofOnly<List<Int>> = proof_only([]),
-}
-
-spec fn Cursor.is_in(self, window: [u8]) -> Bool {
-  window.size == window_bytes and 0 <= @at <= row_bytes + 1 and every k in 0..row_bytes {
-    has_bit(@marks, k) == (k >= @at and not ('0' <= window[k] <= '9'))
-  }
 }
 
 // Returns where the next byte that isn't a digit is, or `row_bytes` if there's none, and passes it.
@@ -80,12 +76,6 @@ inline fn eight_digits(digits: u64) -> Int {
   Int((fours *% (1 + (10_000 << 32))) >> 32)
 }
 
-spec fn pair_in(digits: u64, at: Int) -> Int {
-  require 0 <= at < 7
-
-  10 * Int((digits >> (8 * at)) & 255) + Int((digits >> (8 * (at + 1))) & 255)
-}
-
 inline fn number_at(window: [u8], start: Int, end: Int) -> Int {
   require 0 <= start, start + 8 <= window.size
   claim if start < end <= start + 8 and every k in start..end { '0' <= window[k] <= '9' } {
@@ -99,10 +89,6 @@ inline fn number_at(window: [u8], start: Int, end: Int) -> Int {
   }
 
   digits_value(window.load_le64(start), end - start)
-}
-
-spec fn digit_in(word: u64, at: Int) -> Int {
-  if 0 <= at < 8 { Int((word >> (8 * at)) & 15) } else { 0 }
 }
 
 // Reads a number in its column's units, and the comma or line ending after it.

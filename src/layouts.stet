@@ -32,6 +32,7 @@ table places_of(column: Column) -> [u8] {
 
 // A row has this layout if each byte is from `least` to `least + spread`. Subtracting `least` then
 // leaves each digit's value, and 0 for punctuation. `picks` says which of those goes in each place.
+// `line` is the one that it was made from, and `cells` are that line's.
 pub type Layout {
   pub readonly least: [u8; row_bytes],
   pub readonly spread: [u8; row_bytes],

@@ -1,4 +1,6 @@
 // Divides a regular file into pieces of whole lines, for several cores to read.
+part proofs/pieces
+
 import cores
 import io
 import ./text_lines
@@ -46,31 +48,6 @@ pub fn end_of_line(file: io.File, from: Size, end: Size) -> Size {
 pub data Piece { from: Size, to: Size }
 
 pub spec fn Piece.text(self, contents: [u8]) -> [u8] { contents.slice(@from, @to) else [] }
-
-// Whether the pieces follow each other from `start` to `end`, and only meet just past an LF.
-spec fn cover(pieces: [Piece], contents: [u8], start: Int, end: Int) -> Bool {
-  decreases pieces.size
-  claim if result { start <= end }
-
-  last = pieces.last() else return start == end
-  last.from < last.to
-    and last.to == end
-    and (last.from == start or contents.get(last.from - 1) == '\n')
-    and cover(pieces[..pieces.size - 1], contents, start, last.from)
-}
-
-proof fn have_each_line(pieces: [Piece], contents: [u8], start: Int, end: Int) {
-  spec texts = pieces.map(piece => piece.text(contents))
-
-  require cover(pieces, contents, start, end), 0 <= start, end <= contents.size
-  decreases pieces.size
-
-  claim text_lines.joined(texts) == contents[start..end]
-
-  if pieces.last() is some(last) {
-    have_each_line(pieces[..pieces.size - 1], contents, start, last.from)
-  }
-}
 
 // The pieces get smaller toward the end, so that the cores finish together.
 pub fn of(file: io.File, start: Size, end: Size, least_bytes: Size) -> List<Piece> {

@@ -114,6 +114,8 @@ fn timed(trail: Profile, trailheads: [Trailhead], crew: Crew) -> Timed {
   var walk = Walk { stop: trail.cuts[0], passed: proof_only([(Int(trail.cuts[0].at), 0)]) }
   var ahead = List.filled_by(trailheads.size, index => (trailheads[index].at, index))
   ahead.sort_by_int(((at, _)) => -at)
+
+  // A walk of no length takes no time.
   proof walk_in_two_legs(trail, crew, walk.stop.at, walk.stop.at, walk.stop.at)
   prove every cut in trail.cuts { is_stop(cut, trail) }
   prove profile.are_in_order(trail.cuts, :rising)

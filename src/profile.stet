@@ -146,7 +146,7 @@ inline fn Mark.since(self, earlier: Mark) -> Totals {
 
 // What's known of some neighboring measurements. The first cut is at the first of them, and each of
 // the gauge's places that has been reached since has a cut or a stop. Once the order is broken the
-// survey will be refused, so only `order` and `last` are kept up.
+// survey will be refused, so only `order`, `last` and `taken` are kept up.
 type Span {
   first: Measurement,
   last: Measurement,
@@ -352,7 +352,7 @@ pub fn Tally.append(edit self, take later: Tally, gauge: Gauge) {
 }
 
 // A whole survey's marks, in trail order. `cuts` are at its ends and at the drains between them,
-// and `stops` are at the gauge's other places.
+// and `stops` are at the gauge's other places. `taken` is the survey's measurements.
 pub type Profile {
   pub readonly cuts: List<Mark>,
   pub readonly stops: List<Mark>,
