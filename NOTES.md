@@ -31,8 +31,10 @@
 - Equal risks rank by distance, so their order, and the trips, can change with the survey's direction.
 - A stretch with no worn tread is ranked, but gets no trip, whatever its climb.
 - The crew walks the whole of each stretch that it repairs. A trip lists its stretches in trail order.
-- Times are rounded up, and print as decimal hours.
+- Times are rounded up, and print as decimal hours. A walk is rounded up leg by leg, so a stretch that
+  would only just fit may count as too much for one trip.
 - A stretch that's too much for one trip is listed only if its turn came before the trips ran out.
-- Blank lines are skipped.
+- Blank lines are skipped. A row of only commas is skipped among drains or trailheads, and refused in a
+  survey.
 - If several files are bad, the first on the command line is the one that's blamed.
 - A survey from a pipe is read to its end before the other files are opened.

@@ -62,19 +62,45 @@ and may not be the fewest trips.
 
 ## What's checked
 **Proved**, for every call that returns:
-- The scheduler uses no stretch twice, in one trip or in two.
-- Given the times for each walk and repair, every trip fits its time limit, including the walk back.
-- A plain count of every step between two places (src/plain_count.stet) is the same when the trail is
-  surveyed from its other end. That the program's totals equal this count is only tested.
 
-**Only tested:** that the SIMD totals equal the plain count, and so that the survey's direction changes
-no score; reading the files, and that the fast parsers agree with the plain ones; cutting at the drains
-and ranking; turning distances and hours into times; that the worst stretch goes first; and what's
-printed. The tests keep plain versions of the totals, the scheduler and the reports to compare with.
+| What holds | Claims in src/ |
+|-|-|
+| The totals between any two drains, trailheads or ends of the trail equal a plain count of every step (plain_count.stet), for a file or a pipe. No SIMD sum that's used wraps. | profile.stet, stretches.stet, totals.stet |
+| Surveying in the opposite direction gives the same stretches, totals and risks, whether the distances fall along the same markers or rise from the far end. | direction.stet |
+| The measurements are accepted just when there are two or more, and their distances all rise or all fall. | profile.stet |
+| Each accepted drain and trailhead lies on the trail, which is cut at exactly its ends and its drains. | main.stet, profile.stet |
+| The ranking has each stretch once, with the highest risk first. | stretches.stet |
+| No stretch is in two trips, or twice in one. | plan.stet |
+| Every trip fits the crew's hours, with the approach, the walk there and back, the climb, the setup and the repairs all timed from the plain count. | plan.stet |
+| No trip starts from a lesser stretch while a worse one that the crew could repair is waiting. Such a stretch is only left out if the trips ran out, and is never called too much for one trip. | plan.stet |
+| If a survey file is accepted, each line after its header is blank or a good row, and those rows are what was measured, each once and in order. Both fast row readers give the numbers that are written (ordinary_rows.stet). | survey_file.stet |
+| If the fast drains reader takes a file, it gives the distance that's written in each line after the header. | fast_drains.stet |
+| No report is printed until all of the files have been accepted. | main.stet |
+
+**Where the proofs stop:**
+- "Could repair" leaves room for rounding: 11 ms for each drain or trailhead on the walk, or up to 74 ms
+  with a slower `--climb`. A stretch that would fit by less may be passed over.
+- The proof about direction starts from the measurements. That a bearing and its opposite are rounded
+  alike as they're read is only tested.
+- The proofs about a file assume that it doesn't change while it's read.
+- For a pipe, each batch of lines is proved to be read in full. Cutting the stream into batches, and
+  collecting their rows, is only tested.
+
+**Only tested:**
+- That a good file is accepted, and which file and line are blamed for a bad one.
+- Reading a header, and finding where it ends.
+- The plain readers, which use the CSV and decimal libraries. They take the trailheads, and whatever the
+  fast readers leave. That they read an ordinary number as the fast ones do is tested, for a survey by
+  the `tested claim` in rows.stet.
+- That a trip fills its spare time with the next worst stretches.
+- Passing on the options, and what's printed.
+
+The tests keep plain versions of the totals, the scheduler and the reports to compare with.
 test/long_trail.py checks the built program against a separate count on a 4,000 km trail, surveyed both
 ways, and times each trip again.
 
-**Checked at run time:** the range and order of the input, and any index or sum that isn't proved safe.
+**Checked at run time:** the range of each number in the input, and any index or sum that isn't proved
+safe. Nothing proves that the program can't panic or run forever.
 
 ## Speed
 A 4,265 km trail measured every 25 cm is 17 million rows, or 613 MB. With 100,000 drains and 400
