@@ -82,6 +82,7 @@ and may not be the fewest trips.
   with a slower `--climb`. A stretch that would fit by less may be passed over.
 - The proof about direction starts from the measurements. That a bearing and its opposite are rounded
   alike as they're read is only tested.
+- A row that the fast readers leave is "good" if the plain reader takes it, and that's only tested.
 - The proofs about a file assume that it doesn't change while it's read.
 - For a pipe, each batch of lines is proved to be read in full. Cutting the stream into batches, and
   collecting their rows, is only tested.
