@@ -233,3 +233,11 @@ test "a spreadsheet's empty row is skipped among the drains, and refused in a su
     )
   })
 }
+
+test "drains with two distance columns are refused" with scenarios {
+  with_tool(() => {
+    write_file("drains", "distance_m ,distance_m\n1000,3\n")
+    expect run_command("rank survey drains")
+      == refused("drains: distance_m: appears twice, on line 2")
+  })
+}
