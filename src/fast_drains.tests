@@ -49,6 +49,13 @@ test "agrees with the plain reader after any one character is changed, added or 
   }
 }
 
+const headings = ["distance_m", " distance_m", "distance_m\t", "\u{feff}distance_m", "kind", ""]
+
+test "agrees with the plain reader whatever the columns are called" {
+  header = [each(headings), each(headings), each(headings)].join(",")
+  for rest in ["", "\r", "\n", "\n1,2,3\n", "\r\n1,2,3\r\n"] { _ = is_taken(header + rest) }
+}
+
 test "takes ordinary files of any length" (drains: List<u32>, ends_with_cr: Bool) {
   ending = if ends_with_cr { "\r\n" } else { "\n" }
   lines = drains.map(place => "dip,{meters(place).without_trailing_zeros()}{ending}")
