@@ -8,6 +8,7 @@ import masks
 import ./ordinary_rows { Cell }
 import ./pieces { Piece, Sizes }
 import ./places
+import ./survey { meters }
 import ./text_lines
 
 const block_bytes = 64
@@ -79,14 +80,15 @@ spec fn Header.lists(self, text: [u8], found: [Int]) -> Bool {
 
 type Unusual {}
 
-// The CSV library still judges the header.
+// The plain reader judges the header. Given a row in which each cell holds its own position, it
+// says which cell is the distance.
 fn Header.of(line: [u8]) -> Header {
   text = line.utf8() else fail Unusual {}
-  if text.has('"') { fail Unusual {} }
-  _ = places.read_drains(text) catch _ { fail Unusual {} }
-  names = text.trim_prefix("\u{feff}").trim_end().split(',').list()
-  wanted = names.find_where(name => name == "distance_m") else fail Unusual {}
-  Header { cells: names.size, wanted }
+  if text.has('"') or not text.ends_with("\n") { fail Unusual {} }
+  cells = text.count(",") + 1
+  positions = List.filled_by(cells, cell => meters(cell)).join(",")
+  [wanted] = places.read_drains(text + positions) else fail Unusual {}
+  Header { cells, wanted }
 }
 
 // Adds the distance in each line to `found`.

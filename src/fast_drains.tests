@@ -1,5 +1,4 @@
 import system { FakeDisk }
-import ./survey { meters }
 
 with Fs, Disk, FileInfo, FileControl = FakeDisk.new()
 
