@@ -241,3 +241,11 @@ test "drains with two distance columns are refused" with scenarios {
       == refused("drains: distance_m: appears twice, on line 2")
   })
 }
+
+// R writes a round number this way.
+test "a drain's distance may have an exponent, as a measurement's may" with scenarios {
+  with_tool(() => {
+    write_file("drains", "distance_m\n1e+03\n1100\n")
+    expect run_command("rank survey drains") == CommandResult { stdout: ranking }
+  })
+}
