@@ -1,14 +1,26 @@
 // Reads the files that list places along the trail.
 import csv
+import decimal
 import ./profile { Profile }
 import ./survey { Distance, meters }
 
-type Meters = Decimal(2)
+// This is read as a survey's distance is. A Decimal field would refuse an exponent, as in 1e+05.
+data Place { centimeters: Int }
 
-data DrainRow { distance_m: Meters }
+Place is Shown {
+  fn text(self) -> Text { meters(@centimeters) }
+}
+
+Place is FromText {
+  misfit = "must be a number with at most 2 decimal places"
+
+  fn read(text: Str) -> Place? { Place { centimeters: try decimal.read(text.trim(), 2) } }
+}
+
+data DrainRow { distance_m: Place }
 
 // approach_min is required, or a misspelled heading would leave that walk out of every trip.
-data TrailheadRow { name: Text, distance_m: Meters, approach_min: u32 }
+data TrailheadRow { name: Text, distance_m: Place, approach_min: u32 }
 
 DrainRow is csv.Csv
 TrailheadRow is csv.Csv
@@ -44,14 +56,14 @@ pub fn check_on_trail(places: [Int], trail: Profile) {
 // Returns centimeters.
 pub fn read_drains(text: Str) -> List<Int> {
   rows = csv.decode<DrainRow>(text, ',', csv.RecordOptions { trim_cells: true })
-  rows.map(row => row.distance_m.units)
+  rows.map(row => row.distance_m.centimeters)
 }
 
 pub fn read_trailheads(text: Str) -> List<Trailhead> {
   rows = csv.decode<TrailheadRow>(text, ',', csv.RecordOptions { trim_cells: true })
   rows.map(row => Trailhead {
     name: row.name,
-    at: row.distance_m.units,
+    at: row.distance_m.centimeters,
     approach_minutes: row.approach_min,
   })
 }
