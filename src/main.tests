@@ -249,3 +249,13 @@ test "a drain's distance may have an exponent, as a measurement's may" with scen
     expect run_command("rank survey drains") == CommandResult { stdout: ranking }
   })
 }
+
+test "a blank line may come before a survey's header, or hold a space" with scenarios {
+  (file, contents) =
+    each(("survey", "\n" + header + body), ("drains", "kind,distance_m\ndip,1100\ndip,1000\n \n"))
+
+  with_tool(() => {
+    write_file(file, contents)
+    expect run_command("rank survey drains") == CommandResult { stdout: ranking }
+  })
+}
