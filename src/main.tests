@@ -259,3 +259,28 @@ test "a blank line may come before a survey's header, or hold a space" with scen
     expect run_command("rank survey drains") == CommandResult { stdout: ranking }
   })
 }
+
+const good_files: List<(Text, List<Text>)> = [
+  ("survey", [header.trim(), "0,200,0,0,0", "1200,0,0,0,0"]),
+  ("drains", ["distance_m", "1100", "1000"]),
+  ("heads", ["name,distance_m,approach_min", "Gap,0,0", "Mill,1200,5"]),
+]
+
+test "a blank line anywhere changes nothing but the later lines' numbers" with scenarios {
+  (file, lines) = each(good_files)
+  (mark, at, blank) = (each("", "\u{feff}"), each(0..=3), each("", " \t\r"))
+  spaced = mark + (lines[..at] + [copy blank] + lines[at..]).join("\n") + "\n"
+  is_piped = file == "survey" and each(false, true)
+  with_tool(() => {
+    plain = plan_with(file, lines.join("\n"), is_piped)
+    expect plain.exit_code == 0 and plan_with(file, spaced, is_piped) == plain
+    bad = plan_with(file, spaced + "x\n", is_piped)
+    expect bad.exit_code == 1 and bad.stderr.contains("line 5")
+  })
+}
+
+fn plan_with(file: Str, contents: Str, is_piped: Bool) -> CommandResult {
+  if is_piped { return run_command("plan - drains heads", input: contents) }
+  write_file(file, contents)
+  run_command("plan survey drains heads")
+}
