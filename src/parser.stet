@@ -12,6 +12,9 @@ pub BadLine is Shown {
   fn text(self) -> Text { "line {@number}: {@problem}" }
 }
 
+// Numbers the line as if this many more came before it.
+pub fn BadLine.after(self, lines: Int) -> BadLine { BadLine { ..self, number: lines + @number } }
+
 // `block` is in a box so that it starts on a cache line. `text` is all that has been read, and
 // `taken` is the rows of all the blocks so far.
 pub type Parser {

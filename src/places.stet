@@ -53,15 +53,20 @@ pub fn check_on_trail(places: [Int], trail: Profile) {
   }
 }
 
+// The CSV library only skips a line that's empty, so one that's all spaces is emptied first.
+fn decode<Row: csv.Csv + Owned>(text: Str) -> List<Row> {
+  lines =
+    text.trim_prefix("\u{feff}").split('\n').map(line => if line.is_blank() { "" } else { line })
+  csv.decode<Row>(lines.join("\n"), ',', csv.RecordOptions { trim_cells: true })
+}
+
 // Returns centimeters.
 pub fn read_drains(text: Str) -> List<Int> {
-  rows = csv.decode<DrainRow>(text, ',', csv.RecordOptions { trim_cells: true })
-  rows.map(row => row.distance_m.centimeters)
+  decode<DrainRow>(text).map(row => row.distance_m.centimeters)
 }
 
 pub fn read_trailheads(text: Str) -> List<Trailhead> {
-  rows = csv.decode<TrailheadRow>(text, ',', csv.RecordOptions { trim_cells: true })
-  rows.map(row => Trailhead {
+  decode<TrailheadRow>(text).map(row => Trailhead {
     name: row.name,
     at: row.distance_m.centimeters,
     approach_minutes: row.approach_min,

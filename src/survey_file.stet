@@ -15,19 +15,33 @@ import ./totals { RunningTotals }
 // A survey whose header has been checked. The rows of a regular file are read as they're measured,
 // and aren't kept. A pipe is read to its end at once, since whatever writes it may not have
 // finished the other files until then.
-pub type Survey = on_disk(file: io.File, start: Size, end: Size) | in_memory(List<Block>)
+pub type Survey =
+  | on_disk(file: io.File, start: Size, end: Size, header_line: Int)
+  | in_memory(List<Block>)
 
 // Opens a file, or standard input if there's no path.
 pub fn open(path: Path?) -> Survey {
   opened = if path is some(name) { io.open(name) } else { io.open_stdin() }
   var reader = if opened is some(file) { file.reader() } else { io.stdin() }
-  header = reader.read_line() else fail BadLine { number: 1, problem: :bad_header }
-  rows.check_header(header) catch problem { fail BadLine { number: 1, problem } }
+  header_line = read_header(edit reader)
   if reader.size() is some(size) and take opened is some(file) {
-    return :on_disk(file, reader.position(), size)
+    return :on_disk(file, reader.position(), size, header_line)
   }
 
-  :in_memory(read_stream(reader))
+  :in_memory(read_stream(reader) catch BadLine(e) { fail e.after(header_line) })
+}
+
+// Returns the number of the header's line, which is the first that isn't blank.
+fn read_header(edit reader: io.Reader) -> Int {
+  var number = 0
+  while reader.read_line() is some(line) {
+    number += 1
+    if line.trim().is_empty() { continue }
+    rows.check_header(line) catch problem { fail BadLine { number, problem } }
+    return number
+  }
+
+  fail BadLine { number: 1, problem: :bad_header }
 }
 
 pub fn Survey.measure(self, gauge: Gauge, sizes: Sizes = Sizes {}) -> Profile {
@@ -37,7 +51,7 @@ pub fn Survey.measure(self, gauge: Gauge, sizes: Sizes = Sizes {}) -> Profile {
   // What's measured is each row of the file, once and in order. So a bad row is never skipped.
   claim every contents: List<u8> {
     if succeeds
-        and self is :on_disk(file, start, end)
+        and self is :on_disk(file, start, end, _)
         and start <= end <= contents.size
         and io.holds(file.name, contents) {
       spells(contents[start..end], result.taken)
@@ -49,7 +63,9 @@ pub fn Survey.measure(self, gauge: Gauge, sizes: Sizes = Sizes {}) -> Profile {
   }
 
   match self {
-    :on_disk(file, start, end) => measure_file(file, start, end, gauge, sizes)
+    :on_disk(file, start, end, header_line) => {
+      measure_file(file, start, end, gauge, sizes) catch BadLine(e) { fail e.after(header_line) }
+    }
     :in_memory(blocks) => profile.of(blocks, gauge)
   }
 }
@@ -77,7 +93,7 @@ fn Batch.parse(self) -> List<Block> {
 type Body { file: io.Reader, lines: streams.LineReader }
 
 fn Body.next(edit self) -> Batch? {
-  lines_before = @lines.number + 1
+  lines_before = @lines.number
   if not @lines.next(() => @file.next()) { return none }
   Batch { lines_before, text: @lines.take_line_with_ending() }
 }
@@ -140,10 +156,10 @@ fn measure_piece(piece: Piece, file: io.File, gauge: Gauge, chunk_bytes: Size) -
   Reading { tally, line_count: parser.line_count, text: parser.text }
 }
 
-// The pieces that have been added so far. `line_count` starts with the header.
+// The pieces that have been added so far.
 type Whole {
   tally: Tally = Tally(),
-  line_count: Int = 1,
+  line_count: Int = 0,
   texts: ProofOnly<List<List<u8>>> = proof_only([]),
 }
   claim if text_lines.joined(@texts) is some(text) { spells(text, @tally.taken()) }
@@ -154,7 +170,7 @@ fn Whole.append(edit self, take later: Reading, gauge: Gauge) {
     later.bad_line is none and @texts == old @texts + [later.text]
   }
 
-  if later.bad_line is some(bad) { fail BadLine { ..bad, number: @line_count + bad.number } }
+  if later.bad_line is some(bad) { fail bad.after(@line_count) }
   proof if text_lines.joined(@texts) is some(text) and text_lines.are_whole(text) {
     survey_text.join(text, later.text, @tally.taken(), later.tally.taken())
   }
