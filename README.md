@@ -68,7 +68,7 @@ and may not be the fewest trips.
 | The totals between any two drains, trailheads or ends of the trail equal a plain count of every step (plain_count.stet), for a file or a pipe. No SIMD sum that's used wraps. | profile.stet, stretches.stet, totals.stet |
 | Surveying in the opposite direction gives the same stretches, totals and risks, whether the distances fall along the same markers or rise from the far end. | direction.stet |
 | The measurements are accepted just when there are two or more, and their distances all rise or all fall. | profile.stet |
-| Each accepted drain and trailhead lies on the trail, which is cut at exactly its ends and its drains. | main.stet, profile.stet |
+| No drain or trailhead that was read is lost. Each lies on the trail, which is cut at exactly its ends and its drains. | main.stet, profile.stet |
 | The ranking has each stretch once, with the highest risk first. | stretches.stet |
 | No stretch is in two trips, or twice in one. | plan.stet |
 | Every trip fits the crew's hours, with the approach, the walk there and back, the climb, the setup and the repairs all timed from the plain count. | plan.stet |
@@ -89,7 +89,8 @@ and may not be the fewest trips.
 
 **Only tested:**
 - That a good file is accepted, and which file and line are blamed for a bad one.
-- Reading a header, and finding where it ends.
+- What a header says, and where a survey file's rows start and end. The proof covers the bytes between.
+- That the file that's opened is the one that was named.
 - The plain readers, which use the CSV and decimal libraries. They take the trailheads, and whatever the
   fast readers leave. That they read an ordinary number as the fast ones do is tested, for a survey by
   the `tested claim` in rows.stet.

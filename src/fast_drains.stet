@@ -243,6 +243,19 @@ fn read_body(file: io.File, start: Size, end: Size, header: Header, sizes: Sizes
 }
 
 fn read_file(file: io.File, sizes: Sizes) -> List<Int> {
+  claim never uses files except [files.read]
+
+  // The header is just the first line, and all the rest of the file is read.
+  claim every contents: List<u8> {
+    if succeeds and io.holds(file.name, contents) {
+      any Header.of(line) returned columns {
+        line.is_prefix_of(contents)
+          and line.find('\n') == line.size - 1
+          and columns.lists(contents[line.size..], result)
+      }
+    }
+  }
+
   end = file.size()
   start = pieces.end_of_line(file, 0, end)
   header = Header.of(file.read_exact(0, start) else fail Unusual {})
@@ -255,6 +268,8 @@ pub fn read(
   path: Path,
   sizes: Sizes = Sizes { chunk_bytes: 64 << 10, least_piece_bytes: 64 << 10 },
 ) -> List<Int>? {
+  claim result is none or any read_file(_, _) returned found { result == found }
+
   {
     if io.stat(path)?.kind != :file { return none }
     read_file(io.open(path), sizes)

@@ -76,12 +76,22 @@ fn read_text(file: cli.File) -> Text {
 }
 
 fn read_drains(file: cli.File) -> List<Int> {
+  // No drain that a reader found is lost.
+  claim if succeeds {
+    (any fast_drains.read(_, _) returned found { found == result })
+      or any places.read_drains(_) returned found { found == result }
+  }
+
   if fast_drains.read(file.path()) is some(found) { return found }
   text = read_text(file)
   places.read_drains(text) catch e { fail BadInput { message: "{file}: {e}" } }
 }
 
 fn read_trailheads(file: cli.File) -> List<Trailhead> {
+  claim if succeeds {
+    any places.read_trailheads(_) returned listed { listed == result }
+  }
+
   text = read_text(file)
   found = places.read_trailheads(text) catch e { fail BadInput { message: "{file}: {e}" } }
   if found.is_empty() {
@@ -105,18 +115,23 @@ fn read_trail(
 ) -> (Profile, List<Trailhead>) {
   claim if succeeds { result.0.gauge.thresholds == thresholds }
 
+  claim if succeeds {
+    any Survey.measure(_, _, _) returned measured { measured == result.0 }
+  }
+
   // Each drain in the file lies on the trail, and the trail is cut at just those.
   claim if succeeds {
-    any read_drains(_) returned drains {
-      (every place in drains { result.0.covers(place) })
+    any read_drains(file) returned drains {
+      identical(file, drains_file)
+        and (every place in drains { result.0.covers(place) })
         and every place: Distance { result.0.gauge.has(place, true) == drains.has(place) }
     }
   }
 
   claim if succeeds { places.are_marked(result.1, result.0) }
 
-  claim if succeeds and trailheads_file is not none {
-    any read_trailheads(_) returned found { found == result.1 }
+  claim if succeeds and trailheads_file is some(named) {
+    any read_trailheads(file) returned found { identical(file, named) and found == result.1 }
   }
 
   opened = open_survey(survey)

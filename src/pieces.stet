@@ -30,15 +30,32 @@ pub fn end_of_line(file: io.File, from: Size, end: Size) -> Size {
   claim if succeeds { min(from + 1, end) <= result <= end }
   claim every contents: List<u8> {
     if succeeds and io.holds(file.name, contents) {
-      result == end or contents.get(result - 1) == '\n'
+      (result == end or contents.get(result - 1) == '\n')
+        and every i in from..result - 1 { contents.get(i) != '\n' }
     }
   }
 
   var buffer = [u8(0); 1024]
+  spec var searched: Int = from
   for at in from..end by buffer.size {
+    invariant every contents: List<u8> {
+      if io.holds(file.name, contents) {
+        every i in from..min(searched, end) { contents.get(i) != '\n' }
+      }
+    }
+
+    invariant searched == at
+
     size = min(buffer.size, end - at)
     read_fully(file, at, edit buffer[..size])
+    prove every contents: List<u8> {
+      if io.holds(file.name, contents) {
+        every i in at..at + size { contents.get(i) == buffer[i - at] }
+      }
+    }
+
     if buffer[..size].find('\n') is some(found) { return at + found + 1 }
+    spec searched += buffer.size
   }
 
   end
