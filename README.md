@@ -73,6 +73,7 @@ and may not be the fewest trips.
 | No stretch is in two trips, or twice in one. | plan.stet |
 | Every trip fits the crew's hours, with the approach, the walk there and back, the climb, the setup and the repairs all timed from the plain count. | plan.stet |
 | No trip starts from a lesser stretch while a worse one that the crew could repair is waiting. Such a stretch is only left out if the trips ran out, and is never called too much for one trip. | plan.stet |
+| Each worn stretch is in a trip or is listed as passed over, unless the trips ran out before its turn. | plan.stet |
 | If a survey file is accepted, each line after its header is blank or a good row, and those rows are what was measured, each once and in order. Both fast row readers give the numbers that are written (ordinary_rows.stet). | survey_file.stet |
 | If the fast drains reader takes a file, it gives the distance that's written in each line after the header. | fast_drains.stet |
 | No report is printed until all of the files have been accepted. | main.stet |

@@ -229,6 +229,13 @@ pub fn make(
     not result.could_repair(result.stretch_number(alone.job), crew)
   }
 
+  // A worn stretch is never passed over without a word.
+  claim every stretch in 0..trail.cuts.size - 1 {
+    if stretches.is_worn(trail, stretch) and result.had_turn(stretch, max_trips) {
+      result.shows(stretch)
+    }
+  }
+
   (ranking, times) =
     parallel.both_complete(() => stretches.worst_first(trail), () => timed(trail, trailheads, crew))
   spec given = times
@@ -263,6 +270,14 @@ pub fn make(
       not plan.could_repair(plan.stretch_number(alone.job), crew)
     } by {
       job_is_possible(made, alone.job)
+    }
+
+    prove every stretch in 0..plan.trail.cuts.size - 1 {
+      if stretches.is_worn(plan.trail, stretch) and plan.had_turn(stretch, max_trips) {
+        plan.shows(stretch)
+      }
+    } by {
+      stretch_is_shown(made, stretch, worst_first, max_trips)
     }
   }
 

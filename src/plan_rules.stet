@@ -71,6 +71,19 @@ pub spec fn Plan.could_repair(self, stretch: Int, crew: Crew) -> Bool {
   }
 }
 
+// Whether a stretch's turn came before the trips ran out.
+pub spec fn Plan.had_turn(self, stretch: Int, max_trips: Int) -> Bool {
+  @schedule.trips.size < max_trips or any trip in @schedule.trips {
+    trip.jobs.size > 0 and stretches.outranks(@trail, stretch, @stretch_number(trip.jobs[0]))
+  }
+}
+
+// Whether a stretch is in a trip, or is listed as too much for one.
+pub spec fn Plan.shows(self, stretch: Int) -> Bool {
+  @times_repaired(stretch, @schedule.trips) > 0
+    or any alone in @schedule.oversized { @stretch_number(alone.job) == stretch }
+}
+
 // Whether earlier trips have each stretch that outranks this trip's first, and could be repaired.
 pub spec fn Plan.is_in_turn(self, trip: Trip, earlier: [Trip], crew: Crew) -> Bool {
   trip.jobs.size > 0 and every stretch in 0..@trail.cuts.size - 1 {

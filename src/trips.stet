@@ -84,6 +84,33 @@ pub spec fn is_in_turn(
   }
 }
 
+// Whether each job of `waiting` is in one of the trips, or is listed as too long.
+pub spec fn are_shown(waiting: [u32], trips: [Trip], oversized: [Oversized]) -> Bool {
+  opaque
+
+  every index in waiting {
+    is_planned(trips, index) or any alone in oversized { alone.job == index }
+  }
+}
+
+// Whether each trip starts with one of these jobs.
+pub spec fn start_among(trips: [Trip], firsts: [u32]) -> Bool {
+  opaque
+
+  every trip in trips {
+    trip.jobs.size > 0 and any index in firsts { index == trip.jobs[0] }
+  }
+}
+
+// Whether each job is shown, if its turn came before the trips ran out.
+pub spec fn drops_none(made: Schedule, urgent_first: [u32], max_trips: Int) -> Bool {
+  any turns in 0..=urgent_first.size {
+    are_shown(urgent_first[..turns], made.trips, made.oversized)
+      and start_among(made.trips, urgent_first[..turns])
+      and (turns == urgent_first.size or made.trips.size == max_trips)
+  }
+}
+
 // The walk from a base, over all of from..to, and back.
 fn Base.walk(self, from: Int, to: Int) -> Int { @approach + max(to, @at) - min(from, @at) }
 
@@ -319,6 +346,8 @@ pub fn schedule(
     alone.job < jobs.size and not is_possible(jobs, alone.job, bases, limit)
   }
 
+  claim drops_none(result, urgent_first, max_trips)
+
   var trips = List<Trip>(), oversized = List<Oversized>(), is_taken = List.filled(jobs.size, false)
   (posts, queue) = (posts_of(bases), Queue(urgent_first))
 
@@ -340,6 +369,8 @@ pub fn schedule(
       alone.job < jobs.size and not is_possible(jobs, alone.job, bases, limit)
     }
 
+    invariant are_shown(urgent_first[..turn], trips, oversized)
+    invariant start_among(trips, urgent_first[..turn])
     invariant every used, list in in_reach {
       used < bases.size
         and is_shortlist(list.jobs, bases[used], jobs, queue, limit)

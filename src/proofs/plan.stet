@@ -308,3 +308,19 @@ proof fn trip_is_in_turn(made: Made, trip: Trip, earlier: [Trip], worst_first: [
     stretch_is_one_job(made, stretch, earlier)
   }
 }
+
+proof fn stretch_is_shown(made: Made, stretch: Int, worst_first: [u32], max_trips: Int) {
+  spec plan = made.plan
+
+  require made.is_right(), is_worst_first(worst_first, plan.repairs, plan.trail)
+  require trips.drops_none(plan.schedule, worst_first, max_trips)
+  require stretches.is_worn(plan.trail, stretch), plan.had_turn(stretch, max_trips)
+
+  claim plan.shows(stretch)
+
+  stretch_is_one_job(made, stretch, plan.schedule.trips)
+  job = plan.repairs.find_where(repair => repair.stretch == stretch) else return
+  prove any each in worst_first { each == job }
+  prove trips.is_planned(plan.schedule.trips, job)
+    or any alone in plan.schedule.oversized { alone.job == job }
+}
