@@ -176,6 +176,7 @@ fn read_piece(piece: Piece, file: io.File, header: Header, chunk_bytes: Size) ->
   var distances = List<Int>(), buffer = piece.new_buffer(chunk_bytes), at = piece.from
   spec var text: [u8] = []
   while at < piece.to {
+    // Each line so far has given its distance.
     invariant header.lists(text, distances)
     invariant piece.from <= at <= max(piece.from, piece.to)
       and (at == piece.to or text_lines.are_whole(text))

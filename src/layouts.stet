@@ -106,7 +106,6 @@ pub fn Layout.of(line: [u8]) -> Layout? {
       return none
     }
 
-    prove cell.is_in(line, column) and Int(column) == done
     spec cells += [cell]
     at = end + 1
   }

@@ -65,8 +65,6 @@ fn Parser.fill_block(edit self, text: [u8], size: Size) -> Size {
     start = at + fast_rows.read(text[at..], size - at, edit @block)
     spec fast = @block.rows()
     proof {
-      prove text[at..][..start - at] == text[at..start] and fast == before + fast[before.size..]
-
       // The fast path's rows follow on from those that were read before.
       survey_text.read_on(text, at, start, before, fast[before.size..])
     }
@@ -78,7 +76,6 @@ fn Parser.fill_block(edit self, text: [u8], size: Size) -> Size {
     @read_plainly(text[start..end].trim())
     at = min(end + 1, size)
     proof {
-      prove text_lines.of(text[start..at]) == [text[start..end]]
       prove survey_text.filled_lines(text[start..at]) == survey_text.unless_blank(text[start..end])
       survey_text.read_on(text, start, at, fast, @block.rows()[fast.size..])
     }

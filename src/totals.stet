@@ -60,6 +60,7 @@ pub simd fn RunningTotals.count(edit self, block: Block, thresholds: Thresholds)
   var climb_mm = [u32(0); lanes], steep_cm = [u32(0); lanes]
   var fall_line_cm = [u32(0); lanes], worn_cm = [u32(0); lanes]
   for first in 0..block.size - 1 by lanes {
+    // All four sums have the steps before `first`.
     invariant adds_steps(@climb_mm, block, first, :climb, thresholds)
     invariant adds_steps(@steep_cm, block, first, :steep, thresholds)
     invariant adds_steps(@fall_line_cm, block, first, :fall_line, thresholds)

@@ -206,10 +206,6 @@ fn posts_of(bases: [Base]) -> List<Post> {
   }
 
   for i in 1..posts.size {
-    invariant posts.size == sorted.size and every k in 0..posts.size {
-      posts[k] == Post { ..sorted[k], best_behind: posts[k].best_behind }
-    }
-
     invariant every k in 0..min(i, posts.size) {
       is_best_of(posts[k].best_behind, sorted, 0, k + 1, k, bases)
     }

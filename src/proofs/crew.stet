@@ -9,6 +9,7 @@ pub proof fn two_legs(crew: Crew, lengths: (Int, Int), climbs: (Int, Int), climb
 
   claim whole <= legs <= whole + crew.rounding_ms()
 
+  // The lengths add up exactly, so only their times are rounded.
   two_times(
     2 * lengths.0,
     2 * lengths.1,

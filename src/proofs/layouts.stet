@@ -187,7 +187,6 @@ proof fn cell_is_placed(
 
   claim ordinary_rows.has_cell(text, cell.from, cell.end, column, ordinary_rows.value(row, column))
 
-  row_has_shape(layout, text)
   prove is_cell(text, cell, column, layout.line.size)
   ordinary_rows.cell_is_found(text, cell, column)
   ordinary_rows.whole_has_eight_digits(text, cell, column)

@@ -236,7 +236,6 @@ proof fn total_between(
       kind,
       thresholds,
     )
-    prove every end in 0..taken.size { up_to(taken, end, query) == 0 }
   }
 }
 

@@ -242,9 +242,6 @@ proof fn place_is_next(span: Span, reach: Int, gauge: Gauge) {
 
   last = gauge.next_after(span.last.distance, way)
   prove if 0 <= last < gauge.places.size { way.gap(span.last.distance, gauge.places[last]) > 0 }
-  prove every i in 0..gauge.places.size {
-    (way.gap(gauge.places[i], reach) >= 0) == (way.gap(gauge.places[i], span.last.distance) >= 0)
-  }
 }
 
 proof fn mark_is_added(before: Span, span: Span, reach: Int, mark: Mark, gauge: Gauge) {
