@@ -284,3 +284,19 @@ fn plan_with(file: Str, contents: Str, is_piped: Bool) -> CommandResult {
   write_file(file, contents)
   run_command("plan survey drains heads")
 }
+
+test "a failed read, a failed write or a kill never passes for a whole plan" with scenarios {
+  with_tool(() => {
+    whole = run_command("plan survey drains heads")
+    done = simulate(() => run_command("plan survey drains heads"))
+    if done.stderr.starts_with("trailwork: the output is incomplete") {
+      expect done.exit_code == 3 and whole.stdout.starts_with(done.stdout)
+    } else if done.stderr.starts_with("trailwork: ") {
+      expect (done.exit_code, done.stdout) == (1, "")
+    } else if done.exit_code == 137 {
+      expect whole.stdout.starts_with(done.stdout)
+    } else {
+      expect done == whole
+    }
+  })
+}

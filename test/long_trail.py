@@ -131,11 +131,14 @@ def main():
         early.stdout.close()
         assert (early.stderr.read(), early.wait()) == (b"", 141)
 
-    # This line is many pieces into the file.
+    # This line is many pieces into the file, and many batches into a pipe.
     with open("survey", "a") as file:
         file.write("\n1,2,3\n")
     refused = run("rank", "survey", "drains", code=1)
     assert refused.stdout == "" and f"line {STEPS + 4}:" in refused.stderr, refused.stderr
+    with open("survey") as file:
+        piped = run("rank", "-", "drains", code=1, piped=file.read())
+    assert (piped.stdout, piped.stderr) == ("", refused.stderr.replace("survey", "-")), piped.stderr
 
 
 main()
