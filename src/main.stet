@@ -45,7 +45,8 @@ PlanOptions is cli.Cli {
   hours as "--hours HOURS",
   walk as "--walk KMH",
   climb as "--climb METERS",
-  repair as "--repair METERS"
+  repair as "--repair METERS",
+  setup as "--setup MINUTES"
 }
 
 // Nothing is printed until all of the files have been read and accepted.
