@@ -12,7 +12,17 @@
 - **What about a stretch that's too much for one trip?** It can't be shared between trips, so it's in
   none, even if it's the worst. The plan lists it apart, with the hours that it would take.
 - **Should heights be smoothed?** They aren't, so noise in closely spaced heights counts as climb and
-  as steep tread.
+  as steep tread. A level kilometer, measured every 25 cm with 2 cm of noise, shows about 90 m of climb
+  and 360 m to repair. The grade could be taken over a few meters instead.
+- **Is a millimeter fine enough for heights?** Each step is judged after its heights are rounded. So an
+  even 10.2% grade that's measured every 25 cm counts as only half steep, and so does 15% at every
+  centimeter. Taking the grade over a few meters would settle this too.
+- **May a stretch that only just fits be passed over?** A walk is rounded up leg by leg, by up to 11 ms
+  for each drain or trailhead at the usual pace. That keeps rule 4, and rule 5 gives way by that much.
+  Timing each walk in one leg would narrow the gap, but the scheduler relies on times that add up.
+- **Is a row of empty cells blank, or bad?** Among drains or trailheads it's skipped, as a spreadsheet's
+  empty row, and in a survey it's refused. In a drains file of one column, a distance that was left out
+  looks just like that, so the two stretches beside that drain become one. It could be refused there too.
 
 ## Rules that must always hold
 1. A stretch's totals are exactly those of a plain count, to the centimeter.
@@ -31,10 +41,10 @@
 - Equal risks rank by distance, so their order, and the trips, can change with the survey's direction.
 - A stretch with no worn tread is ranked, but gets no trip, whatever its climb.
 - The crew walks the whole of each stretch that it repairs. A trip lists its stretches in trail order.
-- Times are rounded up, and print as decimal hours. A walk is rounded up leg by leg, so a stretch that
-  would only just fit may count as too much for one trip.
+- Times are rounded up, and print as decimal hours. A trailhead's approach is in whole minutes.
 - A stretch that's too much for one trip is listed only if its turn came before the trips ran out.
-- Blank lines are skipped. A row of only commas is skipped among drains or trailheads, and refused in a
-  survey.
+- A line that's empty or all spaces is skipped, in any file, even before the header.
+- A distance may have an exponent, as in 1e+05, in any file.
+- A file is refused if it isn't UTF-8 or repeats a heading, even in columns that are ignored.
 - If several files are bad, the first on the command line is the one that's blamed.
 - A survey from a pipe is read to its end before the other files are opened.

@@ -95,8 +95,9 @@ and may not be the fewest trips.
 - The plain readers, which use the CSV and decimal libraries. They take the trailheads, and whatever the
   fast readers leave. That they read an ordinary number as the fast ones do is tested, for a survey by
   the `tested claim` in rows.stet.
-- That a trip fills its spare time with the next worst stretches.
-- Passing on the options, and what's printed.
+- That a trip starts from the quickest trailhead, doesn't overstate its walk, and fills its spare time
+  with the next worst stretches.
+- Passing on the options, what's printed, and the exit code after a failed read or write.
 
 The tests keep plain versions of the totals, the scheduler and the reports to compare with.
 test/long_trail.py checks the built program against a separate count on a 4,000 km trail, surveyed both
