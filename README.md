@@ -41,6 +41,10 @@ The **survey**, or `-` for standard input, has exactly these columns, in this or
 **Drains** need `distance_m`. **Trailheads** need `name`, `distance_m` and `approach_min`, the minutes
 on foot from the vehicle to the trail. Both may come in any order, and other columns are ignored.
 
+Blank lines are skipped, and so is a spreadsheet's empty row, such as `,,,,`, after the header. **In a
+drains file of one column, a missing distance looks like a blank line,** so the two stretches beside
+that drain become one, with no warning. Fill in a second column, such as `kind`, to have it refused.
+
 ## How it decides
 A *stretch* runs from one drain to the next, or to an end of the trail. The tread between two
 measurements is:

@@ -222,15 +222,36 @@ test "the first row is read, whatever the header is wrapped in" with scenarios {
   })
 }
 
-test "a spreadsheet's empty row is skipped among the drains, and refused in a survey"
-    with scenarios {
+test "a spreadsheet's empty row is skipped, among the drains and in a survey" with scenarios {
+  empty = each(",,,,\n", ",,,,\r\n", `"","","","",""` + "\n")
+  input = header + empty + body.lines().join("\n" + empty) + "\n" + empty.trim()
   with_tool(() => {
     write_file("drains", "kind,distance_m\ndip,1100\n,\ndip,1000\n")
+    write_file("survey", input)
     expect run_command("rank survey drains") == CommandResult { stdout: ranking }
-    write_file("survey", header + ",,,,\n" + body)
-    expect run_command("rank survey drains") == refused(
-      "survey: line 2: distance_m must be a number from 0 to 40000000, in whole centimeters"
-    )
+    expect run_command("rank - drains", input: input) == CommandResult { stdout: ranking }
+  })
+}
+
+test "an empty row counts as a line, and has to be whole, all empty and after the header"
+    with scenarios {
+  with_tool(() => {
+    for (contents, message) in [
+      (
+        header + "0,100,90,20,0\n,,,,\n20,,,,\n",
+        "4: height_m must be a number from -10000 to 10000",
+      ),
+      (
+        header + ",,,,0\n",
+        "2: distance_m must be a number from 0 to 40000000, in whole centimeters",
+      ),
+      (header + ",,,\n", "2: expected 5 numbers with commas between them"),
+      (header + ",,,,,\n", "2: expected 5 numbers with commas between them"),
+      (",,,,\n" + header, "1: expected the header {header.trim()}"),
+    ] {
+      write_file("survey", contents + body)
+      expect run_command("rank survey drains") == refused("survey: line {message}")
+    }
   })
 }
 

@@ -92,7 +92,7 @@ spec fn is_read_to(at: Int, text: [u8], size: Int, taken: [Measurement]) -> Bool
 
 fn Parser.read_plainly(edit self, line: [u8]) {
   claim @text == old @text and @taken == old @taken
-  claim if line.is_empty() {
+  claim if survey_text.is_blank(line) {
     @block.rows() == (old @block).rows()
   } else if succeeds {
     @block.rows().last() is some(row)
@@ -100,7 +100,7 @@ fn Parser.read_plainly(edit self, line: [u8]) {
       and survey_text.reads_as(line, row)
   }
 
-  if line.is_empty() {
+  if rows.is_blank(line) {
     @line_count += 1
   } else {
     number = @line_count + @block.size + 1

@@ -3,6 +3,7 @@ import csv
 import decimal
 import ./ordinary_rows
 import ./survey { Measurement, full_turn, max_distance, max_height, max_slope }
+import ./survey_text
 
 // The columns, in their order. The limits are in units of the last decimal place.
 pub table Column | places: decimal.Places | low: Int    | high: Int {
@@ -41,6 +42,15 @@ fn cells(line: [u8]) -> List<Text> {
 pub fn check_header(line: [u8]) {
   names = cells(line) catch _ { fail RowError.bad_header }
   if names != Column.all.map(column => copy column.name) { fail RowError.bad_header }
+}
+
+// Whether a trimmed line is empty, or is a spreadsheet's empty row.
+pub fn is_blank(line: [u8]) -> Bool {
+  claim result == survey_text.is_blank(line)
+
+  line.is_empty()
+    or (line.split(',').all(cell => cell == "" or cell == `""`)
+      and line.split(',').count() == Column.all.size)
 }
 
 // Rounds halves away from 0. This goes by the digits, since floats could round 12.35 degrees one

@@ -21,7 +21,15 @@ pub spec fn filled_lines(text: [u8]) -> [List<u8>] {
 pub spec fn unless_blank(line: [u8]) -> [List<u8>] {
   opaque
 
-  if line.trim().size == 0 { [] } else { [line.trim()] }
+  if is_blank(line.trim()) { [] } else { [line.trim()] }
+}
+
+// Whether a line has nothing in it, or has five cells with nothing in them.
+pub spec fn is_blank(line: [u8]) -> Bool {
+  opaque
+
+  cells = line.parts(',')
+  line.size == 0 or (cells.size == 5 and every cell in cells { cell == "" or cell == `""` })
 }
 
 pub spec fn reads_as(line: [u8], row: Measurement) -> Bool {
@@ -65,4 +73,5 @@ pub proof fn line_is_found(text: [u8], ends: [Int], size: Int, row: Measurement)
 
   ordinary_rows.row_is_found(text, ends, row)
   prove text[..size - 1].trim() == text[..ends[4]]
+  prove not is_blank(text[..ends[4]])
 }
