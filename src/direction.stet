@@ -1,8 +1,9 @@
 // The proof that surveying in the opposite direction changes no score. None of this is compiled.
-import ./plain_count { Kind, Query, share, total, up_to }
+import ./plain_count { Kind, Query, share, step_at, steps, total, up_to }
 import ./profile { Profile, has_mark_at }
 import ./stretches
 import ./survey { Measurement, full_turn, half_turn }
+import ./tread { Step, Thresholds }
 
 // How someone who surveys a trail in the opposite direction numbers its places: by the same
 // markers, or by the distance from where they set out.
@@ -63,8 +64,8 @@ pub proof fn direction_changes_no_score(
   prove every kind: Kind {
     out.count(kind, start, end) == back.count(kind, back.cuts[other].at, back.cuts[other + 1].at)
   } by {
-    query = Query { kind, from: start, to: end, thresholds: out.gauge.thresholds }
-    direction_changes_no_total(out.taken, back.taken, numbering, query)
+    query = Query { kind, from: start, to: end }
+    direction_changes_no_total(out.taken, back.taken, numbering, out.gauge.thresholds, query)
   }
 }
 
@@ -94,44 +95,47 @@ pub spec fn mirrored(query: Query, numbering: Numbering) -> Query {
   }
 }
 
-// This covers a step that drains cut, as well as a whole one.
-pub proof fn step_is_the_same_both_ways(
-  a: Measurement,
-  b: Measurement,
-  back_a: Measurement,
-  back_b: Measurement,
-  numbering: Numbering,
-  query: Query,
-) {
-  require is_mirror(a, back_a, numbering), is_mirror(b, back_b, numbering)
-  claim share(a, b, query) == share(back_b, back_a, mirrored(query, numbering))
+spec fn is_turned(out: Step, back: Step, numbering: Numbering) -> Bool {
+  back.from == numbering.place(out.to)
+    and back.to == numbering.place(out.from)
+    and back == Step { ..out, from: back.from, to: back.to }
 }
 
-// The first steps of the walk out count the same as the last steps of the walk back.
-proof fn same_both_ways(
+proof fn step_is_judged_alike(
   out: [Measurement],
   back: [Measurement],
   numbering: Numbering,
-  end: Int,
-  query: Query,
+  thresholds: Thresholds,
+  row: Int,
 ) {
-  require is_walked_back(out, back, numbering), 0 <= end < out.size
+  spec other = out.size - 2 - row
+
+  require is_walked_back(out, back, numbering), 0 <= row < out.size - 1
+
+  claim is_turned(step_at(out, row, thresholds), step_at(back, other, thresholds), numbering)
+
+  prove is_mirror(out[row], back[other + 1], numbering)
+  prove is_mirror(out[row + 1], back[other], numbering)
+}
+
+// This covers a step that drains cut, as well as a whole one.
+proof fn step_is_the_same_both_ways(out: Step, back: Step, numbering: Numbering, query: Query) {
+  require is_turned(out, back, numbering)
+  claim share(out, query) == share(back, mirrored(query, numbering))
+}
+
+// The first steps of the walk out count the same as the last steps of the walk back.
+proof fn same_both_ways(out: [Step], back: [Step], numbering: Numbering, end: Int, query: Query) {
+  require out.size == back.size, 0 <= end <= out.size
+  require every i in 0..out.size { is_turned(out[i], back[out.size - 1 - i], numbering) }
   decreases end
   claim up_to(out, end, query)
     == total(back, mirrored(query, numbering))
-      - up_to(back, out.size - 1 - end, mirrored(query, numbering))
+      - up_to(back, out.size - end, mirrored(query, numbering))
 
   if end > 0 {
     same_both_ways(out, back, numbering, end - 1, query)
-    other = out.size - 1 - end
-    step_is_the_same_both_ways(
-      out[end - 1],
-      out[end],
-      back[other + 1],
-      back[other],
-      numbering,
-      query,
-    )
+    step_is_the_same_both_ways(out[end - 1], back[out.size - end], numbering, query)
   }
 }
 
@@ -139,10 +143,19 @@ pub proof fn direction_changes_no_total(
   out: [Measurement],
   back: [Measurement],
   numbering: Numbering,
+  thresholds: Thresholds,
   query: Query,
 ) {
-  require is_walked_back(out, back, numbering), out.size > 0
-  claim total(out, query) == total(back, mirrored(query, numbering))
+  spec going = steps(out, thresholds)
+  spec coming = steps(back, thresholds)
 
-  same_both_ways(out, back, numbering, out.size - 1, query)
+  require is_walked_back(out, back, numbering), out.size > 0
+
+  claim total(going, query) == total(coming, mirrored(query, numbering))
+
+  prove every i in 0..going.size { is_turned(going[i], coming[going.size - 1 - i], numbering) } by {
+    step_is_judged_alike(out, back, numbering, thresholds, i)
+  }
+
+  same_both_ways(going, coming, numbering, going.size, query)
 }

@@ -6,26 +6,24 @@ data Step { from: Distance, to: Distance }
 
 // Which way a survey runs isn't known until its end, so this keeps the step that would be blamed
 // either way. That's the one nearest to the start of the trail.
-pub type Order { first_not_rising: Step? = none, last_not_falling: Step? = none }
+type Order { first_not_rising: Step? = none, last_not_falling: Step? = none }
 
-pub spec fn Order.allows(self, way: Way) -> Bool {
+spec fn Order.allows(self, way: Way) -> Bool {
   if way is :rising { @first_not_rising is none } else { @last_not_falling is none }
 }
 
-pub spec fn Order.describes(self, taken: [Measurement]) -> Bool {
+spec fn Order.describes(self, taken: [Measurement]) -> Bool {
   @allows(:rising) == runs(taken, :rising) and @allows(:falling) == runs(taken, :falling)
 }
 
-pub fn Order.new() -> Order { Order {} }
-
-pub fn Order.of_step(from: Distance, to: Distance) -> Order {
+fn Order.of_step(from: Distance, to: Distance) -> Order {
   Order {
     first_not_rising: if from >= to { Step { from, to } } else { none },
     last_not_falling: if from <= to { Step { from, to } } else { none },
   }
 }
 
-pub fn Order.then(self, later: Order) -> Order {
+fn Order.then(self, later: Order) -> Order {
   Order {
     first_not_rising: @first_not_rising else later.first_not_rising,
     last_not_falling: later.last_not_falling else @last_not_falling,
@@ -52,7 +50,7 @@ simd fn all_steps(block: Block, way: Way) -> Bool {
   true
 }
 
-pub fn Order.of_block(block: Block) -> Order {
+fn Order.of_block(block: Block) -> Order {
   claim result.describes(block.rows())
 
   if block.size < 2 { return Order {} }
@@ -69,12 +67,47 @@ pub fn Order.of_block(block: Block) -> Order {
   order
 }
 
-pub fn Order.is_falling(self) -> Bool { @first_not_rising is not none }
+// Where some neighboring measurements start and end, and whether they're in order.
+pub type Course { pub readonly first: Distance, pub readonly last: Distance, order: Order }
 
-pub fn Order.is_broken(self) -> Bool { @is_falling() and @last_not_falling is not none }
+pub spec fn Course.describes(self, taken: [Measurement]) -> Bool {
+  taken.size > 0
+    and @first == taken[0].distance
+    and @last == taken[taken.size - 1].distance
+    and @order.describes(taken)
+}
 
-// `first` and `last` are the whole survey's.
-pub fn Order.check(self, first: Distance, last: Distance) {
-  blamed = if first > last { @last_not_falling } else { @first_not_rising }
+pub fn Course.of_block(block: Block) -> Course {
+  require block.size > 0
+  claim result.describes(block.rows())
+
+  (first, last) = (block.distances[0], block.distances[block.size - 1])
+  Course { first, last, order: Order.of_block(block) }
+}
+
+pub fn Course.then(self, later: Course) -> Course {
+  order = @order.then(Order.of_step(@last, later.first)).then(later.order)
+  Course { first: @first, last: later.last, order }
+}
+
+pub proof fn courses_join(earlier: Course, a: [Measurement], later: Course, b: [Measurement]) {
+  require earlier.describes(a), later.describes(b)
+  claim earlier.then(later).describes(a + b)
+
+  survey.runs_join(a, b, :rising)
+  survey.runs_join(a, b, :falling)
+}
+
+// Returns none once the order is broken.
+pub fn Course.way(self) -> Way? {
+  if @order.first_not_rising is none { return :rising }
+  if @order.last_not_falling is none { :falling } else { none }
+}
+
+// Returns the way that a whole survey runs, or refuses it.
+pub fn Course.check(self) -> Way {
+  blamed = if @first > @last { @order.last_not_falling } else { @order.first_not_rising }
   if blamed is some(step) { fail SurveyError.out_of_order(step.from, step.to) }
+  if @first == @last { fail SurveyError.too_short }
+  if @first < @last { :rising } else { :falling }
 }

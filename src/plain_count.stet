@@ -2,8 +2,8 @@
 // between two places. None of this is compiled.
 part proofs/plain_count
 
-import ./survey { Measurement, Way, max_height, runs }
-import ./tread { Thresholds, Totals }
+import ./survey { Measurement, Way, runs }
+import ./tread { Step, Thresholds, Totals }
 
 pub type Kind = climb | steep | fall_line | worn
 
@@ -16,80 +16,92 @@ pub spec fn field(totals: Totals, kind: Kind) -> Int {
   }
 }
 
-pub spec data Query { kind: Kind, from: Int, to: Int, thresholds: Thresholds }
+pub spec data Query { kind: Kind, from: Int, to: Int }
 
 spec fn turn_to_fall_line(at: Measurement) -> Int {
   turn = (Int(at.bearing) - at.aspect).abs()
   min(turn, min((turn - 1800).abs(), 3600 - turn))
 }
 
-// What `inside` centimeters of the step from `a` to `b` count for.
-pub spec fn part(
-  a: Measurement,
-  b: Measurement,
-  inside: Int,
-  kind: Kind,
-  thresholds: Thresholds,
-) -> Int {
+// The step from measurement `row` to the next.
+pub spec fn step_at(trail: [Measurement], row: Int, thresholds: Thresholds) -> Step {
   opaque
 
-  claim result >= 0
+  require 0 <= row < trail.size - 1
+  claim result.from == trail[row].distance and result.to == trail[row + 1].distance
 
+  (a, b) = (trail[row], trail[row + 1])
   run = (Int(b.distance) - a.distance).abs()
-  if not (0 <= inside <= run) { return 0 }
   rise = (Int(b.height) - a.height).abs()
-  is_steep = 10 * rise > run * thresholds.steep_grade
-  is_downhill = Int(a.slope) + b.slope >= 100
-    and turn_to_fall_line(a) + turn_to_fall_line(b) <= 20 * thresholds.fall_line_angle
-  match kind {
-    :climb => if inside == run { rise } else { (rise * inside).ceil_div(run) }
-    :steep => if is_steep { inside } else { 0 }
-    :fall_line => if is_downhill { inside } else { 0 }
-    :worn => if is_steep or is_downhill { inside } else { 0 }
+  Step {
+    from: a.distance,
+    to: b.distance,
+    climb_mm: u32(rise),
+    is_steep: 10 * rise > run * thresholds.steep_grade,
+    is_on_fall_line: Int(a.slope) + b.slope >= 100
+      and turn_to_fall_line(a) + turn_to_fall_line(b) <= 20 * thresholds.fall_line_angle,
   }
 }
 
-pub spec fn share(a: Measurement, b: Measurement, query: Query) -> Int {
-  (low, high) = (Int(min(a.distance, b.distance)), Int(max(a.distance, b.distance)))
-  inside = min(high, query.to) - max(low, query.from)
-  if inside <= 0 { 0 } else { part(a, b, inside, query.kind, query.thresholds) }
-}
-
-// The count over the steps that come before measurement `end`.
-pub spec fn up_to(trail: [Measurement], end: Int, query: Query) -> Int {
-  decreases end
-  claim result >= 0
-
-  if end <= 0 or end >= trail.size { return 0 }
-  up_to(trail, end - 1, query) + share(trail[end - 1], trail[end], query)
-}
-
-pub spec fn total(trail: [Measurement], query: Query) -> Int { up_to(trail, trail.size - 1, query) }
-
-// The count over the whole of each step before measurement `end`.
-pub spec fn so_far(trail: [Measurement], end: Int, kind: Kind, thresholds: Thresholds) -> Int {
-  decreases end
-  claim result >= 0
-
-  if end <= 0 or end >= trail.size { return 0 }
-  so_far(trail, end - 1, kind, thresholds) + whole(trail[end - 1], trail[end], kind, thresholds)
-}
-
-pub spec fn whole(a: Measurement, b: Measurement, kind: Kind, thresholds: Thresholds) -> Int {
+pub spec fn steps(trail: [Measurement], thresholds: Thresholds) -> [Step] {
   opaque
 
-  claim 0
-    <= result
-    <= if kind is :climb { 2 * max_height } else { (Int(b.distance) - a.distance).abs() }
+  claim result.size == max(trail.size - 1, 0)
+  claim every row in 0..result.size { result[row] == step_at(trail, row, thresholds) }
 
-  part(a, b, (Int(b.distance) - a.distance).abs(), kind, thresholds)
+  range_list(0, max(trail.size - 1, 0)).map(row => step_at(trail, row, thresholds))
 }
 
-pub spec fn is_so_far(
-  totals: Totals,
-  trail: [Measurement],
-  end: Int,
-  thresholds: Thresholds,
-) -> Bool {
-  every kind: Kind { field(totals, kind) == so_far(trail, end, kind, thresholds) }
+// What `inside` centimeters of a step count for.
+pub spec fn part(step: Step, inside: Int, kind: Kind) -> Int {
+  opaque
+
+  claim result >= 0
+
+  run = (Int(step.to) - step.from).abs()
+  if not (0 <= inside <= run) { return 0 }
+  match kind {
+    :climb => if inside == run { step.climb_mm } else { (step.climb_mm * inside).ceil_div(run) }
+    :steep => if step.is_steep { inside } else { 0 }
+    :fall_line => if step.is_on_fall_line { inside } else { 0 }
+    :worn => if step.is_steep or step.is_on_fall_line { inside } else { 0 }
+  }
+}
+
+pub spec fn share(step: Step, query: Query) -> Int {
+  (low, high) = (Int(min(step.from, step.to)), Int(max(step.from, step.to)))
+  inside = min(high, query.to) - max(low, query.from)
+  if inside <= 0 { 0 } else { part(step, inside, query.kind) }
+}
+
+// The count over the first `end` steps.
+pub spec fn up_to(trail: [Step], end: Int, query: Query) -> Int {
+  decreases end
+  claim result >= 0
+
+  if end <= 0 or end > trail.size { return 0 }
+  up_to(trail, end - 1, query) + share(trail[end - 1], query)
+}
+
+pub spec fn total(trail: [Step], query: Query) -> Int { up_to(trail, trail.size, query) }
+
+// The count over the whole of each of the first `end` steps.
+pub spec fn so_far(trail: [Step], end: Int, kind: Kind) -> Int {
+  decreases end
+  claim result >= 0
+
+  if end <= 0 or end > trail.size { return 0 }
+  so_far(trail, end - 1, kind) + whole(trail[end - 1], kind)
+}
+
+pub spec fn whole(step: Step, kind: Kind) -> Int {
+  opaque
+
+  claim result >= 0 and result == field(step.totals(), kind)
+
+  part(step, (Int(step.to) - step.from).abs(), kind)
+}
+
+pub spec fn is_so_far(totals: Totals, trail: [Step], end: Int) -> Bool {
+  every kind: Kind { field(totals, kind) == so_far(trail, end, kind) }
 }

@@ -1,13 +1,14 @@
 // Boils a survey down to its running totals at a few places, in one pass. The totals between any
 // two of those places then follow without the measurements.
-part proofs/marks, proofs/spans
+part counter, proofs/marks, proofs/spans
 
 import sorted/numbers
-import ./order { Order }
-import ./plain_count { Kind, Query, field, is_so_far, part, so_far, up_to, whole }
-import ./survey { Block, Distance, Measurement, SurveyError, Way, runs }
-import ./totals { RunningTotals }
-import ./tread { Thresholds, Totals }
+import ./order { Course, courses_join }
+import ./plain_count { Kind, Query, field, follow, is_so_far, part, so_far, up_to, whole }
+import ./survey { Block, Distance, Measurement, RowCount, SurveyError, Way, block_rows, runs }
+import ./totals { StepBlock }
+import ./tread { Step, Thresholds, Totals }
+import ./window { Window }
 
 // This is checked as a gauge is made, which is once for each survey.
 type Rising = List<u32> where every i in 1..it.size { it[i - 1] < it[i] }
@@ -93,27 +94,20 @@ pub spec fn has_mark_at(marks: [Mark], place: Int) -> Bool {
   any mark in marks { mark.at == place }
 }
 
-// Returns the totals from `a` to a place in the step from `a` to `b`.
-inline fn Mark.in_step(
-  a: Measurement,
-  b: Measurement,
-  at: Distance,
-  thresholds: Thresholds,
-) -> Mark {
+// Returns the totals from the start of a step to a place in it.
+inline fn Mark.in_step(step: Step, at: Distance) -> Mark {
   claim result.at == at
-  claim if a.distance < at <= b.distance or b.distance <= at < a.distance {
-    result.is_right_at([a, b], 0, thresholds)
-  }
+  claim if is_in(at, step) { result.is_right_at([step], 0) }
 
-  length_cm = max(a.distance, at) - min(a.distance, at)
-  steep_cm = if tread.is_steep(a, b, thresholds) { length_cm } else { 0 }
-  fall_line_cm = if tread.is_on_fall_line(a, b, thresholds) { length_cm } else { 0 }
-  (climb, run_cm) = (Int(tread.rise_mm(a, b)) * length_cm, tread.run_cm(a, b))
+  length_cm = tread.apart(step.from, at)
+  steep_cm = if step.is_steep { length_cm } else { 0 }
+  fall_line_cm = if step.is_on_fall_line { length_cm } else { 0 }
+  climb = Int(step.climb_mm) * length_cm
   Mark {
     at,
-    step_start: a.distance,
-    climb_mm: climb / run_cm,
-    climb_rest: u32(climb % run_cm),
+    step_start: step.from,
+    climb_mm: climb / step.run_cm(),
+    climb_rest: u32(climb % step.run_cm()),
     steep_cm,
     fall_line_cm,
     worn_cm: max(steep_cm, fall_line_cm),
@@ -144,46 +138,41 @@ inline fn Mark.since(self, earlier: Mark) -> Totals {
   }
 }
 
-// What's known of some neighboring measurements. The first cut is at the first of them, and each of
-// the gauge's places that has been reached since has a cut or a stop. Once the order is broken the
-// survey will be refused, so only `order`, `last` and `taken` are kept up.
+// The count of some neighboring steps. Each of the gauge's places beyond `from`, up to and
+// including `to`, has a cut or a stop.
 type Span {
-  first: Measurement,
-  last: Measurement,
-  order: Order,
+  way: Way,
+  from: Distance,
+  to: Distance,
   totals: Totals = Totals {},
-  cuts: List<Mark>,
+  cuts: List<Mark> = [],
   stops: List<Mark> = [],
-  last_place_below: Int,  // These two are the gauge's places on either side of `first`.
-  first_place_above: Int,
-  taken: ProofOnly<List<Measurement>>,
+  first_position: Int,  // This is where the first place beyond `from` is in the gauge.
+  steps: ProofOnly<List<Step>> = proof_only([]),
 }
 
-fn Span.new(first: Measurement, gauge: Gauge) -> Span {
-  claim result.is_right(gauge) and result.taken == [first]
+fn Span.new(from: Distance, way: Way, gauge: Gauge) -> Span {
+  claim result.is_right(gauge) and result.steps == []
+  claim result.way == way and result.from == from and result.to == from
 
-  start = Mark { at: first.distance, step_start: first.distance }
-  Span {
-    first,
-    last: first,
-    order: Order(),
-    cuts: [start],
-    last_place_below: gauge.places.partition_point(place => place < first.distance) - 1,
-    first_place_above: gauge.places.partition_point(place => place <= first.distance),
-    taken: proof_only([first]),
+  first_position = match way {
+    :rising => gauge.places.partition_point(place => place <= from)
+    :falling => gauge.places.partition_point(place => place < from) - 1
   }
+
+  Span { way, from, to: from, first_position }
 }
 
 // Returns the position in the gauge of the next place that has no mark.
 inline fn Span.next_position(self) -> Int {
-  marked = @cuts.size - 1 + @stops.size
-  if @order.is_falling() { @last_place_below - marked } else { @first_place_above + marked }
+  marked = @cuts.size + @stops.size
+  if @way is :falling { @first_position - marked } else { @first_position + marked }
 }
 
-// Returns that place, if the survey has reached it by `distance`.
-inline fn Span.next_place(self, gauge: Gauge, distance: Distance) -> Distance? {
+// Returns that place, if the span has reached it.
+inline fn Span.next_place(self, gauge: Gauge) -> Distance? {
   place = try gauge.places.get(@next_position())
-  is_reached = if @order.is_falling() { place >= distance } else { place <= distance }
+  is_reached = if @way is :falling { place >= @to } else { place <= @to }
   if is_reached { place } else { none }
 }
 
@@ -191,102 +180,98 @@ inline fn Span.add_next(edit self, mark: Mark, gauge: Gauge) {
   if gauge.is_drain[@next_position()] { @cuts.push(mark) } else { @stops.push(mark) }
 }
 
-fn Span.step_to(edit self, next: Measurement, gauge: Gauge) {
-  spec was_right = (old self).is_right(gauge)
-  claim @taken == old @taken + [next]
-  claim if was_right { @is_right(gauge) }
-
-  last = replace(edit @last, next)
-  @taken = proof_only(@taken + [next])
-  order = Order.of_step(last.distance, next.distance)
-  @order = @order.then(order)
-  proof if was_right { span_grows(old self, self, [last, next], order, gauge) }
-  if @order.is_broken() { return }
-
-  spec var reach: Int = last.distance
-  while @next_place(gauge, next.distance) is some(place) {
-    invariant if was_right {
-      @is_marked_to(reach, gauge) and @way().gap(last.distance, reach) >= 0
-    }
-
-    spec unmarked = self
-    in_step = Mark.in_step(last, next, place, gauge.thresholds)
-    mark = in_step.after(@totals)
-    @add_next(mark, gauge)
-    proof if was_right {
-      mark_moves(in_step, [last, next], mark, @taken, @taken.size - 2, @totals, gauge.thresholds)
-      mark_is_added(unmarked, self, reach, mark, gauge)
-    }
-
-    spec reach = place
-  }
-
-  proof if was_right { place_is_next(self, reach, gauge) }
-  proof plain_count.whole_step_is_plain(last, next, gauge.thresholds)
-  @totals = @totals.plus(tread.whole_step(last, next, gauge.thresholds))
-}
-
-fn Span.cross(edit self, block: Block, gauge: Gauge, edit running: RunningTotals) {
-  require block.size > 0
-  proved require @is_right(gauge), @last == block.at(0)
-  claim @is_right(gauge) and @taken == old @taken + block.rows()[1..]
+fn Span.cross(edit self, block: StepBlock, gauge: Gauge) {
+  proved require @is_right(gauge), follow(block.steps(), @way)
+  proved require block.size > 0, block.steps()[0].from == @to
+  claim @is_right(gauge) and @has_start_of(old self)
+  claim @steps == old @steps + block.steps() and @to == block.steps()[block.size - 1].to
 
   spec before = self
-  spec offset = @taken.size - 1
-  @last = block.at(block.size - 1)
-  @taken = proof_only(@taken + block.rows()[1..])
-  order = Order.of_block(block)
-  @order = @order.then(order)
-  proof span_grows(before, self, block.rows(), order, gauge)
-  if @order.is_broken() { return }
+  spec offset = @steps.size
+  @to = block.distances[block.size]
+  @steps = proof_only(@steps + block.steps())
+  proof plain_count.comes_before(block.steps(), @way, 0, block.size - 1)
+  proof span_grows(before, self, block.steps(), gauge)
 
-  running.count(block, gauge.thresholds)
-  step_ends = block.distances[1..block.size]
-  spec var reach: Int = block.distances[0]
-  while @next_place(gauge, @last.distance) is some(place) {
-    invariant @is_marked_to(reach, gauge) and @way().gap(block.distances[0], reach) >= 0
+  step_ends = block.distances[1..block.size + 1]
+  var totals = @totals, totaled: RowCount = 0
+  spec var reach: Int = before.to
+  while @next_place(gauge) is some(place) {
+    invariant @is_marked_to(reach, gauge)
+    invariant totaled < block.size and @way.gap(block.distances[totaled], reach) >= 0
+    invariant is_so_far(totals, @steps, offset + totaled)
 
     spec unmarked = self
-    row = if @order.is_falling() {
-      step_ends.partition_point(end => end > place)
-    } else {
-      step_ends.partition_point(end => end < place)
+    proof place_is_next(self, reach, gauge)
+    row = totaled + match @way {
+      :rising => step_ends[totaled..].partition_point(end => end < place)
+      :falling => step_ends[totaled..].partition_point(end => end > place)
     }
 
-    (a, b) = (block.at(row), block.at(row + 1))
-    in_step = Mark.in_step(a, b, place, gauge.thresholds)
-    earlier = @totals.plus(running.before(row))
-    mark = in_step.after(earlier)
-    proof count_moves(block.rows(), @taken, offset, row, gauge.thresholds)
-    proof mark_moves(in_step, [a, b], mark, @taken, offset + row, earlier, gauge.thresholds)
+    proof count_moves(block.steps(), @steps, offset, totaled)
+    proof count_moves(block.steps(), @steps, offset, row)
+    totals = totals.plus(block.total(totaled, row))
+    totaled = row
+    in_step = Mark.in_step(block.at(row), place)
+    mark = in_step.after(totals)
+    proof mark_moves(in_step, [block.at(row)], mark, @steps, offset + row, totals)
     @add_next(mark, gauge)
     proof mark_is_added(unmarked, self, reach, mark, gauge)
     spec reach = place
   }
 
   proof place_is_next(self, reach, gauge)
-  proof count_moves(block.rows(), @taken, offset, block.size - 1, gauge.thresholds)
-  @totals = @totals.plus(running.before(block.size - 1))
+  proof count_moves(block.steps(), @steps, offset, totaled)
+  proof count_moves(block.steps(), @steps, offset, block.size)
+  @totals = totals.plus(block.total(totaled, block.size))
+}
+
+// Adds the steps between two of a window's rows. `scratch` is only scratch space.
+fn Span.count(
+  edit self,
+  window: Window,
+  start: Size,
+  end: Size,
+  gauge: Gauge,
+  edit scratch: StepBlock,
+) {
+  spec steps = plain_count.steps(window.rows(), gauge.thresholds)
+
+  require start <= end < window.size()
+  proved require @is_right(gauge), runs(window.rows(), @way), @to == window.rows()[start].distance
+
+  claim @is_right(gauge) and @has_start_of(old self)
+  claim @steps == old @steps + steps[start..end] and @to == window.rows()[end].distance
+
+  proof plain_count.steps_follow(window.rows(), @way, gauge.thresholds)
+  var row = start
+  while row < end {
+    invariant start <= row <= end and @is_right(gauge) and @has_start_of(old self)
+    invariant @steps == old @steps + steps[start..row] and @to == window.rows()[row].distance
+
+    count = min(end - row, block_rows)
+    scratch.judge(window, row, count, gauge.thresholds)
+    @cross(scratch, gauge)
+    row += count
+  }
 }
 
 fn Span.append(edit self, later: Span, gauge: Gauge) {
   spec were_right = (old self).is_right(gauge) and later.is_right(gauge)
-  claim @taken == old @taken + later.taken
-  claim if were_right { @is_right(gauge) }
+  claim @steps == old @steps + later.steps and @has_start_of(old self) and @to == later.to
+  claim if were_right and later.way == @way and later.from == old @to { @is_right(gauge) }
 
-  @step_to(later.first, gauge)
   spec before = self
-  spec offset = @taken.size - 1
-  @last = later.last
-  @taken = proof_only(old @taken + later.taken)
-  @order = @order.then(later.order)
-  proof if were_right { span_grows(before, self, later.taken, later.order, gauge) }
-  if @order.is_broken() { return }
-
+  @to = later.to
+  @steps = proof_only(@steps + later.steps)
   spec unmarked = self
-  add_after(edit @cuts, later.cuts[1..], @totals)
+  add_after(edit @cuts, later.cuts, @totals)
   add_after(edit @stops, later.stops, @totals)
-  proof if were_right { marks_are_joined(unmarked, later, self, offset, gauge) }
+  proof if were_right and later.way == @way and later.from == before.to {
+    span_grows(before, unmarked, later.steps, gauge)
+    marks_are_joined(unmarked, later, self, before.steps.size, gauge)
+    count_moves(later.steps, @steps, before.steps.size, later.steps.size)
+  }
 
   @totals = @totals.plus(later.totals)
 }
@@ -297,8 +282,13 @@ inline fn add_after(edit marks: List<Mark>, more: [Mark], earlier: Totals) {
   for mark in more { marks.push(mark.after(earlier)) }
 }
 
-// A survey, or a piece of one, as far as it has been read.
-pub type Tally { span: Span? = none }
+// A survey, or a piece of one, as far as it has been read. Once the order is broken the survey will
+// be refused, so its steps are no longer counted.
+pub type Tally {
+  course: Course? = none,
+  counter: Counter = Counter {},
+  rows: ProofOnly<List<Measurement>> = proof_only([]),
+}
 
 pub fn Tally.new() -> Tally {
   claim result.taken() == [] and every gauge: Gauge { result.is_right(gauge) }
@@ -310,45 +300,57 @@ pub fn Tally.new() -> Tally {
 pub spec fn Tally.taken(self) -> [Measurement] {
   opaque
 
-  if @span is some(span) { span.taken } else { [] }
+  @rows
 }
 
 // Whether they have all been measured by this gauge.
 pub spec fn Tally.is_right(self, gauge: Gauge) -> Bool {
   opaque
 
-  if @span is some(span) { span.is_right(gauge) }
+  (if @course is some(course) { course.describes(@rows) } else { @rows.size == 0 })
+    and if runs(@rows, :rising) or runs(@rows, :falling) {
+      @counter.is_right(gauge) and @counter.taken == @rows
+    }
 }
 
-// `running` is only scratch space.
-pub fn Tally.add(edit self, block: Block, gauge: Gauge, edit running: RunningTotals) {
+// Takes on the course of the rows that come next, and returns the way that they all run, if any.
+inline fn Tally.follow(edit self, later: Course) -> Way? {
+  course = if @course is some(earlier) { earlier.then(later) } else { later }
+  @course = course
+  course.way()
+}
+
+// `scratch` is only scratch space.
+pub fn Tally.add(edit self, block: Block, gauge: Gauge, edit scratch: StepBlock) {
   proved require @is_right(gauge)
   claim @is_right(gauge) and @taken() == (old self).taken() + block.rows()
 
   if block.size == 0 { return }
-  if edit @span is some(span) {
-    span.step_to(block.at(0), gauge)
-    span.cross(block, gauge, edit running)
-  } else {
-    var span = Span(block.at(0), gauge)
-    span.cross(block, gauge, edit running)
-    @span = span
-  }
+  course = Course.of_block(block)
+  proof if @course is some(earlier) { courses_join(earlier, @rows, course, block.rows()) }
+  proof survey.runs_join(@rows, block.rows(), :rising)
+  proof survey.runs_join(@rows, block.rows(), :falling)
+  @rows = proof_only(@rows + block.rows())
+  if @follow(course) is some(way) { @counter.add(block, way, gauge, edit scratch) }
 }
 
 // Adds the piece of the survey that comes next. It has no `proved require`, as the prover couldn't
 // show one for a call from another core.
 pub fn Tally.append(edit self, take later: Tally, gauge: Gauge) {
-  claim if (old self).is_right(gauge) and later.is_right(gauge) { @is_right(gauge) }
+  spec were_right = (old self).is_right(gauge) and (old later).is_right(gauge)
+  claim if were_right { @is_right(gauge) }
   claim @taken() == (old self).taken() + later.taken()
 
-  var next = (take later.span) else return
-  if edit @span is some(span) {
-    span.append(next, gauge)
-  } else {
-    next.cuts.reserve_exact(gauge.places.size + 2 - next.cuts.size)
-    @span = next
+  spec before = self
+  @rows = proof_only(@rows + later.rows)
+  course = later.course else return
+  proof if were_right and @course is some(earlier) {
+    courses_join(earlier, before.rows, course, later.rows)
   }
+
+  proof survey.runs_join(before.rows, later.rows, :rising)
+  proof survey.runs_join(before.rows, later.rows, :falling)
+  if @follow(course) is some(way) { @counter.append(take later.counter, way, gauge) }
 }
 
 // A whole survey's marks, in trail order. `cuts` are at its ends and at the drains between them,
@@ -363,15 +365,15 @@ pub type Profile {
   // An accepted survey's distances all rise, or all fall.
   claim @taken.size >= 2 and runs(@taken, @way)
   // The cuts are exactly the trail's ends and its drains, each once and in order.
-  claim are_cuts(@cuts, @taken, @gauge)
+  claim are_cuts(@cuts, @taken[0].distance, @taken[@taken.size - 1].distance, @gauge)
   claim are_stops(@stops, @cuts[0].at, @cuts[@cuts.size - 1].at, @gauge)
-  claim are_right(@cuts, @taken, @gauge.thresholds) and are_right(@stops, @taken, @gauge.thresholds)
+  claim are_right(@cuts, plain_count.steps(@taken, @gauge.thresholds))
+  claim are_right(@stops, plain_count.steps(@taken, @gauge.thresholds))
 
-pub spec fn are_cuts(cuts: [Mark], taken: [Measurement], gauge: Gauge) -> Bool {
+pub spec fn are_cuts(cuts: [Mark], first: Distance, last: Distance, gauge: Gauge) -> Bool {
   opaque
 
-  if cuts.size == 0 or taken.size == 0 { return false }
-  (first, last) = (taken[0].distance, taken[taken.size - 1].distance)
+  if cuts.size == 0 { return false }
   (start, end) = (min(first, last), max(first, last))
   are_in_order(cuts, :rising)
     and cuts[0].at == start
@@ -392,30 +394,30 @@ pub fn Tally.finish(take self, gauge: Gauge) -> Profile {
   claim succeeds == (@taken().size >= 2 and (runs(@taken(), :rising) or runs(@taken(), :falling)))
   claim if succeeds { result.taken == @taken() and result.gauge == gauge }
 
-  var span = (take @span) else fail SurveyError.too_short
-  (first, last) = (span.first.distance, span.last.distance)
-  proof survey.runs_between(span.taken, :rising, 0, span.taken.size - 1)
-  proof survey.runs_between(span.taken, :falling, 0, span.taken.size - 1)
-  span.order.check(first, last)
-  if first == last { fail SurveyError.too_short }
+  course = @course else fail SurveyError.too_short
+  proof survey.runs_between(@rows, :rising, 0, @rows.size - 1)
+  proof survey.runs_between(@rows, :falling, 0, @rows.size - 1)
+  way = course.check()
+  proof plain_count.steps_follow(@rows, way, gauge.thresholds)
+  var span = (take @counter).finish(way, gauge)
 
   spec open = span
-  end = Mark { at: last, step_start: last }.after(span.totals)
-  if span.cuts[span.cuts.size - 1].at != last { span.cuts.push(end) }
+  span.cuts.insert(0, Mark { at: span.from, step_start: span.from })
+  end = Mark { at: span.to, step_start: span.to }.after(span.totals)
+  if span.cuts[span.cuts.size - 1].at != span.to { span.cuts.push(end) }
 
   spec closed = span.cuts
-  way: Way = if first < last { :rising } else { :falling }
   if way is :falling {
     span.cuts.reverse()
     span.stops.reverse()
   }
 
-  proof span_is_finished(open, end, closed, way, gauge)
+  proof span_is_finished(open, end, closed, gauge)
   Profile {
     cuts: take span.cuts,
     stops: take span.stops,
     way,
-    taken: span.taken,
+    taken: @rows,
     gauge: proof_only(gauge),
   }
 }
@@ -425,12 +427,12 @@ pub fn of(blocks: [Block], gauge: Gauge) -> Profile {
     result.taken == blocks.flat_map(block => block.rows()) and result.gauge == gauge
   }
 
-  var tally = Tally(), running = RunningTotals()
+  var tally = Tally(), scratch = StepBlock()
   for done, block in blocks {
     invariant tally.is_right(gauge)
       and tally.taken() == blocks[..done].flat_map(each => each.rows())
 
-    tally.add(block, gauge, edit running)
+    tally.add(block, gauge, edit scratch)
   }
 
   tally.finish(gauge)
@@ -443,12 +445,20 @@ pub spec fn Profile.covers(self, place: Int) -> Bool {
   @cuts[0].at <= place <= @cuts[@cuts.size - 1].at
 }
 
+pub spec fn Profile.steps(self) -> [Step] {
+  claim follow(result, @way)
+
+  proof plain_count.steps_follow(@taken, @way, @gauge.thresholds)
+
+  plain_count.steps(@taken, @gauge.thresholds)
+}
+
 // Whether this is a mark of this survey, as its cuts and what `mark_at` returns are.
-pub spec fn Profile.owns(self, mark: Mark) -> Bool { mark.is_right(@taken, @gauge.thresholds) }
+pub spec fn Profile.owns(self, mark: Mark) -> Bool { mark.is_right(@steps()) }
 
 // The plain count of the survey's measurements, between two places.
 pub spec fn Profile.count(self, kind: Kind, from: Int, to: Int) -> Int {
-  plain_count.total(@taken, Query { kind, from, to, thresholds: @gauge.thresholds })
+  plain_count.total(@steps(), Query { kind, from, to })
 }
 
 pub inline fn Profile.between(self, from: Mark, to: Mark) -> Totals {
@@ -459,8 +469,8 @@ pub inline fn Profile.between(self, from: Mark, to: Mark) -> Totals {
     }
   } by {
     (earlier, later) = if @way is :falling { (to, from) } else { (from, to) }
-    query = Query { kind, from: from.at, to: to.at, thresholds: @gauge.thresholds }
-    difference_is_count(@taken, @way, earlier, later, query)
+    query = Query { kind, from: from.at, to: to.at }
+    difference_is_count(@steps(), @way, earlier, later, query)
   }
 
   if @way is :falling { from.since(to) } else { to.since(from) }

@@ -10,7 +10,7 @@ import ./rows
 import ./survey { Block }
 import ./survey_text { spells }
 import ./text_lines
-import ./totals { RunningTotals }
+import ./totals { StepBlock }
 
 // A survey whose header has been checked. The rows of a regular file are read as they're measured,
 // and aren't kept. A pipe is read to its end at once, since whatever writes it may not have
@@ -128,7 +128,7 @@ fn measure_piece(piece: Piece, file: io.File, gauge: Gauge, chunk_bytes: Size) -
     }
   }
 
-  var tally = Tally(), running = Box.of(RunningTotals()), parser = Parser(0)
+  var tally = Tally(), scratch = Box.of(StepBlock()), parser = Parser(0)
   var buffer = piece.new_buffer(chunk_bytes), start = piece.from
   while start < piece.to {
     invariant tally.is_right(gauge) and tally.taken() == parser.taken
@@ -147,7 +147,7 @@ fn measure_piece(piece: Piece, file: io.File, gauge: Gauge, chunk_bytes: Size) -
         return Reading { bad_line }
       }
 
-      tally.add(parser.block, gauge, edit running)
+      tally.add(parser.block, gauge, edit scratch)
     }
 
     start += size

@@ -1,6 +1,6 @@
 // The rules for a step, which is the tread between two neighboring measurements, and for a score.
 // Each rule treats a step's two ends alike, so that the survey's direction can't matter.
-import ./survey { Measurement, full_turn, half_turn }
+import ./survey { Direction, Distance, Height, Slope, full_turn, half_turn, max_height }
 
 pub type Grade = Int where 1 <= it <= 100  // percent
 pub type Angle = Int where 0 <= it <= 90   // degrees
@@ -29,41 +29,42 @@ pub fn Totals.plus(self, other: Totals) -> Totals {
 // Returns hundredths of a point. A meter scores 10 as climb, 1 if steep and 2 on the fall line.
 pub fn Totals.risk(self) -> Int { @climb_mm + @steep_cm + 2 * @fall_line_cm }
 
-pub inline fn run_cm(a: Measurement, b: Measurement) -> u32 {
-  max(a.distance, b.distance) - min(a.distance, b.distance)
-}
+pub inline fn apart(a: Distance, b: Distance) -> u32 { max(a, b) - min(a, b) }
 
-pub inline fn rise_mm(a: Measurement, b: Measurement) -> u32 { u32((a.height - b.height).abs()) }
+pub type Rise = u32 where it <= 2 * max_height
 
-pub inline fn is_steep(a: Measurement, b: Measurement, thresholds: Thresholds) -> Bool {
-  // The grade is 100 * rise_mm / (10 * run_cm) percent.
-  u64(10 * rise_mm(a, b)) > u64(run_cm(a, b)) * u64(thresholds.steep_grade)
+pub inline fn rise_mm(a: Height, b: Height) -> Rise { u32((a - b).abs()) }
+
+pub inline fn is_steep(rise: Rise, run_cm: u32, thresholds: Thresholds) -> Bool {
+  // The grade is 100 * rise / (10 * run_cm) percent.
+  u64(10 * rise) > u64(run_cm) * u64(thresholds.steep_grade)
 }
 
 // The angle between the trail and the fall line, in tenths of a degree.
 pub type Skew = u16 where it <= 900
 
-pub inline fn skew(at: Measurement) -> Skew {
-  difference: u16 = max(at.bearing, at.aspect) - min(at.bearing, at.aspect)
+pub inline fn skew(bearing: Direction, aspect: Direction) -> Skew {
+  difference: u16 = max(bearing, aspect) - min(bearing, aspect)
   turn = min(difference, full_turn - difference)
   min(turn, half_turn - turn)
 }
 
-pub inline fn is_sloped(a: Measurement, b: Measurement) -> Bool {
-  a.slope.saturating_add(b.slope) >= 2 * min_fall_line_slope
+// A step is on the fall line if it's both sloped and aligned, going by the mean of its two ends.
+pub inline fn is_sloped(a: Slope, b: Slope) -> Bool {
+  a.saturating_add(b) >= 2 * min_fall_line_slope
 }
 
 pub inline fn is_aligned(a: Skew, b: Skew, thresholds: Thresholds) -> Bool {
   a + b <= u16(20 * thresholds.fall_line_angle)
 }
 
-// Whether the step runs straight up or down the hillside, going by the mean of its two ends.
-pub inline fn is_on_fall_line(a: Measurement, b: Measurement, thresholds: Thresholds) -> Bool {
-  is_sloped(a, b) & is_aligned(skew(a), skew(b), thresholds)
-}
+// A step that has been judged. It can be counted without the measurements.
+pub data Step { from: Distance, to: Distance, climb_mm: u32, is_steep: Bool, is_on_fall_line: Bool }
 
-pub fn whole_step(a: Measurement, b: Measurement, thresholds: Thresholds) -> Totals {
-  steep_cm: Int = if is_steep(a, b, thresholds) { run_cm(a, b) } else { 0 }
-  fall_line_cm: Int = if is_on_fall_line(a, b, thresholds) { run_cm(a, b) } else { 0 }
-  Totals { climb_mm: rise_mm(a, b), steep_cm, fall_line_cm, worn_cm: max(steep_cm, fall_line_cm) }
+pub inline fn Step.run_cm(self) -> u32 { apart(@from, @to) }
+
+pub inline fn Step.totals(self) -> Totals {
+  steep_cm = if @is_steep { @run_cm() } else { 0 }
+  fall_line_cm = if @is_on_fall_line { @run_cm() } else { 0 }
+  Totals { climb_mm: @climb_mm, steep_cm, fall_line_cm, worn_cm: max(steep_cm, fall_line_cm) }
 }

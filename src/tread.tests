@@ -1,18 +1,23 @@
-import ./samples { across, downhill }
-import ./survey { Direction, Slope, max_distance, max_height }
+import ./samples { across, measured }
+import ./survey { Measurement, max_distance }
+import ./stretches
 
 const usual = Thresholds { steep_grade: 10, fall_line_angle: 30 }
 
+fn step(a: Measurement, b: Measurement) -> Totals {
+  stretches.at(measured([a, b], [], usual), 0).totals
+}
+
 test "a step is steep only above the grade, going up or down" {
-  expect not is_steep(across(0, 0), across(100, each(100, -100, 0)), usual)
-  expect is_steep(across(0, 0), across(100, each(101, -101)), usual)
-  expect is_steep(across(0, -max_height), across(1, max_height), usual)
-  expect not is_steep(across(0, -max_height), across(max_distance, max_height), usual)
+  expect step(across(0, 0), across(100, each(100, -100, 0))).steep_cm == 0
+  expect step(across(0, 0), across(100, each(101, -101))).steep_cm > 0
+  expect step(across(0, -max_height), across(1, max_height)).steep_cm > 0
+  expect step(across(0, -max_height), across(max_distance, max_height)).steep_cm == 0
 }
 
 fn falls(bearing: Direction, aspect: Direction, slope: Slope) -> Bool {
   a = Measurement { distance: 0, height: 0, bearing, slope, aspect }
-  is_on_fall_line(a, Measurement { ..a, distance: 100 }, usual)
+  step(a, Measurement { ..a, distance: 100 }).fall_line_cm > 0
 }
 
 test falls {

@@ -16,54 +16,43 @@ spec fn Mark.total(self, kind: Kind) -> Int {
   }
 }
 
-// Whether the mark lies in the step from `a` to `b`, and `added` is that step's count up to it.
-spec fn Mark.splits(
-  self,
-  a: Measurement,
-  b: Measurement,
-  added: Int,
-  kind: Kind,
-  thresholds: Thresholds,
-) -> Bool {
+spec fn is_in(place: Int, step: Step) -> Bool {
+  step.from != step.to and min(step.from, step.to) <= place <= max(step.from, step.to)
+}
+
+// Whether the mark lies in the step, and `added` is that step's count up to it.
+spec fn Mark.splits(self, step: Step, added: Int, kind: Kind) -> Bool {
   opaque
 
-  (length, run) = ((Int(@at) - a.distance).abs(), (Int(b.distance) - a.distance).abs())
-  (a.distance < @at <= b.distance or b.distance <= @at < a.distance)
+  claim if result {
+    is_in(@at, step) and (@climb_rest == 0 or @step_start == step.from)
+  }
+
+  (length, run) = ((Int(@at) - step.from).abs(), Int(step.run_cm()))
+  is_in(@at, step)
+    and (@climb_rest == 0 or @step_start == step.from)
     and if kind is :climb {
-      @climb_rest < run and added * run + @climb_rest == (Int(b.height) - a.height).abs() * length
+      @climb_rest < run and added * run + @climb_rest == step.climb_mm * length
     } else {
-      added == part(a, b, length, kind, thresholds)
+      added == part(step, length, kind)
     }
 }
 
-// Whether one of a mark's totals is right, and it's at measurement `row` or in the next step.
-spec fn Mark.counts(
-  self,
-  taken: [Measurement],
-  row: Int,
-  kind: Kind,
-  thresholds: Thresholds,
-) -> Bool {
-  added = @total(kind) - so_far(taken, row, kind, thresholds)
-  0 <= row < taken.size
-    and @step_start == taken[row].distance
-    and if @at == @step_start {
-      added == 0 and @climb_rest == 0
-    } else {
-      row + 1 < taken.size and @splits(taken[row], taken[row + 1], added, kind, thresholds)
-    }
+// Whether the mark is in step `row`, and one of its totals is right.
+spec fn Mark.counts(self, steps: [Step], row: Int, kind: Kind) -> Bool {
+  0 <= row < steps.size and @splits(steps[row], @total(kind) - so_far(steps, row, kind), kind)
 }
 
-spec fn Mark.is_right_at(self, taken: [Measurement], row: Int, thresholds: Thresholds) -> Bool {
+spec fn Mark.is_right_at(self, steps: [Step], row: Int) -> Bool {
   opaque
 
-  every kind: Kind { @counts(taken, row, kind, thresholds) }
+  every kind: Kind { @counts(steps, row, kind) }
 }
 
-spec fn Mark.is_right(self, taken: [Measurement], thresholds: Thresholds) -> Bool {
+spec fn Mark.is_right(self, steps: [Step]) -> Bool {
   opaque
 
-  any row in 0..taken.size { @is_right_at(taken, row, thresholds) }
+  any row in 0..steps.size { @is_right_at(steps, row) }
 }
 
 proof fn rounds_up(amount: Int, run: Int, floor: Int, rest: Int) {
@@ -72,53 +61,38 @@ proof fn rounds_up(amount: Int, run: Int, floor: Int, rest: Int) {
 }
 
 // What the two parts of a step count for, on either side of a mark.
-proof fn both_parts(
-  mark: Mark,
-  a: Measurement,
-  b: Measurement,
-  added: Int,
-  kind: Kind,
-  thresholds: Thresholds,
-) {
-  require mark.splits(a, b, added, kind, thresholds)
+proof fn both_parts(mark: Mark, step: Step, added: Int, kind: Kind) {
+  require mark.splits(step, added, kind)
 
-  spec behind = (Int(mark.at) - a.distance).abs()
-  spec ahead = (Int(b.distance) - mark.at).abs()
-  claim a.distance < mark.at <= b.distance or b.distance <= mark.at < a.distance
-  claim part(a, b, behind, kind, thresholds) == added + Int(kind is :climb and mark.climb_rest > 0)
-  claim part(a, b, ahead, kind, thresholds) == whole(a, b, kind, thresholds) - added
-  claim if ahead == 0 {
-    added == whole(a, b, kind, thresholds) and (kind is not :climb or mark.climb_rest == 0)
-  }
+  spec behind = (Int(mark.at) - step.from).abs()
+  spec ahead = (Int(step.to) - mark.at).abs()
+  spec has_rest = kind is :climb and mark.climb_rest > 0
+  claim part(step, behind, kind) == added + Int(has_rest)
+  claim part(step, ahead, kind) == whole(step, kind) - added
+  claim if behind == 0 { added == 0 and not has_rest }
+  claim if ahead == 0 { added == whole(step, kind) and not has_rest }
 
-  (rise, run) = ((Int(b.height) - a.height).abs(), (Int(b.distance) - a.distance).abs())
+  (rise, run) = (Int(step.climb_mm), Int(step.run_cm()))
   if kind is :climb {
+    rounds_up(rise * behind, run, added, mark.climb_rest)
     rounds_up(rise * ahead, run, rise - added, -Int(mark.climb_rest))
   }
 }
 
 // What the part of a step between two marks counts for.
-proof fn middle_part(
-  earlier: Mark,
-  later: Mark,
-  a: Measurement,
-  b: Measurement,
-  before: Int,
-  query: Query,
-) {
-  require earlier.splits(a, b, earlier.total(query.kind) - before, query.kind, query.thresholds)
-  require later.splits(a, b, later.total(query.kind) - before, query.kind, query.thresholds)
-  require earlier.step_start == later.step_start
-  require spans(query, earlier, later, if a.distance < b.distance { :rising } else { :falling })
-  claim plain_count.share(a, b, query) == difference(earlier, later, query.kind)
+proof fn middle_part(earlier: Mark, later: Mark, step: Step, before: Int, query: Query) {
+  require earlier.splits(step, earlier.total(query.kind) - before, query.kind)
+  require later.splits(step, later.total(query.kind) - before, query.kind)
+  require spans(query, earlier, later, if step.from < step.to { :rising } else { :falling })
+  claim plain_count.share(step, query) == difference(earlier, later, query.kind)
 
-  (rise, run) = ((Int(b.height) - a.height).abs(), (Int(b.distance) - a.distance).abs())
   prove query.to - query.from
-    == (Int(later.at) - a.distance).abs() - (Int(earlier.at) - a.distance).abs()
+    == (Int(later.at) - step.from).abs() - (Int(earlier.at) - step.from).abs()
+
   if query.kind is :climb {
     rounds_up(
-      rise * (query.to - query.from),
-      run,
+      step.climb_mm * (query.to - query.from),
+      step.run_cm(),
       later.climb_mm - earlier.climb_mm,
       Int(later.climb_rest) - earlier.climb_rest,
     )
@@ -139,7 +113,7 @@ spec fn spans(query: Query, earlier: Mark, later: Mark, way: Way) -> Bool {
 // Follows the plain count along the trail: it's 0 up to the earlier mark's step, and stays the same
 // after the later one's.
 proof fn count_between(
-  taken: [Measurement],
+  steps: [Step],
   way: Way,
   earlier: Mark,
   i: Int,
@@ -149,64 +123,46 @@ proof fn count_between(
   query: Query,
 ) {
   spec kind = query.kind
-  spec thresholds = query.thresholds
 
-  require runs(taken, way), spans(query, earlier, later, way), i <= j, 0 <= end < taken.size
-  require earlier.counts(taken, i, kind, thresholds), later.counts(taken, j, kind, thresholds)
+  require follow(steps, way), spans(query, earlier, later, way), i <= j, 0 <= end <= steps.size
+  require earlier.counts(steps, i, kind), later.counts(steps, j, kind)
   decreases end
 
-  claim up_to(taken, end, query)
+  claim up_to(steps, end, query)
     == if end <= i {
       0
     } else if end <= j {
-      so_far(taken, end, kind, thresholds) - earlier.total(kind)
+      so_far(steps, end, kind) - earlier.total(kind)
     } else {
       difference(earlier, later, kind)
     }
 
   if end == 0 { return }
-  count_between(taken, way, earlier, i, later, j, end - 1, query)
-  (a, b, before) = (taken[end - 1], taken[end], so_far(taken, end - 1, kind, thresholds))
-  lies_by(taken, way, earlier, i, end - 1, kind, thresholds)
-  lies_by(taken, way, earlier, i, end, kind, thresholds)
-  lies_by(taken, way, later, j, end - 1, kind, thresholds)
-  lies_by(taken, way, later, j, end, kind, thresholds)
-  cuts_start = end - 1 == i and earlier.at != a.distance
-  if cuts_start {
-    both_parts(earlier, a, b, earlier.total(kind) - before, kind, thresholds)
-  }
-
-  if end <= i or end - 1 > j {} else if end <= j {} else if later.at
-      == a.distance {} else if cuts_start {
-    middle_part(earlier, later, a, b, before, query)
+  row = end - 1
+  count_between(steps, way, earlier, i, later, j, row, query)
+  (step, before) = (steps[row], so_far(steps, row, kind))
+  plain_count.comes_before(steps, way, row, i)
+  plain_count.comes_before(steps, way, i, row)
+  plain_count.comes_before(steps, way, row, j)
+  plain_count.comes_before(steps, way, j, row)
+  if row < i or row > j {
+    prove plain_count.share(step, query) == 0
+  } else if i == j {
+    middle_part(earlier, later, step, before, query)
+  } else if row == i {
+    both_parts(earlier, step, earlier.total(kind) - before, kind)
+    prove plain_count.share(step, query) == before + whole(step, kind) - earlier.total(kind)
+  } else if row == j {
+    both_parts(later, step, later.total(kind) - before, kind)
+    prove plain_count.share(step, query)
+      == difference(earlier, later, kind) + earlier.total(kind) - before
   } else {
-    both_parts(later, a, b, later.total(kind) - before, kind, thresholds)
+    prove plain_count.share(step, query) == whole(step, kind)
   }
-}
-
-// A mark lies beyond the measurements up to its row, and short of the rest.
-proof fn lies_by(
-  taken: [Measurement],
-  way: Way,
-  mark: Mark,
-  row: Int,
-  other: Int,
-  kind: Kind,
-  thresholds: Thresholds,
-) {
-  require runs(taken, way), mark.counts(taken, row, kind, thresholds), 0 <= other < taken.size
-  claim if other <= row {
-    way.gap(taken[other].distance, mark.at) >= row - other
-  } else {
-    way.gap(mark.at, taken[other].distance) >= other - row - 1
-  }
-
-  survey.runs_between(taken, way, other, row)
-  survey.runs_between(taken, way, row + 1, other)
 }
 
 proof fn total_between(
-  taken: [Measurement],
+  steps: [Step],
   way: Way,
   earlier: Mark,
   i: Int,
@@ -215,62 +171,39 @@ proof fn total_between(
   query: Query,
 ) {
   spec kind = query.kind
-  spec thresholds = query.thresholds
 
-  require runs(taken, way), spans(query, earlier, later, way)
-  require earlier.counts(taken, i, kind, thresholds), later.counts(taken, j, kind, thresholds)
+  require follow(steps, way), spans(query, earlier, later, way)
+  require earlier.counts(steps, i, kind), later.counts(steps, j, kind)
 
-  claim plain_count.total(taken, query) == difference(earlier, later, kind)
+  claim plain_count.total(steps, query) == difference(earlier, later, kind)
 
   if i <= j {
-    count_between(taken, way, earlier, i, later, j, taken.size - 1, query)
+    count_between(steps, way, earlier, i, later, j, steps.size, query)
   } else {
-    // Both marks are at measurement `i`.
-    lies_by(taken, way, earlier, i, i, kind, thresholds)
-    lies_by(taken, way, later, j, i, kind, thresholds)
-    both_parts(
-      later,
-      taken[j],
-      taken[i],
-      later.total(kind) - so_far(taken, j, kind, thresholds),
-      kind,
-      thresholds,
-    )
+    // Both marks are where steps `j` and `i` meet.
+    plain_count.comes_before(steps, way, j, i - 1)
+    prove i == j + 1 and earlier.at == steps[i].from and later.at == steps[j].to
+    both_parts(earlier, steps[i], earlier.total(kind) - so_far(steps, i, kind), kind)
+    both_parts(later, steps[j], later.total(kind) - so_far(steps, j, kind), kind)
+    count_between(steps, way, later, j, later, j, steps.size, query)
   }
 }
 
-proof fn difference_is_count(
-  taken: [Measurement],
-  way: Way,
-  earlier: Mark,
-  later: Mark,
-  query: Query,
-) {
-  spec thresholds = query.thresholds
-  spec is_equal = plain_count.total(taken, query) == difference(earlier, later, query.kind)
+proof fn difference_is_count(steps: [Step], way: Way, earlier: Mark, later: Mark, query: Query) {
+  spec is_equal = plain_count.total(steps, query) == difference(earlier, later, query.kind)
 
-  require runs(taken, way), spans(query, earlier, later, way)
-  require earlier.is_right(taken, thresholds), later.is_right(taken, thresholds)
+  require follow(steps, way), spans(query, earlier, later, way)
+  require earlier.is_right(steps), later.is_right(steps)
 
   claim is_equal
 
-  total_between(
-    taken,
-    way,
-    earlier,
-    earlier.row_in(taken, thresholds),
-    later,
-    later.row_in(taken, thresholds),
-    query,
-  )
+  total_between(steps, way, earlier, earlier.row_in(steps), later, later.row_in(steps), query)
 }
 
-spec fn Mark.row_in(self, taken: [Measurement], thresholds: Thresholds) -> Int {
+spec fn Mark.row_in(self, steps: [Step]) -> Int {
   opaque
 
-  claim if @is_right(taken, thresholds) {
-    0 <= result < taken.size and @is_right_at(taken, result, thresholds)
-  }
+  claim if @is_right(steps) { 0 <= result < steps.size and @is_right_at(steps, result) }
 
-  range_list(0, taken.size).first_where(row => @is_right_at(taken, row, thresholds)) else 0
+  range_list(0, steps.size).first_where(row => @is_right_at(steps, row)) else 0
 }

@@ -85,12 +85,12 @@ proof fn walk_in_two_legs(trail: Profile, crew: Crew, from: Int, middle: Int, to
 
   claim round_trip(trail, crew, to, to) == 0
 
-  query = plain_count.Query { kind: :climb, from, to, thresholds: trail.gauge.thresholds }
-  plain_count.climb_in_two_parts(trail.taken, trail.way, trail.taken.size - 1, query, middle)
+  (steps, query) = (trail.steps(), plain_count.Query { kind: :climb, from, to })
+  plain_count.climb_in_two_parts(steps, trail.way, steps.size, query, middle)
   plain_count.climb_in_two_parts(
-    trail.taken,
+    steps,
     trail.way,
-    trail.taken.size - 1,
+    steps.size,
     plain_count.Query { ..query, from: to },
     to,
   )
