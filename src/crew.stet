@@ -1,6 +1,8 @@
 // How long a crew takes to walk and to work. Times are rounded up, so that none is counted short.
 part proofs/crew
 
+import ./tread { climb_per_mm }
+
 pub type Hundredths = Decimal(2)
 
 // These ranges go far beyond any crew. They keep the times for any survey within an Int.
@@ -30,9 +32,10 @@ pub spec fn time_for(amount: Int, per_hour: Int) -> Int {
   (amount * 3_600_000).ceil_div(per_hour)
 }
 
-// Naismith's rule, there and back: the length is walked twice, and each rise is climbed once.
-pub spec fn Crew.walking_time(self, length_cm: Int, climb_mm: Int) -> Int {
-  time_for(2 * length_cm, @walk_speed.units * 1000) + time_for(climb_mm, @climb_rate * 1000)
+// Naismith's rule, there and back: the length is walked twice, and each rise is climbed once. The
+// climb is in hundredths of a millimeter.
+pub spec fn Crew.walking_time(self, length_cm: Int, climb: Int) -> Int {
+  time_for(2 * length_cm, @walk_speed.units * 1000) + time_for(climb, @climb_rate * 100_000)
 }
 
 pub spec fn Crew.working_time(self, worn_cm: Int) -> Int {
@@ -56,11 +59,11 @@ pub fn Crew.limit_ms(self) -> Size {
   @hours.units * ms_per_hour / 100
 }
 
-pub fn Crew.round_trip_ms(self, length_cm: Int, climb_mm: Int) -> Int {
-  claim result == @walking_time(length_cm, climb_mm)
+pub fn Crew.round_trip_ms(self, length_cm: Int, climb: Int) -> Int {
+  claim result == @walking_time(length_cm, climb)
 
-  (cm_per_hour, mm_per_hour) = (1000 * @walk_speed.units, 1000 * @climb_rate)
-  time_ms(2 * length_cm, cm_per_hour) + time_ms(climb_mm, mm_per_hour)
+  (cm_per_hour, climb_per_hour) = (1000 * @walk_speed.units, 1000 * climb_per_mm * @climb_rate)
+  time_ms(2 * length_cm, cm_per_hour) + time_ms(climb, climb_per_hour)
 }
 
 // The time at one stretch, from unpacking the tools to packing them again.

@@ -22,7 +22,7 @@ pub fn totals(measurements: [Measurement], from: Int, to: Int, thresholds: Thres
     mean_percent = (F64(a.slope) + F64(b.slope)) / 20.0
     is_downhill = mean_degrees <= F64(thresholds.fall_line_angle) and mean_percent >= 5.0
 
-    sum.climb_mm += (rise * inside + run - 1) / run
+    sum.climb += 100 * ((rise * inside + run - 1) / run)
     if is_steep { sum.steep_cm += inside }
     if is_downhill { sum.fall_line_cm += inside }
     if is_steep or is_downhill { sum.worn_cm += inside }

@@ -3,13 +3,13 @@
 part proofs/plain_count
 
 import ./survey { Measurement, Way, runs }
-import ./tread { Step, Thresholds, Totals }
+import ./tread { ClimbUnit, Step, Thresholds, Totals }
 
 pub type Kind = climb | steep | fall_line | worn
 
 pub spec fn field(totals: Totals, kind: Kind) -> Int {
   match kind {
-    :climb => totals.climb_mm
+    :climb => totals.climb
     :steep => totals.steep_cm
     :fall_line => totals.fall_line_cm
     :worn => totals.worn_cm
@@ -36,7 +36,8 @@ pub spec fn step_at(trail: [Measurement], row: Int, thresholds: Thresholds) -> S
   Step {
     from: a.distance,
     to: b.distance,
-    climb_mm: u32(rise),
+    climb_units: u32(rise),
+    unit: :millimeter,
     is_steep: 10 * rise > run * thresholds.steep_grade,
     is_on_fall_line: Int(a.slope) + b.slope >= 100
       and turn_to_fall_line(a) + turn_to_fall_line(b) <= 20 * thresholds.fall_line_angle,
@@ -52,6 +53,10 @@ pub spec fn steps(trail: [Measurement], thresholds: Thresholds) -> [Step] {
   range_list(0, max(trail.size - 1, 0)).map(row => step_at(trail, row, thresholds))
 }
 
+pub spec fn in_hundredths(climb: Int, unit: ClimbUnit) -> Int {
+  if unit is :millimeter { 100 * climb } else { climb }
+}
+
 // What `inside` centimeters of a step count for.
 pub spec fn part(step: Step, inside: Int, kind: Kind) -> Int {
   opaque
@@ -60,8 +65,9 @@ pub spec fn part(step: Step, inside: Int, kind: Kind) -> Int {
 
   run = (Int(step.to) - step.from).abs()
   if not (0 <= inside <= run) { return 0 }
+  climb = if inside == run { step.climb_units } else { (step.climb_units * inside).ceil_div(run) }
   match kind {
-    :climb => if inside == run { step.climb_mm } else { (step.climb_mm * inside).ceil_div(run) }
+    :climb => in_hundredths(climb, step.unit)
     :steep => if step.is_steep { inside } else { 0 }
     :fall_line => if step.is_on_fall_line { inside } else { 0 }
     :worn => if step.is_steep or step.is_on_fall_line { inside } else { 0 }

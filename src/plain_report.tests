@@ -18,7 +18,7 @@ fn cells(rank: Int, stretch: Stretch) -> List<Text> {
     meters(stretch.from),
     meters(stretch.to),
     decimal.text(stretch.totals.risk(), 2),
-    decimal.text(stretch.totals.climb_mm, 3),
+    decimal.text(stretch.totals.climb_mm(), 3),
     meters(stretch.totals.steep_cm),
     meters(stretch.totals.fall_line_cm),
     meters(stretch.totals.worn_cm),

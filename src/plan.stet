@@ -54,7 +54,7 @@ inline fn Walk.add_leg(edit self, stop: Mark, trail: Profile, crew: Crew) {
   claim @is_right(trail, crew) and @stop == stop
   claim @passed == old @passed + [(Int(stop.at), @round_trip)]
 
-  @round_trip += crew.round_trip_ms(stop.at - @stop.at, trail.between(@stop, stop).climb_mm)
+  @round_trip += crew.round_trip_ms(stop.at - @stop.at, trail.between(@stop, stop).climb)
   @stop = stop
   @passed = proof_only(@passed + [(Int(stop.at), @round_trip)])
   proof leg_is_added(old self, self, trail, crew)

@@ -53,7 +53,7 @@ test "each trip fits when it's timed again from the measurements" (seed: u32) {
       worn_cm += plain.totals(measurements, stretch.from, stretch.to, usual).worn_cm
     }
 
-    climb_m = F64(plain.totals(measurements, low, high, usual).climb_mm) / 1000.0
+    climb_m = F64(plain.totals(measurements, low, high, usual).climb) / 100_000.0
     hours = 2.0 * F64(trailhead.approach_minutes) / 60.0
       + 2.0 * F64(high - low) / 100_000.0 / F64(crew.walk_speed)
       + climb_m / F64(crew.climb_rate)

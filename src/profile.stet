@@ -4,10 +4,12 @@ part counter, proofs/marks, proofs/spans
 
 import sorted/numbers
 import ./order { Course, courses_join }
-import ./plain_count { Kind, Query, field, follow, is_so_far, part, so_far, up_to, whole }
+import ./plain_count {
+  Kind, Query, field, follow, in_hundredths, is_so_far, part, so_far, up_to, whole,
+}
 import ./survey { Block, Distance, Measurement, RowCount, SurveyError, Way, block_rows, runs }
 import ./totals { StepBlock }
-import ./tread { Step, Thresholds, Totals }
+import ./tread { ClimbUnit, Step, Thresholds, Totals }
 import ./window { Window }
 
 // This is checked as a gauge is made, which is once for each survey.
@@ -73,12 +75,13 @@ pub fn Gauge.new(drains: [Int], other_places: [Int], thresholds: Thresholds) -> 
 }
 
 // The totals from the survey's first measurement to a place. The place lies in the step from
-// `step_start`, and its exact climb is `climb_mm` plus `climb_rest` over that step's length.
+// `step_start`, and its exact climb is `climb` plus `climb_rest` units over that step's length.
 pub type Mark {
-  climb_mm: Int = 0,
+  climb: Int = 0,
   pub readonly at: Distance,
   step_start: Distance,
   climb_rest: u32 = 0,
+  unit: ClimbUnit = :millimeter,
   steep_cm: u32 = 0,
   fall_line_cm: u32 = 0,
   worn_cm: u32 = 0,
@@ -102,11 +105,12 @@ inline fn Mark.in_step(step: Step, at: Distance) -> Mark {
   length_cm = tread.apart(step.from, at)
   steep_cm = if step.is_steep { length_cm } else { 0 }
   fall_line_cm = if step.is_on_fall_line { length_cm } else { 0 }
-  climb = Int(step.climb_mm) * length_cm
+  climb = Int(step.climb_units) * length_cm
   Mark {
     at,
     step_start: step.from,
-    climb_mm: climb / step.run_cm(),
+    unit: step.unit,
+    climb: step.unit.times(climb / step.run_cm()),
     climb_rest: u32(climb % step.run_cm()),
     steep_cm,
     fall_line_cm,
@@ -119,7 +123,7 @@ inline fn Mark.after(self, earlier: Totals) -> Mark {
 
   Mark {
     ..self,
-    climb_mm: earlier.climb_mm + @climb_mm,
+    climb: earlier.climb + @climb,
     steep_cm: u32(earlier.steep_cm + @steep_cm),
     fall_line_cm: u32(earlier.fall_line_cm + @fall_line_cm),
     worn_cm: u32(earlier.worn_cm + @worn_cm),
@@ -131,7 +135,7 @@ inline fn Mark.after(self, earlier: Totals) -> Mark {
 inline fn Mark.since(self, earlier: Mark) -> Totals {
   shared_rest = if earlier.step_start == @step_start { earlier.climb_rest } else { 0 }
   Totals {
-    climb_mm: @climb_mm - earlier.climb_mm + Int(@climb_rest > shared_rest),
+    climb: @climb - earlier.climb + @unit.times(Int(@climb_rest > shared_rest)),
     steep_cm: @steep_cm - earlier.steep_cm,
     fall_line_cm: @fall_line_cm - earlier.fall_line_cm,
     worn_cm: @worn_cm - earlier.worn_cm,

@@ -12,15 +12,15 @@ fn between(measurements: [Measurement], from: Int, to: Int, thresholds: Threshol
 
 test "part of a step gets its share, and tread that's both steep and downhill is worn once" {
   totals = between([downhill(0, 1000), downhill(300, 0)], 0, 100, usual)
-  expect totals == Totals { climb_mm: 334, steep_cm: 100, fall_line_cm: 100, worn_cm: 100 }
+  expect totals == Totals { climb: 33_400, steep_cm: 100, fall_line_cm: 100, worn_cm: 100 }
   expect totals.risk() == 634
 }
 
 test "places between measurements" {
   trail = [downhill(0, 0), downhill(100, 50), downhill(200, 250), across(400, 0)]
   expect between(trail, 50, 300, usual)
-    == Totals { climb_mm: 350, steep_cm: 200, fall_line_cm: 150, worn_cm: 250 }
-  expect between(trail, 210, 220, usual) == Totals { climb_mm: 13, steep_cm: 10, worn_cm: 10 }
+    == Totals { climb: 35_000, steep_cm: 200, fall_line_cm: 150, worn_cm: 250 }
+  expect between(trail, 210, 220, usual) == Totals { climb: 1300, steep_cm: 10, worn_cm: 10 }
 }
 
 test "matches the plain version between any two places" (seed: u32, thresholds: Thresholds) {
@@ -57,7 +57,7 @@ test "the longest, roughest trail overflows nothing" {
   )
 
   expect between(trail, 0, max_distance, usual) == Totals {
-    climb_mm: 2000 * max_height,
+    climb: 200_000 * max_height,
     steep_cm: max_distance,
     fall_line_cm: max_distance,
     worn_cm: max_distance,
@@ -68,7 +68,7 @@ test "falling distances are put in order, with their measurements" {
   far = Measurement { distance: 900, height: -4, bearing: 1, slope: 2, aspect: 3 }
   trail = measured([far, downhill(500, 7), across(100, 9)], [500], usual)
   expect trail.cuts.map(cut => cut.at) == [100, 500, 900]
-  expect [1, 2].map(i => trail.between(trail.cuts[i - 1], trail.cuts[i]).climb_mm) == [2, 11]
+  expect [1, 2].map(i => trail.between(trail.cuts[i - 1], trail.cuts[i]).climb_mm()) == [2, 11]
 }
 
 fn at_distances(distances: [Distance], rows: Int) -> Profile {

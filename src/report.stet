@@ -45,7 +45,7 @@ inline fn cells(rank: Int, stretch: Stretch) -> [Int; stretch_columns] {
     stretch.from,
     stretch.to,
     totals.risk(),
-    totals.climb_mm,
+    totals.climb_mm(),
     totals.steep_cm,
     totals.fall_line_cm,
     totals.worn_cm,

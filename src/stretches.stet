@@ -18,7 +18,9 @@ pub spec fn count(trail: Profile, index: Int, kind: Kind) -> Int {
 pub spec fn risk(trail: Profile, index: Int) -> Int {
   opaque
 
-  count(trail, index, :climb) + count(trail, index, :steep) + 2 * count(trail, index, :fall_line)
+  count(trail, index, :climb) / 100
+    + count(trail, index, :steep)
+    + 2 * count(trail, index, :fall_line)
 }
 
 pub spec fn is_worn(trail: Profile, index: Int) -> Bool {

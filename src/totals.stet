@@ -19,7 +19,8 @@ pub inline fn StepBlock.at(self, index: RowCount) -> Step {
   Step {
     from: @distances[index],
     to: @distances[index + 1],
-    climb_mm: @climbs[index],
+    climb_units: @climbs[index],
+    unit: :millimeter,
     is_steep: @are_steep[index],
     is_on_fall_line: @are_on_fall_line[index],
   }
@@ -91,19 +92,19 @@ pub simd fn StepBlock.total(self, start: RowCount, end: RowCount) -> Totals {
     field(result, kind) == so_far(@steps(), end, kind) - so_far(@steps(), start, kind)
   }
 
-  var climb_mm = 0, steep_cm = 0, fall_line_cm = 0, worn_cm = 0
+  var climb = 0, steep_cm = 0, fall_line_cm = 0, worn_cm = 0
   for i in start..end {
-    invariant climb_mm == so_far(@steps(), i, :climb) - so_far(@steps(), start, :climb)
+    invariant climb == so_far(@steps(), i, :climb) - so_far(@steps(), start, :climb)
     invariant steep_cm == so_far(@steps(), i, :steep) - so_far(@steps(), start, :steep)
     invariant fall_line_cm == so_far(@steps(), i, :fall_line) - so_far(@steps(), start, :fall_line)
     invariant worn_cm == so_far(@steps(), i, :worn) - so_far(@steps(), start, :worn)
 
     whole = @at(i).totals()
-    climb_mm += whole.climb_mm
+    climb += whole.climb
     steep_cm += whole.steep_cm
     fall_line_cm += whole.fall_line_cm
     worn_cm += whole.worn_cm
   }
 
-  Totals { climb_mm, steep_cm, fall_line_cm, worn_cm }
+  Totals { climb, steep_cm, fall_line_cm, worn_cm }
 }

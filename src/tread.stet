@@ -10,8 +10,11 @@ pub data Thresholds { steep_grade: Grade, fall_line_angle: Angle }
 // A hillside of under 5% is too flat to lead water down the trail.
 const min_fall_line_slope = 50
 
+// Climb is added up in hundredths of a millimeter, since a meter can have a hundred steps.
+pub const climb_per_mm = 100
+
 pub data Totals {
-  climb_mm: Int = 0,  // up and down both count
+  climb: Int = 0,  // up and down both count
   steep_cm: Int = 0,
   fall_line_cm: Int = 0,
   worn_cm: Int = 0,  // steep, on the fall line, or both
@@ -19,15 +22,18 @@ pub data Totals {
 
 pub fn Totals.plus(self, other: Totals) -> Totals {
   Totals {
-    climb_mm: @climb_mm + other.climb_mm,
+    climb: @climb + other.climb,
     steep_cm: @steep_cm + other.steep_cm,
     fall_line_cm: @fall_line_cm + other.fall_line_cm,
     worn_cm: @worn_cm + other.worn_cm,
   }
 }
 
+// The climb that's scored and printed. A walk is timed from `climb`, which is never less.
+pub inline fn Totals.climb_mm(self) -> Int { @climb / climb_per_mm }
+
 // Returns hundredths of a point. A meter scores 10 as climb, 1 if steep and 2 on the fall line.
-pub fn Totals.risk(self) -> Int { @climb_mm + @steep_cm + 2 * @fall_line_cm }
+pub fn Totals.risk(self) -> Int { @climb_mm() + @steep_cm + 2 * @fall_line_cm }
 
 pub inline fn apart(a: Distance, b: Distance) -> u32 { max(a, b) - min(a, b) }
 
@@ -58,13 +64,32 @@ pub inline fn is_aligned(a: Skew, b: Skew, thresholds: Thresholds) -> Bool {
   a + b <= u16(20 * thresholds.fall_line_angle)
 }
 
+// What a step's climb is counted in. Each part of a step that's cut is rounded up to one of these.
+pub type ClimbUnit = millimeter | hundredth
+
+pub inline fn ClimbUnit.times(self, count: Int) -> Int {
+  if self is :millimeter { climb_per_mm * count } else { count }
+}
+
 // A step that has been judged. It can be counted without the measurements.
-pub data Step { from: Distance, to: Distance, climb_mm: u32, is_steep: Bool, is_on_fall_line: Bool }
+pub data Step {
+  from: Distance,
+  to: Distance,
+  climb_units: u32,
+  unit: ClimbUnit,
+  is_steep: Bool,
+  is_on_fall_line: Bool,
+}
 
 pub inline fn Step.run_cm(self) -> u32 { apart(@from, @to) }
 
 pub inline fn Step.totals(self) -> Totals {
   steep_cm = if @is_steep { @run_cm() } else { 0 }
   fall_line_cm = if @is_on_fall_line { @run_cm() } else { 0 }
-  Totals { climb_mm: @climb_mm, steep_cm, fall_line_cm, worn_cm: max(steep_cm, fall_line_cm) }
+  Totals {
+    climb: @unit.times(@climb_units),
+    steep_cm,
+    fall_line_cm,
+    worn_cm: max(steep_cm, fall_line_cm),
+  }
 }

@@ -5,7 +5,7 @@ pub proof fn two_legs(crew: Crew, lengths: (Int, Int), climbs: (Int, Int), climb
   spec whole = crew.walking_time(lengths.0 + lengths.1, climb)
   spec legs = crew.walking_time(lengths.0, climbs.0) + crew.walking_time(lengths.1, climbs.1)
 
-  require climb <= climbs.0 + climbs.1 <= climb + 1
+  require climb <= climbs.0 + climbs.1 <= climb + 100
 
   claim whole <= legs <= whole + crew.rounding_ms()
 
@@ -19,7 +19,7 @@ pub proof fn two_legs(crew: Crew, lengths: (Int, Int), climbs: (Int, Int), climb
   )
 
   // The climb may have gained a millimeter, which takes this long.
-  two_times(climbs.0, climbs.1, climb, crew.climb_rate * 1000, 3600.ceil_div(crew.climb_rate))
+  two_times(climbs.0, climbs.1, climb, crew.climb_rate * 100_000, 3600.ceil_div(crew.climb_rate))
 }
 
 proof fn two_times(a: Int, b: Int, whole: Int, per_hour: Int, extra_ms: Int) {

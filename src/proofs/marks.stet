@@ -9,7 +9,7 @@ spec fn is_rising(places: [u32]) -> Bool {
 
 spec fn Mark.total(self, kind: Kind) -> Int {
   match kind {
-    :climb => @climb_mm
+    :climb => @climb
     :steep => @steep_cm
     :fall_line => @fall_line_cm
     :worn => @worn_cm
@@ -20,19 +20,25 @@ spec fn is_in(place: Int, step: Step) -> Bool {
   step.from != step.to and min(step.from, step.to) <= place <= max(step.from, step.to)
 }
 
+spec fn in_units(climb: Int, step: Step) -> Int {
+  if step.unit is :millimeter { climb / 100 } else { climb }
+}
+
 // Whether the mark lies in the step, and `added` is that step's count up to it.
 spec fn Mark.splits(self, step: Step, added: Int, kind: Kind) -> Bool {
   opaque
 
   claim if result {
-    is_in(@at, step) and (@climb_rest == 0 or @step_start == step.from)
+    is_in(@at, step) and (@climb_rest == 0 or (@step_start == step.from and @unit == step.unit))
   }
 
   (length, run) = ((Int(@at) - step.from).abs(), Int(step.run_cm()))
   is_in(@at, step)
-    and (@climb_rest == 0 or @step_start == step.from)
+    and (@climb_rest == 0 or (@step_start == step.from and @unit == step.unit))
     and if kind is :climb {
-      @climb_rest < run and added * run + @climb_rest == step.climb_mm * length
+      added == in_hundredths(in_units(added, step), step.unit)
+        and @climb_rest < run
+        and in_units(added, step) * run + @climb_rest == step.climb_units * length
     } else {
       added == part(step, length, kind)
     }
@@ -67,15 +73,15 @@ proof fn both_parts(mark: Mark, step: Step, added: Int, kind: Kind) {
   spec behind = (Int(mark.at) - step.from).abs()
   spec ahead = (Int(step.to) - mark.at).abs()
   spec has_rest = kind is :climb and mark.climb_rest > 0
-  claim part(step, behind, kind) == added + Int(has_rest)
+  claim part(step, behind, kind) == added + in_hundredths(Int(has_rest), step.unit)
   claim part(step, ahead, kind) == whole(step, kind) - added
   claim if behind == 0 { added == 0 and not has_rest }
   claim if ahead == 0 { added == whole(step, kind) and not has_rest }
 
-  (rise, run) = (Int(step.climb_mm), Int(step.run_cm()))
+  (rise, run) = (Int(step.climb_units), Int(step.run_cm()))
   if kind is :climb {
-    rounds_up(rise * behind, run, added, mark.climb_rest)
-    rounds_up(rise * ahead, run, rise - added, -Int(mark.climb_rest))
+    rounds_up(rise * behind, run, in_units(added, step), mark.climb_rest)
+    rounds_up(rise * ahead, run, rise - in_units(added, step), -Int(mark.climb_rest))
   }
 }
 
@@ -91,9 +97,9 @@ proof fn middle_part(earlier: Mark, later: Mark, step: Step, before: Int, query:
 
   if query.kind is :climb {
     rounds_up(
-      step.climb_mm * (query.to - query.from),
+      step.climb_units * (query.to - query.from),
       step.run_cm(),
-      later.climb_mm - earlier.climb_mm,
+      in_units(later.climb - before, step) - in_units(earlier.climb - before, step),
       Int(later.climb_rest) - earlier.climb_rest,
     )
   }
@@ -101,7 +107,8 @@ proof fn middle_part(earlier: Mark, later: Mark, step: Step, before: Int, query:
 
 spec fn difference(earlier: Mark, later: Mark, kind: Kind) -> Int {
   shared_rest = if earlier.step_start == later.step_start { earlier.climb_rest } else { 0 }
-  later.total(kind) - earlier.total(kind) + Int(kind is :climb and later.climb_rest > shared_rest)
+  is_rounded_up = kind is :climb and later.climb_rest > shared_rest
+  later.total(kind) - earlier.total(kind) + in_hundredths(Int(is_rounded_up), later.unit)
 }
 
 spec fn spans(query: Query, earlier: Mark, later: Mark, way: Way) -> Bool {

@@ -34,7 +34,7 @@ pub proof fn climb_in_two_parts(trail: [Step], way: Way, end: Int, query: Query,
     0 <= end <= trail.size
   decreases end
 
-  claim 0 <= more <= Int(end > 0 and way.gap(middle, trail[end - 1].to) > 0)
+  claim 0 <= more <= 100 * Int(end > 0 and way.gap(middle, trail[end - 1].to) > 0)
   claim if query.from == query.to { up_to(trail, end, query) == 0 }
 
   if end == 0 { return }
@@ -51,21 +51,29 @@ proof fn step_in_two_parts(step: Step, query: Query, middle: Int) {
 
   require query.kind is :climb, query.from <= middle <= query.to
 
-  claim 0 <= more <= Int(low < middle < high)
+  claim 0 <= more <= 100 * Int(low < middle < high)
 
   (behind, ahead) = (middle - max(low, query.from), min(high, query.to) - middle)
   if behind <= 0 or ahead <= 0 { return }
   climb_is_rounded_up(step, behind)
   climb_is_rounded_up(step, ahead)
   climb_is_rounded_up(step, behind + ahead)
-  prove -(high - low) < more * (high - low) < 2 * (high - low)
+  more_units = units(step, behind) + units(step, ahead) - units(step, behind + ahead)
+  prove -(high - low) < more_units * (high - low) < 2 * (high - low)
+}
+
+spec fn units(step: Step, inside: Int) -> Int {
+  opaque
+
+  (step.climb_units * inside).ceil_div(max(step.run_cm(), 1))
 }
 
 proof fn climb_is_rounded_up(step: Step, inside: Int) {
   spec run = (Int(step.to) - step.from).abs()
-  spec climb = part(step, inside, :climb)
+  spec climb = units(step, inside)
 
   require 0 < inside <= run
 
-  claim (climb - 1) * run < step.climb_mm * inside <= climb * run
+  claim part(step, inside, :climb) == in_hundredths(climb, step.unit)
+  claim (climb - 1) * run < step.climb_units * inside <= climb * run
 }
