@@ -1,4 +1,5 @@
 // These tests run the real main on a simulated machine.
+import random
 import server/scenarios { CommandResult, run_command, write_file }
 
 const header = "distance_m,height_m,bearing_deg,slope_pct,aspect_deg\n"
@@ -319,5 +320,37 @@ test "a failed read, a failed write or a kill never passes for a whole plan" wit
     } else {
       expect done == whole
     }
+  })
+}
+
+// Ranks a survey of these heights, in meters and 25 cm apart, and returns its one stretch's cells.
+fn rank_heights(heights: [F64]) -> List<F64> {
+  var survey = copy header
+  for row, height in heights {
+    survey.add("{F64(row) / 4.0},{height.to_fixed(4)},90,20,0\n")
+  }
+
+  write_file("survey", survey)
+  write_file("drains", "distance_m\n")
+  output = run_command("rank survey drains").stdout
+  output.lines()[1].split(',').filter_map(cell => cell.to_float())
+}
+
+test "a level kilometer with 2 cm of noise needs no repair" with scenarios {
+  var rng = random.new(1)
+  heights = List.filled_by(4001, _ => 99.98 + 0.04 * rng.float())
+  with_tool(() => {
+    [_, _, to_m, _, climb_m, steep_m, _, worn_m] = rank_heights(heights) else panic("it's a row")
+    expect (to_m, steep_m, worn_m) == (1000.0, 0.0, 0.0)
+    expect climb_m < 4.0
+  })
+}
+
+test "an even 10.2% grade is steep from end to end" with scenarios {
+  heights = List.filled_by(401, row => 0.0255 * F64(row))
+  with_tool(() => {
+    [_, _, to_m, _, climb_m, steep_m, _, _] = rank_heights(heights) else panic("it's a row")
+    expect (to_m, steep_m) == (100.0, 100.0)
+    expect (climb_m - 10.2).abs() <= 0.005
   })
 }
