@@ -1,20 +1,19 @@
 # Notes
 
 ## Open questions
-- **Should heights be smoothed?** They aren't, so noise in closely spaced heights counts as climb and
-  as steep tread. A level kilometer, measured every 25 cm with 2 cm of noise, shows about 90 m of climb
-  and 360 m to repair. The grade could be taken over a few meters instead.
-- **Is a millimeter fine enough for heights?** Each step is judged after its heights are rounded. So an
-  even 10.2% grade that's measured every 25 cm counts as only half steep, and so does 15% at every
-  centimeter. Taking the grade over a few meters would settle this too.
+None.
 
 ## Rules that must always hold
-1. A stretch's totals are exactly those of a plain count, to the centimeter.
-2. Surveying in the opposite direction never changes a risk score.
+1. A stretch's totals are exactly those of a plain count, from a file or a pipe of any size.
+2. Surveying in the opposite direction never changes a risk score, at any `--grade-over`.
 3. No stretch is in two trips, or twice in one.
-4. No trip takes longer than the crew's hours, including the walk back.
+4. No trip takes longer than the crew's hours, including the walk back, when it's timed by that count.
 5. A trip never starts from a lesser stretch while a worse one that the crew could repair is waiting.
 6. A bad row is never skipped: its file is refused, and no work list is printed.
+7. An even grade that's at least 0.2 of a percentage point above `--steep`, measured every 25 cm for 5 m
+   or more, is steep from end to end at the default `--grade-over`.
+8. At any spacing, rounding moves a stretch's climb by at most 5 mm, plus 1 mm for each meter of its
+   length. Whole millimeters stay exact.
 
 ## Other rules
 - A survey gives both the trail's bearing and the hillside's aspect, since the fall line takes both.
@@ -24,7 +23,12 @@
   than a centimeter is refused, since rounding it could depend on the survey's direction.
 - Distances run from 0 to 40,000 km, heights to 10 km either side of 0, and slopes to 6,000%.
 - A drain or a trailhead outside the survey is refused. A repeated drain counts once.
-- A drain between two measurements splits that step. Each part's climb is rounded up to a millimeter.
+- A drain between two measurements splits that step in proportion.
+- A step with no other measurement in reach climbs whole millimeters, and each part of it is rounded up
+  to a millimeter. Any other step's climb is rounded up to a hundredth of a millimeter, as is each part.
+- A stretch's climb is the sum of those, rounded down to a millimeter for its risk and its report. A walk
+  is timed from the sum itself, so rounding never shortens it.
+- Near an end of the survey, a grade is taken over what there is, which may be only half the length.
 - Equal risks rank by distance, so their order, and the trips, can change with the survey's direction.
 - A stretch with no worn tread is ranked, but gets no trip, whatever its climb.
 - The crew walks the whole of each stretch that it repairs. A trip lists its stretches in trail order.

@@ -46,15 +46,26 @@ drains file of one column, a missing distance looks like a blank line,** so the 
 that drain become one, with no warning. Fill in a second column, such as `kind`, to have it refused.
 
 ## How it decides
-A *stretch* runs from one drain to the next, or to an end of the trail. The tread between two
-measurements is:
+A *stretch* runs from one drain to the next, or to an end of the trail. A *step*, which is the tread
+between neighboring measurements, is:
 - *steep* if its grade is above 10% (`--steep`);
 - on the *fall line* if it runs within 30° (`--fall-line`) of straight up or down a hillside of 5% or
   more, going by the mean of the two measurements;
 - *worn* if it's either.
 
-A stretch's *risk* is 10 points for each meter of *climb* (up or down), 1 for each steep meter and 2 for
-each meter on the fall line. So the farther water runs without a drain, the higher the risk.
+A step's *grade* is taken over 5 m (`--grade-over`, a whole number from 0 to 20). Of its own two
+measurements and all others within half that length of its midpoint, the outermost two give the grade,
+whatever drains lie between. Its *climb* is its length times that grade, up or down. So with 0, or on a
+widely spaced survey, each step is judged by its own two heights.
+
+Heights alone can't tell noise from a short pitch:
+- **A short pitch may be missed.** Two meters at 20% on a level trail count as about 8%.
+- **A ledge is spread out.** One of 60 cm shows as nearly 5 m of steep tread, even across a drain.
+- **Noisier heights need a greater length.** The default keeps a few centimeters of noise from making
+  level tread steep, though some of it still counts as climb.
+
+A stretch's *risk* is 10 points for each meter of climb, 1 for each steep meter and 2 for each
+meter on the fall line. So the farther water runs without a drain, the higher the risk.
 
 A trip starts and ends at one trailhead, and takes at most 8 hours (`--hours`). The crew walks at 4 km/h
 (`--walk`), plus an hour for each 400 m uphill (`--climb`). It needs 10 minutes at each stretch

@@ -1,7 +1,17 @@
-// Counts the steps of measurements that are in order, as they come.
+// Counts the steps of measurements that are in order, as they come. A step's grade depends on the
+// measurements around it, so a step near either end has to wait for the piece of the survey on that
+// side, or until it's known that there is none.
 part of profile
 
-// `head` has the first measurement, and `recent` has the last.
+// Measurements are at least a centimeter apart, so fewer than this many on either side of a step
+// are in its reach.
+fn Gauge.margin(self) -> Size { 50 * @thresholds.grade_over + 1 }
+
+// How many rows it takes to judge the steps that are waiting at one end.
+fn Gauge.rows_to_keep(self) -> Size { 2 * @margin() + 1 }
+
+// `span` has all of the steps but a margin at each end, and `head` and `recent` have the rows for
+// those. Until there are that many, `recent` has them all.
 type Counter {
   head: Window = Window(),
   recent: Window = Window(),
@@ -9,27 +19,23 @@ type Counter {
   taken: ProofOnly<List<Measurement>> = proof_only([]),
 }
 
-spec fn Counter.is_right(self, gauge: Gauge) -> Bool {
-  @head.rows() == @taken[..min(@taken.size, 1)]
-    and @recent.rows() == @taken[max(@taken.size - 1, 0)..]
-    and if @span is some(span) { span.is_of(@taken, gauge) } else { @taken.size < 2 }
-}
+// Counts the steps that were waiting for the last `added` rows.
+fn Counter.catch_up(edit self, added: Size, way: Way, gauge: Gauge, edit scratch: StepBlock) {
+  claim @taken == old @taken
+  claim if (old self).is_behind_by(added, gauge) and runs(@taken, way) { @is_right(gauge) }
 
-spec fn Span.is_of(self, taken: [Measurement], gauge: Gauge) -> Bool {
-  taken.size >= 2
-    and runs(taken, @way)
-    and @is_right(gauge)
-    and @steps == plain_count.steps(taken, gauge.thresholds)
-    and (@from, @to) == (taken[0].distance, taken[taken.size - 1].distance)
-}
+  if @recent.size() < gauge.rows_to_keep() { return }
+  end = @recent.size() - 1 - gauge.margin()
+  if edit @span is some(span) {
+    span.count(@recent, end - added, end, gauge, edit scratch)
+  } else {
+    @head.add_first(gauge.rows_to_keep(), @recent)
+    var span = Span(@recent.distances[gauge.margin()], way, gauge)
+    span.count(@recent, gauge.margin(), end, gauge, edit scratch)
+    @span = span
+  }
 
-inline fn Counter.count_new(edit self, way: Way, gauge: Gauge, edit scratch: StepBlock) {
-  if @head.size() == 0 { @head.add_first(1, @recent) }
-  if @recent.size() < 2 { return }
-  var span = @span.take() else Span(@recent.distances[0], way, gauge)
-  span.count(@recent, 0, @recent.size() - 1, gauge, edit scratch)
-  @span = span
-  @recent.drop_first(@recent.size() - 1)
+  @recent.drop_first(@recent.size() - gauge.rows_to_keep())
 }
 
 fn Counter.add(edit self, block: Block, way: Way, gauge: Gauge, edit scratch: StepBlock) {
@@ -38,32 +44,54 @@ fn Counter.add(edit self, block: Block, way: Way, gauge: Gauge, edit scratch: St
 
   @taken = proof_only(@taken + block.rows())
   @recent.add(block)
-  @count_new(way, gauge, edit scratch)
+  @catch_up(block.size, way, gauge, edit scratch)
 }
 
-fn Counter.append(edit self, take later: Counter, way: Way, gauge: Gauge) {
-  claim @taken == old @taken + later.taken
-  claim if (old self).is_right(gauge) and later.is_right(gauge) and runs(@taken, way) {
-    @is_right(gauge)
-  }
+fn Counter.add_window(edit self, window: Window, way: Way, gauge: Gauge) {
+  claim @taken == old @taken + window.rows()
+  claim if (old self).is_right(gauge) and runs(@taken, way) { @is_right(gauge) }
 
   var scratch = StepBlock()
-  @taken = proof_only(@taken + later.taken)
-  @recent.add_first(1, later.head)
-  @count_new(way, gauge, edit scratch)
-  var rest = (take later.span) else return
-  @recent = take later.recent
-  if edit @span is some(span) {
-    span.append(rest, gauge)
-  } else {
-    rest.cuts.reserve_exact(gauge.places.size + 2 - rest.cuts.size)
-    @span = rest
-  }
+  @taken = proof_only(@taken + window.rows())
+  @recent.add_first(window.size(), window)
+  @catch_up(window.size(), way, gauge, edit scratch)
 }
 
-fn Counter.finish(take self, _way: Way, _gauge: Gauge) -> Span {
-  proved require @is_right(_gauge), @taken.size >= 2, runs(@taken, _way)
-  claim result.is_of(@taken, _gauge) and result.way == _way
+fn Counter.append(edit self, later: Counter, way: Way, gauge: Gauge) {
+  spec were_right =
+    (old self).is_right(gauge) and later.is_right(gauge) and runs(old @taken + later.taken, way)
+  claim if were_right { @is_right(gauge) and @taken == old @taken + later.taken }
 
-  (take @span) else panic("the survey has two measurements")
+  rest = later.span else {
+    @add_window(later.recent, way, gauge)
+    return
+  }
+
+  // This counts the steps on both sides of the join, right up to where the later span starts.
+  @add_window(later.head, way, gauge)
+  edit span = @span else panic("a head has enough rows to start a span")
+  span.cuts.reserve_exact(gauge.places.size - span.cuts.size)
+  span.append(rest, gauge)
+  @recent = later.recent
+  @taken = proof_only(old @taken + later.taken)
+}
+
+// Returns the count of all the steps, given that these measurements are the whole survey.
+fn Counter.finish(self, way: Way, gauge: Gauge) -> Span {
+  proved require @is_right(gauge), @taken.size >= 2, runs(@taken, way)
+  claim result.is_of(@taken, 0, @taken.size - 1, gauge) and result.way == way
+
+  opening = if @span is none { @recent.distances[0] } else { @head.distances[0] }
+  var all = Span(opening, way, gauge), scratch = StepBlock()
+  all.cuts.reserve_exact(gauge.places.size + 2)
+  end = @recent.size() - 1
+  if @span is some(middle) {
+    all.count(@head, 0, gauge.margin(), gauge, edit scratch)
+    all.append(middle, gauge)
+    all.count(@recent, end - gauge.margin(), end, gauge, edit scratch)
+  } else {
+    all.count(@recent, 0, end, gauge, edit scratch)
+  }
+
+  all
 }

@@ -12,12 +12,13 @@ import ./report { Ranking, WorkList }
 import ./stretches
 import ./survey { Distance }
 import ./survey_file { Survey }
-import ./tread { Angle, Grade, Thresholds }
+import ./tread { Angle, Grade, GradeLength, Thresholds }
 
 // Finds the stretches of a surveyed trail that are most at risk of erosion.
 data Options {
-  steep: Grade = 10,      // tread is steep above this grade
-  fall_line: Angle = 30,  // tread runs straight downhill within this angle
+  steep: Grade = 10,            // tread is steep above this grade
+  grade_over: GradeLength = 5,  // take the grade over this length, or step by step if it's 0
+  fall_line: Angle = 30,        // tread runs straight downhill within this angle
   command: Command,
 }
 
@@ -38,7 +39,10 @@ data PlanOptions {
 type TripCount = u32 where it >= 1
 
 Options is cli.Cli {
-  steep as "--steep PERCENT", fall_line as "--fall-line DEGREES", command as "COMMAND"
+  steep as "--steep PERCENT",
+  grade_over as "--grade-over METERS",
+  fall_line as "--fall-line DEGREES",
+  command as "COMMAND"
 }
 
 PlanOptions is cli.Cli {
@@ -163,7 +167,12 @@ inline fn print<Part: Any>(parts: [Part], text_of: concurrent fn(Part) -> List<u
 fn run(options: Options) {
   claim never uses Stdout except [io.write_stdout]
 
-  thresholds = Thresholds { steep_grade: options.steep, fall_line_angle: options.fall_line }
+  thresholds = Thresholds {
+    steep_grade: options.steep,
+    fall_line_angle: options.fall_line,
+    grade_over: options.grade_over,
+  }
+
   match options.command {
     :rank(survey, drains) => {
       (trail, _) = read_trail(survey, drains, none, thresholds)

@@ -3,7 +3,7 @@
 part proofs/plain_count
 
 import ./survey { Measurement, Way, runs }
-import ./tread { ClimbUnit, Step, Thresholds, Totals }
+import ./tread { ClimbUnit, GradeLength, Step, Thresholds, Totals }
 
 pub type Kind = climb | steep | fall_line | worn
 
@@ -23,6 +23,34 @@ spec fn turn_to_fall_line(at: Measurement) -> Int {
   min(turn, min((turn - 1800).abs(), 3600 - turn))
 }
 
+// Whether measurement `other` is within half the length of the midpoint of the step from `row`.
+pub spec fn is_in_reach(trail: [Measurement], row: Int, other: Int, over: GradeLength) -> Bool {
+  0 <= row < trail.size - 1
+    and 0 <= other < trail.size
+    and (2 * Int(trail[other].distance) - trail[row].distance - trail[row + 1].distance).abs()
+      <= 100 * over
+}
+
+// These two are the outermost of a step's own measurements and those in its reach.
+pub spec fn first_in_reach(trail: [Measurement], row: Int, over: GradeLength) -> Int {
+  opaque
+
+  claim result == row or (result < row and is_in_reach(trail, row, result, over))
+  claim every other in 0..result { not is_in_reach(trail, row, other, over) }
+
+  range_list(0, row).first_where(other => is_in_reach(trail, row, other, over)) else row
+}
+
+pub spec fn last_in_reach(trail: [Measurement], row: Int, over: GradeLength) -> Int {
+  opaque
+
+  claim result == row + 1 or (result > row + 1 and is_in_reach(trail, row, result, over))
+  claim every other in result + 1..trail.size { not is_in_reach(trail, row, other, over) }
+
+  range_list(row + 2, trail.size).last_where(other => is_in_reach(trail, row, other, over))
+    else (row + 1)
+}
+
 // The step from measurement `row` to the next.
 pub spec fn step_at(trail: [Measurement], row: Int, thresholds: Thresholds) -> Step {
   opaque
@@ -32,13 +60,17 @@ pub spec fn step_at(trail: [Measurement], row: Int, thresholds: Thresholds) -> S
 
   (a, b) = (trail[row], trail[row + 1])
   run = (Int(b.distance) - a.distance).abs()
-  rise = (Int(b.height) - a.height).abs()
+  first = trail[first_in_reach(trail, row, thresholds.grade_over)]
+  last = trail[last_in_reach(trail, row, thresholds.grade_over)]
+  rise = (Int(last.height) - first.height).abs()
+  length = (Int(last.distance) - first.distance).abs()
+  reaches_others = length > run
   Step {
     from: a.distance,
     to: b.distance,
-    climb_units: u32(rise),
-    unit: :millimeter,
-    is_steep: 10 * rise > run * thresholds.steep_grade,
+    climb_units: u32(if reaches_others { (100 * run * rise).ceil_div(length) } else { rise }),
+    unit: if reaches_others { :hundredth } else { :millimeter },
+    is_steep: 10 * rise > length * thresholds.steep_grade,
     is_on_fall_line: Int(a.slope) + b.slope >= 100
       and turn_to_fall_line(a) + turn_to_fall_line(b) <= 20 * thresholds.fall_line_angle,
   }

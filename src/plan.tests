@@ -6,7 +6,7 @@ import ./survey { Distance, max_distance, max_height }
 import ./tread { Thresholds }
 import ./trips { Trip }
 
-const usual = Thresholds { steep_grade: 10, fall_line_angle: 30 }
+const usual = Thresholds { steep_grade: 10, fall_line_angle: 30, grade_over: 5 }
 
 test "the climb back up to the trailhead counts" {
   // The trail drops 400 m in 4 km, and then 100 m in the last 100 m.

@@ -1,6 +1,6 @@
 // Boils a survey down to its running totals at a few places, in one pass. The totals between any
 // two of those places then follow without the measurements.
-part counter, proofs/marks, proofs/spans
+part counter, proofs/counter, proofs/marks, proofs/spans
 
 import sorted/numbers
 import ./order { Course, courses_join }
@@ -340,8 +340,8 @@ pub fn Tally.add(edit self, block: Block, gauge: Gauge, edit scratch: StepBlock)
 
 // Adds the piece of the survey that comes next. It has no `proved require`, as the prover couldn't
 // show one for a call from another core.
-pub fn Tally.append(edit self, take later: Tally, gauge: Gauge) {
-  spec were_right = (old self).is_right(gauge) and (old later).is_right(gauge)
+pub fn Tally.append(edit self, later: Tally, gauge: Gauge) {
+  spec were_right = (old self).is_right(gauge) and later.is_right(gauge)
   claim if were_right { @is_right(gauge) }
   claim @taken() == (old self).taken() + later.taken()
 
@@ -354,7 +354,7 @@ pub fn Tally.append(edit self, take later: Tally, gauge: Gauge) {
 
   proof survey.runs_join(before.rows, later.rows, :rising)
   proof survey.runs_join(before.rows, later.rows, :falling)
-  if @follow(course) is some(way) { @counter.append(take later.counter, way, gauge) }
+  if @follow(course) is some(way) { @counter.append(later.counter, way, gauge) }
 }
 
 // A whole survey's marks, in trail order. `cuts` are at its ends and at the drains between them,
@@ -393,7 +393,7 @@ spec fn are_stops(stops: [Mark], start: Int, end: Int, gauge: Gauge) -> Bool {
 }
 
 // The distances may fall, as they do if the surveyor walked back along the same markers.
-pub fn Tally.finish(take self, gauge: Gauge) -> Profile {
+pub fn Tally.finish(self, gauge: Gauge) -> Profile {
   proved require @is_right(gauge)
   claim succeeds == (@taken().size >= 2 and (runs(@taken(), :rising) or runs(@taken(), :falling)))
   claim if succeeds { result.taken == @taken() and result.gauge == gauge }
@@ -403,7 +403,7 @@ pub fn Tally.finish(take self, gauge: Gauge) -> Profile {
   proof survey.runs_between(@rows, :falling, 0, @rows.size - 1)
   way = course.check()
   proof plain_count.steps_follow(@rows, way, gauge.thresholds)
-  var span = (take @counter).finish(way, gauge)
+  var span = @counter.finish(way, gauge)
 
   spec open = span
   span.cuts.insert(0, Mark { at: span.from, step_start: span.from })

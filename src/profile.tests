@@ -3,7 +3,8 @@ import ./plain
 import ./samples { across, any_place, blocks_of, downhill, measured, rough_trail }
 import ./survey { max_distance, max_height }
 
-const usual = Thresholds { steep_grade: 10, fall_line_angle: 30 }
+const usual = Thresholds { steep_grade: 10, fall_line_angle: 30, grade_over: 5 }
+const step_by_step = Thresholds { ..usual, grade_over: 0 }
 
 fn between(measurements: [Measurement], from: Int, to: Int, thresholds: Thresholds) -> Totals {
   trail = measured(measurements, [from, to], thresholds)
@@ -18,9 +19,9 @@ test "part of a step gets its share, and tread that's both steep and downhill is
 
 test "places between measurements" {
   trail = [downhill(0, 0), downhill(100, 50), downhill(200, 250), across(400, 0)]
-  expect between(trail, 50, 300, usual)
+  expect between(trail, 50, 300, step_by_step)
     == Totals { climb: 35_000, steep_cm: 200, fall_line_cm: 150, worn_cm: 250 }
-  expect between(trail, 210, 220, usual) == Totals { climb: 1300, steep_cm: 10, worn_cm: 10 }
+  expect between(trail, 210, 220, step_by_step) == Totals { climb: 1300, steep_cm: 10, worn_cm: 10 }
 }
 
 test "matches the plain version between any two places" (seed: u32, thresholds: Thresholds) {

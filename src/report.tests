@@ -5,7 +5,7 @@ import ./plain_report
 import ./samples { any_place, measured, rough_trail }
 import ./tread { Thresholds }
 
-const usual = Thresholds { steep_grade: 10, fall_line_angle: 30 }
+const usual = Thresholds { steep_grade: 10, fall_line_angle: 30, grade_over: 5 }
 
 const odd_names = [
   "Gap",

@@ -3,7 +3,7 @@ import ./survey { Measurement }
 import ./tread { Thresholds }
 import ./samples { across, any_place, downhill, rough_trail, measured, walked_back }
 
-const usual = Thresholds { steep_grade: 10, fall_line_angle: 30 }
+const usual = Thresholds { steep_grade: 10, fall_line_angle: 30, grade_over: 5 }
 
 fn scores(trail: [Measurement], drains: [Int], thresholds: Thresholds) -> List<(Int, Int, Int)> {
   found = measured(trail, drains, thresholds)
@@ -20,7 +20,8 @@ test "drains may be missing, unsorted, repeated or at the trail's ends" {
 
 test "steep tread on the fall line outranks steep tread across it, and a level contour scores 0" {
   trail = [across(0, 0), across(900, 0), downhill(1000, 200), downhill(1100, 0)]
-  expect scores(trail, [900, 1000], usual) == [(1000, 1100, 500), (900, 1000, 300), (0, 900, 0)]
+  expect scores(trail, [900, 1000], Thresholds { ..usual, grade_over: 0 })
+    == [(1000, 1100, 500), (900, 1000, 300), (0, 900, 0)]
 }
 
 test "surveying in the opposite direction changes no score" (seed: u32, thresholds: Thresholds) {

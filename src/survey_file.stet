@@ -164,7 +164,7 @@ type Whole {
 }
   claim if text_lines.joined(@texts) is some(text) { spells(text, @tally.taken()) }
 
-fn Whole.append(edit self, take later: Reading, gauge: Gauge) {
+fn Whole.append(edit self, later: Reading, gauge: Gauge) {
   claim if (old @tally).is_right(gauge) and later.tally.is_right(gauge) { @tally.is_right(gauge) }
   claim if succeeds {
     later.bad_line is none and @texts == old @texts + [later.text]
@@ -177,7 +177,7 @@ fn Whole.append(edit self, take later: Reading, gauge: Gauge) {
 
   @line_count += later.line_count
   @texts = proof_only(@texts + [later.text])
-  @tally.append(take later.tally, gauge)
+  @tally.append(later.tally, gauge)
 }
 
 fn measure_pieces(parts: [Piece], file: io.File, gauge: Gauge, chunk_bytes: Size) -> Whole {
@@ -207,5 +207,5 @@ fn measure_file(file: io.File, start: Size, end: Size, gauge: Gauge, sizes: Size
 
   parts = pieces.of(file, start, end, sizes.least_piece_bytes)
   whole = measure_pieces(parts, file, gauge, sizes.chunk_bytes)
-  (take whole.tally).finish(gauge)
+  whole.tally.finish(gauge)
 }

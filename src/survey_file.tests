@@ -1,6 +1,7 @@
 import decimal
 import random
 import system { FakeDisk, FakeStdin }
+import ./plain
 import ./samples { any_place, measured, rough_trail }
 import ./survey { Measurement, SurveyError }
 import ./tread { Thresholds }
@@ -8,7 +9,7 @@ import ./tread { Thresholds }
 with Fs, Disk, FileInfo, FileControl = FakeDisk.new(), Stdin = FakeStdin.new("")
 
 const header = "distance_m,height_m,bearing_deg,slope_pct,aspect_deg\n"
-const usual = Thresholds { steep_grade: 10, fall_line_angle: 30 }
+const usual = Thresholds { steep_grade: 10, fall_line_angle: 30, grade_over: 5 }
 
 // Most lines are ordinary. The others are written in a way that some fast path gives up on.
 fn any_line(edit rng: random.Rng, at: Measurement) -> Text {
@@ -92,4 +93,19 @@ test "a piece that's all blank lines adds nothing" {
 test "a file whose columns are in another order is refused" {
   Fs.files["survey"] = copy "height_m,distance_m,bearing_deg,slope_pct,aspect_deg\n".bytes
   expect open("survey") fails BadLine { number: 1, problem: :bad_header }
+}
+
+test "a grade is taken across chunks and pieces of any size" (seed: u32) {
+  var rng = random.new(seed)
+  thresholds = Thresholds { ..usual, grade_over: 1 }
+  trail = rough_trail(edit rng, 100 + rng.below(300), [1, 3, 50][rng.below(3)])
+  drains = List.filled_by(rng.below(30), _ => any_place(edit rng, trail))
+  taken = if rng.below(2) == 0 { copy trail } else { trail.reversed() }
+  sizes = Sizes { chunk_bytes: 1 + rng.below(4000), least_piece_bytes: 1 + rng.below(12_000) }
+  found =
+    measure(taken.map(at => any_line(edit rng, at)).join(""), Gauge(drains, [], thresholds), sizes)
+  for i in 1..found.cuts.size {
+    (from, to) = (found.cuts[i - 1], found.cuts[i])
+    expect found.between(from, to) == plain.totals(trail, from.at, to.at, thresholds)
+  }
 }

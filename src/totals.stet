@@ -1,12 +1,14 @@
 // Judges and totals a block's worth of steps, 16 at a time.
+import ./baselines { Baselines }
 import ./plain_count { Kind, field, so_far }
 import ./survey { Distance, RowCount, column_size, max_height }
-import ./tread { Step, Thresholds, Totals, apart }
+import ./tread { Step, Thresholds, Totals, apart, climb_per_mm }
 import ./window { Window }
 
 // Neighboring steps, with an array for each field. Step `i` runs from distance `i` to the next.
 pub type StepBlock {
   pub readonly distances: [Distance; column_size] = [0; column_size],
+  baselines: Baselines = Baselines {},
   climbs: [u32; column_size] = [0; column_size],
   are_steep: [Bool; column_size] = [false; column_size],
   are_on_fall_line: [Bool; column_size] = [false; column_size],
@@ -15,12 +17,20 @@ pub type StepBlock {
 
 pub fn StepBlock.new() -> StepBlock { StepBlock {} }
 
+inline fn StepBlock.run_cm(self, index: RowCount) -> u32 {
+  apart(@distances[index], @distances[index + 1])
+}
+
+inline fn StepBlock.reaches_others(self, index: RowCount) -> Bool {
+  @baselines.lengths[index] > @run_cm(index)
+}
+
 pub inline fn StepBlock.at(self, index: RowCount) -> Step {
   Step {
     from: @distances[index],
     to: @distances[index + 1],
     climb_units: @climbs[index],
-    unit: :millimeter,
+    unit: if @reaches_others(index) { :hundredth } else { :millimeter },
     is_steep: @are_steep[index],
     is_on_fall_line: @are_on_fall_line[index],
   }
@@ -68,12 +78,16 @@ pub simd fn StepBlock.judge(
   @size = count
   @distances[..count + 1].copy_from(window.distances[first..end])
 
-  heights = window.heights[first..end]
+  @baselines.find(window, first, count, thresholds.grade_over)
   too_long = too_long_cm(thresholds)
   for i in 0..count {
-    rise_mm = tread.rise_mm(heights[i], heights[i + 1])
-    @climbs[i] = rise_mm
-    @are_steep[i] = is_steep(rise_mm, apart(@distances[i], @distances[i + 1]), thresholds, too_long)
+    (rise_mm, length_cm) = (@baselines.rises[i], @baselines.lengths[i])
+    @are_steep[i] = is_steep(rise_mm, length_cm, thresholds, too_long)
+    @climbs[i] = if @reaches_others(i) {
+      u32((climb_per_mm * Int(@run_cm(i)) * rise_mm).ceil_div(length_cm))
+    } else {
+      rise_mm
+    }
   }
 
   (bearings, aspects) = (window.bearings[first..end], window.aspects[first..end])

@@ -2,10 +2,11 @@
 // Each rule treats a step's two ends alike, so that the survey's direction can't matter.
 import ./survey { Direction, Distance, Height, Slope, full_turn, half_turn, max_height }
 
-pub type Grade = Int where 1 <= it <= 100  // percent
-pub type Angle = Int where 0 <= it <= 90   // degrees
+pub type Grade = Int where 1 <= it <= 100       // percent
+pub type Angle = Int where 0 <= it <= 90        // degrees
+pub type GradeLength = Int where 0 <= it <= 20  // meters
 
-pub data Thresholds { steep_grade: Grade, fall_line_angle: Angle }
+pub data Thresholds { steep_grade: Grade, fall_line_angle: Angle, grade_over: GradeLength }
 
 // A hillside of under 5% is too flat to lead water down the trail.
 const min_fall_line_slope = 50

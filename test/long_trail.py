@@ -51,7 +51,19 @@ def ranking():
     return [units(line.split(",")[1:]) for line in run("rank", "survey", "drains").stdout.split()[1:]]
 
 
-def plain_stretches(rows, cuts):
+def plain_grades(rows):
+    """Returns (rise, length, whether it's alone) for each step, with its grade taken over 5 m."""
+    distances, grades = [row[0] for row in rows], []
+    for i in range(len(rows) - 1):
+        midpoint = (distances[i] + distances[i + 1]) / 2
+        first = min(i, bisect.bisect_left(distances, midpoint - 250))
+        last = max(i + 1, bisect.bisect_right(distances, midpoint + 250) - 1)
+        grades.append((abs(rows[last][1] - rows[first][1]), distances[last] - distances[first],
+                       last == first + 1))
+    return grades
+
+
+def plain_stretches(rows, grades, cuts):
     """Returns (from, to, risk, climb, steep, fall line, worn) for each stretch, in trail order."""
     ends = sorted({0, rows[-1][0], *cuts})
     angles = [abs((bearing - aspect + 900) % 1800 - 900) for _, _, bearing, _, aspect in rows]
@@ -61,27 +73,32 @@ def plain_stretches(rows, cuts):
         at = start
         while at < end:
             a, b = rows[i], rows[i + 1]
-            length, run_cm, rise = min(b[0], end) - at, b[0] - a[0], abs(b[1] - a[1])
-            is_steep = rise > run_cm
+            length, run_cm, (rise, over_cm, is_alone) = min(b[0], end) - at, b[0] - a[0], grades[i]
+            is_steep = rise > over_cm
             is_fall = angles[i] + angles[i + 1] <= 600 and a[3] + b[3] >= 100
-            climb += -(-rise * length // run_cm)
+            if is_alone:
+                climb += 100 * -(-rise * length // run_cm)
+            else:
+                whole_step = -(-100 * run_cm * rise // over_cm)
+                climb += -(-whole_step * length // run_cm)
             steep += length * is_steep
             fall += length * is_fall
             worn += length * (is_steep or is_fall)
             at += length
             i += at == b[0]
+        climb //= 100
         stretches.append((start, end, climb + steep + 2 * fall, climb, steep, fall, worn))
     return stretches
 
 
-def check_plan(rows, ranked):
+def check_plan(rows, grades, ranked):
     """Plans the whole trail, and times each printed trip again from the measurements."""
     heads = [(rng.randrange(rows[-1][0]), rng.randrange(30)) for _ in range(400)]
     write("heads", "name,distance_m,approach_min",
           (f"{name},{at / 100},{minutes}" for name, (at, minutes) in enumerate(heads)))
     distances, climbed = [row[0] for row in rows], [0]
-    for a, b in zip(rows, rows[1:]):
-        climbed.append(climbed[-1] + abs(b[1] - a[1]))
+    for a, b, (rise, over_cm, _) in zip(rows, rows[1:], grades):
+        climbed.append(climbed[-1] + (b[0] - a[0]) * rise / over_cm)
 
     def climb_to(at):
         i = max(bisect.bisect_left(distances, at), 1)
@@ -111,9 +128,9 @@ def main():
     far_end = rows[-1][0]
     drains = [rng.randrange(far_end) for _ in range(100_000)]
     write_trail(rows, drains)
-    ranked = ranking()
-    assert ranked == sorted(plain_stretches(rows, drains), key=lambda stretch: -stretch[2])
-    check_plan(rows, ranked)
+    ranked, grades = ranking(), plain_grades(rows)
+    assert ranked == sorted(plain_stretches(rows, grades, drains), key=lambda stretch: -stretch[2])
+    check_plan(rows, grades, ranked)
 
     write_trail(((far_end - d, h, (b + 1800) % 3600, s, a) for d, h, b, s, a in reversed(rows)),
                 (far_end - at for at in drains))
