@@ -1,6 +1,7 @@
 // Finds each step's baseline, which runs between the two measurements that its grade is taken from.
+import masks
 import ./plain_count { first_in_reach, last_in_reach }
-import ./survey { Measurement, RowCount, Way, column_size, runs }
+import ./survey { Distance, Height, Measurement, RowCount, Way, column_size, lanes, runs }
 import ./tread { GradeLength, Rise, apart }
 import ./window { Window }
 
@@ -35,11 +36,72 @@ fn of_step(window: Window, row: Size, over: GradeLength) -> Baseline {
   }
 }
 
-// The baselines of a block's worth of steps.
-pub data Baselines {
-  rises: [Rise; column_size] = [0; column_size],
-  lengths: [u32; column_size] = [0; column_size],
+type Side = behind | ahead
+
+// The row that's this far out from one end of the step from `row`.
+inline fn Side.row(self, row: Size, out: Size) -> Int {
+  if self is :behind { row - out } else { row + 1 + out }
 }
+
+// The steps from `row` on, one in each lane.
+data Group { row: Size, overhangs: [u32; lanes] }
+
+// A measurement for each of those steps.
+data Ends { distances: [Distance; lanes], heights: [Height; lanes] }
+
+inline fn Ends.load(window: Window, row: Int) -> Ends {
+  (distances, heights) = (window.distances[row..row + lanes], window.heights[row..row + lanes])
+  var ends = Ends { distances: [0; lanes], heights: [0; lanes] }
+  for k in 0..lanes { ends.distances[k] = distances[k] }
+  for k in 0..lanes { ends.heights[k] = heights[k] }
+
+  ends
+}
+
+const all_lanes = 0xffff
+
+// Returns a bit for each step that reaches this many rows out.
+inline fn Group.reaching(self, window: Window, side: Side, out: Size) -> u16 {
+  own = window.distances[side.row(@row, 0)..][..lanes]
+  others = window.distances[side.row(@row, out)..][..lanes]
+  masks.bitmask_x16(k => apart(others[k], own[k]) <= @overhangs[k])
+}
+
+// Finds the outermost measurements on one side, unless that takes it past the window's edge. It
+// starts from a row that all of the steps reach. `guess` is how far out that was for the group
+// before.
+inline fn Group.outermost(self, window: Window, side: Side, edit guess: Size) -> Ends? {
+  room = if side is :behind { @row } else { window.size() - lanes - 1 - @row }
+  var out: Size = min(guess, room)
+  while out > 0 and @reaching(window, side, out) != all_lanes { out -= 1 }
+
+  guess = out
+  var ends = Ends.load(window, side.row(@row, out))
+  while out < room {
+    out += 1
+    reaching = @reaching(window, side, out)
+    if reaching == 0 { return ends }
+    if reaching == all_lanes { guess = out }
+    (own, farther) = (Ends.load(window, side.row(@row, 0)), Ends.load(window, side.row(@row, out)))
+    for k in 0..lanes {
+      reaches = apart(farther.distances[k], own.distances[k]) <= @overhangs[k]
+      ends.distances[k] = if reaches { farther.distances[k] } else { ends.distances[k] }
+      ends.heights[k] = if reaches { farther.heights[k] } else { ends.heights[k] }
+    }
+  }
+
+  none
+}
+
+// The baselines of a block's worth of steps.
+pub type Baselines {
+  pub readonly rises: [Rise; column_size] = [0; column_size],
+  pub readonly lengths: [u32; column_size] = [0; column_size],
+  guess_behind: Size = 0,
+  guess_ahead: Size = 0,
+}
+
+pub fn Baselines.new() -> Baselines { Baselines {} }
 
 pub inline fn Baselines.at(self, index: Int) -> Baseline {
   require 0 <= index < column_size
@@ -47,16 +109,53 @@ pub inline fn Baselines.at(self, index: Int) -> Baseline {
   Baseline { rise_mm: @rises[index], length_cm: @lengths[index] }
 }
 
+// Finds those of a group of steps, and puts them at `index`. It gives up near the window's edges.
+inline fn Baselines.find_group(
+  edit self,
+  index: RowCount,
+  window: Window,
+  row: Size,
+  over: GradeLength,
+) -> Bool {
+  if row + lanes >= window.size() { return false }
+  distances = window.distances[row..row + lanes + 1]
+  var group = Group { row, overhangs: [0; lanes] }
+  for k in 0..lanes {
+    group.overhangs[k] = overhang_cm(apart(distances[k], distances[k + 1]), over)
+  }
+
+  first = group.outermost(window, :behind, edit @guess_behind) else return false
+  last = group.outermost(window, :ahead, edit @guess_ahead) else return false
+  for k in 0..lanes {
+    @rises[index + k] = tread.rise_mm(first.heights[k], last.heights[k])
+  }
+
+  for k in 0..lanes {
+    @lengths[index + k] = apart(first.distances[k], last.distances[k])
+  }
+
+  true
+}
+
 // Finds those of the `count` steps from row `first` of the window on.
-pub fn Baselines.find(edit self, window: Window, first: Size, count: RowCount, over: GradeLength) {
+pub simd fn Baselines.find(
+  edit self,
+  window: Window,
+  first: Size,
+  count: RowCount,
+  over: GradeLength,
+) {
   claim every way: Way {
     if runs(window.rows(), way) {
       every i in 0..count { @at(i).is_of(window.rows(), first + i, over) }
     }
   }
 
-  for i in 0..count {
-    found = of_step(window, first + i, over)
-    (@rises[i], @lengths[i]) = (found.rise_mm, found.length_cm)
+  for start in 0..count by lanes {
+    if @find_group(start, window, first + start, over) { continue }
+    for i in start..min(start + lanes, count) {
+      found = of_step(window, first + i, over)
+      (@rises[i], @lengths[i]) = (found.rise_mm, found.length_cm)
+    }
   }
 }

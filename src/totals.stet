@@ -8,7 +8,7 @@ import ./window { Window }
 // Neighboring steps, with an array for each field. Step `i` runs from distance `i` to the next.
 pub type StepBlock {
   pub readonly distances: [Distance; column_size] = [0; column_size],
-  baselines: Baselines = Baselines {},
+  baselines: Baselines = Baselines(),
   climbs: [u32; column_size] = [0; column_size],
   are_steep: [Bool; column_size] = [false; column_size],
   are_on_fall_line: [Bool; column_size] = [false; column_size],
