@@ -35,7 +35,9 @@ fn Counter.catch_up(edit self, added: Size, way: Way, gauge: Gauge, edit scratch
     @span = span
   }
 
-  @recent.drop_first(@recent.size() - gauge.rows_to_keep())
+  // Dropping rows moves the rest, so it isn't done for every block.
+  spare = @recent.size() - gauge.rows_to_keep()
+  if spare >= 2 * gauge.rows_to_keep() { @recent.drop_first(spare) }
 }
 
 fn Counter.add(edit self, block: Block, way: Way, gauge: Gauge, edit scratch: StepBlock) {

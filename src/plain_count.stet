@@ -135,7 +135,7 @@ pub spec fn so_far(trail: [Step], end: Int, kind: Kind) -> Int {
 pub spec fn whole(step: Step, kind: Kind) -> Int {
   opaque
 
-  claim result >= 0 and result == field(step.totals(), kind)
+  claim result >= 0
 
   part(step, (Int(step.to) - step.from).abs(), kind)
 }

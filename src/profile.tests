@@ -92,3 +92,17 @@ test "of several wrong steps, the one that's nearest to the trail's start is bla
   expect at_distances([8, 9, 4, 5, 1], rows) fails :out_of_order(4, 5)
   expect at_distances([2, 3, 4, 1], rows) fails :out_of_order(3, 4)
 }
+
+test "a climb is exact, however great the rise" (seed: u32, thresholds: Thresholds) {
+  var rng = random.new(seed), distance = 0
+  (spacing, roughness) =
+    ([2, 60, 700][rng.below(3)], [19_000, 21_000, 2 * max_height][rng.below(3)])
+  var trail = List<Measurement>()
+  for _ in 0..70 {
+    distance += 1 + rng.below(spacing)
+    trail.push(across(u32(distance), i32(rng.below(roughness + 1) - max_height)))
+  }
+
+  expect between(trail, trail[0].distance, distance, thresholds)
+    == plain.totals(trail, trail[0].distance, distance, thresholds)
+}

@@ -1,7 +1,9 @@
 // Judges and totals a block's worth of steps, 16 at a time.
+import masks
+import cpu/simd512
 import ./baselines { Baselines }
-import ./plain_count { Kind, field, so_far }
-import ./survey { Distance, RowCount, column_size, max_height }
+import ./plain_count { Kind, field, follow, so_far }
+import ./survey { Distance, RowCount, Way, column_size, lanes, max_height }
 import ./tread { Step, Thresholds, Totals, apart, climb_per_mm }
 import ./window { Window }
 
@@ -17,11 +19,11 @@ pub type StepBlock {
 
 pub fn StepBlock.new() -> StepBlock { StepBlock {} }
 
-inline fn StepBlock.run_cm(self, index: RowCount) -> u32 {
+inline fn StepBlock.run_cm(self, index: Int) -> u32 {
   apart(@distances[index], @distances[index + 1])
 }
 
-inline fn StepBlock.reaches_others(self, index: RowCount) -> Bool {
+inline fn StepBlock.reaches_others(self, index: Int) -> Bool {
   @baselines.lengths[index] > @run_cm(index)
 }
 
@@ -63,6 +65,42 @@ inline fn is_steep(
   10 * rise_mm > min(run_cm, too_long) * u32(thresholds.steep_grade)
 }
 
+// A step's climb, in its own unit.
+inline fn StepBlock.climb_units(self, index: Int) -> u32 {
+  baseline = @baselines.at(index)
+  if not @reaches_others(index) { return baseline.rise_mm }
+  u32((climb_per_mm * Int(@run_cm(index)) * baseline.rise_mm).ceil_div(baseline.length_cm))
+}
+
+// Within these limits, a climb can be checked in a 32-bit lane.
+const max_quick_rise = 20_000
+const max_quick_length = 2000
+
+// Vectors can't divide whole numbers. So this divides floats, and checks the answers by
+// multiplying.
+inline fn StepBlock.find_climbs(edit self, start: RowCount) {
+  var climbs = [u32(0); lanes], misses = [u32(0); lanes]
+  for k in 0..lanes {
+    (rise_mm, length_cm) = (@baselines.rises[start + k], @baselines.lengths[start + k])
+    run_cm = @run_cm(start + k)
+    product = climb_per_mm * min(rise_mm, max_quick_rise) * min(run_cm, max_quick_length)
+    divisor = min(length_cm, max_quick_length)
+    guess =
+      u32((F32(product) / F32(divisor)).ceil().to_int_clamped(0, climb_per_mm * max_quick_rise))
+    is_right = (rise_mm <= max_quick_rise)
+      & (length_cm == divisor)
+      & (guess * divisor >= product)
+      & (guess * divisor -% product < divisor)
+    climbs[k] = if length_cm > run_cm { guess } else { rise_mm }
+    misses[k] = if (length_cm <= run_cm) | is_right { 0 } else { 1 }
+  }
+
+  for k in 0..lanes { @climbs[start + k] = climbs[k] }
+  if masks.bitmask_x16(k => misses[k] != 0) != 0 {
+    for i in start..min(start + lanes, @size) { @climbs[i] = @climb_units(i) }
+  }
+}
+
 // Fills the block with the `count` steps from row `first` of the window on.
 pub simd fn StepBlock.judge(
   edit self,
@@ -83,12 +121,9 @@ pub simd fn StepBlock.judge(
   for i in 0..count {
     (rise_mm, length_cm) = (@baselines.rises[i], @baselines.lengths[i])
     @are_steep[i] = is_steep(rise_mm, length_cm, thresholds, too_long)
-    @climbs[i] = if @reaches_others(i) {
-      u32((climb_per_mm * Int(@run_cm(i)) * rise_mm).ceil_div(length_cm))
-    } else {
-      rise_mm
-    }
   }
+
+  for start in 0..count by lanes { @find_climbs(start) }
 
   (bearings, aspects) = (window.bearings[first..end], window.aspects[first..end])
   slopes = window.slopes[first..end]
@@ -99,26 +134,43 @@ pub simd fn StepBlock.judge(
   }
 }
 
-// Totals the steps from `start` up to `end`.
+// Totals the steps from `start` up to `end`. If they all go one way, no sum wraps, since a length
+// is no more than the trail's, which fits in a u32.
 pub simd fn StepBlock.total(self, start: RowCount, end: RowCount) -> Totals {
+  spec way = if @distances[0] < @distances[1] { Way.rising } else { Way.falling }
+  spec go_one_way = follow(@steps(), way)
+
   require start <= end <= @size
-  claim every kind: Kind {
-    field(result, kind) == so_far(@steps(), end, kind) - so_far(@steps(), start, kind)
+
+  claim if go_one_way {
+    every kind: Kind { field(result, kind) == @count(start, end, kind) }
   }
 
-  var climb = 0, steep_cm = 0, fall_line_cm = 0, worn_cm = 0
+  simd512.enable()
+  var climb = 0, steep_cm: u32 = 0, fall_line_cm: u32 = 0, worn_cm: u32 = 0
   for i in start..end {
-    invariant climb == so_far(@steps(), i, :climb) - so_far(@steps(), start, :climb)
-    invariant steep_cm == so_far(@steps(), i, :steep) - so_far(@steps(), start, :steep)
-    invariant fall_line_cm == so_far(@steps(), i, :fall_line) - so_far(@steps(), start, :fall_line)
-    invariant worn_cm == so_far(@steps(), i, :worn) - so_far(@steps(), start, :worn)
+    invariant climb == @count(start, i, :climb)
+    invariant if go_one_way {
+      max(steep_cm, fall_line_cm) <= worn_cm <= way.gap(@distances[start], @distances[i])
+        and steep_cm == @count(start, i, :steep)
+        and fall_line_cm == @count(start, i, :fall_line)
+        and worn_cm == @count(start, i, :worn)
+    }
 
-    whole = @at(i).totals()
-    climb += whole.climb
-    steep_cm += whole.steep_cm
-    fall_line_cm += whole.fall_line_cm
-    worn_cm += whole.worn_cm
+    run_cm = @run_cm(i)
+    steep = if @are_steep[i] { run_cm } else { 0 }
+    fall_line = if @are_on_fall_line[i] { run_cm } else { 0 }
+    unit: u32 = if @reaches_others(i) { 1 } else { climb_per_mm }
+
+    climb += Int(u64(@climbs[i]) * u64(unit))
+    steep_cm = steep_cm +% steep
+    fall_line_cm = fall_line_cm +% fall_line
+    worn_cm = worn_cm +% max(steep, fall_line)
   }
 
   Totals { climb, steep_cm, fall_line_cm, worn_cm }
+}
+
+pub spec fn StepBlock.count(self, start: Int, end: Int, kind: Kind) -> Int {
+  so_far(@steps(), end, kind) - so_far(@steps(), start, kind)
 }

@@ -83,14 +83,3 @@ pub data Step {
 }
 
 pub inline fn Step.run_cm(self) -> u32 { apart(@from, @to) }
-
-pub inline fn Step.totals(self) -> Totals {
-  steep_cm = if @is_steep { @run_cm() } else { 0 }
-  fall_line_cm = if @is_on_fall_line { @run_cm() } else { 0 }
-  Totals {
-    climb: @unit.times(@climb_units),
-    steep_cm,
-    fall_line_cm,
-    worn_cm: max(steep_cm, fall_line_cm),
-  }
-}
