@@ -1,7 +1,11 @@
 // Finds each step's baseline, which runs between the two measurements that its grade is taken from.
+part proofs/baselines
+
 import masks
 import ./plain_count { first_in_reach, last_in_reach }
-import ./survey { Distance, Height, Measurement, RowCount, Way, column_size, lanes, runs }
+import ./survey {
+  Distance, Height, Measurement, RowCount, Way, are_ordered, column_size, lanes, runs,
+}
 import ./tread { GradeLength, Rise, apart }
 import ./window { Window }
 
@@ -22,12 +26,25 @@ inline fn overhang_cm(run_cm: u32, over: GradeLength) -> u32 {
 }
 
 fn of_step(window: Window, row: Size, over: GradeLength) -> Baseline {
-  claim every way: Way {
-    if runs(window.rows(), way) { result.is_of(window.rows(), row, over) }
-  }
+  claim if are_ordered(window.rows()) { result.is_of(window.rows(), row, over) }
 
   (from, to) = (window.distances[row], window.distances[row + 1])
   overhang = overhang_cm(apart(from, to), over)
+  proof if are_ordered(window.rows()) {
+    rows = window.rows()
+    prove every i in 0..row {
+      (apart(window.distances[i], from) > overhang) == (i < first_in_reach(rows, row, over))
+    } by {
+      overhang_is_reach(rows, row, :behind, row - i, over)
+    }
+
+    prove every i in row + 2..rows.size {
+      (apart(window.distances[i], to) <= overhang) == (i <= last_in_reach(rows, row, over))
+    } by {
+      overhang_is_reach(rows, row, :ahead, i - row - 1, over)
+    }
+  }
+
   first = window.distances[..row].partition_point(at => apart(at, from) > overhang)
   last = row + 1 + window.distances[row + 2..].partition_point(at => apart(at, to) <= overhang)
   Baseline {
@@ -44,12 +61,14 @@ inline fn Side.row(self, row: Size, out: Size) -> Int {
 }
 
 // The steps from `row` on, one in each lane.
-data Group { row: Size, overhangs: [u32; lanes] }
+data Group { row: Size, overhangs: [u32; lanes], over: ProofOnly<GradeLength> }
 
 // A measurement for each of those steps.
 data Ends { distances: [Distance; lanes], heights: [Height; lanes] }
 
 inline fn Ends.load(window: Window, row: Int) -> Ends {
+  claim every k in 0..lanes { result.has(k, window.rows().get(row + k)) }
+
   (distances, heights) = (window.distances[row..row + lanes], window.heights[row..row + lanes])
   var ends = Ends { distances: [0; lanes], heights: [0; lanes] }
   for k in 0..lanes { ends.distances[k] = distances[k] }
@@ -62,6 +81,17 @@ const all_lanes = 0xffff
 
 // Returns a bit for each step that reaches this many rows out.
 inline fn Group.reaching(self, window: Window, side: Side, out: Size) -> u16 {
+  claim if @is_right(window) {
+    every k in 0..lanes {
+      if out <= side.reach(window.rows(), @row + k, @over) {
+        result != 0
+      } else {
+        result != all_lanes
+      }
+    }
+  }
+
+  proof lanes_reach(self, window, side, out)
   own = window.distances[side.row(@row, 0)..][..lanes]
   others = window.distances[side.row(@row, out)..][..lanes]
   masks.bitmask_x16(k => apart(others[k], own[k]) <= @overhangs[k])
@@ -71,6 +101,10 @@ inline fn Group.reaching(self, window: Window, side: Side, out: Size) -> u16 {
 // starts from a row that all of the steps reach. `guess` is how far out that was for the group
 // before.
 inline fn Group.outermost(self, window: Window, side: Side, edit guess: Size) -> Ends? {
+  claim if @is_right(window) and result is some(found) {
+    every k in 0..lanes { @has_end(found, k, window, side, window.size()) }
+  }
+
   room = if side is :behind { @row } else { window.size() - lanes - 1 - @row }
   var out: Size = min(guess, room)
   while out > 0 and @reaching(window, side, out) != all_lanes { out -= 1 }
@@ -78,12 +112,28 @@ inline fn Group.outermost(self, window: Window, side: Side, edit guess: Size) ->
   guess = out
   var ends = Ends.load(window, side.row(@row, out))
   while out < room {
+    invariant if @is_right(window) {
+      every k in 0..lanes { @has_end(ends, k, window, side, out) }
+    }
+
     out += 1
     reaching = @reaching(window, side, out)
     if reaching == 0 { return ends }
     if reaching == all_lanes { guess = out }
     (own, farther) = (Ends.load(window, side.row(@row, 0)), Ends.load(window, side.row(@row, out)))
+    spec nearer = ends
+    proof lanes_reach(self, window, side, out)
     for k in 0..lanes {
+      invariant every i in 0..lanes {
+        from = if i < k and apart(farther.distances[i], own.distances[i]) <= @overhangs[i] {
+          farther
+        } else {
+          nearer
+        }
+
+        ends.distances[i] == from.distances[i] and ends.heights[i] == from.heights[i]
+      }
+
       reaches = apart(farther.distances[k], own.distances[k]) <= @overhangs[k]
       ends.distances[k] = if reaches { farther.distances[k] } else { ends.distances[k] }
       ends.heights[k] = if reaches { farther.heights[k] } else { ends.heights[k] }
@@ -109,6 +159,20 @@ pub inline fn Baselines.at(self, index: Int) -> Baseline {
   Baseline { rise_mm: @rises[index], length_cm: @lengths[index] }
 }
 
+// Whether it starts with those of the `count` steps from row `first` on, if the rows are in order.
+pub spec fn Baselines.are_of(
+  self,
+  window: Window,
+  first: Int,
+  count: Int,
+  over: GradeLength,
+) -> Bool {
+  count <= column_size
+    and if are_ordered(window.rows()) {
+      every i in 0..count { @at(i).is_of(window.rows(), first + i, over) }
+    }
+}
+
 // Finds those of a group of steps, and puts them at `index`. It gives up near the window's edges.
 inline fn Baselines.find_group(
   edit self,
@@ -117,9 +181,13 @@ inline fn Baselines.find_group(
   row: Size,
   over: GradeLength,
 ) -> Bool {
+  claim if (old self).are_of(window, row - index, index, over) {
+    @are_of(window, row - index, index + if result { lanes } else { 0 }, over)
+  }
+
   if row + lanes >= window.size() { return false }
   distances = window.distances[row..row + lanes + 1]
-  var group = Group { row, overhangs: [0; lanes] }
+  var group = Group { row, overhangs: [0; lanes], over: proof_only(over) }
   for k in 0..lanes {
     group.overhangs[k] = overhang_cm(apart(distances[k], distances[k + 1]), over)
   }
@@ -134,6 +202,13 @@ inline fn Baselines.find_group(
     @lengths[index + k] = apart(first.distances[k], last.distances[k])
   }
 
+  prove every i in 0..index { @at(i) == (old self).at(i) }
+  prove if are_ordered(window.rows()) {
+    every i in index..index + lanes { @at(i).is_of(window.rows(), row - index + i, over) }
+  } by {
+    prove group.is_right(window)
+  }
+
   true
 }
 
@@ -145,15 +220,18 @@ pub simd fn Baselines.find(
   count: RowCount,
   over: GradeLength,
 ) {
-  claim every way: Way {
-    if runs(window.rows(), way) {
-      every i in 0..count { @at(i).is_of(window.rows(), first + i, over) }
-    }
-  }
+  require first + count < window.size()
+  claim @are_of(window, first, count, over)
 
+  spec var done = 0
   for start in 0..count by lanes {
+    invariant done == start and @are_of(window, first, min(start, count), over)
+
+    spec done += lanes
     if @find_group(start, window, first + start, over) { continue }
     for i in start..min(start + lanes, count) {
+      invariant @are_of(window, first, i, over)
+
       found = of_step(window, first + i, over)
       (@rises[i], @lengths[i]) = (found.rise_mm, found.length_cm)
     }

@@ -21,19 +21,34 @@ type Counter {
 
 // Counts the steps that were waiting for the last `added` rows.
 fn Counter.catch_up(edit self, added: Size, way: Way, gauge: Gauge, edit scratch: StepBlock) {
+  spec was_right = (old self).is_behind_by(added, gauge) and runs(old @taken, way)
   claim @taken == old @taken
-  claim if (old self).is_behind_by(added, gauge) and runs(@taken, way) { @is_right(gauge) }
+  claim if was_right { @is_right(gauge) }
 
   if @recent.size() < gauge.rows_to_keep() { return }
   end = @recent.size() - 1 - gauge.margin()
-  if edit @span is some(span) {
-    span.count(@recent, end - added, end, gauge, edit scratch)
-  } else {
-    @head.add_first(gauge.rows_to_keep(), @recent)
-    var span = Span(@recent.distances[gauge.margin()], way, gauge)
-    span.count(@recent, gauge.margin(), end, gauge, edit scratch)
-    @span = span
+  start = if @span is none { gauge.margin() } else { end - added }
+  if @span is none { @head.add_first(gauge.rows_to_keep(), @recent) }
+
+  spec dropped = @taken.size - @recent.size()
+  proof if was_right and @span is some(counted) {
+    seen = @taken[..@taken.size - added]
+    span_is_settled(counted, seen, gauge.margin(), dropped + start, @taken, 0, way, gauge)
   }
+
+  var span = @span.take() else Span(@recent.distances[start], way, gauge)
+  prove if was_right {
+    span.way == way and span.is_of(@taken, gauge.margin(), dropped + start, gauge)
+  }
+
+  proof if was_right {
+    steps_are_settled(@recent.rows(), start, end, @taken, dropped, way, gauge)
+  }
+
+  prove if was_right { span.to == @recent.rows()[start].distance }
+  span.count(@recent, start, end, gauge, edit scratch)
+  prove if was_right { span.is_of(@taken, gauge.margin(), dropped + end, gauge) }
+  @span = span
 
   // Dropping rows moves the rest, so it isn't done for every block.
   spare = @recent.size() - gauge.rows_to_keep()
@@ -65,15 +80,32 @@ fn Counter.append(edit self, later: Counter, way: Way, gauge: Gauge) {
   claim if were_right { @is_right(gauge) and @taken == old @taken + later.taken }
 
   rest = later.span else {
+    prove if were_right { later.recent.rows() == later.taken }
     @add_window(later.recent, way, gauge)
     return
+  }
+
+  prove if were_right { runs(@taken + later.head.rows(), way) } by {
+    survey.runs_join(@taken, later.taken, way)
+    survey.runs_join(@taken, later.head.rows(), way)
   }
 
   // This counts the steps on both sides of the join, right up to where the later span starts.
   @add_window(later.head, way, gauge)
   edit span = @span else panic("a head has enough rows to start a span")
-  span.cuts.reserve_exact(gauge.places.size - span.cuts.size)
+  spec both = old @taken + later.taken
+  spec join = (old @taken).size + gauge.margin()
+  proof if were_right {
+    span_is_settled(span, old @taken + later.head.rows(), gauge.margin(), join, both, 0, way, gauge)
+    end = later.taken.size - 1 - gauge.margin()
+    span_is_settled(rest, later.taken, gauge.margin(), end, both, (old @taken).size, way, gauge)
+  }
+
   span.append(rest, gauge)
+  prove if were_right {
+    span.is_of(both, gauge.margin(), both.size - 1 - gauge.margin(), gauge)
+  }
+
   @recent = later.recent
   @taken = proof_only(old @taken + later.taken)
 }
@@ -84,12 +116,30 @@ fn Counter.finish(self, way: Way, gauge: Gauge) -> Span {
   claim result.is_of(@taken, 0, @taken.size - 1, gauge) and result.way == way
 
   opening = if @span is none { @recent.distances[0] } else { @head.distances[0] }
+  prove opening == @taken[0].distance
   var all = Span(opening, way, gauge), scratch = StepBlock()
-  all.cuts.reserve_exact(gauge.places.size + 2)
   end = @recent.size() - 1
   if @span is some(middle) {
+    spec last = @taken.size - 1 - gauge.margin()
+    proof {
+      steps_are_settled(@head.rows(), 0, gauge.margin(), @taken, 0, way, gauge)
+      span_is_settled(middle, @taken, gauge.margin(), last, @taken, 0, way, gauge)
+      steps_are_settled(
+        @recent.rows(),
+        end - gauge.margin(),
+        end,
+        @taken,
+        @taken.size - @recent.size(),
+        way,
+        gauge,
+      )
+    }
+
     all.count(@head, 0, gauge.margin(), gauge, edit scratch)
+    prove all.is_of(@taken, 0, gauge.margin(), gauge)
     all.append(middle, gauge)
+    prove all.is_of(@taken, 0, last, gauge)
+      and all.to == @recent.rows()[end - gauge.margin()].distance
     all.count(@recent, end - gauge.margin(), end, gauge, edit scratch)
   } else {
     all.count(@recent, 0, end, gauge, edit scratch)

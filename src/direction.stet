@@ -1,5 +1,7 @@
 // The proof that surveying in the opposite direction changes no score. None of this is compiled.
-import ./plain_count { Kind, Query, share, step_at, steps, total, up_to }
+import ./plain_count {
+  Kind, Query, first_in_reach, is_in_reach, last_in_reach, share, step_at, steps, total, up_to,
+}
 import ./profile { Profile, has_mark_at }
 import ./stretches
 import ./survey { Measurement, full_turn, half_turn }
@@ -116,6 +118,18 @@ proof fn step_is_judged_alike(
 
   prove is_mirror(out[row], back[other + 1], numbering)
   prove is_mirror(out[row + 1], back[other], numbering)
+  (over, end) = (thresholds.grade_over, out.size - 1)
+  (first, last) = (first_in_reach(out, row, over), last_in_reach(out, row, over))
+  (near, far) = (first_in_reach(back, other, over), last_in_reach(back, other, over))
+  prove is_mirror(out[first], back[end - first], numbering)
+    and is_mirror(out[last], back[end - last], numbering)
+  prove is_mirror(out[end - near], back[near], numbering)
+    and is_mirror(out[end - far], back[far], numbering)
+  prove first == row or is_in_reach(back, other, end - first, over)
+  prove last == row + 1 or is_in_reach(back, other, end - last, over)
+  prove near == other or is_in_reach(out, row, end - near, over)
+  prove far == other + 1 or is_in_reach(out, row, end - far, over)
+  prove near == end - last and far == end - first
 }
 
 // This covers a step that drains cut, as well as a whole one.

@@ -47,8 +47,9 @@ pub spec fn last_in_reach(trail: [Measurement], row: Int, over: GradeLength) -> 
   claim result == row + 1 or (result > row + 1 and is_in_reach(trail, row, result, over))
   claim every other in result + 1..trail.size { not is_in_reach(trail, row, other, over) }
 
-  range_list(row + 2, trail.size).last_where(other => is_in_reach(trail, row, other, over))
-    else (row + 1)
+  later = range_list(row + 2, trail.size)
+  prove every other in row + 2..trail.size { later[other - row - 2] == other }
+  later.last_where(other => is_in_reach(trail, row, other, over)) else (row + 1)
 }
 
 // The step from measurement `row` to the next.

@@ -5,7 +5,8 @@ part counter, proofs/counter, proofs/marks, proofs/spans
 import sorted/numbers
 import ./order { Course, courses_join }
 import ./plain_count {
-  Kind, Query, field, follow, in_hundredths, is_so_far, part, so_far, up_to, whole,
+  Kind, Query, field, first_in_reach, follow, in_hundredths, is_in_reach, is_so_far, last_in_reach,
+  part, so_far, up_to, whole,
 }
 import ./survey { Block, Distance, Measurement, RowCount, SurveyError, Way, block_rows, runs }
 import ./totals { StepBlock }
@@ -185,49 +186,60 @@ inline fn Span.add_next(edit self, mark: Mark, gauge: Gauge) {
 }
 
 fn Span.cross(edit self, block: StepBlock, gauge: Gauge) {
-  proved require @is_right(gauge), follow(block.steps(), @way)
-  proved require block.size > 0, block.steps()[0].from == @to
-  claim @is_right(gauge) and @has_start_of(old self)
-  claim @steps == old @steps + block.steps() and @to == block.steps()[block.size - 1].to
+  spec was_right = (old self).is_right(gauge) and (old self).leads_to(block)
+  claim @has_start_of(old self) and @steps == old @steps + block.steps()
+  claim if was_right { @is_right(gauge) and @to == block.steps()[block.size - 1].to }
 
   spec before = self
   spec offset = @steps.size
   @to = block.distances[block.size]
   @steps = proof_only(@steps + block.steps())
-  proof plain_count.comes_before(block.steps(), @way, 0, block.size - 1)
-  proof span_grows(before, self, block.steps(), gauge)
+  proof if was_right {
+    ends_are_in_order(block, @way)
+    span_grows(before, self, block.steps(), gauge)
+  }
 
   step_ends = block.distances[1..block.size + 1]
   var totals = @totals, totaled: RowCount = 0
   spec var reach: Int = before.to
   while @next_place(gauge) is some(place) {
-    invariant @is_marked_to(reach, gauge)
-    invariant totaled < block.size and @way.gap(block.distances[totaled], reach) >= 0
-    invariant is_so_far(totals, @steps, offset + totaled)
-
-    spec unmarked = self
-    proof place_is_next(self, reach, gauge)
-    row = totaled + match @way {
-      :rising => step_ends[totaled..].partition_point(end => end < place)
-      :falling => step_ends[totaled..].partition_point(end => end > place)
+    invariant if was_right { @is_marked_to(reach, gauge) }
+    invariant if was_right {
+      totaled < block.size and @way.gap(block.distances[totaled], reach) >= 0
     }
 
-    proof count_moves(block.steps(), @steps, offset, totaled)
-    proof count_moves(block.steps(), @steps, offset, row)
+    invariant if was_right { is_so_far(totals, @steps, offset + totaled) }
+
+    spec unmarked = self
+    row = match @way {
+      :rising => step_ends.partition_point(end => end < place)
+      :falling => step_ends.partition_point(end => end > place)
+    }
+
     totals = totals.plus(block.total(totaled, row))
-    totaled = row
     in_step = Mark.in_step(block.at(row), place)
     mark = in_step.after(totals)
-    proof mark_moves(in_step, [block.at(row)], mark, @steps, offset + row, totals)
     @add_next(mark, gauge)
-    proof mark_is_added(unmarked, self, reach, mark, gauge)
+    proof if was_right {
+      place_is_next(unmarked, reach, gauge)
+      prove row < block.size and is_in(place, block.at(row))
+      count_moves(block.steps(), @steps, offset, totaled)
+      count_moves(block.steps(), @steps, offset, row)
+      prove is_so_far(totals, @steps, offset + row)
+      mark_moves(in_step, [block.at(row)], mark, @steps, offset + row, totals)
+      mark_is_added(unmarked, self, reach, mark, gauge)
+    }
+
+    totaled = row
     spec reach = place
   }
 
-  proof place_is_next(self, reach, gauge)
-  proof count_moves(block.steps(), @steps, offset, totaled)
-  proof count_moves(block.steps(), @steps, offset, block.size)
   @totals = totals.plus(block.total(totaled, block.size))
+  proof if was_right {
+    place_is_next(self, reach, gauge)
+    count_moves(block.steps(), @steps, offset, totaled)
+    count_moves(block.steps(), @steps, offset, block.size)
+  }
 }
 
 // Adds the steps between two of a window's rows. `scratch` is only scratch space.
@@ -240,21 +252,36 @@ fn Span.count(
   edit scratch: StepBlock,
 ) {
   spec steps = plain_count.steps(window.rows(), gauge.thresholds)
+  spec was_right = (old self).is_right(gauge)
+    and runs(window.rows(), old @way)
+    and old @to == window.distances.get(start)
 
   require start <= end < window.size()
-  proved require @is_right(gauge), runs(window.rows(), @way), @to == window.rows()[start].distance
 
-  claim @is_right(gauge) and @has_start_of(old self)
-  claim @steps == old @steps + steps[start..end] and @to == window.rows()[end].distance
+  claim @has_start_of(old self)
+  claim if was_right {
+    @is_right(gauge)
+      and @steps == old @steps + steps[start..end]
+      and @to == window.rows()[end].distance
+  }
 
-  proof plain_count.steps_follow(window.rows(), @way, gauge.thresholds)
+  proof if was_right {
+    plain_count.steps_follow(window.rows(), @way, gauge.thresholds)
+  }
+
+  prove if was_right { survey.are_ordered(window.rows()) }
   var row = start
   while row < end {
-    invariant start <= row <= end and @is_right(gauge) and @has_start_of(old self)
-    invariant @steps == old @steps + steps[start..row] and @to == window.rows()[row].distance
+    invariant start <= row <= end and @has_start_of(old self)
+    invariant if was_right {
+      @is_right(gauge)
+        and @steps == old @steps + steps[start..row]
+        and @to == window.rows()[row].distance
+    }
 
     count = min(end - row, block_rows)
     scratch.judge(window, row, count, gauge.thresholds)
+    prove if was_right { @leads_to(scratch) }
     @cross(scratch, gauge)
     row += count
   }
@@ -269,9 +296,11 @@ fn Span.append(edit self, later: Span, gauge: Gauge) {
   @to = later.to
   @steps = proof_only(@steps + later.steps)
   spec unmarked = self
+  @cuts.reserve_exact(gauge.places.size + 2 - @cuts.size)
   add_after(edit @cuts, later.cuts, @totals)
   add_after(edit @stops, later.stops, @totals)
   proof if were_right and later.way == @way and later.from == before.to {
+    prove later.is_marked_to(later.to, gauge)
     span_grows(before, unmarked, later.steps, gauge)
     marks_are_joined(unmarked, later, self, before.steps.size, gauge)
     count_moves(later.steps, @steps, before.steps.size, later.steps.size)

@@ -88,6 +88,12 @@ pub spec fn runs(taken: [Measurement], way: Way) -> Bool {
   every i in 1..taken.size { way.gap(taken[i - 1].distance, taken[i].distance) > 0 }
 }
 
+pub spec fn are_ordered(taken: [Measurement]) -> Bool {
+  opaque
+
+  runs(taken, :rising) or runs(taken, :falling)
+}
+
 pub proof fn runs_between(taken: [Measurement], way: Way, i: Int, j: Int) {
   decreases j
   claim if runs(taken, way) and 0 <= i <= j < taken.size {

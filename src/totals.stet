@@ -1,9 +1,11 @@
 // Judges and totals a block's worth of steps, 16 at a time.
+part proofs/totals
+
 import masks
 import cpu/simd512
-import ./baselines { Baselines }
+import ./baselines { Baseline, Baselines }
 import ./plain_count { Kind, field, follow, so_far }
-import ./survey { Distance, RowCount, Way, column_size, lanes, max_height }
+import ./survey { Distance, Measurement, RowCount, Way, column_size, lanes, max_height }
 import ./tread { Step, Thresholds, Totals, apart, climb_per_mm }
 import ./window { Window }
 
@@ -67,6 +69,8 @@ inline fn is_steep(
 
 // A step's climb, in its own unit.
 inline fn StepBlock.climb_units(self, index: Int) -> u32 {
+  claim result == climb_of(@run_cm(index), @baselines.at(index))
+
   baseline = @baselines.at(index)
   if not @reaches_others(index) { return baseline.rise_mm }
   u32((climb_per_mm * Int(@run_cm(index)) * baseline.rise_mm).ceil_div(baseline.length_cm))
@@ -79,8 +83,18 @@ const max_quick_length = 2000
 // Vectors can't divide whole numbers. So this divides floats, and checks the answers by
 // multiplying.
 inline fn StepBlock.find_climbs(edit self, start: RowCount) {
+  claim identical(self, StepBlock { ..old self, climbs: @climbs })
+  claim every i in 0..start { @climbs[i] == (old self).climbs[i] }
+  claim every i in start..min(start + lanes, @size) {
+    @climbs[i] == climb_of(@run_cm(i), @baselines.at(i))
+  }
+
   var climbs = [u32(0); lanes], misses = [u32(0); lanes]
   for k in 0..lanes {
+    invariant every i in start..start + k {
+      misses[i - start] != 0 or climbs[i - start] == climb_of(@run_cm(i), @baselines.at(i))
+    }
+
     (rise_mm, length_cm) = (@baselines.rises[start + k], @baselines.lengths[start + k])
     run_cm = @run_cm(start + k)
     product = climb_per_mm * min(rise_mm, max_quick_rise) * min(run_cm, max_quick_length)
@@ -91,6 +105,10 @@ inline fn StepBlock.find_climbs(edit self, start: RowCount) {
       & (length_cm == divisor)
       & (guess * divisor >= product)
       & (guess * divisor -% product < divisor)
+    proof if is_right and length_cm > run_cm {
+      guess_is_right(guess, run_cm, @baselines.at(start + k))
+    }
+
     climbs[k] = if length_cm > run_cm { guess } else { rise_mm }
     misses[k] = if (length_cm <= run_cm) | is_right { 0 } else { 1 }
   }
@@ -110,7 +128,9 @@ pub simd fn StepBlock.judge(
   thresholds: Thresholds,
 ) {
   require first + count < window.size()
-  claim @steps() == plain_count.steps(window.rows(), thresholds)[first..first + count]
+  claim if survey.are_ordered(window.rows()) {
+    @steps() == plain_count.steps(window.rows(), thresholds)[first..first + count]
+  }
 
   end = first + count + 1
   @size = count
@@ -123,7 +143,15 @@ pub simd fn StepBlock.judge(
     @are_steep[i] = is_steep(rise_mm, length_cm, thresholds, too_long)
   }
 
-  for start in 0..count by lanes { @find_climbs(start) }
+  spec judged = self
+  for start in 0..count by lanes {
+    invariant identical(self, StepBlock { ..judged, climbs: @climbs })
+    invariant every i in 0..min(start, count) {
+      @climbs[i] == climb_of(@run_cm(i), @baselines.at(i))
+    }
+
+    @find_climbs(start)
+  }
 
   (bearings, aspects) = (window.bearings[first..end], window.aspects[first..end])
   slopes = window.slopes[first..end]
@@ -131,6 +159,14 @@ pub simd fn StepBlock.judge(
     (a, b) = (tread.skew(bearings[i], aspects[i]), tread.skew(bearings[i + 1], aspects[i + 1]))
     @are_on_fall_line[i] =
       tread.is_aligned(a, b, thresholds) & tread.is_sloped(slopes[i], slopes[i + 1])
+  }
+
+  prove every i in 0..count {
+    if survey.are_ordered(window.rows()) {
+      @at(i) == plain_count.step_at(window.rows(), first + i, thresholds)
+    }
+  } by {
+    step_is_plain(@at(i), @baselines.at(i), window.rows(), first + i, thresholds)
   }
 }
 

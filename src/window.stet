@@ -20,7 +20,9 @@ pub fn Window.new() -> Window {
 
 pub inline fn Window.size(self) -> Size { @distances.size }
 
-pub inline fn Window.at(self, row: Int) -> Measurement {
+spec fn Window.at(self, row: Int) -> Measurement {
+  require 0 <= row < @size()
+
   Measurement {
     distance: @distances[row],
     height: @heights[row],

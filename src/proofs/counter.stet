@@ -27,3 +27,89 @@ spec fn Span.is_of(self, taken: [Measurement], start: Int, end: Int, gauge: Gaug
     and @from == taken[start].distance
     and @to == taken[end].distance
 }
+
+// Whether `rows` are those of `taken` from `offset` on, and have all that's in reach of the steps
+// from `start` up to `end`.
+spec fn surround(
+  rows: [Measurement],
+  start: Int,
+  end: Int,
+  taken: [Measurement],
+  offset: Int,
+  gauge: Gauge,
+) -> Bool {
+  0 <= start <= end < rows.size
+    and 0 <= offset <= taken.size - rows.size
+    and (every i in 0..rows.size { rows[i] == taken[offset + i] })
+    and (offset == 0 or start >= gauge.margin())
+    and (offset + rows.size == taken.size or end + gauge.margin() < rows.size)
+}
+
+proof fn step_is_settled(
+  rows: [Measurement],
+  row: Int,
+  taken: [Measurement],
+  offset: Int,
+  way: Way,
+  gauge: Gauge,
+) {
+  require runs(taken, way), surround(rows, row, row + 1, taken, offset, gauge)
+  claim plain_count.step_at(rows, row, gauge.thresholds)
+    == plain_count.step_at(taken, offset + row, gauge.thresholds)
+
+  (over, moved) = (gauge.thresholds.grade_over, offset + row)
+  (first, last) = (first_in_reach(taken, moved, over), last_in_reach(taken, moved, over))
+  survey.runs_between(taken, way, first, moved)
+  survey.runs_between(taken, way, moved, moved + 1)
+  survey.runs_between(taken, way, moved + 1, last)
+  prove offset <= first and last < offset + rows.size
+  prove first == moved or is_in_reach(rows, row, first - offset, over)
+  prove last == moved + 1 or is_in_reach(rows, row, last - offset, over)
+  (near, far) = (first_in_reach(rows, row, over), last_in_reach(rows, row, over))
+  prove near == row or is_in_reach(taken, moved, offset + near, over)
+  prove far == row + 1 or is_in_reach(taken, moved, offset + far, over)
+  prove first == offset + near and last == offset + far
+  prove rows[near] == taken[first] and rows[far] == taken[last]
+  prove rows[row] == taken[moved] and rows[row + 1] == taken[moved + 1]
+}
+
+proof fn steps_are_settled(
+  rows: [Measurement],
+  start: Int,
+  end: Int,
+  taken: [Measurement],
+  offset: Int,
+  way: Way,
+  gauge: Gauge,
+) {
+  spec these = plain_count.steps(rows, gauge.thresholds)
+  spec all = plain_count.steps(taken, gauge.thresholds)
+
+  require runs(taken, way), surround(rows, start, end, taken, offset, gauge)
+
+  claim runs(rows, way), these[start..end] == all[offset + start..offset + end]
+
+  prove every row in start..end { these[row] == all[offset + row] } by {
+    step_is_settled(rows, row, taken, offset, way, gauge)
+  }
+}
+
+// A span's steps stay as they are, whatever comes before or after the rows that surround them.
+proof fn span_is_settled(
+  span: Span,
+  rows: [Measurement],
+  start: Int,
+  end: Int,
+  taken: [Measurement],
+  offset: Int,
+  way: Way,
+  gauge: Gauge,
+) {
+  require span.is_of(rows, start, end, gauge), rows.size >= 2
+  require runs(taken, way), surround(rows, start, end, taken, offset, gauge)
+  claim span.way == way and span.is_of(taken, offset + start, offset + end, gauge)
+
+  steps_are_settled(rows, start, end, taken, offset, way, gauge)
+  survey.runs_between(rows, way, 0, 1)
+  survey.runs_between(rows, span.way, 0, 1)
+}

@@ -94,7 +94,7 @@ spec fn is_piece(piece: [Step], steps: [Step], offset: Int) -> Bool {
 }
 
 proof fn count_moves(piece: [Step], steps: [Step], offset: Int, row: Int) {
-  require is_piece(piece, steps, offset), 0 <= row < piece.size
+  require is_piece(piece, steps, offset), 0 <= row <= piece.size
   decreases row
   claim every kind: Kind {
     so_far(steps, offset + row, kind) == so_far(steps, offset, kind) + so_far(piece, row, kind)
@@ -109,6 +109,7 @@ spec fn Mark.is_after(self, mark: Mark, earlier: Totals) -> Bool {
   @at == mark.at
     and @step_start == mark.step_start
     and @climb_rest == mark.climb_rest
+    and @unit == mark.unit
     and every kind: Kind { @total(kind) == field(earlier, kind) + mark.total(kind) }
 }
 
@@ -140,6 +141,20 @@ proof fn marks_stay_right(marks: [Mark], piece: [Step], steps: [Step]) {
   }
 }
 
+spec fn Span.leads_to(self, block: StepBlock) -> Bool {
+  block.size > 0 and block.steps()[0].from == @to and follow(block.steps(), @way)
+}
+
+proof fn ends_are_in_order(block: StepBlock, way: Way) {
+  require block.size > 0, follow(block.steps(), way)
+  claim way.gap(block.distances[0], block.distances[1]) > 0
+  claim way.gap(block.distances[0], block.distances[block.size]) > 0
+
+  plain_count.comes_before(block.steps(), way, 0, block.size - 1)
+  prove block.steps()[0] == block.at(0)
+    and block.steps()[block.size - 1] == block.at(block.size - 1)
+}
+
 // A span takes on some more steps, and hasn't yet marked any of them.
 proof fn span_grows(before: Span, span: Span, piece: [Step], gauge: Gauge) {
   require before.is_right(gauge), span.way.gap(before.to, span.to) >= 0
@@ -148,6 +163,9 @@ proof fn span_grows(before: Span, span: Span, piece: [Step], gauge: Gauge) {
 
   claim is_piece(piece, span.steps, before.steps.size), span.is_marked_to(before.to, gauge)
   claim is_so_far(before.totals, span.steps, before.steps.size)
+
+  prove before.is_marked_to(before.to, gauge)
+    and is_so_far(before.totals, before.steps, before.steps.size)
 
   marks_stay_right(span.cuts, before.steps, span.steps)
   marks_stay_right(span.stops, before.steps, span.steps)
