@@ -47,17 +47,18 @@ def units(cells):
     return tuple(int(cell.replace(".", "")) for cell in cells)
 
 
-def ranking():
-    return [units(line.split(",")[1:]) for line in run("rank", "survey", "drains").stdout.split()[1:]]
+def ranking(*options, piped=None):
+    output = run("rank", "-" if piped else "survey", "drains", *options, piped=piped).stdout
+    return [units(line.split(",")[1:]) for line in output.split()[1:]]
 
 
-def plain_grades(rows):
-    """Returns (rise, length, whether it's alone) for each step, with its grade taken over 5 m."""
+def plain_grades(rows, meters=5):
+    """Returns (rise, length, whether it's alone) for each step, with its grade taken over a length."""
     distances, grades = [row[0] for row in rows], []
     for i in range(len(rows) - 1):
         midpoint = (distances[i] + distances[i + 1]) / 2
-        first = min(i, bisect.bisect_left(distances, midpoint - 250))
-        last = max(i + 1, bisect.bisect_right(distances, midpoint + 250) - 1)
+        first = min(i, bisect.bisect_left(distances, midpoint - 50 * meters))
+        last = max(i + 1, bisect.bisect_right(distances, midpoint + 50 * meters) - 1)
         grades.append((abs(rows[last][1] - rows[first][1]), distances[last] - distances[first],
                        last == first + 1))
     return grades
@@ -91,11 +92,8 @@ def plain_stretches(rows, grades, cuts):
     return stretches
 
 
-def check_plan(rows, grades, ranked):
-    """Plans the whole trail, and times each printed trip again from the measurements."""
-    heads = [(rng.randrange(rows[-1][0]), rng.randrange(30)) for _ in range(400)]
-    write("heads", "name,distance_m,approach_min",
-          (f"{name},{at / 100},{minutes}" for name, (at, minutes) in enumerate(heads)))
+def unrounded_climb(rows, grades):
+    """Returns a function that gives the millimeters of climb up to a place."""
     distances, climbed = [row[0] for row in rows], [0]
     for a, b, (rise, over_cm, _) in zip(rows, rows[1:], grades):
         climbed.append(climbed[-1] + (b[0] - a[0]) * rise / over_cm)
@@ -105,6 +103,15 @@ def check_plan(rows, grades, ranked):
         share = (distances[i] - at) / (distances[i] - distances[i - 1])
         return climbed[i] - share * (climbed[i] - climbed[i - 1])
 
+    return climb_to
+
+
+def check_plan(rows, grades, ranked):
+    """Plans the whole trail, and times each printed trip again from the measurements."""
+    heads = [(rng.randrange(rows[-1][0]), rng.randrange(30)) for _ in range(400)]
+    write("heads", "name,distance_m,approach_min",
+          (f"{name},{at / 100},{minutes}" for name, (at, minutes) in enumerate(heads)))
+    climb_to = unrounded_climb(rows, grades)
     output = run("plan", "survey", "drains", "heads", "--trips", "1000000").stdout
     _, *trips, passed_over = output.split("\n\n")
     listed = [int(line.split()[0]) for line in passed_over.splitlines()[2:]]
@@ -121,6 +128,28 @@ def check_plan(rows, grades, ranked):
         assert hours - 1e-9 <= float(printed) <= min(8, hours + 0.011), trip
         listed += [row[0] for row in work]
     assert sorted(listed) == [rank for rank, row in enumerate(ranked, 1) if row[6] > 0]
+
+
+def check_close_spacing():
+    """Ranks a noisy trail of several pieces, much of it measured every centimeter."""
+    rows, distance, height = [], 0, 0
+    for i in range(200_000):
+        if i % 2500 == 0:
+            spacing, grade = rng.choice([1, 1, 3, 40, 2500]), rng.gauss(0, 0.1)
+        rows.append((distance, round(height + rng.uniform(-20, 20)), 900, 200, rng.randrange(3600)))
+        run_cm = rng.randint(1, spacing)
+        distance, height = distance + run_cm, height + 10 * min(run_cm, 40) * grade
+    drains = [rng.choice(rows[:-50])[0] + rng.randrange(50) for _ in range(1000)]
+    for meters, taken in [(0, rows), (1, rows[::-1]), (20, rows), (20, rows[::-1])]:
+        write_trail(taken, drains)
+        options, grades = ("--grade-over", str(meters)), plain_grades(rows, meters)
+        ranked = ranking(*options)
+        assert sorted(ranked) == plain_stretches(rows, grades, drains), meters
+        with open("survey") as file:
+            assert ranking(*options, piped=file.read()) == ranked, meters
+        climb_to = unrounded_climb(rows, grades)
+        for start, end, _, climb, *_ in ranked:
+            assert abs(climb - (climb_to(end) - climb_to(start))) <= 5 + (end - start) / 100, start
 
 
 def main():
@@ -156,6 +185,8 @@ def main():
     with open("survey") as file:
         piped = run("rank", "-", "drains", code=1, piped=file.read())
     assert (piped.stdout, piped.stderr) == ("", refused.stderr.replace("survey", "-")), piped.stderr
+
+    check_close_spacing()
 
 
 main()
