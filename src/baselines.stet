@@ -202,7 +202,6 @@ inline fn Baselines.find_group(
     @lengths[index + k] = apart(first.distances[k], last.distances[k])
   }
 
-  prove every i in 0..index { @at(i) == (old self).at(i) }
   prove if are_ordered(window.rows()) {
     every i in index..index + lanes { @at(i).is_of(window.rows(), row - index + i, over) }
   } by {
@@ -225,8 +224,6 @@ pub simd fn Baselines.find(
 
   spec var done = 0
   for start in 0..count by lanes {
-    invariant done == start and @are_of(window, first, min(start, count), over)
-
     spec done += lanes
     if @find_group(start, window, first + start, over) { continue }
     for i in start..min(start + lanes, count) {

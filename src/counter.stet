@@ -37,17 +37,12 @@ fn Counter.catch_up(edit self, added: Size, way: Way, gauge: Gauge, edit scratch
   }
 
   var span = @span.take() else Span(@recent.distances[start], way, gauge)
-  prove if was_right {
-    span.way == way and span.is_of(@taken, gauge.margin(), dropped + start, gauge)
-  }
 
   proof if was_right {
     steps_are_settled(@recent.rows(), start, end, @taken, dropped, way, gauge)
   }
 
-  prove if was_right { span.to == @recent.rows()[start].distance }
   span.count(@recent, start, end, gauge, edit scratch)
-  prove if was_right { span.is_of(@taken, gauge.margin(), dropped + end, gauge) }
   @span = span
 
   // Dropping rows moves the rest, so it isn't done for every block.
@@ -80,14 +75,8 @@ fn Counter.append(edit self, later: Counter, way: Way, gauge: Gauge) {
   claim if were_right { @is_right(gauge) and @taken == old @taken + later.taken }
 
   rest = later.span else {
-    prove if were_right { later.recent.rows() == later.taken }
     @add_window(later.recent, way, gauge)
     return
-  }
-
-  prove if were_right { runs(@taken + later.head.rows(), way) } by {
-    survey.runs_join(@taken, later.taken, way)
-    survey.runs_join(@taken, later.head.rows(), way)
   }
 
   // This counts the steps on both sides of the join, right up to where the later span starts.
@@ -102,9 +91,6 @@ fn Counter.append(edit self, later: Counter, way: Way, gauge: Gauge) {
   }
 
   span.append(rest, gauge)
-  prove if were_right {
-    span.is_of(both, gauge.margin(), both.size - 1 - gauge.margin(), gauge)
-  }
 
   @recent = later.recent
   @taken = proof_only(old @taken + later.taken)
@@ -116,14 +102,11 @@ fn Counter.finish(self, way: Way, gauge: Gauge) -> Span {
   claim result.is_of(@taken, 0, @taken.size - 1, gauge) and result.way == way
 
   opening = if @span is none { @recent.distances[0] } else { @head.distances[0] }
-  prove opening == @taken[0].distance
   var all = Span(opening, way, gauge), scratch = StepBlock()
   end = @recent.size() - 1
   if @span is some(middle) {
-    spec last = @taken.size - 1 - gauge.margin()
     proof {
       steps_are_settled(@head.rows(), 0, gauge.margin(), @taken, 0, way, gauge)
-      span_is_settled(middle, @taken, gauge.margin(), last, @taken, 0, way, gauge)
       steps_are_settled(
         @recent.rows(),
         end - gauge.margin(),
@@ -136,10 +119,7 @@ fn Counter.finish(self, way: Way, gauge: Gauge) -> Span {
     }
 
     all.count(@head, 0, gauge.margin(), gauge, edit scratch)
-    prove all.is_of(@taken, 0, gauge.margin(), gauge)
     all.append(middle, gauge)
-    prove all.is_of(@taken, 0, last, gauge)
-      and all.to == @recent.rows()[end - gauge.margin()].distance
     all.count(@recent, end - gauge.margin(), end, gauge, edit scratch)
   } else {
     all.count(@recent, 0, end, gauge, edit scratch)

@@ -1,6 +1,6 @@
 // The proof that surveying in the opposite direction changes no score. None of this is compiled.
 import ./plain_count {
-  Kind, Query, first_in_reach, is_in_reach, last_in_reach, share, step_at, steps, total, up_to,
+  Kind, Query, first_in_reach, last_in_reach, share, step_at, steps, total, up_to,
 }
 import ./profile { Profile, has_mark_at }
 import ./stretches
@@ -125,17 +125,7 @@ proof fn step_is_judged_alike(
     and is_mirror(out[last], back[end - last], numbering)
   prove is_mirror(out[end - near], back[near], numbering)
     and is_mirror(out[end - far], back[far], numbering)
-  prove first == row or is_in_reach(back, other, end - first, over)
-  prove last == row + 1 or is_in_reach(back, other, end - last, over)
-  prove near == other or is_in_reach(out, row, end - near, over)
-  prove far == other + 1 or is_in_reach(out, row, end - far, over)
   prove near == end - last and far == end - first
-}
-
-// This covers a step that drains cut, as well as a whole one.
-proof fn step_is_the_same_both_ways(out: Step, back: Step, numbering: Numbering, query: Query) {
-  require is_turned(out, back, numbering)
-  claim share(out, query) == share(back, mirrored(query, numbering))
 }
 
 // The first steps of the walk out count the same as the last steps of the walk back.
@@ -147,10 +137,7 @@ proof fn same_both_ways(out: [Step], back: [Step], numbering: Numbering, end: In
     == total(back, mirrored(query, numbering))
       - up_to(back, out.size - end, mirrored(query, numbering))
 
-  if end > 0 {
-    same_both_ways(out, back, numbering, end - 1, query)
-    step_is_the_same_both_ways(out[end - 1], back[out.size - end], numbering, query)
-  }
+  if end > 0 { same_both_ways(out, back, numbering, end - 1, query) }
 }
 
 pub proof fn direction_changes_no_total(

@@ -75,7 +75,6 @@ pub proof fn lone_step_stands_alone(
   claim step.is_steep == (10 * rise > step.run_cm() * thresholds.steep_grade)
 
   runs_between(trail, way, first_in_reach(trail, row, thresholds.grade_over), row)
-  runs_between(trail, way, row, row + 1)
   runs_between(trail, way, row + 1, last_in_reach(trail, row, thresholds.grade_over))
 }
 
@@ -98,6 +97,5 @@ pub proof fn climb_is_length_times_grade(
   claim (climb - 1) * length < 100 * Int(step.run_cm()) * rise <= climb * length
 
   runs_between(trail, way, first, row)
-  runs_between(trail, way, row, row + 1)
   runs_between(trail, way, row + 1, last)
 }

@@ -90,14 +90,6 @@ pub fn Course.then(self, later: Course) -> Course {
   Course { first: @first, last: later.last, order }
 }
 
-pub proof fn courses_join(earlier: Course, a: [Measurement], later: Course, b: [Measurement]) {
-  require earlier.describes(a), later.describes(b)
-  claim earlier.then(later).describes(a + b)
-
-  survey.runs_join(a, b, :rising)
-  survey.runs_join(a, b, :falling)
-}
-
 // Returns none once the order is broken.
 pub fn Course.way(self) -> Way? {
   if @order.first_not_rising is none { return :rising }

@@ -65,7 +65,7 @@ pub spec fn step_at(trail: [Measurement], row: Int, thresholds: Thresholds) -> S
   last = trail[last_in_reach(trail, row, thresholds.grade_over)]
   rise = (Int(last.height) - first.height).abs()
   length = (Int(last.distance) - first.distance).abs()
-  reaches_others = length > run
+  reaches_others = length > run  // No two measurements are at one distance.
   Step {
     from: a.distance,
     to: b.distance,

@@ -3,7 +3,7 @@
 part counter, proofs/counter, proofs/marks, proofs/spans
 
 import sorted/numbers
-import ./order { Course, courses_join }
+import ./order { Course }
 import ./plain_count {
   Kind, Query, field, first_in_reach, follow, in_hundredths, is_in_reach, is_so_far, last_in_reach,
   part, so_far, up_to, whole,
@@ -204,10 +204,6 @@ fn Span.cross(edit self, block: StepBlock, gauge: Gauge) {
   spec var reach: Int = before.to
   while @next_place(gauge) is some(place) {
     invariant if was_right { @is_marked_to(reach, gauge) }
-    invariant if was_right {
-      totaled < block.size and @way.gap(block.distances[totaled], reach) >= 0
-    }
-
     invariant if was_right { is_so_far(totals, @steps, offset + totaled) }
 
     spec unmarked = self
@@ -222,10 +218,8 @@ fn Span.cross(edit self, block: StepBlock, gauge: Gauge) {
     @add_next(mark, gauge)
     proof if was_right {
       place_is_next(unmarked, reach, gauge)
-      prove row < block.size and is_in(place, block.at(row))
       count_moves(block.steps(), @steps, offset, totaled)
       count_moves(block.steps(), @steps, offset, row)
-      prove is_so_far(totals, @steps, offset + row)
       mark_moves(in_step, [block.at(row)], mark, @steps, offset + row, totals)
       mark_is_added(unmarked, self, reach, mark, gauge)
     }
@@ -242,7 +236,7 @@ fn Span.cross(edit self, block: StepBlock, gauge: Gauge) {
   }
 }
 
-// Adds the steps between two of a window's rows. `scratch` is only scratch space.
+// Adds the steps between two of a window's rows.
 fn Span.count(
   edit self,
   window: Window,
@@ -265,14 +259,8 @@ fn Span.count(
       and @to == window.rows()[end].distance
   }
 
-  proof if was_right {
-    plain_count.steps_follow(window.rows(), @way, gauge.thresholds)
-  }
-
-  prove if was_right { survey.are_ordered(window.rows()) }
   var row = start
   while row < end {
-    invariant start <= row <= end and @has_start_of(old self)
     invariant if was_right {
       @is_right(gauge)
         and @steps == old @steps + steps[start..row]
@@ -281,7 +269,6 @@ fn Span.count(
 
     count = min(end - row, block_rows)
     scratch.judge(window, row, count, gauge.thresholds)
-    prove if was_right { @leads_to(scratch) }
     @cross(scratch, gauge)
     row += count
   }
@@ -300,10 +287,8 @@ fn Span.append(edit self, later: Span, gauge: Gauge) {
   add_after(edit @cuts, later.cuts, @totals)
   add_after(edit @stops, later.stops, @totals)
   proof if were_right and later.way == @way and later.from == before.to {
-    prove later.is_marked_to(later.to, gauge)
     span_grows(before, unmarked, later.steps, gauge)
     marks_are_joined(unmarked, later, self, before.steps.size, gauge)
-    count_moves(later.steps, @steps, before.steps.size, later.steps.size)
   }
 
   @totals = @totals.plus(later.totals)
@@ -347,24 +332,20 @@ pub spec fn Tally.is_right(self, gauge: Gauge) -> Bool {
 }
 
 // Takes on the course of the rows that come next, and returns the way that they all run, if any.
-inline fn Tally.follow(edit self, later: Course) -> Way? {
+inline fn Tally.add_course(edit self, later: Course) -> Way? {
   course = if @course is some(earlier) { earlier.then(later) } else { later }
   @course = course
   course.way()
 }
 
-// `scratch` is only scratch space.
 pub fn Tally.add(edit self, block: Block, gauge: Gauge, edit scratch: StepBlock) {
   proved require @is_right(gauge)
   claim @is_right(gauge) and @taken() == (old self).taken() + block.rows()
 
   if block.size == 0 { return }
   course = Course.of_block(block)
-  proof if @course is some(earlier) { courses_join(earlier, @rows, course, block.rows()) }
-  proof survey.runs_join(@rows, block.rows(), :rising)
-  proof survey.runs_join(@rows, block.rows(), :falling)
   @rows = proof_only(@rows + block.rows())
-  if @follow(course) is some(way) { @counter.add(block, way, gauge, edit scratch) }
+  if @add_course(course) is some(way) { @counter.add(block, way, gauge, edit scratch) }
 }
 
 // Adds the piece of the survey that comes next. It has no `proved require`, as the prover couldn't
@@ -374,16 +355,9 @@ pub fn Tally.append(edit self, later: Tally, gauge: Gauge) {
   claim if were_right { @is_right(gauge) }
   claim @taken() == (old self).taken() + later.taken()
 
-  spec before = self
   @rows = proof_only(@rows + later.rows)
   course = later.course else return
-  proof if were_right and @course is some(earlier) {
-    courses_join(earlier, before.rows, course, later.rows)
-  }
-
-  proof survey.runs_join(before.rows, later.rows, :rising)
-  proof survey.runs_join(before.rows, later.rows, :falling)
-  if @follow(course) is some(way) { @counter.append(later.counter, way, gauge) }
+  if @add_course(course) is some(way) { @counter.append(later.counter, way, gauge) }
 }
 
 // A whole survey's marks, in trail order. `cuts` are at its ends and at the drains between them,

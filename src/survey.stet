@@ -103,14 +103,6 @@ pub proof fn runs_between(taken: [Measurement], way: Way, i: Int, j: Int) {
   if 0 <= i < j { runs_between(taken, way, i, j - 1) }
 }
 
-pub proof fn runs_join(a: [Measurement], b: [Measurement], way: Way) {
-  spec is_joined = a.size == 0 or b.size == 0 or way.gap(a[a.size - 1].distance, b[0].distance) > 0
-  claim runs(a + b, way) == (runs(a, way) and is_joined and runs(b, way))
-
-  prove every i in 0..a.size { a[i] == (a + b)[i] }
-  prove every i in 0..b.size { b[i] == (a + b)[a.size + i] }
-}
-
 pub type SurveyError = too_short | out_of_order(before: Distance, after: Distance)
 
 pub SurveyError is Shown {

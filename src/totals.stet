@@ -143,9 +143,7 @@ pub simd fn StepBlock.judge(
     @are_steep[i] = is_steep(rise_mm, length_cm, thresholds, too_long)
   }
 
-  spec judged = self
   for start in 0..count by lanes {
-    invariant identical(self, StepBlock { ..judged, climbs: @climbs })
     invariant every i in 0..min(start, count) {
       @climbs[i] == climb_of(@run_cm(i), @baselines.at(i))
     }

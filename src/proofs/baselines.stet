@@ -51,20 +51,12 @@ proof fn overhang_is_reach(rows: [Measurement], row: Int, side: Side, out: Int, 
   }
 
   way = if runs(rows, :rising) { Way.rising } else { Way.falling }
-  survey.runs_between(rows, way, row, row + 1)
   if side is :behind {
     survey.runs_between(rows, way, first_in_reach(rows, row, over), row - out)
     survey.runs_between(rows, way, row - out, row)
-    prove if out > 0 and row - out >= 0 {
-      plain_count.is_in_reach(rows, row, row - out, over) == (out <= side.reach(rows, row, over))
-    }
   } else {
     survey.runs_between(rows, way, row + 1, row + 1 + out)
     survey.runs_between(rows, way, row + 1 + out, last_in_reach(rows, row, over))
-    prove if out > 0 and row + 1 + out < rows.size {
-      plain_count.is_in_reach(rows, row, row + 1 + out, over)
-        == (out <= side.reach(rows, row, over))
-    }
   }
 }
 

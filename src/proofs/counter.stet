@@ -60,17 +60,11 @@ proof fn step_is_settled(
   (over, moved) = (gauge.thresholds.grade_over, offset + row)
   (first, last) = (first_in_reach(taken, moved, over), last_in_reach(taken, moved, over))
   survey.runs_between(taken, way, first, moved)
-  survey.runs_between(taken, way, moved, moved + 1)
   survey.runs_between(taken, way, moved + 1, last)
+
+  // All that's in reach lies within the margin.
   prove offset <= first and last < offset + rows.size
   prove first == moved or is_in_reach(rows, row, first - offset, over)
-  prove last == moved + 1 or is_in_reach(rows, row, last - offset, over)
-  (near, far) = (first_in_reach(rows, row, over), last_in_reach(rows, row, over))
-  prove near == row or is_in_reach(taken, moved, offset + near, over)
-  prove far == row + 1 or is_in_reach(taken, moved, offset + far, over)
-  prove first == offset + near and last == offset + far
-  prove rows[near] == taken[first] and rows[far] == taken[last]
-  prove rows[row] == taken[moved] and rows[row + 1] == taken[moved + 1]
 }
 
 proof fn steps_are_settled(
@@ -110,6 +104,4 @@ proof fn span_is_settled(
   claim span.way == way and span.is_of(taken, offset + start, offset + end, gauge)
 
   steps_are_settled(rows, start, end, taken, offset, way, gauge)
-  survey.runs_between(rows, way, 0, 1)
-  survey.runs_between(rows, span.way, 0, 1)
 }

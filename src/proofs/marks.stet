@@ -152,19 +152,12 @@ proof fn count_between(
   plain_count.comes_before(steps, way, i, row)
   plain_count.comes_before(steps, way, row, j)
   plain_count.comes_before(steps, way, j, row)
-  if row < i or row > j {
-    prove plain_count.share(step, query) == 0
-  } else if i == j {
+  if row == i and row == j {
     middle_part(earlier, later, step, before, query)
   } else if row == i {
     both_parts(earlier, step, earlier.total(kind) - before, kind)
-    prove plain_count.share(step, query) == before + whole(step, kind) - earlier.total(kind)
   } else if row == j {
     both_parts(later, step, later.total(kind) - before, kind)
-    prove plain_count.share(step, query)
-      == difference(earlier, later, kind) + earlier.total(kind) - before
-  } else {
-    prove plain_count.share(step, query) == whole(step, kind)
   }
 }
 
@@ -189,10 +182,8 @@ proof fn total_between(
   } else {
     // Both marks are where steps `j` and `i` meet.
     plain_count.comes_before(steps, way, j, i - 1)
-    prove i == j + 1 and earlier.at == steps[i].from and later.at == steps[j].to
     both_parts(earlier, steps[i], earlier.total(kind) - so_far(steps, i, kind), kind)
     both_parts(later, steps[j], later.total(kind) - so_far(steps, j, kind), kind)
-    count_between(steps, way, later, j, later, j, steps.size, query)
   }
 }
 

@@ -149,10 +149,6 @@ proof fn ends_are_in_order(block: StepBlock, way: Way) {
   require block.size > 0, follow(block.steps(), way)
   claim way.gap(block.distances[0], block.distances[1]) > 0
   claim way.gap(block.distances[0], block.distances[block.size]) > 0
-
-  plain_count.comes_before(block.steps(), way, 0, block.size - 1)
-  prove block.steps()[0] == block.at(0)
-    and block.steps()[block.size - 1] == block.at(block.size - 1)
 }
 
 // A span takes on some more steps, and hasn't yet marked any of them.
@@ -164,12 +160,7 @@ proof fn span_grows(before: Span, span: Span, piece: [Step], gauge: Gauge) {
   claim is_piece(piece, span.steps, before.steps.size), span.is_marked_to(before.to, gauge)
   claim is_so_far(before.totals, span.steps, before.steps.size)
 
-  prove before.is_marked_to(before.to, gauge)
-    and is_so_far(before.totals, before.steps, before.steps.size)
-
   marks_stay_right(span.cuts, before.steps, span.steps)
-  marks_stay_right(span.stops, before.steps, span.steps)
-  count_moves(before.steps, span.steps, 0, before.steps.size)
 }
 
 spec fn Span.has_start_of(self, other: Span) -> Bool {
@@ -302,7 +293,6 @@ proof fn span_is_finished(span: Span, end: Mark, cuts: [Mark], gauge: Gauge) {
   prove open[0].is_right_at(span.steps, 0)
   prove end.is_right_at(span.steps, span.steps.size - 1)
   prove every i in 1..open.size { open[i] == span.cuts[i - 1] and reach.has(open[i].at) }
-  prove are_in_order(open, way)
   marks_are_turned(cuts, way, span.steps)
   marks_are_turned(span.stops, way, span.steps)
   prove every place in min(first, last) + 1..max(first, last) {
