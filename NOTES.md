@@ -13,7 +13,7 @@ None.
 7. An even grade that's at least 0.2 of a percentage point above `--steep`, measured every 25 cm for 5 m
    or more, is steep from end to end at the default `--grade-over`.
 8. At any spacing, rounding moves a stretch's climb by at most 5 mm, plus 1 mm for each meter of its
-   length. Whole millimeters stay exact.
+   length. A step's climb of whole millimeters stays exact.
 
 ## Other rules
 - A survey gives both the trail's bearing and the hillside's aspect, since the fall line takes both.

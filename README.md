@@ -80,8 +80,10 @@ and may not be the fewest trips.
 
 | What holds | Claims in src/ |
 |-|-|
-| The totals between any two drains, trailheads or ends of the trail equal a plain count of every step (plain_count.stet), for a file or a pipe. No SIMD sum that's used wraps. | profile.stet, stretches.stet, totals.stet |
-| Surveying in the opposite direction gives the same stretches, totals and risks, whether the distances fall along the same markers or rise from the far end. | direction.stet |
+| The totals between any two drains, trailheads or ends of the trail equal a plain count of every step (plain_count.stet), at any `--grade-over`, for a file or a pipe. No SIMD sum that's used wraps. | profile.stet, stretches.stet, totals.stet |
+| On a survey that's measured every 25 cm for 5 m or more, at the default length, an even grade that's 0.2 of a point or more above `--steep` is steep at every step. If all of its heights are within 2 cm of one level, no step is steep, unless `--steep` is 1. | grade_rules.stet |
+| With a length of 0, or no other measurement in reach, a step is judged by its own two heights. A whole step's climb is its length times its grade, rounded up by under 0.01 mm. | grade_rules.stet |
+| At any `--grade-over`, surveying in the opposite direction gives the same stretches, totals and risks, whether the distances fall along the same markers or rise from the far end. | direction.stet |
 | The measurements are accepted just when there are two or more, and their distances all rise or all fall. | profile.stet |
 | No drain or trailhead that was read is lost. Each lies on the trail, which is cut at exactly its ends and its drains. | main.stet, profile.stet |
 | The ranking has each stretch once, with the highest risk first. | stretches.stet |
@@ -89,7 +91,7 @@ and may not be the fewest trips.
 | Every trip fits the crew's hours, with the approach, the walk there and back, the climb, the setup and the repairs all timed from the plain count. | plan.stet |
 | No trip starts from a lesser stretch while a worse one that the crew could repair is waiting. Such a stretch is only left out if the trips ran out, and is never called too much for one trip. | plan.stet |
 | Each worn stretch is in a trip or is listed as passed over, unless the trips ran out before its turn. | plan.stet |
-| If a survey file is accepted, each line after its header is blank or a good row, and those rows are what was measured, each once and in order. Both fast row readers give the numbers that are written (ordinary_rows.stet). | survey_file.stet |
+| If a survey file is accepted, each line after its header is blank, an empty row or a good row, and those rows are what was measured, each once and in order. Both fast row readers give the numbers that are written (ordinary_rows.stet). | survey_file.stet |
 | If the fast drains reader takes a file, it gives the distance that's written in each line after the header. | fast_drains.stet |
 | No report is printed until all of the files have been accepted. | main.stet |
 
@@ -112,27 +114,30 @@ and may not be the fewest trips.
   the `tested claim` in rows.stet.
 - That a trip starts from the quickest trailhead, doesn't overstate its walk, and fills its spare time
   with the next worst stretches.
-- Passing on the options, what's printed, and the exit code after a failed read or write.
+- That rounding moves a whole stretch's climb by at most 5 mm, plus 1 mm for each meter.
+- Passing on the options and their defaults, what's printed, and the exit code after a failed read or write.
 
 The tests keep plain versions of the totals, the scheduler and the reports to compare with.
 test/long_trail.py checks the built program against a separate count on a 4,000 km trail, surveyed both
-ways, and times each trip again.
+ways, and times each trip again. It also ranks a trail that's measured every centimeter, at up to 20 m.
 
 **Checked at run time:** the range of each number in the input, and any index or sum that isn't proved
 safe. Nothing proves that the program can't panic or run forever.
 
 ## Speed
 A 4,265 km trail measured every 25 cm is 17 million rows, or 613 MB. With 100,000 drains and 400
-trailheads, a ranking or a plan of the whole trail takes 50 to 70 ms and at most 15 MB, on four x86-64
-cores with AVX-512, or about 110 ms with AVX2. Over a third of that is the system copying the file from
-its cache. To time a season's twenty runs:
+trailheads, a ranking or a plan of the whole trail takes 100 to 140 ms and at most 20 MB, on four shared
+x86-64 cores with AVX-512, or about 190 ms with AVX2. About a third of that is the system copying the
+file from its cache. Judging each step alone took 80 to 120 ms and 14 MB on the same cores. The length
+and the spacing make little difference. To time a season's twenty runs:
 
     stet build -o tmp/trailwork && cd tmp
     ../bench/make_season.py
     time PROGRAM=./trailwork ../bench/season.sh > /dev/null
 
-Each core reads its own pieces of the survey, totals 512 rows at a time as it parses them, and keeps
-only the running totals at the drains and trailheads. Two things cost more:
+Each core reads its own pieces of the survey, and totals 512 rows at a time as it parses them. It keeps
+only the running totals at the drains and trailheads, and the rows at each end of a piece that the
+grades there need. Two things cost more:
 - A survey from a pipe is held in memory, at 15 bytes a row. One that's redirected from a file isn't.
-- Rows with more decimal places than are kept take about three times as long, and rows with spaces or
-  quotes about forty times.
+- Rows with more decimal places than are kept take two or three times as long, and rows with spaces or
+  quotes over twenty times.
