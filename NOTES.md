@@ -40,7 +40,7 @@ None.
 - A line that's empty or all spaces is skipped, in any file, even before the header.
 - A spreadsheet's empty row is skipped after the header, in any file, and counts in line numbers. It has
   a cell for each column, and each is empty or `""`. A partly empty row is refused.
-, as in 1e+05, in any file.
+- A distance may have an exponent, as in 1e+05, in any file.
 - A file is refused if it isn't UTF-8 or repeats a heading, even in columns that are ignored.
 - If several files are bad, the first on the command line is the one that's blamed.
 - A survey from a pipe is read to its end before the other files are opened.
