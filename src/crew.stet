@@ -32,10 +32,14 @@ pub spec fn time_for(amount: Int, per_hour: Int) -> Int {
   (amount * 3_600_000).ceil_div(per_hour)
 }
 
-// Naismith's rule, there and back: the length is walked twice, and each rise is climbed once. The
-// climb is in hundredths of a millimeter.
+// Naismith's rule. The climb is in hundredths of a millimeter.
+pub spec fn Crew.time_on_foot(self, walked_cm: Int, climb: Int) -> Int {
+  time_for(walked_cm, @walk_speed.units * 1000) + time_for(climb, @climb_rate * 100_000)
+}
+
+// There and back, the length is walked twice, and each rise is climbed once.
 pub spec fn Crew.walking_time(self, length_cm: Int, climb: Int) -> Int {
-  time_for(2 * length_cm, @walk_speed.units * 1000) + time_for(climb, @climb_rate * 100_000)
+  @time_on_foot(2 * length_cm, climb)
 }
 
 pub spec fn Crew.working_time(self, worn_cm: Int) -> Int {
@@ -59,11 +63,17 @@ pub fn Crew.limit_ms(self) -> Size {
   @hours.units * ms_per_hour / 100
 }
 
+pub inline fn Crew.walk_ms(self, walked_cm: Int, climb: Int) -> Int {
+  claim result == @time_on_foot(walked_cm, climb)
+
+  (cm_per_hour, climb_per_hour) = (1000 * @walk_speed.units, 1000 * climb_per_mm * @climb_rate)
+  time_ms(walked_cm, cm_per_hour) + time_ms(climb, climb_per_hour)
+}
+
 pub fn Crew.round_trip_ms(self, length_cm: Int, climb: Int) -> Int {
   claim result == @walking_time(length_cm, climb)
 
-  (cm_per_hour, climb_per_hour) = (1000 * @walk_speed.units, 1000 * climb_per_mm * @climb_rate)
-  time_ms(2 * length_cm, cm_per_hour) + time_ms(climb, climb_per_hour)
+  @walk_ms(2 * length_cm, climb)
 }
 
 // The time at one stretch, from unpacking the tools to packing them again.
@@ -71,6 +81,11 @@ pub fn Crew.repair_ms(self, worn_cm: Int) -> Size {
   claim result == @working_time(worn_cm)
 
   Int(@setup_minutes) * ms_per_minute + time_ms(worn_cm, 100 * @repair_rate)
+}
+
+// The most worn tread that the crew can repair at one stretch in this time, after its setup.
+pub fn Crew.room_cm(self, ms: Int) -> Size {
+  max(ms - Int(@setup_minutes) * ms_per_minute, 0) * 100 * @repair_rate / ms_per_hour
 }
 
 inline fn time_ms(amount: Int, per_hour: Int) -> Int {
