@@ -63,6 +63,9 @@ pub fn Crew.limit_ms(self) -> Size {
   @hours.units * ms_per_hour / 100
 }
 
+// How far the crew could walk in a day, one way and on the level.
+pub fn Crew.reach_cm(self) -> Int { 10 * @hours.units * @walk_speed.units }
+
 pub inline fn Crew.walk_ms(self, walked_cm: Int, climb: Int) -> Int {
   claim result == @time_on_foot(walked_cm, climb)
 

@@ -22,17 +22,26 @@ data DrainRow { distance_m: Place }
 // approach_min is required, or a misspelled heading would leave that walk out of every trip.
 data TrailheadRow { name: Text, distance_m: Place, approach_min: u32 }
 
+data CampRow { name: Text, distance_m: Place }
+
 DrainRow is csv.Csv
 TrailheadRow is csv.Csv
+CampRow is csv.Csv
 
 // `at` is in centimeters. `approach_minutes` is the walk from the vehicle to the trail, one way.
 pub data Trailhead { name: Text, at: Int, approach_minutes: u32 }
+
+pub data Camp { name: Text, at: Int }
 
 // Whether each trailhead lies on the trail, and the survey has been measured there.
 pub spec fn are_marked(trailheads: [Trailhead], trail: Profile) -> Bool {
   every trailhead in trailheads {
     trail.covers(trailhead.at) and trail.is_marked_at(trailhead.at)
   }
+}
+
+pub spec fn are_camps_marked(camps: [Camp], trail: Profile) -> Bool {
+  every camp in camps { trail.covers(camp.at) and trail.is_marked_at(camp.at) }
 }
 
 pub data OffTrail { place_cm: Int, start: Distance, end: Distance }
@@ -71,4 +80,8 @@ pub fn read_trailheads(text: Str) -> List<Trailhead> {
     at: row.distance_m.centimeters,
     approach_minutes: row.approach_min,
   })
+}
+
+pub fn read_camps(text: Str) -> List<Camp> {
+  decode<CampRow>(text).map(row => Camp { name: row.name, at: row.distance_m.centimeters })
 }

@@ -6,11 +6,8 @@ import ./crew { Crew, ms_per_minute, two_legs }
 import ./places { Trailhead }
 import ./plain_count
 import ./profile { Mark, Profile }
-import ./stretches { Stretch }
+import ./stretches { Repair, Stretch }
 import ./trips { Base, Job, Schedule, Trip }
-
-// `rank` is the stretch's place in the whole ranking, counted from 1, and `stretch` is its number.
-pub data Repair { rank: u32, stretch: u32, worn_cm: u32 }
 
 // Whether each worn stretch has one repair, and no other stretch has any.
 pub spec fn are_repairs_of(repairs: [Repair], trail: Profile) -> Bool {

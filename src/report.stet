@@ -4,7 +4,7 @@ import printf
 import unicode
 import ./crew { ms_per_hour }
 import ./page { Page, Places, width_of }
-import ./plan { Plan, Repair }
+import ./plan { Plan }
 import ./profile { Profile }
 import ./stretches { Stretch }
 import ./survey { meters }

@@ -152,3 +152,6 @@ pub fn worn(trail: Profile) -> List<u32> {
   found.truncate(kept)
   found
 }
+
+// `rank` is the stretch's place in the whole ranking, counted from 1, and `stretch` is its number.
+pub data Repair { rank: u32, stretch: u32, worn_cm: u32 }

@@ -1,0 +1,78 @@
+import ./samples { across, downhill, measured }
+import ./survey { Measurement }
+import ./tread { Thresholds }
+
+const usual = Thresholds { steep_grade: 10, fall_line_angle: 30, grade_over: 0 }
+
+// This crew walks a kilometer in 15 minutes, and repairs 100 m in two hours.
+const steady = Crew { hours: 8, walk_speed: 4, climb_rate: 400, repair_rate: 50, setup_minutes: 0 }
+
+// Gives `scene` a level trail of 100 km, with these worn stretches, worst first, and these
+// trailheads with their approaches. Places are in meters.
+fn with_camping(
+  worn: [(Int, Int)],
+  heads: [(Int, Int)],
+  tents: [Int],
+  days: DayCount,
+  scene: fn(Camping),
+) {
+  var rows: List<Measurement> = [across(0, 0)]
+  for (from, to) in worn.sorted() {
+    (start, end) = (u32(100 * from), u32(100 * to))
+    rows.extend([across(start - 1, 0), downhill(start, 0), downhill(end, 0), across(end + 1, 0)])
+  }
+
+  rows.push(across(10_000_000, 0))
+  trailheads = heads.map(((at, minutes)) => Trailhead {
+    name: "",
+    at: 100 * at,
+    approach_minutes: u32(minutes),
+  })
+
+  camps = tents.map(at => Camp { name: "", at: 100 * at })
+  stops = trailheads.map(trailhead => trailhead.at) + camps.map(camp => camp.at)
+  trail = measured(rows, worn.flat_map(((from, to)) => [100 * from, 100 * to]), usual, stops)
+  repairs = List.filled_by(worn.size, job => {
+    (from, to) = worn.sorted()[job]
+    rank = 1 + (worn.find((from, to)) else panic("it's one of them"))
+    Repair { rank: u32(rank), stretch: u32(2 * job + 1), worn_cm: u32(100 * (to - from)) }
+  })
+
+  scene(Camping(Inputs { trail, repairs, trailheads, camps, crew: steady, days }))
+}
+
+fn Camping.trailheads_used(self) -> List<Size> { @sites.map(site => site.trailhead) }
+fn Camping.camp_for(self, job: Size) -> Size? { @choose(job)?.site.camp }
+
+test "a camp's trailhead has the quickest walk in, with its approach, and is first in a tie" {
+  heads = [(30_000, 0), (10_000, 0), (19_000, 136)]
+  with_camping([], heads, [18_000, 20_000], 5, camping => {
+    expect camping.trailheads_used() == [1, 0]
+  })
+}
+
+test "the walk in may take all of a day, and no more" {
+  with_camping([], [(0, 60)], [28_001, 28_000], 5, camping => {
+    expect camping.sites.map(site => site.camp) == [1]
+  })
+}
+
+test "the camp with the quickest walk over a stretch is chosen, and the first in a tie" {
+  with_camping([(20_000, 20_100)], [(0, 0)], [15_000, 21_100, 19_000], 5, camping => {
+    expect camping.camp_for(0) == 1
+  })
+}
+
+test "a farther camp is chosen if the nearer can't finish in time" {
+  // A day of travel has time for 91 m with the nearer camp, and 98 m with the farther.
+  (days, chosen): (DayCount, Size) = each((2, 1), (3, 0))
+  with_camping([(24_000, 24_190)], [(0, 0), (47_500, 0)], [23_700, 24_600], days, camping => {
+    expect camping.camp_for(0) == chosen
+  })
+}
+
+test "no camp is chosen for a stretch that's too far or too large" {
+  with_camping([(1000, 3000), (40_000, 40_001)], [(0, 0)], [1000, 24_000], 5, camping => {
+    expect camping.camp_for(0) is none and camping.camp_for(1) is none
+  })
+}
