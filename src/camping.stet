@@ -104,3 +104,89 @@ pub fn Camping.choose(self, job: Size) -> Choice? {
 
   best
 }
+
+// The worn tread of one job that's repaired on one day.
+pub data Part { job: Size, worn_cm: Size }
+
+pub data Day { route: Route, parts: List<Part>, walk: Int, repair: Int }
+
+// `camp` is a position in the list of camps.
+pub data Stay { camp: Size, days: List<Day> }
+
+fn Inputs.idle_day(self, route: Route) -> Day {
+  Day { route, parts: [], walk: @walk_ms(route), repair: 0 }
+}
+
+fn Inputs.add(self, edit day: Day, part: Part) {
+  day.route = @widened(day.route, part.job)
+  day.walk = @walk_ms(day.route)
+  day.repair += @crew.repair_ms(part.worn_cm)
+  day.parts.push(part)
+}
+
+// Returns the earliest day that has room for the whole of a job.
+inline fn Inputs.day_with_room(self, days: [Day], job: Size) -> Size? {
+  spare = @crew.limit_ms() - @crew.repair_ms(@repairs[job].worn_cm)
+  for at, day in days {
+    // A walk only grows, so most days are ruled out without timing it again.
+    if day.repair + day.walk <= spare and day.repair + @walk_ms(@widened(day.route, job)) <= spare {
+      return at
+    }
+  }
+
+  none
+}
+
+// Returns the jobs that would fit in a day of their own from a site, worst first.
+pub fn Inputs.jobs_in_reach(self, site: Site) -> List<Size> {
+  (tent, reach) = (Int(site.in_camp.from.at), @crew.reach_cm())
+  first = @repairs.partition_point(repair => @trail.cuts[repair.stretch].at < tent - reach)
+  end = @repairs.partition_point(repair => @trail.cuts[repair.stretch].at <= tent + reach)
+  idle = [@idle_day(site.in_camp), @idle_day(site.travel)]
+  var found = List<Size>()
+  for job in first..end {
+    if @day_with_room(idle, job) is not none { found.push(job) }
+  }
+
+  found.sort_by_int(job => Int(@repairs[job].rank))
+  found
+}
+
+// Returns all of a trip's days, with just their shares of its first job.
+fn Inputs.first_days(self, job: Size, choice: Choice) -> List<Day> {
+  var days = List<Day>()
+  for at, share in choice.shares {
+    is_travel = at == 0 or at == @days - 1
+    var day = @idle_day(if is_travel { choice.site.travel } else { choice.site.in_camp })
+    if share > 0 { @add(edit day, Part { job, worn_cm: share }) }
+    days.push(day)
+  }
+
+  days
+}
+
+// Makes a trip of one job, and each candidate in turn that's free and still fits. Returns its days
+// and its jobs.
+pub fn Inputs.lay_out(
+  self,
+  first: Size,
+  choice: Choice,
+  candidates: [Size],
+  edit is_taken: [Bool],
+) -> (Stay, List<Size>) {
+  var days = @first_days(first, choice), jobs: List<Size> = [first]
+  is_taken[first] = true
+  for job in candidates {
+    if is_taken[job] { continue }
+    at = @day_with_room(days, job) else continue
+    @add(edit days[at], Part { job, worn_cm: @repairs[job].worn_cm })
+    jobs.push(job)
+    is_taken[job] = true
+  }
+
+  for at in reverse 1..days.size - 1 {
+    if days[at].parts.is_empty() { _ = days.remove(at) }
+  }
+
+  (Stay { camp: choice.site.camp, days }, jobs)
+}

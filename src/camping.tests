@@ -76,3 +76,35 @@ test "no camp is chosen for a stretch that's too far or too large" {
     expect camping.camp_for(0) is none and camping.camp_for(1) is none
   })
 }
+
+// Plans a trip to a job, and returns each day's minutes of walking, and its jobs with their meters.
+fn Camping.days_for(self, job: Size) -> List<(Int, List<(Int, Int)>)> {
+  choice = @choose(job) else panic("a camp will do")
+  var is_taken = List.filled(@inputs.repairs.size, false)
+  (stay, jobs) = @inputs.lay_out(job, choice, @inputs.jobs_in_reach(choice.site), edit is_taken)
+  expect jobs[0] == job and jobs.size == is_taken.count(each => each)
+  stay.days.map(
+    day => (day.walk / ms_per_minute, day.parts.map(part => (Int(part.job), part.worn_cm / 100)))
+  )
+}
+
+test "a large stretch is shared, and a middle day with no work is dropped" {
+  with_camping([(20_000, 20_600)], [(0, 30)], [20_000], 5, camping => {
+    expect camping.days_for(0) == [(348, [(0, 110)]), (18, [(0, 385)]), (18, [(0, 105)]), (330, [])]
+  })
+}
+
+test "a stretch on the way in adds no walking, and one behind the vehicle is walked twice" {
+  worn = [(24_000, 24_200), (10_000, 10_100), (2000, 2100)]
+  with_camping(worn, [(4000, 0)], [24_000], 2, camping => {
+    expect camping.days_for(1) == [(300, [(1, 100)]), (360, [(0, 100)])]
+  })
+}
+
+test "the other stretches go worst first, each whole to the earliest day with room" {
+  worn = [(22_000, 22_300), (19_000, 19_200), (18_000, 18_160), (17_000, 17_100), (16_000, 16_150)]
+  with_camping(worn, [(0, 0)], [20_000], 4, camping => {
+    expect camping.days_for(4)
+      == [(300, [(1, 100)]), (69, [(4, 300)]), (30, [(3, 200)]), (300, [(0, 150)])]
+  })
+}
