@@ -2,10 +2,12 @@
 part plan_rules, proofs/plan
 
 import parallel
+import ./camping { Camping, Inputs }
 import ./crew { Crew, ms_per_minute, two_legs }
-import ./places { Trailhead }
+import ./places { Camp, Trailhead }
 import ./plain_count
 import ./profile { Mark, Profile }
+import ./sharing { DayCount }
 import ./stretches { Repair, Stretch }
 import ./trips { Base, Job, Schedule, Trip }
 
@@ -35,6 +37,7 @@ pub data Plan {
   trail: Profile,
   repairs: List<Repair>,
   trailheads: List<Trailhead>,
+  camps: List<Camp>,
   schedule: Schedule,
 }
 
@@ -195,6 +198,8 @@ pub fn make(
   take trailheads: List<Trailhead>,
   crew: Crew,
   max_trips: Size,
+  take camps: List<Camp> = [],
+  days: DayCount = sharing.usual_days,
 ) -> Plan {
   require not trailheads.is_empty()
   proved require places.are_marked(trailheads, trail)
@@ -240,8 +245,9 @@ pub fn make(
   var repairs = unranked
   worst_first = rank(edit repairs, ranking, trail)
   limit = crew.limit_ms()
-  schedule = trips.schedule(jobs, worst_first, bases, limit, max_trips)
-  plan = Plan { trail, repairs, trailheads, schedule }
+  camping = Camping(Inputs { trail, repairs, trailheads, camps, crew, days })
+  schedule = trips.schedule(jobs, worst_first, bases, limit, max_trips, camping)
+  plan = Plan { trail, repairs, trailheads, camps, schedule }
 
   proof {
     made = Made { plan, times: Timed { ..given, repairs: plan.repairs }, crew, limit }

@@ -1,6 +1,7 @@
 import random
 import ./crew { Hundredths, ms_per_hour }
 import ./plain
+import ./plain_plan { Ground }
 import ./samples { across, any_place, measured, rough_trail }
 import ./survey { Distance, max_distance, max_height }
 import ./tread { Thresholds }
@@ -88,4 +89,53 @@ test "the slowest crew on the longest, roughest trail overflows nothing" {
   repair = 65_535 * ms_per_minute + 40_000_000 * ms_per_hour
   expect make(measured(measurements, [], usual, [far.at]), [far], slowest, 1).schedule
     == Schedule { trips: [], oversized: [trips.Oversized { job: 0, base: 0, walk, repair }] }
+}
+
+// Round numbers make ties and exact fits common, and the others make rounding matter.
+test "with camps, matches the plain planner" (seed: u32) {
+  var rng = random.new(seed)
+  measurements = rough_trail(edit rng, 40, 10.pow(3 + rng.below(2)))
+  is_round = rng.below(2) == 0
+  drains = List.filled_by(rng.below(25), _ => any_place(edit rng, measurements))
+  trailheads = List.filled_by(1 + rng.below(3), _ => Trailhead {
+    name: "",
+    at: any_place(edit rng, measurements),
+    approach_minutes: u32(10 * rng.below(4)),
+  })
+
+  camps =
+    List.filled_by(rng.below(6), _ => Camp { name: "", at: any_place(edit rng, measurements) })
+  crew = Crew {
+    hours: Hundredths.units(if is_round { 50 * (1 + rng.below(6)) } else { 20 + rng.below(300) }),
+    walk_speed: Hundredths.units(if is_round { 100 } else { 10 + rng.below(200) }),
+    climb_rate: if is_round { 400 } else { 50 + rng.below(400) },
+    repair_rate: if is_round { 50 } else { 1 + rng.below(60) },
+    setup_minutes: u16(10 * rng.below(3)),
+  }
+
+  (max_trips, days) = (1 + rng.below(20), 2 + rng.below(13))
+  stops = trailheads.map(trailhead => trailhead.at) + camps.map(camp => camp.at)
+  surveyed = if rng.below(2) == 0 { measurements } else { measurements.reversed() }
+  plan = make(measured(surveyed, drains, usual, stops), trailheads, crew, max_trips, camps, days)
+  ground = Ground { measurements, thresholds: usual, drains, trailheads, camps, crew }
+  expect plain_plan.outline(plan) == ground.plan(max_trips, days)
+}
+
+test "the slowest or fastest crew, camping on the longest, roughest trail, overflows nothing" {
+  measurements = List.filled_by(
+    1001,
+    i => across(u32(i * max_distance / 1000), if i % 2 == 0 { -max_height } else { max_height }),
+  )
+  (start, tent) = (Trailhead { name: "", at: 0, approach_minutes: 0 }, Camp { name: "", at: 1 })
+  crew = Crew {
+    hours: 100_000,
+    walk_speed: each(0.01, 100_000),
+    climb_rate: each(50, 100_000),
+    repair_rate: each(1, 100, 100_000),
+    setup_minutes: 65_535,
+  }
+
+  made = make(measured(measurements, [], usual, [tent.at]), [start], crew, 1, [tent], 14).schedule
+  expect made.trips.size
+    == Int(crew.walk_speed > 1 and crew.climb_rate > 50 and crew.repair_rate > 1)
 }

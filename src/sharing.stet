@@ -3,6 +3,8 @@
 // The most days that a camping trip lasts.
 pub type DayCount = Int where 2 <= it <= 14
 
+pub const usual_days: DayCount = 5
+
 // The worn tread that each day has time for. The first and last days are the ones that travel
 // between the vehicle and the camp.
 pub data Room { days: DayCount, travel_cm: Size, in_camp_cm: Size }

@@ -4,6 +4,7 @@
 part proofs/trips
 
 import sorted/numbers
+import ./camping { Camping, Stay }
 import ./shortlist { Effort, Shortlist }
 
 pub data Job { from: Int, to: Int, repair: Size } where from <= to
@@ -11,10 +12,11 @@ pub data Job { from: Int, to: Int, repair: Size } where from <= to
 // Where a trip starts and ends. `approach` is the walk to the trail and back.
 pub data Base { at: Int, approach: Size }
 
-// `base` and `jobs` are positions in the lists that were given to `schedule`.
-pub data Trip { base: Size, jobs: List<Size>, walk: Int, repair: Int }
+// `base` and `jobs` are positions in the lists that were given to `schedule`. A camping trip has a
+// `stay`, and its times are the sums of its days'.
+pub data Trip { base: Size, jobs: List<Size>, walk: Int, repair: Int, stay: Stay? = none }
 
-// A job that's too long even with a trip to itself, from its best base.
+// A job that no trip can finish, with its times for a day to itself, from its best base.
 pub data Oversized { job: Size, base: Size, walk: Int, repair: Int }
 
 pub data Schedule { trips: List<Trip>, oversized: List<Oversized> }
@@ -316,15 +318,33 @@ fn fill(
   trip
 }
 
+// Returns none if no camp will do. `near_camps` keeps the jobs in reach of each camp once it's
+// used.
+fn camping_trip(
+  camping: Camping,
+  first: Size,
+  edit near_camps: Map<Size, List<Size>>,
+  edit is_taken: [Bool],
+) -> Trip? {
+  choice = try camping.choose(first)
+  site = choice.site
+  edit candidates = near_camps.get_or_insert_by(site.camp, () => camping.inputs.jobs_in_reach(site))
+  candidates.retain(job => not is_taken[job])
+  (stay, jobs) = camping.inputs.lay_out(first, choice, candidates, edit is_taken)
+  (walk, repair) = (stay.days.sum(day => day.walk), stay.days.sum(day => day.repair))
+  Trip { base: site.trailhead, jobs, walk, repair, stay }
+}
+
 // The jobs are in trail order, and `urgent_first` has the position of each. A trip goes to the most
 // urgent job that's left, from the base that's quickest for it, and spends its spare time on the
-// next ones that fit.
+// next ones that fit. If that job is too long for a day, the crew camps for it, where it can.
 pub fn schedule(
   jobs: [Job],
   urgent_first: [u32],
   bases: [Base],
   limit: Size,
   max_trips: Size,
+  camping: Camping? = none,
 ) -> Schedule {
   require not bases.is_empty(), jobs.is_sorted_by(job => job.from)
   require urgent_first.size == jobs.size, urgent_first.all(index => index < jobs.size)
@@ -348,7 +368,7 @@ pub fn schedule(
   (posts, queue) = (posts_of(bases), Queue(urgent_first))
 
   // Kept for each base once it's used, so that a trip needn't look through the whole trail.
-  var in_reach = Map<Size, Shortlist>()
+  var in_reach = Map<Size, Shortlist>(), near_camps = Map<Size, List<Size>>()
   for turn, index in urgent_first {
     invariant every each in 0..jobs.size {
       trips.sum(trip => visits(trip, each)) == Int(is_taken[each])
@@ -380,6 +400,12 @@ pub fn schedule(
     base = quickest_base(bases, posts, job)
     if bases[base].time_alone(job) > limit {
       prove every other in 0..bases.size { not bases[other].can_do(job, limit) }
+      if camping is some(camps)
+          and camping_trip(camps, index, edit near_camps, edit is_taken) is some(trip) {
+        trips.push(trip)
+        continue
+      }
+
       walk = bases[base].walk(job.from, job.to)
       oversized.push(Oversized { job: index, base, walk, repair: job.repair })
       continue
