@@ -2,6 +2,7 @@
 import decimal
 import printf
 import unicode
+import ./camping { Day }
 import ./crew { ms_per_hour }
 import ./plan { Plan }
 import ./stretches { Stretch }
@@ -40,9 +41,32 @@ fn table_of(rows: [List<Text>], number_columns: Size) -> Text {
   unicode.format_table(rows, List.filled(number_columns, unicode.Align.right))
 }
 
+fn day_section(plan: Plan, number: Int, day: Day) -> Text {
+  title =
+    "Day {number}: {hours(day.walk + day.repair)} h, of which {hours(day.walk)} h is walking\n"
+  if day.parts.is_empty() { return title }
+
+  var rows: List<List<Text>> = [headings + ["today_m"]]
+  for part in day.parts.sorted_by(part => plan.stretch_of(part.job).from) {
+    rows.push(
+      cells(plan.repairs[part.job].rank, plan.stretch_of(part.job)) + [meters(part.worn_cm)]
+    )
+  }
+
+  title + table_of(rows, headings.size + 1)
+}
+
 fn trip_section(plan: Plan, number: Int, trip: Trip) -> Text {
   trailhead = plan.trailheads[trip.base]
   name = printf.replace_control_chars(trailhead.name)
+  if trip.stay is some(stay) {
+    camp = plan.camps[stay.camp]
+    return "Trip {number}, from {name} at {meters(trailhead.at)} m, "
+      + "camping at {printf.replace_control_chars(camp.name)} at {meters(camp.at)} m: "
+      + "{stay.days.size} days\n"
+      + List.filled_by(stay.days.size, at => day_section(plan, at + 1, stay.days[at])).join("")
+  }
+
   jobs = trip.jobs.sorted_by(job => plan.stretch_of(job).from)
   var rows = jobs.map(job => cells(plan.repairs[job].rank, plan.stretch_of(job)))
   rows.insert(0, headings)

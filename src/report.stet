@@ -2,6 +2,7 @@
 // it needn't all be held at once.
 import printf
 import unicode
+import ./camping { Stay }
 import ./crew { ms_per_hour }
 import ./page { Page, Places, width_of }
 import ./plan { Plan }
@@ -37,6 +38,10 @@ const headings: [Str] = [
 
 const places: [Places; 10] = [0, 2, 2, 2, 3, 2, 2, 2, 2, 2]
 const stretch_columns = 8
+
+// A day of a camping trip has one more column, of meters.
+const day_headings: List<Str> = headings[..stretch_columns] + ["today_m"]
+const day_columns = stretch_columns + 1
 
 inline fn cells(rank: Int, stretch: Stretch) -> [Int; stretch_columns] {
   totals = stretch.totals
@@ -85,7 +90,7 @@ pub fn Ranking.text(self, part: Span) -> List<u8> {
 fn hundredths_of_hours(ms: Int) -> Int { ms.ceil_div(ms_per_hour / 100) }
 
 // Returns the width of each column of a table, with the two spaces that come between columns.
-inline fn widths_of<n>(rows: [[Int; n]]) -> [Size; n] {
+inline fn widths_of<n>(titles: [Str], rows: [[Int; n]]) -> [Size; n] {
   var most = [0; n], widths: [Size; n] = [0; n]
   for row in rows {
     for column in 0..n { most[column] = max(most[column], row[column]) }
@@ -93,18 +98,43 @@ inline fn widths_of<n>(rows: [[Int; n]]) -> [Size; n] {
 
   for column in 0..n {
     gap = if column == 0 { 0 } else { 2 }
-    widths[column] = gap + max(headings[column].size, width_of(most[column], places[column]))
+    widths[column] = gap + max(titles[column].size, width_of(most[column], places[column]))
   }
 
   widths
 }
 
-inline fn add_headings<n>(edit out: Page, widths: [Size; n]) {
-  for column in 0..n { out.add_padded(headings[column], widths[column]) }
+inline fn add_headings<n>(edit out: Page, titles: [Str], widths: [Size; n]) {
+  for column in 0..n { out.add_padded(titles[column], widths[column]) }
 }
 
 inline fn add_row<n>(edit out: Page, row: [Int; n], widths: [Size; n]) {
   for column in 0..n { out.add_number(row[column], places[column], widths[column]) }
+}
+
+// Puts the rows in trail order, and adds them under their headings.
+inline fn add_table<n>(edit out: Page, titles: [Str], edit rows: [[Int; n]]) {
+  rows.sort_by(row => row[1])
+  widths = widths_of(titles, rows)
+  add_headings(edit out, titles, widths)
+  out.add("\n")
+  for row in rows {
+    add_row(edit out, row, widths)
+    out.add("\n")
+  }
+}
+
+// Ends the title of a day's work.
+inline fn add_times(edit out: Page, walk: Int, repair: Int) {
+  out.add(": ")
+  out.add_number(hundredths_of_hours(walk + repair), 2)
+  out.add(" h, of which ")
+  out.add_number(hundredths_of_hours(walk), 2)
+  out.add(" h is walking\n")
+}
+
+fn place_name(name: Str, at: Int) -> Text {
+  "{printf.replace_control_chars(name)} at {meters(at)} m"
 }
 
 // How a trailhead is named in a trip's title, and at the end of a table's row.
@@ -128,7 +158,7 @@ fn oversized_cells(plan: Plan, alone: Oversized) -> [Int; 10] {
 
 pub fn WorkList.new(take plan: Plan) -> WorkList {
   names = plan.trailheads.map(trailhead => Names {
-    in_title: ", from {printf.replace_control_chars(trailhead.name)} at {meters(trailhead.at)} m: ",
+    in_title: ", from {place_name(trailhead.name, trailhead.at)}",
     in_table: copy unicode.format_table([["x", trailhead.name]], [])[1..],
   })
 
@@ -138,7 +168,7 @@ pub fn WorkList.new(take plan: Plan) -> WorkList {
     for column in 0..10 { most[column] = max(most[column], row[column]) }
   }
 
-  WorkList { plan, names, oversized_widths: widths_of([most]) }
+  WorkList { plan, names, oversized_widths: widths_of(headings, [most]) }
 }
 
 // The first part has the summary, so it's there even if there are no trips.
@@ -166,6 +196,27 @@ fn summary(plan: Plan) -> Text {
     + "and {meters(planned_cm)} of {meters(worn_cm)} m of worn tread.\n"
 }
 
+// Ends a camping trip's title, and adds its days.
+fn add_stay(edit out: Page, plan: Plan, stay: Stay) {
+  camp = plan.camps[stay.camp]
+  out.add(", camping at {place_name(camp.name, camp.at)}: {stay.days.size} days\n")
+  for index, day in stay.days {
+    out.add("Day ")
+    out.add_number(index + 1, 0)
+    add_times(edit out, day.walk, day.repair)
+    if day.parts.is_empty() { continue }
+
+    var rows = day.parts.map(part => {
+      var row = [0; day_columns]
+      row[..stretch_columns].copy_from(job_cells(plan, part.job))
+      row[stretch_columns] = part.worn_cm
+      row
+    })
+
+    add_table(edit out, day_headings, edit rows)
+  }
+}
+
 fn WorkList.trips_text(self, span: Span) -> List<u8> {
   var out = Page(trip_bytes * (span.to - span.from)), rows = List<[Int; stretch_columns]>()
   if span.from == 0 { out.add(summary(@plan)) }
@@ -178,21 +229,15 @@ fn WorkList.trips_text(self, span: Span) -> List<u8> {
     out.add("\nTrip ")
     out.add_number(index + 1, 0)
     out.add(@names[trip.base].in_title)
-    out.add_number(hundredths_of_hours(trip.walk + trip.repair), 2)
-    out.add(" h, of which ")
-    out.add_number(hundredths_of_hours(trip.walk), 2)
-    out.add(" h is walking\n")
+    if trip.stay is some(stay) {
+      add_stay(edit out, @plan, stay)
+      continue
+    }
 
+    add_times(edit out, trip.walk, trip.repair)
     rows.clear()
     for job in trip.jobs { rows.push(job_cells(@plan, job)) }
-    rows.sort_by(row => row[1])
-    widths = widths_of(rows)
-    add_headings(edit out, widths)
-    out.add("\n")
-    for row in rows {
-      add_row(edit out, row, widths)
-      out.add("\n")
-    }
+    add_table(edit out, headings, edit rows)
   }
 
   out.finish()
@@ -202,7 +247,7 @@ fn WorkList.oversized_text(self, span: Span) -> List<u8> {
   var out = Page(2 * row_bytes * (span.to - span.from))
   if span.from == 0 {
     out.add("\nPassed over, since each is too much for one trip:\n")
-    add_headings(edit out, @oversized_widths)
+    add_headings(edit out, headings, @oversized_widths)
     out.add("  trailhead\n")
   }
 

@@ -1,6 +1,6 @@
 import random
 import ./crew { Crew, Hundredths }
-import ./places { Trailhead }
+import ./places { Camp, Trailhead }
 import ./plain_report
 import ./samples { any_place, measured, rough_trail }
 import ./tread { Thresholds }
@@ -29,7 +29,13 @@ test "matches the plain version" (seed: u32) {
     approach_minutes: u32(rng.below(30)),
   })
 
-  trail = measured(measurements, drains, usual, trailheads.map(trailhead => trailhead.at))
+  camps = List.filled_by(rng.below(4), _ => Camp {
+    name: odd_names[rng.below(odd_names.size)],
+    at: any_place(edit rng, measurements),
+  })
+
+  stops = trailheads.map(trailhead => trailhead.at) + camps.map(camp => camp.at)
+  trail = measured(measurements, drains, usual, stops)
   part_bytes = 1 + rng.below(1000)
   ranking = Ranking(trail)
   expect ranking.parts(part_bytes).flat_map(part => ranking.text(part)).utf8()
@@ -43,7 +49,7 @@ test "matches the plain version" (seed: u32) {
     setup_minutes: 10,
   }
 
-  list = WorkList(plan.make(trail, trailheads, crew, 1 + rng.below(12)))
+  list = WorkList(plan.make(trail, trailheads, crew, 1 + rng.below(12), camps, 2 + rng.below(13)))
   expect list.parts(part_bytes).flat_map(part => list.text(part)).utf8()
     == plain_report.work_list(list.plan)
 }
