@@ -5,10 +5,11 @@ import io
 import system
 import ./crew { ClimbRate, Crew, Hours, RepairRate, WalkSpeed }
 import ./fast_drains
-import ./places { Trailhead }
+import ./places { Camp, Trailhead }
 import ./plan
 import ./profile { Gauge, Profile }
 import ./report { Ranking, WorkList }
+import ./sharing { DayCount }
 import ./stretches
 import ./survey { Distance }
 import ./survey_file { Survey }
@@ -29,12 +30,14 @@ type Command =
 
 data PlanOptions {
   trips: TripCount = 10,    // plan at most this many trips
-  hours: Hours = 8,         // the most that a trip may take, there and back
+  hours: Hours = 8,         // the most that a day may take, with all of its walking
   walk: WalkSpeed = 4,      // the crew's speed on the level
   climb: ClimbRate = 400,   // the climb that adds an hour to a walk
   repair: RepairRate = 50,  // the worn tread that the crew repairs in an hour
   setup: u16 = 10,          // the time to unpack and pack up at each stretch
-}
+  camps: cli.File?,         // camp at these places for the stretches that a day trip can't do
+  days: DayCount?,          // the most that a camping trip lasts, which is 5 by default
+} where days is none or camps is not none, "--days needs --camps"
 
 type TripCount = u32 where it >= 1
 
@@ -50,7 +53,8 @@ PlanOptions is cli.Cli {
   walk as "--walk KMH",
   climb as "--climb METERS",
   repair as "--repair METERS",
-  setup as "--setup MINUTES"
+  setup as "--setup MINUTES",
+  camps as "--camps FILE"
 }
 
 // Nothing is printed until all of the files have been read and accepted.
@@ -106,18 +110,29 @@ fn read_trailheads(file: cli.File) -> List<Trailhead> {
   found
 }
 
+fn read_camps(file: cli.File) -> List<Camp> {
+  claim if succeeds {
+    any places.read_camps(_) returned listed { listed == result }
+  }
+
+  text = read_text(file)
+  places.read_camps(text) catch e { fail BadInput { message: "{file}: {e}" } }
+}
+
 fn check_on_trail(file: cli.File, found: [Int], trail: Profile) {
   places.check_on_trail(found, trail) catch e { fail BadInput { message: "{file}: {e}" } }
 }
 
 // Measuring the survey takes the places from the other files. But when several files are bad, the
 // one to blame is the first on the command line, so their problems wait until it's been measured.
+// The camps are blamed last.
 fn read_trail(
   survey: cli.FileOrDash,
   drains_file: cli.File,
   trailheads_file: cli.File?,
+  camps_file: cli.File?,
   thresholds: Thresholds,
-) -> (Profile, List<Trailhead>) {
+) -> (Profile, List<Trailhead>, List<Camp>) {
   claim if succeeds { result.0.gauge.thresholds == thresholds }
 
   claim if succeeds {
@@ -139,21 +154,31 @@ fn read_trail(
     any read_trailheads(file) returned found { identical(file, named) and found == result.1 }
   }
 
+  claim if succeeds { places.are_camps_marked(result.2, result.0) }
+
+  claim if succeeds and camps_file is some(named) {
+    any read_camps(file) returned found { identical(file, named) and found == result.2 }
+  }
+
   opened = open_survey(survey)
-  var drains = List<Int>(), trailheads = List<Trailhead>(), problem: BadInput? = none
+  var drains = List<Int>(), trailheads = List<Trailhead>(), camps = List<Camp>()
+  var problem: BadInput? = none
   {
     drains = read_drains(drains_file)
     if trailheads_file is some(file) { trailheads = read_trailheads(file) }
+    if camps_file is some(file) { camps = read_camps(file) }
   } catch e {
     problem = e
   }
 
-  stops = trailheads.map(trailhead => trailhead.at)
-  trail = measure(survey, opened, Gauge(drains, stops, thresholds))
+  // A file that was refused, or never reached, has no places to check.
+  (starts, tents) = (trailheads.map(trailhead => trailhead.at), camps.map(camp => camp.at))
+  trail = measure(survey, opened, Gauge(drains, starts + tents, thresholds))
   check_on_trail(drains_file, drains, trail)
+  if trailheads_file is some(file) { check_on_trail(file, starts, trail) }
   if problem is some(e) { fail e }
-  if trailheads_file is some(file) { check_on_trail(file, stops, trail) }
-  (trail, trailheads)
+  if camps_file is some(file) { check_on_trail(file, tents, trail) }
+  (trail, trailheads, camps)
 }
 
 // About how much of a report is made and written at a time.
@@ -175,12 +200,13 @@ fn run(options: Options) {
 
   match options.command {
     :rank(survey, drains) => {
-      (trail, _) = read_trail(survey, drains, none, thresholds)
+      (trail, _, _) = read_trail(survey, drains, none, none, thresholds)
       ranking = Ranking(trail)
       print(ranking.parts(part_bytes), part => ranking.text(part))
     }
     :plan(survey, drains, trailheads_file, given) => {
-      (trail, trailheads) = read_trail(survey, drains, trailheads_file, thresholds)
+      (trail, trailheads, camps) =
+        read_trail(survey, drains, trailheads_file, given.camps, thresholds)
       crew = Crew {
         hours: given.hours,
         walk_speed: given.walk,
@@ -189,7 +215,8 @@ fn run(options: Options) {
         setup_minutes: given.setup,
       }
 
-      work_list = WorkList(plan.make(trail, trailheads, crew, given.trips))
+      days = given.days else sharing.usual_days
+      work_list = WorkList(plan.make(trail, trailheads, crew, given.trips, camps, days))
       print(work_list.parts(part_bytes), part => work_list.text(part))
     }
   }
