@@ -42,3 +42,4 @@ write("drains.csv", "distance_m,kind",
       (f"{place()},{rng.choice(['water bar', 'dip', 'culvert'])}\n" for _ in range(ROWS // 170)))
 write("trailheads.csv", "name,distance_m,approach_min",
       (f"Trailhead {number},{place()},{rng.randrange(45)}\n" for number in range(400)))
+write("camps.csv", "name,distance_m", (f"Camp {number},{place()}\n" for number in range(500)))

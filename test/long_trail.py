@@ -128,6 +128,51 @@ def check_plan(rows, grades, ranked):
         assert hours - 1e-9 <= float(printed) <= min(8, hours + 0.011), trip
         listed += [row[0] for row in work]
     assert sorted(listed) == [rank for rank, row in enumerate(ranked, 1) if row[6] > 0]
+    check_camping(heads, climb_to, rows[-1][0], ranked)
+
+
+def check_camping(heads, climb_to, far_end, ranked):
+    """Plans the whole trail with 500 camps, and times each camping day again."""
+    picker = random.Random(2)
+    camps = [picker.randrange(far_end) for _ in range(500)]
+    write("camps", "name,distance_m", (f"{name},{at / 100}" for name, at in enumerate(camps)))
+    output = run("plan", "survey", "drains", "heads", "--trips", "1000000", "--camps", "camps",
+                 "--repair", "10", "--days", "6").stdout
+    _, *trips, passed_over = output.split("\n\n")
+    listed = [int(line.split()[0]) for line in passed_over.splitlines()[2:]]
+    shared = 0
+    for trip in trips:
+        title, *days = trip.split("\nDay ")
+        if not days:
+            listed += [int(line.split()[0]) for line in trip.splitlines()[2:]]
+            continue
+        head, camp, count = map(int, re.fullmatch(
+            r"Trip \d+, from (\d+) at .* m, camping at (\d+) at .* m: (\d+) days", title).groups())
+        (vehicle, minutes), tent, parts = heads[head], camps[camp], {}
+        assert 2 <= count == len(days) <= 6, trip
+        for number, day in enumerate(days, 1):
+            times, *lines = day.splitlines()
+            work = [units(line.split()) for line in lines[1:]]
+            is_travel = number in (1, count)
+            other = vehicle if is_travel else tent
+            covered = [tent, other] + [at for row in work for at in row[1:3]]
+            low, high = min(covered), max(covered)
+            hours = ((minutes * is_travel + 10 * len(work)) / 60
+                     + (2 * (high - low) - abs(tent - other)) / 400_000
+                     + (climb_to(high) - climb_to(low)) / 400_000
+                     + sum(row[8] for row in work) / 1000)
+            printed = float(re.match(rf"{number}: (\S+) h", times).group(1))
+            assert hours - 1e-9 <= printed <= min(8, hours + 0.011), trip
+            assert (work or is_travel) and len({row[0] for row in work}) == len(work), trip
+            for row in work:
+                assert ranked[row[0] - 1] == row[1:8], trip
+                parts.setdefault(row[0], []).append(row[8])
+        for rank, worn in parts.items():
+            assert sum(worn) == ranked[rank - 1][6] and (len(worn) == 1 or rank == min(parts)), trip
+            shared += len(worn) > 1
+        listed += parts
+    assert shared > 100
+    assert sorted(listed) == [rank for rank, row in enumerate(ranked, 1) if row[6] > 0]
 
 
 def check_close_spacing():
