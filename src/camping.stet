@@ -93,8 +93,8 @@ pub fn Camping.choose(self, job: Size) -> Choice? {
     if best is some(found) and (best_walk, found.site.camp) <= (walk, site.camp) { continue }
     room = Room {
       days: @inputs.days,
-      travel_cm: crew.room_cm(crew.limit_ms() - @inputs.walk_ms(@inputs.widened(site.travel, job))),
-      in_camp_cm: crew.room_cm(crew.limit_ms() - walk),
+      travel_cm: crew.room_cm(@inputs.walk_ms(@inputs.widened(site.travel, job))),
+      in_camp_cm: crew.room_cm(walk),
     }
 
     if sharing.shares(repair.worn_cm, room) is some(shares) {

@@ -48,6 +48,29 @@ pub spec fn Crew.working_time(self, worn_cm: Int) -> Int {
 
 pub spec fn Crew.has_time_for(self, ms: Int) -> Bool { 100 * ms <= @hours.units * 3_600_000 }
 
+// How far the crew could walk in a day, one way and on the level.
+pub spec fn Crew.reach(self) -> Int {
+  opaque
+
+  claim result > 0
+
+  10 * @hours.units * @walk_speed.units
+}
+
+// The most worn tread of one stretch that fits in a day with this much walking.
+pub spec fn Crew.room(self, walk: Int) -> Int {
+  opaque
+
+  claim result >= 0 and not @has_time_for(walk + @working_time(result + 1))
+  claim result == 0 or @has_time_for(walk + @working_time(result))
+
+  spare = @hours.units * 36_000 - walk - Int(@setup_minutes) * 60_000
+  most = max(spare, 0) * (@repair_rate * 100) / 3_600_000
+  proof time_is_within(most, @repair_rate * 100, spare)
+  proof time_is_within(most + 1, @repair_rate * 100, spare)
+  most
+}
+
 // The most that rounding up adds to a walk, when it's timed in two legs.
 pub spec fn Crew.rounding_ms(self) -> Int {
   opaque
@@ -63,8 +86,11 @@ pub fn Crew.limit_ms(self) -> Size {
   @hours.units * ms_per_hour / 100
 }
 
-// How far the crew could walk in a day, one way and on the level.
-pub fn Crew.reach_cm(self) -> Int { 10 * @hours.units * @walk_speed.units }
+pub fn Crew.reach_cm(self) -> Int {
+  claim result == @reach()
+
+  10 * @hours.units * @walk_speed.units
+}
 
 pub inline fn Crew.walk_ms(self, walked_cm: Int, climb: Int) -> Int {
   claim result == @time_on_foot(walked_cm, climb)
@@ -86,9 +112,11 @@ pub fn Crew.repair_ms(self, worn_cm: Int) -> Size {
   Int(@setup_minutes) * ms_per_minute + time_ms(worn_cm, 100 * @repair_rate)
 }
 
-// The most worn tread that the crew can repair at one stretch in this time, after its setup.
-pub fn Crew.room_cm(self, ms: Int) -> Size {
-  max(ms - Int(@setup_minutes) * ms_per_minute, 0) * 100 * @repair_rate / ms_per_hour
+pub fn Crew.room_cm(self, walk_ms: Int) -> Size {
+  claim result == @room(walk_ms)
+
+  spare = @limit_ms() - walk_ms - Int(@setup_minutes) * ms_per_minute
+  max(spare, 0) * (100 * @repair_rate) / ms_per_hour
 }
 
 inline fn time_ms(amount: Int, per_hour: Int) -> Int {

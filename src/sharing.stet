@@ -13,8 +13,36 @@ pub fn Room.on(self, day: Int) -> Size {
   if day == 0 or day == @days - 1 { @travel_cm } else { @in_camp_cm }
 }
 
+// Whether some day has room for all that the days before it leave, if each of those repairs the
+// whole meters that it has room for.
+pub spec fn can_finish(worn_cm: Int, days: Int, travel_cm: Int, in_camp_cm: Int) -> Bool {
+  opaque
+
+  claim if result and worn_cm > 0 { travel_cm > 0 or in_camp_cm > 0 }
+
+  any last in 0..days {
+    worn_cm - done_before(last, days, travel_cm, in_camp_cm)
+      <= room_on(last, days, travel_cm, in_camp_cm)
+  }
+}
+
+spec fn room_on(day: Int, days: Int, travel_cm: Int, in_camp_cm: Int) -> Int {
+  if 0 < day < days - 1 { in_camp_cm } else { travel_cm }
+}
+
+spec fn done_before(end: Int, days: Int, travel_cm: Int, in_camp_cm: Int) -> Int {
+  range_list(0, end).sum(day => room_on(day, days, travel_cm, in_camp_cm) / 100 * 100)
+}
+
 // Returns the worn tread that each day repairs, or none if the days can't finish it.
 pub fn shares(worn_cm: Size, room: Room) -> List<Size>? {
+  claim (result is not none) == can_finish(worn_cm, room.days, room.travel_cm, room.in_camp_cm)
+  claim if result is some(found) {
+    found.size == room.days
+      and found.sum() == worn_cm
+      and every day, share in found { share <= room.on(day) }
+  }
+
   var parts = List<Size>.filled(room.days, 0)
   for day in 0..room.days {
     if worn_cm <= room.on(day) {
@@ -24,7 +52,20 @@ pub fn shares(worn_cm: Size, room: Room) -> List<Size>? {
   }
 
   var left = worn_cm
+  spec days = room.days
+  spec travel = room.travel_cm
+  spec in_camp = room.in_camp_cm
   for day in 0..room.days {
+    invariant left == worn_cm - done_before(day, days, travel, in_camp)
+    invariant parts.sum() + left == worn_cm
+    invariant every i, share in parts {
+      share <= if i < day { room.on(i) } else { 0 }
+    }
+
+    invariant every i in 0..day {
+      worn_cm - done_before(i, days, travel, in_camp) > room_on(i, days, travel, in_camp)
+    }
+
     if left <= room.on(day) {
       parts[day] = left
       return parts
