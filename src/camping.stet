@@ -1,6 +1,9 @@
 // Plans a camping trip to a stretch. A time here is in milliseconds.
-import ./crew { Crew, ms_per_minute }
+part camping_rules, proofs/camping
+
+import ./crew { Crew, fits_in_room, ms_per_minute, no_room_out_of_reach }
 import ./places { Camp, Trailhead }
+import ./plain_count
 import ./profile { Mark, Profile }
 import ./sharing { DayCount, Room }
 import ./stretches { Repair }
@@ -15,6 +18,15 @@ pub data Inputs {
   days: DayCount,
 }
 
+pub spec fn Inputs.is_right(self) -> Bool {
+  places.are_marked(@trailheads, @trail)
+    and places.are_camps_marked(@camps, @trail)
+    and every repair in @repairs {
+      stretches.is_worn(@trail, repair.stretch)
+        and repair.worn_cm == stretches.count(@trail, repair.stretch, :worn)
+    }
+}
+
 // The tread that a day covers. `one_way_cm` of it lies between the day's start and its end.
 pub data Route { from: Mark, to: Mark, one_way_cm: Int, approach: Int }
 
@@ -25,6 +37,13 @@ inline fn Route.between(start: Mark, end: Mark, approach: Int) -> Route {
 
 // Returns the route that also covers the whole of a job's stretch.
 inline fn Inputs.widened(self, route: Route, job: Size) -> Route {
+  claim job < @repairs.size and @repairs[job].stretch < @trail.cuts.size - 1
+  claim result.from.at == min(route.from.at, @trail.cuts[@repairs[job].stretch].at)
+  claim result.to.at == max(route.to.at, @trail.cuts[Int(@repairs[job].stretch) + 1].at)
+  claim every ends: Ends {
+    if @is_route(route, ends) { @is_route(result, ends) }
+  }
+
   stretch = Int(@repairs[job].stretch)
   (from, to) = (@trail.cuts[stretch], @trail.cuts[stretch + 1])
   Route {
@@ -35,6 +54,10 @@ inline fn Inputs.widened(self, route: Route, job: Size) -> Route {
 }
 
 inline fn Inputs.walk_ms(self, route: Route) -> Int {
+  claim every ends: Ends {
+    if @is_route(route, ends) { result == @walk(ends, route.from.at, route.to.at) }
+  }
+
   walked_cm = 2 * (Int(route.to.at) - route.from.at) - route.one_way_cm
   route.approach + @crew.walk_ms(walked_cm, @trail.between(route.from, route.to).climb)
 }
@@ -45,13 +68,35 @@ pub data Site { camp: Size, trailhead: Size, travel: Route, in_camp: Route }
 
 // Returns none if the walk in is too long. `starts` has each trailhead's mark.
 fn Inputs.site_at(self, camp: Size, starts: [Mark]) -> Site? {
+  proved require @is_right(), camp < @camps.size, starts.size == @trailheads.size
+  proved require every i, start in starts { @trail.owns(start) and start.at == @trailheads[i].at }
+  claim if result is some(site) {
+    site.camp == camp and @is_site(site)
+  } else {
+    every trailhead in 0..@trailheads.size { not @is_way_in(trailhead, camp) }
+  }
+
   tent = @trail.mark_at(@camps[camp].at)
   in_camp = Route.between(tent, tent, 0)
   var best: Site? = none, to_beat: Int = @crew.limit_ms() + 1
   for trailhead, start in starts {
+    invariant every i in 0..trailhead { to_beat <= @walk_in(@trailheads[i], @camps[camp]) }
+    invariant if best is some(site) {
+      site.camp == camp
+        and site.trailhead < trailhead
+        and site.in_camp == in_camp
+        and @is_direct(site.travel, travel_ends(@trailheads[site.trailhead], @camps[camp]))
+        and to_beat == @walk_in(@trailheads[site.trailhead], @camps[camp])
+        and @crew.has_time_for(to_beat)
+        and every i in 0..site.trailhead { to_beat < @walk_in(@trailheads[i], @camps[camp]) }
+    } else {
+      @crew.has_time_for(to_beat - 1) and not @crew.has_time_for(to_beat)
+    }
+
     approach = ms_per_minute * Int(@trailheads[trailhead].approach_minutes)
     travel = Route.between(start, tent, approach)
     walk = @walk_ms(travel)
+    prove @is_direct(travel, travel_ends(@trailheads[trailhead], @camps[camp]))
     if walk < to_beat {
       (best, to_beat) = (Site { camp, trailhead, travel, in_camp }, walk)
     }
@@ -62,11 +107,22 @@ fn Inputs.site_at(self, camp: Size, starts: [Mark]) -> Site? {
 
 // The sites are in trail order.
 pub type Camping { pub readonly inputs: Inputs, sites: List<Site> }
+  claim @inputs.is_right() and every site in @sites { @inputs.is_site(site) }
+  claim every j in 0..@sites.size {
+    every i in 0..j { @sites[i].in_camp.from.at <= @sites[j].in_camp.from.at }
+  }
+  // No camp that can be used is left out.
+  claim @inputs.has_sites(@sites, @inputs.camps.size)
 
 pub fn Camping.new(inputs: Inputs) -> Camping {
+  proved require inputs.is_right()
+  claim result.inputs == inputs
+
   starts = inputs.trailheads.map(trailhead => inputs.trail.mark_at(trailhead.at))
   var sites = List<Site>()
   for camp in 0..inputs.camps.size {
+    invariant inputs.has_sites(sites, camp) and every site in sites { inputs.is_site(site) }
+
     if inputs.site_at(camp, starts) is some(site) { sites.push(site) }
   }
 
@@ -80,6 +136,12 @@ pub data Choice { site: Site, shares: List<Size> }
 // Of the sites from which a job can be finished, returns the one with the quickest walk over it and
 // back.
 pub fn Camping.choose(self, job: Size) -> Choice? {
+  claim if result is some(choice) {
+    @inputs.is_choice(choice, job)
+  } else {
+    not @inputs.could_camp_for(@inputs.stretch_number(job))
+  }
+
   (crew, repair) = (@inputs.crew, @inputs.repairs[job])
   stretch = stretches.at(@inputs.trail, repair.stretch)
   (low, high) = (stretch.to - crew.reach_cm(), stretch.from + crew.reach_cm())
@@ -88,6 +150,13 @@ pub fn Camping.choose(self, job: Size) -> Choice? {
 
   var best: Choice? = none, best_walk = 0
   for at in first..end {
+    invariant if best is some(found) { @inputs.is_choice(found, job) }
+    invariant if best is none {
+      every i in first..at {
+        not @inputs.could_finish(@sites[i].trailhead, @sites[i].camp, repair.stretch)
+      }
+    }
+
     site = @sites[at]
     walk = @inputs.walk_ms(@inputs.widened(site.in_camp, job))
     if best is some(found) and (best_walk, found.site.camp) <= (walk, site.camp) { continue }
@@ -97,9 +166,23 @@ pub fn Camping.choose(self, job: Size) -> Choice? {
       in_camp_cm: crew.room_cm(walk),
     }
 
+    spec tent = @inputs.camps[site.camp]
+    spec way = travel_ends(@inputs.trailheads[site.trailhead], tent)
+    prove room.travel_cm == crew.room(@inputs.walk_over(way, repair.stretch))
+    prove room.in_camp_cm == crew.room(@inputs.walk_over(camp_ends(tent), repair.stretch))
     if sharing.shares(repair.worn_cm, room) is some(shares) {
       (best, best_walk) = (Choice { site, shares }, walk)
     }
+  }
+
+  proof if best is none {
+    prove every i, site in @sites {
+      not @inputs.could_finish(site.trailhead, site.camp, repair.stretch)
+    } by {
+      is_out_of_reach(@inputs, site.trailhead, site.camp, repair.stretch)
+    }
+
+    no_site_will_do(@inputs, @sites, repair.stretch)
   }
 
   best
@@ -118,6 +201,13 @@ fn Inputs.idle_day(self, route: Route) -> Day {
 }
 
 fn Inputs.add(self, edit day: Day, part: Part) {
+  claim day.parts == old day.parts + [part]
+  claim every ends: Ends {
+    if @is_day(old day, ends) and @has_room(old day, ends, part.job, part.worn_cm) {
+      @is_day(day, ends)
+    }
+  }
+
   day.route = @widened(day.route, part.job)
   day.walk = @walk_ms(day.route)
   day.repair += @crew.repair_ms(part.worn_cm)
@@ -126,6 +216,12 @@ fn Inputs.add(self, edit day: Day, part: Part) {
 
 // Returns the earliest day that has room for the whole of a job.
 inline fn Inputs.day_with_room(self, days: [Day], job: Size) -> Size? {
+  claim if result is some(at) and @is_right() {
+    at < days.size and every ends: Ends {
+      if @is_day(days[at], ends) { @has_room(days[at], ends, job, @worn_cm(job)) }
+    }
+  }
+
   spare = @crew.limit_ms() - @crew.repair_ms(@repairs[job].worn_cm)
   for at, day in days {
     // A walk only grows, so most days are ruled out without timing it again.
@@ -154,11 +250,29 @@ pub fn Inputs.jobs_in_reach(self, site: Site) -> List<Size> {
 
 // Returns all of a trip's days, with just their shares of its first job.
 fn Inputs.first_days(self, job: Size, choice: Choice) -> List<Day> {
+  proved require @is_choice(choice, job)
+  claim result.size == @days and @are_days(result, choice.site, @days)
+  claim @are_finished([job], result)
+
   var days = List<Day>()
   for at, share in choice.shares {
+    invariant days.size == at and @are_days(days, choice.site, @days)
+    invariant every day in days { @keeps_to(day, [job]) }
+    invariant days.sum(day => day.repaired(job)) == choice.shares[..at].sum()
+
     is_travel = at == 0 or at == @days - 1
     var day = @idle_day(if is_travel { choice.site.travel } else { choice.site.in_camp })
+    spec ends = ends_on(at, @days, @trailheads[choice.site.trailhead], @camps[choice.site.camp])
+    prove @is_direct(day.route, ends)
+    proof if share > 0 {
+      fits_in_room(@crew, @walk_over(ends, @stretch_number(job)), share)
+    }
+
+    proof idle_day_fits(self, choice.site.trailhead, choice.site.camp)
+    prove @is_day(day, ends)
     if share > 0 { @add(edit day, Part { job, worn_cm: share }) }
+    prove @is_day(day, ends)
+    prove @keeps_to(day, [job]) and day.repaired(job) == share
     days.push(day)
   }
 
@@ -174,17 +288,38 @@ pub fn Inputs.lay_out(
   candidates: [Size],
   edit is_taken: [Bool],
 ) -> (Stay, List<Size>) {
+  proved require @is_right(), @is_choice(choice, first), is_taken.get(first) == false
+  claim @is_within_hours(choice.site.trailhead, result.0) and @are_finished(result.1, result.0.days)
+  claim result.1.size > 0 and result.1[0] == first
+  claim every job in 0..is_taken.size {
+    Int(is_taken[job]) == Int((old is_taken)[job]) + result.1.count(each => each == job)
+  }
+
   var days = @first_days(first, choice), jobs: List<Size> = [first]
   is_taken[first] = true
   for job in candidates {
+    invariant days.size == @days and @are_days(days, choice.site, @days)
+    invariant jobs.size > 0 and jobs[0] == first and @are_finished(jobs, days)
+    invariant every each in 0..is_taken.size {
+      Int(is_taken[each]) == Int((old is_taken)[each]) + jobs.count(other => other == each)
+    }
+
     if is_taken[job] { continue }
     at = @day_with_room(days, job) else continue
+    spec before = days
+    spec ends = ends_on(at, @days, @trailheads[choice.site.trailhead], @camps[choice.site.camp])
+    prove @is_day(days[at], ends) and @has_room(days[at], ends, job, @worn_cm(job))
     @add(edit days[at], Part { job, worn_cm: @repairs[job].worn_cm })
+    prove @is_day(days[at], ends)
+    proof job_is_added(self, jobs, before, days, at, Part { job, worn_cm: @repairs[job].worn_cm })
     jobs.push(job)
     is_taken[job] = true
   }
 
   for at in reverse 1..days.size - 1 {
+    invariant 2 <= days.size <= @days and at < days.size
+    invariant @are_days(days, choice.site, days.size) and @are_finished(jobs, days)
+
     if days[at].parts.is_empty() { _ = days.remove(at) }
   }
 
