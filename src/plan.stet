@@ -202,8 +202,8 @@ pub fn make(
   days: DayCount = sharing.usual_days,
 ) -> Plan {
   require not trailheads.is_empty()
-  proved require places.are_marked(trailheads, trail)
-  claim result.trail == trail and result.trailheads == trailheads
+  proved require places.are_marked(trailheads, trail), places.are_camps_marked(camps, trail)
+  claim result.trail == trail and result.trailheads == trailheads and result.camps == camps
   claim are_repairs_of(result.repairs, trail)
 
   // No stretch is in two trips, or twice in one.
@@ -211,24 +211,40 @@ pub fn make(
     result.times_repaired(stretch, result.schedule.trips) <= 1
   }
 
-  // No trip takes longer than the crew's hours, including the walk back.
-  claim every trip in result.schedule.trips { result.is_within_hours(trip, crew) }
+  // No day takes longer than the crew's hours, and each trip is back at its vehicle in time.
+  claim every trip in result.schedule.trips {
+    if trip.stay is some(stay) {
+      result.inputs(crew, days).is_within_hours(trip.base, stay)
+    } else {
+      result.is_within_hours(trip, crew)
+    }
+  }
+
+  // The crew only camps for a stretch that a day can't do. It finishes each stretch of that trip,
+  // shares only the first among days, and has none twice in one day.
+  claim every trip in result.schedule.trips {
+    if trip.stay is some(stay) {
+      result.inputs(crew, days).are_finished(trip.jobs, stay.days)
+        and trip.jobs.size > 0
+        and not result.fits_a_day(result.stretch_number(trip.jobs[0]), crew)
+    }
+  }
 
   // A trip never starts from a lesser stretch while a worse one that could be repaired is waiting.
   claim every i, trip in result.schedule.trips {
-    result.is_in_turn(trip, result.schedule.trips[..i], crew)
+    result.is_in_turn(trip, result.schedule.trips[..i], crew, days)
   }
 
   // A stretch that could be repaired is only left out if the trips ran out.
   claim result.schedule.trips.size <= max_trips
   claim every stretch in 0..trail.cuts.size - 1 {
-    if result.could_repair(stretch, crew) and result.schedule.trips.size < max_trips {
+    if result.could_repair(stretch, crew, days) and result.schedule.trips.size < max_trips {
       result.times_repaired(stretch, result.schedule.trips) > 0
     }
   }
 
   claim every alone in result.schedule.oversized {
-    not result.could_repair(result.stretch_number(alone.job), crew)
+    not result.could_repair(result.stretch_number(alone.job), crew, days)
   }
 
   // A worn stretch is never passed over without a word.
@@ -246,23 +262,47 @@ pub fn make(
   worst_first = rank(edit repairs, ranking, trail)
   limit = crew.limit_ms()
   camping = Camping(Inputs { trail, repairs, trailheads, camps, crew, days })
+  spec offered = camping
   schedule = trips.schedule(jobs, worst_first, bases, limit, max_trips, camping)
   plan = Plan { trail, repairs, trailheads, camps, schedule }
 
   proof {
-    made = Made { plan, times: Timed { ..given, repairs: plan.repairs }, crew, limit }
-    all = plan.schedule.trips
-    prove every trip in all { plan.is_within_hours(trip, crew) } by {
-      trip_is_within_hours(made, trip)
+    made = Made {
+      plan,
+      times: Timed { ..given, repairs: plan.repairs },
+      crew,
+      limit,
+      days,
+      camping: offered,
     }
 
-    prove every i, trip in all { plan.is_in_turn(trip, all[..i], crew) } by {
+    all = plan.schedule.trips
+    prove made.is_right()
+    prove every trip in all {
+      if trip.stay is some(stay) {
+        plan.inputs(crew, days).is_within_hours(trip.base, stay)
+          and plan.inputs(crew, days).are_finished(trip.jobs, stay.days)
+          and trip.jobs.size > 0
+          and not plan.fits_a_day(plan.stretch_number(trip.jobs[0]), crew)
+      } else {
+        plan.is_within_hours(trip, crew)
+      }
+    } by {
+      prove trips.is_sound(trip, made.times.jobs, made.times.bases, limit, offered)
+      if trip.stay is none {
+        trip_is_within_hours(made, trip)
+      } else {
+        job_is_possible(made, trip.jobs[0])
+      }
+    }
+
+    prove every i, trip in all { plan.is_in_turn(trip, all[..i], crew, days) } by {
       trip_is_in_turn(made, trip, all[..i], worst_first)
     }
 
     prove every stretch in 0..plan.trail.cuts.size - 1 {
       plan.times_repaired(stretch, all) <= 1
-        and if plan.could_repair(stretch, crew) and all.size < max_trips {
+        and if plan.could_repair(stretch, crew, days) and all.size < max_trips {
           plan.times_repaired(stretch, all) > 0
         }
     } by {
@@ -270,7 +310,7 @@ pub fn make(
     }
 
     prove every alone in plan.schedule.oversized {
-      not plan.could_repair(plan.stretch_number(alone.job), crew)
+      not plan.could_repair(plan.stretch_number(alone.job), crew, days)
     } by {
       job_is_possible(made, alone.job)
     }

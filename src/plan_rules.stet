@@ -42,7 +42,7 @@ pub spec fn reach(trail: Profile, trailhead: Trailhead, first: Int, last: Int) -
   (min(trailhead.at, Int(trail.cuts[first].at)), max(trailhead.at, Int(trail.cuts[last + 1].at)))
 }
 
-// Whether a trip's times cover its work, and the walk from the vehicle over any two of its
+// Whether a day trip's times cover its work, and the walk from the vehicle over any two of its
 // stretches and back, and are within the crew's hours.
 pub spec fn Plan.is_within_hours(self, trip: Trip, crew: Crew) -> Bool {
   trailhead = @trailheads.get(trip.base) else return false
@@ -59,8 +59,9 @@ pub spec fn Plan.is_within_hours(self, trip: Trip, crew: Crew) -> Bool {
     }
 }
 
-// Whether a stretch is worn, and a trip to it alone would fit even after its walk is rounded up.
-pub spec fn Plan.could_repair(self, stretch: Int, crew: Crew) -> Bool {
+// Whether a stretch is worn, and a day trip to it alone would fit even after its walk is rounded
+// up.
+pub spec fn Plan.fits_a_day(self, stretch: Int, crew: Crew) -> Bool {
   opaque
 
   stretches.is_worn(@trail, stretch) and any trailhead in @trailheads {
@@ -69,6 +70,15 @@ pub spec fn Plan.could_repair(self, stretch: Int, crew: Crew) -> Bool {
     work = crew.working_time(stretches.count(@trail, stretch, :worn))
     crew.has_time_for(approach_time(trailhead) + walk + work)
   }
+}
+
+pub spec fn Plan.inputs(self, crew: Crew, days: DayCount) -> Inputs {
+  Inputs { trail: @trail, repairs: @repairs, trailheads: @trailheads, camps: @camps, crew, days }
+}
+
+// Whether a day trip or a camping trip could finish a stretch.
+pub spec fn Plan.could_repair(self, stretch: Int, crew: Crew, days: DayCount) -> Bool {
+  @fits_a_day(stretch, crew) or @inputs(crew, days).could_camp_for(stretch)
 }
 
 // Whether a stretch's turn came before the trips ran out.
@@ -85,10 +95,10 @@ pub spec fn Plan.shows(self, stretch: Int) -> Bool {
 }
 
 // Whether earlier trips have each stretch that outranks this trip's first, and could be repaired.
-pub spec fn Plan.is_in_turn(self, trip: Trip, earlier: [Trip], crew: Crew) -> Bool {
+pub spec fn Plan.is_in_turn(self, trip: Trip, earlier: [Trip], crew: Crew, days: DayCount) -> Bool {
   trip.jobs.size > 0 and every stretch in 0..@trail.cuts.size - 1 {
     if stretches.outranks(@trail, stretch, @stretch_number(trip.jobs[0]))
-        and @could_repair(stretch, crew) {
+        and @could_repair(stretch, crew, days) {
       @times_repaired(stretch, earlier) > 0
     }
   }

@@ -33,6 +33,25 @@ pub spec fn fits(trip: Trip, jobs: [Job], bases: [Base], limit: Int) -> Bool {
     }
 }
 
+// Whether a day trip fits, or a camping trip keeps its own rules, and is for a job that needs it.
+pub spec fn is_sound(
+  trip: Trip,
+  jobs: [Job],
+  bases: [Base],
+  limit: Int,
+  camping: Camping?,
+) -> Bool {
+  opaque
+
+  stay = trip.stay else return fits(trip, jobs, bases, limit)
+  camping is some(camps)
+    and camps.inputs.is_within_hours(trip.base, stay)
+    and camps.inputs.are_finished(trip.jobs, stay.days)
+    and trip.jobs.size > 0
+    and trip.jobs[0] < jobs.size
+    and not fits_a_day(jobs, trip.jobs[0], bases, limit)
+}
+
 pub spec fn visits(trip: Trip, job: Int) -> Int { trip.jobs.count(index => index == job) }
 
 pub spec fn repair_time(jobs: [Job], index: Int) -> Int { jobs.get(index)?.repair else 0 }
@@ -47,8 +66,19 @@ pub spec fn Base.can_do(self, job: Job, limit: Int) -> Bool {
   tour(self, job, job) + job.repair <= limit
 }
 
-pub spec fn is_possible(jobs: [Job], index: Int, bases: [Base], limit: Int) -> Bool {
+pub spec fn fits_a_day(jobs: [Job], index: Int, bases: [Base], limit: Int) -> Bool {
   0 <= index < jobs.size and any base in bases { base.can_do(jobs[index], limit) }
+}
+
+pub spec fn is_possible(
+  jobs: [Job],
+  index: Int,
+  bases: [Base],
+  limit: Int,
+  camping: Camping?,
+) -> Bool {
+  fits_a_day(jobs, index, bases, limit)
+    or (camping is some(camps) and camps.inputs.could_camp_for(camps.inputs.stretch_number(index)))
 }
 
 pub spec fn is_planned(trips: [Trip], job: Int) -> Bool { trips.sum(trip => visits(trip, job)) > 0 }
@@ -60,11 +90,12 @@ pub spec fn are_served(
   jobs: [Job],
   bases: [Base],
   limit: Int,
+  camping: Camping?,
 ) -> Bool {
   opaque
 
   every index in waiting {
-    if is_possible(jobs, index, bases, limit) { is_planned(trips, index) }
+    if is_possible(jobs, index, bases, limit, camping) { is_planned(trips, index) }
   }
 }
 
@@ -77,12 +108,13 @@ pub spec fn is_in_turn(
   jobs: [Job],
   bases: [Base],
   limit: Int,
+  camping: Camping?,
 ) -> Bool {
   opaque
 
   trip.jobs.size > 0 and any turn in 0..urgent_first.size {
     urgent_first[turn] == trip.jobs[0]
-      and are_served(urgent_first[..turn], earlier, jobs, bases, limit)
+      and are_served(urgent_first[..turn], earlier, jobs, bases, limit, camping)
   }
 }
 
@@ -271,7 +303,7 @@ fn fill(
     index < jobs.size and bases[base].can_do(jobs[index], limit)
   }
 
-  claim fits(result, jobs, bases, limit)
+  claim result.stay is none and fits(result, jobs, bases, limit)
   claim every index in 0..is_taken.size {
     Int(is_taken[index]) == Int((old is_taken)[index]) + visits(result, index)
   }
@@ -326,6 +358,22 @@ fn camping_trip(
   edit near_camps: Map<Size, List<Size>>,
   edit is_taken: [Bool],
 ) -> Trip? {
+  spec inputs = camping.inputs
+
+  proved require is_taken.get(first) == false
+  claim if result is some(trip) {
+    trip.stay is some(stay)
+      and inputs.is_within_hours(trip.base, stay)
+      and inputs.are_finished(trip.jobs, stay.days)
+      and trip.jobs.size > 0
+      and trip.jobs[0] == first
+      and every index in 0..is_taken.size {
+        Int(is_taken[index]) == Int((old is_taken)[index]) + visits(trip, index)
+      }
+  } else {
+    is_taken == old is_taken and not inputs.could_camp_for(inputs.stretch_number(first))
+  }
+
   choice = try camping.choose(first)
   site = choice.site
   edit candidates = near_camps.get_or_insert_by(site.camp, () => camping.inputs.jobs_in_reach(site))
@@ -349,17 +397,18 @@ pub fn schedule(
   require not bases.is_empty(), jobs.is_sorted_by(job => job.from)
   require urgent_first.size == jobs.size, urgent_first.all(index => index < jobs.size)
   proved require has_each_once(urgent_first)
-  claim every trip in result.trips { fits(trip, jobs, bases, limit) }
+  claim every trip in result.trips { is_sound(trip, jobs, bases, limit, camping) }
   claim every job in 0..jobs.size { result.trips.sum(trip => visits(trip, job)) <= 1 }
   claim every i, trip in result.trips {
-    is_in_turn(trip, result.trips[..i], urgent_first, jobs, bases, limit)
+    is_in_turn(trip, result.trips[..i], urgent_first, jobs, bases, limit, camping)
   }
 
   // It only stops when the trips or the possible jobs have run out.
   claim result.trips.size <= max_trips
-  claim result.trips.size == max_trips or are_served(urgent_first, result.trips, jobs, bases, limit)
+  claim result.trips.size == max_trips
+    or are_served(urgent_first, result.trips, jobs, bases, limit, camping)
   claim every alone in result.oversized {
-    alone.job < jobs.size and not is_possible(jobs, alone.job, bases, limit)
+    alone.job < jobs.size and not is_possible(jobs, alone.job, bases, limit, camping)
   }
 
   claim drops_none(result, urgent_first, max_trips)
@@ -375,14 +424,14 @@ pub fn schedule(
     }
 
     invariant trips.size <= max_trips and is_taken.size == jobs.size
-    invariant every trip in trips { fits(trip, jobs, bases, limit) }
-    invariant are_served(urgent_first[..turn], trips, jobs, bases, limit)
+    invariant every trip in trips { is_sound(trip, jobs, bases, limit, camping) }
+    invariant are_served(urgent_first[..turn], trips, jobs, bases, limit, camping)
     invariant every i, trip in trips {
-      is_in_turn(trip, trips[..i], urgent_first, jobs, bases, limit)
+      is_in_turn(trip, trips[..i], urgent_first, jobs, bases, limit, camping)
     }
 
     invariant every alone in oversized {
-      alone.job < jobs.size and not is_possible(jobs, alone.job, bases, limit)
+      alone.job < jobs.size and not is_possible(jobs, alone.job, bases, limit, camping)
     }
 
     invariant are_shown(urgent_first[..turn], trips, oversized)
@@ -402,6 +451,8 @@ pub fn schedule(
       prove every other in 0..bases.size { not bases[other].can_do(job, limit) }
       if camping is some(camps)
           and camping_trip(camps, index, edit near_camps, edit is_taken) is some(trip) {
+        prove is_sound(trip, jobs, bases, limit, camping)
+        prove is_in_turn(trip, trips, urgent_first, jobs, bases, limit, camping)
         trips.push(trip)
         continue
       }
@@ -426,7 +477,8 @@ pub fn schedule(
       turn,
       was_taken,
     )
-    prove is_in_turn(trip, trips, urgent_first, jobs, bases, limit)
+    prove is_sound(trip, jobs, bases, limit, camping)
+    prove is_in_turn(trip, trips, urgent_first, jobs, bases, limit, camping)
     trips.push(trip)
   }
 

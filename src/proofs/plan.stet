@@ -193,7 +193,14 @@ spec fn Timed.is_right(self, trail: Profile, trailheads: [Trailhead], crew: Crew
 }
 
 // A plan, with what its scheduler was given.
-spec data Made { plan: Plan, times: Timed, crew: Crew, limit: Int }
+spec data Made {
+  plan: Plan,
+  times: Timed,
+  crew: Crew,
+  limit: Int,
+  days: DayCount,
+  camping: Camping,
+}
 
 spec fn Made.is_right(self) -> Bool {
   are_repairs_of(@plan.repairs, @plan.trail)
@@ -201,6 +208,7 @@ spec fn Made.is_right(self) -> Bool {
     and @times.is_right(@plan.trail, @plan.trailheads, @crew)
     and @crew.has_time_for(@limit)
     and not @crew.has_time_for(@limit + 1)
+    and @camping.inputs == @plan.inputs(@crew, @days)
 }
 
 // The scheduler's walk from a base over two jobs is the real one, give or take its rounding.
@@ -248,8 +256,12 @@ proof fn trip_is_within_hours(made: Made, trip: Trip) {
 
 proof fn job_is_possible(made: Made, job: Int) {
   require made.is_right(), 0 <= job < made.plan.repairs.size
-  claim if made.plan.could_repair(made.plan.stretch_number(job), made.crew) {
-    trips.is_possible(made.times.jobs, job, made.times.bases, made.limit)
+  claim if made.plan.fits_a_day(made.plan.stretch_number(job), made.crew) {
+    trips.fits_a_day(made.times.jobs, job, made.times.bases, made.limit)
+  }
+
+  claim if made.plan.could_repair(made.plan.stretch_number(job), made.crew, made.days) {
+    trips.is_possible(made.times.jobs, job, made.times.bases, made.limit, made.camping)
   }
 
   (plan, crew, stretch) = (made.plan, made.crew, made.plan.stretch_number(job))
@@ -270,11 +282,12 @@ proof fn stretch_is_one_job(made: Made, stretch: Int, among: [Trip]) {
 
   claim if plan.repairs.find_where(repair => repair.stretch == stretch) is some(job) {
     plan.times_repaired(stretch, among) == among.sum(trip => trips.visits(trip, job))
-      and if plan.could_repair(stretch, made.crew) {
-        trips.is_possible(made.times.jobs, job, made.times.bases, made.limit)
+      and if plan.could_repair(stretch, made.crew, made.days) {
+        trips.is_possible(made.times.jobs, job, made.times.bases, made.limit, made.camping)
       }
   } else {
-    plan.times_repaired(stretch, among) == 0 and not plan.could_repair(stretch, made.crew)
+    plan.times_repaired(stretch, among) == 0
+      and not plan.could_repair(stretch, made.crew, made.days)
   }
 
   if plan.repairs.find_where(repair => repair.stretch == stretch) is some(job) {
@@ -287,21 +300,22 @@ proof fn trip_is_in_turn(made: Made, trip: Trip, earlier: [Trip], worst_first: [
 
   require made.is_right(), is_worst_first(worst_first, plan.repairs, plan.trail)
   require trips.is_in_turn(
-    trip, earlier, worst_first, made.times.jobs, made.times.bases, made.limit,
+    trip, earlier, worst_first, made.times.jobs, made.times.bases, made.limit, made.camping,
   )
 
-  claim plan.is_in_turn(trip, earlier, made.crew)
+  claim plan.is_in_turn(trip, earlier, made.crew, made.days)
 
   first = plan.stretch_number(trip.jobs[0])
   prove every job, repair in plan.repairs {
     if stretches.outranks(plan.trail, repair.stretch, first)
-        and trips.is_possible(made.times.jobs, job, made.times.bases, made.limit) {
+        and trips.is_possible(made.times.jobs, job, made.times.bases, made.limit, made.camping) {
       trips.is_planned(earlier, job)
     }
   }
 
   prove every stretch in 0..plan.trail.cuts.size - 1 {
-    if stretches.outranks(plan.trail, stretch, first) and plan.could_repair(stretch, made.crew) {
+    if stretches.outranks(plan.trail, stretch, first)
+        and plan.could_repair(stretch, made.crew, made.days) {
       plan.times_repaired(stretch, earlier) > 0
     }
   } by {
