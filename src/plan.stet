@@ -49,15 +49,23 @@ pub inline fn Plan.stretch_of(self, job: Size) -> Stretch {
 // the place and the round trip of each so far.
 type Walk { stop: Mark, round_trip: Int = 0, passed: ProofOnly<List<(Int, Int)>> }
 
-inline fn Walk.add_leg(edit self, stop: Mark, trail: Profile, crew: Crew) {
-  proved require @is_right(trail, crew), @stop.at <= stop.at, is_stop(stop, trail)
-  claim @is_right(trail, crew) and @stop == stop
+inline fn Walk.add_leg(
+  edit self,
+  stop: Mark,
+  trail: Profile,
+  crew: Crew,
+  _trailheads: [Trailhead],
+) {
+  proved require @is_right(trail, _trailheads, crew),
+    @stop.at <= stop.at,
+    is_stop(stop, trail, _trailheads)
+  claim @is_right(trail, _trailheads, crew) and @stop == stop
   claim @passed == old @passed + [(Int(stop.at), @round_trip)]
 
   @round_trip += crew.round_trip_ms(stop.at - @stop.at, trail.between(@stop, stop).climb)
   @stop = stop
   @passed = proof_only(@passed + [(Int(stop.at), @round_trip)])
-  proof leg_is_added(old self, self, trail, crew)
+  proof leg_is_added(old self, self, trail, _trailheads, crew)
 }
 
 // Returns the round trip to a stop, and notes it in `bases` for each trailhead on the way. `ahead`
@@ -69,26 +77,30 @@ inline fn Walk.on_to(
   crew: Crew,
   edit ahead: List<(Int, Int)>,
   edit bases: [Base],
-  _trailheads: [Trailhead],
+  trailheads: [Trailhead],
 ) -> Int {
-  proved require @is_right(trail, crew), @stop.at <= stop.at, is_stop(stop, trail)
-  proved require @accounts_for(_trailheads, ahead, bases), places.are_marked(_trailheads, trail)
-  claim @is_right(trail, crew) and @accounts_for(_trailheads, ahead, bases) and @stop == stop
+  proved require @is_right(trail, trailheads, crew),
+    @stop.at <= stop.at,
+    is_stop(stop, trail, trailheads)
+  proved require @accounts_for(trailheads, ahead, bases), places.are_marked(trailheads, trail)
+  claim @is_right(trail, trailheads, crew)
+    and @accounts_for(trailheads, ahead, bases)
+    and @stop == stop
   claim @passed.has((Int(stop.at), result)) and every each in old @passed { @passed.has(each) }
   claim every each in ahead { each.0 > stop.at }
 
   while ahead.last() is some((place, base)) and place <= stop.at {
-    invariant @is_right(trail, crew)
-      and @accounts_for(_trailheads, ahead, bases)
+    invariant @is_right(trail, trailheads, crew)
+      and @accounts_for(trailheads, ahead, bases)
       and @stop.at <= stop.at
     invariant every each in old @passed { @passed.has(each) }
 
-    @add_leg(trail.mark_at(place), trail, crew)
+    @add_leg(trail.mark_at(place), trail, crew, trailheads)
     bases[base].at = @round_trip
     ahead.pop()
   }
 
-  @add_leg(stop, trail, crew)
+  @add_leg(stop, trail, crew, trailheads)
   @round_trip
 }
 
@@ -116,8 +128,8 @@ fn timed(trail: Profile, trailheads: [Trailhead], crew: Crew) -> Timed {
   ahead.sort_by_int(((at, _)) => -at)
 
   // A walk of no length takes no time.
-  proof walk_in_two_legs(trail, crew, walk.stop.at, walk.stop.at, walk.stop.at)
-  prove every cut in trail.cuts { is_stop(cut, trail) }
+  proof walk_in_two_legs(trail, trailheads, crew, walk.stop.at, walk.stop.at, walk.stop.at)
+  prove every cut in trail.cuts { is_stop(cut, trail, trailheads) }
   prove profile.are_in_order(trail.cuts, :rising)
 
   worn = stretches.worn(trail)
@@ -128,7 +140,7 @@ fn timed(trail: Profile, trailheads: [Trailhead], crew: Crew) -> Timed {
     invariant repairs.size == job and jobs.size == job
 
     // No trailhead is passed without being timed.
-    invariant walk.is_right(trail, crew) and walk.accounts_for(trailheads, ahead, bases)
+    invariant walk.is_right(trail, trailheads, crew) and walk.accounts_for(trailheads, ahead, bases)
     invariant walk.stop == trail.cuts[if job == 0 { 0 } else { Int(worn[job - 1]) + 1 }]
     invariant every i, each in jobs { is_job_of(each, worn[i], walk.passed, trail, crew) }
     invariant every i, repair in repairs {

@@ -16,13 +16,27 @@ pub spec fn round_trip(trail: Profile, crew: Crew, from: Int, to: Int) -> Int {
   crew.walking_time(to - from, trail.count(:climb, from, to))
 }
 
+// Whether a day trip's walk may be timed at this place. It never is at a camp alone.
+pub spec fn ends_a_leg(trail: Profile, trailheads: [Trailhead], place: Int) -> Bool {
+  opaque
+
+  profile.has_mark_at(trail.cuts, place) or any trailhead in trailheads { trailhead.at == place }
+}
+
 // The most that's added to that walk by rounding up at each drain and trailhead on the way.
-pub spec fn rounding(trail: Profile, crew: Crew, from: Int, to: Int) -> Int {
+pub spec fn rounding(
+  trail: Profile,
+  trailheads: [Trailhead],
+  crew: Crew,
+  from: Int,
+  to: Int,
+) -> Int {
   opaque
 
   claim result >= 0
 
-  range_list(from, to).sum(place => if trail.is_marked_at(place) { crew.rounding_ms() } else { 0 })
+  range_list(from, to)
+    .sum(place => if ends_a_leg(trail, trailheads, place) { crew.rounding_ms() } else { 0 })
 }
 
 pub spec fn Plan.stretch_number(self, job: Int) -> Int {
@@ -66,7 +80,7 @@ pub spec fn Plan.fits_a_day(self, stretch: Int, crew: Crew) -> Bool {
 
   stretches.is_worn(@trail, stretch) and any trailhead in @trailheads {
     (from, to) = reach(@trail, trailhead, stretch, stretch)
-    walk = round_trip(@trail, crew, from, to) + rounding(@trail, crew, from, to)
+    walk = round_trip(@trail, crew, from, to) + rounding(@trail, @trailheads, crew, from, to)
     work = crew.working_time(stretches.count(@trail, stretch, :worn))
     crew.has_time_for(approach_time(trailhead) + walk + work)
   }

@@ -72,15 +72,22 @@ proof fn all_are_picked(
   pigeonhole(range_list(0, repairs.size), job => job, jobs.map(job => Int(job)))
 }
 
-proof fn walk_in_two_legs(trail: Profile, crew: Crew, from: Int, middle: Int, to: Int) {
+proof fn walk_in_two_legs(
+  trail: Profile,
+  trailheads: [Trailhead],
+  crew: Crew,
+  from: Int,
+  middle: Int,
+  to: Int,
+) {
   spec legs = round_trip(trail, crew, from, middle) + round_trip(trail, crew, middle, to)
 
   require from <= middle <= to
 
   claim round_trip(trail, crew, from, to) <= legs
-  claim if trail.is_marked_at(middle) {
-    legs + rounding(trail, crew, from, middle)
-      <= round_trip(trail, crew, from, to) + rounding(trail, crew, from, to)
+  claim if ends_a_leg(trail, trailheads, middle) {
+    legs + rounding(trail, trailheads, crew, from, middle)
+      <= round_trip(trail, crew, from, to) + rounding(trail, trailheads, crew, from, to)
   }
 
   claim round_trip(trail, crew, to, to) == 0
@@ -97,19 +104,25 @@ proof fn walk_in_two_legs(trail: Profile, crew: Crew, from: Int, middle: Int, to
   prove round_trip(trail, crew, to, to) == 0
   climbs = (trail.count(:climb, from, middle), trail.count(:climb, middle, to))
   two_legs(crew, (middle - from, to - middle), climbs, trail.count(:climb, from, to))
-  prove if middle < to and trail.is_marked_at(middle) {
-    rounding(trail, crew, from, middle) + crew.rounding_ms() <= rounding(trail, crew, from, to)
+  prove if middle < to and ends_a_leg(trail, trailheads, middle) {
+    rounding(trail, trailheads, crew, from, middle) + crew.rounding_ms()
+      <= rounding(trail, trailheads, crew, from, to)
   } by {
     prove range_list(from, to) == range_list(from, middle) + [middle] + range_list(middle + 1, to)
   }
 }
 
-spec fn is_stop(mark: Mark, trail: Profile) -> Bool {
-  trail.owns(mark) and trail.is_marked_at(mark.at)
+spec fn is_stop(mark: Mark, trail: Profile, trailheads: [Trailhead]) -> Bool {
+  trail.owns(mark) and ends_a_leg(trail, trailheads, mark.at)
 }
 
 // Whether the time between any two of these places is their round trip, give or take its rounding.
-spec fn are_timed(passed: [(Int, Int)], trail: Profile, crew: Crew) -> Bool {
+spec fn are_timed(
+  passed: [(Int, Int)],
+  trail: Profile,
+  trailheads: [Trailhead],
+  crew: Crew,
+) -> Bool {
   opaque
 
   every near in passed {
@@ -117,35 +130,41 @@ spec fn are_timed(passed: [(Int, Int)], trail: Profile, crew: Crew) -> Bool {
       near.0 > far.0
         or 0
           <= far.1 - near.1 - round_trip(trail, crew, near.0, far.0)
-          <= rounding(trail, crew, near.0, far.0)
+          <= rounding(trail, trailheads, crew, near.0, far.0)
     }
   }
 }
 
-spec fn Walk.is_right(self, trail: Profile, crew: Crew) -> Bool {
-  is_stop(@stop, trail)
-    and are_timed(@passed, trail, crew)
+spec fn Walk.is_right(self, trail: Profile, trailheads: [Trailhead], crew: Crew) -> Bool {
+  is_stop(@stop, trail, trailheads)
+    and are_timed(@passed, trail, trailheads, crew)
     and @passed.has((Int(@stop.at), @round_trip))
     and every each in @passed { each.0 <= @stop.at }
 }
 
-proof fn leg_is_added(before: Walk, walk: Walk, trail: Profile, crew: Crew) {
+proof fn leg_is_added(
+  before: Walk,
+  walk: Walk,
+  trail: Profile,
+  trailheads: [Trailhead],
+  crew: Crew,
+) {
   spec to = Int(walk.stop.at)
 
-  require before.is_right(trail, crew),
+  require before.is_right(trail, trailheads, crew),
     before.stop.at <= to,
     walk.passed == before.passed + [(to, walk.round_trip)]
   require walk.round_trip == before.round_trip + round_trip(trail, crew, before.stop.at, to)
 
-  claim are_timed(walk.passed, trail, crew)
+  claim are_timed(walk.passed, trail, trailheads, crew)
 
-  walk_in_two_legs(trail, crew, to, to, to)
+  walk_in_two_legs(trail, trailheads, crew, to, to, to)
   prove every near in before.passed {
     0
       <= walk.round_trip - near.1 - round_trip(trail, crew, near.0, to)
-      <= rounding(trail, crew, near.0, to)
+      <= rounding(trail, trailheads, crew, near.0, to)
   } by {
-    walk_in_two_legs(trail, crew, near.0, before.stop.at, to)
+    walk_in_two_legs(trail, trailheads, crew, near.0, before.stop.at, to)
   }
 }
 
@@ -183,7 +202,7 @@ spec fn is_job_of(
 }
 
 spec fn Timed.is_right(self, trail: Profile, trailheads: [Trailhead], crew: Crew) -> Bool {
-  are_timed(@passed, trail, crew)
+  are_timed(@passed, trail, trailheads, crew)
     and @jobs.size == @repairs.size
     and @bases.size == trailheads.size
     and (every i, job in @jobs { is_job_of(job, @repairs[i].stretch, @passed, trail, crew) })
@@ -227,7 +246,7 @@ proof fn walk_is_real(made: Made, base: Int, a: Int, b: Int) {
     max(times.bases[base].at, times.jobs[b].to) - min(times.bases[base].at, times.jobs[a].from)
   claim 0
     <= walk - round_trip(plan.trail, made.crew, ends.0, ends.1)
-    <= rounding(plan.trail, made.crew, ends.0, ends.1)
+    <= rounding(plan.trail, plan.trailheads, made.crew, ends.0, ends.1)
 
   head = (plan.trailheads[base].at, times.bases[base].at)
   start = (Int(plan.trail.cuts[plan.stretch_number(a)].at), times.jobs[a].from)
@@ -269,7 +288,7 @@ proof fn job_is_possible(made: Made, job: Int) {
     (from, to) = reach(plan.trail, trailhead, stretch, stretch)
     walk = approach_time(trailhead)
       + round_trip(plan.trail, crew, from, to)
-      + rounding(plan.trail, crew, from, to)
+      + rounding(plan.trail, plan.trailheads, crew, from, to)
     walk + made.times.jobs[job].repair > made.limit
       or made.times.bases[base].can_do(made.times.jobs[job], made.limit)
   }
