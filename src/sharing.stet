@@ -77,3 +77,17 @@ pub fn shares(worn_cm: Size, room: Room) -> List<Size>? {
 
   none
 }
+
+// A stretch is never given up on if there's any way at all to share it out in whole meters.
+pub proof fn no_way_is_missed(meters: [Size], room: Room) {
+  require meters.size == room.days, every day, each in meters { 100 * each <= room.on(day) }
+  claim can_finish(100 * meters.sum(), room.days, room.travel_cm, room.in_camp_cm)
+
+  last = room.days - 1
+  prove every end in 0..=last {
+    100 * meters[..end].sum() <= done_before(end, room.days, room.travel_cm, room.in_camp_cm)
+  }
+
+  prove 100 * meters.sum() - done_before(last, room.days, room.travel_cm, room.in_camp_cm)
+    <= room_on(last, room.days, room.travel_cm, room.in_camp_cm)
+}
