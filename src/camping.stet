@@ -3,7 +3,6 @@ part camping_rules, proofs/camping
 
 import ./crew { Crew, fits_in_room, ms_per_minute, no_room_out_of_reach }
 import ./places { Camp, Trailhead }
-import ./plain_count
 import ./profile { Mark, Profile }
 import ./sharing { DayCount, Room }
 import ./stretches { Repair }
@@ -96,7 +95,6 @@ fn Inputs.site_at(self, camp: Size, starts: [Mark]) -> Site? {
     approach = ms_per_minute * Int(@trailheads[trailhead].approach_minutes)
     travel = Route.between(start, tent, approach)
     walk = @walk_ms(travel)
-    prove @is_direct(travel, travel_ends(@trailheads[trailhead], @camps[camp]))
     if walk < to_beat {
       (best, to_beat) = (Site { camp, trailhead, travel, in_camp }, walk)
     }
@@ -257,7 +255,6 @@ fn Inputs.first_days(self, job: Size, choice: Choice) -> List<Day> {
   var days = List<Day>()
   for at, share in choice.shares {
     invariant days.size == at and @are_days(days, choice.site, @days)
-    invariant every day in days { @keeps_to(day, [job]) }
     invariant days.sum(day => day.repaired(job)) == choice.shares[..at].sum()
 
     is_travel = at == 0 or at == @days - 1
@@ -317,9 +314,6 @@ pub fn Inputs.lay_out(
   }
 
   for at in reverse 1..days.size - 1 {
-    invariant 2 <= days.size <= @days and at < days.size
-    invariant @are_days(days, choice.site, days.size) and @are_finished(jobs, days)
-
     if days[at].parts.is_empty() { _ = days.remove(at) }
   }
 

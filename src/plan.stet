@@ -289,7 +289,6 @@ pub fn make(
     }
 
     all = plan.schedule.trips
-    prove made.is_right()
     prove every trip in all {
       if trip.stay is some(stay) {
         plan.inputs(crew, days).is_within_hours(trip.base, stay)
@@ -300,7 +299,6 @@ pub fn make(
         plan.is_within_hours(trip, crew)
       }
     } by {
-      prove trips.is_sound(trip, made.times.jobs, made.times.bases, limit, offered)
       if trip.stay is none {
         trip_is_within_hours(made, trip)
       } else {

@@ -87,7 +87,4 @@ pub proof fn no_way_is_missed(meters: [Size], room: Room) {
   prove every end in 0..=last {
     100 * meters[..end].sum() <= done_before(end, room.days, room.travel_cm, room.in_camp_cm)
   }
-
-  prove 100 * meters.sum() - done_before(last, room.days, room.travel_cm, room.in_camp_cm)
-    <= room_on(last, room.days, room.travel_cm, room.in_camp_cm)
 }

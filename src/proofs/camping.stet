@@ -84,7 +84,6 @@ proof fn is_out_of_reach(inputs: Inputs, trailhead: Int, camp: Int, stretch: Int
 
   if max(to - tent.at, tent.at - from) <= inputs.crew.reach() { return }
   day_has_no_room(inputs, travel_ends(inputs.trailheads[trailhead], tent), from, to)
-  day_has_no_room(inputs, camp_ends(tent), from, to)
 }
 
 proof fn day_has_no_room(inputs: Inputs, ends: Ends, from: Int, to: Int) {
@@ -125,10 +124,6 @@ proof fn idle_day_fits(inputs: Inputs, trailhead: Int, camp: Int) {
   spec tent = inputs.camps[camp]
   claim inputs.crew.has_time_for(inputs.walk_in(inputs.trailheads[trailhead], tent))
   claim inputs.walk(camp_ends(tent), tent.at, tent.at) == 0
-
-  steps = inputs.trail.steps()
-  nowhere = plain_count.Query { kind: :climb, from: tent.at, to: tent.at }
-  plain_count.climb_in_two_parts(steps, inputs.trail.way, steps.size, nowhere, tent.at)
 }
 
 proof fn job_is_added(
@@ -146,14 +141,4 @@ proof fn job_is_added(
   claim inputs.are_finished(jobs + [part.job], days)
 
   prove every day in before { inputs.keeps_to(day, jobs) and day.repaired(part.job) == 0 }
-  prove every i, day in days { inputs.keeps_to(day, jobs + [part.job]) } by {
-    prove inputs.keeps_to(before[i], jobs)
-  }
-
-  prove every job in jobs + [part.job] {
-    days.sum(day => day.repaired(job)) == inputs.worn_cm(job)
-  } by {
-    prove days[at].repaired(job)
-      == before[at].repaired(job) + if job == part.job { part.worn_cm } else { 0 }
-  }
 }

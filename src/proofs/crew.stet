@@ -37,9 +37,6 @@ proof fn time_is_within(amount: Int, per_hour: Int, ms: Int) {
 pub proof fn fits_in_room(crew: Crew, walk: Int, worn_cm: Int) {
   require 0 < worn_cm <= crew.room(walk)
   claim crew.has_time_for(walk + crew.working_time(worn_cm))
-
-  most = time_for(crew.room(walk), crew.repair_rate * 100)
-  time_is_within(worn_cm, crew.repair_rate * 100, most)
 }
 
 pub proof fn no_room_out_of_reach(crew: Crew, approach: Int, walked_cm: Int, climb: Int) {

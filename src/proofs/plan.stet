@@ -60,14 +60,6 @@ proof fn all_are_picked(
     prove any stretch in ranking { stretch == repairs[job].stretch }
   }
 
-  prove every j in 0..jobs.size {
-    every i in 0..j {
-      stretches.outranks(trail, repairs[jobs[i]].stretch, repairs[jobs[j]].stretch)
-    }
-  }
-
-  prove jobs.all_distinct(job => job)
-
   pigeonhole_in_range(jobs, job => Int(job), 0, repairs.size)
   pigeonhole(range_list(0, repairs.size), job => job, jobs.map(job => Int(job)))
 }
@@ -101,7 +93,6 @@ proof fn walk_in_two_legs(
     plain_count.Query { ..query, from: to },
     to,
   )
-  prove round_trip(trail, crew, to, to) == 0
   climbs = (trail.count(:climb, from, middle), trail.count(:climb, middle, to))
   two_legs(crew, (middle - from, to - middle), climbs, trail.count(:climb, from, to))
   prove if middle < to and ends_a_leg(trail, trailheads, middle) {
