@@ -22,10 +22,33 @@ Finds the steep, poorly drained stretches of a surveyed trail, and groups the wo
 
 Ranks 2 to 4 are long, gentle climbs with no drain. They have no worn tread, so they get no trip.
 
+With `--camps`, the crew camps for a stretch that's too far or too large for a day:
+
+    tmp/trailwork plan example/survey.csv example/drains.csv example/trailheads.csv --hours 7 \
+      --camps example/camps.csv
+
+    Planned: 4 of 4 worn stretches, and 540.00 of 540.00 m of worn tread.
+
+    Trip 1, from Ford Road at 9000.00 m, camping at Cold Spring at 7420.00 m: 4 days
+    Day 1: 6.99 h, of which 1.13 h is walking
+    rank   from_m     to_m     risk  climb_m  steep_m  fall_line_m  worn_m  today_m
+       1  7020.00  7420.00  1820.00   62.000   400.00       400.00  400.00   285.00
+    Day 2: 6.10 h, of which 2.10 h is walking
+    rank   from_m     to_m     risk  climb_m  steep_m  fall_line_m  worn_m  today_m
+       7  4000.00  4030.00    72.50    4.250    30.00         0.00   30.00    30.00
+       8  4030.00  4060.00    72.50    4.250    30.00         0.00   30.00    30.00
+       1  7020.00  7420.00  1820.00   62.000   400.00       400.00  400.00   115.00
+    Day 3: 5.29 h, of which 3.52 h is walking
+    rank   from_m     to_m    risk  climb_m  steep_m  fall_line_m  worn_m  today_m
+       5  1540.00  1620.00  300.00   14.000    80.00        40.00   80.00    80.00
+    Day 4: 0.77 h, of which 0.77 h is walking
+
+`today_m` is the worn tread that's repaired that day.
+
 The command exits with 1 for a bad file, 2 for a bad option (see `plan --help`), and 3 if output was lost.
 
 ## The files
-All three are CSV with a header. Distances are meters along the trail as on a map, in whole
+All are CSV with a header. Distances are meters along the trail as on a map, in whole
 centimeters.
 
 The **survey**, or `-` for standard input, has exactly these columns, in this order:
@@ -39,7 +62,8 @@ The **survey**, or `-` for standard input, has exactly these columns, in this or
 | `aspect_deg` | The compass direction in which the hillside falls |
 
 **Drains** need `distance_m`. **Trailheads** need `name`, `distance_m` and `approach_min`, the minutes
-on foot from the vehicle to the trail. Both may come in any order, and other columns are ignored.
+on foot from the vehicle to the trail. **Camps** need `name` and `distance_m`, and there may be none.
+All three may come in any order, and other columns are ignored.
 
 Blank lines are skipped, and so is a spreadsheet's empty row, such as `,,,,`, after the header. **In a
 drains file of one column, a missing distance looks like a blank line,** so the two stretches beside
@@ -67,37 +91,61 @@ Heights alone can't tell noise from a short pitch:
 A stretch's *risk* is 10 points for each meter of climb, 1 for each steep meter and 2 for each
 meter on the fall line. So the farther water runs without a drain, the higher the risk.
 
-A trip starts and ends at one trailhead, and takes at most 8 hours (`--hours`). The crew walks at 4 km/h
-(`--walk`), plus an hour for each 400 m uphill (`--climb`). It needs 10 minutes at each stretch
+A trip starts and ends at one trailhead, and a day takes at most 8 hours (`--hours`). The crew walks at
+4 km/h (`--walk`), plus an hour for each 400 m uphill (`--climb`). It needs 10 minutes at each stretch
 (`--setup`), plus an hour for each 50 m of worn tread (`--repair`).
 
 Each of 10 trips (`--trips`) goes to the worst worn stretch that's left, from the trailhead that's
 quickest for it, and fills its spare time with the next worst that fit. That puts urgent work first,
 and may not be the fewest trips.
 
+### Camping
+If a day trip can't do the worst stretch that's left, it gets a camping trip of up to 5 days (`--days`,
+from 2 to 14), which counts as one of `--trips`. The first day goes from the vehicle to a camp, the last
+goes back, and the days between start and end at the camp.
+
+A day covers its start, its end and the whole of each stretch that it works on. Tread between its start
+and end is walked once, and the rest twice. All of the climb there counts once, up plus down, since packs
+slow the crew downhill too. The first and last days each count the approach once, and setup is paid at
+each stretch on each day.
+
+1. A camp's trailhead is the one with the quickest walk in, approach included. If that takes more than a
+   day, the camp is never used.
+2. Of the camps from which the days can finish the stretch, the trip takes the one with the quickest walk
+   over it and back. Ties, here and above, go to the first in the file. If no camp will do, the stretch is
+   passed over, with a day trip's figures.
+3. The stretch goes whole to the earliest day with room. If there's none, each day in turn takes all
+   that's left if that fits, or else the most whole meters that do.
+4. Each other stretch that's left, worst first, goes whole to the earliest day with room.
+5. Middle days with no work are dropped.
+
 ## What's checked
 **Proved**, for every call that returns:
 
 | What holds | Claims in src/ |
 |-|-|
-| The totals between any two drains, trailheads or ends of the trail equal a plain count of every step (plain_count.stet), at any `--grade-over`, for a file or a pipe. No SIMD sum that's used wraps. | profile.stet, stretches.stet, totals.stet |
+| The totals between any two drains, trailheads, camps or ends of the trail equal a plain count of every step (plain_count.stet), at any `--grade-over`, for a file or a pipe. No SIMD sum that's used wraps. | profile.stet, stretches.stet, totals.stet |
 | On a survey that's measured every 25 cm for 5 m or more, at the default length, an even grade that's 0.2 of a point or more above `--steep` is steep at every step. If all of its heights are within 2 cm of one level, no step is steep, unless `--steep` is 1. | grade_rules.stet |
 | With a length of 0, or no other measurement in reach, a step is judged by its own two heights. A whole step's climb is its length times its grade, rounded up by under 0.01 mm. | grade_rules.stet |
 | At any `--grade-over`, surveying in the opposite direction gives the same stretches, totals and risks, whether the distances fall along the same markers or rise from the far end. | direction.stet |
 | The measurements are accepted just when there are two or more, and their distances all rise or all fall. | profile.stet |
-| No drain or trailhead that was read is lost. Each lies on the trail, which is cut at exactly its ends and its drains. | main.stet, profile.stet |
+| No drain, trailhead or camp that was read is lost. Each lies on the trail, which is cut at exactly its ends and its drains. | main.stet, profile.stet |
 | The ranking has each stretch once, with the highest risk first. | stretches.stet |
-| No stretch is in two trips, or twice in one. | plan.stet |
-| Every trip fits the crew's hours, with the approach, the walk there and back, the climb, the setup and the repairs all timed from the plain count. | plan.stet |
-| No trip starts from a lesser stretch while a worse one that the crew could repair is waiting. Such a stretch is only left out if the trips ran out, and is never called too much for one trip. | plan.stet |
+| No stretch is in two trips, or twice in one day. Only a camping trip's first stretch is shared among days, and its parts add up to exactly its worn tread. | plan.stet, camping_rules.stet |
+| Every day of every trip fits the crew's hours, with the approach, the walk, the climb, the setup and the repairs all timed from the plain count. | plan.stet, camping_rules.stet |
+| A camping trip starts from its camp's quickest trailhead, and is back there within `--days`. Its first stretch is one that no day trip could repair. | plan.stet, camping_rules.stet |
+| No trip starts from a lesser stretch while a worse one is waiting that a day trip or a camping trip could repair. Such a stretch is only left out if the trips ran out, and is never called too much for one trip. | plan.stet, camping_rules.stet |
+| If a stretch can be shared among a camp's days in any way, in whole meters, those days count as able to finish it. | sharing.stet |
 | Each worn stretch is in a trip or is listed as passed over, unless the trips ran out before its turn. | plan.stet |
 | If a survey file is accepted, each line after its header is blank, an empty row or a good row, and those rows are what was measured, each once and in order. Both fast row readers give the numbers that are written (ordinary_rows.stet). | survey_file.stet |
 | If the fast drains reader takes a file, it gives the distance that's written in each line after the header. | fast_drains.stet |
 | No report is printed until all of the files have been accepted. | main.stet |
 
 **Where the proofs stop:**
-- "Could repair" leaves room for rounding: 11 ms for each drain or trailhead on the walk, or up to 74 ms
-  with a slower `--climb`. A stretch that would fit by less may be passed over.
+- For a day trip, "could repair" leaves room for rounding: 11 ms for each drain or trailhead on the walk,
+  or up to 74 ms with a slower `--climb`. A stretch that would fit by less may not get one.
+- For a camping trip, it means from a camp's own trailhead, shared as above, with each part of a day's time
+  rounded up to a millisecond.
 - The proof about direction starts from the measurements. That a bearing and its opposite are rounded
   alike as they're read is only tested.
 - A row that the fast readers leave is "good" if the plain reader takes it, and that's only tested.
@@ -109,17 +157,20 @@ and may not be the fewest trips.
 - That a good file is accepted, and which file and line are blamed for a bad one.
 - What a header says, and where a survey file's rows start and end. The proof covers the bytes between.
 - That the file that's opened is the one that was named.
-- The plain readers, which use the CSV and decimal libraries. They take the trailheads, and whatever the
-  fast readers leave. That they read an ordinary number as the fast ones do is tested, for a survey by
-  the `tested claim` in rows.stet.
-- That a trip starts from the quickest trailhead, doesn't overstate its walk, and fills its spare time
-  with the next worst stretches.
+- The plain readers, which use the CSV and decimal libraries. They take the trailheads, the camps, and
+  whatever the fast readers leave. That they read an ordinary number as the fast ones do is tested, for a
+  survey by the `tested claim` in rows.stet.
+- That a day trip starts from the quickest trailhead, and that any trip doesn't overstate its walk, and
+  fills its spare time with the next worst stretches.
+- Which of the camps that will do is chosen, which day gets which work, and that idle days are dropped.
+- That none of a stretch is repaired once it's passed over.
 - That rounding moves a whole stretch's climb by at most 5 mm, plus 1 mm for each meter.
 - Passing on the options and their defaults, what's printed, and the exit code after a failed read or write.
 
-The tests keep plain versions of the totals, the scheduler and the reports to compare with.
-test/long_trail.py checks the built program against a separate count on a 4,000 km trail, surveyed both
-ways, and times each trip again. It also ranks a trail that's measured every centimeter, at up to 20 m.
+The tests keep plain versions of the totals, the scheduler, a plan with camps and the reports to compare
+with. test/long_trail.py checks the built program against a separate count on a 4,000 km trail, surveyed
+both ways, and times each trip again, and each camping day with 500 camps. It also ranks a trail that's
+measured every centimeter, at up to 20 m.
 
 **Checked at run time:** the range of each number in the input, and any index or sum that isn't proved
 safe. Nothing proves that the program can't panic or run forever.
@@ -135,9 +186,12 @@ and the spacing make little difference. To time a season's twenty runs:
     ../bench/make_season.py
     time PROGRAM=./trailwork ../bench/season.sh > /dev/null
 
+make_season.py also writes 500 camps. With those, a plan of the whole trail (`--trips 1000000`) takes
+about 150 ms. With `--repair 1 --days 14`, which makes 21,000 camping trips, it takes about 270 ms.
+
 Each core reads its own pieces of the survey, and totals 512 rows at a time as it parses them. It keeps
-only the running totals at the drains and trailheads, and the rows at each end of a piece that the
-grades there need. Two things cost more:
+only the running totals at the drains, trailheads and camps, and the rows at each end of a piece that
+the grades there need. Two things cost more:
 - A survey from a pipe is held in memory, at 15 bytes a row. One that's redirected from a file isn't.
 - Rows with more decimal places than are kept take two or three times as long, and rows with spaces or
   quotes over twenty times.

@@ -1,0 +1,2 @@
+name,distance_m
+Cold Spring,7420
