@@ -1,7 +1,9 @@
 # Notes
 
 ## Open questions
-None.
+- What should `--home-early` do when the day's work and the walk out together take more than `--hours`?
+  Its ticket drops the idle last day with no exception, which would break rule 4. For now rule 4 wins: that
+  trip keeps its last day, and is printed just as it is without the option.
 
 ## Rules that must always hold
 1. A stretch's totals are exactly those of a plain count, from a file or a pipe of any size.
@@ -17,6 +19,7 @@ None.
    or more, is steep from end to end at the default `--grade-over`.
 8. At any spacing, rounding moves a stretch's climb by at most 5 mm, plus 1 mm for each meter of its
    length. A step's climb of whole millimeters stays exact.
+9. Each trip repairs exactly the same tread with `--home-early` as without it, and never takes more days.
 
 ## Other rules
 - A survey gives both the trail's bearing and the hillside's aspect, since the fall line takes both.
@@ -43,6 +46,9 @@ None.
 - A camp is only reached from its own trailhead, even if a stretch lies on the way from another.
 - A day that can finish a shared stretch does so, even if less than a meter is left.
 - A camping trip's first and last days are printed even if they have no work, and then have no table.
+  But `--home-early`, which needs `--camps`, drops such a last day from a trip of three days or more, if
+  the day before still fits the crew's hours when it's timed as a last day. An exact fit counts.
+- `--home-early` acts on the finished plan. It never moves work to another day to make the walk out fit.
 - A stretch that's too much for one trip is in none. It's listed apart, if its turn came before the
   trips ran out.
 - A line that's empty or all spaces is skipped, in any file, even before the header.
