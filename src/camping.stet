@@ -34,6 +34,15 @@ inline fn Route.between(start: Mark, end: Mark, approach: Int) -> Route {
   Route { from, to, one_way_cm: to.at - from.at, approach }
 }
 
+// Returns the route that also covers from..to.
+inline fn Route.covering(self, from: Mark, to: Mark) -> Route {
+  Route {
+    ..self,
+    from: if from.at < @from.at { from } else { @from },
+    to: if to.at > @to.at { to } else { @to },
+  }
+}
+
 // Returns the route that also covers the whole of a job's stretch.
 inline fn Inputs.widened(self, route: Route, job: Size) -> Route {
   claim job < @repairs.size and @repairs[job].stretch < @trail.cuts.size - 1
@@ -44,12 +53,7 @@ inline fn Inputs.widened(self, route: Route, job: Size) -> Route {
   }
 
   stretch = Int(@repairs[job].stretch)
-  (from, to) = (@trail.cuts[stretch], @trail.cuts[stretch + 1])
-  Route {
-    ..route,
-    from: if from.at < route.from.at { from } else { route.from },
-    to: if to.at > route.to.at { to } else { route.to },
-  }
+  route.covering(@trail.cuts[stretch], @trail.cuts[stretch + 1])
 }
 
 inline fn Inputs.walk_ms(self, route: Route) -> Int {
@@ -318,4 +322,19 @@ pub fn Inputs.lay_out(
   }
 
   (Stay { camp: choice.site.camp, days }, jobs)
+}
+
+// Drops a last day that has no work, if the day before is a middle day with time for the walk out.
+pub fn Inputs.go_home_early(self, edit stay: Stay) {
+  last = stay.days.size - 1
+  if last < 2 or not stay.days[last].parts.is_empty() { return }
+
+  way_out = stay.days[last].route
+  edit before = stay.days[last - 1]
+  route = way_out.covering(before.route.from, before.route.to)
+  walk = @walk_ms(route)
+  if walk + before.repair > @crew.limit_ms() { return }
+
+  (before.route, before.walk) = (route, walk)
+  stay.days.truncate(last)
 }

@@ -78,10 +78,11 @@ test "no camp is chosen for a stretch that's too far or too large" {
 }
 
 // Plans a trip to a job, and returns each day's minutes of walking, and its jobs with their meters.
-fn Camping.days_for(self, job: Size) -> List<(Int, List<(Int, Int)>)> {
+fn Camping.days_for(self, job: Size, home_early: Bool = false) -> List<(Int, List<(Int, Int)>)> {
   choice = @choose(job) else panic("a camp will do")
   var is_taken = List.filled(@inputs.repairs.size, false)
-  (stay, jobs) = @inputs.lay_out(job, choice, @inputs.jobs_in_reach(choice.site), edit is_taken)
+  var (stay, jobs) = @inputs.lay_out(job, choice, @inputs.jobs_in_reach(choice.site), edit is_taken)
+  if home_early { @inputs.go_home_early(edit stay) }
   expect jobs[0] == job and jobs.size == is_taken.count(each => each)
   stay.days.map(
     day => (day.walk / ms_per_minute, day.parts.map(part => (Int(part.job), part.worn_cm / 100)))
@@ -106,5 +107,24 @@ test "the other stretches go worst first, each whole to the earliest day with ro
   with_camping(worn, [(0, 0)], [20_000], 4, camping => {
     expect camping.days_for(4)
       == [(300, [(1, 100)]), (69, [(4, 300)]), (30, [(3, 200)]), (300, [(0, 150)])]
+  })
+}
+
+test "the crew goes home early if the work and the walk out take all of a day, and no more" {
+  // The walk over the stretch and out takes 6 hours, which leaves time for 100 m and not for 101.
+  with_camping([(19_000, 19_575)], [(0, 60)], [20_000], 5, camping => {
+    expect camping.days_for(0, home_early: true)
+      == [(360, [(0, 100)]), (30, [(0, 375)]), (360, [(0, 100)])]
+  })
+
+  with_camping([(19_000, 19_576)], [(0, 60)], [20_000], 5, camping => {
+    expect camping.days_for(0, home_early: true)
+      == [(360, [(0, 100)]), (30, [(0, 375)]), (30, [(0, 101)]), (360, [])]
+  })
+}
+
+test "going home early leaves a trip of two days as it is" {
+  with_camping([(1000, 1100)], [(0, 0)], [2000], each(2, 5), camping => {
+    expect camping.days_for(0, home_early: true) == [(30, [(0, 100)]), (30, [])]
   })
 }

@@ -151,7 +151,14 @@ fn Ground.camping_trip(self, camp: Int, days: Int, stretch: Work) -> Outing? {
   none
 }
 
-pub fn Ground.plan(self, max_trips: Int, days: Int) -> Outline {
+fn Ground.go_home_early(self, edit trip: Outing, camp: Int) {
+  days = trip.days.size - 1
+  if days < 2 or not trip.days[days].work.is_empty() { return }
+  last = @camping_day(trip.trailhead, camp, days - 1, days, trip.days[days - 1].work)
+  if @fits(last) { trip.days = trip.days[..days - 1] + [last] }
+}
+
+pub fn Ground.plan(self, max_trips: Int, days: Int, home_early: Bool = false) -> Outline {
   var left = @worst_first(), made = Outline { trips: [], passed_over: [] }
   stops = (left.flat_map(work => [work.from, work.to]) + @trailheads.map(each => each.at)).sorted()
   legs = List.filled_by(stops.size - 1, i => {
@@ -189,6 +196,7 @@ pub fn Ground.plan(self, max_trips: Int, days: Int) -> Outline {
 
     middle = trip.days[1..days - 1].filter(each => not each.work.is_empty())
     trip.days = [trip.days[0]] + middle + [trip.days[days - 1]]
+    if home_early { @go_home_early(edit trip, camp) }
     made.trips.push(trip)
   }
 

@@ -336,3 +336,18 @@ pub fn make(
 
   plan
 }
+
+// Has each camping crew walk out on its last day of work, where it can. The crew and the days are
+// those that the plan was made for.
+pub fn Plan.go_home_early(edit self, crew: Crew, days: DayCount) {
+  inputs = Inputs {
+    trail: @trail,
+    repairs: @repairs,
+    trailheads: @trailheads,
+    camps: @camps,
+    crew,
+    days,
+  }
+
+  for edit trip in @schedule.trips { trip.go_home_early(inputs) }
+}

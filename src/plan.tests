@@ -116,9 +116,16 @@ test "with camps, matches the plain planner" (seed: u32) {
   (max_trips, days) = (1 + rng.below(20), 2 + rng.below(13))
   stops = trailheads.map(trailhead => trailhead.at) + camps.map(camp => camp.at)
   surveyed = if rng.below(2) == 0 { measurements } else { measurements.reversed() }
-  plan = make(measured(surveyed, drains, usual, stops), trailheads, crew, max_trips, camps, days)
+  var plan =
+    make(measured(surveyed, drains, usual, stops), trailheads, crew, max_trips, camps, days)
   ground = Ground { measurements, thresholds: usual, drains, trailheads, camps, crew }
   expect plain_plan.outline(plan) == ground.plan(max_trips, days)
+
+  plan.go_home_early(crew, days)
+  expect plain_plan.outline(plan) == ground.plan(max_trips, days, home_early: true)
+  for trip in plan.schedule.trips {
+    if trip.stay is some(stay) { expect trip.walk == stay.days.sum(day => day.walk) }
+  }
 }
 
 test "the slowest or fastest crew, camping on the longest, roughest trail, overflows nothing" {

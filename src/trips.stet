@@ -4,7 +4,7 @@
 part proofs/trips
 
 import sorted/numbers
-import ./camping { Camping, Stay }
+import ./camping { Camping, Inputs, Stay }
 import ./shortlist { Effort, Shortlist }
 
 pub data Job { from: Int, to: Int, repair: Size } where from <= to
@@ -381,6 +381,13 @@ fn camping_trip(
   (stay, jobs) = camping.inputs.lay_out(first, choice, candidates, edit is_taken)
   (walk, repair) = (stay.days.sum(day => day.walk), stay.days.sum(day => day.repair))
   Trip { base: site.trailhead, jobs, walk, repair, stay }
+}
+
+// A day trip is left as it is.
+pub fn Trip.go_home_early(edit self, inputs: Inputs) {
+  edit stay = @stay else return
+  inputs.go_home_early(edit stay)
+  @walk = stay.days.sum(day => day.walk)
 }
 
 // The jobs are in trail order, and `urgent_first` has the position of each. A trip goes to the most
