@@ -37,7 +37,10 @@ data PlanOptions {
   setup: u16 = 10,          // the time to unpack and pack up at each stretch
   camps: cli.File?,         // camp at these places for the stretches that a day trip can't do
   days: DayCount?,          // the most that a camping trip lasts, which is 5 by default
-} where days is none or camps is not none, "--days needs --camps"
+  home_early: Bool,         // with --camps, walk out on the last day of work, if that fits --hours
+}
+  where days is none or camps is not none, "--days needs --camps",
+    not home_early or camps is not none, "--home-early needs --camps"
 
 type TripCount = u32 where it >= 1
 
@@ -216,7 +219,9 @@ fn run(options: Options) {
       }
 
       days = given.days else sharing.usual_days
-      work_list = WorkList(plan.make(trail, trailheads, crew, given.trips, camps, days))
+      var made = plan.make(trail, trailheads, crew, given.trips, camps, days)
+      if given.home_early { made.go_home_early(crew, days) }
+      work_list = WorkList(made)
       print(work_list.parts(part_bytes), part => work_list.text(part))
     }
   }

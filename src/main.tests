@@ -487,6 +487,24 @@ test "a stretch that's too large for a day is shared, and others fill the days" 
       Day 4: 0.77 h, of which 0.77 h is walking
 
       """
+
+    expect camping_plan("--hours 7 --home-early") == """
+      Planned: 4 of 4 worn stretches, and 540.00 of 540.00 m of worn tread.
+
+      Trip 1, from Ford Road at 9000.00 m, camping at Cold Spring at 7420.00 m: 3 days
+      Day 1: 6.99 h, of which 1.13 h is walking
+      rank   from_m     to_m     risk  climb_m  steep_m  fall_line_m  worn_m  today_m
+         1  7020.00  7420.00  1820.00   62.000   400.00       400.00  400.00   285.00
+      Day 2: 6.10 h, of which 2.10 h is walking
+      rank   from_m     to_m     risk  climb_m  steep_m  fall_line_m  worn_m  today_m
+         7  4000.00  4030.00    72.50    4.250    30.00         0.00   30.00    30.00
+         8  4030.00  4060.00    72.50    4.250    30.00         0.00   30.00    30.00
+         1  7020.00  7420.00  1820.00   62.000   400.00       400.00  400.00   115.00
+      Day 3: 6.06 h, of which 4.29 h is walking
+      rank   from_m     to_m    risk  climb_m  steep_m  fall_line_m  worn_m  today_m
+         5  1540.00  1620.00  300.00   14.000    80.00        40.00   80.00    80.00
+
+      """
   })
 }
 
@@ -523,6 +541,23 @@ test "a stretch that's too far for a day gets a camping trip, of at most --days"
       rank   from_m     to_m    risk  climb_m  steep_m  fall_line_m  worn_m  today_m
          5  6000.00  6040.00  100.00    6.000    40.00         0.00   40.00    40.00
       Day 4: 4.52 h, of which 4.52 h is walking
+
+      """
+
+    // The last stretch is on the way out, so it adds no walking.
+    expect camping_plan("--home-early") == """
+      Planned: 3 of 3 worn stretches, and 190.00 of 190.00 m of worn tread.
+
+      Trip 1, from Mill Gap at 0.00 m, camping at Spring at 14000.00 m: 3 days
+      Day 1: 7.79 h, of which 5.62 h is walking
+      rank    from_m      to_m    risk  climb_m  steep_m  fall_line_m  worn_m  today_m
+         3  16000.00  16100.00  300.00   20.000   100.00         0.00  100.00   100.00
+      Day 2: 3.27 h, of which 2.10 h is walking
+      rank    from_m      to_m    risk  climb_m  steep_m  fall_line_m  worn_m  today_m
+         4  18000.00  18050.00  140.00    9.000    50.00         0.00   50.00    50.00
+      Day 3: 5.49 h, of which 4.52 h is walking
+      rank   from_m     to_m    risk  climb_m  steep_m  fall_line_m  worn_m  today_m
+         5  6000.00  6040.00  100.00    6.000    40.00         0.00   40.00    40.00
 
       """
 
@@ -576,6 +611,21 @@ test "a stretch is passed over unless --days can finish it" with scenarios {
       Day 4: 3.32 h, of which 2.91 h is walking
       rank   from_m     to_m     risk  climb_m  steep_m  fall_line_m  worn_m  today_m
          1  5000.00  5900.50  2701.50  180.100   900.50         0.00  900.50    12.50
+
+      """
+
+    // A last day with any work stays.
+    expect camping_plan("--home-early --days 4") == camping_plan("--days 4")
+    expect camping_plan("--home-early --repair 100") == """
+      Planned: 1 of 1 worn stretch, and 900.50 of 900.50 m of worn tread.
+
+      Trip 1, from Mill Gap at 0.00 m, camping at Spring at 4000.00 m: 2 days
+      Day 1: 8.00 h, of which 2.91 h is walking
+      rank   from_m     to_m     risk  climb_m  steep_m  fall_line_m  worn_m  today_m
+         1  5000.00  5900.50  2701.50  180.100   900.50         0.00  900.50   493.00
+      Day 2: 7.15 h, of which 2.91 h is walking
+      rank   from_m     to_m     risk  climb_m  steep_m  fall_line_m  worn_m  today_m
+         1  5000.00  5900.50  2701.50  180.100   900.50         0.00  900.50   407.50
 
       """
 
@@ -642,6 +692,9 @@ test "a camping trip is one of --trips, and may travel for a whole day" with sce
       Day 3: 8.00 h, of which 8.00 h is walking
 
       """
+
+    // Walking out on day 2 would make it 12.51 hours long.
+    expect camping_plan("--trips 2 --home-early") == camping_plan("--trips 2")
   })
 }
 
@@ -700,5 +753,63 @@ test "bad camps are refused, and are blamed last" with scenarios {
       == refused("heads: -1.00 m is outside the survey, which is 0.00 to 1200.00 m")
     write_file("heads", "name,distance_m,approach_min\n")
     expect run_command(command) == refused("heads: a plan needs at least one trailhead")
+  })
+}
+
+test "--home-early changes no day trip, and nothing that's passed over" with scenarios {
+  with_tool(() => {
+    write_file(
+      "survey",
+      header + """
+        0,100,90,20,0
+        1000,100,90,20,0
+        1200,170,90,20,0
+        8000,170,90,20,0
+        8040,177,90,20,0
+        10300,177,90,20,0
+        10330,182,90,20,0
+        11000,182,90,20,0
+        11150,212,90,20,0
+        13000,212,90,20,0
+        16000,612,90,20,0
+        """,
+    )
+    write_file("drains", "distance_m\n1000\n1200\n8000\n8040\n10300\n10330\n11000\n11150\n13000\n")
+    write_file("heads", "name,distance_m,approach_min\nMill Gap,0,30\n")
+    write_file("camps", "name,distance_m\nSpring,10000\n")
+    expect camping_plan("--home-early") == """
+      Planned: 4 of 5 worn stretches, and 420.00 of 3420.00 m of worn tread.
+
+      Trip 1, from Mill Gap at 0.00 m: 5.95 h, of which 1.78 h is walking
+      rank   from_m     to_m    risk  climb_m  steep_m  fall_line_m  worn_m
+         2  1000.00  1200.00  900.00   70.000   200.00         0.00  200.00
+
+      Trip 2, from Mill Gap at 0.00 m, camping at Spring at 10000.00 m: 2 days
+      Day 1: 7.99 h, of which 3.86 h is walking
+      rank    from_m      to_m    risk  climb_m  steep_m  fall_line_m  worn_m  today_m
+         4   8000.00   8040.00  110.00    7.000    40.00         0.00   40.00    40.00
+         3  11000.00  11150.00  450.00   30.000   150.00         0.00  150.00   150.00
+      Day 2: 4.14 h, of which 3.37 h is walking
+      rank    from_m      to_m   risk  climb_m  steep_m  fall_line_m  worn_m  today_m
+         5  10300.00  10330.00  80.00    5.000    30.00         0.00   30.00    30.00
+
+      Passed over, since each is too much for one trip:
+      rank    from_m      to_m     risk  climb_m  steep_m  fall_line_m   worn_m  hours  walking  trailhead
+         1  13000.00  16000.00  7000.00  400.000  3000.00         0.00  3000.00  70.45    10.28  Mill Gap
+
+      """
+  })
+}
+
+test "--home-early takes no value, needs --camps and is in the help" with scenarios {
+  with_tool(() => {
+    write_file("camps", "name,distance_m\n")
+    valued = run_command("plan survey drains heads --camps camps --home-early{each(" ", "=")}true")
+    expect (valued.exit_code, valued.stdout) == (2, "")
+    alone = run_command("plan survey drains heads --home-early")
+    expect (alone.exit_code, alone.stdout) == (2, "")
+    expect alone.stderr.contains("--home-early needs --camps")
+    expect run_command("rank survey drains --home-early").exit_code == 2
+    expect run_command("plan --help").stdout.contains("--home-early")
   })
 }
