@@ -128,16 +128,17 @@ def check_plan(rows, grades, ranked):
         assert hours - 1e-9 <= float(printed) <= min(8, hours + 0.011), trip
         listed += [row[0] for row in work]
     assert sorted(listed) == [rank for rank, row in enumerate(ranked, 1) if row[6] > 0]
-    check_camping(heads, climb_to, rows[-1][0], ranked)
+    usual = check_camping(heads, climb_to, rows[-1][0], ranked)
+    check_home_early(usual, check_camping(heads, climb_to, rows[-1][0], ranked, "--home-early"))
 
 
-def check_camping(heads, climb_to, far_end, ranked):
-    """Plans the whole trail with 500 camps, and times each camping day again."""
+def check_camping(heads, climb_to, far_end, ranked, *options):
+    """Plans the whole trail with 500 camps, times each camping day again, and returns the plan."""
     picker = random.Random(2)
     camps = [picker.randrange(far_end) for _ in range(500)]
     write("camps", "name,distance_m", (f"{name},{at / 100}" for name, at in enumerate(camps)))
     output = run("plan", "survey", "drains", "heads", "--trips", "1000000", "--camps", "camps",
-                 "--repair", "10", "--days", "6").stdout
+                 "--repair", "10", "--days", "6", *options).stdout
     _, *trips, passed_over = output.split("\n\n")
     listed = [int(line.split()[0]) for line in passed_over.splitlines()[2:]]
     shared = 0
@@ -173,6 +174,26 @@ def check_camping(heads, climb_to, far_end, ranked):
         listed += parts
     assert shared > 100
     assert sorted(listed) == [rank for rank, row in enumerate(ranked, 1) if row[6] > 0]
+    return output
+
+
+def check_home_early(usual, early):
+    """Checks that two plans differ only in idle last days, and the times of the days before them."""
+    usual, early = usual.split("\n\n"), early.split("\n\n")
+    assert len(usual) == len(early)
+    shortened = kept = 0
+    for before, after in zip(usual, early):
+        title, *days = before.split("\nDay ")
+        may_shorten = len(days) > 2 and "\n" not in days[-1]
+        if after == before:
+            kept += may_shorten
+            continue
+        new_title, *new_days = after.split("\nDay ")
+        assert may_shorten and new_days[:-1] == days[:-2], after
+        assert new_title == title.replace(f": {len(days)} days", f": {len(days) - 1} days"), after
+        assert new_days[-1].splitlines()[1:] == days[-2].splitlines()[1:], after
+        shortened += 1
+    assert shortened > 10 and kept > 10, (shortened, kept)
 
 
 def check_close_spacing():
