@@ -326,6 +326,15 @@ pub fn Inputs.lay_out(
 
 // Drops a last day that has no work, if the day before is a middle day with time for the walk out.
 pub fn Inputs.go_home_early(self, edit stay: Stay) {
+  claim stay.keeps_work_of(old stay)
+  claim every trailhead: Int {
+    if @is_within_hours(trailhead, old stay) { @is_within_hours(trailhead, stay) }
+  }
+
+  claim every jobs: List<Size> {
+    if @are_finished(jobs, old stay.days) { @are_finished(jobs, stay.days) }
+  }
+
   last = stay.days.size - 1
   if last < 2 or not stay.days[last].parts.is_empty() { return }
 

@@ -104,10 +104,8 @@ pub spec fn Inputs.is_within_hours(self, trailhead: Int, stay: Stay) -> Bool {
   opaque
 
   @is_way_in(trailhead, stay.camp) and 2 <= stay.days.size <= @days and every at, day in stay.days {
-    @is_day_within_hours(
-      day,
-      ends_on(at, stay.days.size, @trailheads[trailhead], @camps[stay.camp]),
-    )
+    ends = ends_on(at, stay.days.size, @trailheads[trailhead], @camps[stay.camp])
+    @is_route(day.route, ends) and @is_day_within_hours(day, ends)
   }
 }
 
@@ -133,4 +131,12 @@ pub spec fn Inputs.are_finished(self, jobs: [Size], days: [Day]) -> Bool {
 
   (every day in days { @keeps_to(day, jobs) })
     and every job in jobs { days.sum(day => day.repaired(job)) == @worn_cm(job) }
+}
+
+// Whether a trip does just the same work on each day as it did before, from the same camp, and has
+// no more days.
+pub spec fn Stay.keeps_work_of(self, before: Stay) -> Bool {
+  @camp == before.camp and @days.size <= before.days.size and every at, day in before.days {
+    if at < @days.size { @days[at].parts == day.parts } else { day.parts.is_empty() }
+  }
 }

@@ -340,6 +340,18 @@ pub fn make(
 // Has each camping crew walk out on its last day of work, where it can. The crew and the days are
 // those that the plan was made for.
 pub fn Plan.go_home_early(edit self, crew: Crew, days: DayCount) {
+  proved require every trip in @schedule.trips { trip.keeps_camping_rules(@inputs(crew, days)) }
+
+  // No day gets longer than the crew's hours, and each trip is still back at its vehicle in time.
+  claim every trip in @schedule.trips { trip.keeps_camping_rules(@inputs(crew, days)) }
+
+  // Each trip repairs the same tread in no more days, and nothing else changes. So the rest of what
+  // `make` claims still holds.
+  claim @schedule.trips.size == old @schedule.trips.size
+  claim every i, trip in @schedule.trips { trip.keeps_work_of((old @schedule.trips)[i]) }
+  claim @schedule.oversized == old @schedule.oversized
+  claim self == Plan { ..old self, schedule: @schedule }
+
   inputs = Inputs {
     trail: @trail,
     repairs: @repairs,

@@ -383,8 +383,23 @@ fn camping_trip(
   Trip { base: site.trailhead, jobs, walk, repair, stay }
 }
 
-// A day trip is left as it is.
+// Whether a day trip is just as it was before, or a camping trip repairs the same tread from the
+// same base, in no more days.
+pub spec fn Trip.keeps_work_of(self, before: Trip) -> Bool {
+  was = before.stay else return self == before
+  @base == before.base and @jobs == before.jobs and @stay is some(stay) and stay.keeps_work_of(was)
+}
+
+// Whether a trip that camps has each day within the crew's hours, and finishes each of its jobs.
+pub spec fn Trip.keeps_camping_rules(self, inputs: Inputs) -> Bool {
+  stay = @stay else return true
+  inputs.is_within_hours(@base, stay) and inputs.are_finished(@jobs, stay.days)
+}
+
 pub fn Trip.go_home_early(edit self, inputs: Inputs) {
+  proved require @keeps_camping_rules(inputs)
+  claim @keeps_camping_rules(inputs) and @keeps_work_of(old self)
+
   edit stay = @stay else return
   inputs.go_home_early(edit stay)
   @walk = stay.days.sum(day => day.walk)
