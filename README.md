@@ -45,6 +45,13 @@ With `--camps`, the crew camps for a stretch that's too far or too large for a d
 
 `today_m` is the worn tread that's repaired that day.
 
+Add `--home-early`, and the crew walks out on its last day of work, if that fits in its hours. The trip
+above then takes 3 days, and ends with:
+
+    Day 3: 6.06 h, of which 4.29 h is walking
+    rank   from_m     to_m    risk  climb_m  steep_m  fall_line_m  worn_m  today_m
+       5  1540.00  1620.00  300.00   14.000    80.00        40.00   80.00    80.00
+
 The command exits with 1 for a bad file, 2 for a bad option (see `plan --help`), and 3 if output was lost.
 
 ## The files
@@ -118,6 +125,9 @@ each stretch on each day.
    that's left if that fits, or else the most whole meters that do.
 4. Each other stretch that's left, worst first, goes whole to the earliest day with room.
 5. Middle days with no work are dropped.
+6. With `--home-early`, so is a last day with no work. The day before keeps its work, and is timed as the
+   last day. But the trip is left as it is if it has only two days, or **if that day would then take more
+   than `--hours`.**
 
 ## What's checked
 **Proved**, for every call that returns:
@@ -134,6 +144,7 @@ each stretch on each day.
 | No stretch is in two trips, or twice in one day. Only a camping trip's first stretch is shared among days, and its parts add up to exactly its worn tread. | plan.stet, camping_rules.stet |
 | Every day of every trip fits the crew's hours, with the approach, the walk, the climb, the setup and the repairs all timed from the plain count. | plan.stet, camping_rules.stet |
 | A camping trip starts from its camp's quickest trailhead, and is back there within `--days`. Its first stretch is one that no day trip could repair. | plan.stet, camping_rules.stet |
+| `--home-early` changes no day's work and no trip's number, camp or trailhead, and adds no day. Day trips and the stretches that are passed over stay as they are. Every day still fits the crew's hours, and the last still ends at the vehicle. | plan.stet, trips.stet, camping_rules.stet |
 | No trip starts from a lesser stretch while a worse one is waiting that a day trip or a camping trip could repair. Such a stretch is only left out if the trips ran out, and is never called too much for one trip. | plan.stet, camping_rules.stet |
 | If a stretch can be shared among a camp's days in any way, in whole meters, those days count as able to finish it. | sharing.stet |
 | Each worn stretch is in a trip or is listed as passed over, unless the trips ran out before its turn. | plan.stet |
@@ -163,14 +174,15 @@ each stretch on each day.
 - That a day trip starts from the quickest trailhead, and that any trip doesn't overstate its walk, and
   fills its spare time with the next worst stretches.
 - Which of the camps that will do is chosen, which day gets which work, and that idle days are dropped.
+  That includes the last day with `--home-early`, whenever the walk out fits the day before.
 - That none of a stretch is repaired once it's passed over.
 - That rounding moves a whole stretch's climb by at most 5 mm, plus 1 mm for each meter.
 - Passing on the options and their defaults, what's printed, and the exit code after a failed read or write.
 
 The tests keep plain versions of the totals, the scheduler, a plan with camps and the reports to compare
 with. test/long_trail.py checks the built program against a separate count on a 4,000 km trail, surveyed
-both ways, and times each trip again, and each camping day with 500 camps. It also ranks a trail that's
-measured every centimeter, at up to 20 m.
+both ways, and times each trip again, and each camping day with 500 camps, with and without `--home-early`.
+It also ranks a trail that's measured every centimeter, at up to 20 m.
 
 **Checked at run time:** the range of each number in the input, and any index or sum that isn't proved
 safe. Nothing proves that the program can't panic or run forever.
