@@ -130,52 +130,57 @@ each stretch on each day.
    than `--hours`.**
 
 ## What's checked
-**Proved**, for every call that returns:
+The *plain count* (plain_count.stet) adds up the steps one at a time, by the rules above. The *fast
+readers* take the rows of a survey or a drains file that have ordinary numbers, such as 12.50. The *plain
+readers* take the trailheads, the camps and all else, such as numbers with quotes, spaces or exponents.
+
+**Proved**, for every run that finishes:
 
 | What holds | Claims in src/ |
 |-|-|
-| The totals between any two drains, trailheads, camps or ends of the trail equal a plain count of every step (plain_count.stet), at any `--grade-over`, for a file or a pipe. No SIMD sum that's used wraps. | profile.stet, stretches.stet, totals.stet |
-| On a survey that's measured every 25 cm for 5 m or more, at the default length, an even grade that's 0.2 of a point or more above `--steep` is steep at every step. If all of its heights are within 2 cm of one level, no step is steep, unless `--steep` is 1. | grade_rules.stet |
-| With a length of 0, or no other measurement in reach, a step is judged by its own two heights. A whole step's climb is its length times its grade, rounded up by under 0.01 mm. | grade_rules.stet |
+| The totals between any two drains, trailheads, camps or ends of the trail equal the plain count of the measurements that were read, at any `--grade-over`. No SIMD total overflows. | profile.stet, stretches.stet, totals.stet |
+| An even grade that's 0.2 of a point or more above `--steep` is steep at every step. Heights that all stay within 2 cm of one level are never steep, unless `--steep` is 1. Both are for a survey that's measured every 25 cm for 5 m or more, at the default `--grade-over`. | grade_rules.stet |
+| With `--grade-over 0`, or no other measurement in reach, a step is judged by its own two heights. A whole step's climb is its length times its grade, rounded up by under 0.01 mm. | grade_rules.stet |
 | At any `--grade-over`, surveying in the opposite direction gives the same stretches, totals and risks, whether the distances fall along the same markers or rise from the far end. | direction.stet |
 | The measurements are accepted just when there are two or more, and their distances all rise or all fall. | profile.stet |
 | No drain, trailhead or camp that was read is lost. Each lies on the trail, which is cut at exactly its ends and its drains. | main.stet, profile.stet |
 | The ranking has each stretch once, with the highest risk first. | stretches.stet |
-| No stretch is in two trips, or twice in one day. Only a camping trip's first stretch is shared among days, and its parts add up to exactly its worn tread. | plan.stet, camping_rules.stet |
+| No stretch is in two trips, or twice in one day. Only the stretch that a camping trip is made for is shared among days, and its parts add up to exactly its worn tread. | plan.stet, camping_rules.stet |
 | Every day of every trip fits the crew's hours, with the approach, the walk, the climb, the setup and the repairs all timed from the plain count. | plan.stet, camping_rules.stet |
-| A camping trip starts from its camp's quickest trailhead, and is back there within `--days`. Its first stretch is one that no day trip could repair. | plan.stet, camping_rules.stet |
+| A camping trip starts from its camp's quickest trailhead, and is back there within `--days`. It's only made for a stretch that no day trip could repair. | plan.stet, camping_rules.stet |
 | `--home-early` changes no day's work and no trip's number, camp or trailhead, and adds no day. Day trips and the stretches that are passed over stay as they are. Every day still fits the crew's hours, and the last still ends at the vehicle. | plan.stet, trips.stet, camping_rules.stet |
-| No trip starts from a lesser stretch while a worse one is waiting that a day trip or a camping trip could repair. Such a stretch is only left out if the trips ran out, and is never called too much for one trip. | plan.stet, camping_rules.stet |
-| If a stretch can be shared among a camp's days in any way, in whole meters, those days count as able to finish it. | sharing.stet |
+| No trip is made for a lesser stretch while a worse one is waiting that a day trip or a camping trip could repair. A stretch that either could repair is only left out if the trips ran out, and is never called too much for one trip. | plan.stet, camping_rules.stet, sharing.stet |
 | Each worn stretch is in a trip or is listed as passed over, unless the trips ran out before its turn. | plan.stet |
-| If a survey file is accepted, each line after its header is blank, an empty row or a good row, and those rows are what was measured, each once and in order. Both fast row readers give the numbers that are written (ordinary_rows.stet). | survey_file.stet |
-| If the fast drains reader takes a file, it gives the distance that's written in each line after the header. | fast_drains.stet |
+| If a survey file is accepted, no bad row was skipped, and each good row was measured once, in order. The fast readers give the numbers that are written, with heights rounded to a millimeter, and slopes and directions to a tenth. | survey_file.stet, ordinary_rows.stet |
+| If a fast reader takes the drains file, each line after the header gives the distance that's written in it. | fast_drains.stet |
 | No report is printed until all of the files have been accepted. | main.stet |
 
 **Where the proofs stop:**
-- For a day trip, "could repair" leaves room for rounding: 11 ms for each drain or trailhead on the walk,
-  or up to 74 ms with a slower `--climb`. A stretch that would fit by less may not get one.
-- For a camping trip, it means from a camp's own trailhead, shared as above, with each part of a day's time
-  rounded up to a millisecond.
-- The proof about direction starts from the measurements. That a bearing and its opposite are rounded
-  alike as they're read is only tested.
-- A row that the fast readers leave is "good" if the plain reader takes it, and that's only tested.
-- The proofs about a file assume that it doesn't change while it's read.
-- For a pipe, each batch of lines is proved to be read in full. Cutting the stream into batches, and
-  collecting their rows, is only tested.
+- A day trip "could repair" a stretch if it fits with time to spare for rounding: 11 ms for each drain or
+  trailhead on the walk, or up to 74 ms with a slower `--climb`. A stretch that fits more tightly, or
+  exactly, may get a camping trip or be passed over.
+- A camping trip "could repair" a stretch if steps 1 to 3 under Camping finish it, with each part of a day's
+  time rounded up to a millisecond. No other trailhead is tried for that camp. Step 3 is proved to miss no
+  way of sharing in whole meters. But worn tread such as 1,084.50 m may be passed over, though it would fit
+  if an earlier day took the half meter.
+- The rule on direction doesn't cover ranks or trips. Equal risks rank by distance, so measuring from the
+  far end can change both.
+- The proofs about a file assume that it doesn't change while it's read. Nor can they tell that it was cut
+  short beforehand, even in the middle of its last number.
 
 **Only tested:**
 - That a good file is accepted, and which file and line are blamed for a bad one.
-- What a header says, and where a survey file's rows start and end. The proof covers the bytes between.
-- That the file that's opened is the one that was named.
-- The plain readers, which use the CSV and decimal libraries. They take the trailheads, the camps, and
-  whatever the fast readers leave. That they read an ordinary number as the fast ones do is tested, for a
-  survey by the `tested claim` in rows.stet.
-- That a day trip starts from the quickest trailhead, and that any trip doesn't overstate its walk, and
-  fills its spare time with the next worst stretches.
+- That the file that's opened is the one that was named, what its header says, and where a survey's rows
+  start and end.
+- Which rows the plain readers accept, and the numbers that they give (see the `tested claim` in rows.stet).
+  They take the whole of a drains file that has any quote or blank line, or comes from a pipe.
+- That a survey from a pipe loses no rows. It's read in batches, and only the reading of each is proved.
+- That a bearing and its opposite are rounded alike as they're read, which the rule on direction needs.
+- That a day trip starts from the quickest trailhead, that no trip overstates its walk, and that spare time
+  goes to the next worst stretches.
 - Which of the camps that will do is chosen, which day gets which work, and that idle days are dropped.
   That includes the last day with `--home-early`, whenever the walk out fits the day before.
-- That none of a stretch is repaired once it's passed over.
+- That none of a stretch is repaired once it's passed over, and the hours that are listed for it.
 - That rounding moves a whole stretch's climb by at most 5 mm, plus 1 mm for each meter.
 - Passing on the options and their defaults, what's printed, and the exit code after a failed read or write.
 
