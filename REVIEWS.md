@@ -53,3 +53,44 @@ unless one is given.
 The other gaps that README.md names behave as it says, and the owner has already accepted them: a short
 pitch is missed, a ledge is spread out, noise counts as climb (4.8 m on a level kilometer with 2 cm of it),
 and a missing distance in a drains file of one column joins two stretches.
+
+## 2027-01-08, at 2a99637
+**No bug found.** The code is the same as above, so this review looked where that one didn't.
+
+### What was tried
+- 20,000 surveys and 20,000 drains files with random bytes changed, added or removed. Each was accepted
+  just when a separate reader in Python accepted it, and then ranked as that reader's numbers do.
+- 20,000 surveys measured again from the far end, with directions at half a tenth and at the edge of
+  `--fall-line`. No total changed, and each climb was within rule 8's bound of the exact fraction.
+- Each kind of file with byte-order marks, UTF-16, NULs, empty rows, empty cells and unnamed columns. Also
+  about 45 odd ways to write an approach or an option.
+- A build without AVX-512, and `STET_CORES` from 1 to 64. Plans of the 613 MB trail were all the same.
+- A survey from a terminal, from a file that was partly read, and from pipes that are slow, non-blocking or
+  stalled for 70 s. Every ranking matched, and a slow pipe took no more memory than a fast one.
+- Extreme hours and paces on the 613 MB trail, with camps and up to 853,000 drains. No plan took 2 s.
+
+### For the owner to decide
+These follow on from the eight above. Each was seen, and gives no warning. The first three use the files
+in example/, with `--hours 7`.
+
+9. **Should a trailhead or a camp with no name be refused?** NOTES.md says "A partly empty row is refused",
+   but the trailhead `,0,0` gives "Trip 1, from  at 0.00 m", and the camp `,7420` gives "camping at  at
+   7420.00 m". This isn't counted as a bug, since the plan is right, a camp may well have no name, and the
+   ticket that gave the rule was speaking of the survey. But either the rule or the program should change.
+10. **Should a row that starts with `#` be refused?** Comment out a closed trailhead, as `#Mill Gap,0,0`,
+    and the crew is still sent there: "Trip 1, from #Mill Gap". The same mark before a drain is refused.
+11. **Should a list of camps or trailheads pass as the drains?** Give camps.csv in place of drains.csv, and
+    0 to 7420 m is one stretch, which is "too much for one trip". No work is planned.
+12. **Should a hole in a closely spaced survey get a warning?** Measure a level kilometer every 25 cm, with a
+    hill of 20% up and down from 400 to 600 m, and 197.50 m is worn. Leave out the rows between those two,
+    as when rows with no data are filtered out, and the plan says "No stretch has worn tread."
+13. **Should README.md warn of heights in whole meters?** Each change of a meter counts as a ledge. An even
+    5% kilometer, measured every 25 cm, then has 237.50 m of steep tread, where it should have none. README.md
+    advises a greater length for noise, but `--grade-over 10` makes it 487.50 m. At 11 or 20 there's none.
+14. **Should a survey that's saved over during a run be refused?** README.md names this gap, and case 4 is
+    like it. Pause a run on a level 1,000 km survey at a height of 100 m, save one at 130 m to the same file,
+    and let it go on. It read some of each, and gave 210 m of climb and 33.25 m of steep tread, though
+    neither survey has any.
+
+The gap on direction behaves as README.md says: of two stretches with equal risk, `--trips 1` repairs
+whichever is nearer to the end that the trail is measured from.
