@@ -1,9 +1,7 @@
 # Notes
 
 ## Open questions
-- What should `--home-early` do when the day's work and the walk out together take more than `--hours`?
-  Its ticket drops the idle last day with no exception, which would break rule 4. For now rule 4 wins: that
-  trip keeps its last day, and is printed just as it is without the option.
+None.
 
 ## Rules that must always hold
 1. A stretch's totals are exactly those of a plain count, from a file or a pipe of any size.
@@ -47,7 +45,8 @@
 - A day that can finish a shared stretch does so, even if less than a meter is left.
 - A camping trip's first and last days are printed even if they have no work, and then have no table.
   But `--home-early`, which needs `--camps`, drops such a last day from a trip of three days or more, if
-  the day before still fits the crew's hours when it's timed as a last day. An exact fit counts.
+  the day before still fits the crew's hours when it's timed as a last day. An exact fit counts. A trip
+  whose walk out doesn't fit keeps its last day.
 - `--home-early` acts on the finished plan. It never moves work to another day to make the walk out fit.
 - A stretch that's too much for one trip is in none. It's listed apart, if its turn came before the
   trips ran out.
