@@ -436,39 +436,44 @@ fn camping_plan(options: Str) -> Text {
   done.stdout
 }
 
-test "a stretch that's too large for a day is shared, and others fill the days" with scenarios {
+const example_survey = header + """
+  0,820,10,12,100
+  1500,880,15,25,110
+  1540,883,105,22,110
+  1580,891,112,21,110
+  1620,897,170,35,110
+  4000,960,20,40,105
+  4060,951.5,25,45,115
+  7000,870,30,18,120
+  7020,868,118,16,120
+  7420,806,124,15,120
+  9000,790,200,4,120
+  """
+
+const example_drains = """
+  distance_m,kind
+  1540,water bar
+  1620,water bar
+  4000,dip
+  4030,dip
+  4060,culvert
+  7020,water bar
+  7420,culvert
+  """
+
+// These are the files of README.md's example.
+fn with_example(scene: fn()) {
   with_tool(() => {
-    write_file(
-      "survey",
-      header + """
-        0,820,10,12,100
-        1500,880,15,25,110
-        1540,883,105,22,110
-        1580,891,112,21,110
-        1620,897,170,35,110
-        4000,960,20,40,105
-        4060,951.5,25,45,115
-        7000,870,30,18,120
-        7020,868,118,16,120
-        7420,806,124,15,120
-        9000,790,200,4,120
-        """,
-    )
-    write_file(
-      "drains",
-      """
-        distance_m,kind
-        1540,water bar
-        1620,water bar
-        4000,dip
-        4030,dip
-        4060,culvert
-        7020,water bar
-        7420,culvert
-        """,
-    )
+    write_file("survey", example_survey)
+    write_file("drains", example_drains)
     write_file("heads", "name,distance_m,approach_min\nMill Gap,0,0\nFord Road,9000,20\n")
     write_file("camps", "name,distance_m\nCold Spring,7420\n")
+    scene()
+  })
+}
+
+test "a stretch that's too large for a day is shared, and others fill the days" with scenarios {
+  with_example(() => {
     expect camping_plan("--hours 7") == """
       Planned: 4 of 4 worn stretches, and 540.00 of 540.00 m of worn tread.
 
