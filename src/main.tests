@@ -818,3 +818,35 @@ test "--home-early takes no value, needs --camps and is in the help" with scenar
     expect run_command("plan --help").stdout.contains("--home-early")
   })
 }
+
+const bad_height = "height_m must be a number from -9000 to 9000"
+
+test "a mapping tool's -9999 isn't a height" with scenarios {
+  with_example(() => {
+    write_file("survey", example_survey.replace("1500,880", "1500,-9999"))
+    expect run_command("rank survey drains") == refused("survey: line 3: {bad_height}")
+  })
+}
+
+test "heights run from -9,000 to 9,000 m, once they're rounded" with scenarios {
+  with_tool(() => {
+    write_file(
+      "survey",
+      header + "0,-9000.0004,90,20,0\n100000,-999,90,20,0\n200000,9000,90,20,0\n",
+    )
+    write_file("drains", "distance_m,kind,,\n50000,\"12\"\" culvert, steel\",,\n,,,\n100000,,,\n")
+    expect run_command("rank survey drains") == CommandResult {
+      stdout: """
+        rank,from_m,to_m,risk,climb_m,steep_m,fall_line_m,worn_m
+        1,100000.00,200000.00,99990.00,9999.000,0.00,0.00,0.00
+        2,0.00,50000.00,40005.00,4000.500,0.00,0.00,0.00
+        3,50000.00,100000.00,40005.00,4000.500,0.00,0.00,0.00
+
+        """,
+    }
+
+    write_file("survey", header + "0,8990,90,20,0\n100,\"9000.001\",90,20,0\n")
+    write_file("drains", "distance_m\n")
+    expect run_command("rank survey drains") == refused("survey: line 3: {bad_height}")
+  })
+}
