@@ -112,3 +112,31 @@ test "a grade is taken across chunks and pieces of any size" (seed: u32) {
     expect found.between(from, to) == plain.totals(trail, from.at, to.at, thresholds)
   }
 }
+
+// Each height is in tenths of a millimeter. How it's written decides which reader gets it.
+test "a height is accepted just if it rounds to within 9,000 m of 0" (seed: u32) {
+  var rng = random.new(seed)
+  edge = 90_000_000
+  size =
+    [edge - 10 + rng.below(21), edge + 10 * rng.below(2), 10 * rng.below(11_000_000)][rng.below(3)]
+  tenths = if rng.below(2) == 0 { size } else { -size }
+  written = decimal.text(tenths, 4)
+  at = rng.below(40)
+  for cell in [
+    written.without_trailing_zeros(),
+    written,
+    " {written}",
+    "\"{written}\"",
+    "{tenths}e-4",
+  ] {
+    body = List.filled_by(40, row => "{row},{if row == at { cell } else { "0" }},0,0,0\n").join("")
+    if size < edge + 5 {
+      expect measure(body, Gauge([], [], usual), Sizes {}) succeeds
+    } else {
+      expect measure(body, Gauge([], [], usual), Sizes {}) fails BadLine {
+        number: at + 2,
+        problem: :bad_number(:height_m),
+      }
+    }
+  }
+}
