@@ -25,7 +25,7 @@ None.
 - The default thresholds, the score's weights and the crew's pace are those in README.md.
 - Heights are rounded to the millimeter, and slopes and directions to a tenth. A distance that's finer
   than a centimeter is refused, since rounding it could depend on the survey's direction.
-- Distances run from 0 to 40,000 km, heights to 10 km either side of 0, and slopes to 6,000%.
+- Distances run from 0 to 40,000 km, and slopes to 6,000%.
 - A drain, a trailhead or a camp outside the survey is refused. A repeated drain counts once.
 - A drain between two measurements splits that step in proportion.
 - A step with no other measurement in reach climbs whole millimeters, and each part of it is rounded up

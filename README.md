@@ -63,10 +63,14 @@ The **survey**, or `-` for standard input, has exactly these columns, in this or
 | Column | Meaning |
 |-|-|
 | `distance_m` | Where the measurement was taken. These all rise, or all fall. |
-| `height_m` | The tread's height |
+| `height_m` | The tread's height, from -9,000 to 9,000 m once it's rounded to the millimeter |
 | `bearing_deg` | The compass direction of the trail at that spot (not toward the next one) |
 | `slope_pct` | How steep the hillside is |
 | `aspect_deg` | The compass direction in which the hillside falls |
+
+So a mapping tool's -9999 for "no data" is refused. But **a marker within that range, such as -999, still
+counts as a height.** And the tread between two measurements counts as even, however far apart they are, so
+**deleting rows can hide a hill.**
 
 **Drains** need `distance_m`. **Trailheads** need `name`, `distance_m` and `approach_min`, the minutes
 on foot from the vehicle to the trail. **Camps** need `name` and `distance_m`, and there may be none.

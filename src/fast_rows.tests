@@ -17,7 +17,7 @@ fn is_taken(text: [u8]) -> Bool {
 test is_taken {
   "0,0,0,0,0\n"                                       => true
   "4265000.25,1234.567,359.9,45.5,12.0\r\n"           => true
-  "40000000,-10000.000,360,6000,360.04\n"             => true
+  "40000000,-9000.000,360,6000,360.04\n"              => true
   "1.5,-0.00051234567890123,192.35,12.349999999,7.\n" => true
   "1.005,0,0,0,0\n"                                   => false
   "100000000,0,0,0,0\n"                               => false

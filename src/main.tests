@@ -238,10 +238,7 @@ test "an empty row counts as a line, and has to be whole, all empty and after th
     with scenarios {
   with_tool(() => {
     for (contents, message) in [
-      (
-        header + "0,100,90,20,0\n,,,,\n20,,,,\n",
-        "4: height_m must be a number from -10000 to 10000",
-      ),
+      (header + "0,100,90,20,0\n,,,,\n20,,,,\n", "4: height_m must be a number from -9000 to 9000"),
       (
         header + ",,,,0\n",
         "2: distance_m must be a number from 0 to 40000000, in whole centimeters",

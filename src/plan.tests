@@ -84,8 +84,8 @@ test "the slowest crew on the longest, roughest trail overflows nothing" {
     setup_minutes: 65_535,
   }
 
-  // That's 80,000 km of walking, 20,000 km of climb and 40,000 km of worn tread.
-  walk = 2 * ms_per_minute * Int(far.approach_minutes) + 8_400_000 * ms_per_hour
+  // That's 80,000 km of walking, 18,000 km of climb and 40,000 km of worn tread.
+  walk = 2 * ms_per_minute * Int(far.approach_minutes) + 8_360_000 * ms_per_hour
   repair = 65_535 * ms_per_minute + 40_000_000 * ms_per_hour
   expect make(measured(measurements, [], usual, [far.at]), [far], slowest, 1).schedule
     == Schedule { trips: [], oversized: [trips.Oversized { job: 0, base: 0, walk, repair }] }

@@ -21,7 +21,7 @@ test "bad rows" {
   expect read(`1,2,3,4,"5`) fails :not_csv(_)
   expect read([0xff]) fails :not_utf8
   expect read("{each("1.005", "-1", "40000000.01")},2,3,4,5") fails :bad_number(:distance_m)
-  expect read("1,{each("", "-10000.001")},3,4,5") fails :bad_number(:height_m)
+  expect read("1,{each("", "-9000.001")},3,4,5") fails :bad_number(:height_m)
   expect read("1,2,360.1,4,5") fails :bad_number(:bearing_deg)
   expect read("1,2,3,-4,5") fails :bad_number(:slope_pct)
   expect read("1,2,3,4,NE") fails :bad_number(:aspect_deg)
@@ -37,7 +37,19 @@ test "the header names every column, in order" {
 // These are for the claim on `read_cell`. They lie on both sides of each limit and each half.
 test "an ordinary cell is read as the fast readers read it, or is out of range" {
   (column, sign) = (each(Column.all), each("", "-"))
-  whole = each("0", "007", "359", "360", "6000", "9999", "10000", "40000000", "9".repeat(20))
+  whole = each(
+    "0",
+    "007",
+    "359",
+    "360",
+    "6000",
+    "8999",
+    "9000",
+    "9999",
+    "10000",
+    "40000000",
+    "9".repeat(20),
+  )
   for fraction in ["", ".", ".0", ".04", ".05", ".95", ".100", ".0004999", ".0005", ".99950"] {
     units = read_cell(sign + whole + fraction, column) catch problem {
       expect problem == :bad_number(column)

@@ -2,9 +2,10 @@
 // which it's added up.
 import decimal
 
-// These ranges hold any trail on Earth, in types that are narrow enough for vector lanes.
+// These ranges hold any trail on Earth, in types that are narrow enough for vector lanes. The
+// heights leave out -9999 m, which mapping tools write for "no data".
 pub const max_distance = 4_000_000_000
-pub const max_height = 10_000_000
+pub const max_height = 9_000_000
 pub const max_slope = 60_000
 pub const full_turn = 3600
 pub const half_turn = 1800

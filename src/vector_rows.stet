@@ -5,7 +5,7 @@ part proofs/vector_rows
 import masks
 import ./layouts { Layout, digit_count, eight, four, row_bytes, two }
 import ./survey {
-  Block, Measurement, RowCount, block_rows, full_turn, lanes, max_distance, max_slope,
+  Block, Measurement, RowCount, block_rows, full_turn, lanes, max_distance, max_height, max_slope,
 }
 import ./survey_text { spells }
 
@@ -250,6 +250,16 @@ inline fn all_below(row: [u32; lanes], limit: u32) -> Bool {
 // What a height's sign adds to it.
 const negative = 10_000_000
 
+inline fn without_signs(heights: [u32; lanes]) -> [u32; lanes] {
+  claim every k in 0..lanes {
+    result[k] == if heights[k] >= negative { heights[k] - negative } else { heights[k] }
+  }
+
+  var sizes = [u32(0); lanes]
+  for k in 0..lanes { sizes[k] = min(heights[k], heights[k] -% negative) }
+  sizes
+}
+
 // The numbers in `lanes` rows.
 data Numbers {
   distance_starts: [u32; lanes],
@@ -287,7 +297,7 @@ fn Numbers.store(self, first: Size, edit block: Block) -> Bool {
 
   is_good = all_below(@distance_starts, max_distance / 100_000_000)
     and all_below(@distance_ends, 100_000_000)
-    and all_below(@heights, 2 * negative)
+    and all_below(without_signs(@heights), max_height + 1)
     and all_below(@bearings, full_turn + 1)
     and all_below(@slopes, max_slope + 1)
     and all_below(@aspects, full_turn + 1)

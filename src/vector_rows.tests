@@ -24,10 +24,13 @@ fn rows_taken(text: [u8]) -> Int {
 test rows_taken {
   "0,0,0,0,0\n"                              => 1
   "4265000.25,1234.567,359.9,45.5,12.0\r\n"  => 1
-  "39999999.99,-9999.999,360,999.9,360.\n"   => 1
+  "39999999.99,-8999.999,360,999.9,360.\n"   => 1
   "1,-0,0,0,0\n2.5,0.5,0,0,0\n\n3,0,0,0,0\n" => 2
   "1,2,3,4,5"                                => 0
   "42949673,0,0,0,0\n"                       => 0
+  "1,9000,0,0,0\n2,-9000,0,0,0\n"            => 2
+  "1,9000.001,0,0,0\n"                       => 0
+  "1,-9000.001,0,0,0\n"                      => 0
   "1,10000.001,0,0,0\n"                      => 0
   "1,0,360.1,0,0\n"                          => 0
   "1,0,0,6000.1,0\n"                         => 0
