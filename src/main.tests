@@ -847,3 +847,20 @@ test "heights run from -9,000 to 9,000 m, once they're rounded" with scenarios {
     expect run_command("rank survey drains") == refused("survey: line 3: {bad_height}")
   })
 }
+
+test "ditto marks don't swallow the rows between them" with scenarios {
+  (file, contents, line) = each(
+    ("drains", example_drains.replace("1620,water bar", `1620,"`).replace("4030,dip", `4030,"`), 3),
+    (
+      "heads",
+      "name,distance_m,approach_min,road\nMill Gap,0,0,gravel\n\nQuarry,4000,10,\"\nFord Road,9000,20,\"\n",
+      4,
+    ),
+  )
+
+  with_example(() => {
+    write_file(file, contents)
+    expect run_command("plan survey drains heads")
+      == refused("{file}: a quote isn't closed, on line {line}")
+  })
+}
