@@ -1,3 +1,4 @@
+import random
 import ./rows
 
 // Returns the distance in the one row of each kind of file.
@@ -14,5 +15,44 @@ test "a distance means the same in all four files, however it's written" {
   for ending in ["", " ", "e+05", "E2", "e-1", "e", " m", "_0"] {
     [measured, drain, trailhead, camp] = read_from_each_file(number + ending)
     expect (drain, trailhead, camp) == (measured, measured, measured)
+  }
+}
+
+const whole_notes = ["", "dip", `""`, `"a, b"`, `"12"" pipe"`, `""""`]
+const broken_notes = [`"`, `"a`, `"a,b`, `"a""`, `"""`, `a"`]
+
+// Returns the distances that the text gives as a drains, a trailheads or a camps file.
+fn distances_in(text: Str, file: Str) -> List<Int> {
+  match file {
+    "drains" => read_drains(text)
+    "trailheads" => read_trailheads(text).map(trailhead => trailhead.at)
+    else => read_camps(text).map(camp => camp.at)
+  }
+}
+
+test "each line gives one place, or the first with a stray quote is blamed" (seed: u32) {
+  var rng = random.new(seed), lines = List<Text>(), distances = List<Int>(), blamed: Int? = none
+  for number in 1..=1 + rng.below(10) {
+    if number > 1 and rng.below(4) == 0 {
+      lines.push(["", " ", ",,,", `"","","",""`][rng.below(4)])
+      continue
+    }
+
+    is_broken = rng.below(4) == 0
+    if is_broken and blamed is none { blamed = number }
+    notes = if is_broken { broken_notes } else { whole_notes }
+    start = if number == 1 { "name,distance_m,approach_min" } else { "Gap,{number},0" }
+    lines.push("{start},{notes[rng.below(notes.size)]}")
+    if number > 1 { distances.push(100 * number) }
+  }
+
+  ending = ["\n", "\r\n"][rng.below(2)]
+  text = lines.join(ending) + ending.repeat(rng.below(2))
+  for file in ["drains", "trailheads", "camps"] {
+    if blamed is some(number) {
+      expect distances_in(text, file) fails csv.ParseError { line: number, .. }
+    } else {
+      expect distances_in(text, file) == distances
+    }
   }
 }
