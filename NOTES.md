@@ -12,7 +12,9 @@ None.
    Every trip ends at its vehicle, within `--days`.
 5. A trip never starts from a lesser stretch while a worse one is waiting that a day trip or a camping
    trip could finish.
-6. A bad row is never skipped: its file is refused, and no work list is printed.
+6. A bad row is never skipped: its file is refused, and no work list is printed. In a file that's
+   accepted, each line after the header gives exactly one measurement or place, unless it's blank or a
+   spreadsheet's empty row.
 7. An even grade that's at least 0.2 of a percentage point above `--steep`, measured every 25 cm for 5 m
    or more, is steep from end to end at the default `--grade-over`.
 8. At any spacing, rounding moves a stretch's climb by at most 5 mm, plus 1 mm for each meter of its

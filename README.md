@@ -76,6 +76,10 @@ counts as a height.** And the tread between two measurements counts as even, how
 on foot from the vehicle to the trail. **Camps** need `name` and `distance_m`, and there may be none.
 All three may come in any order, and other columns are ignored.
 
+In every file, a row is one line. A quoted cell may hold commas and doubled quotes, but a quote that's still
+open at the end of its line is refused. That catches a ditto mark, and **also refuses a real note of several
+lines,** even in a column that's ignored.
+
 Blank lines are skipped, and so is a spreadsheet's empty row, such as `,,,,`, after the header. **In a
 drains file of one column, a missing distance looks like a blank line,** so the two stretches beside
 that drain become one, with no warning. Fill in a second column, such as `kind`, to have it refused.
@@ -178,6 +182,7 @@ readers* take the trailheads, the camps and all else, such as numbers with quote
   start and end.
 - Which rows the plain readers accept, and the numbers that they give (see the `tested claim` in rows.stet).
   They take the whole of a drains file that has any quote or blank line, or comes from a pipe.
+- That each line gives exactly one drain, trailhead or camp when a plain reader takes it.
 - That a survey from a pipe loses no rows. It's read in batches, and only the reading of each is proved.
 - That a bearing and its opposite are rounded alike as they're read, which the rule on direction needs.
 - That a day trip starts from the quickest trailhead, that no trip overstates its walk, and that spare time

@@ -864,3 +864,15 @@ test "ditto marks don't swallow the rows between them" with scenarios {
       == refused("{file}: a quote isn't closed, on line {line}")
   })
 }
+
+test "a quote that's left open in a survey is blamed on its own line" with scenarios {
+  (input, message) = each(
+    ("\n\"" + header + "\"\n" + body, "line 2: expected the header {header.trim()}"),
+    (header + "0,0,0,0,\"0\n\"\n1200,0,0,0,0\n", "line 2: a quote isn't closed"),
+  )
+
+  with_tool(() => {
+    expect plan_with("survey", input, false) == refused("survey: {message}")
+    expect plan_with("survey", input, true) == refused("-: {message}")
+  })
+}

@@ -62,11 +62,21 @@ pub fn check_on_trail(places: [Int], trail: Profile) {
   }
 }
 
-// The CSV library only skips a line that's empty, so one that's all spaces is emptied first.
+// Returns the text for the CSV library to read. That only skips a line that's empty, so one that's
+// all spaces is emptied. It would also let an open quote run on into later lines, so the text stops
+// at a line with an unpaired quote, which it then has to refuse.
+fn one_row_per_line(text: Str) -> Text {
+  var lines = ""
+  for line in text.trim_prefix("\u{feff}").split_inclusive('\n') {
+    lines.add(if line.is_blank() { "\n" } else { line })
+    if line.bytes.count(byte => byte == '"') % 2 == 1 { break }
+  }
+
+  lines
+}
+
 fn decode<Row: csv.Csv + Owned>(text: Str) -> List<Row> {
-  lines =
-    text.trim_prefix("\u{feff}").split('\n').map(line => if line.is_blank() { "" } else { line })
-  csv.decode<Row>(lines.join("\n"), ',', csv.RecordOptions { trim_cells: true })
+  csv.decode<Row>(one_row_per_line(text), ',', csv.RecordOptions { trim_cells: true })
 }
 
 // Returns centimeters.
