@@ -1,5 +1,7 @@
 // These tests run the real main on a simulated machine.
 import random
+import sim
+import tasks
 import server/scenarios { CommandResult, run_command, write_file }
 
 const header = "distance_m,height_m,bearing_deg,slope_pct,aspect_deg\n"
@@ -874,5 +876,59 @@ test "a quote that's left open in a survey is blamed on its own line" with scena
   with_tool(() => {
     expect plan_with("survey", input, false) == refused("survey: {message}")
     expect plan_with("survey", input, true) == refused("-: {message}")
+  })
+}
+
+// Plans while a file is saved over, just before the program's nth file operation. It's none if
+// there aren't that many.
+fn plan_during_save(n: Int, file: Str, before: Str, after: Str) -> CommandResult? {
+  write_file(file, before)
+  _ = tasks.sleep(1s)
+  (done, save) = sim.pause_at_file_operation(
+    n,
+    1m,
+    () => run_command("plan survey drains heads"),
+    _ => write_file(file, after),
+  )
+  if save is none { none } else { done }
+}
+
+test "a survey that's saved at any point in a run is refused, or only the new one is read"
+    with scenarios {
+  after = each(
+    header + body.replace("500", "530"),
+    header + body + "\n1300,400,0,30,90",
+    header + body.replace("999.99,500,0,30,90\n", ""),
+    header + body.replace("480", "bad"),
+    header + body.replace("1100", "1300"),
+    header.replace("_m", "_x") + body,
+    "",
+  )
+
+  with_tool(() => {
+    fresh = plan_with("survey", after, false)
+    var n = 1
+    while plan_during_save(n, "survey", header + body, after) == fresh { n += 1 }
+
+    // By then it has only opened the file, and asked for its size and time.
+    expect n == 3
+    while plan_during_save(n, "survey", header + body, after) is some(done) {
+      expect done == refused("survey: the file changed while it was being read")
+      n += 1
+    }
+  })
+}
+
+test "drains that are saved at any point in a run are never a mixture" with scenarios {
+  (before, after) = ("distance_m,id\n1000,0007\n", "id,distance_m\n0009,1100\n")
+  with_tool(() => {
+    plans = [plan_with("drains", before, false), plan_with("drains", after, false)]
+    var n = 1
+    while plan_during_save(n, "drains", before, after) is some(done) {
+      expect plans.has(done)
+      n += 1
+    }
+
+    expect n > 1
   })
 }
