@@ -20,6 +20,7 @@ None.
 8. At any spacing, rounding moves a stretch's climb by at most 5 mm, plus 1 mm for each meter of its
    length. A step's climb of whole millimeters stays exact.
 9. Each trip repairs exactly the same tread with `--home-early` as without it, and never takes more days.
+10. No work list comes from a survey whose size or time of last change moved while it was read.
 
 ## Other rules
 - A survey gives both the trail's bearing and the hillside's aspect, since the fall line takes both.
@@ -61,3 +62,7 @@ None.
 - If several files are bad, the first on the command line is the one that's blamed. The camps count as
   last, wherever `--camps` stands.
 - A survey from a pipe is read to its end before the other files are opened.
+- A survey's time of last change is that of its contents. Renaming or removing the file that was opened,
+  moving another over it, or changing its permissions isn't a change.
+- A survey that changed is refused for that, even if what was read of it is bad in another way too.
+- A drains, trailheads or camps file that's saved over while it's read is read again.

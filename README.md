@@ -72,6 +72,9 @@ So a mapping tool's -9999 for "no data" is refused. But **a marker within that r
 counts as a height.** And the tread between two measurements counts as even, however far apart they are, so
 **deleting rows can hide a hill.**
 
+A survey file is refused if its size or its time of last change moves while it's read, even if it's
+redirected to standard input. **A change that alters neither goes unseen,** and a pipe isn't checked.
+
 **Drains** need `distance_m`. **Trailheads** need `name`, `distance_m` and `approach_min`, the minutes
 on foot from the vehicle to the trail. **Camps** need `name` and `distance_m`, and there may be none.
 All three may come in any order, and other columns are ignored.
@@ -183,6 +186,7 @@ readers* take the trailheads, the camps and all else, such as numbers with quote
 - Which rows the plain readers accept, and the numbers that they give (see the `tested claim` in rows.stet).
   They take the whole of a drains file that has any quote or blank line, or comes from a pipe.
 - That each line gives exactly one drain, trailhead or camp when a plain reader takes it.
+- That a survey that changes during a run is refused, and that drains that change are read again.
 - That a survey from a pipe loses no rows. It's read in batches, and only the reading of each is proved.
 - That a bearing and its opposite are rounded alike as they're read, which the rule on direction needs.
 - That a day trip starts from the quickest trailhead, that no trip overstates its walk, and that spare time

@@ -264,7 +264,8 @@ fn read_file(file: io.File, sizes: Sizes) -> List<Int> {
 }
 
 // Returns centimeters. It leaves a pipe unopened, as that could only be read once. It also gives up
-// if the file can't be read, which the plain path will then find for itself.
+// if the file can't be read, which the plain path will then find for itself, or if it changes
+// meanwhile.
 pub fn read(
   path: Path,
   sizes: Sizes = Sizes { chunk_bytes: 64 << 10, least_piece_bytes: 64 << 10 },
@@ -273,7 +274,8 @@ pub fn read(
 
   {
     if io.stat(path)?.kind != :file { return none }
-    read_file(io.open(path), sizes)
+    file = io.open(path)
+    file.fail_if_changed(() => read_file(file, sizes))
   } catch _ {
     none
   }

@@ -7,25 +7,31 @@ import ./parser { BadLine, Parser }
 import ./pieces { Piece, Sizes }
 import ./profile { Gauge, Profile, Tally }
 import ./rows
+import ./source { Source }
 import ./survey { Block }
 import ./survey_text { spells }
 import ./text_lines
 import ./totals { StepBlock }
 
-// A survey whose header has been checked. The rows of a regular file are read as they're measured,
-// and aren't kept. A pipe is read to its end at once, since whatever writes it may not have
-// finished the other files until then.
-pub type Survey =
-  | on_disk(file: io.File, start: Size, end: Size, header_line: Int)
-  | in_memory(List<Block>)
+// A survey whose header has been checked.
+pub type Survey { input: Source, rows: Rows }
+
+// The rows of a regular file are read as they're measured, and aren't kept. A pipe is read to its
+// end at once, since whatever writes it may not have finished the other files until then.
+type Rows = on_disk(start: Size, end: Size, header_line: Int) | in_memory(List<Block>)
 
 // Opens a file, or standard input if there's no path.
 pub fn open(path: Path?) -> Survey {
-  opened = if path is some(name) { io.open(name) } else { io.open_stdin() }
-  var reader = if opened is some(file) { file.reader() } else { io.stdin() }
+  input = source.open(path)
+  found = input.unless_changed(() => find_rows(input))
+  Survey { input, rows: found }
+}
+
+fn find_rows(input: Source) -> Rows {
+  var reader = if input.file is some(file) { file.reader() } else { io.stdin() }
   header_line = read_header(edit reader)
-  if reader.size() is some(size) and take opened is some(file) {
-    return :on_disk(file, reader.position(), size, header_line)
+  if reader.size() is some(size) and input.file is not none {
+    return :on_disk(reader.position(), size, header_line)
   }
 
   :in_memory(read_stream(reader) catch BadLine(e) { fail e.after(header_line) })
@@ -51,23 +57,25 @@ pub fn Survey.measure(self, gauge: Gauge, sizes: Sizes = Sizes {}) -> Profile {
   // What's measured is each row of the file, once and in order. So a bad row is never skipped.
   claim every contents: List<u8> {
     if succeeds
-        and self is :on_disk(file, start, end, _)
+        and @rows is :on_disk(start, end, _)
+        and @input.file is some(file)
         and start <= end <= contents.size
         and io.holds(file.name, contents) {
       spells(contents[start..end], result.taken)
     }
   }
 
-  claim if succeeds and self is :in_memory(blocks) {
+  claim if succeeds and @rows is :in_memory(blocks) {
     result.taken == blocks.flat_map(block => block.rows())
   }
 
-  match self {
-    :on_disk(file, start, end, header_line) => {
+  @input.unless_changed(() => match @rows {
+    :on_disk(start, end, header_line) => {
+      file = @input.file else panic("only a file's rows stay on disk")
       measure_file(file, start, end, gauge, sizes) catch BadLine(e) { fail e.after(header_line) }
     }
     :in_memory(blocks) => profile.of(blocks, gauge)
-  }
+  })
 }
 
 data Batch { lines_before: Int, text: List<u8> }
