@@ -932,3 +932,18 @@ test "drains that are saved at any point in a run are never a mixture" with scen
     expect n > 1
   })
 }
+
+test "a trailhead or a camp with no name is refused" with scenarios {
+  name = each("", "  ", "\t", `""`, `" "`, "\u{a0}")
+  (file, contents, line) = each(
+    ("heads", "name,distance_m,approach_min\n{name},0,0\n", 2),
+    ("camps", "name,distance_m\nCold Spring,7420\n,\n{name},4000\n", 4),
+    ("camps", "water,distance_m,name\n,4000,Tarn\nyes,7420,{name}\n", 3),
+  )
+
+  with_example(() => {
+    write_file(file, contents)
+    expect run_command("plan survey drains heads --camps camps")
+      == refused("{file}: name: can't be blank, on line {line}")
+  })
+}
