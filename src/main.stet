@@ -163,6 +163,12 @@ fn read_trail(
     any read_camps(file) returned found { identical(file, named) and found == result.2 }
   }
 
+  // Wherever a crew may be sent has a name.
+  claim if succeeds {
+    (every trailhead in result.1 { not trailhead.name.is_blank() })
+      and every camp in result.2 { not camp.name.is_blank() }
+  }
+
   opened = open_survey(survey)
   var drains = List<Int>(), trailheads = List<Trailhead>(), camps = List<Camp>()
   var problem: BadInput? = none
