@@ -66,3 +66,4 @@ None.
   moving another over it, or changing its permissions isn't a change.
 - A survey that changed is refused for that, even if what was read of it is bad in another way too.
 - A drains, trailheads or camps file that's saved over while it's read is read again.
+- A name of nothing but tabs, no-break spaces or other Unicode spaces is refused too.

@@ -77,7 +77,7 @@ redirected to standard input. **A change that alters neither goes unseen,** and 
 
 **Drains** need `distance_m`. **Trailheads** need `name`, `distance_m` and `approach_min`, the minutes
 on foot from the vehicle to the trail. **Camps** need `name` and `distance_m`, and there may be none.
-All three may come in any order, and other columns are ignored.
+All three may come in any order, and other columns are ignored. A name can't be empty or all spaces.
 
 In every file, a row is one line. A quoted cell may hold commas and doubled quotes, but a quote that's still
 open at the end of its line is refused. That catches a ditto mark, and **also refuses a real note of several
@@ -155,6 +155,7 @@ readers* take the trailheads, the camps and all else, such as numbers with quote
 | At any `--grade-over`, surveying in the opposite direction gives the same stretches, totals and risks, whether the distances fall along the same markers or rise from the far end. | direction.stet |
 | The measurements are accepted just when there are two or more, and their distances all rise or all fall. | profile.stet |
 | No drain, trailhead or camp that was read is lost. Each lies on the trail, which is cut at exactly its ends and its drains. | main.stet, profile.stet |
+| No trailhead or camp is accepted with a name that's empty or all spaces. | main.stet |
 | The ranking has each stretch once, with the highest risk first. | stretches.stet |
 | No stretch is in two trips, or twice in one day. Only the stretch that a camping trip is made for is shared among days, and its parts add up to exactly its worn tread. | plan.stet, camping_rules.stet |
 | Every day of every trip fits the crew's hours, with the approach, the walk, the climb, the setup and the repairs all timed from the plain count. | plan.stet, camping_rules.stet |

@@ -17,12 +17,14 @@ Place is FromText {
   fn read(text: Str) -> Place? { Place { centimeters: try decimal.read(text.trim(), 2) } }
 }
 
+type Name = Text where not it.is_blank(), "can't be blank"
+
 data DrainRow { distance_m: Place }
 
 // approach_min is required, or a misspelled heading would leave that walk out of every trip.
-data TrailheadRow { name: Text, distance_m: Place, approach_min: u32 }
+data TrailheadRow { name: Name, distance_m: Place, approach_min: u32 }
 
-data CampRow { name: Text, distance_m: Place }
+data CampRow { name: Name, distance_m: Place }
 
 DrainRow is csv.Csv
 TrailheadRow is csv.Csv
