@@ -947,3 +947,24 @@ test "a trailhead or a camp with no name is refused" with scenarios {
       == refused("{file}: name: can't be blank, on line {line}")
   })
 }
+
+test "neither count in a plan's summary has a comma" with scenarios {
+  with_tool(() => {
+    write_file("survey", header + "0,0,90,20,0\n10000,2000,90,20,0\n")
+    write_file("drains", "distance_m\n" + List.filled_by(999, i => "{10 * (i + 1)}\n").join(""))
+    write_file("heads", "name,distance_m,approach_min\nMill Gap,0,0\n")
+    expect run_command("plan survey drains heads --trips 1 --hours 0.5") == CommandResult {
+      stdout: """
+        Planned: 1 of 1000 worn stretches, and 10.00 of 10000.00 m of worn tread.
+
+        Trip 1, from Mill Gap at 0.00 m: 0.38 h, of which 0.01 h is walking
+        rank  from_m   to_m   risk  climb_m  steep_m  fall_line_m  worn_m
+           1    0.00  10.00  30.00    2.000    10.00         0.00   10.00
+
+        """,
+    }
+
+    expect run_command("plan survey drains heads --hours 1000").stdout
+      .starts_with("Planned: 1000 of 1000 worn stretches, ")
+  })
+}
