@@ -92,9 +92,9 @@ pub fn work_list(plan: Plan) -> Text {
   planned = plan.schedule.trips.flat_map(trip => trip.jobs.map(job => plan.stretch_of(job)))
   planned_cm = planned.sum(stretch => stretch.totals.worn_cm)
   worn_cm = plan.repairs.sum(repair => stretches.at(plan.trail, repair.stretch).totals.worn_cm)
-  var out =
-    "Planned: {planned.size} of {plan.repairs.size.with_noun("worn stretch", "worn stretches")}, "
-  out.add("and {meters(planned_cm)} of {meters(worn_cm)} m of worn tread.\n")
+  var out = "Planned: {planned.size} of {plan.repairs.size} worn stretch"
+  if plan.repairs.size > 1 { out.add("es") }
+  out.add(", and {meters(planned_cm)} of {meters(worn_cm)} m of worn tread.\n")
   for index, trip in plan.schedule.trips { out.add("\n{trip_section(plan, index + 1, trip)}") }
   if not plan.schedule.oversized.is_empty() { out.add("\n{oversized_section(plan)}") }
   out

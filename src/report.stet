@@ -192,7 +192,8 @@ fn summary(plan: Plan) -> Text {
   planned = plan.schedule.trips.sum(trip => trip.jobs.size)
   planned_cm = plan.schedule.trips.sum(trip => trip.jobs.sum(job => Int(plan.repairs[job].worn_cm)))
   worn_cm = plan.repairs.sum(repair => Int(repair.worn_cm))
-  "Planned: {planned} of {plan.repairs.size.with_noun("worn stretch", "worn stretches")}, "
+  noun = if plan.repairs.size == 1 { "stretch" } else { "stretches" }
+  "Planned: {planned} of {plan.repairs.size} worn {noun}, "
     + "and {meters(planned_cm)} of {meters(worn_cm)} m of worn tread.\n"
 }
 
