@@ -257,9 +257,9 @@ test "an empty row counts as a line, and has to be whole, all empty and after th
 
 test "drains with two distance columns are refused" with scenarios {
   with_tool(() => {
-    write_file("drains", "distance_m ,distance_m\n1000,3\n")
+    write_file("drains", "distance_m ,distance_m\n" + each("1000,3\n", "1540,1620\n", ""))
     expect run_command("rank survey drains")
-      == refused("drains: distance_m: appears twice, on line 2")
+      == refused("drains: two columns have the same name, on line 1")
   })
 }
 
