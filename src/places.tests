@@ -56,3 +56,34 @@ test "each line gives one place, or the first with a stray quote is blamed" (see
     }
   }
 }
+
+const extra_headings = ["", "distance_m", "kind", "water bar"]
+
+test "a header is refused just if it repeats a heading, whatever spaces are around them" (
+  seed: u32,
+) {
+  var rng = random.new(seed)
+  extras = List.filled_by(rng.below(4), _ => extra_headings[rng.below(extra_headings.size)])
+  cells = extras.map(heading => {
+    spaces = ["", " ", "  ", "\t", "\u{a0}"]
+    padded = spaces[rng.below(3)] + heading + spaces[rng.below(spaces.size)]
+    if rng.below(4) == 0 { ",\"{padded}\"" } else { ",{padded}" }
+  })
+
+  (blank_lines, row_count) = (rng.below(3), rng.below(2))
+  text = "\n".repeat(blank_lines)
+    + "name,distance_m,approach_min{cells.join("")}\n"
+    + "Gap,1,0{",".repeat(extras.size)}\n".repeat(row_count)
+  has_repeat = extras.has("distance_m")
+    or extras.any(heading => heading != "" and extras.count(other => other == heading) > 1)
+  for file in ["drains", "trailheads", "camps"] {
+    if has_repeat {
+      expect distances_in(text, file) fails csv.ParseError {
+        line: blank_lines + 1,
+        kind: :duplicate_column,
+      }
+    } else {
+      expect distances_in(text, file) == List.filled(row_count, 100)
+    }
+  }
+}
