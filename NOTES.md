@@ -57,7 +57,9 @@ None.
 - A spreadsheet's empty row is skipped after the header, in any file, and counts in line numbers. It has
   a cell for each column, and each is empty or `""`. A partly empty row is refused.
 - A distance may have an exponent, as in 1e+05, in any file.
-- A file is refused if it isn't UTF-8 or repeats a heading, even in columns that are ignored.
+- A file is refused if it isn't UTF-8 or repeats a heading, even in columns that are ignored. Headings
+  that differ only by the spaces around them are repeats, and the header's line is blamed. Any number of
+  ignored columns may have no heading, or one that's all spaces.
 - A camps file needs its header, even if it lists no camps.
 - If several files are bad, the first on the command line is the one that's blamed. The camps count as
   last, wherever `--camps` stands.
@@ -66,4 +68,4 @@ None.
   moving another over it, or changing its permissions isn't a change.
 - A survey that changed is refused for that, even if what was read of it is bad in another way too.
 - A drains, trailheads or camps file that's saved over while it's read is read again.
-- A name of nothing but tabs, no-break spaces or other Unicode spaces is refused too.
+- In a blank name or around a repeated heading, tabs and Unicode's other spaces count as spaces.

@@ -968,3 +968,10 @@ test "neither count in a plan's summary has a comma" with scenarios {
       .starts_with("Planned: 1000 of 1000 worn stretches, ")
   })
 }
+
+test "a survey that repeats a heading is blamed on the header's line" with scenarios {
+  with_tool(() => {
+    expect plan_with("survey", "\n{header.trim()}, height_m\n", false)
+      == refused("survey: line 2: expected the header {header.trim()}")
+  })
+}

@@ -1,6 +1,8 @@
 // Reads the files that list places along the trail.
 import csv
 import decimal
+import system
+import unicode
 import ./profile { Profile }
 import ./survey { Distance, meters }
 
@@ -77,8 +79,27 @@ fn one_row_per_line(text: Str) -> Text {
   lines
 }
 
+// The CSV library would compare the headings with the spaces around them.
+fn check_headings(lines: Str) {
+  var header = csv.reader(lines, ',')
+  if not header.next() { return }
+  headings =
+    header.row.map(cell => copy unicode.trim(cell)).filter(heading => not heading.is_empty())
+  if Set.of(headings).size < headings.size {
+    fail csv.ParseError { line: header.line, kind: :duplicate_column }
+  }
+}
+
 fn decode<Row: csv.Csv + Owned>(text: Str) -> List<Row> {
-  csv.decode<Row>(one_row_per_line(text), ',', csv.RecordOptions { trim_cells: true })
+  lines = one_row_per_line(text)
+  check_headings(lines)
+  records = csv.RecordOptions { trim_cells: true }
+  csv.decode<Row>(lines, ',', records) catch csv.ParseError { kind: :duplicate_column, .. } {
+    // Those headings must be all spaces, so they don't count. Only this slower call allows them.
+    header_rules = csv.HeaderRules { duplicate_names: :first }
+    options = csv.Options { header_rules, max_row_bytes: system.no_limit }
+    csv.decode_with<Row>(lines, options, records: records)
+  }
 }
 
 // Returns centimeters.
