@@ -164,6 +164,7 @@ readers* take the trailheads, the camps and all else, such as numbers with quote
 | No trip is made for a lesser stretch while a worse one is waiting that a day trip or a camping trip could repair. A stretch that either could repair is only left out if the trips ran out, and is never called too much for one trip. | plan.stet, camping_rules.stet, sharing.stet |
 | Each worn stretch is in a trip or is listed as passed over, unless the trips ran out before its turn. | plan.stet |
 | If a survey file is accepted, no bad row was skipped, and each good row was measured once, in order. The fast readers give the numbers that are written, with heights rounded to a millimeter, and slopes and directions to a tenth. | survey_file.stet, ordinary_rows.stet |
+| A survey is only accepted once it's been checked for a change, after its rows were read. | survey_file.stet |
 | If a fast reader takes the drains file, each line after the header gives the distance that's written in it. | fast_drains.stet |
 | No report is printed until all of the files have been accepted. | main.stet |
 
@@ -187,7 +188,8 @@ readers* take the trailheads, the camps and all else, such as numbers with quote
 - Which rows the plain readers accept, and the numbers that they give (see the `tested claim` in rows.stet).
   They take the whole of a drains file that has any quote or blank line, or comes from a pipe.
 - That each line gives exactly one drain, trailhead or camp when a plain reader takes it.
-- That a survey that changes during a run is refused, and that drains that change are read again.
+- That the check for a change refuses a survey whose size or time moved at any point since it was opened,
+  and that drains that change are read again.
 - That a survey from a pipe loses no rows. It's read in batches, and only the reading of each is proved.
 - That a bearing and its opposite are rounded alike as they're read, which the rule on direction needs.
 - That a day trip starts from the quickest trailhead, that no trip overstates its walk, and that spare time

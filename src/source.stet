@@ -34,6 +34,12 @@ fn stat_stdin() -> io.Stat? {
 }
 
 pub fn Source.check_unchanged(self) {
+  claim if succeeds and @stamp is some(earlier) and @file is some(opened) {
+    any io.File.stat(file) returned now {
+      file.name == opened.name and now.size == earlier.size and now.modified == earlier.modified
+    }
+  }
+
   if @stamp is not none and stamp_of(@file) != @stamp { fail Changed {} }
 }
 

@@ -69,6 +69,12 @@ pub fn Survey.measure(self, gauge: Gauge, sizes: Sizes = Sizes {}) -> Profile {
     result.taken == blocks.flat_map(block => block.rows())
   }
 
+  // The file is checked for a change after its rows have been read.
+  claim if succeeds { Source.check_unchanged returned _ }
+  claim if succeeds {
+    after measure_file(_, _, _, _, _) returned _ { Source.check_unchanged returned _ }
+  }
+
   @input.unless_changed(() => match @rows {
     :on_disk(start, end, header_line) => {
       file = @input.file else panic("only a file's rows stay on disk")
