@@ -1,7 +1,7 @@
 // Reads the files that list places along the trail.
 import csv
 import decimal
-import system
+import masks
 import unicode
 import ./profile { Profile }
 import ./survey { Distance, meters }
@@ -66,40 +66,69 @@ pub fn check_on_trail(places: [Int], trail: Profile) {
   }
 }
 
-// Returns the text for the CSV library to read. That only skips a line that's empty, so one that's
-// all spaces is emptied. It would also let an open quote run on into later lines, so the text stops
-// at a line with an unpaired quote, which it then has to refuse.
+const block_bytes = 64
+
+inline fn is_quote_or_lf(byte: u8) -> Bool { (byte == '"') | (byte == '\n') }
+
+// Returns where the first LF inside quotes is.
+simd fn find_quoted_lf(text: [u8]) -> Size? {
+  var is_quoted = false
+  for block in 0..text.size by block_bytes {
+    var marks = if block + block_bytes <= text.size {
+      masks.bitmask_x64(k => is_quote_or_lf(text[block + k]))
+    } else {
+      masks.bitmask_x64(k => block + k < text.size and is_quote_or_lf(text[block + k]))
+    }
+
+    while marks != 0 {
+      at = block + masks.first_set_bit(marks)
+      marks = masks.clear_first_set_bit(marks)
+      if is_quoted & (text[at] == '\n') { return at }
+      is_quoted = is_quoted != (text[at] == '"')
+    }
+  }
+
+  none
+}
+
+// Returns the text for the CSV library to read. That would let an open quote run on into later
+// lines, so the text stops at the end of such a line, which it then has to refuse. And it only
+// skips a line that's empty, so one that's all spaces is emptied.
 fn one_row_per_line(text: Str) -> Text {
+  end = find_quoted_lf(text) else text.size
   var lines = ""
-  for line in text.trim_prefix("\u{feff}").split_inclusive('\n') {
+  lines.reserve(end)
+  for line in text[..end].trim_prefix("\u{feff}").split_inclusive('\n') {
     lines.add(if line.is_blank() { "\n" } else { line })
-    if line.bytes.count(byte => byte == '"') % 2 == 1 { break }
   }
 
   lines
 }
 
-// The CSV library would compare the headings with the spaces around them.
-fn check_headings(lines: Str) {
-  var header = csv.reader(lines, ',')
-  if not header.next() { return }
-  headings =
-    header.row.map(cell => copy unicode.trim(cell)).filter(heading => not heading.is_empty())
-  if Set.of(headings).size < headings.size {
-    fail csv.ParseError { line: header.line, kind: :duplicate_column }
+// Refuses a repeated heading. The CSV library compares headings with the spaces around them, so it
+// would miss some. It could also refuse two that are all spaces, so those are emptied.
+fn with_distinct_headings(take lines: Text) -> Text {
+  var header = csv.reader(lines, ','), seen = Set<Text>(), emptied = List<csv.Change>()
+  _ = header.next()
+  for column, cell in header.row {
+    if cell.is_empty() { continue }
+    heading = unicode.trim(cell)
+    if heading.is_empty() {
+      emptied.push(:set(header.row_number, column, ""))
+    } else if not seen.add(heading) {
+      fail csv.ParseError { line: header.line, kind: :duplicate_column }
+    }
+  }
+
+  if emptied.size < 2 { return lines }
+  csv.with_changes(lines, csv.Writer.for_programs(','), emptied) catch csv.MissingRow(_) {
+    panic("the header was just read")
   }
 }
 
 fn decode<Row: csv.Csv + Owned>(text: Str) -> List<Row> {
-  lines = one_row_per_line(text)
-  check_headings(lines)
-  records = csv.RecordOptions { trim_cells: true }
-  csv.decode<Row>(lines, ',', records) catch csv.ParseError { kind: :duplicate_column, .. } {
-    // Those headings must be all spaces, so they don't count. Only this slower call allows them.
-    header_rules = csv.HeaderRules { duplicate_names: :first }
-    options = csv.Options { header_rules, max_row_bytes: system.no_limit }
-    csv.decode_with<Row>(lines, options, records: records)
-  }
+  lines = with_distinct_headings(one_row_per_line(text))
+  csv.decode<Row>(lines, ',', csv.RecordOptions { trim_cells: true })
 }
 
 // Returns centimeters.
