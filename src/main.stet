@@ -165,8 +165,8 @@ fn read_trail(
 
   // Wherever a crew may be sent has a name.
   claim if succeeds {
-    (every trailhead in result.1 { not trailhead.name.is_blank() })
-      and every camp in result.2 { not camp.name.is_blank() }
+    (every trailhead in result.1 { places.is_name(trailhead.name) })
+      and every camp in result.2 { places.is_name(camp.name) }
   }
 
   opened = open_survey(survey)

@@ -48,6 +48,12 @@ pub spec fn are_camps_marked(camps: [Camp], trail: Profile) -> Bool {
   every camp in camps { trail.covers(camp.at) and trail.is_marked_at(camp.at) }
 }
 
+pub spec fn is_name(name: Str) -> Bool {
+  opaque
+
+  not name.is_blank()
+}
+
 pub data OffTrail { place_cm: Int, start: Distance, end: Distance }
 
 pub OffTrail is Shown {
@@ -137,6 +143,10 @@ pub fn read_drains(text: Str) -> List<Int> {
 }
 
 pub fn read_trailheads(text: Str) -> List<Trailhead> {
+  claim if succeeds {
+    every trailhead in result { is_name(trailhead.name) }
+  }
+
   decode<TrailheadRow>(text).map(row => Trailhead {
     name: row.name,
     at: row.distance_m.centimeters,
@@ -145,5 +155,9 @@ pub fn read_trailheads(text: Str) -> List<Trailhead> {
 }
 
 pub fn read_camps(text: Str) -> List<Camp> {
+  claim if succeeds {
+    every camp in result { is_name(camp.name) }
+  }
+
   decode<CampRow>(text).map(row => Camp { name: row.name, at: row.distance_m.centimeters })
 }
