@@ -23,6 +23,10 @@ const ranking = """
 
   """
 
+const rank_command = "rank survey drains"
+const plan_command = "plan survey drains heads"
+const camping_command = "plan survey drains heads --camps camps"
+
 fn with_tool(scene: fn()) {
   scenarios.run(main, autostart: false, () => {
     write_file("survey", header + body)
@@ -30,409 +34,6 @@ fn with_tool(scene: fn()) {
     write_file("heads", "name,distance_m,approach_min\nGap,0,0\n\"Mill, east\",1200,90\n")
     scene()
   })
-}
-
-fn refused(message: Str) -> CommandResult {
-  CommandResult { exit_code: 1, stderr: "trailwork: {message}\n" }
-}
-
-test "rank" with scenarios {
-  with_tool(() => {
-    expect run_command("rank survey drains") == CommandResult { stdout: ranking }
-    expect run_command("rank survey drains --steep 12 --fall-line 45").stdout
-      .contains("\n2,1100.00,1200.00,320.00,12.000,0.00,100.00,100.00\n")
-  })
-}
-
-test "a spreadsheet's file, with its rows in the other order, on standard input" with scenarios {
-  input = "\u{feff}" + header + body.lines().reversed().join("\r\n") + "\r\n\r\n"
-  with_tool(() => {
-    expect run_command("rank - drains", input: input) == CommandResult { stdout: ranking }
-  })
-}
-
-test "a bad survey is refused" with scenarios {
-  with_tool(() => {
-    expect run_command("rank lost drains") == refused("lost: no such file or folder")
-    for (contents, message) in [
-      ("", "line 1: expected the header {header.trim()}"),
-      (header, "a survey needs at least two measurements"),
-      (header + body + "\n\n1300,46", "line 8: expected 5 numbers with commas between them"),
-      (header + "0,0,400,0,0\n", "line 2: bearing_deg must be a number from 0 to 360"),
-      (
-        header + body + "\n1150,0,0,0,0",
-        "1150.00 m follows 1200.00 m, but distances must all rise or all fall",
-      ),
-    ] {
-      write_file("survey", contents)
-      expect run_command("rank survey drains") == refused("survey: {message}")
-    }
-  })
-}
-
-test "bad drains are refused" with scenarios {
-  with_tool(() => {
-    write_file("drains", "distance_m\n1200.01\n")
-    expect run_command("rank survey drains")
-      == refused("drains: 1200.01 m is outside the survey, which is 0.00 to 1200.00 m")
-    write_file("drains", "distance_m\n5.005\n")
-    expect run_command("rank survey drains")
-      == refused("drains: distance_m: must be a number with at most 2 decimal places, on line 2")
-  })
-}
-
-test "plan" with scenarios {
-  with_tool(() => {
-    expect run_command("plan survey drains heads") == CommandResult {
-      stdout: """
-        Planned: 2 of 2 worn stretches, and 200.00 of 200.00 m of worn tread.
-
-        Trip 1, from Gap at 0.00 m: 5.02 h, of which 0.68 h is walking
-        rank   from_m     to_m    risk  climb_m  steep_m  fall_line_m  worn_m
-           1  1000.00  1100.00  500.00   20.000   100.00       100.00  100.00
-           2  1100.00  1200.00  220.00   12.000   100.00         0.00  100.00
-
-        """,
-    }
-
-    expect run_command("plan survey drains heads --hours 2.77") == CommandResult {
-      stdout: """
-        Planned: 1 of 2 worn stretches, and 100.00 of 200.00 m of worn tread.
-
-        Trip 1, from Gap at 0.00 m: 2.77 h, of which 0.60 h is walking
-        rank   from_m     to_m    risk  climb_m  steep_m  fall_line_m  worn_m
-           1  1000.00  1100.00  500.00   20.000   100.00       100.00  100.00
-
-        Passed over, since each is too much for one trip:
-        rank   from_m     to_m    risk  climb_m  steep_m  fall_line_m  worn_m  hours  walking  trailhead
-           2  1100.00  1200.00  220.00   12.000   100.00         0.00  100.00   2.85     0.68  Gap
-
-        """,
-    }
-  })
-}
-
-fn trips_with(options: Str) -> List<Text> {
-  output = run_command("plan survey drains heads {options}").stdout
-  output.lines().filter(line => line.starts_with("Trip")).map(line => copy line)
-}
-
-test "each option changes the plan" with scenarios {
-  first = "Trip 1, from Gap at 0.00 m: 2.77 h, of which 0.60 h is walking"
-  with_tool(() => {
-    expect trips_with("--hours 3")
-      == [first, "Trip 2, from Gap at 0.00 m: 2.85 h, of which 0.68 h is walking"]
-    expect trips_with("--hours 3 --trips 1") == [first]
-    expect trips_with("--climb 100 --repair 200")
-      == ["Trip 1, from Gap at 0.00 m: 2.26 h, of which 0.92 h is walking"]
-    expect trips_with("--walk 0.5 --setup 0")
-      == ["Trip 1, from Mill, east at 1200.00 m: 7.88 h, of which 3.88 h is walking"]
-  })
-}
-
-test "a sound trail needs no trips" with scenarios {
-  with_tool(() => {
-    write_file("survey", header + "0,0,0,30,90\n1200,50,0,30,90\n")
-    expect run_command("plan survey drains heads")
-      == CommandResult { stdout: "No stretch has worn tread.\n" }
-  })
-}
-
-test "bad trailheads and options are refused" with scenarios {
-  with_tool(() => {
-    for option in ["--hours 0", "--walk 0", "--climb 0", "--repair 0", "--trips 0", "--steep 0"] {
-      expect run_command("plan survey drains heads {option}").exit_code == 2
-    }
-
-    for (contents, message) in [
-      ("name,distance_m,approach_min\n", "a plan needs at least one trailhead"),
-      (
-        "name,distance_m,approach_min\nGap,-1,0\n",
-        "-1.00 m is outside the survey, which is 0.00 to 1200.00 m",
-      ),
-      (
-        "name,distance_m,aproach_min\nGap,0,5\n",
-        "approach_min: there's no column with this name "
-          + "(no field matches 'aproach_min'), on line 1",
-      ),
-    ] {
-      write_file("heads", contents)
-      expect run_command("plan survey drains heads") == refused("heads: {message}")
-    }
-  })
-}
-
-test "of several bad files, the first is blamed" with scenarios {
-  with_tool(() => {
-    write_file("drains", "distance_m\n5\n50000000\n-1\n")
-    expect run_command("plan survey drains lost")
-      == refused("drains: 50000000.00 m is outside the survey, which is 0.00 to 1200.00 m")
-    write_file("survey", header)
-    expect run_command("plan survey lost heads")
-      == refused("survey: a survey needs at least two measurements")
-  })
-}
-
-test "one bad row among many refuses the survey, from a file or a pipe" with scenarios {
-  at = each(0, 16, 512, 599)
-  (bad, problem) = each(
-    ("{at},0,0,0", "expected 5 numbers with commas between them"),
-    ("{at},0,0,0,360.1", "aspect_deg must be a number from 0 to 360"),
-  )
-
-  input =
-    header + List.filled_by(600, row => if row == at { bad } else { "{row},0,0,0,0" }).join("\n")
-  with_tool(() => {
-    write_file("survey", input)
-    write_file("drains", "distance_m\n")
-    expect run_command("rank survey drains") == refused("survey: line {at + 2}: {problem}")
-    expect run_command("rank - drains", input: input) == refused("-: line {at + 2}: {problem}")
-  })
-}
-
-test "one bad row among the drains or the trailheads stops the plan" with scenarios {
-  (file, bad) = each(
-    ("drains", "dip,"),
-    ("drains", "dip"),
-    ("drains", "dip,5,6"),
-    ("drains", "dip,5 m"),
-    ("heads", "Gap,5"),
-    ("heads", "Gap,5,"),
-    ("heads", "Gap,,5"),
-    ("heads", "Gap,5,-1"),
-  )
-
-  (names, good) = if file == "drains" {
-    ("kind,distance_m", "dip,7")
-  } else {
-    ("name,distance_m,approach_min", "Gap,7,0")
-  }
-
-  with_tool(() => {
-    write_file(file, "{names}\n{good}\n{bad}\n{good}\n")
-    done = run_command("plan survey drains heads")
-    expect (done.exit_code, done.stdout) == (1, "")
-    expect done.stderr.starts_with("trailwork: {file}: ") and done.stderr.contains("line 3")
-  })
-}
-
-test "the first row is read, whatever the header is wrapped in" with scenarios {
-  input = each("", "\u{feff}") + header.trim() + each("\n", " \r\n", "\n\n") + body
-  with_tool(() => {
-    write_file("survey", input)
-    expect run_command("rank survey drains") == CommandResult { stdout: ranking }
-    expect run_command("rank - drains", input: input) == CommandResult { stdout: ranking }
-  })
-}
-
-test "a spreadsheet's empty row is skipped, among the drains and in a survey" with scenarios {
-  empty = each(",,,,\n", ",,,,\r\n", `"","","","",""` + "\n")
-  input = header + empty + body.lines().join("\n" + empty) + "\n" + empty.trim()
-  with_tool(() => {
-    write_file("drains", "kind,distance_m\ndip,1100\n,\ndip,1000\n")
-    write_file("survey", input)
-    expect run_command("rank survey drains") == CommandResult { stdout: ranking }
-    expect run_command("rank - drains", input: input) == CommandResult { stdout: ranking }
-  })
-}
-
-test "an empty row counts as a line, and has to be whole, all empty and after the header"
-    with scenarios {
-  with_tool(() => {
-    for (contents, message) in [
-      (header + "0,100,90,20,0\n,,,,\n20,,,,\n", "4: height_m must be a number from -9000 to 9000"),
-      (
-        header + ",,,,0\n",
-        "2: distance_m must be a number from 0 to 40000000, in whole centimeters",
-      ),
-      (header + ",,,\n", "2: expected 5 numbers with commas between them"),
-      (header + ",,,,,\n", "2: expected 5 numbers with commas between them"),
-      (",,,,\n" + header, "1: expected the header {header.trim()}"),
-    ] {
-      write_file("survey", contents + body)
-      expect run_command("rank survey drains") == refused("survey: line {message}")
-    }
-  })
-}
-
-test "drains with two distance columns are refused" with scenarios {
-  with_tool(() => {
-    write_file("drains", "distance_m ,distance_m\n" + each("1000,3\n", "1540,1620\n", ""))
-    expect run_command("rank survey drains")
-      == refused("drains: two columns have the same name, on line 1")
-  })
-}
-
-// R writes a round number this way.
-test "a drain's distance may have an exponent, as a measurement's may" with scenarios {
-  with_tool(() => {
-    write_file("drains", "distance_m\n1e+03\n1100\n")
-    expect run_command("rank survey drains") == CommandResult { stdout: ranking }
-  })
-}
-
-test "a blank line may come before a survey's header, or hold a space" with scenarios {
-  (file, contents) =
-    each(("survey", "\n" + header + body), ("drains", "kind,distance_m\ndip,1100\ndip,1000\n \n"))
-
-  with_tool(() => {
-    write_file(file, contents)
-    expect run_command("rank survey drains") == CommandResult { stdout: ranking }
-  })
-}
-
-const good_files: List<(Text, List<Text>)> = [
-  ("survey", [header.trim(), "0,200,0,0,0", "1200,0,0,0,0"]),
-  ("drains", ["distance_m", "1100", "1000"]),
-  ("heads", ["name,distance_m,approach_min", "Gap,0,0", "Mill,1200,5"]),
-]
-
-test "a blank line anywhere changes nothing but the later lines' numbers" with scenarios {
-  (file, lines) = each(good_files)
-  (mark, at, blank) = (each("", "\u{feff}"), each(0..=3), each("", " \t\r"))
-  spaced = mark + (lines[..at] + [copy blank] + lines[at..]).join("\n") + "\n"
-  is_piped = file == "survey" and each(false, true)
-  with_tool(() => {
-    plain = plan_with(file, lines.join("\n"), is_piped)
-    expect plain.exit_code == 0 and plan_with(file, spaced, is_piped) == plain
-    bad = plan_with(file, spaced + "x\n", is_piped)
-    expect bad.exit_code == 1 and bad.stderr.contains("line 5")
-  })
-}
-
-fn plan_with(file: Str, contents: Str, is_piped: Bool) -> CommandResult {
-  if is_piped { return run_command("plan - drains heads", input: contents) }
-  write_file(file, contents)
-  run_command("plan survey drains heads")
-}
-
-test "a failed read, a failed write or a kill never passes for a whole plan" with scenarios {
-  with_tool(() => {
-    whole = run_command("plan survey drains heads")
-    done = simulate(() => run_command("plan survey drains heads"))
-    if done.stderr.starts_with("trailwork: the output is incomplete") {
-      expect done.exit_code == 3 and whole.stdout.starts_with(done.stdout)
-    } else if done.stderr.starts_with("trailwork: ") {
-      expect (done.exit_code, done.stdout) == (1, "")
-    } else if done.exit_code == 137 {
-      expect whole.stdout.starts_with(done.stdout)
-    } else {
-      expect done == whole
-    }
-  })
-}
-
-// Ranks a survey of these heights, in meters and 25 cm apart, and returns its one stretch's cells.
-fn rank_heights(heights: [F64]) -> List<F64> {
-  var survey = copy header
-  for row, height in heights {
-    survey.add("{F64(row) / 4.0},{height.to_fixed(4)},90,20,0\n")
-  }
-
-  write_file("survey", survey)
-  write_file("drains", "distance_m\n")
-  output = run_command("rank survey drains").stdout
-  output.lines()[1].split(',').filter_map(cell => cell.to_float())
-}
-
-test "a level kilometer with 2 cm of noise needs no repair" with scenarios {
-  var rng = random.new(1)
-  heights = List.filled_by(4001, _ => 99.98 + 0.04 * rng.float())
-  with_tool(() => {
-    [_, _, to_m, _, climb_m, steep_m, _, worn_m] = rank_heights(heights) else panic("it's a row")
-    expect (to_m, steep_m, worn_m) == (1000.0, 0.0, 0.0)
-    expect climb_m < 4.0
-  })
-}
-
-test "an even 10.2% grade is steep from end to end" with scenarios {
-  heights = List.filled_by(401, row => 0.0255 * F64(row))
-  with_tool(() => {
-    [_, _, to_m, _, climb_m, steep_m, _, _] = rank_heights(heights) else panic("it's a row")
-    expect (to_m, steep_m) == (100.0, 100.0)
-    expect (climb_m - 10.2).abs() <= 0.005
-  })
-}
-
-// A survey with a measurement every meter.
-fn every_meter(heights: [Str], bearings: fn(Int) -> Int) -> Text {
-  header + List.filled_by(heights.size, at => "{at},{heights[at]},{bearings(at)},20,0\n").join("")
-}
-
-fn zigzag(high: Str) -> Text {
-  every_meter(List.filled_by(11, at => if at % 2 == 0 { "100" } else { high }), _ => 90)
-}
-
-// Returns the lines after the header, which have to be the same from a file and from a pipe.
-fn rank_both(survey: Str, drains: Str, options: Str = "") -> List<Text> {
-  write_file("survey", survey)
-  write_file("drains", "distance_m\n{drains}")
-  done = run_command("rank survey drains {options}")
-  expect done.exit_code == 0 and run_command("rank - drains {options}", input: survey) == done
-  done.stdout.lines()[1..].map(line => copy line)
-}
-
-test "the grade is taken over 5 m, or step by step with --grade-over 0" with scenarios {
-  with_tool(() => {
-    expect rank_both(zigzag("100.12"), "") == ["1,0.00,10.00,2.24,0.224,0.00,0.00,0.00"]
-    expect rank_both(zigzag("100.12"), "", "--grade-over 0")
-      == ["1,0.00,10.00,22.00,1.200,10.00,0.00,10.00"]
-    expect rank_both(zigzag("100.12"), "", "--grade-over 20")
-      == ["1,0.00,10.00,0.00,0.000,0.00,0.00,0.00"]
-  })
-}
-
-test "a ledge is spread out past a drain, alike in both directions" with scenarios {
-  heights = List.filled_by(12, at => if at < 6 { "100.0" } else { "100.6" })
-  with_tool(() => {
-    expect rank_both(every_meter(heights, at => if at < 2 { 0 } else { 90 }), "4.5")
-      == ["1,4.50,11.00,7.70,0.420,3.50,0.00,3.50", "2,0.00,4.50,5.30,0.180,1.50,1.00,2.50"]
-    expect rank_both(every_meter(heights.reversed(), at => if at < 10 { 270 } else { 180 }), "6.5")
-      == ["1,0.00,6.50,7.70,0.420,3.50,0.00,3.50", "2,6.50,11.00,5.30,0.180,1.50,1.00,2.50"]
-  })
-}
-
-test "a measurement at exactly half the length is in reach" with scenarios {
-  places = "0,100 0.5,100 1.5,100.2 2,100.2 20,100.2 20.51,100.2 21.51,100.4 22.02,100.4"
-  survey = header + places.words().map(place => "{place},90,20,0\n").join("")
-  with_tool(() => {
-    expect rank_both(survey, "10", "--grade-over 2")
-      == ["1,10.00,22.02,3.00,0.200,1.00,0.00,1.00", "2,0.00,10.00,1.00,0.100,0.00,0.00,0.00"]
-  })
-}
-
-test "noise in the heights doesn't slow the crew's walk" with scenarios {
-  with_tool(() => {
-    write_file("survey", zigzag("100.24") + "110,115.00,90,20,0\n")
-    write_file("drains", "distance_m\n10\n")
-    write_file("heads", "name,distance_m,approach_min\nMill Gap,0,0\n")
-    expect run_command("plan survey drains heads --climb 50 --hours 2.55") == CommandResult {
-      stdout: """
-        Planned: 1 of 1 worn stretch, and 100.00 of 100.00 m of worn tread.
-
-        Trip 1, from Mill Gap at 0.00 m: 2.54 h, of which 0.37 h is walking
-        rank  from_m    to_m    risk  climb_m  steep_m  fall_line_m  worn_m
-           1   10.00  110.00  250.00   15.000   100.00         0.00  100.00
-
-        """,
-    }
-  })
-}
-
-test "--grade-over is a whole number from 0 to 20" with scenarios {
-  command = each("rank survey drains", "plan survey drains heads")
-  with_tool(() => {
-    for bad in ["-1", "21", "2.5", "5m", "five", ""] {
-      done = run_command("{command} --grade-over {bad}")
-      expect (done.exit_code, done.stdout) == (2, "")
-    }
-  })
-}
-
-fn camping_plan(options: Str) -> Text {
-  done = run_command("plan survey drains heads --camps camps {options}")
-  expect (done.exit_code, done.stderr) == (0, "")
-  done.stdout
 }
 
 const example_survey = header + """
@@ -471,9 +72,414 @@ fn with_example(scene: fn()) {
   })
 }
 
+fn refused(message: Str) -> CommandResult {
+  CommandResult { exit_code: 1, stderr: "trailwork: {message}\n" }
+}
+
+// Runs a command that has to succeed.
+fn output_of(command: Str) -> Text {
+  done = run_command(command)
+  expect (done.exit_code, done.stderr) == (0, "")
+  done.stdout
+}
+
+// Saves a file and runs a command. A survey is then piped in too, which has to end the same way.
+fn run_with(command: Str, file: Str, contents: Str) -> CommandResult {
+  write_file(file, contents)
+  done = run_command(command)
+  if file == "survey" {
+    expect run_command(command.replace("survey", "-"), input: contents) == CommandResult {
+      ..done,
+      stderr: done.stderr.replace("trailwork: survey:", "trailwork: -:"),
+    }
+  }
+
+  done
+}
+
+test "rank" with scenarios {
+  with_tool(() => {
+    expect run_command(rank_command) == CommandResult { stdout: ranking }
+    expect run_command("{rank_command} --steep 12 --fall-line 45").stdout
+      .contains("\n2,1100.00,1200.00,320.00,12.000,0.00,100.00,100.00\n")
+  })
+}
+
+test "a spreadsheet's file, with its rows in the other order, on standard input" with scenarios {
+  input = "\u{feff}" + header + body.lines().reversed().join("\r\n") + "\r\n\r\n"
+  with_tool(() => {
+    expect run_command("rank - drains", input: input) == CommandResult { stdout: ranking }
+  })
+}
+
+test "a bad survey is refused" with scenarios {
+  with_tool(() => {
+    expect run_command("rank lost drains") == refused("lost: no such file or folder")
+    for (contents, message) in [
+      ("", "line 1: expected the header {header.trim()}"),
+      (header, "a survey needs at least two measurements"),
+      (header + body + "\n\n1300,46", "line 8: expected 5 numbers with commas between them"),
+      (header + "0,0,400,0,0\n", "line 2: bearing_deg must be a number from 0 to 360"),
+      (
+        header + body + "\n1150,0,0,0,0",
+        "1150.00 m follows 1200.00 m, but distances must all rise or all fall",
+      ),
+    ] {
+      write_file("survey", contents)
+      expect run_command(rank_command) == refused("survey: {message}")
+    }
+  })
+}
+
+test "bad drains are refused" with scenarios {
+  with_tool(() => {
+    write_file("drains", "distance_m\n1200.01\n")
+    expect run_command(rank_command)
+      == refused("drains: 1200.01 m is outside the survey, which is 0.00 to 1200.00 m")
+    write_file("drains", "distance_m\n5.005\n")
+    expect run_command(rank_command)
+      == refused("drains: distance_m: must be a number with at most 2 decimal places, on line 2")
+  })
+}
+
+test "plan" with scenarios {
+  with_tool(() => {
+    expect run_command(plan_command) == CommandResult {
+      stdout: """
+        Planned: 2 of 2 worn stretches, and 200.00 of 200.00 m of worn tread.
+
+        Trip 1, from Gap at 0.00 m: 5.02 h, of which 0.68 h is walking
+        rank   from_m     to_m    risk  climb_m  steep_m  fall_line_m  worn_m
+           1  1000.00  1100.00  500.00   20.000   100.00       100.00  100.00
+           2  1100.00  1200.00  220.00   12.000   100.00         0.00  100.00
+
+        """,
+    }
+
+    expect run_command("{plan_command} --hours 2.77") == CommandResult {
+      stdout: """
+        Planned: 1 of 2 worn stretches, and 100.00 of 200.00 m of worn tread.
+
+        Trip 1, from Gap at 0.00 m: 2.77 h, of which 0.60 h is walking
+        rank   from_m     to_m    risk  climb_m  steep_m  fall_line_m  worn_m
+           1  1000.00  1100.00  500.00   20.000   100.00       100.00  100.00
+
+        Passed over, since each is too much for one trip:
+        rank   from_m     to_m    risk  climb_m  steep_m  fall_line_m  worn_m  hours  walking  trailhead
+           2  1100.00  1200.00  220.00   12.000   100.00         0.00  100.00   2.85     0.68  Gap
+
+        """,
+    }
+  })
+}
+
+fn trips_with(options: Str) -> List<Text> {
+  output = output_of("{plan_command} {options}")
+  output.lines().filter(line => line.starts_with("Trip")).map(line => copy line)
+}
+
+test "each option changes the plan" with scenarios {
+  first = "Trip 1, from Gap at 0.00 m: 2.77 h, of which 0.60 h is walking"
+  with_tool(() => {
+    expect trips_with("--hours 3")
+      == [first, "Trip 2, from Gap at 0.00 m: 2.85 h, of which 0.68 h is walking"]
+    expect trips_with("--hours 3 --trips 1") == [first]
+    expect trips_with("--climb 100 --repair 200")
+      == ["Trip 1, from Gap at 0.00 m: 2.26 h, of which 0.92 h is walking"]
+    expect trips_with("--walk 0.5 --setup 0")
+      == ["Trip 1, from Mill, east at 1200.00 m: 7.88 h, of which 3.88 h is walking"]
+  })
+}
+
+test "a sound trail needs no trips" with scenarios {
+  with_tool(() => {
+    write_file("survey", header + "0,0,0,30,90\n1200,50,0,30,90\n")
+    expect run_command(plan_command) == CommandResult { stdout: "No stretch has worn tread.\n" }
+  })
+}
+
+test "bad trailheads and options are refused" with scenarios {
+  with_tool(() => {
+    for option in ["--hours 0", "--walk 0", "--climb 0", "--repair 0", "--trips 0", "--steep 0"] {
+      expect run_command("{plan_command} {option}").exit_code == 2
+    }
+
+    for (contents, message) in [
+      ("name,distance_m,approach_min\n", "a plan needs at least one trailhead"),
+      (
+        "name,distance_m,approach_min\nGap,-1,0\n",
+        "-1.00 m is outside the survey, which is 0.00 to 1200.00 m",
+      ),
+      (
+        "name,distance_m,aproach_min\nGap,0,5\n",
+        "approach_min: there's no column with this name "
+          + "(no field matches 'aproach_min'), on line 1",
+      ),
+    ] {
+      write_file("heads", contents)
+      expect run_command(plan_command) == refused("heads: {message}")
+    }
+  })
+}
+
+test "of several bad files, the first is blamed" with scenarios {
+  with_tool(() => {
+    write_file("drains", "distance_m\n5\n50000000\n-1\n")
+    expect run_command("plan survey drains lost")
+      == refused("drains: 50000000.00 m is outside the survey, which is 0.00 to 1200.00 m")
+    write_file("survey", header)
+    expect run_command("plan survey lost heads")
+      == refused("survey: a survey needs at least two measurements")
+  })
+}
+
+test "one bad row among many refuses the survey, from a file or a pipe" with scenarios {
+  at = each(0, 16, 512, 599)
+  (bad, problem) = each(
+    ("{at},0,0,0", "expected 5 numbers with commas between them"),
+    ("{at},0,0,0,360.1", "aspect_deg must be a number from 0 to 360"),
+  )
+
+  input =
+    header + List.filled_by(600, row => if row == at { bad } else { "{row},0,0,0,0" }).join("\n")
+  with_tool(() => {
+    write_file("drains", "distance_m\n")
+    expect run_with(rank_command, "survey", input) == refused("survey: line {at + 2}: {problem}")
+  })
+}
+
+test "one bad row among the drains or the trailheads stops the plan" with scenarios {
+  (file, bad) = each(
+    ("drains", "dip,"),
+    ("drains", "dip"),
+    ("drains", "dip,5,6"),
+    ("drains", "dip,5 m"),
+    ("heads", "Gap,5"),
+    ("heads", "Gap,5,"),
+    ("heads", "Gap,,5"),
+    ("heads", "Gap,5,-1"),
+  )
+
+  (names, good) = if file == "drains" {
+    ("kind,distance_m", "dip,7")
+  } else {
+    ("name,distance_m,approach_min", "Gap,7,0")
+  }
+
+  with_tool(() => {
+    write_file(file, "{names}\n{good}\n{bad}\n{good}\n")
+    done = run_command(plan_command)
+    expect (done.exit_code, done.stdout) == (1, "")
+    expect done.stderr.starts_with("trailwork: {file}: ") and done.stderr.contains("line 3")
+  })
+}
+
+test "the first row is read, whatever the header is wrapped in" with scenarios {
+  input = each("", "\u{feff}") + header.trim() + each("\n", " \r\n", "\n\n") + body
+  with_tool(() => {
+    expect run_with(rank_command, "survey", input) == CommandResult { stdout: ranking }
+  })
+}
+
+test "a spreadsheet's empty row is skipped, among the drains and in a survey" with scenarios {
+  empty = each(",,,,\n", ",,,,\r\n", `"","","","",""` + "\n")
+  input = header + empty + body.lines().join("\n" + empty) + "\n" + empty.trim()
+  with_tool(() => {
+    write_file("drains", "kind,distance_m\ndip,1100\n,\ndip,1000\n")
+    expect run_with(rank_command, "survey", input) == CommandResult { stdout: ranking }
+  })
+}
+
+test "an empty row counts as a line, and has to be whole, all empty and after the header"
+    with scenarios {
+  with_tool(() => {
+    for (contents, message) in [
+      (header + "0,100,90,20,0\n,,,,\n20,,,,\n", "4: height_m must be a number from -9000 to 9000"),
+      (
+        header + ",,,,0\n",
+        "2: distance_m must be a number from 0 to 40000000, in whole centimeters",
+      ),
+      (header + ",,,\n", "2: expected 5 numbers with commas between them"),
+      (header + ",,,,,\n", "2: expected 5 numbers with commas between them"),
+      (",,,,\n" + header, "1: expected the header {header.trim()}"),
+    ] {
+      write_file("survey", contents + body)
+      expect run_command(rank_command) == refused("survey: line {message}")
+    }
+  })
+}
+
+test "drains with two distance columns are refused" with scenarios {
+  with_tool(() => {
+    write_file("drains", "distance_m ,distance_m\n" + each("1000,3\n", "1540,1620\n", ""))
+    expect run_command(rank_command) == refused("drains: two columns have the same name, on line 1")
+  })
+}
+
+// R writes a round number this way.
+test "a drain's distance may have an exponent, as a measurement's may" with scenarios {
+  with_tool(() => {
+    write_file("drains", "distance_m\n1e+03\n1100\n")
+    expect run_command(rank_command) == CommandResult { stdout: ranking }
+  })
+}
+
+test "a blank line may come before a survey's header, or hold a space" with scenarios {
+  (file, contents) =
+    each(("survey", "\n" + header + body), ("drains", "kind,distance_m\ndip,1100\ndip,1000\n \n"))
+
+  with_tool(() => {
+    write_file(file, contents)
+    expect run_command(rank_command) == CommandResult { stdout: ranking }
+  })
+}
+
+const good_files: List<(Text, List<Text>)> = [
+  ("survey", [header.trim(), "0,200,0,0,0", "1200,0,0,0,0"]),
+  ("drains", ["distance_m", "1100", "1000"]),
+  ("heads", ["name,distance_m,approach_min", "Gap,0,0", "Mill,1200,5"]),
+]
+
+test "a blank line anywhere changes nothing but the later lines' numbers" with scenarios {
+  (file, lines) = each(good_files)
+  (mark, at, blank) = (each("", "\u{feff}"), each(0..=3), each("", " \t\r"))
+  spaced = mark + (lines[..at] + [copy blank] + lines[at..]).join("\n") + "\n"
+  with_tool(() => {
+    plain = run_with(plan_command, file, lines.join("\n"))
+    expect plain.exit_code == 0 and run_with(plan_command, file, spaced) == plain
+    bad = run_with(plan_command, file, spaced + "x\n")
+    expect bad.exit_code == 1 and bad.stderr.contains("line 5")
+  })
+}
+
+test "a failed read, a failed write or a kill never passes for a whole plan" with scenarios {
+  with_tool(() => {
+    whole = run_command(plan_command)
+    done = simulate(() => run_command(plan_command))
+    if done.stderr.starts_with("trailwork: the output is incomplete") {
+      expect done.exit_code == 3 and whole.stdout.starts_with(done.stdout)
+    } else if done.stderr.starts_with("trailwork: ") {
+      expect (done.exit_code, done.stdout) == (1, "")
+    } else if done.exit_code == 137 {
+      expect whole.stdout.starts_with(done.stdout)
+    } else {
+      expect done == whole
+    }
+  })
+}
+
+// Returns the ranking's lines after its header.
+fn ranked_rows(survey: Str, drains: Str = "", options: Str = "") -> List<Text> {
+  write_file("drains", "distance_m\n{drains}")
+  done = run_with("{rank_command} {options}", "survey", survey)
+  expect done.exit_code == 0
+  done.stdout.lines()[1..].map(line => copy line)
+}
+
+fn numbers_in(row: Str) -> List<F64> { row.split(',').filter_map(cell => cell.to_float()) }
+
+// A survey with a measurement every 25 cm.
+fn every_quarter_meter(heights: [F64]) -> Text {
+  var survey = copy header
+  for row, height in heights {
+    survey.add("{F64(row) / 4.0},{height.to_fixed(4)},90,20,0\n")
+  }
+
+  survey
+}
+
+// A survey with a measurement every meter.
+fn every_meter(heights: [Str], bearings: fn(Int) -> Int) -> Text {
+  header + List.filled_by(heights.size, at => "{at},{heights[at]},{bearings(at)},20,0\n").join("")
+}
+
+fn zigzag(high: Str) -> Text {
+  every_meter(List.filled_by(11, at => if at % 2 == 0 { "100" } else { high }), _ => 90)
+}
+
+test "a level kilometer with 2 cm of noise needs no repair" with scenarios {
+  var rng = random.new(1)
+  heights = List.filled_by(4001, _ => 99.98 + 0.04 * rng.float())
+  with_tool(() => {
+    row = ranked_rows(every_quarter_meter(heights))[0]
+    [_, _, to_m, _, climb_m, steep_m, _, worn_m] = numbers_in(row) else panic("it's a row")
+    expect (to_m, steep_m, worn_m) == (1000.0, 0.0, 0.0)
+    expect climb_m < 4.0
+  })
+}
+
+test "an even 10.2% grade is steep from end to end" with scenarios {
+  heights = List.filled_by(401, row => 0.0255 * F64(row))
+  with_tool(() => {
+    row = ranked_rows(every_quarter_meter(heights))[0]
+    [_, _, to_m, _, climb_m, steep_m, _, _] = numbers_in(row) else panic("it's a row")
+    expect (to_m, steep_m) == (100.0, 100.0)
+    expect (climb_m - 10.2).abs() <= 0.005
+  })
+}
+
+test "the grade is taken over 5 m, or step by step with --grade-over 0" with scenarios {
+  with_tool(() => {
+    expect ranked_rows(zigzag("100.12")) == ["1,0.00,10.00,2.24,0.224,0.00,0.00,0.00"]
+    expect ranked_rows(zigzag("100.12"), "", "--grade-over 0")
+      == ["1,0.00,10.00,22.00,1.200,10.00,0.00,10.00"]
+    expect ranked_rows(zigzag("100.12"), "", "--grade-over 20")
+      == ["1,0.00,10.00,0.00,0.000,0.00,0.00,0.00"]
+  })
+}
+
+test "a ledge is spread out past a drain, alike in both directions" with scenarios {
+  heights = List.filled_by(12, at => if at < 6 { "100.0" } else { "100.6" })
+  with_tool(() => {
+    expect ranked_rows(every_meter(heights, at => if at < 2 { 0 } else { 90 }), "4.5")
+      == ["1,4.50,11.00,7.70,0.420,3.50,0.00,3.50", "2,0.00,4.50,5.30,0.180,1.50,1.00,2.50"]
+    expect ranked_rows(
+      every_meter(heights.reversed(), at => if at < 10 { 270 } else { 180 }),
+      "6.5",
+    ) == ["1,0.00,6.50,7.70,0.420,3.50,0.00,3.50", "2,6.50,11.00,5.30,0.180,1.50,1.00,2.50"]
+  })
+}
+
+test "a measurement at exactly half the length is in reach" with scenarios {
+  places = "0,100 0.5,100 1.5,100.2 2,100.2 20,100.2 20.51,100.2 21.51,100.4 22.02,100.4"
+  survey = header + places.words().map(place => "{place},90,20,0\n").join("")
+  with_tool(() => {
+    expect ranked_rows(survey, "10", "--grade-over 2")
+      == ["1,10.00,22.02,3.00,0.200,1.00,0.00,1.00", "2,0.00,10.00,1.00,0.100,0.00,0.00,0.00"]
+  })
+}
+
+test "noise in the heights doesn't slow the crew's walk" with scenarios {
+  with_tool(() => {
+    write_file("survey", zigzag("100.24") + "110,115.00,90,20,0\n")
+    write_file("drains", "distance_m\n10\n")
+    write_file("heads", "name,distance_m,approach_min\nMill Gap,0,0\n")
+    expect run_command("{plan_command} --climb 50 --hours 2.55") == CommandResult {
+      stdout: """
+        Planned: 1 of 1 worn stretch, and 100.00 of 100.00 m of worn tread.
+
+        Trip 1, from Mill Gap at 0.00 m: 2.54 h, of which 0.37 h is walking
+        rank  from_m    to_m    risk  climb_m  steep_m  fall_line_m  worn_m
+           1   10.00  110.00  250.00   15.000   100.00         0.00  100.00
+
+        """,
+    }
+  })
+}
+
+test "--grade-over is a whole number from 0 to 20" with scenarios {
+  command = each(rank_command, plan_command)
+  with_tool(() => {
+    for bad in ["-1", "21", "2.5", "5m", "five", ""] {
+      done = run_command("{command} --grade-over {bad}")
+      expect (done.exit_code, done.stdout) == (2, "")
+    }
+  })
+}
+
 test "a stretch that's too large for a day is shared, and others fill the days" with scenarios {
   with_example(() => {
-    expect camping_plan("--hours 7") == """
+    expect output_of("{camping_command} --hours 7") == """
       Planned: 4 of 4 worn stretches, and 540.00 of 540.00 m of worn tread.
 
       Trip 1, from Ford Road at 9000.00 m, camping at Cold Spring at 7420.00 m: 4 days
@@ -492,7 +498,7 @@ test "a stretch that's too large for a day is shared, and others fill the days" 
 
       """
 
-    expect camping_plan("--hours 7 --home-early") == """
+    expect output_of("{camping_command} --hours 7 --home-early") == """
       Planned: 4 of 4 worn stretches, and 540.00 of 540.00 m of worn tread.
 
       Trip 1, from Ford Road at 9000.00 m, camping at Cold Spring at 7420.00 m: 3 days
@@ -531,7 +537,7 @@ test "a stretch that's too far for a day gets a camping trip, of at most --days"
     write_file("drains", "distance_m\n6000\n6040\n16000\n16100\n18000\n18050\n")
     write_file("heads", "name,distance_m,approach_min\nMill Gap,0,15\n")
     write_file("camps", "name,distance_m\nSpring,14000\n")
-    expect camping_plan("") == """
+    expect output_of(camping_command) == """
       Planned: 3 of 3 worn stretches, and 190.00 of 190.00 m of worn tread.
 
       Trip 1, from Mill Gap at 0.00 m, camping at Spring at 14000.00 m: 4 days
@@ -549,7 +555,7 @@ test "a stretch that's too far for a day gets a camping trip, of at most --days"
       """
 
     // The last stretch is on the way out, so it adds no walking.
-    expect camping_plan("--home-early") == """
+    expect output_of("{camping_command} --home-early") == """
       Planned: 3 of 3 worn stretches, and 190.00 of 190.00 m of worn tread.
 
       Trip 1, from Mill Gap at 0.00 m, camping at Spring at 14000.00 m: 3 days
@@ -565,7 +571,7 @@ test "a stretch that's too far for a day gets a camping trip, of at most --days"
 
       """
 
-    expect camping_plan("--days 2") == """
+    expect output_of("{camping_command} --days 2") == """
       Planned: 3 of 3 worn stretches, and 190.00 of 190.00 m of worn tread.
 
       Trip 1, from Mill Gap at 0.00 m, camping at Spring at 14000.00 m: 2 days
@@ -599,7 +605,7 @@ test "a stretch is passed over unless --days can finish it" with scenarios {
     write_file("drains", "distance_m\n5000\n5900.5\n")
     write_file("heads", "name,distance_m,approach_min\nMill Gap,0,30\n")
     write_file("camps", "name,distance_m\nSpring,4000\n")
-    expect camping_plan("--days 4") == """
+    expect output_of("{camping_command} --days 4") == """
       Planned: 1 of 1 worn stretch, and 900.50 of 900.50 m of worn tread.
 
       Trip 1, from Mill Gap at 0.00 m, camping at Spring at 4000.00 m: 4 days
@@ -619,8 +625,9 @@ test "a stretch is passed over unless --days can finish it" with scenarios {
       """
 
     // A last day with any work stays.
-    expect camping_plan("--home-early --days 4") == camping_plan("--days 4")
-    expect camping_plan("--home-early --repair 100") == """
+    expect output_of("{camping_command} --home-early --days 4")
+      == output_of("{camping_command} --days 4")
+    expect output_of("{camping_command} --home-early --repair 100") == """
       Planned: 1 of 1 worn stretch, and 900.50 of 900.50 m of worn tread.
 
       Trip 1, from Mill Gap at 0.00 m, camping at Spring at 4000.00 m: 2 days
@@ -633,7 +640,7 @@ test "a stretch is passed over unless --days can finish it" with scenarios {
 
       """
 
-    expect camping_plan("--days 3") == """
+    expect output_of("{camping_command} --days 3") == """
       Planned: 0 of 1 worn stretch, and 0.00 of 900.50 m of worn tread.
 
       Passed over, since each is too much for one trip:
@@ -680,7 +687,7 @@ test "a camping trip is one of --trips, and may travel for a whole day" with sce
         27600,yes,Saddle Hut
         """,
     )
-    expect camping_plan("--trips 2") == """
+    expect output_of("{camping_command} --trips 2") == """
       Planned: 3 of 3 worn stretches, and 320.00 of 320.00 m of worn tread.
 
       Trip 1, from Mill Gap at 0.00 m: 6.87 h, of which 2.70 h is walking
@@ -698,7 +705,8 @@ test "a camping trip is one of --trips, and may travel for a whole day" with sce
       """
 
     // Walking out on day 2 would make it 12.51 hours long.
-    expect camping_plan("--trips 2 --home-early") == camping_plan("--trips 2")
+    expect output_of("{camping_command} --trips 2 --home-early")
+      == output_of("{camping_command} --trips 2")
   })
 }
 
@@ -706,31 +714,31 @@ test "--days is a whole number from 2 to 14, and needs --camps" with scenarios {
   with_tool(() => {
     write_file("camps", "name,distance_m\n")
     for bad in ["1", "15", "0", "-2", "2.5", "five", ""] {
-      done = run_command("plan survey drains heads --camps camps --days {bad}")
+      done = run_command("{camping_command} --days {bad}")
       expect (done.exit_code, done.stdout) == (2, "")
     }
 
-    expect camping_plan("--days 2") == camping_plan("--days 14")
-    alone = run_command("plan survey drains heads --days {each(3, 5)}")
+    expect output_of("{camping_command} --days 2") == output_of("{camping_command} --days 14")
+    alone = run_command("{plan_command} --days {each(3, 5)}")
     expect (alone.exit_code, alone.stdout) == (2, "") and alone.stderr.contains("--camps")
-    expect run_command("rank survey drains --camps camps").exit_code == 2
+    expect run_command("{rank_command} --camps camps").exit_code == 2
   })
 }
 
 test "a camping trip lasts at most 5 days by default" with scenarios {
   with_tool(() => {
     write_file("camps", "name,distance_m\nTarn,1000\n")
-    expect camping_plan("--repair 3").contains(": 5 days\n")
-    expect camping_plan("--repair 3 --hours 7").starts_with("Planned: 0 of 2")
-    expect camping_plan("--repair 3 --hours 7 --days 6").contains(": 6 days\n")
+    expect output_of("{camping_command} --repair 3").contains(": 5 days\n")
+    expect output_of("{camping_command} --repair 3 --hours 7").starts_with("Planned: 0 of 2")
+    expect output_of("{camping_command} --repair 3 --hours 7 --days 6").contains(": 6 days\n")
   })
 }
 
 test "there may be no camps" with scenarios {
   with_tool(() => {
     write_file("camps", each("name,distance_m", "\u{feff}\n distance_m,name\r\n,\r\n \n"))
-    expect camping_plan("--hours 2.77")
-      == run_command("plan survey drains heads --hours 2.77").stdout
+    expect output_of("{camping_command} --hours 2.77")
+      == run_command("{plan_command} --hours 2.77").stdout
   })
 }
 
@@ -781,7 +789,7 @@ test "--home-early changes no day trip, and nothing that's passed over" with sce
     write_file("drains", "distance_m\n1000\n1200\n8000\n8040\n10300\n10330\n11000\n11150\n13000\n")
     write_file("heads", "name,distance_m,approach_min\nMill Gap,0,30\n")
     write_file("camps", "name,distance_m\nSpring,10000\n")
-    expect camping_plan("--home-early") == """
+    expect output_of("{camping_command} --home-early") == """
       Planned: 4 of 5 worn stretches, and 420.00 of 3420.00 m of worn tread.
 
       Trip 1, from Mill Gap at 0.00 m: 5.95 h, of which 1.78 h is walking
@@ -808,12 +816,12 @@ test "--home-early changes no day trip, and nothing that's passed over" with sce
 test "--home-early takes no value, needs --camps and is in the help" with scenarios {
   with_tool(() => {
     write_file("camps", "name,distance_m\n")
-    valued = run_command("plan survey drains heads --camps camps --home-early{each(" ", "=")}true")
+    valued = run_command("{camping_command} --home-early{each(" ", "=")}true")
     expect (valued.exit_code, valued.stdout) == (2, "")
-    alone = run_command("plan survey drains heads --home-early")
+    alone = run_command("{plan_command} --home-early")
     expect (alone.exit_code, alone.stdout) == (2, "")
     expect alone.stderr.contains("--home-early needs --camps")
-    expect run_command("rank survey drains --home-early").exit_code == 2
+    expect run_command("{rank_command} --home-early").exit_code == 2
     expect run_command("plan --help").stdout.contains("--home-early")
   })
 }
@@ -823,7 +831,7 @@ const bad_height = "height_m must be a number from -9000 to 9000"
 test "a mapping tool's -9999 isn't a height" with scenarios {
   with_example(() => {
     write_file("survey", example_survey.replace("1500,880", "1500,-9999"))
-    expect run_command("rank survey drains") == refused("survey: line 3: {bad_height}")
+    expect run_command(rank_command) == refused("survey: line 3: {bad_height}")
   })
 }
 
@@ -834,7 +842,7 @@ test "heights run from -9,000 to 9,000 m, once they're rounded" with scenarios {
       header + "0,-9000.0004,90,20,0\n100000,-999,90,20,0\n200000,9000,90,20,0\n",
     )
     write_file("drains", "distance_m,kind,,\n50000,\"12\"\" culvert, steel\",,\n,,,\n100000,,,\n")
-    expect run_command("rank survey drains") == CommandResult {
+    expect run_command(rank_command) == CommandResult {
       stdout: """
         rank,from_m,to_m,risk,climb_m,steep_m,fall_line_m,worn_m
         1,100000.00,200000.00,99990.00,9999.000,0.00,0.00,0.00
@@ -846,7 +854,7 @@ test "heights run from -9,000 to 9,000 m, once they're rounded" with scenarios {
 
     write_file("survey", header + "0,8990,90,20,0\n100,\"9000.001\",90,20,0\n")
     write_file("drains", "distance_m\n")
-    expect run_command("rank survey drains") == refused("survey: line 3: {bad_height}")
+    expect run_command(rank_command) == refused("survey: line 3: {bad_height}")
   })
 }
 
@@ -862,8 +870,7 @@ test "ditto marks don't swallow the rows between them" with scenarios {
 
   with_example(() => {
     write_file(file, contents)
-    expect run_command("plan survey drains heads")
-      == refused("{file}: a quote isn't closed, on line {line}")
+    expect run_command(plan_command) == refused("{file}: a quote isn't closed, on line {line}")
   })
 }
 
@@ -874,8 +881,7 @@ test "a quote that's left open in a survey is blamed on its own line" with scena
   )
 
   with_tool(() => {
-    expect plan_with("survey", input, false) == refused("survey: {message}")
-    expect plan_with("survey", input, true) == refused("-: {message}")
+    expect run_with(plan_command, "survey", input) == refused("survey: {message}")
   })
 }
 
@@ -887,7 +893,7 @@ fn plan_during_save(n: Int, file: Str, before: Str, after: Str) -> CommandResult
   (done, save) = sim.pause_at_file_operation(
     n,
     1m,
-    () => run_command("plan survey drains heads"),
+    () => run_command(plan_command),
     _ => write_file(file, after),
   )
   if save is none { none } else { done }
@@ -906,7 +912,7 @@ test "a survey that's saved at any point in a run is refused, or only the new on
   )
 
   with_tool(() => {
-    fresh = plan_with("survey", after, false)
+    fresh = run_with(plan_command, "survey", after)
     var n = 1
     while plan_during_save(n, "survey", header + body, after) == fresh { n += 1 }
 
@@ -922,7 +928,7 @@ test "a survey that's saved at any point in a run is refused, or only the new on
 test "drains that are saved at any point in a run are never a mixture" with scenarios {
   (before, after) = ("distance_m,id\n1000,0007\n", "id,distance_m\n0009,1100\n")
   with_tool(() => {
-    plans = [plan_with("drains", before, false), plan_with("drains", after, false)]
+    plans = [run_with(plan_command, "drains", before), run_with(plan_command, "drains", after)]
     var n = 1
     while plan_during_save(n, "drains", before, after) is some(done) {
       expect plans.has(done)
@@ -943,8 +949,7 @@ test "a trailhead or a camp with no name is refused" with scenarios {
 
   with_example(() => {
     write_file(file, contents)
-    expect run_command("plan survey drains heads --camps camps")
-      == refused("{file}: name: can't be blank, on line {line}")
+    expect run_command(camping_command) == refused("{file}: name: can't be blank, on line {line}")
   })
 }
 
@@ -953,7 +958,7 @@ test "neither count in a plan's summary has a comma" with scenarios {
     write_file("survey", header + "0,0,90,20,0\n10000,2000,90,20,0\n")
     write_file("drains", "distance_m\n" + List.filled_by(999, i => "{10 * (i + 1)}\n").join(""))
     write_file("heads", "name,distance_m,approach_min\nMill Gap,0,0\n")
-    expect run_command("plan survey drains heads --trips 1 --hours 0.5") == CommandResult {
+    expect run_command("{plan_command} --trips 1 --hours 0.5") == CommandResult {
       stdout: """
         Planned: 1 of 1000 worn stretches, and 10.00 of 10000.00 m of worn tread.
 
@@ -964,14 +969,14 @@ test "neither count in a plan's summary has a comma" with scenarios {
         """,
     }
 
-    expect run_command("plan survey drains heads --hours 1000").stdout
+    expect run_command("{plan_command} --hours 1000").stdout
       .starts_with("Planned: 1000 of 1000 worn stretches, ")
   })
 }
 
 test "a survey that repeats a heading is blamed on the header's line" with scenarios {
   with_tool(() => {
-    expect plan_with("survey", "\n{header.trim()}, height_m\n", false)
+    expect run_with(plan_command, "survey", "\n{header.trim()}, height_m\n")
       == refused("survey: line 2: expected the header {header.trim()}")
   })
 }
