@@ -1,13 +1,11 @@
 // These tests run the real main on a simulated machine.
 import random
-import sim
-import tasks
 import server/scenarios { CommandResult, run_command, write_file }
 
-const header = "distance_m,height_m,bearing_deg,slope_pct,aspect_deg\n"
+pub const header = "distance_m,height_m,bearing_deg,slope_pct,aspect_deg\n"
 
 // A level kilometer, then 100 m straight down the hillside at 20%, and 100 m across it at 12%.
-const body = """
+pub const body = """
   0,500,0,30,90
   999.99,500,0,30,90
   1000,500,90,20,90
@@ -15,7 +13,7 @@ const body = """
   1200,468,0,30,90
   """
 
-const ranking = """
+pub const ranking = """
   rank,from_m,to_m,risk,climb_m,steep_m,fall_line_m,worn_m
   1,1000.00,1100.00,500.00,20.000,100.00,100.00,100.00
   2,1100.00,1200.00,220.00,12.000,100.00,0.00,100.00
@@ -23,11 +21,11 @@ const ranking = """
 
   """
 
-const rank_command = "rank survey drains"
-const plan_command = "plan survey drains heads"
-const camping_command = "plan survey drains heads --camps camps"
+pub const rank_command = "rank survey drains"
+pub const plan_command = "plan survey drains heads"
+pub const camping_command = "plan survey drains heads --camps camps"
 
-fn with_tool(scene: fn()) {
+pub fn with_tool(scene: fn()) {
   scenarios.run(main, autostart: false, () => {
     write_file("survey", header + body)
     write_file("drains", "kind,distance_m\nwater bar,1100\nculvert,1000\n")
@@ -36,7 +34,7 @@ fn with_tool(scene: fn()) {
   })
 }
 
-const example_survey = header + """
+pub const example_survey = header + """
   0,820,10,12,100
   1500,880,15,25,110
   1540,883,105,22,110
@@ -50,7 +48,7 @@ const example_survey = header + """
   9000,790,200,4,120
   """
 
-const example_drains = """
+pub const example_drains = """
   distance_m,kind
   1540,water bar
   1620,water bar
@@ -62,7 +60,7 @@ const example_drains = """
   """
 
 // These are the files of README.md's example.
-fn with_example(scene: fn()) {
+pub fn with_example(scene: fn()) {
   with_tool(() => {
     write_file("survey", example_survey)
     write_file("drains", example_drains)
@@ -72,19 +70,19 @@ fn with_example(scene: fn()) {
   })
 }
 
-fn refused(message: Str) -> CommandResult {
+pub fn refused(message: Str) -> CommandResult {
   CommandResult { exit_code: 1, stderr: "trailwork: {message}\n" }
 }
 
 // Runs a command that has to succeed.
-fn output_of(command: Str) -> Text {
+pub fn output_of(command: Str) -> Text {
   done = run_command(command)
   expect (done.exit_code, done.stderr) == (0, "")
   done.stdout
 }
 
 // Saves a file and runs a command. A survey is then piped in too, which has to end the same way.
-fn run_with(command: Str, file: Str, contents: Str) -> CommandResult {
+pub fn run_with(command: Str, file: Str, contents: Str) -> CommandResult {
   write_file(file, contents)
   done = run_command(command)
   if file == "survey" {
@@ -102,43 +100,6 @@ test "rank" with scenarios {
     expect run_command(rank_command) == CommandResult { stdout: ranking }
     expect run_command("{rank_command} --steep 12 --fall-line 45").stdout
       .contains("\n2,1100.00,1200.00,320.00,12.000,0.00,100.00,100.00\n")
-  })
-}
-
-test "a spreadsheet's file, with its rows in the other order, on standard input" with scenarios {
-  input = "\u{feff}" + header + body.lines().reversed().join("\r\n") + "\r\n\r\n"
-  with_tool(() => {
-    expect run_command("rank - drains", input: input) == CommandResult { stdout: ranking }
-  })
-}
-
-test "a bad survey is refused" with scenarios {
-  with_tool(() => {
-    expect run_command("rank lost drains") == refused("lost: no such file or folder")
-    for (contents, message) in [
-      ("", "line 1: expected the header {header.trim()}"),
-      (header, "a survey needs at least two measurements"),
-      (header + body + "\n\n1300,46", "line 8: expected 5 numbers with commas between them"),
-      (header + "0,0,400,0,0\n", "line 2: bearing_deg must be a number from 0 to 360"),
-      (
-        header + body + "\n1150,0,0,0,0",
-        "1150.00 m follows 1200.00 m, but distances must all rise or all fall",
-      ),
-    ] {
-      write_file("survey", contents)
-      expect run_command(rank_command) == refused("survey: {message}")
-    }
-  })
-}
-
-test "bad drains are refused" with scenarios {
-  with_tool(() => {
-    write_file("drains", "distance_m\n1200.01\n")
-    expect run_command(rank_command)
-      == refused("drains: 1200.01 m is outside the survey, which is 0.00 to 1200.00 m")
-    write_file("drains", "distance_m\n5.005\n")
-    expect run_command(rank_command)
-      == refused("drains: distance_m: must be a number with at most 2 decimal places, on line 2")
   })
 }
 
@@ -198,172 +159,10 @@ test "a sound trail needs no trips" with scenarios {
   })
 }
 
-test "bad trailheads and options are refused" with scenarios {
+test "an option of 0 is refused where it makes no sense" with scenarios {
   with_tool(() => {
     for option in ["--hours 0", "--walk 0", "--climb 0", "--repair 0", "--trips 0", "--steep 0"] {
       expect run_command("{plan_command} {option}").exit_code == 2
-    }
-
-    for (contents, message) in [
-      ("name,distance_m,approach_min\n", "a plan needs at least one trailhead"),
-      (
-        "name,distance_m,approach_min\nGap,-1,0\n",
-        "-1.00 m is outside the survey, which is 0.00 to 1200.00 m",
-      ),
-      (
-        "name,distance_m,aproach_min\nGap,0,5\n",
-        "approach_min: there's no column with this name "
-          + "(no field matches 'aproach_min'), on line 1",
-      ),
-    ] {
-      write_file("heads", contents)
-      expect run_command(plan_command) == refused("heads: {message}")
-    }
-  })
-}
-
-test "of several bad files, the first is blamed" with scenarios {
-  with_tool(() => {
-    write_file("drains", "distance_m\n5\n50000000\n-1\n")
-    expect run_command("plan survey drains lost")
-      == refused("drains: 50000000.00 m is outside the survey, which is 0.00 to 1200.00 m")
-    write_file("survey", header)
-    expect run_command("plan survey lost heads")
-      == refused("survey: a survey needs at least two measurements")
-  })
-}
-
-test "one bad row among many refuses the survey, from a file or a pipe" with scenarios {
-  at = each(0, 16, 512, 599)
-  (bad, problem) = each(
-    ("{at},0,0,0", "expected 5 numbers with commas between them"),
-    ("{at},0,0,0,360.1", "aspect_deg must be a number from 0 to 360"),
-  )
-
-  input =
-    header + List.filled_by(600, row => if row == at { bad } else { "{row},0,0,0,0" }).join("\n")
-  with_tool(() => {
-    write_file("drains", "distance_m\n")
-    expect run_with(rank_command, "survey", input) == refused("survey: line {at + 2}: {problem}")
-  })
-}
-
-test "one bad row among the drains or the trailheads stops the plan" with scenarios {
-  (file, bad) = each(
-    ("drains", "dip,"),
-    ("drains", "dip"),
-    ("drains", "dip,5,6"),
-    ("drains", "dip,5 m"),
-    ("heads", "Gap,5"),
-    ("heads", "Gap,5,"),
-    ("heads", "Gap,,5"),
-    ("heads", "Gap,5,-1"),
-  )
-
-  (names, good) = if file == "drains" {
-    ("kind,distance_m", "dip,7")
-  } else {
-    ("name,distance_m,approach_min", "Gap,7,0")
-  }
-
-  with_tool(() => {
-    write_file(file, "{names}\n{good}\n{bad}\n{good}\n")
-    done = run_command(plan_command)
-    expect (done.exit_code, done.stdout) == (1, "")
-    expect done.stderr.starts_with("trailwork: {file}: ") and done.stderr.contains("line 3")
-  })
-}
-
-test "the first row is read, whatever the header is wrapped in" with scenarios {
-  input = each("", "\u{feff}") + header.trim() + each("\n", " \r\n", "\n\n") + body
-  with_tool(() => {
-    expect run_with(rank_command, "survey", input) == CommandResult { stdout: ranking }
-  })
-}
-
-test "a spreadsheet's empty row is skipped, among the drains and in a survey" with scenarios {
-  empty = each(",,,,\n", ",,,,\r\n", `"","","","",""` + "\n")
-  input = header + empty + body.lines().join("\n" + empty) + "\n" + empty.trim()
-  with_tool(() => {
-    write_file("drains", "kind,distance_m\ndip,1100\n,\ndip,1000\n")
-    expect run_with(rank_command, "survey", input) == CommandResult { stdout: ranking }
-  })
-}
-
-test "an empty row counts as a line, and has to be whole, all empty and after the header"
-    with scenarios {
-  with_tool(() => {
-    for (contents, message) in [
-      (header + "0,100,90,20,0\n,,,,\n20,,,,\n", "4: height_m must be a number from -9000 to 9000"),
-      (
-        header + ",,,,0\n",
-        "2: distance_m must be a number from 0 to 40000000, in whole centimeters",
-      ),
-      (header + ",,,\n", "2: expected 5 numbers with commas between them"),
-      (header + ",,,,,\n", "2: expected 5 numbers with commas between them"),
-      (",,,,\n" + header, "1: expected the header {header.trim()}"),
-    ] {
-      write_file("survey", contents + body)
-      expect run_command(rank_command) == refused("survey: line {message}")
-    }
-  })
-}
-
-test "drains with two distance columns are refused" with scenarios {
-  with_tool(() => {
-    write_file("drains", "distance_m ,distance_m\n" + each("1000,3\n", "1540,1620\n", ""))
-    expect run_command(rank_command) == refused("drains: two columns have the same name, on line 1")
-  })
-}
-
-// R writes a round number this way.
-test "a drain's distance may have an exponent, as a measurement's may" with scenarios {
-  with_tool(() => {
-    write_file("drains", "distance_m\n1e+03\n1100\n")
-    expect run_command(rank_command) == CommandResult { stdout: ranking }
-  })
-}
-
-test "a blank line may come before a survey's header, or hold a space" with scenarios {
-  (file, contents) =
-    each(("survey", "\n" + header + body), ("drains", "kind,distance_m\ndip,1100\ndip,1000\n \n"))
-
-  with_tool(() => {
-    write_file(file, contents)
-    expect run_command(rank_command) == CommandResult { stdout: ranking }
-  })
-}
-
-const good_files: List<(Text, List<Text>)> = [
-  ("survey", [header.trim(), "0,200,0,0,0", "1200,0,0,0,0"]),
-  ("drains", ["distance_m", "1100", "1000"]),
-  ("heads", ["name,distance_m,approach_min", "Gap,0,0", "Mill,1200,5"]),
-]
-
-test "a blank line anywhere changes nothing but the later lines' numbers" with scenarios {
-  (file, lines) = each(good_files)
-  (mark, at, blank) = (each("", "\u{feff}"), each(0..=3), each("", " \t\r"))
-  spaced = mark + (lines[..at] + [copy blank] + lines[at..]).join("\n") + "\n"
-  with_tool(() => {
-    plain = run_with(plan_command, file, lines.join("\n"))
-    expect plain.exit_code == 0 and run_with(plan_command, file, spaced) == plain
-    bad = run_with(plan_command, file, spaced + "x\n")
-    expect bad.exit_code == 1 and bad.stderr.contains("line 5")
-  })
-}
-
-test "a failed read, a failed write or a kill never passes for a whole plan" with scenarios {
-  with_tool(() => {
-    whole = run_command(plan_command)
-    done = simulate(() => run_command(plan_command))
-    if done.stderr.starts_with("trailwork: the output is incomplete") {
-      expect done.exit_code == 3 and whole.stdout.starts_with(done.stdout)
-    } else if done.stderr.starts_with("trailwork: ") {
-      expect (done.exit_code, done.stdout) == (1, "")
-    } else if done.exit_code == 137 {
-      expect whole.stdout.starts_with(done.stdout)
-    } else {
-      expect done == whole
     }
   })
 }
@@ -734,40 +533,6 @@ test "a camping trip lasts at most 5 days by default" with scenarios {
   })
 }
 
-test "there may be no camps" with scenarios {
-  with_tool(() => {
-    write_file("camps", each("name,distance_m", "\u{feff}\n distance_m,name\r\n,\r\n \n"))
-    expect output_of("{camping_command} --hours 2.77")
-      == run_command("{plan_command} --hours 2.77").stdout
-  })
-}
-
-test "bad camps are refused, and are blamed last" with scenarios {
-  (contents, message) = each(
-    (
-      "name,distance_m\nSpring,400\nTarn,1200.01\n",
-      "1200.01 m is outside the survey, which is 0.00 to 1200.00 m",
-    ),
-    (
-      "name,distance_m\nTarn,5.005\n",
-      "distance_m: must be a number with at most 2 decimal places, on line 2",
-    ),
-    ("distance_m\n", "name: there's no column with this name, on line 1"),
-  )
-
-  command = "plan --camps camps survey drains heads"
-  with_tool(() => {
-    expect run_command(command) == refused("camps: no such file or folder")
-    write_file("camps", contents)
-    expect run_command(command) == refused("camps: {message}")
-    write_file("heads", "name,distance_m,approach_min\nGap,-1,0\n")
-    expect run_command(command)
-      == refused("heads: -1.00 m is outside the survey, which is 0.00 to 1200.00 m")
-    write_file("heads", "name,distance_m,approach_min\n")
-    expect run_command(command) == refused("heads: a plan needs at least one trailhead")
-  })
-}
-
 test "--home-early changes no day trip, and nothing that's passed over" with scenarios {
   with_tool(() => {
     write_file(
@@ -826,133 +591,6 @@ test "--home-early takes no value, needs --camps and is in the help" with scenar
   })
 }
 
-const bad_height = "height_m must be a number from -9000 to 9000"
-
-test "a mapping tool's -9999 isn't a height" with scenarios {
-  with_example(() => {
-    write_file("survey", example_survey.replace("1500,880", "1500,-9999"))
-    expect run_command(rank_command) == refused("survey: line 3: {bad_height}")
-  })
-}
-
-test "heights run from -9,000 to 9,000 m, once they're rounded" with scenarios {
-  with_tool(() => {
-    write_file(
-      "survey",
-      header + "0,-9000.0004,90,20,0\n100000,-999,90,20,0\n200000,9000,90,20,0\n",
-    )
-    write_file("drains", "distance_m,kind,,\n50000,\"12\"\" culvert, steel\",,\n,,,\n100000,,,\n")
-    expect run_command(rank_command) == CommandResult {
-      stdout: """
-        rank,from_m,to_m,risk,climb_m,steep_m,fall_line_m,worn_m
-        1,100000.00,200000.00,99990.00,9999.000,0.00,0.00,0.00
-        2,0.00,50000.00,40005.00,4000.500,0.00,0.00,0.00
-        3,50000.00,100000.00,40005.00,4000.500,0.00,0.00,0.00
-
-        """,
-    }
-
-    write_file("survey", header + "0,8990,90,20,0\n100,\"9000.001\",90,20,0\n")
-    write_file("drains", "distance_m\n")
-    expect run_command(rank_command) == refused("survey: line 3: {bad_height}")
-  })
-}
-
-test "ditto marks don't swallow the rows between them" with scenarios {
-  (file, contents, line) = each(
-    ("drains", example_drains.replace("1620,water bar", `1620,"`).replace("4030,dip", `4030,"`), 3),
-    (
-      "heads",
-      "name,distance_m,approach_min,road\nMill Gap,0,0,gravel\n\nQuarry,4000,10,\"\nFord Road,9000,20,\"\n",
-      4,
-    ),
-  )
-
-  with_example(() => {
-    write_file(file, contents)
-    expect run_command(plan_command) == refused("{file}: a quote isn't closed, on line {line}")
-  })
-}
-
-test "a quote that's left open in a survey is blamed on its own line" with scenarios {
-  (input, message) = each(
-    ("\n\"" + header + "\"\n" + body, "line 2: expected the header {header.trim()}"),
-    (header + "0,0,0,0,\"0\n\"\n1200,0,0,0,0\n", "line 2: a quote isn't closed"),
-  )
-
-  with_tool(() => {
-    expect run_with(plan_command, "survey", input) == refused("survey: {message}")
-  })
-}
-
-// Plans while a file is saved over, just before the program's nth file operation. It's none if
-// there aren't that many.
-fn plan_during_save(n: Int, file: Str, before: Str, after: Str) -> CommandResult? {
-  write_file(file, before)
-  _ = tasks.sleep(1s)
-  (done, save) = sim.pause_at_file_operation(
-    n,
-    1m,
-    () => run_command(plan_command),
-    _ => write_file(file, after),
-  )
-  if save is none { none } else { done }
-}
-
-test "a survey that's saved at any point in a run is refused, or only the new one is read"
-    with scenarios {
-  after = each(
-    header + body.replace("500", "530"),
-    header + body + "\n1300,400,0,30,90",
-    header + body.replace("999.99,500,0,30,90\n", ""),
-    header + body.replace("480", "bad"),
-    header + body.replace("1100", "1300"),
-    header.replace("_m", "_x") + body,
-    "",
-  )
-
-  with_tool(() => {
-    fresh = run_with(plan_command, "survey", after)
-    var n = 1
-    while plan_during_save(n, "survey", header + body, after) == fresh { n += 1 }
-
-    // By then it has only opened the file, and asked for its size and time.
-    expect n == 3
-    while plan_during_save(n, "survey", header + body, after) is some(done) {
-      expect done == refused("survey: the file changed while it was being read")
-      n += 1
-    }
-  })
-}
-
-test "drains that are saved at any point in a run are never a mixture" with scenarios {
-  (before, after) = ("distance_m,id\n1000,0007\n", "id,distance_m\n0009,1100\n")
-  with_tool(() => {
-    plans = [run_with(plan_command, "drains", before), run_with(plan_command, "drains", after)]
-    var n = 1
-    while plan_during_save(n, "drains", before, after) is some(done) {
-      expect plans.has(done)
-      n += 1
-    }
-
-    expect n > 1
-  })
-}
-
-test "a trailhead or a camp with no name is refused" with scenarios {
-  name = each("", "  ", "\t", `""`, `" "`, "\u{a0}")
-  (file, contents, line) = each(
-    ("heads", "name,distance_m,approach_min\n{name},0,0\n", 2),
-    ("camps", "name,distance_m\nCold Spring,7420\n,\n{name},4000\n", 4),
-    ("camps", "water,distance_m,name\n,4000,Tarn\nyes,7420,{name}\n", 3),
-  )
-
-  with_example(() => {
-    write_file(file, contents)
-    expect run_command(camping_command) == refused("{file}: name: can't be blank, on line {line}")
-  })
-}
-
 test "neither count in a plan's summary has a comma" with scenarios {
   with_tool(() => {
     write_file("survey", header + "0,0,90,20,0\n10000,2000,90,20,0\n")
@@ -971,12 +609,5 @@ test "neither count in a plan's summary has a comma" with scenarios {
 
     expect run_command("{plan_command} --hours 1000").stdout
       .starts_with("Planned: 1000 of 1000 worn stretches, ")
-  })
-}
-
-test "a survey that repeats a heading is blamed on the header's line" with scenarios {
-  with_tool(() => {
-    expect run_with(plan_command, "survey", "\n{header.trim()}, height_m\n")
-      == refused("survey: line 2: expected the header {header.trim()}")
   })
 }
