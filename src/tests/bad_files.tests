@@ -24,6 +24,18 @@ test "a bad survey is refused" with scenarios {
   })
 }
 
+test "a survey that turns back partway is refused" with scenarios {
+  with_tool(() => {
+    write_file(
+      "survey",
+      header + "0,100,90,20,0\n200,110,90,20,0\n150,120,90,20,0\n300,130,90,20,0\n",
+    )
+    write_file("drains", "distance_m\n")
+    expect run_command(rank_command)
+      == refused("survey: 150.00 m follows 200.00 m, but distances must all rise or all fall")
+  })
+}
+
 test "a survey that repeats a heading is blamed on the header's line" with scenarios {
   with_tool(() => {
     expect run_with(plan_command, "survey", "\n{header.trim()}, height_m\n")
@@ -191,6 +203,17 @@ test "of several bad files, the first is blamed" with scenarios {
     write_file("survey", header)
     expect run_command("plan survey lost heads")
       == refused("survey: a survey needs at least two measurements")
+  })
+}
+
+test "a drain off the trail is blamed before bad rows in the later files" with scenarios {
+  with_tool(() => {
+    write_file("survey", header + "0,100,90,20,0\n1000,250,90,20,0\n")
+    write_file("drains", "distance_m\n1000.01\n")
+    write_file("heads", "name,distance_m,approach_min\n,0,0\n")
+    write_file("camps", "name,distance_m\nSpring,x\n")
+    expect run_command("plan --camps camps survey drains heads")
+      == refused("drains: 1000.01 m is outside the survey, which is 0.00 to 1000.00 m")
   })
 }
 

@@ -203,6 +203,30 @@ test "a stretch is passed over unless --days can finish it" with scenarios {
   })
 }
 
+test "a camp is only reached from its quickest trailhead, even if that loses a repair"
+    with scenarios {
+  with_tool(() => {
+    write_file(
+      "survey",
+      header + "0,100,90,20,0\n5000,100,90,20,0\n5400,150,90,20,0\n20000,150,90,20,0\n",
+    )
+    write_file("drains", "distance_m\n5000\n5400\n")
+    write_file("heads", "name,distance_m,approach_min\nMill Gap,0,0\nFord Road,20000,0\n")
+    write_file("camps", "name,distance_m\nSpring,12000\n")
+    expect output_of("{camping_command} --days 2") == """
+      Planned: 0 of 1 worn stretch, and 0.00 of 400.00 m of worn tread.
+
+      Passed over, since each is too much for one trip:
+      rank   from_m     to_m    risk  climb_m  steep_m  fall_line_m  worn_m  hours  walking  trailhead
+         1  5000.00  5400.00  900.00   50.000   400.00         0.00  400.00  11.00     2.83  Mill Gap
+
+      """
+
+    write_file("heads", "name,distance_m,approach_min\nMill Gap,0,0\n")
+    expect output_of("{camping_command} --days 2").starts_with("Planned: 1 of 1")
+  })
+}
+
 test "a camping trip lasts at most 5 days by default" with scenarios {
   with_tool(() => {
     write_file("camps", "name,distance_m\nTarn,1000\n")

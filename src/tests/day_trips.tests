@@ -40,6 +40,15 @@ test "a sound trail needs no trips" with scenarios {
   })
 }
 
+test "a grade of exactly 10% needs no trip" with scenarios {
+  with_tool(() => {
+    write_file("survey", header + "0,100,90,20,0\n1000,200,90,20,0\n")
+    write_file("drains", "distance_m\n")
+    write_file("heads", "name,distance_m,approach_min\nMill Gap,0,0\n")
+    expect output_of(plan_command) == "No stretch has worn tread.\n"
+  })
+}
+
 test "neither count in a plan's summary has a comma" with scenarios {
   with_tool(() => {
     write_file("survey", header + "0,0,90,20,0\n10000,2000,90,20,0\n")

@@ -27,6 +27,32 @@ test "a drain's distance may have an exponent, as a measurement's may" with scen
   })
 }
 
+test "# doesn't start a comment" with scenarios {
+  with_tool(() => {
+    write_file("survey", header + "0,100,90,20,0\n1000,100,90,20,0\n1100,120,90,20,0\n")
+    write_file("drains", "distance_m\n1000\n")
+    write_file("heads", "name,distance_m,approach_min\n#2 Gate,0,15\n")
+    expect output_of("{plan_command} --walk 2.5 --setup 30") == """
+      Planned: 1 of 1 worn stretch, and 100.00 of 100.00 m of worn tread.
+
+      Trip 1, from #2 Gate at 0.00 m: 3.93 h, of which 1.43 h is walking
+      rank   from_m     to_m    risk  climb_m  steep_m  fall_line_m  worn_m
+         1  1000.00  1100.00  300.00   20.000   100.00         0.00  100.00
+
+      """
+  })
+}
+
+test "a file of camps or trailheads passes as the drains" with scenarios {
+  with_tool(() => {
+    contents = each(
+      "name,distance_m\nTarn,1000\nSpring,1100\n",
+      "name,distance_m,approach_min\nGap,1000,0\nMill,1100,5\n",
+    )
+    expect run_with(rank_command, "drains", contents) == CommandResult { stdout: ranking }
+  })
+}
+
 test "there may be no camps" with scenarios {
   with_tool(() => {
     write_file("camps", each("name,distance_m", "\u{feff}\n distance_m,name\r\n,\r\n \n"))

@@ -93,6 +93,16 @@ test "a ledge is spread out past a drain, alike in both directions" with scenari
   })
 }
 
+test "heights in whole meters can make gentle tread steep" with scenarios {
+  with_tool(() => {
+    (percent, options, expected) = each((5, "", 237.5), (8, "--grade-over 20", 572.75))
+    heights = List.filled_by(4001, row => F64((percent * row + 200) / 400))
+    row = ranked_rows(every_quarter_meter(heights), options: options)[0]
+    [_, _, _, _, _, steep_m, _, _] = numbers_in(row) else panic("it's a row")
+    expect steep_m == expected
+  })
+}
+
 test "a measurement at exactly half the length is in reach" with scenarios {
   places = "0,100 0.5,100 1.5,100.2 2,100.2 20,100.2 20.51,100.2 21.51,100.4 22.02,100.4"
   survey = header + places.words().map(place => "{place},90,20,0\n").join("")

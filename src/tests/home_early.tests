@@ -51,6 +51,28 @@ test "--home-early keeps the last day if the walk out doesn't fit the one before
   })
 }
 
+test "--home-early moves no work to make the walk out fit" with scenarios {
+  with_tool(() => {
+    write_file("survey", header + "0,100,90,20,0\n10000,100,90,20,0\n10600,180,90,20,0\n")
+    write_file("drains", "distance_m\n10000\n")
+    write_file("heads", "name,distance_m,approach_min\nMill Gap,0,0\n")
+    write_file("camps", "name,distance_m\nSpring,10000\n")
+    expect output_of("{camping_command} --home-early") == """
+      Planned: 1 of 1 worn stretch, and 600.00 of 600.00 m of worn tread.
+
+      Trip 1, from Mill Gap at 0.00 m, camping at Spring at 10000.00 m: 3 days
+      Day 1: 7.99 h, of which 3.00 h is walking
+      rank    from_m      to_m     risk  climb_m  steep_m  fall_line_m  worn_m  today_m
+         1  10000.00  10600.00  1400.00   80.000   600.00         0.00  600.00   241.00
+      Day 2: 7.85 h, of which 0.50 h is walking
+      rank    from_m      to_m     risk  climb_m  steep_m  fall_line_m  worn_m  today_m
+         1  10000.00  10600.00  1400.00   80.000   600.00         0.00  600.00   359.00
+      Day 3: 2.50 h, of which 2.50 h is walking
+
+      """
+  })
+}
+
 test "--home-early changes no day trip, and nothing that's passed over" with scenarios {
   with_tool(() => {
     write_file(
