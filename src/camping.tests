@@ -1,8 +1,5 @@
-import ./samples { across, downhill, measured }
+import ./samples { across, downhill, measured, places_of, step_by_step }
 import ./survey { Measurement }
-import ./tread { Thresholds }
-
-const usual = Thresholds { steep_grade: 10, fall_line_angle: 30, grade_over: 0 }
 
 // This crew walks a kilometer in 15 minutes, and repairs 100 m in two hours.
 const steady = Crew { hours: 8, walk_speed: 4, climb_rate: 400, repair_rate: 50, setup_minutes: 0 }
@@ -30,8 +27,8 @@ fn with_camping(
   })
 
   camps = tents.map(at => Camp { name: "", at: 100 * at })
-  stops = trailheads.map(trailhead => trailhead.at) + camps.map(camp => camp.at)
-  trail = measured(rows, worn.flat_map(((from, to)) => [100 * from, 100 * to]), usual, stops)
+  drains = worn.flat_map(((from, to)) => [100 * from, 100 * to])
+  trail = measured(rows, drains, step_by_step, places_of(trailheads, camps))
   repairs = List.filled_by(worn.size, job => {
     (from, to) = worn.sorted()[job]
     rank = 1 + (worn.find((from, to)) else panic("it's one of them"))

@@ -2,12 +2,12 @@ import random
 import ./crew { Hundredths, ms_per_hour }
 import ./plain
 import ./plain_plan { Ground }
-import ./samples { across, any_place, measured, rough_trail }
-import ./survey { Distance, max_distance, max_height }
-import ./tread { Thresholds }
+import ./samples {
+  across, any_camps, any_place, any_trailheads, longest_roughest_trail, measured, places_of,
+  rough_trail, usual,
+}
+import ./survey { Distance, max_distance }
 import ./trips { Trip }
-
-const usual = Thresholds { steep_grade: 10, fall_line_angle: 30, grade_over: 5 }
 
 test "the climb back up to the trailhead counts" {
   // The trail drops 400 m in 4 km, and then 100 m in the last 100 m.
@@ -26,12 +26,7 @@ test "each trip fits when it's timed again from the measurements" (seed: u32) {
   var rng = random.new(seed)
   measurements = rough_trail(edit rng, 200, 4000)
   drains = List.filled_by(60, _ => any_place(edit rng, measurements))
-  trailheads = List.filled_by(1 + rng.below(3), _ => Trailhead {
-    name: "",
-    at: any_place(edit rng, measurements),
-    approach_minutes: u32(rng.below(30)),
-  })
-
+  trailheads = any_trailheads(edit rng, measurements)
   crew = Crew {
     hours: Hundredths.units(300 + rng.below(900)),
     walk_speed: Hundredths.units(100 + rng.below(400)),
@@ -40,7 +35,7 @@ test "each trip fits when it's timed again from the measurements" (seed: u32) {
     setup_minutes: u16(rng.below(20)),
   }
 
-  trail = measured(measurements, drains, usual, trailheads.map(trailhead => trailhead.at))
+  trail = measured(measurements, drains, usual, places_of(trailheads, []))
   plan = make(trail, trailheads, crew, 99)
   var repaired = List<Distance>()
   for trip in plan.schedule.trips {
@@ -71,10 +66,7 @@ test "each trip fits when it's timed again from the measurements" (seed: u32) {
 }
 
 test "the slowest crew on the longest, roughest trail overflows nothing" {
-  measurements = List.filled_by(
-    1001,
-    i => across(u32(i * max_distance / 1000), if i % 2 == 0 { -max_height } else { max_height }),
-  )
+  measurements = longest_roughest_trail(across)
   far = Trailhead { name: "", at: max_distance, approach_minutes: u32.max_value() }
   slowest = Crew {
     hours: 100_000,
@@ -97,14 +89,8 @@ test "with camps, matches the plain planner" (seed: u32) {
   measurements = rough_trail(edit rng, 40, 10.pow(3 + rng.below(2)))
   is_round = rng.below(2) == 0
   drains = List.filled_by(rng.below(25), _ => any_place(edit rng, measurements))
-  trailheads = List.filled_by(1 + rng.below(3), _ => Trailhead {
-    name: "",
-    at: any_place(edit rng, measurements),
-    approach_minutes: u32(10 * rng.below(4)),
-  })
-
-  camps =
-    List.filled_by(rng.below(6), _ => Camp { name: "", at: any_place(edit rng, measurements) })
+  trailheads = any_trailheads(edit rng, measurements, approach_unit: 10)
+  camps = any_camps(edit rng, measurements)
   crew = Crew {
     hours: Hundredths.units(if is_round { 50 * (1 + rng.below(6)) } else { 20 + rng.below(300) }),
     walk_speed: Hundredths.units(if is_round { 100 } else { 10 + rng.below(200) }),
@@ -114,10 +100,9 @@ test "with camps, matches the plain planner" (seed: u32) {
   }
 
   (max_trips, days) = (1 + rng.below(20), 2 + rng.below(13))
-  stops = trailheads.map(trailhead => trailhead.at) + camps.map(camp => camp.at)
   surveyed = if rng.below(2) == 0 { measurements } else { measurements.reversed() }
-  var plan =
-    make(measured(surveyed, drains, usual, stops), trailheads, crew, max_trips, camps, days)
+  trail = measured(surveyed, drains, usual, places_of(trailheads, camps))
+  var plan = make(trail, trailheads, crew, max_trips, camps, days)
   ground = Ground { measurements, thresholds: usual, drains, trailheads, camps, crew }
   expect plain_plan.outline(plan) == ground.plan(max_trips, days)
 
@@ -129,10 +114,7 @@ test "with camps, matches the plain planner" (seed: u32) {
 }
 
 test "the slowest or fastest crew, camping on the longest, roughest trail, overflows nothing" {
-  measurements = List.filled_by(
-    1001,
-    i => across(u32(i * max_distance / 1000), if i % 2 == 0 { -max_height } else { max_height }),
-  )
+  measurements = longest_roughest_trail(across)
   (start, tent) = (Trailhead { name: "", at: 0, approach_minutes: 0 }, Camp { name: "", at: 1 })
   crew = Crew {
     hours: 100_000,

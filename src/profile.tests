@@ -1,10 +1,10 @@
 import random
 import ./plain
-import ./samples { across, any_place, blocks_of, downhill, measured, rough_trail }
+import ./samples {
+  across, any_place, blocks_of, downhill, longest_roughest_trail, measured, rough_trail,
+  step_by_step, usual,
+}
 import ./survey { max_distance, max_height }
-
-const usual = Thresholds { steep_grade: 10, fall_line_angle: 30, grade_over: 5 }
-const step_by_step = Thresholds { ..usual, grade_over: 0 }
 
 fn between(measurements: [Measurement], from: Int, to: Int, thresholds: Thresholds) -> Totals {
   trail = measured(measurements, [from, to], thresholds)
@@ -52,12 +52,7 @@ test "matches the plain version on any numbers" (drawn: List<Measurement>, thres
 }
 
 test "the longest, roughest trail overflows nothing" {
-  trail = List.filled_by(
-    1001,
-    i => downhill(u32(i * max_distance / 1000), if i % 2 == 0 { -max_height } else { max_height }),
-  )
-
-  expect between(trail, 0, max_distance, usual) == Totals {
+  expect between(longest_roughest_trail(downhill), 0, max_distance, usual) == Totals {
     climb: 200_000 * max_height,
     steep_cm: max_distance,
     fall_line_cm: max_distance,

@@ -1,9 +1,9 @@
 import random
 import ./survey { Measurement }
 import ./tread { Thresholds }
-import ./samples { across, any_place, downhill, rough_trail, measured, walked_back }
-
-const usual = Thresholds { steep_grade: 10, fall_line_angle: 30, grade_over: 5 }
+import ./samples {
+  across, any_place, downhill, measured, rough_trail, step_by_step, usual, walked_back,
+}
 
 fn scores(trail: [Measurement], drains: [Int], thresholds: Thresholds) -> List<(Int, Int, Int)> {
   found = measured(trail, drains, thresholds)
@@ -20,7 +20,7 @@ test "drains may be missing, unsorted, repeated or at the trail's ends" {
 
 test "steep tread on the fall line outranks steep tread across it, and a level contour scores 0" {
   trail = [across(0, 0), across(900, 0), downhill(1000, 200), downhill(1100, 0)]
-  expect scores(trail, [900, 1000], Thresholds { ..usual, grade_over: 0 })
+  expect scores(trail, [900, 1000], step_by_step)
     == [(1000, 1100, 500), (900, 1000, 300), (0, 900, 0)]
 }
 

@@ -2,14 +2,13 @@ import decimal
 import random
 import system { FakeDisk, FakeStdin }
 import ./plain
-import ./samples { any_place, measured, rough_trail }
+import ./samples { any_place, measured, rough_trail, usual }
 import ./survey { Measurement, SurveyError }
 import ./tread { Thresholds }
 
 with Fs, Disk, FileInfo, FileControl = FakeDisk.new(), Stdin = FakeStdin.new("")
 
 const header = "distance_m,height_m,bearing_deg,slope_pct,aspect_deg\n"
-const usual = Thresholds { steep_grade: 10, fall_line_angle: 30, grade_over: 5 }
 
 // Most lines are ordinary. The others are written in a way that some fast path gives up on.
 fn any_line(edit rng: random.Rng, at: Measurement) -> Text {

@@ -1,9 +1,7 @@
 import random
-import ./samples { across, measured }
+import ./samples { across, measured, usual }
 import ./survey { Measurement, max_distance }
 import ./stretches
-
-const usual = Thresholds { steep_grade: 10, fall_line_angle: 30, grade_over: 5 }
 
 fn step(a: Measurement, b: Measurement) -> Totals {
   stretches.at(measured([a, b], [], usual), 0).totals
