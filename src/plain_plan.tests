@@ -1,4 +1,5 @@
 // The plain version of a plan with camps. It tries everything, and times it from the measurements.
+import ./camping { Stay }
 import ./crew { Crew }
 import ./places { Camp, Trailhead }
 import ./plain
@@ -25,17 +26,21 @@ fn day_outing(plan: Plan, trailhead: Int, jobs: [Size], walk: Int, repair: Int) 
   Outing { trailhead, camp: none, days: [Shift { work, walk, repair }] }
 }
 
+fn camping_outing(plan: Plan, trailhead: Int, stay: Stay) -> Outing {
+  days = stay.days.map(day => Shift {
+    work: day.parts.map(part => work_on(plan, part.job, part.worn_cm)),
+    walk: day.walk,
+    repair: day.repair,
+  })
+
+  Outing { trailhead, camp: stay.camp, days }
+}
+
 // Puts the real plan in the same form as the plain one.
 pub fn outline(plan: Plan) -> Outline {
-  trips = plan.schedule.trips.map(trip => {
-    stay = trip.stay else return day_outing(plan, trip.base, trip.jobs, trip.walk, trip.repair)
-    days = stay.days.map(day => Shift {
-      work: day.parts.map(part => work_on(plan, part.job, part.worn_cm)),
-      walk: day.walk,
-      repair: day.repair,
-    })
-
-    Outing { trailhead: trip.base, camp: stay.camp, days }
+  trips = plan.schedule.trips.map(trip => match trip.kind {
+    :day(walk, repair) => day_outing(plan, trip.base, trip.jobs, walk, repair)
+    :camping(stay) => camping_outing(plan, trip.base, stay)
   })
 
   passed_over = plan.schedule.oversized.map(

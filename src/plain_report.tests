@@ -59,21 +59,22 @@ fn day_section(plan: Plan, number: Int, day: Day) -> Text {
 fn trip_section(plan: Plan, number: Int, trip: Trip) -> Text {
   trailhead = plan.trailheads[trip.base]
   name = printf.replace_control_chars(trailhead.name)
-  if trip.stay is some(stay) {
-    camp = plan.camps[stay.camp]
-    return "Trip {number}, from {name} at {meters(trailhead.at)} m, "
-      + "camping at {printf.replace_control_chars(camp.name)} at {meters(camp.at)} m: "
-      + "{stay.days.size} days\n"
-      + List.filled_by(stay.days.size, at => day_section(plan, at + 1, stay.days[at])).join("")
+  title = "Trip {number}, from {name} at {meters(trailhead.at)} m"
+  match trip.kind {
+    :camping(stay) => {
+      camp = plan.camps[stay.camp]
+      "{title}, camping at {printf.replace_control_chars(camp.name)} at {meters(camp.at)} m: "
+        + "{stay.days.size} days\n"
+        + List.filled_by(stay.days.size, at => day_section(plan, at + 1, stay.days[at])).join("")
+    }
+    :day(walk, repair) => {
+      jobs = trip.jobs.sorted_by(job => plan.stretch_of(job).from)
+      var rows = jobs.map(job => cells(plan.repairs[job].rank, plan.stretch_of(job)))
+      rows.insert(0, headings)
+      "{title}: {hours(walk + repair)} h, of which {hours(walk)} h is walking\n"
+        + table_of(rows, headings.size)
+    }
   }
-
-  jobs = trip.jobs.sorted_by(job => plan.stretch_of(job).from)
-  var rows = jobs.map(job => cells(plan.repairs[job].rank, plan.stretch_of(job)))
-  rows.insert(0, headings)
-
-  "Trip {number}, from {name} at {meters(trailhead.at)} m: "
-    + "{hours(trip.walk + trip.repair)} h, of which {hours(trip.walk)} h is walking\n"
-    + table_of(rows, headings.size)
 }
 
 fn oversized_section(plan: Plan) -> Text {

@@ -224,18 +224,12 @@ pub fn make(
   }
 
   // No day takes longer than the crew's hours, and each trip is back at its vehicle in time.
-  claim every trip in result.schedule.trips {
-    if trip.stay is some(stay) {
-      result.inputs(crew, days).is_within_hours(trip.base, stay)
-    } else {
-      result.is_within_hours(trip, crew)
-    }
-  }
+  claim every trip in result.schedule.trips { result.is_within_hours(trip, crew, days) }
 
   // The crew only camps for a stretch that a day can't do. It finishes each stretch of that trip,
   // shares only the first among days, and has none twice in one day.
   claim every trip in result.schedule.trips {
-    if trip.stay is some(stay) {
+    if trip.kind is :camping(stay) {
       result.inputs(crew, days).are_finished(trip.jobs, stay.days)
         and trip.jobs.size > 0
         and not result.fits_a_day(result.stretch_number(trip.jobs[0]), crew)
@@ -290,16 +284,16 @@ pub fn make(
 
     all = plan.schedule.trips
     prove every trip in all {
-      if trip.stay is some(stay) {
+      if trip.kind is :camping(stay) {
         plan.inputs(crew, days).is_within_hours(trip.base, stay)
           and plan.inputs(crew, days).are_finished(trip.jobs, stay.days)
           and trip.jobs.size > 0
           and not plan.fits_a_day(plan.stretch_number(trip.jobs[0]), crew)
       } else {
-        plan.is_within_hours(trip, crew)
+        plan.is_day_trip_within_hours(trip, crew)
       }
     } by {
-      if trip.stay is none {
+      if trip.kind is :day(_, _) {
         trip_is_within_hours(made, trip)
       } else {
         job_is_possible(made, trip.jobs[0])

@@ -18,7 +18,7 @@ test "the climb back up to the trailhead counts" {
   // That's 0.5 h of approach, 2.05 h of walking, 1.25 h of climbing and 2 h of work.
   enough = Crew { hours: 5.8, walk_speed: 4, climb_rate: 400, repair_rate: 50, setup_minutes: 0 }
   expect make(trail, [rim], enough, 9).schedule.trips
-    == [Trip { base: 0, jobs: [0], walk: 38 * ms_per_hour / 10, repair: 2 * ms_per_hour }]
+    == [Trip { base: 0, jobs: [0], kind: :day(38 * ms_per_hour / 10, 2 * ms_per_hour) }]
   expect make(trail, [rim], Crew { ..enough, hours: 5.79 }, 9).schedule.trips == []
 }
 
@@ -39,6 +39,7 @@ test "each trip fits when it's timed again from the measurements" (seed: u32) {
   plan = make(trail, trailheads, crew, 99)
   var repaired = List<Distance>()
   for trip in plan.schedule.trips {
+    :day(walk, repair) = trip.kind else panic("there are no camps")
     trailhead = plan.trailheads[trip.base]
     var low = trailhead.at, high = trailhead.at, worn_cm = 0
     for job in trip.jobs {
@@ -57,7 +58,7 @@ test "each trip fits when it's timed again from the measurements" (seed: u32) {
       + F64(trip.jobs.size) * F64(crew.setup_minutes) / 60.0
 
     // Rounding up adds under 20 ms to each of the 64 legs. The 1e-9 is for the floats here.
-    planned = F64(trip.walk + trip.repair) / F64(ms_per_hour)
+    planned = F64(walk + repair) / F64(ms_per_hour)
     expect hours - 1e-9 <= planned <= hours + 1.5 / 3600.0
     expect planned <= F64(crew.hours)
   }
@@ -108,9 +109,6 @@ test "with camps, matches the plain planner" (seed: u32) {
 
   plan.go_home_early(crew, days)
   expect plain_plan.outline(plan) == ground.plan(max_trips, days, home_early: true)
-  for trip in plan.schedule.trips {
-    if trip.stay is some(stay) { expect trip.walk == stay.days.sum(day => day.walk) }
-  }
 }
 
 test "the slowest or fastest crew, camping on the longest, roughest trail, overflows nothing" {

@@ -58,19 +58,28 @@ pub spec fn reach(trail: Profile, trailhead: Trailhead, first: Int, last: Int) -
 
 // Whether a day trip's times cover its work, and the walk from the vehicle over any two of its
 // stretches and back, and are within the crew's hours.
-pub spec fn Plan.is_within_hours(self, trip: Trip, crew: Crew) -> Bool {
+pub spec fn Plan.is_day_trip_within_hours(self, trip: Trip, crew: Crew) -> Bool {
+  :day(walk, repair) = trip.kind else return false
   trailhead = @trailheads.get(trip.base) else return false
-  crew.has_time_for(trip.walk + trip.repair)
-    and trip.repair == trip.jobs.sum(
+  crew.has_time_for(walk + repair)
+    and repair == trip.jobs.sum(
       job => crew.working_time(stretches.count(@trail, @stretch_number(job), :worn))
     )
     and (every job in trip.jobs { stretches.is_worn(@trail, @stretch_number(job)) })
     and every a in trip.jobs {
       every b in trip.jobs {
         (from, to) = reach(@trail, trailhead, @stretch_number(a), @stretch_number(b))
-        trip.walk >= approach_time(trailhead) + round_trip(@trail, crew, from, to)
+        walk >= approach_time(trailhead) + round_trip(@trail, crew, from, to)
       }
     }
+}
+
+// Whether each day of a trip is within the crew's hours, and it's back at its vehicle in time.
+pub spec fn Plan.is_within_hours(self, trip: Trip, crew: Crew, days: DayCount) -> Bool {
+  match trip.kind {
+    :day(_, _) => @is_day_trip_within_hours(trip, crew)
+    :camping(stay) => @inputs(crew, days).is_within_hours(trip.base, stay)
+  }
 }
 
 // Whether a stretch is worn, and a day trip to it alone would fit even after its walk is rounded

@@ -230,15 +230,15 @@ fn WorkList.trips_text(self, span: Span) -> List<u8> {
     out.add("\nTrip ")
     out.add_number(index + 1, 0)
     out.add(@names[trip.base].in_title)
-    if trip.stay is some(stay) {
-      add_stay(edit out, @plan, stay)
-      continue
+    match trip.kind {
+      :camping(stay) => add_stay(edit out, @plan, stay)
+      :day(walk, repair) => {
+        add_times(edit out, walk, repair)
+        rows.clear()
+        for job in trip.jobs { rows.push(job_cells(@plan, job)) }
+        add_table(edit out, headings, edit rows)
+      }
     }
-
-    add_times(edit out, trip.walk, trip.repair)
-    rows.clear()
-    for job in trip.jobs { rows.push(job_cells(@plan, job)) }
-    add_table(edit out, headings, edit rows)
   }
 
   out.finish()

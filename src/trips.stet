@@ -12,24 +12,26 @@ pub data Job { from: Int, to: Int, repair: Size } where from <= to
 // Where a trip starts and ends. `approach` is the walk to the trail and back.
 pub data Base { at: Int, approach: Size }
 
-// `base` and `jobs` are positions in the lists that were given to `schedule`. A camping trip has a
-// `stay`, and its times are the sums of its days'.
-pub data Trip { base: Size, jobs: List<Size>, walk: Int, repair: Int, stay: Stay? = none }
+// `base` and `jobs` are positions in the lists that were given to `schedule`.
+pub data Trip { base: Size, jobs: List<Size>, kind: TripKind }
+
+pub type TripKind = day(walk: Int, repair: Int) | camping(Stay)
 
 // A job that no trip can finish, with its times for a day to itself, from its best base.
 pub data Oversized { job: Size, base: Size, walk: Int, repair: Int }
 
 pub data Schedule { trips: List<Trip>, oversized: List<Oversized> }
 
-// Whether a trip's times cover all of its repairs, and a walk from its base to any two of its jobs
-// and back, and still add up to no more than the limit.
+// Whether a day trip's times cover all of its repairs, and a walk from its base to any two of its
+// jobs and back, and still add up to no more than the limit.
 pub spec fn fits(trip: Trip, jobs: [Job], bases: [Base], limit: Int) -> Bool {
+  :day(walk, repair) = trip.kind else return false
   trip.base < bases.size
     and (every index in trip.jobs { index < jobs.size })
-    and trip.walk + trip.repair <= limit
-    and trip.repair == trip.jobs.sum(index => repair_time(jobs, index))
+    and walk + repair <= limit
+    and repair == trip.jobs.sum(index => repair_time(jobs, index))
     and every a in trip.jobs {
-      every b in trip.jobs { trip.walk >= tour(bases[trip.base], jobs[a], jobs[b]) }
+      every b in trip.jobs { walk >= tour(bases[trip.base], jobs[a], jobs[b]) }
     }
 }
 
@@ -43,7 +45,7 @@ pub spec fn is_sound(
 ) -> Bool {
   opaque
 
-  stay = trip.stay else return fits(trip, jobs, bases, limit)
+  :camping(stay) = trip.kind else return fits(trip, jobs, bases, limit)
   camping is some(camps)
     and camps.inputs.is_within_hours(trip.base, stay)
     and camps.inputs.are_finished(trip.jobs, stay.days)
@@ -303,28 +305,28 @@ fn fill(
     index < jobs.size and bases[base].can_do(jobs[index], limit)
   }
 
-  claim result.stay is none and fits(result, jobs, bases, limit)
+  claim fits(result, jobs, bases, limit)
   claim every index in 0..is_taken.size {
     Int(is_taken[index]) == Int((old is_taken)[index]) + visits(result, index)
   }
 
   claim candidates.jobs == old candidates.jobs and has_free_open(candidates, is_taken)
-  claim starts_with_first_free(result, candidates.jobs, old is_taken)
+  claim starts_with_first_free(result.jobs, candidates.jobs, old is_taken)
 
-  var trip = Trip { base, jobs: [], walk: 0, repair: 0 }
+  var chosen = List<Size>(), walk = 0, repair = 0
   var low = bases[base].at, high = bases[base].at
   var next: Size = 0
-  while candidates.next_that_may_fit(next, bases[base].effort(low, high, trip.repair)) is some(at) {
-    invariant every taken in trip.jobs { low <= jobs[taken].from and jobs[taken].to <= high }
+  while candidates.next_that_may_fit(next, bases[base].effort(low, high, repair)) is some(at) {
+    invariant every taken in chosen { low <= jobs[taken].from and jobs[taken].to <= high }
     invariant candidates.jobs == old candidates.jobs and has_free_open(candidates, is_taken)
-    invariant if trip.jobs.is_empty() {
+    invariant if chosen.is_empty() {
       low == bases[base].at
         and high == low
-        and trip.repair == 0
+        and repair == 0
         and is_taken == old is_taken
         and are_taken_before(next, candidates.jobs, is_taken)
     } else {
-      starts_with_first_free(trip, candidates.jobs, old is_taken)
+      starts_with_first_free(chosen, candidates.jobs, old is_taken)
     }
 
     next = at + 1
@@ -336,18 +338,18 @@ fn fill(
 
     job = jobs[index]
     (from, to) = (min(low, job.from), max(high, job.to))
-    walk = bases[base].walk(from, to)
-    if walk + trip.repair + job.repair > limit { continue }
+    longer_walk = bases[base].walk(from, to)
+    if longer_walk + repair + job.repair > limit { continue }
 
     (low, high) = (from, to)
-    trip.walk = walk
-    trip.repair += job.repair
-    trip.jobs.push(index)
+    walk = longer_walk
+    repair += job.repair
+    chosen.push(index)
     is_taken[index] = true
     candidates.strike_out(at)
   }
 
-  trip
+  Trip { base, jobs: chosen, kind: :day(walk, repair) }
 }
 
 // Returns none if no camp will do. `near_camps` keeps the jobs in reach of each camp once it's
@@ -362,7 +364,7 @@ fn camping_trip(
 
   proved require is_taken.get(first) == false
   claim if result is some(trip) {
-    trip.stay is some(stay)
+    trip.kind is :camping(stay)
       and inputs.is_within_hours(trip.base, stay)
       and inputs.are_finished(trip.jobs, stay.days)
       and trip.jobs.size > 0
@@ -379,20 +381,22 @@ fn camping_trip(
   edit candidates = near_camps.get_or_insert_by(site.camp, () => camping.inputs.jobs_in_reach(site))
   candidates.retain(job => not is_taken[job])
   (stay, jobs) = camping.inputs.lay_out(first, choice, candidates, edit is_taken)
-  (walk, repair) = (stay.days.sum(day => day.walk), stay.days.sum(day => day.repair))
-  Trip { base: site.trailhead, jobs, walk, repair, stay }
+  Trip { base: site.trailhead, jobs, kind: :camping(stay) }
 }
 
 // Whether a day trip is just as it was before, or a camping trip repairs the same tread from the
 // same base, in no more days.
 pub spec fn Trip.keeps_work_of(self, before: Trip) -> Bool {
-  was = before.stay else return self == before
-  @base == before.base and @jobs == before.jobs and @stay is some(stay) and stay.keeps_work_of(was)
+  :camping(was) = before.kind else return self == before
+  @base == before.base
+    and @jobs == before.jobs
+    and @kind is :camping(stay)
+    and stay.keeps_work_of(was)
 }
 
 // Whether a trip that camps has each day within the crew's hours, and finishes each of its jobs.
 pub spec fn Trip.keeps_camping_rules(self, inputs: Inputs) -> Bool {
-  stay = @stay else return true
+  :camping(stay) = @kind else return true
   inputs.is_within_hours(@base, stay) and inputs.are_finished(@jobs, stay.days)
 }
 
@@ -400,9 +404,7 @@ pub fn Trip.go_home_early(edit self, inputs: Inputs) {
   proved require @keeps_camping_rules(inputs)
   claim @keeps_camping_rules(inputs) and @keeps_work_of(old self)
 
-  edit stay = @stay else return
-  inputs.go_home_early(edit stay)
-  @walk = stay.days.sum(day => day.walk)
+  if edit @kind is :camping(stay) { inputs.go_home_early(edit stay) }
 }
 
 // The jobs are in trail order, and `urgent_first` has the position of each. A trip goes to the most
@@ -490,7 +492,7 @@ pub fn schedule(
     prove is_shortlist(candidates.jobs, bases[base], jobs, queue, limit)
     trip = fill(jobs, bases, base, edit candidates, limit, edit is_taken)
     proof most_urgent_is_first(
-      trip,
+      trip.jobs,
       candidates.jobs,
       bases[base],
       jobs,

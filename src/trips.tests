@@ -21,7 +21,7 @@ const middle = Base { at: 100, approach: 10 }
 test "a trip may use all of its time, and no more" {
   jobs = [job(120, 130, 60)]
   expect schedule_of(jobs, [middle], 100, 9)
-    == Schedule { trips: [Trip { base: 0, jobs: [0], walk: 40, repair: 60 }], oversized: [] }
+    == Schedule { trips: [Trip { base: 0, jobs: [0], kind: :day(40, 60) }], oversized: [] }
   expect schedule_of(jobs, [middle], 99, 9)
     == Schedule { trips: [], oversized: [Oversized { job: 0, base: 0, walk: 40, repair: 60 }] }
 }
@@ -29,8 +29,8 @@ test "a trip may use all of its time, and no more" {
 test "a job on the way adds no walking, and one on the base's other side does" {
   jobs = [job(140, 150, 20), job(70, 80, 10), job(110, 120, 10), job(95, 100, 5)]
   expect schedule_of(jobs, [middle], 100, 9).trips == [
-    Trip { base: 0, jobs: [0, 2, 3], walk: 65, repair: 35 },
-    Trip { base: 0, jobs: [1], walk: 40, repair: 10 },
+    Trip { base: 0, jobs: [0, 2, 3], kind: :day(65, 35) },
+    Trip { base: 0, jobs: [1], kind: :day(40, 10) },
   ]
 }
 
@@ -68,7 +68,7 @@ test "every schedule keeps the rules" (seed: u32) {
   var waiting = List.filled_by(jobs.size, index => index).filter(index => is_possible[index])
   for trip in trips {
     (base, visited) = (bases[trip.base], trip.jobs.map(index => jobs[index]))
-    expect trip.walk + trip.repair == time_on_foot(base, visited)
+    expect trip.kind is :day(walk, repair) and walk + repair == time_on_foot(base, visited)
     expect time_on_foot(base, visited) <= limit
     expect trip.jobs[0] == waiting[0]
     for index in trip.jobs {
@@ -115,7 +115,7 @@ fn plain_schedule(jobs: [Job], bases: [Base], limit: Size, max_trips: Size) -> S
 
     repair = visited.sum(each => each.repair)
     walk = time_on_foot(bases[base], visited) - repair
-    made.trips.push(Trip { base, jobs: chosen, walk, repair })
+    made.trips.push(Trip { base, jobs: chosen, kind: :day(walk, repair) })
   }
 
   made

@@ -250,14 +250,15 @@ proof fn walk_is_real(made: Made, base: Int, a: Int, b: Int) {
 
 proof fn trip_is_within_hours(made: Made, trip: Trip) {
   require made.is_right(), trips.fits(trip, made.times.jobs, made.times.bases, made.limit)
-  claim made.plan.is_within_hours(trip, made.crew)
+  claim made.plan.is_day_trip_within_hours(trip, made.crew)
 
   (plan, crew) = (made.plan, made.crew)
   trailhead = plan.trailheads[trip.base]
+  :day(walk, _) = trip.kind else return
   prove every a in trip.jobs {
     every b in trip.jobs {
       (from, to) = reach(plan.trail, trailhead, plan.stretch_number(a), plan.stretch_number(b))
-      trip.walk >= approach_time(trailhead) + round_trip(plan.trail, crew, from, to)
+      walk >= approach_time(trailhead) + round_trip(plan.trail, crew, from, to)
     }
   } by {
     walk_is_real(made, trip.base, a, b)

@@ -60,15 +60,15 @@ spec fn are_taken_before(end: Int, list: [u32], is_taken: [Bool]) -> Bool {
   every at in 0..min(end, list.size) { is_taken.get(list[at]) == true }
 }
 
-spec fn starts_with_first_free(trip: Trip, list: [u32], is_taken: [Bool]) -> Bool {
-  if trip.jobs.is_empty() { return are_taken_before(list.size, list, is_taken) }
-  is_taken.get(trip.jobs[0]) == false and any at in 0..list.size {
-    list[at] == trip.jobs[0] and are_taken_before(at, list, is_taken)
+spec fn starts_with_first_free(chosen: [Size], list: [u32], is_taken: [Bool]) -> Bool {
+  if chosen.is_empty() { return are_taken_before(list.size, list, is_taken) }
+  is_taken.get(chosen[0]) == false and any at in 0..list.size {
+    list[at] == chosen[0] and are_taken_before(at, list, is_taken)
   }
 }
 
 proof fn most_urgent_is_first(
-  trip: Trip,
+  chosen: [Size],
   list: [u32],
   base: Base,
   jobs: [Job],
@@ -81,13 +81,14 @@ proof fn most_urgent_is_first(
     queue.jobs.size == jobs.size,
     is_taken.size == jobs.size,
     0 <= turn < jobs.size
-  require is_shortlist(list, base, jobs, queue, limit), starts_with_first_free(trip, list, is_taken)
+  require is_shortlist(list, base, jobs, queue, limit),
+    starts_with_first_free(chosen, list, is_taken)
   require base.can_do(jobs[queue.jobs[turn]], limit), not is_taken[queue.jobs[turn]]
   require every index in queue.jobs[..turn] {
     is_taken[index] or not base.can_do(jobs[index], limit)
   }
 
-  claim trip.jobs.size > 0 and trip.jobs[0] == queue.jobs[turn]
+  claim chosen.size > 0 and chosen[0] == queue.jobs[turn]
 }
 
 spec fn walk_from(bases: [Base], index: Int, from: Int, to: Int) -> Int {
