@@ -1,8 +1,5 @@
-import ./samples { across, downhill, measured, places_of, step_by_step }
+import ./samples { across, downhill, measured, places_of, steady, step_by_step }
 import ./survey { Measurement }
-
-// This crew walks a kilometer in 15 minutes, and repairs 100 m in two hours.
-const steady = Crew { hours: 8, walk_speed: 4, climb_rate: 400, repair_rate: 50, setup_minutes: 0 }
 
 // Gives `scene` a level trail of 100 km, with these worn stretches, worst first, and these
 // trailheads with their approaches. Places are in meters.

@@ -9,7 +9,7 @@ import ./plain_count
 import ./profile { Mark, Profile }
 import ./sharing { DayCount }
 import ./stretches { Repair, Stretch }
-import ./trips { Base, Job, Schedule, Trip }
+import ./trips { Base, Job, Schedule, Season, Trip }
 
 // Whether each worn stretch has one repair, and no other stretch has any.
 pub spec fn are_repairs_of(repairs: [Repair], trail: Profile) -> Bool {
@@ -265,11 +265,11 @@ pub fn make(
   spec given = times
   Timed { repairs: unranked, jobs, bases, .. } = take times
   var repairs = unranked
-  worst_first = rank(edit repairs, ranking, trail)
-  limit = crew.limit_ms()
+  urgent_first = rank(edit repairs, ranking, trail)
   camping = Camping(Inputs { trail, repairs, trailheads, camps, crew, days })
-  spec offered = camping
-  schedule = trips.schedule(jobs, worst_first, bases, limit, max_trips, camping)
+  season = Season { jobs, urgent_first, bases, limit: crew.limit_ms(), max_trips, camping }
+  spec offered = season
+  schedule = season.schedule()
   plan = Plan { trail, repairs, trailheads, camps, schedule }
 
   proof {
@@ -277,9 +277,8 @@ pub fn make(
       plan,
       times: Timed { ..given, repairs: plan.repairs },
       crew,
-      limit,
       days,
-      camping: offered,
+      season: offered,
     }
 
     all = plan.schedule.trips
@@ -301,7 +300,7 @@ pub fn make(
     }
 
     prove every i, trip in all { plan.is_in_turn(trip, all[..i], crew, days) } by {
-      trip_is_in_turn(made, trip, all[..i], worst_first)
+      trip_is_in_turn(made, trip, all[..i])
     }
 
     prove every stretch in 0..plan.trail.cuts.size - 1 {
@@ -324,7 +323,7 @@ pub fn make(
         plan.shows(stretch)
       }
     } by {
-      stretch_is_shown(made, stretch, worst_first, max_trips)
+      stretch_is_shown(made, stretch)
     }
   }
 

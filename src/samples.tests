@@ -1,5 +1,6 @@
-// Thresholds, surveys and places for the other tests.
+// Thresholds, a crew, surveys and places for the other tests.
 import random
+import ./crew { Crew }
 import ./places { Camp, Trailhead }
 import ./profile { Gauge, Profile }
 import ./survey {
@@ -10,6 +11,15 @@ import ./tread { Thresholds }
 // These are the command's defaults.
 pub const usual = Thresholds { steep_grade: 10, fall_line_angle: 30, grade_over: 5 }
 pub const step_by_step = Thresholds { ..usual, grade_over: 0 }
+
+// This crew walks a kilometer in 15 minutes, and repairs 100 m in two hours.
+pub const steady = Crew {
+  hours: 8,
+  walk_speed: 4,
+  climb_rate: 400,
+  repair_rate: 50,
+  setup_minutes: 0,
+}
 
 pub fn blocks_of(measurements: [Measurement], rows: RowCount = block_rows) -> List<Block> {
   measurements.chunks(rows).map(chunk => {

@@ -1,7 +1,7 @@
 // Groups jobs into trips. Every number here is a time in milliseconds. A place is the time that it
 // takes to walk there from the start of the trail and back, so the difference between two places is
 // the round trip between them.
-part proofs/trips
+part trip_rules, proofs/trips
 
 import sorted/numbers
 import ./camping { Camping, Inputs, Stay }
@@ -12,7 +12,18 @@ pub data Job { from: Int, to: Int, repair: Size } where from <= to
 // Where a trip starts and ends. `approach` is the walk to the trail and back.
 pub data Base { at: Int, approach: Size }
 
-// `base` and `jobs` are positions in the lists that were given to `schedule`.
+// What's to be scheduled. The jobs are in trail order, and `urgent_first` has the position of each.
+// `limit` is the most that a day may take.
+pub data Season {
+  jobs: [Job],
+  urgent_first: [u32],
+  bases: [Base],
+  limit: Size,
+  max_trips: Size,
+  camping: Camping,
+}
+
+// `base` and `jobs` are positions in the season's lists.
 pub data Trip { base: Size, jobs: List<Size>, kind: TripKind }
 
 pub type TripKind = day(walk: Int, repair: Int) | camping(Stay)
@@ -22,131 +33,6 @@ pub data Oversized { job: Size, base: Size, walk: Int, repair: Int }
 
 pub data Schedule { trips: List<Trip>, oversized: List<Oversized> }
 
-// Whether a day trip's times cover all of its repairs, and a walk from its base to any two of its
-// jobs and back, and still add up to no more than the limit.
-pub spec fn fits(trip: Trip, jobs: [Job], bases: [Base], limit: Int) -> Bool {
-  :day(walk, repair) = trip.kind else return false
-  trip.base < bases.size
-    and (every index in trip.jobs { index < jobs.size })
-    and walk + repair <= limit
-    and repair == trip.jobs.sum(index => repair_time(jobs, index))
-    and every a in trip.jobs {
-      every b in trip.jobs { walk >= tour(bases[trip.base], jobs[a], jobs[b]) }
-    }
-}
-
-// Whether a day trip fits, or a camping trip keeps its own rules, and is for a job that needs it.
-pub spec fn is_sound(
-  trip: Trip,
-  jobs: [Job],
-  bases: [Base],
-  limit: Int,
-  camping: Camping?,
-) -> Bool {
-  opaque
-
-  :camping(stay) = trip.kind else return fits(trip, jobs, bases, limit)
-  camping is some(camps)
-    and camps.inputs.is_within_hours(trip.base, stay)
-    and camps.inputs.are_finished(trip.jobs, stay.days)
-    and trip.jobs.size > 0
-    and trip.jobs[0] < jobs.size
-    and not fits_a_day(jobs, trip.jobs[0], bases, limit)
-}
-
-pub spec fn visits(trip: Trip, job: Int) -> Int { trip.jobs.count(index => index == job) }
-
-pub spec fn repair_time(jobs: [Job], index: Int) -> Int { jobs.get(index)?.repair else 0 }
-
-// Each of the three legs is walked one way, which is half of its round trip.
-spec fn tour(base: Base, a: Job, b: Job) -> Int {
-  base.approach + ((base.at - a.from).abs() + (a.from - b.to).abs() + (b.to - base.at).abs()) / 2
-}
-
-// Whether a trip from this base to just this job would be within the limit.
-pub spec fn Base.can_do(self, job: Job, limit: Int) -> Bool {
-  tour(self, job, job) + job.repair <= limit
-}
-
-pub spec fn fits_a_day(jobs: [Job], index: Int, bases: [Base], limit: Int) -> Bool {
-  0 <= index < jobs.size and any base in bases { base.can_do(jobs[index], limit) }
-}
-
-pub spec fn is_possible(
-  jobs: [Job],
-  index: Int,
-  bases: [Base],
-  limit: Int,
-  camping: Camping?,
-) -> Bool {
-  fits_a_day(jobs, index, bases, limit)
-    or (camping is some(camps) and camps.inputs.could_camp_for(camps.inputs.stretch_number(index)))
-}
-
-pub spec fn is_planned(trips: [Trip], job: Int) -> Bool { trips.sum(trip => visits(trip, job)) > 0 }
-
-// Whether each possible job of `waiting` is in one of the trips.
-pub spec fn are_served(
-  waiting: [u32],
-  trips: [Trip],
-  jobs: [Job],
-  bases: [Base],
-  limit: Int,
-  camping: Camping?,
-) -> Bool {
-  opaque
-
-  every index in waiting {
-    if is_possible(jobs, index, bases, limit, camping) { is_planned(trips, index) }
-  }
-}
-
-// Whether a trip starts with a job whose turn has come: the earlier trips have all that's more
-// urgent.
-pub spec fn is_in_turn(
-  trip: Trip,
-  earlier: [Trip],
-  urgent_first: [u32],
-  jobs: [Job],
-  bases: [Base],
-  limit: Int,
-  camping: Camping?,
-) -> Bool {
-  opaque
-
-  trip.jobs.size > 0 and any turn in 0..urgent_first.size {
-    urgent_first[turn] == trip.jobs[0]
-      and are_served(urgent_first[..turn], earlier, jobs, bases, limit, camping)
-  }
-}
-
-// Whether each job of `waiting` is in one of the trips, or is listed as too long.
-pub spec fn are_shown(waiting: [u32], trips: [Trip], oversized: [Oversized]) -> Bool {
-  opaque
-
-  every index in waiting {
-    is_planned(trips, index) or any alone in oversized { alone.job == index }
-  }
-}
-
-// Whether each trip starts with one of these jobs.
-pub spec fn start_among(trips: [Trip], firsts: [u32]) -> Bool {
-  opaque
-
-  every trip in trips {
-    trip.jobs.size > 0 and any index in firsts { index == trip.jobs[0] }
-  }
-}
-
-// Whether each job is shown, if its turn came before the trips ran out.
-pub spec fn drops_none(made: Schedule, urgent_first: [u32], max_trips: Int) -> Bool {
-  any turns in 0..=urgent_first.size {
-    are_shown(urgent_first[..turns], made.trips, made.oversized)
-      and start_among(made.trips, urgent_first[..turns])
-      and (turns == urgent_first.size or made.trips.size == max_trips)
-  }
-}
-
 // The walk from a base, over all of from..to, and back.
 fn Base.walk(self, from: Int, to: Int) -> Int { @approach + max(to, @at) - min(from, @at) }
 
@@ -154,14 +40,6 @@ fn Base.time_alone(self, job: Job) -> Int { @walk(job.from, job.to) + job.repair
 
 fn Base.effort(self, from: Int, to: Int, repair: Size) -> Effort {
   Effort { behind: max(@at - from, 0), ahead: max(to - @at, 0), repair }
-}
-
-pub spec fn has_each_once(order: [u32]) -> Bool {
-  order.all_distinct(index => index)
-    and (every index in order { index < order.size })
-    and every index in 0..order.size {
-      any each in order { each == index }
-    }
 }
 
 // The order in which jobs are taken up, and each job's turn in it.
@@ -384,22 +262,6 @@ fn camping_trip(
   Trip { base: site.trailhead, jobs, kind: :camping(stay) }
 }
 
-// Whether a day trip is just as it was before, or a camping trip repairs the same tread from the
-// same base, in no more days.
-pub spec fn Trip.keeps_work_of(self, before: Trip) -> Bool {
-  :camping(was) = before.kind else return self == before
-  @base == before.base
-    and @jobs == before.jobs
-    and @kind is :camping(stay)
-    and stay.keeps_work_of(was)
-}
-
-// Whether a trip that camps has each day within the crew's hours, and finishes each of its jobs.
-pub spec fn Trip.keeps_camping_rules(self, inputs: Inputs) -> Bool {
-  :camping(stay) = @kind else return true
-  inputs.is_within_hours(@base, stay) and inputs.are_finished(@jobs, stay.days)
-}
-
 pub fn Trip.go_home_early(edit self, inputs: Inputs) {
   proved require @keeps_camping_rules(inputs)
   claim @keeps_camping_rules(inputs) and @keeps_work_of(old self)
@@ -407,102 +269,76 @@ pub fn Trip.go_home_early(edit self, inputs: Inputs) {
   if edit @kind is :camping(stay) { inputs.go_home_early(edit stay) }
 }
 
-// The jobs are in trail order, and `urgent_first` has the position of each. A trip goes to the most
-// urgent job that's left, from the base that's quickest for it, and spends its spare time on the
-// next ones that fit. If that job is too long for a day, the crew camps for it, where it can.
-pub fn schedule(
-  jobs: [Job],
-  urgent_first: [u32],
-  bases: [Base],
-  limit: Size,
-  max_trips: Size,
-  camping: Camping? = none,
-) -> Schedule {
-  require not bases.is_empty(), jobs.is_sorted_by(job => job.from)
-  require urgent_first.size == jobs.size, urgent_first.all(index => index < jobs.size)
-  proved require has_each_once(urgent_first)
-  claim every trip in result.trips { is_sound(trip, jobs, bases, limit, camping) }
-  claim every job in 0..jobs.size { result.trips.sum(trip => visits(trip, job)) <= 1 }
-  claim every i, trip in result.trips {
-    is_in_turn(trip, result.trips[..i], urgent_first, jobs, bases, limit, camping)
-  }
+// A trip goes to the most urgent job that's left, from the base that's quickest for it, and spends
+// its spare time on the next ones that fit. If that job is too long for a day, the crew camps for
+// it, where it can.
+pub fn Season.schedule(self) -> Schedule {
+  require not @bases.is_empty(), @jobs.is_sorted_by(job => job.from)
+  require @urgent_first.size == @jobs.size, @urgent_first.all(index => index < @jobs.size)
+  proved require has_each_once(@urgent_first)
+  claim @allows(result)
 
-  // It only stops when the trips or the possible jobs have run out.
-  claim result.trips.size <= max_trips
-  claim result.trips.size == max_trips
-    or are_served(urgent_first, result.trips, jobs, bases, limit, camping)
-  claim every alone in result.oversized {
-    alone.job < jobs.size and not is_possible(jobs, alone.job, bases, limit, camping)
-  }
-
-  claim drops_none(result, urgent_first, max_trips)
-
-  var trips = List<Trip>(), oversized = List<Oversized>(), is_taken = List.filled(jobs.size, false)
-  (posts, queue) = (posts_of(bases), Queue(urgent_first))
+  var trips = List<Trip>(), oversized = List<Oversized>(), is_taken = List.filled(@jobs.size, false)
+  (posts, queue) = (posts_of(@bases), Queue(@urgent_first))
 
   // Kept for each base once it's used, so that a trip needn't look through the whole trail.
   var in_reach = Map<Size, Shortlist>(), near_camps = Map<Size, List<Size>>()
-  for turn, index in urgent_first {
-    invariant every each in 0..jobs.size {
+  for turn, index in @urgent_first {
+    invariant every each in 0..@jobs.size {
       trips.sum(trip => visits(trip, each)) == Int(is_taken[each])
     }
 
-    invariant trips.size <= max_trips and is_taken.size == jobs.size
-    invariant every trip in trips { is_sound(trip, jobs, bases, limit, camping) }
-    invariant are_served(urgent_first[..turn], trips, jobs, bases, limit, camping)
-    invariant every i, trip in trips {
-      is_in_turn(trip, trips[..i], urgent_first, jobs, bases, limit, camping)
-    }
+    invariant trips.size <= @max_trips and is_taken.size == @jobs.size
+    invariant every trip in trips { @is_sound(trip) }
+    invariant @are_served(@urgent_first[..turn], trips)
+    invariant every i, trip in trips { @is_in_turn(trip, trips[..i]) }
 
-    invariant every alone in oversized {
-      alone.job < jobs.size and not is_possible(jobs, alone.job, bases, limit, camping)
-    }
+    invariant every alone in oversized { alone.job < @jobs.size and not @is_possible(alone.job) }
 
-    invariant are_shown(urgent_first[..turn], trips, oversized)
-    invariant start_among(trips, urgent_first[..turn])
+    invariant are_shown(@urgent_first[..turn], trips, oversized)
+    invariant start_among(trips, @urgent_first[..turn])
     invariant every used, list in in_reach {
-      used < bases.size
-        and is_shortlist(list.jobs, bases[used], jobs, queue, limit)
+      used < @bases.size
+        and is_shortlist(list.jobs, @bases[used], @jobs, queue, @limit)
         and has_free_open(list, is_taken)
     }
 
-    if trips.size == max_trips { break }
-    if urgent_first.get(turn + 8) is some(soon) { jobs.prefetch(soon) }
+    if trips.size == @max_trips { break }
+    if @urgent_first.get(turn + 8) is some(soon) { @jobs.prefetch(soon) }
     if is_taken[index] { continue }
-    job = jobs[index]
-    base = quickest_base(bases, posts, job)
-    if bases[base].time_alone(job) > limit {
-      prove every other in 0..bases.size { not bases[other].can_do(job, limit) }
-      if camping is some(camps)
-          and camping_trip(camps, index, edit near_camps, edit is_taken) is some(trip) {
-        prove is_sound(trip, jobs, bases, limit, camping)
-        prove is_in_turn(trip, trips, urgent_first, jobs, bases, limit, camping)
+    job = @jobs[index]
+    base = quickest_base(@bases, posts, job)
+    if @bases[base].time_alone(job) > @limit {
+      prove every other in 0..@bases.size { not @bases[other].can_do(job, @limit) }
+      if camping_trip(@camping, index, edit near_camps, edit is_taken) is some(trip) {
+        prove @is_sound(trip)
+        prove @is_in_turn(trip, trips)
         trips.push(trip)
         continue
       }
 
-      walk = bases[base].walk(job.from, job.to)
+      walk = @bases[base].walk(job.from, job.to)
       oversized.push(Oversized { job: index, base, walk, repair: job.repair })
       continue
     }
 
     edit candidates =
-      in_reach.get_or_insert_by(base, () => bases[base].jobs_in_reach(jobs, queue, limit))
+      in_reach.get_or_insert_by(base, () => @bases[base].jobs_in_reach(@jobs, queue, @limit))
     spec was_taken = is_taken
-    prove is_shortlist(candidates.jobs, bases[base], jobs, queue, limit)
-    trip = fill(jobs, bases, base, edit candidates, limit, edit is_taken)
+    prove is_shortlist(candidates.jobs, @bases[base], @jobs, queue, @limit)
+    trip = fill(@jobs, @bases, base, edit candidates, @limit, edit is_taken)
     proof most_urgent_is_first(
       trip.jobs,
       candidates.jobs,
-      bases[base],
-      jobs,
+      @bases[base],
+      @jobs,
       queue,
-      limit,
+      @limit,
       turn,
       was_taken,
     )
-    prove is_sound(trip, jobs, bases, limit, camping)
-    prove is_in_turn(trip, trips, urgent_first, jobs, bases, limit, camping)
+    prove @is_sound(trip)
+    prove @is_in_turn(trip, trips)
     trips.push(trip)
   }
 

@@ -1,4 +1,6 @@
 import random
+import ./samples { downhill, measured, steady, usual }
+import ./stretches { Repair }
 
 fn job(from: Int, to: Int, repair: Size) -> Job { Job { from, to, repair } }
 
@@ -7,7 +9,14 @@ fn schedule_of(jobs: [Job], bases: [Base], limit: Size, max_trips: Size) -> Sche
   positions = List.filled_by(jobs.size, index => index)
   given_as = positions.sorted_by(index => jobs[index].from)
   urgent_first = positions.sorted_by(index => given_as[index]).map(index => u32(index))
-  var made = schedule(given_as.map(index => jobs[index]), urgent_first, bases, limit, max_trips)
+
+  // There are no camps, so it doesn't matter which stretch each job stands for.
+  trail = measured([downhill(0, 0), downhill(100, 0)], [], usual)
+  repairs = jobs.map(_ => Repair { rank: 1, stretch: 0, worn_cm: 100 })
+  camping = Camping(Inputs { trail, repairs, trailheads: [], camps: [], crew: steady, days: 2 })
+
+  in_order = given_as.map(index => jobs[index])
+  var made = Season { jobs: in_order, urgent_first, bases, limit, max_trips, camping }.schedule()
   for edit trip in made.trips {
     for edit index in trip.jobs { index = given_as[index] }
   }

@@ -203,22 +203,18 @@ spec fn Timed.is_right(self, trail: Profile, trailheads: [Trailhead], crew: Crew
 }
 
 // A plan, with what its scheduler was given.
-spec data Made {
-  plan: Plan,
-  times: Timed,
-  crew: Crew,
-  limit: Int,
-  days: DayCount,
-  camping: Camping,
-}
+spec data Made { plan: Plan, times: Timed, crew: Crew, days: DayCount, season: Season }
 
 spec fn Made.is_right(self) -> Bool {
   are_repairs_of(@plan.repairs, @plan.trail)
     and @times.repairs == @plan.repairs
     and @times.is_right(@plan.trail, @plan.trailheads, @crew)
-    and @crew.has_time_for(@limit)
-    and not @crew.has_time_for(@limit + 1)
-    and @camping.inputs == @plan.inputs(@crew, @days)
+    and @crew.has_time_for(@season.limit)
+    and not @crew.has_time_for(@season.limit + 1)
+    and @season.jobs == @times.jobs
+    and @season.bases == @times.bases
+    and is_worst_first(@season.urgent_first, @plan.repairs, @plan.trail)
+    and @season.camping.inputs == @plan.inputs(@crew, @days)
 }
 
 // The scheduler's walk from a base over two jobs is the real one, give or take its rounding.
@@ -249,7 +245,7 @@ proof fn walk_is_real(made: Made, base: Int, a: Int, b: Int) {
 }
 
 proof fn trip_is_within_hours(made: Made, trip: Trip) {
-  require made.is_right(), trips.fits(trip, made.times.jobs, made.times.bases, made.limit)
+  require made.is_right(), trips.fits(trip, made.times.jobs, made.times.bases, made.season.limit)
   claim made.plan.is_day_trip_within_hours(trip, made.crew)
 
   (plan, crew) = (made.plan, made.crew)
@@ -268,11 +264,11 @@ proof fn trip_is_within_hours(made: Made, trip: Trip) {
 proof fn job_is_possible(made: Made, job: Int) {
   require made.is_right(), 0 <= job < made.plan.repairs.size
   claim if made.plan.fits_a_day(made.plan.stretch_number(job), made.crew) {
-    trips.fits_a_day(made.times.jobs, job, made.times.bases, made.limit)
+    made.season.fits_a_day(job)
   }
 
   claim if made.plan.could_repair(made.plan.stretch_number(job), made.crew, made.days) {
-    trips.is_possible(made.times.jobs, job, made.times.bases, made.limit, made.camping)
+    made.season.is_possible(job)
   }
 
   (plan, crew, stretch) = (made.plan, made.crew, made.plan.stretch_number(job))
@@ -281,8 +277,8 @@ proof fn job_is_possible(made: Made, job: Int) {
     walk = approach_time(trailhead)
       + round_trip(plan.trail, crew, from, to)
       + rounding(plan.trail, plan.trailheads, crew, from, to)
-    walk + made.times.jobs[job].repair > made.limit
-      or made.times.bases[base].can_do(made.times.jobs[job], made.limit)
+    walk + made.times.jobs[job].repair > made.season.limit
+      or made.times.bases[base].can_do(made.times.jobs[job], made.season.limit)
   }
 }
 
@@ -293,9 +289,7 @@ proof fn stretch_is_one_job(made: Made, stretch: Int, among: [Trip]) {
 
   claim if plan.repairs.find_where(repair => repair.stretch == stretch) is some(job) {
     plan.times_repaired(stretch, among) == among.sum(trip => trips.visits(trip, job))
-      and if plan.could_repair(stretch, made.crew, made.days) {
-        trips.is_possible(made.times.jobs, job, made.times.bases, made.limit, made.camping)
-      }
+      and if plan.could_repair(stretch, made.crew, made.days) { made.season.is_possible(job) }
   } else {
     plan.times_repaired(stretch, among) == 0
       and not plan.could_repair(stretch, made.crew, made.days)
@@ -306,20 +300,16 @@ proof fn stretch_is_one_job(made: Made, stretch: Int, among: [Trip]) {
   }
 }
 
-proof fn trip_is_in_turn(made: Made, trip: Trip, earlier: [Trip], worst_first: [u32]) {
+proof fn trip_is_in_turn(made: Made, trip: Trip, earlier: [Trip]) {
   spec plan = made.plan
 
-  require made.is_right(), is_worst_first(worst_first, plan.repairs, plan.trail)
-  require trips.is_in_turn(
-    trip, earlier, worst_first, made.times.jobs, made.times.bases, made.limit, made.camping,
-  )
+  require made.is_right(), made.season.is_in_turn(trip, earlier)
 
   claim plan.is_in_turn(trip, earlier, made.crew, made.days)
 
   first = plan.stretch_number(trip.jobs[0])
   prove every job, repair in plan.repairs {
-    if stretches.outranks(plan.trail, repair.stretch, first)
-        and trips.is_possible(made.times.jobs, job, made.times.bases, made.limit, made.camping) {
+    if stretches.outranks(plan.trail, repair.stretch, first) and made.season.is_possible(job) {
       trips.is_planned(earlier, job)
     }
   }
@@ -334,18 +324,17 @@ proof fn trip_is_in_turn(made: Made, trip: Trip, earlier: [Trip], worst_first: [
   }
 }
 
-proof fn stretch_is_shown(made: Made, stretch: Int, worst_first: [u32], max_trips: Int) {
+proof fn stretch_is_shown(made: Made, stretch: Int) {
   spec plan = made.plan
 
-  require made.is_right(), is_worst_first(worst_first, plan.repairs, plan.trail)
-  require trips.drops_none(plan.schedule, worst_first, max_trips)
-  require stretches.is_worn(plan.trail, stretch), plan.had_turn(stretch, max_trips)
+  require made.is_right(), made.season.drops_none(plan.schedule)
+  require stretches.is_worn(plan.trail, stretch), plan.had_turn(stretch, made.season.max_trips)
 
   claim plan.shows(stretch)
 
   stretch_is_one_job(made, stretch, plan.schedule.trips)
   job = plan.repairs.find_where(repair => repair.stretch == stretch) else return
-  prove any each in worst_first { each == job }
+  prove any each in made.season.urgent_first { each == job }
   prove trips.is_planned(plan.schedule.trips, job)
     or any alone in plan.schedule.oversized { alone.job == job }
 }
