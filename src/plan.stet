@@ -271,62 +271,7 @@ pub fn make(
   spec offered = season
   schedule = season.schedule()
   plan = Plan { trail, repairs, trailheads, camps, schedule }
-
-  proof {
-    made = Made {
-      plan,
-      times: Timed { ..given, repairs: plan.repairs },
-      crew,
-      days,
-      season: offered,
-    }
-
-    all = plan.schedule.trips
-    prove every trip in all {
-      if trip.kind is :camping(stay) {
-        plan.inputs(crew, days).is_within_hours(trip.base, stay)
-          and plan.inputs(crew, days).are_finished(trip.jobs, stay.days)
-          and trip.jobs.size > 0
-          and not plan.fits_a_day(plan.stretch_number(trip.jobs[0]), crew)
-      } else {
-        plan.is_day_trip_within_hours(trip, crew)
-      }
-    } by {
-      if trip.kind is :day(_, _) {
-        trip_is_within_hours(made, trip)
-      } else {
-        job_is_possible(made, trip.jobs[0])
-      }
-    }
-
-    prove every i, trip in all { plan.is_in_turn(trip, all[..i], crew, days) } by {
-      trip_is_in_turn(made, trip, all[..i])
-    }
-
-    prove every stretch in 0..plan.trail.cuts.size - 1 {
-      plan.times_repaired(stretch, all) <= 1
-        and if plan.could_repair(stretch, crew, days) and all.size < max_trips {
-          plan.times_repaired(stretch, all) > 0
-        }
-    } by {
-      stretch_is_one_job(made, stretch, all)
-    }
-
-    prove every alone in plan.schedule.oversized {
-      not plan.could_repair(plan.stretch_number(alone.job), crew, days)
-    } by {
-      job_is_possible(made, alone.job)
-    }
-
-    prove every stretch in 0..plan.trail.cuts.size - 1 {
-      if stretches.is_worn(plan.trail, stretch) and plan.had_turn(stretch, max_trips) {
-        plan.shows(stretch)
-      }
-    } by {
-      stretch_is_shown(made, stretch)
-    }
-  }
-
+  proof rules_are_kept(Made { plan, times: given, season: offered })
   plan
 }
 

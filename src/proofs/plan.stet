@@ -203,18 +203,20 @@ spec fn Timed.is_right(self, trail: Profile, trailheads: [Trailhead], crew: Crew
 }
 
 // A plan, with what its scheduler was given.
-spec data Made { plan: Plan, times: Timed, crew: Crew, days: DayCount, season: Season }
+spec data Made { plan: Plan, times: Timed, season: Season }
+
+spec fn Made.crew(self) -> Crew { @season.camping.inputs.crew }
+spec fn Made.days(self) -> DayCount { @season.camping.inputs.days }
 
 spec fn Made.is_right(self) -> Bool {
   are_repairs_of(@plan.repairs, @plan.trail)
-    and @times.repairs == @plan.repairs
-    and @times.is_right(@plan.trail, @plan.trailheads, @crew)
-    and @crew.has_time_for(@season.limit)
-    and not @crew.has_time_for(@season.limit + 1)
+    and Timed { ..@times, repairs: @plan.repairs }.is_right(@plan.trail, @plan.trailheads, @crew())
+    and @crew().has_time_for(@season.limit)
+    and not @crew().has_time_for(@season.limit + 1)
     and @season.jobs == @times.jobs
     and @season.bases == @times.bases
     and is_worst_first(@season.urgent_first, @plan.repairs, @plan.trail)
-    and @season.camping.inputs == @plan.inputs(@crew, @days)
+    and @season.camping.inputs == @plan.inputs(@crew(), @days())
 }
 
 // The scheduler's walk from a base over two jobs is the real one, give or take its rounding.
@@ -232,8 +234,8 @@ proof fn walk_is_real(made: Made, base: Int, a: Int, b: Int) {
   spec walk =
     max(times.bases[base].at, times.jobs[b].to) - min(times.bases[base].at, times.jobs[a].from)
   claim 0
-    <= walk - round_trip(plan.trail, made.crew, ends.0, ends.1)
-    <= rounding(plan.trail, plan.trailheads, made.crew, ends.0, ends.1)
+    <= walk - round_trip(plan.trail, made.crew(), ends.0, ends.1)
+    <= rounding(plan.trail, plan.trailheads, made.crew(), ends.0, ends.1)
 
   head = (plan.trailheads[base].at, times.bases[base].at)
   start = (Int(plan.trail.cuts[plan.stretch_number(a)].at), times.jobs[a].from)
@@ -246,9 +248,9 @@ proof fn walk_is_real(made: Made, base: Int, a: Int, b: Int) {
 
 proof fn trip_is_within_hours(made: Made, trip: Trip) {
   require made.is_right(), trips.fits(trip, made.times.jobs, made.times.bases, made.season.limit)
-  claim made.plan.is_day_trip_within_hours(trip, made.crew)
+  claim made.plan.is_day_trip_within_hours(trip, made.crew())
 
-  (plan, crew) = (made.plan, made.crew)
+  (plan, crew) = (made.plan, made.crew())
   trailhead = plan.trailheads[trip.base]
   :day(walk, _) = trip.kind else return
   prove every a in trip.jobs {
@@ -263,15 +265,15 @@ proof fn trip_is_within_hours(made: Made, trip: Trip) {
 
 proof fn job_is_possible(made: Made, job: Int) {
   require made.is_right(), 0 <= job < made.plan.repairs.size
-  claim if made.plan.fits_a_day(made.plan.stretch_number(job), made.crew) {
+  claim if made.plan.fits_a_day(made.plan.stretch_number(job), made.crew()) {
     made.season.fits_a_day(job)
   }
 
-  claim if made.plan.could_repair(made.plan.stretch_number(job), made.crew, made.days) {
+  claim if made.plan.could_repair(made.plan.stretch_number(job), made.crew(), made.days()) {
     made.season.is_possible(job)
   }
 
-  (plan, crew, stretch) = (made.plan, made.crew, made.plan.stretch_number(job))
+  (plan, crew, stretch) = (made.plan, made.crew(), made.plan.stretch_number(job))
   prove every base, trailhead in plan.trailheads {
     (from, to) = reach(plan.trail, trailhead, stretch, stretch)
     walk = approach_time(trailhead)
@@ -289,10 +291,10 @@ proof fn stretch_is_one_job(made: Made, stretch: Int, among: [Trip]) {
 
   claim if plan.repairs.find_where(repair => repair.stretch == stretch) is some(job) {
     plan.times_repaired(stretch, among) == among.sum(trip => trips.visits(trip, job))
-      and if plan.could_repair(stretch, made.crew, made.days) { made.season.is_possible(job) }
+      and if plan.could_repair(stretch, made.crew(), made.days()) { made.season.is_possible(job) }
   } else {
     plan.times_repaired(stretch, among) == 0
-      and not plan.could_repair(stretch, made.crew, made.days)
+      and not plan.could_repair(stretch, made.crew(), made.days())
   }
 
   if plan.repairs.find_where(repair => repair.stretch == stretch) is some(job) {
@@ -305,7 +307,7 @@ proof fn trip_is_in_turn(made: Made, trip: Trip, earlier: [Trip]) {
 
   require made.is_right(), made.season.is_in_turn(trip, earlier)
 
-  claim plan.is_in_turn(trip, earlier, made.crew, made.days)
+  claim plan.is_in_turn(trip, earlier, made.crew(), made.days())
 
   first = plan.stretch_number(trip.jobs[0])
   prove every job, repair in plan.repairs {
@@ -316,7 +318,7 @@ proof fn trip_is_in_turn(made: Made, trip: Trip, earlier: [Trip]) {
 
   prove every stretch in 0..plan.trail.cuts.size - 1 {
     if stretches.outranks(plan.trail, stretch, first)
-        and plan.could_repair(stretch, made.crew, made.days) {
+        and plan.could_repair(stretch, made.crew(), made.days()) {
       plan.times_repaired(stretch, earlier) > 0
     }
   } by {
@@ -337,4 +339,56 @@ proof fn stretch_is_shown(made: Made, stretch: Int) {
   prove any each in made.season.urgent_first { each == job }
   prove trips.is_planned(plan.schedule.trips, job)
     or any alone in plan.schedule.oversized { alone.job == job }
+}
+
+// Each of the claims of `make` follows from one of the season's rules.
+proof fn rules_are_kept(made: Made) {
+  spec plan = made.plan
+  spec crew = made.crew()
+  spec days = made.days()
+  spec max_trips = made.season.max_trips
+  spec all = plan.schedule.trips
+
+  require made.is_right(), made.season.allows(plan.schedule)
+
+  claim every trip in all { plan.is_within_hours(trip, crew, days) } by {
+    if trip.kind is :day(_, _) { trip_is_within_hours(made, trip) }
+  }
+
+  claim every trip in all {
+    if trip.kind is :camping(stay) {
+      plan.inputs(crew, days).are_finished(trip.jobs, stay.days)
+        and trip.jobs.size > 0
+        and not plan.fits_a_day(plan.stretch_number(trip.jobs[0]), crew)
+    }
+  } by {
+    job_is_possible(made, trip.jobs[0])
+  }
+
+  claim every i, trip in all { plan.is_in_turn(trip, all[..i], crew, days) } by {
+    trip_is_in_turn(made, trip, all[..i])
+  }
+
+  claim every stretch in 0..plan.trail.cuts.size - 1 {
+    plan.times_repaired(stretch, all) <= 1
+      and if plan.could_repair(stretch, crew, days) and all.size < max_trips {
+        plan.times_repaired(stretch, all) > 0
+      }
+  } by {
+    stretch_is_one_job(made, stretch, all)
+  }
+
+  claim every alone in plan.schedule.oversized {
+    not plan.could_repair(plan.stretch_number(alone.job), crew, days)
+  } by {
+    job_is_possible(made, alone.job)
+  }
+
+  claim every stretch in 0..plan.trail.cuts.size - 1 {
+    if stretches.is_worn(plan.trail, stretch) and plan.had_turn(stretch, max_trips) {
+      plan.shows(stretch)
+    }
+  } by {
+    stretch_is_shown(made, stretch)
+  }
 }
