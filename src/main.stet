@@ -225,8 +225,7 @@ fn run(options: Options) {
       }
 
       days = given.days else sharing.usual_days
-      var made = plan.make(trail, trailheads, crew, given.trips, camps, days)
-      if given.home_early { made.go_home_early(crew, days) }
+      made = plan.make(trail, trailheads, crew, given.trips, camps, days, given.home_early)
       work_list = WorkList(made)
       print(work_list.parts(part_bytes), part => work_list.text(part))
     }

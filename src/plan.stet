@@ -212,6 +212,7 @@ pub fn make(
   max_trips: Size,
   take camps: List<Camp> = [],
   days: DayCount = sharing.usual_days,
+  home_early: Bool = false,
 ) -> Plan {
   require not trailheads.is_empty()
   proved require places.are_marked(trailheads, trail), places.are_camps_marked(camps, trail)
@@ -269,35 +270,9 @@ pub fn make(
   camping = Camping(Inputs { trail, repairs, trailheads, camps, crew, days })
   season = Season { jobs, urgent_first, bases, limit: crew.limit_ms(), max_trips, camping }
   spec offered = season
-  schedule = season.schedule()
+  var schedule = season.schedule()
+  if home_early { season.go_home_early(edit schedule) }
   plan = Plan { trail, repairs, trailheads, camps, schedule }
   proof rules_are_kept(Made { plan, times: given, season: offered })
   plan
-}
-
-// Has each camping crew walk out on its last day of work, where it can. The crew and the days are
-// those that the plan was made for.
-pub fn Plan.go_home_early(edit self, crew: Crew, days: DayCount) {
-  proved require every trip in @schedule.trips { trip.keeps_camping_rules(@inputs(crew, days)) }
-
-  // No day gets longer than the crew's hours, and each trip is still back at its vehicle in time.
-  claim every trip in @schedule.trips { trip.keeps_camping_rules(@inputs(crew, days)) }
-
-  // Each trip repairs the same tread in no more days, and nothing else changes. So the rest of what
-  // `make` claims still holds.
-  claim @schedule.trips.size == old @schedule.trips.size
-  claim every i, trip in @schedule.trips { trip.keeps_work_of((old @schedule.trips)[i]) }
-  claim @schedule.oversized == old @schedule.oversized
-  claim self == Plan { ..old self, schedule: @schedule }
-
-  inputs = Inputs {
-    trail: @trail,
-    repairs: @repairs,
-    trailheads: @trailheads,
-    camps: @camps,
-    crew,
-    days,
-  }
-
-  for edit trip in @schedule.trips { trip.go_home_early(inputs) }
 }

@@ -103,12 +103,11 @@ test "with camps, matches the plain planner" (seed: u32) {
   (max_trips, days) = (1 + rng.below(20), 2 + rng.below(13))
   surveyed = if rng.below(2) == 0 { measurements } else { measurements.reversed() }
   trail = measured(surveyed, drains, usual, places_of(trailheads, camps))
-  var plan = make(trail, trailheads, crew, max_trips, camps, days)
   ground = Ground { measurements, thresholds: usual, drains, trailheads, camps, crew }
-  expect plain_plan.outline(plan) == ground.plan(max_trips, days)
-
-  plan.go_home_early(crew, days)
-  expect plain_plan.outline(plan) == ground.plan(max_trips, days, home_early: true)
+  for home_early in [false, true] {
+    plan = make(trail, trailheads, crew, max_trips, camps, days, home_early)
+    expect plain_plan.outline(plan) == ground.plan(max_trips, days, home_early)
+  }
 }
 
 test "the slowest or fastest crew, camping on the longest, roughest trail, overflows nothing" {

@@ -125,9 +125,3 @@ pub spec fn Trip.keeps_work_of(self, before: Trip) -> Bool {
     and @kind is :camping(stay)
     and stay.keeps_work_of(was)
 }
-
-// Whether a trip that camps has each day within the crew's hours, and finishes each of its jobs.
-pub spec fn Trip.keeps_camping_rules(self, inputs: Inputs) -> Bool {
-  :camping(stay) = @kind else return true
-  inputs.is_within_hours(@base, stay) and inputs.are_finished(@jobs, stay.days)
-}

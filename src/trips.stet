@@ -4,7 +4,7 @@
 part trip_rules, proofs/trips
 
 import sorted/numbers
-import ./camping { Camping, Inputs, Stay }
+import ./camping { Camping, Stay }
 import ./shortlist { Effort, Shortlist }
 
 pub data Job { from: Int, to: Int, repair: Size } where from <= to
@@ -262,13 +262,6 @@ fn camping_trip(
   Trip { base: site.trailhead, jobs, kind: :camping(stay) }
 }
 
-pub fn Trip.go_home_early(edit self, inputs: Inputs) {
-  proved require @keeps_camping_rules(inputs)
-  claim @keeps_camping_rules(inputs) and @keeps_work_of(old self)
-
-  if edit @kind is :camping(stay) { inputs.go_home_early(edit stay) }
-}
-
 // A trip goes to the most urgent job that's left, from the base that's quickest for it, and spends
 // its spare time on the next ones that fit. If that job is too long for a day, the crew camps for
 // it, where it can.
@@ -343,4 +336,21 @@ pub fn Season.schedule(self) -> Schedule {
   }
 
   Schedule { trips, oversized }
+}
+
+// Has each camping crew walk out on its last day of work, where it can.
+pub fn Season.go_home_early(self, edit made: Schedule) {
+  proved require @allows(made)
+  claim @allows(made)
+
+  // Each trip repairs the same tread in no more days, and nothing else changes.
+  claim made.trips.size == old made.trips.size
+  claim every i, trip in made.trips { trip.keeps_work_of((old made.trips)[i]) }
+  claim made.oversized == old made.oversized
+
+  for edit trip in made.trips {
+    if edit trip.kind is :camping(stay) { @camping.inputs.go_home_early(edit stay) }
+  }
+
+  proof same_work_is_allowed(self, old made, made)
 }

@@ -1,4 +1,5 @@
 import random
+import ./camping { Inputs }
 import ./samples { downhill, measured, steady, usual }
 import ./stretches { Repair }
 

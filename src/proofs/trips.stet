@@ -132,3 +132,21 @@ spec fn is_best_behind(posts: [Post], i: Int, bases: [Base]) -> Bool {
 spec fn is_best_ahead(posts: [Post], i: Int, bases: [Base]) -> Bool {
   0 <= i < posts.size and is_best_of(posts[i].best_ahead, posts, i, posts.size, i, bases)
 }
+
+// The rules on the order of work only go by each trip's jobs.
+proof fn same_work_is_allowed(season: Season, before: Schedule, made: Schedule) {
+  require season.allows(before), made.oversized == before.oversized
+  require made.trips.size == before.trips.size
+  require every i, trip in made.trips {
+    season.is_sound(trip) and trip.jobs == before.trips[i].jobs
+  }
+
+  claim season.allows(made)
+
+  prove every end in 0..=made.trips.size {
+    every job: Int {
+      made.trips[..end].sum(trip => visits(trip, job))
+        == before.trips[..end].sum(trip => visits(trip, job))
+    }
+  }
+}
