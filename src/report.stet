@@ -1,5 +1,8 @@
 // Lays out what the commands print. A report comes in parts, so that several cores can make it, and
 // it needn't all be held at once.
+part columns
+
+import arrays
 import printf
 import unicode
 import ./camping { Stay }
@@ -29,34 +32,6 @@ fn spans(count: Size, most: Size) -> List<Span> {
 const row_bytes = 64
 const trip_bytes = 400
 
-// Every table has the first `stretch_columns` of these, and the stretches that are passed over have
-// all.
-const headings: [Str] = [
-  "rank", "from_m", "to_m", "risk", "climb_m", "steep_m", "fall_line_m", "worn_m", "hours",
-  "walking",
-]
-
-const places: [Places; 10] = [0, 2, 2, 2, 3, 2, 2, 2, 2, 2]
-const stretch_columns = 8
-
-// A day of a camping trip has one more column, of meters.
-const day_headings: List<Str> = headings[..stretch_columns] + ["today_m"]
-const day_columns = stretch_columns + 1
-
-inline fn cells(rank: Int, stretch: Stretch) -> [Int; stretch_columns] {
-  totals = stretch.totals
-  [
-    rank,
-    stretch.from,
-    stretch.to,
-    totals.risk(),
-    totals.climb_mm(),
-    totals.steep_cm,
-    totals.fall_line_cm,
-    totals.worn_cm,
-  ]
-}
-
 pub type Ranking { trail: Profile, order: List<u32> }
   claim stretches.is_ranking(@order, @trail)
 
@@ -69,17 +44,17 @@ pub fn Ranking.parts(self, part_bytes: Size) -> List<Span> {
   spans(@order.size, part_bytes.ceil_div(row_bytes))
 }
 
-// Returns CSV. Its cells are all numbers, so none needs quotes.
+// Returns CSV.
 pub fn Ranking.text(self, part: Span) -> List<u8> {
   var out = Page(row_bytes * (part.to - part.from))
-  if part.from == 0 { out.add("{headings[..stretch_columns].join(",")}\n") }
+  if part.from == 0 {
+    out.add("{stretch_columns.map(column => column.name).join(",")}\n")
+  }
+
   for place in part.from..part.to {
     if @order.get(place + 8) is some(soon) { stretches.prefetch(@trail, soon) }
-    row = cells(place + 1, stretches.at(@trail, @order[place]))
-    for column in 0..stretch_columns {
-      out.add_number(row[column], places[column])
-      out.add(if column + 1 < stretch_columns { "," } else { "\n" })
-    }
+    row = Row(place + 1, stretches.at(@trail, @order[place]))
+    add_csv_row(edit out, stretch_columns, row)
   }
 
   out.finish()
@@ -88,41 +63,6 @@ pub fn Ranking.text(self, part: Span) -> List<u8> {
 // Rounds up to a hundredth, which is the precision of --hours. So a time prints as within the
 // crew's hours exactly when it is.
 fn hundredths_of_hours(ms: Int) -> Int { ms.ceil_div(ms_per_hour / 100) }
-
-// Returns the width of each column of a table, with the two spaces that come between columns.
-inline fn widths_of<n>(titles: [Str], rows: [[Int; n]]) -> [Size; n] {
-  var most = [0; n], widths: [Size; n] = [0; n]
-  for row in rows {
-    for column in 0..n { most[column] = max(most[column], row[column]) }
-  }
-
-  for column in 0..n {
-    gap = if column == 0 { 0 } else { 2 }
-    widths[column] = gap + max(titles[column].size, width_of(most[column], places[column]))
-  }
-
-  widths
-}
-
-inline fn add_headings<n>(edit out: Page, titles: [Str], widths: [Size; n]) {
-  for column in 0..n { out.add_padded(titles[column], widths[column]) }
-}
-
-inline fn add_row<n>(edit out: Page, row: [Int; n], widths: [Size; n]) {
-  for column in 0..n { out.add_number(row[column], places[column], widths[column]) }
-}
-
-// Puts the rows in trail order, and adds them under their headings.
-inline fn add_table<n>(edit out: Page, titles: [Str], edit rows: [[Int; n]]) {
-  rows.sort_by(row => row[1])
-  widths = widths_of(titles, rows)
-  add_headings(edit out, titles, widths)
-  out.add("\n")
-  for row in rows {
-    add_row(edit out, row, widths)
-    out.add("\n")
-  }
-}
 
 // Ends the title of a day's work.
 inline fn add_times(edit out: Page, walk: Int, repair: Int) {
@@ -140,35 +80,34 @@ fn place_name(name: Str, at: Int) -> Text {
 // How a trailhead is named in a trip's title, and at the end of a table's row.
 data Names { in_title: Text, in_table: Text }
 
-pub type WorkList { plan: Plan, names: List<Names>, oversized_widths: [Size; 10] }
+pub type WorkList {
+  plan: Plan,
+  names: List<Names>,
+  oversized_widths: [Size; oversized_columns.size],
+}
 
 pub type Part = trips(Span) | oversized(Span)
 
-inline fn job_cells(plan: Plan, job: Size) -> [Int; stretch_columns] {
-  cells(plan.repairs[job].rank, plan.stretch_of(job))
+inline fn job_row(plan: Plan, job: Size) -> Row {
+  Row(plan.repairs[job].rank, plan.stretch_of(job))
 }
 
-fn oversized_cells(plan: Plan, alone: Oversized) -> [Int; 10] {
-  var row = [0; 10]
-  row[..stretch_columns].copy_from(job_cells(plan, alone.job))
-  row[8] = hundredths_of_hours(alone.walk + alone.repair)
-  row[9] = hundredths_of_hours(alone.walk)
+inline fn oversized_row(plan: Plan, alone: Oversized) -> Row {
+  var row = job_row(plan, alone.job)
+  row.set(:hours, hundredths_of_hours(alone.walk + alone.repair))
+  row.set(:walking, hundredths_of_hours(alone.walk))
   row
 }
 
 pub fn WorkList.new(take plan: Plan) -> WorkList {
   names = plan.trailheads.map(trailhead => Names {
     in_title: ", from {place_name(trailhead.name, trailhead.at)}",
-    in_table: copy unicode.format_table([["x", trailhead.name]], [])[1..],
+    in_table: last_cell(trailhead.name),
   })
 
-  var most = [0; 10]
-  for alone in plan.schedule.oversized {
-    row = oversized_cells(plan, alone)
-    for column in 0..10 { most[column] = max(most[column], row[column]) }
-  }
-
-  WorkList { plan, names, oversized_widths: widths_of(headings, [most]) }
+  oversized_widths =
+    widths_of(oversized_columns, plan.schedule.oversized, alone => oversized_row(plan, alone))
+  WorkList { plan, names, oversized_widths }
 }
 
 // The first part has the summary, so it's there even if there are no trips.
@@ -208,18 +147,17 @@ fn add_stay(edit out: Page, plan: Plan, stay: Stay) {
     if day.parts.is_empty() { continue }
 
     var rows = day.parts.map(part => {
-      var row = [0; day_columns]
-      row[..stretch_columns].copy_from(job_cells(plan, part.job))
-      row[stretch_columns] = part.worn_cm
+      var row = job_row(plan, part.job)
+      row.set(:today_m, part.worn_cm)
       row
     })
 
-    add_table(edit out, day_headings, edit rows)
+    add_table(edit out, camping_columns, edit rows)
   }
 }
 
 fn WorkList.trips_text(self, span: Span) -> List<u8> {
-  var out = Page(trip_bytes * (span.to - span.from)), rows = List<[Int; stretch_columns]>()
+  var out = Page(trip_bytes * (span.to - span.from)), rows = List<Row>()
   if span.from == 0 { out.add(summary(@plan)) }
   for index in span.from..span.to {
     if @plan.schedule.trips.get(index + 2) is some(soon) {
@@ -235,8 +173,8 @@ fn WorkList.trips_text(self, span: Span) -> List<u8> {
       :day(walk, repair) => {
         add_times(edit out, walk, repair)
         rows.clear()
-        for job in trip.jobs { rows.push(job_cells(@plan, job)) }
-        add_table(edit out, headings, edit rows)
+        for job in trip.jobs { rows.push(job_row(@plan, job)) }
+        add_table(edit out, stretch_columns, edit rows)
       }
     }
   }
@@ -248,12 +186,12 @@ fn WorkList.oversized_text(self, span: Span) -> List<u8> {
   var out = Page(2 * row_bytes * (span.to - span.from))
   if span.from == 0 {
     out.add("\nPassed over, since each is too much for one trip:\n")
-    add_headings(edit out, headings, @oversized_widths)
-    out.add("  trailhead\n")
+    add_headings(edit out, oversized_columns, @oversized_widths)
+    out.add(last_cell("trailhead"))
   }
 
   for alone in @plan.schedule.oversized[span.from..span.to] {
-    add_row(edit out, oversized_cells(@plan, alone), @oversized_widths)
+    add_row(edit out, oversized_columns, @oversized_widths, oversized_row(@plan, alone))
     out.add(@names[alone.base].in_table)
   }
 
