@@ -7,7 +7,7 @@ import io
 import masks
 import ./ordinary_rows { Cell }
 import ./pieces { Piece, Sizes }
-import ./places
+import ./place_lists
 import ./survey { meters }
 import ./text_lines
 
@@ -87,7 +87,7 @@ fn Header.of(line: [u8]) -> Header {
   if text.has('"') or not text.ends_with("\n") { fail Unusual {} }
   cells = text.count(",") + 1
   positions = List.filled_by(cells, cell => meters(cell)).join(",")
-  [wanted] = places.read_drains(text + positions) else fail Unusual {}
+  [wanted] = place_lists.read_drains(text + positions) else fail Unusual {}
   Header { cells, wanted }
 }
 

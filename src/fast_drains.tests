@@ -6,7 +6,7 @@ with Fs, Disk, FileInfo, FileControl = FakeDisk.new()
 fn is_taken(text: [u8]) -> Bool {
   Fs.files["drains"] = copy text
   found = read("drains", Sizes { chunk_bytes: 100, least_piece_bytes: 150 }) else return false
-  expect text.utf8() is some(valid) and found == places.read_drains(valid)
+  expect text.utf8() is some(valid) and found == place_lists.read_drains(valid)
   true
 }
 

@@ -5,6 +5,7 @@ import io
 import system
 import ./crew { ClimbRate, Crew, Hours, RepairRate, WalkSpeed }
 import ./fast_drains
+import ./place_lists
 import ./places { Camp, Trailhead }
 import ./plan
 import ./profile { Gauge, Profile }
@@ -91,21 +92,21 @@ fn read_drains(file: cli.File) -> List<Int> {
   // No drain that a reader found is lost.
   claim if succeeds {
     (any fast_drains.read(_, _) returned found { found == result })
-      or any places.read_drains(_) returned found { found == result }
+      or any place_lists.read_drains(_) returned found { found == result }
   }
 
   if fast_drains.read(file.path()) is some(found) { return found }
   text = read_text(file)
-  places.read_drains(text) catch e { fail BadInput { message: "{file}: {e}" } }
+  place_lists.read_drains(text) catch e { fail BadInput { message: "{file}: {e}" } }
 }
 
 fn read_trailheads(file: cli.File) -> List<Trailhead> {
   claim if succeeds {
-    any places.read_trailheads(_) returned listed { listed == result }
+    any place_lists.read_trailheads(_) returned listed { listed == result }
   }
 
   text = read_text(file)
-  found = places.read_trailheads(text) catch e { fail BadInput { message: "{file}: {e}" } }
+  found = place_lists.read_trailheads(text) catch e { fail BadInput { message: "{file}: {e}" } }
   if found.is_empty() {
     fail BadInput { message: "{file}: a plan needs at least one trailhead" }
   }
@@ -115,15 +116,15 @@ fn read_trailheads(file: cli.File) -> List<Trailhead> {
 
 fn read_camps(file: cli.File) -> List<Camp> {
   claim if succeeds {
-    any places.read_camps(_) returned listed { listed == result }
+    any place_lists.read_camps(_) returned listed { listed == result }
   }
 
   text = read_text(file)
-  places.read_camps(text) catch e { fail BadInput { message: "{file}: {e}" } }
+  place_lists.read_camps(text) catch e { fail BadInput { message: "{file}: {e}" } }
 }
 
 fn check_on_trail(file: cli.File, found: [Int], trail: Profile) {
-  places.check_on_trail(found, trail) catch e { fail BadInput { message: "{file}: {e}" } }
+  trail.check_covers(found) catch e { fail BadInput { message: "{file}: {e}" } }
 }
 
 // Measuring the survey takes the places from the other files. But when several files are bad, the

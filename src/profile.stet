@@ -8,7 +8,9 @@ import ./plain_count {
   Kind, Query, field, first_in_reach, follow, in_hundredths, is_in_reach, is_so_far, last_in_reach,
   part, so_far, up_to, whole,
 }
-import ./survey { Block, Distance, Measurement, RowCount, SurveyError, Way, block_rows, runs }
+import ./survey {
+  Block, Distance, Measurement, RowCount, SurveyError, Way, block_rows, meters, runs,
+}
 import ./totals { StepBlock }
 import ./tread { ClimbUnit, Step, Thresholds, Totals }
 import ./window { Window }
@@ -450,6 +452,24 @@ pub fn Profile.end(self) -> Distance { @cuts[@cuts.size - 1].at }
 
 pub spec fn Profile.covers(self, place: Int) -> Bool {
   @cuts[0].at <= place <= @cuts[@cuts.size - 1].at
+}
+
+pub data OffTrail { place_cm: Int, start: Distance, end: Distance }
+
+pub OffTrail is Shown {
+  fn text(self) -> Text {
+    "{meters(@place_cm)} m is outside the survey, which is {meters(@start)} to {meters(@end)} m"
+  }
+}
+
+// Fails with the first of the places that the survey doesn't cover.
+pub fn Profile.check_covers(self, places: [Int]) {
+  claim succeeds == every place in places { @covers(place) }
+
+  (start, end) = (@start(), @end())
+  if places.first_where(place => not (start <= place <= end)) is some(place_cm) {
+    fail OffTrail { place_cm, start, end }
+  }
 }
 
 pub spec fn Profile.steps(self) -> [Step] {
