@@ -265,7 +265,7 @@ fn read_file(file: io.File, sizes: Sizes) -> List<Int> {
 
 // Returns centimeters. It leaves a pipe unopened, as that could only be read once. It also gives up
 // if the file can't be read, which the plain path will then find for itself, or if it changes
-// meanwhile.
+// meanwhile. It's all read in one call, so it needs no Stamp, as a survey does.
 pub fn read(
   path: Path,
   sizes: Sizes = Sizes { chunk_bytes: 64 << 10, least_piece_bytes: 64 << 10 },

@@ -7,34 +7,50 @@ import ./parser { BadLine, Parser }
 import ./pieces { Piece, Sizes }
 import ./profile { Gauge, Profile, Tally }
 import ./rows
-import ./source { Source }
+import ./stamp { Stamp }
 import ./survey { Block }
 import ./survey_text { spells }
 import ./text_lines
 import ./totals { StepBlock }
 
-// A survey whose header has been checked.
-pub type Survey { input: Source, rows: Rows }
+// A survey whose header has been checked. `stamp` is from before anything was read.
+pub type Survey { stamp: Stamp, rows: Rows }
 
 // The rows of a regular file are read as they're measured, and aren't kept. A pipe is read to its
 // end at once, since whatever writes it may not have finished the other files until then.
-type Rows = on_disk(start: Size, end: Size, header_line: Int) | in_memory(List<Block>)
+type Rows =
+  | on_disk(file: io.File, start: Size, end: Size, header_line: Int)
+  | in_memory(file: io.File?, blocks: List<Block>)
 
 // Opens a file, or standard input if there's no path.
 pub fn open(path: Path?) -> Survey {
-  input = source.open(path)
-  found = input.unless_changed(() => find_rows(input))
-  Survey { input, rows: found }
-}
-
-fn find_rows(input: Source) -> Rows {
-  var reader = if input.file is some(file) { file.reader() } else { io.stdin() }
-  header_line = read_header(edit reader)
-  if reader.size() is some(size) and input.file is not none {
-    return :on_disk(reader.position(), size, header_line)
+  file = if path is some(name) { io.open(name) } else { io.open_stdin() }
+  stamp = Stamp.of(file)
+  found: Rows = match take file {
+    some(regular) if stamp is :file(size, _) => {
+      (header_line, start) = stamp.unless_changed(regular, () => find_rows(regular))
+      :on_disk(regular, start, size, header_line)
+    }
+    stream => {
+      blocks = stamp.unless_changed(stream, () => read_rows(stream))
+      :in_memory(stream, blocks)
+    }
   }
 
-  :in_memory(read_stream(reader) catch BadLine(e) { fail e.after(header_line) })
+  Survey { stamp, rows: found }
+}
+
+// Returns the number of the header's line, and where the rows start.
+fn find_rows(file: io.File) -> (Int, Size) {
+  var reader = file.reader()
+  header_line = read_header(edit reader)
+  (header_line, reader.position())
+}
+
+fn read_rows(file: io.File?) -> List<Block> {
+  var reader = if file is some(opened) { opened.reader() } else { io.stdin() }
+  header_line = read_header(edit reader)
+  read_stream(reader) catch BadLine(e) { fail e.after(header_line) }
 }
 
 // Returns the number of the header's line, which is the first that isn't blank.
@@ -57,31 +73,29 @@ pub fn Survey.measure(self, gauge: Gauge, sizes: Sizes = Sizes {}) -> Profile {
   // What's measured is each row of the file, once and in order. So a bad row is never skipped.
   claim every contents: List<u8> {
     if succeeds
-        and @rows is :on_disk(start, end, _)
-        and @input.file is some(file)
+        and @rows is :on_disk(file, start, end, _)
         and start <= end <= contents.size
         and io.holds(file.name, contents) {
       spells(contents[start..end], result.taken)
     }
   }
 
-  claim if succeeds and @rows is :in_memory(blocks) {
+  claim if succeeds and @rows is :in_memory(_, blocks) {
     result.taken == blocks.flat_map(block => block.rows())
   }
 
   // The file is checked for a change after its rows have been read.
-  claim if succeeds { Source.check_unchanged returned _ }
+  claim if succeeds { Stamp.check_unchanged returned _ }
   claim if succeeds {
-    after measure_file(_, _, _, _, _) returned _ { Source.check_unchanged returned _ }
+    after measure_file(_, _, _, _, _) returned _ { Stamp.check_unchanged returned _ }
   }
 
-  @input.unless_changed(() => match @rows {
-    :on_disk(start, end, header_line) => {
-      file = @input.file else panic("only a file's rows stay on disk")
+  match @rows {
+    :on_disk(file, start, end, header_line) => @stamp.unless_changed(file, () => {
       measure_file(file, start, end, gauge, sizes) catch BadLine(e) { fail e.after(header_line) }
-    }
-    :in_memory(blocks) => profile.of(blocks, gauge)
-  })
+    })
+    :in_memory(file, blocks) => @stamp.unless_changed(file, () => profile.of(blocks, gauge))
+  }
 }
 
 data Batch { lines_before: Int, text: List<u8> }

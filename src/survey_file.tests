@@ -82,7 +82,7 @@ test "a file that shrinks is refused" {
   Fs.files["survey"] = copy (header + "0,0,0,0,0\n1,0,0,0,0\n2,0,0,0,0\n").bytes
   opened = open("survey")
   io.open_to_write("survey").resize(header.size + 20)
-  expect opened.measure(Gauge([], [], usual)) fails source.Changed {}
+  expect opened.measure(Gauge([], [], usual)) fails stamp.Changed {}
 }
 
 test "a piece that's all blank lines adds nothing" {
