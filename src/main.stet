@@ -4,16 +4,10 @@ import cores
 import io
 import system
 import ./crew { ClimbRate, Crew, Hours, RepairRate, WalkSpeed }
-import ./fast_drains
-import ./place_lists
-import ./places { Camp, Trailhead }
 import ./plan
-import ./profile { Gauge, Profile }
 import ./report { Ranking, WorkList }
 import ./sharing { DayCount }
-import ./stretches
-import ./survey { Distance }
-import ./survey_file { Survey }
+import ./trail_files { BadInput, Contents, TrailFiles }
 import ./tread { Angle, Grade, GradeLength, Thresholds }
 
 // Finds the stretches of a surveyed trail that are most at risk of erosion.
@@ -62,134 +56,7 @@ PlanOptions is cli.Cli {
 }
 
 // Nothing is printed until all of the files have been read and accepted.
-claim before io.write_stdout(_) { read_trail returned _ }
-
-type BadInput { message: Text }
-
-fn open_survey(file: cli.FileOrDash) -> Survey {
-  survey_file.open(file.path()) catch e {
-    fail match e {
-      io.Error(error) => BadInput { message: "{error.unquoted()}" }
-      else => BadInput { message: "{file}: {e}" }
-    }
-  }
-}
-
-fn measure(file: cli.FileOrDash, survey: Survey, gauge: Gauge) -> Profile {
-  survey.measure(gauge) catch e {
-    fail match e {
-      io.Error(error) => BadInput { message: "{error.unquoted()}" }
-      else => BadInput { message: "{file}: {e}" }
-    }
-  }
-}
-
-fn read_text(file: cli.File) -> Text {
-  io.read_text(file.path()) catch e { fail BadInput { message: "{e.unquoted()}" } }
-}
-
-fn read_drains(file: cli.File) -> List<Int> {
-  // No drain that a reader found is lost.
-  claim if succeeds {
-    (any fast_drains.read(_, _) returned found { found == result })
-      or any place_lists.read_drains(_) returned found { found == result }
-  }
-
-  if fast_drains.read(file.path()) is some(found) { return found }
-  text = read_text(file)
-  place_lists.read_drains(text) catch e { fail BadInput { message: "{file}: {e}" } }
-}
-
-fn read_trailheads(file: cli.File) -> List<Trailhead> {
-  claim if succeeds {
-    any place_lists.read_trailheads(_) returned listed { listed == result }
-  }
-
-  text = read_text(file)
-  found = place_lists.read_trailheads(text) catch e { fail BadInput { message: "{file}: {e}" } }
-  if found.is_empty() {
-    fail BadInput { message: "{file}: a plan needs at least one trailhead" }
-  }
-
-  found
-}
-
-fn read_camps(file: cli.File) -> List<Camp> {
-  claim if succeeds {
-    any place_lists.read_camps(_) returned listed { listed == result }
-  }
-
-  text = read_text(file)
-  place_lists.read_camps(text) catch e { fail BadInput { message: "{file}: {e}" } }
-}
-
-fn check_on_trail(file: cli.File, found: [Int], trail: Profile) {
-  trail.check_covers(found) catch e { fail BadInput { message: "{file}: {e}" } }
-}
-
-// Measuring the survey takes the places from the other files. But when several files are bad, the
-// one to blame is the first on the command line, so their problems wait until it's been measured.
-// The camps are blamed last.
-fn read_trail(
-  survey: cli.FileOrDash,
-  drains_file: cli.File,
-  trailheads_file: cli.File?,
-  camps_file: cli.File?,
-  thresholds: Thresholds,
-) -> (Profile, List<Trailhead>, List<Camp>) {
-  claim if succeeds { result.0.gauge.thresholds == thresholds }
-
-  claim if succeeds {
-    any Survey.measure(_, _, _) returned measured { measured == result.0 }
-  }
-
-  // Each drain in the file lies on the trail, and the trail is cut at just those.
-  claim if succeeds {
-    any read_drains(file) returned drains {
-      identical(file, drains_file)
-        and (every place in drains { result.0.covers(place) })
-        and every place: Distance { result.0.gauge.has(place, true) == drains.has(place) }
-    }
-  }
-
-  claim if succeeds { places.are_marked(result.1, result.0) }
-
-  claim if succeeds and trailheads_file is some(named) {
-    any read_trailheads(file) returned found { identical(file, named) and found == result.1 }
-  }
-
-  claim if succeeds { places.are_camps_marked(result.2, result.0) }
-
-  claim if succeeds and camps_file is some(named) {
-    any read_camps(file) returned found { identical(file, named) and found == result.2 }
-  }
-
-  // Wherever a crew may be sent has a name.
-  claim if succeeds {
-    (every trailhead in result.1 { places.is_name(trailhead.name) })
-      and every camp in result.2 { places.is_name(camp.name) }
-  }
-
-  opened = open_survey(survey)
-  var drains = List<Int>(), trailheads = List<Trailhead>(), camps = List<Camp>()
-  var problem: BadInput? = none
-  {
-    drains = read_drains(drains_file)
-    if trailheads_file is some(file) { trailheads = read_trailheads(file) }
-    if camps_file is some(file) { camps = read_camps(file) }
-  } catch e {
-    problem = e
-  }
-
-  // A file that was refused, or never reached, has no places to check.
-  (starts, tents) = (trailheads.map(trailhead => trailhead.at), camps.map(camp => camp.at))
-  trail = measure(survey, opened, Gauge(drains, starts + tents, thresholds))
-  check_on_trail(drains_file, drains, trail)
-  if trailheads_file is some(file) { check_on_trail(file, starts, trail) }
-  if problem is some(e) { fail e }
-  if camps_file is some(file) { check_on_trail(file, tents, trail) }
-  (trail, trailheads, camps)
-}
+claim before io.write_stdout(_) { TrailFiles.read returned _ }
 
 // About how much of a report is made and written at a time.
 const part_bytes = 64 << 10
@@ -210,13 +77,13 @@ fn run(options: Options) {
 
   match options.command {
     :rank(survey, drains) => {
-      (trail, _, _) = read_trail(survey, drains, none, none, thresholds)
+      Contents { trail, .. } = TrailFiles { survey, drains }.read(thresholds)
       ranking = Ranking(trail)
       print(ranking.parts(part_bytes), part => ranking.text(part))
     }
     :plan(survey, drains, trailheads_file, given) => {
-      (trail, trailheads, camps) =
-        read_trail(survey, drains, trailheads_file, given.camps, thresholds)
+      files = TrailFiles { survey, drains, trailheads: trailheads_file, camps: given.camps }
+      Contents { trail, trailheads, camps } = files.read(thresholds)
       crew = Crew {
         hours: given.hours,
         walk_speed: given.walk,
