@@ -64,17 +64,17 @@ inline fn Side.row(self, row: Size, out: Size) -> Int {
 data Group { row: Size, overhangs: [u32; lanes], over: ProofOnly<GradeLength> }
 
 // A measurement for each of those steps.
-data Ends { distances: [Distance; lanes], heights: [Height; lanes] }
+data Points { distances: [Distance; lanes], heights: [Height; lanes] }
 
-inline fn Ends.load(window: Window, row: Int) -> Ends {
+inline fn Points.load(window: Window, row: Int) -> Points {
   claim every k in 0..lanes { result.has(k, window.rows().get(row + k)) }
 
   (distances, heights) = (window.distances[row..row + lanes], window.heights[row..row + lanes])
-  var ends = Ends { distances: [0; lanes], heights: [0; lanes] }
-  for k in 0..lanes { ends.distances[k] = distances[k] }
-  for k in 0..lanes { ends.heights[k] = heights[k] }
+  var points = Points { distances: [0; lanes], heights: [0; lanes] }
+  for k in 0..lanes { points.distances[k] = distances[k] }
+  for k in 0..lanes { points.heights[k] = heights[k] }
 
-  ends
+  points
 }
 
 const all_lanes = 0xffff
@@ -100,7 +100,7 @@ inline fn Group.reaching(self, window: Window, side: Side, out: Size) -> u16 {
 // Finds the outermost measurements on one side, unless that takes it past the window's edge. It
 // starts from a row that all of the steps reach. `guess` is how far out that was for the group
 // before.
-inline fn Group.outermost(self, window: Window, side: Side, edit guess: Size) -> Ends? {
+inline fn Group.outermost(self, window: Window, side: Side, edit guess: Size) -> Points? {
   claim if @is_right(window) and result is some(found) {
     every k in 0..lanes { @has_end(found, k, window, side, window.size()) }
   }
@@ -110,18 +110,19 @@ inline fn Group.outermost(self, window: Window, side: Side, edit guess: Size) ->
   while out > 0 and @reaching(window, side, out) != all_lanes { out -= 1 }
 
   guess = out
-  var ends = Ends.load(window, side.row(@row, out))
+  var points = Points.load(window, side.row(@row, out))
   while out < room {
     invariant if @is_right(window) {
-      every k in 0..lanes { @has_end(ends, k, window, side, out) }
+      every k in 0..lanes { @has_end(points, k, window, side, out) }
     }
 
     out += 1
     reaching = @reaching(window, side, out)
-    if reaching == 0 { return ends }
+    if reaching == 0 { return points }
     if reaching == all_lanes { guess = out }
-    (own, farther) = (Ends.load(window, side.row(@row, 0)), Ends.load(window, side.row(@row, out)))
-    spec nearer = ends
+    (own, farther) =
+      (Points.load(window, side.row(@row, 0)), Points.load(window, side.row(@row, out)))
+    spec nearer = points
     proof lanes_reach(self, window, side, out)
     for k in 0..lanes {
       invariant every i in 0..lanes {
@@ -131,12 +132,12 @@ inline fn Group.outermost(self, window: Window, side: Side, edit guess: Size) ->
           nearer
         }
 
-        ends.distances[i] == from.distances[i] and ends.heights[i] == from.heights[i]
+        points.distances[i] == from.distances[i] and points.heights[i] == from.heights[i]
       }
 
       reaches = apart(farther.distances[k], own.distances[k]) <= @overhangs[k]
-      ends.distances[k] = if reaches { farther.distances[k] } else { ends.distances[k] }
-      ends.heights[k] = if reaches { farther.heights[k] } else { ends.heights[k] }
+      points.distances[k] = if reaches { farther.distances[k] } else { points.distances[k] }
+      points.heights[k] = if reaches { farther.heights[k] } else { points.heights[k] }
     }
   }
 

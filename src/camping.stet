@@ -191,29 +191,29 @@ pub fn Camping.choose(self, job: Size) -> Choice? {
 }
 
 // The worn tread of one job that's repaired on one day.
-pub data Part { job: Size, worn_cm: Size }
+pub data Portion { job: Size, worn_cm: Size }
 
-pub data Day { route: Route, parts: List<Part>, walk: Int, repair: Int }
+pub data Day { route: Route, portions: List<Portion>, walk: Int, repair: Int }
 
 // `camp` is a position in the list of camps.
 pub data Stay { camp: Size, days: List<Day> }
 
 fn Inputs.idle_day(self, route: Route) -> Day {
-  Day { route, parts: [], walk: @walk_ms(route), repair: 0 }
+  Day { route, portions: [], walk: @walk_ms(route), repair: 0 }
 }
 
-fn Inputs.add(self, edit day: Day, part: Part) {
-  claim day.parts == old day.parts + [part]
+fn Inputs.add(self, edit day: Day, portion: Portion) {
+  claim day.portions == old day.portions + [portion]
   claim every ends: Ends {
-    if @is_day(old day, ends) and @has_room(old day, ends, part.job, part.worn_cm) {
+    if @is_day(old day, ends) and @has_room(old day, ends, portion.job, portion.worn_cm) {
       @is_day(day, ends)
     }
   }
 
-  day.route = @widened(day.route, part.job)
+  day.route = @widened(day.route, portion.job)
   day.walk = @walk_ms(day.route)
-  day.repair += @crew.repair_ms(part.worn_cm)
-  day.parts.push(part)
+  day.repair += @crew.repair_ms(portion.worn_cm)
+  day.portions.push(portion)
 }
 
 // Returns the earliest day that has room for the whole of a job.
@@ -271,7 +271,7 @@ fn Inputs.first_days(self, job: Size, choice: Choice) -> List<Day> {
 
     proof idle_day_fits(self, choice.site.trailhead, choice.site.camp)
     prove @is_day(day, ends)
-    if share > 0 { @add(edit day, Part { job, worn_cm: share }) }
+    if share > 0 { @add(edit day, Portion { job, worn_cm: share }) }
     prove @is_day(day, ends)
     prove @keeps_to(day, [job]) and day.repaired(job) == share
     days.push(day)
@@ -310,15 +310,19 @@ pub fn Inputs.lay_out(
     spec before = days
     spec ends = ends_on(at, @days, @trailheads[choice.site.trailhead], @camps[choice.site.camp])
     prove @is_day(days[at], ends) and @has_room(days[at], ends, job, @worn_cm(job))
-    @add(edit days[at], Part { job, worn_cm: @repairs[job].worn_cm })
+    @add(edit days[at], Portion { job, worn_cm: @repairs[job].worn_cm })
     prove @is_day(days[at], ends)
-    proof job_is_added(self, jobs, before, days, at, Part { job, worn_cm: @repairs[job].worn_cm })
+    proof job_is_added(self, jobs, before, days, at, Portion {
+      job,
+      worn_cm: @repairs[job].worn_cm,
+    })
+
     jobs.push(job)
     is_taken[job] = true
   }
 
   for at in reverse 1..days.size - 1 {
-    if days[at].parts.is_empty() { _ = days.remove(at) }
+    if days[at].portions.is_empty() { _ = days.remove(at) }
   }
 
   (Stay { camp: choice.site.camp, days }, jobs)
@@ -336,7 +340,7 @@ pub fn Inputs.go_home_early(self, edit stay: Stay) {
   }
 
   last = stay.days.size - 1
-  if last < 2 or not stay.days[last].parts.is_empty() { return }
+  if last < 2 or not stay.days[last].portions.is_empty() { return }
 
   way_out = stay.days[last].route
   edit before = stay.days[last - 1]

@@ -79,7 +79,10 @@ fn Camping.days_for(self, job: Size, home_early: Bool = false) -> List<(Int, Lis
   if home_early { @inputs.go_home_early(edit stay) }
   expect jobs[0] == job and jobs.size == is_taken.count(each => each)
   stay.days.map(
-    day => (day.walk / ms_per_minute, day.parts.map(part => (Int(part.job), part.worn_cm / 100)))
+    day => (
+      day.walk / ms_per_minute,
+      day.portions.map(portion => (Int(portion.job), portion.worn_cm / 100)),
+    )
   )
 }
 

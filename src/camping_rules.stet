@@ -85,9 +85,9 @@ pub spec fn Inputs.is_day_within_hours(self, day: Day, ends: Ends) -> Bool {
   (from, to) = (Int(day.route.from.at), Int(day.route.to.at))
   @crew.has_time_for(day.walk + day.repair)
     and day.walk == @walk(ends, from, to)
-    and day.repair == day.parts.sum(part => @crew.working_time(part.worn_cm))
-    and every part in day.parts {
-      stretch = @stretch_number(part.job)
+    and day.repair == day.portions.sum(portion => @crew.working_time(portion.worn_cm))
+    and every portion in day.portions {
+      stretch = @stretch_number(portion.job)
       stretches.is_worn(@trail, stretch)
         and from <= @trail.cuts[stretch].at
         and @trail.cuts[stretch + 1].at <= to
@@ -110,7 +110,7 @@ pub spec fn Inputs.is_within_hours(self, trailhead: Int, stay: Stay) -> Bool {
 }
 
 pub spec fn Day.repaired(self, job: Int) -> Int {
-  @parts.sum(part => if part.job == job { part.worn_cm } else { 0 })
+  @portions.sum(portion => if portion.job == job { portion.worn_cm } else { 0 })
 }
 
 // Whether a day works on only these jobs, each at most once, and does the whole of any but the
@@ -118,11 +118,13 @@ pub spec fn Day.repaired(self, job: Int) -> Int {
 pub spec fn Inputs.keeps_to(self, day: Day, jobs: [Size]) -> Bool {
   opaque
 
-  jobs.size > 0 and day.parts.all_distinct(part => part.job) and every part in day.parts {
-    jobs.has(part.job)
-      and part.worn_cm > 0
-      and (part.job == jobs[0] or part.worn_cm == @worn_cm(part.job))
-  }
+  jobs.size > 0
+    and day.portions.all_distinct(portion => portion.job)
+    and every portion in day.portions {
+      jobs.has(portion.job)
+        and portion.worn_cm > 0
+        and (portion.job == jobs[0] or portion.worn_cm == @worn_cm(portion.job))
+    }
 }
 
 // Whether the days repair exactly the worn tread of each job. So only the first can be shared.
@@ -137,6 +139,6 @@ pub spec fn Inputs.are_finished(self, jobs: [Size], days: [Day]) -> Bool {
 // no more days.
 pub spec fn Stay.keeps_work_of(self, before: Stay) -> Bool {
   @camp == before.camp and @days.size <= before.days.size and every at, day in before.days {
-    if at < @days.size { @days[at].parts == day.parts } else { day.parts.is_empty() }
+    if at < @days.size { @days[at].portions == day.portions } else { day.portions.is_empty() }
   }
 }

@@ -2,22 +2,22 @@
 part of report
 
 // A column's name is its heading.
-table Column  | places: Places {
-  rank        | 0
-  from_m      | 2
-  to_m        | 2
-  risk        | 2
-  climb_m     | 3
-  steep_m     | 2
-  fall_line_m | 2
-  worn_m      | 2
-  today_m     | 2
-  hours       | 2
-  walking     | 2
+table ReportColumn | places: Places {
+  rank             | 0
+  from_m           | 2
+  to_m             | 2
+  risk             | 2
+  climb_m          | 3
+  steep_m          | 2
+  fall_line_m      | 2
+  worn_m           | 2
+  today_m          | 2
+  hours            | 2
+  walking          | 2
 }
 
 const stretch_columns = [
-  Column.rank,
+  ReportColumn.rank,
   :from_m,
   :to_m,
   :risk,
@@ -27,19 +27,19 @@ const stretch_columns = [
   :worn_m,
 ]
 
-const camping_columns = joined(stretch_columns, [Column.today_m])
-const oversized_columns = joined(stretch_columns, [Column.hours, :walking])
+const camping_columns = joined(stretch_columns, [ReportColumn.today_m])
+const oversized_columns = joined(stretch_columns, [ReportColumn.hours, :walking])
 
 // A table's columns are an array, since a loop of a fixed size is faster.
-fn joined<n, m>(first: [Column; n], rest: [Column; m]) -> [Column; n + m] {
+fn joined<n, m>(first: [ReportColumn; n], rest: [ReportColumn; m]) -> [ReportColumn; n + m] {
   arrays.filled_by(at => if at < n { first[at] } else { rest[at - n] })
 }
 
 // A number for each column, in units of its last decimal place.
-type Row { cells: [Int; Column.all.size] = [0; Column.all.size] }
+type Row { cells: [Int; ReportColumn.all.size] = [0; ReportColumn.all.size] }
 
-inline fn Row.cell(self, column: Column) -> Int { @cells[Int(column)] }
-inline fn Row.set(edit self, column: Column, units: Int) { @cells[Int(column)] = units }
+inline fn Row.cell(self, column: ReportColumn) -> Int { @cells[Int(column)] }
+inline fn Row.set(edit self, column: ReportColumn, units: Int) { @cells[Int(column)] = units }
 
 // Fills in the `stretch_columns`.
 inline fn Row.new(rank: Int, stretch: Stretch) -> Row {
@@ -59,7 +59,7 @@ const column_gap = "  "
 
 // Returns the width of each column in a table of these items, with the gap before it.
 inline fn widths_of<Item, n>(
-  columns: [Column; n],
+  columns: [ReportColumn; n],
   items: [Item],
   row_of: fn(Item) -> Row,
 ) -> [Size; n] {
@@ -77,16 +77,16 @@ inline fn widths_of<Item, n>(
   widths
 }
 
-inline fn add_headings<n>(edit out: Page, columns: [Column; n], widths: [Size; n]) {
+inline fn add_headings<n>(edit out: Page, columns: [ReportColumn; n], widths: [Size; n]) {
   for at, column in columns { out.add_padded(column.name, widths[at]) }
 }
 
-inline fn add_row<n>(edit out: Page, columns: [Column; n], widths: [Size; n], row: Row) {
+inline fn add_row<n>(edit out: Page, columns: [ReportColumn; n], widths: [Size; n], row: Row) {
   for at, column in columns { out.add_number(row.cell(column), column.places, widths[at]) }
 }
 
 // The cells are all numbers, so none needs quotes.
-inline fn add_csv_row<n>(edit out: Page, columns: [Column; n], row: Row) {
+inline fn add_csv_row<n>(edit out: Page, columns: [ReportColumn; n], row: Row) {
   for at, column in columns {
     if at > 0 { out.add(",") }
     out.add_number(row.cell(column), column.places)
@@ -96,7 +96,7 @@ inline fn add_csv_row<n>(edit out: Page, columns: [Column; n], row: Row) {
 }
 
 // Puts the rows in trail order, and adds them under their headings.
-inline fn add_table<n>(edit out: Page, columns: [Column; n], edit rows: [Row]) {
+inline fn add_table<n>(edit out: Page, columns: [ReportColumn; n], edit rows: [Row]) {
   rows.sort_by(row => row.cell(:from_m))
   widths = widths_of(columns, rows, row => row)
   add_headings(edit out, columns, widths)

@@ -38,7 +38,7 @@ pub spec fn are_opposite(out: Profile, back: Profile, numbering: Numbering) -> B
   is_walked_back(out.taken, back.taken, numbering)
     and out.gauge.thresholds == back.gauge.thresholds
     and every place in Int(out.start()) + 1..Int(out.end()) {
-      out.gauge.has(place, true) == back.gauge.has(numbering.place(place), true)
+      out.gauge.has_drain(place) == back.gauge.has_drain(numbering.place(place))
     }
 }
 

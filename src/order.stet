@@ -2,11 +2,12 @@
 import masks
 import ./survey { Block, Distance, Measurement, SurveyError, Way, lanes, runs }
 
-data Step { from: Distance, to: Distance }
+// A step that goes the wrong way, or nowhere.
+data Misstep { from: Distance, to: Distance }
 
 // Which way a survey runs isn't known until its end, so this keeps the step that would be blamed
 // either way. That's the one nearest to the start of the trail.
-type Order { first_not_rising: Step? = none, last_not_falling: Step? = none }
+type Order { first_not_rising: Misstep? = none, last_not_falling: Misstep? = none }
 
 spec fn Order.allows(self, way: Way) -> Bool {
   if way is :rising { @first_not_rising is none } else { @last_not_falling is none }
@@ -18,8 +19,8 @@ spec fn Order.describes(self, taken: [Measurement]) -> Bool {
 
 fn Order.of_step(from: Distance, to: Distance) -> Order {
   Order {
-    first_not_rising: if from >= to { Step { from, to } } else { none },
-    last_not_falling: if from <= to { Step { from, to } } else { none },
+    first_not_rising: if from >= to { Misstep { from, to } } else { none },
+    last_not_falling: if from <= to { Misstep { from, to } } else { none },
   }
 }
 

@@ -28,7 +28,7 @@ fn day_outing(plan: Plan, trailhead: Int, jobs: [Size], walk: Int, repair: Int) 
 
 fn camping_outing(plan: Plan, trailhead: Int, stay: Stay) -> Outing {
   days = stay.days.map(day => Shift {
-    work: day.parts.map(part => work_on(plan, part.job, part.worn_cm)),
+    work: day.portions.map(portion => work_on(plan, portion.job, portion.worn_cm)),
     walk: day.walk,
     repair: day.repair,
   })

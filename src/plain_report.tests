@@ -44,12 +44,13 @@ fn table_of(rows: [List<Text>], number_columns: Size) -> Text {
 fn day_section(plan: Plan, number: Int, day: Day) -> Text {
   title =
     "Day {number}: {hours(day.walk + day.repair)} h, of which {hours(day.walk)} h is walking\n"
-  if day.parts.is_empty() { return title }
+  if day.portions.is_empty() { return title }
 
   var rows: List<List<Text>> = [headings + ["today_m"]]
-  for part in day.parts.sorted_by(part => plan.stretch_of(part.job).from) {
+  for portion in day.portions.sorted_by(portion => plan.stretch_of(portion.job).from) {
     rows.push(
-      cells(plan.repairs[part.job].rank, plan.stretch_of(part.job)) + [meters(part.worn_cm)]
+      cells(plan.repairs[portion.job].rank, plan.stretch_of(portion.job))
+        + [meters(portion.worn_cm)]
     )
   }
 

@@ -18,12 +18,17 @@ import ./window { Window }
 // This is checked as a gauge is made, which is once for each survey.
 type Rising = List<u32> where every i in 1..it.size { it[i - 1] < it[i] }
 
-// What to measure a survey by. `is_drain` has an item for each place.
+// What to measure a survey by. `is_drain` has an item for each place. One that has no drain, but
+// only a trailhead or a camp, is a waypoint.
 pub type Gauge { places: Rising, is_drain: List<Bool>, pub readonly thresholds: Thresholds }
   where is_drain.size == places.size
 
-pub spec fn Gauge.has(self, place: Int, is_drain: Bool) -> Bool {
-  any i in 0..@places.size { @places[i] == place and @is_drain[i] == is_drain }
+pub spec fn Gauge.has_drain(self, place: Int) -> Bool {
+  any i in 0..@places.size { @places[i] == place and @is_drain[i] }
+}
+
+pub spec fn Gauge.has_waypoint(self, place: Int) -> Bool {
+  any i in 0..@places.size { @places[i] == place and not @is_drain[i] }
 }
 
 // Leaves out any place that no survey could cover.
@@ -48,30 +53,33 @@ inline fn position_in(places: [u32], place: u32) -> Size {
 // The places may be in any order, and may repeat.
 pub fn Gauge.new(drains: [Int], other_places: [Int], thresholds: Thresholds) -> Gauge {
   claim result.thresholds == thresholds
-  claim every place: Distance { result.has(place, true) == drains.has(place) }
+  claim every place: Distance { result.has_drain(place) == drains.has(place) }
   claim every place: Distance {
-    result.has(place, false) == (other_places.has(place) and not drains.has(place))
+    result.has_waypoint(place) == (other_places.has(place) and not drains.has(place))
   }
 
-  var places = in_order(drains), stops = in_order(other_places)
-  stops.retain(stop => places.get(position_in(places, stop)) != stop)
+  var places = in_order(drains), waypoints = in_order(other_places)
+  waypoints.retain(waypoint => places.get(position_in(places, waypoint)) != waypoint)
   prove every place: Distance {
-    stops.has(place) == (other_places.has(place) and not drains.has(place))
+    waypoints.has(place) == (other_places.has(place) and not drains.has(place))
   }
 
-  prove (places + stops).all_distinct(place => place)
-  if not stops.is_empty() {
-    places.extend(stops)
+  prove (places + waypoints).all_distinct(place => place)
+  if not waypoints.is_empty() {
+    places.extend(waypoints)
     numbers.sort_u32s(edit places)
   }
 
   prove is_rising(places)
-  prove every place: Distance { places.has(place) == (drains.has(place) or stops.has(place)) }
-  var is_drain = List.filled(places.size, true)
-  for done, stop in stops {
-    invariant every i in 0..places.size { is_drain[i] == not stops[..done].has(places[i]) }
+  prove every place: Distance {
+    places.has(place) == (drains.has(place) or waypoints.has(place))
+  }
 
-    is_drain[position_in(places, stop)] = false
+  var is_drain = List.filled(places.size, true)
+  for done, waypoint in waypoints {
+    invariant every i in 0..places.size { is_drain[i] == not waypoints[..done].has(places[i]) }
+
+    is_drain[position_in(places, waypoint)] = false
   }
 
   Gauge { places, is_drain, thresholds }
@@ -146,14 +154,14 @@ inline fn Mark.since(self, earlier: Mark) -> Totals {
 }
 
 // The count of some neighboring steps. Each of the gauge's places beyond `from`, up to and
-// including `to`, has a cut or a stop.
+// including `to`, has a cut or a waypoint.
 type Span {
   way: Way,
   from: Distance,
   to: Distance,
   totals: Totals = Totals {},
   cuts: List<Mark> = [],
-  stops: List<Mark> = [],
+  waypoints: List<Mark> = [],
   first_position: Int,  // This is where the first place beyond `from` is in the gauge.
   steps: ProofOnly<List<Step>> = proof_only([]),
 }
@@ -172,7 +180,7 @@ fn Span.new(from: Distance, way: Way, gauge: Gauge) -> Span {
 
 // Returns the position in the gauge of the next place that has no mark.
 inline fn Span.next_position(self) -> Int {
-  marked = @cuts.size + @stops.size
+  marked = @cuts.size + @waypoints.size
   if @way is :falling { @first_position - marked } else { @first_position + marked }
 }
 
@@ -184,7 +192,7 @@ inline fn Span.next_place(self, gauge: Gauge) -> Distance? {
 }
 
 inline fn Span.add_next(edit self, mark: Mark, gauge: Gauge) {
-  if gauge.is_drain[@next_position()] { @cuts.push(mark) } else { @stops.push(mark) }
+  if gauge.is_drain[@next_position()] { @cuts.push(mark) } else { @waypoints.push(mark) }
 }
 
 fn Span.cross(edit self, block: StepBlock, gauge: Gauge) {
@@ -287,7 +295,7 @@ fn Span.append(edit self, later: Span, gauge: Gauge) {
   spec unmarked = self
   @cuts.reserve_exact(gauge.places.size + 2 - @cuts.size)
   add_after(edit @cuts, later.cuts, @totals)
-  add_after(edit @stops, later.stops, @totals)
+  add_after(edit @waypoints, later.waypoints, @totals)
   proof if were_right and later.way == @way and later.from == before.to {
     span_grows(before, unmarked, later.steps, gauge)
     marks_are_joined(unmarked, later, self, before.steps.size, gauge)
@@ -363,10 +371,10 @@ pub fn Tally.append(edit self, later: Tally, gauge: Gauge) {
 }
 
 // A whole survey's marks, in trail order. `cuts` are at its ends and at the drains between them,
-// and `stops` are at the gauge's other places. `taken` is the survey's measurements.
+// and `waypoints` are at the gauge's other places. `taken` is the survey's measurements.
 pub type Profile {
   pub readonly cuts: List<Mark>,
-  pub readonly stops: List<Mark>,
+  pub readonly waypoints: List<Mark>,
   pub readonly way: Way,
   pub readonly taken: ProofOnly<List<Measurement>>,
   pub readonly gauge: ProofOnly<Gauge>,
@@ -375,9 +383,9 @@ pub type Profile {
   claim @taken.size >= 2 and runs(@taken, @way)
   // The cuts are exactly the trail's ends and its drains, each once and in order.
   claim are_cuts(@cuts, @taken[0].distance, @taken[@taken.size - 1].distance, @gauge)
-  claim are_stops(@stops, @cuts[0].at, @cuts[@cuts.size - 1].at, @gauge)
+  claim are_waypoints(@waypoints, @cuts[0].at, @cuts[@cuts.size - 1].at, @gauge)
   claim are_right(@cuts, plain_count.steps(@taken, @gauge.thresholds))
-  claim are_right(@stops, plain_count.steps(@taken, @gauge.thresholds))
+  claim are_right(@waypoints, plain_count.steps(@taken, @gauge.thresholds))
 
 pub spec fn are_cuts(cuts: [Mark], first: Distance, last: Distance, gauge: Gauge) -> Bool {
   opaque
@@ -387,14 +395,14 @@ pub spec fn are_cuts(cuts: [Mark], first: Distance, last: Distance, gauge: Gauge
   are_in_order(cuts, :rising)
     and cuts[0].at == start
     and cuts[cuts.size - 1].at == end
-    and every place in start + 1..end { has_mark_at(cuts, place) == gauge.has(place, true) }
+    and every place in start + 1..end { has_mark_at(cuts, place) == gauge.has_drain(place) }
 }
 
-spec fn are_stops(stops: [Mark], start: Int, end: Int, gauge: Gauge) -> Bool {
+spec fn are_waypoints(waypoints: [Mark], start: Int, end: Int, gauge: Gauge) -> Bool {
   opaque
 
-  are_in_order(stops, :rising)
-    and every place in start + 1..end { has_mark_at(stops, place) == gauge.has(place, false) }
+  are_in_order(waypoints, :rising)
+    and every place in start + 1..end { has_mark_at(waypoints, place) == gauge.has_waypoint(place) }
 }
 
 // The distances may fall, as they do if the surveyor walked back along the same markers.
@@ -418,13 +426,13 @@ pub fn Tally.finish(self, gauge: Gauge) -> Profile {
   spec closed = span.cuts
   if way is :falling {
     span.cuts.reverse()
-    span.stops.reverse()
+    span.waypoints.reverse()
   }
 
   proof span_is_finished(open, end, closed, gauge)
   Profile {
     cuts: take span.cuts,
-    stops: take span.stops,
+    waypoints: take span.waypoints,
     way,
     taken: @rows,
     gauge: proof_only(gauge),
@@ -489,7 +497,7 @@ pub spec fn Profile.count(self, kind: Kind, from: Int, to: Int) -> Int {
 }
 
 pub inline fn Profile.between(self, from: Mark, to: Mark) -> Totals {
-  // The totals between any two cuts or stops are exactly those of the plain count.
+  // The totals between any two cuts or waypoints are exactly those of the plain count.
   claim every kind: Kind {
     if @owns(from) and @owns(to) and from.at <= to.at {
       field(result, kind) == @count(kind, from.at, to.at)
@@ -511,11 +519,11 @@ fn find_mark(marks: [Mark], place: Int) -> Mark? {
   if mark.at == place { mark } else { none }
 }
 
-// Whether there's a cut or a stop at this place.
+// Whether there's a cut or a waypoint at this place.
 pub spec fn Profile.is_marked_at(self, place: Int) -> Bool {
   opaque
 
-  has_mark_at(@cuts, place) or has_mark_at(@stops, place)
+  has_mark_at(@cuts, place) or has_mark_at(@waypoints, place)
 }
 
 pub fn Profile.mark_at(self, place: Int) -> Mark {
@@ -523,5 +531,5 @@ pub fn Profile.mark_at(self, place: Int) -> Mark {
   claim result.at == place and @owns(result)
   claim never panics
 
-  find_mark(@stops, place) else find_mark(@cuts, place) else panic("the place was in the gauge")
+  find_mark(@waypoints, place) else find_mark(@cuts, place) else panic("the place was in the gauge")
 }

@@ -15,17 +15,20 @@ import ./survey { meters }
 import ./trips { Oversized, Trip }
 
 // Some of the items of a list.
-pub data Span { from: Size, to: Size }
+pub data IndexRange { from: Size, to: Size }
 
-fn spans(count: Size, most: Size) -> List<Span> {
-  // Each item is in just one span, so no row of a report is lost or printed twice.
-  claim every i, span in result {
-    span.from == (result.get(i - 1)?.to else 0) and span.from < span.to
+fn ranges(count: Size, most: Size) -> List<IndexRange> {
+  // Each item is in just one range, so no row of a report is lost or printed twice.
+  claim every i, range in result {
+    range.from == (result.get(i - 1)?.to else 0) and range.from < range.to
   }
 
   claim (result.last()?.to else 0) == count
 
-  List.filled_by(count.ceil_div(most), i => Span { from: i * most, to: min((i + 1) * most, count) })
+  List.filled_by(count.ceil_div(most), i => IndexRange {
+    from: i * most,
+    to: min((i + 1) * most, count),
+  })
 }
 
 // About how many bytes a row, or a trip, takes.
@@ -40,12 +43,12 @@ pub fn Ranking.new(take trail: Profile) -> Ranking {
   Ranking { trail, order }
 }
 
-pub fn Ranking.parts(self, part_bytes: Size) -> List<Span> {
-  spans(@order.size, part_bytes.ceil_div(row_bytes))
+pub fn Ranking.parts(self, part_bytes: Size) -> List<IndexRange> {
+  ranges(@order.size, part_bytes.ceil_div(row_bytes))
 }
 
 // Returns CSV.
-pub fn Ranking.text(self, part: Span) -> List<u8> {
+pub fn Ranking.text(self, part: IndexRange) -> List<u8> {
   var out = Page(row_bytes * (part.to - part.from))
   if part.from == 0 {
     out.add("{stretch_columns.map(column => column.name).join(",")}\n")
@@ -86,7 +89,7 @@ pub type WorkList {
   oversized_widths: [Size; oversized_columns.size],
 }
 
-pub type Part = trips(Span) | oversized(Span)
+pub type Part = trips(IndexRange) | oversized(IndexRange)
 
 inline fn job_row(plan: Plan, job: Size) -> Row {
   Row(plan.repairs[job].rank, plan.stretch_of(job))
@@ -112,16 +115,16 @@ pub fn WorkList.new(take plan: Plan) -> WorkList {
 
 // The first part has the summary, so it's there even if there are no trips.
 pub fn WorkList.parts(self, part_bytes: Size) -> List<Part> {
-  var of_trips = spans(@plan.schedule.trips.size, part_bytes.ceil_div(trip_bytes))
-  if of_trips.is_empty() { of_trips.push(Span { from: 0, to: 0 }) }
-  of_oversized = spans(@plan.schedule.oversized.size, part_bytes.ceil_div(2 * row_bytes))
-  of_trips.map(span => Part.trips(span)) + of_oversized.map(span => Part.oversized(span))
+  var of_trips = ranges(@plan.schedule.trips.size, part_bytes.ceil_div(trip_bytes))
+  if of_trips.is_empty() { of_trips.push(IndexRange { from: 0, to: 0 }) }
+  of_oversized = ranges(@plan.schedule.oversized.size, part_bytes.ceil_div(2 * row_bytes))
+  of_trips.map(range => Part.trips(range)) + of_oversized.map(range => Part.oversized(range))
 }
 
 pub fn WorkList.text(self, part: Part) -> List<u8> {
   match part {
-    :trips(span) => @trips_text(span)
-    :oversized(span) => @oversized_text(span)
+    :trips(range) => @trips_text(range)
+    :oversized(range) => @oversized_text(range)
   }
 }
 
@@ -144,11 +147,11 @@ fn add_stay(edit out: Page, plan: Plan, stay: Stay) {
     out.add("Day ")
     out.add_number(index + 1, 0)
     add_times(edit out, day.walk, day.repair)
-    if day.parts.is_empty() { continue }
+    if day.portions.is_empty() { continue }
 
-    var rows = day.parts.map(part => {
-      var row = job_row(plan, part.job)
-      row.set(:today_m, part.worn_cm)
+    var rows = day.portions.map(portion => {
+      var row = job_row(plan, portion.job)
+      row.set(:today_m, portion.worn_cm)
       row
     })
 
@@ -156,10 +159,10 @@ fn add_stay(edit out: Page, plan: Plan, stay: Stay) {
   }
 }
 
-fn WorkList.trips_text(self, span: Span) -> List<u8> {
-  var out = Page(trip_bytes * (span.to - span.from)), rows = List<Row>()
-  if span.from == 0 { out.add(summary(@plan)) }
-  for index in span.from..span.to {
+fn WorkList.trips_text(self, range: IndexRange) -> List<u8> {
+  var out = Page(trip_bytes * (range.to - range.from)), rows = List<Row>()
+  if range.from == 0 { out.add(summary(@plan)) }
+  for index in range.from..range.to {
     if @plan.schedule.trips.get(index + 2) is some(soon) {
       for job in soon.jobs { stretches.prefetch(@plan.trail, @plan.repairs[job].stretch) }
     }
@@ -182,15 +185,15 @@ fn WorkList.trips_text(self, span: Span) -> List<u8> {
   out.finish()
 }
 
-fn WorkList.oversized_text(self, span: Span) -> List<u8> {
-  var out = Page(2 * row_bytes * (span.to - span.from))
-  if span.from == 0 {
+fn WorkList.oversized_text(self, range: IndexRange) -> List<u8> {
+  var out = Page(2 * row_bytes * (range.to - range.from))
+  if range.from == 0 {
     out.add("\nPassed over, since each is too much for one trip:\n")
     add_headings(edit out, oversized_columns, @oversized_widths)
     out.add(last_cell("trailhead"))
   }
 
-  for alone in @plan.schedule.oversized[span.from..span.to] {
+  for alone in @plan.schedule.oversized[range.from..range.to] {
     add_row(edit out, oversized_columns, @oversized_widths, oversized_row(@plan, alone))
     out.add(@names[alone.base].in_table)
   }

@@ -33,9 +33,9 @@ pub fn measured(
   measurements: [Measurement],
   drains: [Int],
   thresholds: Thresholds,
-  stops: [Int] = [],
+  waypoints: [Int] = [],
 ) -> Profile {
-  profile.of(blocks_of(measurements), Gauge(drains, stops, thresholds))
+  profile.of(blocks_of(measurements), Gauge(drains, waypoints, thresholds))
 }
 
 // The trail runs north here, across a hillside that falls to the east.

@@ -46,17 +46,17 @@ test "a file gives the same totals however it's cut up" (seed: u32) {
   taken = if rng.below(2) == 0 { copy trail } else { trail.reversed() }
   body = taken.map(at => any_line(edit rng, at)).join("")
   ending = rng.below(2)
-  stops = List.filled_by(rng.below(10), _ => any_place(edit rng, trail))
+  waypoints = List.filled_by(rng.below(10), _ => any_place(edit rng, trail))
 
   // With a length of 0, even these small pieces count steps of their own.
   thresholds = Thresholds { ..usual, grade_over: [0, 5][rng.below(2)] }
   found = measure(
     body[..body.size - ending].trim_suffix("\r"),
-    Gauge(drains, stops, thresholds),
+    Gauge(drains, waypoints, thresholds),
     any_sizes(edit rng),
   )
-  whole = measured(taken, drains, thresholds, stops)
-  expect (found.cuts, found.stops, found.way) == (whole.cuts, whole.stops, whole.way)
+  whole = measured(taken, drains, thresholds, waypoints)
+  expect (found.cuts, found.waypoints, found.way) == (whole.cuts, whole.waypoints, whole.way)
 }
 
 test "the first bad line is blamed, even if the order broke before it" (seed: u32) {

@@ -95,7 +95,7 @@ pub fn TrailFiles.read(self, thresholds: Thresholds) -> Contents {
     any read_drains(file) returned drains {
       identical(file, @drains)
         and (every place in drains { result.trail.covers(place) })
-        and every place: Distance { result.trail.gauge.has(place, true) == drains.has(place) }
+        and every place: Distance { result.trail.gauge.has_drain(place) == drains.has(place) }
     }
   }
 

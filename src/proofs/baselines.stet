@@ -20,7 +20,7 @@ spec fn Side.at(self, rows: [Measurement], row: Int, out: Int) -> Measurement? {
   rows.get(if self is :behind { row - out } else { row + 1 + out })
 }
 
-spec fn Ends.has(self, lane: Int, measurement: Measurement?) -> Bool {
+spec fn Points.has(self, lane: Int, measurement: Measurement?) -> Bool {
   0 <= lane < lanes
     and measurement is some(at)
     and @distances[lane] == at.distance
@@ -35,9 +35,16 @@ spec fn Group.is_right(self, window: Window) -> Bool {
 }
 
 // Whether a lane has its step's outermost measurement, of those that are at most this far out.
-spec fn Group.has_end(self, ends: Ends, lane: Int, window: Window, side: Side, out: Int) -> Bool {
+spec fn Group.has_end(
+  self,
+  points: Points,
+  lane: Int,
+  window: Window,
+  side: Side,
+  out: Int,
+) -> Bool {
   (rows, row) = (window.rows(), @row + lane)
-  ends.has(lane, side.at(rows, row, min(out, side.reach(rows, row, @over))))
+  points.has(lane, side.at(rows, row, min(out, side.reach(rows, row, @over))))
 }
 
 // A measurement is within the overhang just if it's no farther out than the outermost in reach.

@@ -132,13 +132,16 @@ proof fn job_is_added(
   before: [Day],
   days: [Day],
   at: Int,
-  part: Part,
+  portion: Portion,
 ) {
-  require inputs.are_finished(jobs, before), not jobs.has(part.job), 0 <= at < before.size
+  require inputs.are_finished(jobs, before), not jobs.has(portion.job), 0 <= at < before.size
   require days.size == before.size, days == before.with_item_at(at, days[at])
-  require days[at].parts == before[at].parts + [part], 0 < part.worn_cm == inputs.worn_cm(part.job)
+  require days[at].portions == before[at].portions + [portion],
+    0 < portion.worn_cm == inputs.worn_cm(portion.job)
 
-  claim inputs.are_finished(jobs + [part.job], days)
+  claim inputs.are_finished(jobs + [portion.job], days)
 
-  prove every day in before { inputs.keeps_to(day, jobs) and day.repaired(part.job) == 0 }
+  prove every day in before {
+    inputs.keeps_to(day, jobs) and day.repaired(portion.job) == 0
+  }
 }

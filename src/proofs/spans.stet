@@ -11,8 +11,8 @@ spec fn Span.is_marked_to(self, reach: Int, gauge: Gauge) -> Bool {
   @first_position == gauge.next_after(@from, @way)
     and @way.gap(reach, @to) >= 0
     and are_right(@cuts, @steps)
-    and are_right(@stops, @steps)
-    and Reach { from: @from, to: reach, way: @way }.is_marked_by(@cuts, @stops, gauge)
+    and are_right(@waypoints, @steps)
+    and Reach { from: @from, to: reach, way: @way }.is_marked_by(@cuts, @waypoints, gauge)
 }
 
 spec fn are_right(marks: [Mark], steps: [Step]) -> Bool {
@@ -46,12 +46,12 @@ spec fn Reach.has(self, place: Int) -> Bool {
   @way.gap(@from, place) > 0 and @way.gap(place, @to) >= 0
 }
 
-spec fn Reach.is_marked_by(self, cuts: [Mark], stops: [Mark], gauge: Gauge) -> Bool {
+spec fn Reach.is_marked_by(self, cuts: [Mark], waypoints: [Mark], gauge: Gauge) -> Bool {
   @way.gap(@from, @to) >= 0
     and @way.gap(gauge.next_after(@from, @way), gauge.next_after(@to, @way))
-      == cuts.size + stops.size
+      == cuts.size + waypoints.size
     and @lists(cuts, gauge, true)
-    and @lists(stops, gauge, false)
+    and @lists(waypoints, gauge, false)
 }
 
 // Whether the marks are at just its drains, or at just its other places, in order.
@@ -59,7 +59,10 @@ spec fn Reach.lists(self, marks: [Mark], gauge: Gauge, is_drain: Bool) -> Bool {
   opaque
 
   are_in_order(marks, @way)
-    and (every mark in marks { @has(mark.at) and gauge.has(mark.at, is_drain) })
+    and (every mark in marks {
+      @has(mark.at)
+        and if is_drain { gauge.has_drain(mark.at) } else { gauge.has_waypoint(mark.at) }
+    })
     and every i in 0..gauge.places.size {
       if @has(gauge.places[i]) and gauge.is_drain[i] == is_drain {
         has_mark_at(marks, gauge.places[i])
@@ -155,7 +158,7 @@ proof fn ends_are_in_order(block: StepBlock, way: Way) {
 proof fn span_grows(before: Span, span: Span, piece: [Step], gauge: Gauge) {
   require before.is_right(gauge), span.way.gap(before.to, span.to) >= 0
   require span.steps == before.steps + piece
-  require span.has_start_of(before), span.cuts == before.cuts, span.stops == before.stops
+  require span.has_start_of(before), span.cuts == before.cuts, span.waypoints == before.waypoints
 
   claim is_piece(piece, span.steps, before.steps.size), span.is_marked_to(before.to, gauge)
   claim is_so_far(before.totals, span.steps, before.steps.size)
@@ -194,9 +197,9 @@ proof fn mark_is_added(before: Span, span: Span, reach: Int, mark: Mark, gauge: 
   require mark.is_right(span.steps), way.gap(mark.at, span.to) >= 0
   require 0 <= position < gauge.places.size and gauge.places[position] == mark.at
   require if gauge.is_drain[position] {
-    span.cuts == before.cuts + [mark] and span.stops == before.stops
+    span.cuts == before.cuts + [mark] and span.waypoints == before.waypoints
   } else {
-    span.cuts == before.cuts and span.stops == before.stops + [mark]
+    span.cuts == before.cuts and span.waypoints == before.waypoints + [mark]
   }
 
   claim span.is_marked_to(mark.at, gauge)
@@ -205,10 +208,10 @@ proof fn mark_is_added(before: Span, span: Span, reach: Int, mark: Mark, gauge: 
   all = Reach { from: span.from, to: mark.at, way }
   if gauge.is_drain[position] {
     lists_join(before.cuts, [mark], span.cuts, all, reach, gauge, true)
-    lists_join(before.stops, [], span.stops, all, reach, gauge, false)
+    lists_join(before.waypoints, [], span.waypoints, all, reach, gauge, false)
   } else {
     lists_join(before.cuts, [], span.cuts, all, reach, gauge, true)
-    lists_join(before.stops, [mark], span.stops, all, reach, gauge, false)
+    lists_join(before.waypoints, [mark], span.waypoints, all, reach, gauge, false)
   }
 }
 
@@ -247,15 +250,15 @@ proof fn marks_are_joined(before: Span, later: Span, span: Span, offset: Int, ga
   require later.is_right(gauge), later.way == span.way, span.to == later.to
   require is_piece(later.steps, span.steps, offset), is_so_far(before.totals, span.steps, offset)
   require are_joined(span.cuts, before.cuts, later.cuts, before.totals)
-  require are_joined(span.stops, before.stops, later.stops, before.totals)
+  require are_joined(span.waypoints, before.waypoints, later.waypoints, before.totals)
 
   claim span.is_marked_to(span.to, gauge)
 
   joined_are_right(span.cuts, before.cuts, later.cuts, later.steps, before, offset)
-  joined_are_right(span.stops, before.stops, later.stops, later.steps, before, offset)
+  joined_are_right(span.waypoints, before.waypoints, later.waypoints, later.steps, before, offset)
   all = Reach { from: span.from, to: span.to, way: span.way }
   lists_join(before.cuts, later.cuts, span.cuts, all, later.from, gauge, true)
-  lists_join(before.stops, later.stops, span.stops, all, later.from, gauge, false)
+  lists_join(before.waypoints, later.waypoints, span.waypoints, all, later.from, gauge, false)
 }
 
 spec fn in_trail_order(marks: [Mark], way: Way) -> [Mark] {
@@ -277,7 +280,7 @@ proof fn span_is_finished(span: Span, end: Mark, cuts: [Mark], gauge: Gauge) {
   spec last = span.to
   spec way = span.way
   spec open = [Mark { at: first, step_start: first }] + span.cuts
-  spec stops = in_trail_order(span.stops, way)
+  spec waypoints = in_trail_order(span.waypoints, way)
 
   require span.is_right(gauge), first != last, follow(span.steps, way), span.steps.size > 0
   require span.steps[0].from == first, span.steps[span.steps.size - 1].to == last
@@ -286,18 +289,18 @@ proof fn span_is_finished(span: Span, end: Mark, cuts: [Mark], gauge: Gauge) {
 
   claim are_cuts(in_trail_order(cuts, way), first, last, gauge)
   claim are_right(in_trail_order(cuts, way), span.steps)
-  claim are_stops(stops, min(first, last), max(first, last), gauge)
-  claim are_right(stops, span.steps)
+  claim are_waypoints(waypoints, min(first, last), max(first, last), gauge)
+  claim are_right(waypoints, span.steps)
 
   reach = Reach { from: first, to: last, way }
   prove open[0].is_right_at(span.steps, 0)
   prove end.is_right_at(span.steps, span.steps.size - 1)
   prove every i in 1..open.size { open[i] == span.cuts[i - 1] and reach.has(open[i].at) }
   marks_are_turned(cuts, way, span.steps)
-  marks_are_turned(span.stops, way, span.steps)
+  marks_are_turned(span.waypoints, way, span.steps)
   prove every place in min(first, last) + 1..max(first, last) {
     has_mark_at(cuts, place) == has_mark_at(span.cuts, place)
-      and has_mark_at(span.cuts, place) == gauge.has(place, true)
-      and has_mark_at(span.stops, place) == gauge.has(place, false)
+      and has_mark_at(span.cuts, place) == gauge.has_drain(place)
+      and has_mark_at(span.waypoints, place) == gauge.has_waypoint(place)
   }
 }
