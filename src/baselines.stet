@@ -122,19 +122,8 @@ inline fn Group.outermost(self, window: Window, side: Side, edit guess: Size) ->
     if reaching == all_lanes { guess = out }
     (own, farther) =
       (Points.load(window, side.row(@row, 0)), Points.load(window, side.row(@row, out)))
-    spec nearer = points
     proof lanes_reach(self, window, side, out)
     for k in 0..lanes {
-      invariant every i in 0..lanes {
-        from = if i < k and apart(farther.distances[i], own.distances[i]) <= @overhangs[i] {
-          farther
-        } else {
-          nearer
-        }
-
-        points.distances[i] == from.distances[i] and points.heights[i] == from.heights[i]
-      }
-
       reaches = apart(farther.distances[k], own.distances[k]) <= @overhangs[k]
       points.distances[k] = if reaches { farther.distances[k] } else { points.distances[k] }
       points.heights[k] = if reaches { farther.heights[k] } else { points.heights[k] }

@@ -152,6 +152,7 @@ pub fn Camping.choose(self, job: Size) -> Choice? {
 
   var best: Choice? = none, best_walk = 0
   for at in first..end {
+    // The best site so far will do, and if there's none, no site so far would.
     invariant if best is some(found) { @inputs.is_choice(found, job) }
     invariant if best is none {
       every i in first..at {

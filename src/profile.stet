@@ -227,7 +227,6 @@ fn Span.cross(edit self, block: StepBlock, gauge: Gauge) {
     mark = in_step.after(totals)
     @add_next(mark, gauge)
     proof if was_right {
-      place_is_next(unmarked, reach, gauge)
       count_moves(block.steps(), @steps, offset, totaled)
       count_moves(block.steps(), @steps, offset, row)
       mark_moves(in_step, [block.at(row)], mark, @steps, offset + row, totals)
