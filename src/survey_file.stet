@@ -66,6 +66,13 @@ fn read_header(edit reader: io.Reader) -> Int {
   fail BadLine { number: 1, problem: :bad_header }
 }
 
+spec fn Survey.is_from(self, file: read io.File?) -> Bool {
+  match @rows {
+    :on_disk(own, _, _, _) => file?.name == own.name
+    :in_memory(own, _) => file?.name == own?.name
+  }
+}
+
 pub fn Survey.measure(self, gauge: Gauge, sizes: Sizes = Sizes {}) -> Profile {
   claim if succeeds { result.gauge == gauge }
   claim never uses files except [files.read]
@@ -85,7 +92,12 @@ pub fn Survey.measure(self, gauge: Gauge, sizes: Sizes = Sizes {}) -> Profile {
   }
 
   // The file is checked for a change after its rows have been read.
-  claim if succeeds { Stamp.check_unchanged returned _ }
+  claim if succeeds {
+    any Stamp.check_unchanged(earlier, checked) returned _ {
+      earlier == @stamp and @is_from(checked)
+    }
+  }
+
   claim if succeeds {
     after measure_file(_, _, _, _, _) returned _ { Stamp.check_unchanged returned _ }
   }
