@@ -32,7 +32,10 @@ const oversized_columns = joined(stretch_columns, [ReportColumn.hours, :walking]
 
 // A table's columns are an array, since a loop of a fixed size is faster.
 fn joined<n, m>(first: [ReportColumn; n], rest: [ReportColumn; m]) -> [ReportColumn; n + m] {
-  arrays.filled_by(at => if at < n { first[at] } else { rest[at - n] })
+  var both = [first[0]; n + m]
+  both[..n].copy_from(first)
+  both[n..].copy_from(rest)
+  both
 }
 
 // A number for each column, in units of its last decimal place.

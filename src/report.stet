@@ -2,7 +2,6 @@
 // it needn't all be held at once.
 part columns
 
-import arrays
 import printf
 import unicode
 import ./camping { Stay }
